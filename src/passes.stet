@@ -1,0 +1,211 @@
+// A pass is one sweep through the array, cut into batches. Sizes and places here count cells.
+import ./cycles
+import ./padding { Rows }
+import ./permutation { Length, Permutation }
+import ./tiles
+
+// This bounds the lists of places in a batch, which are held in memory beside its cells.
+pub const max_batch_pages = 16_384
+
+// A page that's too large for a batch to hold this many is moved in lanes, one after another.
+const min_batch_pages = 16
+
+// The number of cells that a batch may hold. It takes two to swap anything.
+pub type Capacity = Int where 2 <= it <= permutation.max_size
+
+pub data Shuffle { tile: Permutation, count: Length, per_batch: Length }
+pub data Move { pages: Permutation, page_size: Length, lane: Length, per_batch: Capacity }
+pub data Padding { rows: Rows, window: Length }
+
+pub type Pass =
+  | shuffle(Shuffle)  // reorders each tile in memory, and puts it back where it was
+  | move(Move)        // moves pages around cycles
+  | pad(Padding)      // works from the end, since cells only move up
+  | trim(Padding)     // works from the start, since cells only move down
+
+// How far a pass has got. `done` counts tiles in a shuffle, each page's cells in a move, and padded
+// cells otherwise.
+pub data Cursor { done: Size = 0, cycle: cycles.Cursor = cycles.Cursor {} }
+
+// Runs of cells that all have one size.
+pub data Runs { starts: List<Size>, size: Size }
+
+pub fn Runs.total(self) -> Size { @starts.size * @size }
+
+// A batch reads its sources, rearranges them in memory, and writes its targets.
+pub data Batch {
+  sources: Runs,
+  targets: Runs,
+  next: Cursor?,  // none if this finishes the pass
+}
+
+pub fn shuffle(take tile: Permutation, count: Length, capacity: Capacity) -> Pass {
+  require tile.size() <= capacity
+
+  per_batch = min(count, capacity / tile.size())
+  :shuffle(Shuffle { tile, count, per_batch })
+}
+
+pub fn move(cells: Permutation, capacity: Capacity) -> Pass {
+  page_size = cells.page_size()
+  pages = cells.of_pages()
+  widest = max(capacity / min(min_batch_pages, pages.size()), 1)
+  lane = page_size.ceil_div(page_size.ceil_div(widest))
+  per_batch = min(capacity / lane, min(pages.size(), max_batch_pages))
+  :move(Move { pages, page_size, lane, per_batch })
+}
+
+pub fn pad(rows: Rows, capacity: Capacity) -> Pass {
+  :pad(Padding { rows, window: min(capacity, rows.padded_size()) })
+}
+
+pub fn trim(rows: Rows, capacity: Capacity) -> Pass {
+  :trim(Padding { rows, window: min(capacity, rows.padded_size()) })
+}
+
+// The most cells that one of its batches reads, or writes.
+pub fn Pass.batch_size(self) -> Size {
+  match self {
+    :shuffle(pass) => pass.per_batch * pass.tile.size()
+    :move(pass) => pass.per_batch * pass.lane
+    :pad(pass) | :trim(pass) => pass.window
+  }
+}
+
+pub fn Pass.batch(self, cursor: Cursor) -> Batch {
+  match self {
+    :shuffle(pass) => pass.batch(cursor.done)
+    :move(pass) => pass.batch(cursor)
+    :pad(pass) => {
+      size = pass.window_size(cursor.done)
+      (padded, cells) = pass.runs(pass.rows.padded_size() - cursor.done - size, size)
+      Batch {
+        sources: cells,
+        targets: padded,
+        next: resume_at(cursor.done + size, pass.rows.padded_size()),
+      }
+    }
+    :trim(pass) => {
+      size = pass.window_size(cursor.done)
+      (padded, cells) = pass.runs(cursor.done, size)
+      Batch {
+        sources: padded,
+        targets: cells,
+        next: resume_at(cursor.done + size, pass.rows.padded_size()),
+      }
+    }
+  }
+}
+
+fn resume_at(done: Size, total: Size) -> Cursor? {
+  if done < total { Cursor { done } } else { none }
+}
+
+fn Shuffle.batch(self, done: Size) -> Batch {
+  count = min(@per_batch, @count - done)
+  runs = Runs { starts: [done * @tile.size()], size: count * @tile.size() }
+  Batch { sources: runs, targets: runs, next: resume_at(done + count, @count) }
+}
+
+fn Move.batch(self, cursor: Cursor) -> Batch {
+  size = min(@lane, @page_size - cursor.done)
+  var moves = cycles.next_moves(@pages, cursor.cycle, @per_batch)
+  for edit start in moves.sources { start = start * @page_size + cursor.done }
+  for edit start in moves.targets { start = start * @page_size + cursor.done }
+  next = if moves.next is some(cycle) {
+    Cursor { done: cursor.done, cycle }
+  } else {
+    resume_at(cursor.done + size, @page_size)
+  }
+
+  Batch {
+    sources: Runs { starts: moves.sources, size },
+    targets: Runs { starts: moves.targets, size },
+    next,
+  }
+}
+
+fn Padding.window_size(self, done: Size) -> Size { min(@window, @rows.padded_size() - done) }
+
+// A window on the padded rows, and where its cells are when there's no padding.
+fn Padding.runs(self, start: Size, size: Size) -> (Runs, Runs) {
+  first = @rows.cells_before(start)
+  (
+    Runs { starts: [start], size },
+    Runs { starts: [first], size: @rows.cells_before(start + size) - first },
+  )
+}
+
+// Turns the bytes of a batch's sources into the bytes of its targets.
+pub fn Pass.rearrange(self, batch: Batch, cell_size: Length, input: [u8], edit output: [u8]) {
+  match self {
+    :shuffle(pass) => {
+      tiles.shuffle(
+        pass.tile.repeated(batch.sources.size / pass.tile.size()),
+        cell_size,
+        input,
+        edit output,
+      )
+    }
+    :move(_) => output.copy_from(input)
+    :pad(pass) => pass.rows.pad(batch.targets.starts[0], cell_size, input, edit output)
+    :trim(pass) => pass.rows.trim(batch.sources.starts[0], cell_size, input, edit output)
+  }
+}
+
+// Where the whole pass takes the cell that's at `place` before it.
+pub fn Pass.destination(self, place: Size) -> Size {
+  match self {
+    :shuffle(pass) => {
+      within = place % pass.tile.size()
+      place - within + pass.tile.destination(within)
+    }
+    :move(pass) =>
+      pass.pages.destination(place / pass.page_size) * pass.page_size + place % pass.page_size
+    :pad(pass) => pass.rows.padded_place(place)
+    :trim(pass) => pass.rows.cells_before(place)
+  }
+}
+
+// Where that cell is once the pass has got as far as `cursor`.
+pub fn Pass.locate(self, cursor: Cursor, place: Size) -> Size {
+  is_moved = match self {
+    :shuffle(pass) => place / pass.tile.size() < cursor.done
+    :move(pass) => {
+      within = place % pass.page_size
+      if cursor.done <= within < cursor.done + pass.lane {
+        return cycles.locate(pass.pages, cursor.cycle, place / pass.page_size) * pass.page_size
+          + within
+      }
+
+      within < cursor.done
+    }
+    :pad(pass) => pass.rows.padded_place(place) >= pass.rows.padded_size() - cursor.done
+    :trim(_) => place < cursor.done
+  }
+
+  if is_moved { @destination(place) } else { place }
+}
+
+// Upper bounds on a pass's work. It reads `cells` in `runs` pieces, and writes as many.
+pub data Work { batches: Int, cells: Int, runs: Int }
+
+pub fn Pass.work(self) -> Work {
+  match self {
+    :shuffle(pass) => {
+      batches = pass.count.ceil_div(pass.per_batch)
+      Work { batches, cells: pass.count * pass.tile.size(), runs: batches }
+    }
+    :move(pass) => {
+      // A batch may spend one of its moves on parking a page. The first and last pages never move.
+      batches = (pass.pages.size() - 2).ceil_div(pass.per_batch - 1)
+      moves = pass.pages.size() - 2 + batches - 1
+      lanes = pass.page_size.ceil_div(pass.lane)
+      Work { batches: batches * lanes, cells: moves * pass.page_size, runs: moves * lanes }
+    }
+    :pad(pass) | :trim(pass) => {
+      batches = pass.rows.padded_size().ceil_div(pass.window)
+      Work { batches, cells: pass.rows.padded_size(), runs: batches }
+    }
+  }
+}
