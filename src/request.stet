@@ -1,0 +1,41 @@
+// What the user asks for.
+import ./permutation { Length, is_order, product }
+
+pub data Array { shape: List<Length>, cell_size: Length }
+  where fits(shape, cell_size), "the array is larger than 64 PiB"
+
+fn fits(shape: [Length], cell_size: Length) -> Bool {
+  product(shape) is some(cells) and cells <= permutation.max_size / cell_size
+}
+
+pub fn Array.cells(self) -> Length { product(@shape) else panic("an Array's size is in range") }
+
+pub fn Array.bytes(self) -> Length { @cells() * @cell_size }
+
+// The position of a cell in the original file, or none if the array has no such cell.
+pub fn Array.cell_at(self, index: [Size]) -> Size? {
+  if index.size != @shape.size { return none }
+
+  var cell = 0
+  for axis, length in @shape {
+    if index[axis] >= length { return none }
+    cell = cell * length + index[axis]
+  }
+
+  cell
+}
+
+// In bytes.
+pub data Limits { memory: Size, scratch: Size }
+
+// Axis `order[i]` of the array is to become axis `i`.
+pub data Request { array: Array, order: List<Size>, limits: Limits }
+  where is_order(order, array.shape.size), "the order has to name each axis once, counting from 0"
+
+pub fn Request.new_shape(self) -> List<Length> { @order.map(axis => @array.shape[axis]) }
+
+test "a cell is found by its index, with the last axis varying fastest" {
+  array = Array { shape: [2, 3, 4], cell_size: 8 }
+  expect array.cell_at([0, 0, 1]) == 1 and array.cell_at([1, 2, 3]) == 23
+  expect array.cell_at([0, 3, 0]) is none and array.cell_at([1, 2]) is none
+}
