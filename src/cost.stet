@@ -1,0 +1,34 @@
+// What a plan costs if it runs without a stop. All but the time are upper bounds.
+import ./plan { Plan, block_bytes }
+
+// The disk that times are estimated for, which is a modest SSD.
+const bytes_per_second = 500e6
+const seconds_per_request = 0.0001
+const seconds_per_sync = 0.002
+
+// A batch syncs its copy in the journal, a record, the array, the spill and another record.
+const syncs_per_batch = 5
+
+// Starting and finishing sync the array, the journal and their folder.
+const syncs_per_job = 8
+
+pub data Cost { batches: i128, bytes_read: i128, bytes_written: i128, syncs: i128, seconds: F64 }
+
+pub fn of(plan: Plan) -> Cost {
+  var batches: i128 = 0, bytes: i128 = 0, runs: i128 = 0
+  for pass in plan.passes {
+    work = pass.work()
+    batches += work.batches
+    bytes += i128(work.cells) * plan.request.array.cell_size
+    runs += work.runs
+  }
+
+  // Each batch goes to the journal and then to its place, and writes two copies of two records.
+  bytes_read = bytes
+  bytes_written = plan.journal_bytes() + 2 * bytes + batches * 4 * block_bytes
+  syncs = syncs_per_job + batches * syncs_per_batch
+  seconds = F64(bytes_read + bytes_written) / bytes_per_second
+    + F64(2 * runs) * seconds_per_request
+    + F64(syncs) * seconds_per_sync
+  Cost { batches, bytes_read, bytes_written, syncs, seconds }
+}
