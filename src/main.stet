@@ -1,1 +1,79 @@
-fn main() {}
+import cli
+import io
+import system
+import ./arguments { ByteCount, Numbers }
+import ./permutation { Length }
+import ./planner { NoPlanFits }
+import ./report
+import ./request { Array, Limits, Request }
+
+// Reorders the axes of an array inside its own file, and resumes after any kill.
+type Command =
+  | plan(Job)  // preview a job's passes and cost
+
+data Job {
+  shape: Numbers,  // the length of each axis, with the last varying fastest
+  cell: Length,  // the bytes in one cell
+  order: Numbers,  // the old axes in their new order, counting from 0
+  memory: ByteCount = ByteCount { bytes: 256 << 20 },  // the most memory to use
+  scratch: ByteCount = ByteCount { bytes: 128 << 20 },  // the most disk space to add
+}
+
+Command is cli.Cli
+
+Job is cli.Cli {
+  shape as "--shape N,N,...",
+  cell as "--cell BYTES",
+  order as "--order A,B,...",
+  memory as "--memory SIZE",
+  scratch as "--scratch SIZE"
+}
+
+table Misuse | message: Str {
+  empty_axis | "an axis can't have a length of 0"
+  too_large  | "the array can't be larger than 64 PiB"
+  bad_order  | "--order has to name each axis once, counting from 0"
+}
+
+fn array_of(shape: Numbers, cell_size: Length) -> Array {
+  var lengths = List<Length>()
+  for length in shape.values { lengths.push(Length.of(length) else fail Misuse.empty_axis) }
+  if not request.fits(lengths, cell_size) { fail Misuse.too_large }
+  Array { shape: lengths, cell_size }
+}
+
+fn Job.request(self) -> Request {
+  array = array_of(@shape, @cell)
+  if not permutation.is_order(@order.values, array.shape.size) { fail Misuse.bad_order }
+  Request {
+    array,
+    order: @order.values,
+    limits: Limits { memory: @memory.bytes, scratch: @scratch.bytes },
+  }
+}
+
+fn perform(command: Command) -> Text {
+  match command {
+    :plan(job) => report.preview(planner.choose(job.request()))
+  }
+}
+
+fn complain(exit_code: u8, message: Str) -> u8 {
+  io.report(exit_code, "transpose: {system.unquoted_line(message)}")
+}
+
+fn main() -> u8 {
+  command = cli.read<Command>("transpose") catch e { return cli.report(e) }
+  output = perform(command) catch e {
+    return match e {
+      Misuse(misuse) => complain(2, misuse.message)
+      NoPlanFits(least) => complain(
+        3,
+        "no plan fits: it takes at least --memory {least.memory} --scratch {least.scratch}",
+      )
+    }
+  }
+
+  io.write_stdout(output) catch e { return complain(1, "the output was lost: {e}") }
+  0
+}

@@ -25,7 +25,7 @@ pub fn choose(request: Request) -> Plan {
     for new_end in new_ends {
       tile: List<Length> = List.filled_by(rank, axis => max(old_end[axis], new_end[axis]))
       for sorts_first in [false, true] {
-        candidate = Plan.of(request, Tiling { tile, sorts_first }) else continue
+        candidate = Plan.of(request, Tiling { tile: copy tile, sorts_first }) else continue
         seconds = cost.of(candidate).seconds
         if seconds < best_seconds { (best, best_seconds) = (candidate, seconds) }
       }

@@ -1,10 +1,9 @@
 // What the user asks for.
 import ./permutation { Length, is_order, product }
 
-pub data Array { shape: List<Length>, cell_size: Length }
-  where fits(shape, cell_size), "the array is larger than 64 PiB"
+pub data Array { shape: List<Length>, cell_size: Length } where fits(shape, cell_size)
 
-fn fits(shape: [Length], cell_size: Length) -> Bool {
+pub fn fits(shape: [Length], cell_size: Length) -> Bool {
   product(shape) is some(cells) and cells <= permutation.max_size / cell_size
 }
 
@@ -30,7 +29,7 @@ pub data Limits { memory: Size, scratch: Size }
 
 // Axis `order[i]` of the array is to become axis `i`.
 pub data Request { array: Array, order: List<Size>, limits: Limits }
-  where is_order(order, array.shape.size), "the order has to name each axis once, counting from 0"
+  where is_order(order, array.shape.size)
 
 pub fn Request.new_shape(self) -> List<Length> { @order.map(axis => @array.shape[axis]) }
 

@@ -1,0 +1,71 @@
+// The text that the commands print.
+import printf
+import ./cost
+import ./passes { Pass }
+import ./permutation { Length }
+import ./plan { Plan }
+import ./request { Request }
+
+pub fn preview(plan: Plan) -> Text {
+  var text = job(plan.request)
+  for at, pass in plan.passes {
+    text.add(line("pass {at + 1}", action(pass, plan.request.array.cell_size)))
+  }
+
+  if plan.passes.is_empty() {
+    text.add(line("passes", "none, as the cells are in that order already"))
+  }
+
+  limits = plan.request.limits
+  price = cost.of(plan)
+  text.add(line("memory", "{size(plan.memory_bytes())} of {size(limits.memory)}"))
+  text.add(line("scratch", "{size(plan.journal_bytes())} of {size(limits.scratch)}"))
+  text.add(line("reads", "at most {total(price.bytes_read)}"))
+  text.add(line("writes", "at most {total(price.bytes_written)}"))
+  text.add(line("batches", "at most {price.batches}, with {price.syncs} syncs"))
+  text.add(line("time", "about {duration(price.seconds)} on a modest SSD"))
+  text
+}
+
+fn job(request: Request) -> Text {
+  array = request.array
+  line(
+    "array",
+    "{shape(array.shape)} cells of {size(array.cell_size)}, {size(array.bytes())} in all",
+  ) + line("becomes", shape(request.new_shape()))
+}
+
+fn action(pass: Pass, cell_size: Length) -> Text {
+  match pass {
+    :shuffle(it) =>
+      "shuffle {it.count.with_noun("tile", "tiles")} of {size(it.tile.size() * cell_size)}"
+    :move(it) => "move {it.pages.size().with_noun("page", "pages")} of {size(it.page_size * cell_size)} around cycles"
+    :pad(it) => "pad {it.rows.count} rows from {it.rows.narrow} to {it.rows.wide} cells"
+    :trim(it) => "trim {it.rows.count} rows from {it.rows.wide} to {it.rows.narrow} cells"
+  }
+}
+
+fn line(label: Str, value: Str) -> Text { "{label.pad_end(8)} {value}\n" }
+
+fn shape(lengths: [Length]) -> Text { lengths.map(length => "{length}").join(" x ") }
+
+fn size(bytes: Int) -> Text { printf.format_size(bytes, :binary) }
+
+// A hopeless plan can cost more bytes than an Int holds.
+fn total(bytes: i128) -> Text {
+  if Int.of(bytes) is some(few) { size(few) } else { "{bytes} B" }
+}
+
+fn duration(seconds: F64) -> Text {
+  if seconds < 120.0 { return "{seconds.to_fixed(1)} s" }
+  if seconds < 7200.0 { return "{(seconds / 60.0).to_fixed(0)} minutes" }
+  if seconds < 172_800.0 { return "{(seconds / 3600.0).to_fixed(0)} hours" }
+  "{(seconds / 86_400.0).to_fixed(0)} days"
+}
+
+test duration {
+  1.26      => "1.3 s"
+  600.0     => "10 minutes"
+  36_000.0  => "10 hours"
+  864_000.0 => "10 days"
+}
