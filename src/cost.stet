@@ -6,8 +6,8 @@ const bytes_per_second = 500e6
 const seconds_per_request = 0.0001
 const seconds_per_sync = 0.002
 
-// A batch syncs its copy in the journal, a record, the array, the spill and another record.
-const syncs_per_batch = 5
+// A batch syncs its copy in the journal, the array, the spill, and two copies of two records.
+const syncs_per_batch = 7
 
 // Starting and finishing sync the array, the journal and their folder.
 const syncs_per_job = 8

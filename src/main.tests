@@ -21,7 +21,7 @@ test "a preview lists the passes and the cost" with scenarios {
       "scratch  115.9 MiB of 128.0 MiB",
       "reads    at most 372.6 GiB",
       "writes   at most 745.3 GiB",
-      "batches  at most 3337, with 16693 syncs",
+      "batches  at most 3337, with 23367 syncs",
       "time     about 58 minutes on a modest SSD",
     ]
   })
@@ -39,9 +39,9 @@ test "a job that makes no sense, or doesn't fit, is refused" with scenarios {
     }
 
     expect run_command("plan --shape 3,4 --cell 0 --order 1,0").exit_code == 2
-    for limit in ["--memory 1M", "--scratch 20K"] {
+    for limit in ["--memory 1M", "--scratch 12K"] {
       expect run_command("plan --shape 3,4 --cell 8 --order 1,0 {limit}")
-        == refused(3, "no plan fits: it takes at least --memory 4194336 --scratch 20496")
+        == refused(3, "no plan fits: it takes at least --memory 4194336 --scratch 12304")
     }
   })
 }

@@ -13,7 +13,7 @@ pub const program_bytes = 4 << 20
 
 // The parts of the journal that are rewritten separately don't share a block of the disk.
 pub const block_bytes = 4096
-pub const record_blocks = 4
+const record_copies = 2
 
 // Larger batches than this are no faster, so more room is only taken for the sake of a tile.
 const ample_batch_bytes = 32 << 20
@@ -37,12 +37,14 @@ pub fn Plan.memory_bytes(self) -> Int { program_bytes + 2 * @batch_bytes }
 pub fn Plan.journal_bytes(self) -> Int { head_bytes(@request.array) + @spill_bytes + @batch_bytes }
 
 // The room for the job's description, which has at most three numbers for each axis.
-pub fn description_bytes(array: Array) -> Size {
-  (256 + 32 * array.shape.size).round_up(block_bytes)
-}
+fn description_bytes(array: Array) -> Size { (256 + 32 * array.shape.size).round_up(block_bytes) }
 
 // The part of the journal that holds no cells.
-pub fn head_bytes(array: Array) -> Size { description_bytes(array) + record_blocks * block_bytes }
+pub fn head_bytes(array: Array) -> Size { description_bytes(array) + record_copies * block_bytes }
+
+pub fn Plan.description_bytes(self) -> Size { description_bytes(@request.array) }
+
+pub fn Plan.head_bytes(self) -> Size { head_bytes(@request.array) }
 
 // The same job with as few axes as it can have.
 pub data Axes { lengths: List<Length>, order: List<Size> }

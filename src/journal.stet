@@ -1,0 +1,210 @@
+// The journal, FILE.transpose, holds these in order:
+//
+//   the job's description, which never changes
+//   two copies of the record, which says how far the job has got
+//   the spill, which is the part of the padded array that runs past the end of FILE
+//   the batch that's being written
+//
+// It has its full size before any cell moves. A finished job keeps only the first two parts.
+import bytes { Bytes }
+import io
+import xxh
+import ./plan { Plan, Progress, Tiling, block_bytes }
+import ./refusal { Refusal }
+import ./request { Request }
+
+// The passes are worked out again from the description. So a change in how they're listed or cut
+// into batches needs a new number here.
+const magic = "transpose journal 1\n"
+
+const zeros_bytes = 256 << 10
+
+data Description { request: Request, tiling: Tiling }
+
+pub data Record {
+  progress: Progress,
+  // If this is set, the next batch is in the journal with this checksum, and may be partly written.
+  pending: u64?,
+  // Of cells sampled from the file, as it will be once any pending batch is written.
+  fingerprint: u64,
+}
+
+Description is Bytes { is_saved = true }
+Record is Bytes { is_saved = true }
+
+pub type Journal {
+  file: io.File,
+  seed: u64,                    // ties the records to their description
+  is_first_copy_suspect: Bool,  // whether the last run may have stopped while saving that copy
+  pub readonly plan: Plan,
+  pub readonly record: Record,
+}
+
+pub fn path_for(array: Path) -> Path { "{array}.transpose" }
+
+fn draft_for(array: Path) -> Path { "{array}.transpose-draft" }
+
+// The journal appears whole or not at all. It holds cells, so it gets the array's permissions.
+pub fn create(array: Path, plan: Plan, fingerprint: u64) {
+  draft = draft_for(array)
+  io.remove(draft, durable: false)
+  write_draft(io.create_new(draft, replacing: array), plan, fingerprint) catch e {
+    io.remove(draft, durable: false)
+    fail e
+  }
+
+  io.rename(draft, path_for(array))
+}
+
+fn write_draft(take file: io.File, plan: Plan, fingerprint: u64) {
+  description = bytes.encode(Description { request: plan.request, tiling: plan.tiling })
+  room = plan.description_bytes() - magic.size
+  record = Record { progress: Progress {}, pending: none, fingerprint }
+  block = seal(bytes.encode(record), xxh.xxh64(description), block_bytes)
+  head = concat([magic, seal(description, 0, room), block, block])
+  file.write_at(0, head)
+
+  // Writing the zeros takes the space now, so that a full disk is found before any cell moves.
+  zeros = List.filled(min(zeros_bytes, plan.journal_bytes() - head.size), u8(0))
+  for at in head.size..plan.journal_bytes() by zeros_bytes {
+    file.write_at(at, zeros.first_items(plan.journal_bytes() - at))
+  }
+
+  file.sync()
+  file.close()
+}
+
+pub fn remove(array: Path) {
+  io.remove(draft_for(array), durable: false)
+  io.remove(path_for(array))
+}
+
+// Returns none if there's no journal. The caller has to be the only one that runs the job.
+pub fn open_to_write(array: Path) -> Journal? {
+  load(io.open_to_write(path_for(array), create: false) catch io.Error { reason: :missing, .. } {
+    return none
+  })
+}
+
+// Returns none if there's no journal. Until the result is dropped, a job that's running can't
+// change the record, so it can't overwrite anything that the record points to.
+pub fn open_to_read(array: Path) -> Journal? {
+  file = io.open(path_for(array)) catch io.Error { reason: :missing, .. } { return none }
+  file.lock(shared: true)
+  load(file)
+}
+
+fn load(take file: io.File) -> Journal {
+  if file.read_exact(0, magic.size) != magic.bytes { fail Refusal.not_a_journal }
+  description = read_sealed(file, magic.size, 0) else fail Refusal.damaged
+  job = bytes.try_decode<Description>(description) else fail Refusal.damaged
+  plan = Plan.of(job.request, job.tiling) else fail Refusal.damaged
+
+  seed = xxh.xxh64(description)
+  first = read_sealed(file, record_at(plan, 0), seed)
+  second = read_sealed(file, record_at(plan, 1), seed)
+  is_first_copy_suspect = second is not none and first != second
+  record =
+    bytes.try_decode<Record>(first else second else fail Refusal.damaged) else fail Refusal.damaged
+
+  is_cut_short = record.progress.pass < plan.passes.size and file.size() < plan.journal_bytes()
+  if record.progress.pass > plan.passes.size or is_cut_short { fail Refusal.damaged }
+  Journal { file, seed, is_first_copy_suspect, plan, record }
+}
+
+fn record_at(plan: Plan, index: Int) -> Int { plan.description_bytes() + index * block_bytes }
+
+pub fn Journal.is_finished(self) -> Bool { @record.progress.pass == @plan.passes.size }
+
+// What the last run wrote may read back and still not be on the disk, if it was killed before a
+// sync or the sync failed. So a run calls this before it builds on the record.
+pub fn Journal.settle(self, array: Path) {
+  io.sync_parent(path_for(array))
+  if @is_first_copy_suspect { @save_copy(0, @record) }
+  @save_copy(1, @record)
+}
+
+// The copies are saved one after the other, so a crash can tear only one. Nothing acts on a record
+// until both have it, so it's safe to resume from either.
+pub fn Journal.commit(edit self, record: Record) {
+  @save_copy(0, record)
+  @save_copy(1, record)
+  @record = record
+}
+
+fn Journal.save_copy(self, index: Int, record: Record) {
+  @file.lock()
+  @file.write_at(record_at(@plan, index), seal(bytes.encode(record), @seed, block_bytes))
+  @file.unlock()
+  @file.sync()
+}
+
+fn Journal.batch_at(self) -> Int { @plan.head_bytes() + @plan.spill_bytes }
+
+// Returns the checksum for the record.
+pub fn Journal.save_batch(self, cells: [u8]) -> u64 {
+  require @record.pending is none, cells.size <= @plan.batch_bytes
+
+  @file.write_at(@batch_at(), cells)
+  @file.sync()
+  xxh.xxh64(cells)
+}
+
+// Fails unless the first `size` bytes of the batch are the ones that the record names.
+pub fn Journal.check_batch(self, size: Size) {
+  var checksum = xxh.Xxh64.new()
+  @file.read_with(at: @batch_at(), max_bytes: size, chunk => checksum.add(chunk))
+  if @record.pending != checksum.digest() { fail Refusal.damaged }
+}
+
+pub fn Journal.read_batch(self, at: Size, edit into: [u8]) {
+  if @file.read_at(@batch_at() + at, edit into) < into.size { fail Refusal.damaged }
+}
+
+pub fn Journal.read_spill(self, at: Size, edit into: [u8]) {
+  if @file.read_at(@plan.head_bytes() + at, edit into) < into.size { fail Refusal.damaged }
+}
+
+pub fn Journal.write_spill(self, at: Size, cells: [u8]) {
+  require at + cells.size <= @plan.spill_bytes
+
+  @file.write_at(@plan.head_bytes() + at, cells)
+}
+
+pub fn Journal.sync_spill(self) {
+  if @plan.spill_bytes > 0 { @file.sync() }
+}
+
+// Gives back the scratch space.
+pub fn Journal.shrink(self) {
+  require @is_finished()
+
+  @file.resize(@plan.head_bytes())
+  @file.sync()
+}
+
+// A sealed part has a checksum, a size and the contents, and then zeros to fill its room.
+const seal_bytes = 12
+
+fn seal(contents: [u8], seed: u64, room: Size) -> List<u8> {
+  require seal_bytes + contents.size <= room
+
+  var sealed = List<u8>()
+  sealed.put_le64(xxh.xxh64(contents, seed))
+  sealed.put_le32(u32(contents.size))
+  sealed.extend(contents)
+  sealed.grow_to(room, 0)
+  sealed
+}
+
+// Returns none if it's torn or damaged.
+fn read_sealed(file: io.File, at: Int, seed: u64) -> List<u8>? {
+  head = try file.read_exact(at, seal_bytes)
+  size = Int(head.load_le32(8))
+
+  // The size may be damaged too, so no memory is taken for it until the checksum has matched.
+  var checksum = xxh.Xxh64.new(seed)
+  file.read_with(at: at + seal_bytes, max_bytes: size, chunk => checksum.add(chunk))
+  if checksum.digest() != head.load_le64(0) { return none }
+  file.read_exact(at + seal_bytes, size)
+}
