@@ -32,6 +32,12 @@ pub data Runs { starts: List<Size>, size: Size }
 
 pub fn Runs.total(self) -> Size { @starts.size * @size }
 
+// Where a cell would be if the runs were laid end to end, or none if it isn't in them.
+pub fn Runs.offset_of(self, place: Size) -> Size? {
+  at = try @starts.find_where(start => start <= place < start + @size)
+  at * @size + (place - @starts[at])
+}
+
 // A batch reads its sources, rearranges them in memory, and writes its targets.
 pub data Batch {
   sources: Runs,
