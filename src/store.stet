@@ -1,0 +1,134 @@
+// An array and its journal, which between them hold every cell at every moment.
+import io
+import ./journal { Journal, Record }
+import ./passes { Batch, Runs }
+import ./refusal { Refusal }
+import ./request { Array }
+import ./samples { Samples }
+
+pub type Store {
+  file: io.File,
+  pub readonly journal: Journal,
+  pending: Batch?,  // a batch that an earlier run saved in the journal, and may have partly written
+  samples: Samples,
+}
+
+pub fn read_file(file: io.File, at: Size, edit into: [u8]) {
+  if file.read_at(at, edit into) < into.size { fail file.error(:changed) }
+}
+
+pub fn fingerprint(file: io.File, array: Array) -> u64 {
+  samples
+    .collect(array, (place, edit into) => read_file(file, place * array.cell_size, edit into))
+    .fingerprint()
+}
+
+// Checks that the two belong together. It writes nothing.
+pub fn open(take file: io.File, take journal: Journal) -> Store {
+  array = journal.plan.request.array
+  if file.size() != array.bytes() { fail Refusal.wrong_file }
+
+  var pending: Batch? = none
+  if journal.record.pending is not none {
+    progress = journal.record.progress
+    batch = journal.plan.passes[progress.pass].batch(progress.cursor)
+    journal.check_batch(batch.targets.total() * array.cell_size)
+    pending = batch
+  }
+
+  samples = samples.collect(
+    array,
+    (place, edit into) => read_place(file, journal, pending, place, edit into),
+  )
+  if samples.fingerprint() != journal.record.fingerprint { fail Refusal.wrong_file }
+  Store { file, journal, pending, samples }
+}
+
+// Reads a cell by its position in the original array.
+pub fn Store.read_cell(self, cell: Size, edit into: [u8]) {
+  saved = @journal.record.progress
+  progress = if @pending is some(batch) { saved.after(batch) } else { saved }
+  read_place(@file, @journal, @pending, @journal.plan.locate(progress, cell), edit into)
+}
+
+// Reads a cell as it will be once the pending batch is written.
+fn read_place(file: io.File, journal: Journal, pending: read Batch?, place: Size, edit into: [u8]) {
+  cell_size = journal.plan.request.array.cell_size
+  if pending is some(batch) and batch.targets.offset_of(place) is some(offset) {
+    journal.read_batch(offset * cell_size, edit into)
+  } else {
+    read_padded(file, journal, place * cell_size, edit into)
+  }
+}
+
+// The padded array is the file, followed by the journal's spill.
+fn read_padded(file: io.File, journal: Journal, at: Size, edit into: [u8]) {
+  end = journal.plan.request.array.bytes()
+  in_file = (end - at).clamp(0, into.size)
+  if in_file > 0 { read_file(file, at, edit into[..in_file]) }
+  if in_file < into.size { journal.read_spill(at + in_file - end, edit into[in_file..]) }
+}
+
+fn Store.write_padded(self, at: Size, cells: [u8]) {
+  end = @journal.plan.request.array.bytes()
+  in_file = (end - at).clamp(0, cells.size)
+  if in_file > 0 { @file.write_at(at, cells[..in_file]) }
+  if in_file < cells.size { @journal.write_spill(at + in_file - end, cells[in_file..]) }
+}
+
+// Works until the job is finished, or it has done `max_batches`.
+pub fn Store.advance(edit self, max_batches: Size?) {
+  size = if @journal.is_finished() { 0 } else { @journal.plan.batch_bytes }
+  var input = List.filled(size, u8(0)), output = List.filled(size, u8(0)), done = 0
+  while not @journal.is_finished() and max_batches != done {
+    batch = if @pending.take() is some(saved) {
+      @journal.read_batch(0, edit output[..@bytes_of(saved.targets)])
+      saved
+    } else {
+      @stage_next(edit input, edit output)
+    }
+
+    @apply(batch, output[..@bytes_of(batch.targets)])
+    done += 1
+  }
+
+  if @journal.is_finished() { @journal.shrink() }
+}
+
+fn Store.bytes_of(self, runs: Runs) -> Size { runs.total() * @journal.plan.request.array.cell_size }
+
+// Works out the next batch in `output`, and saves it in the journal.
+fn Store.stage_next(edit self, edit input: [u8], edit output: [u8]) -> Batch {
+  progress = @journal.record.progress
+  cell_size = @journal.plan.request.array.cell_size
+  pass = @journal.plan.passes[progress.pass]
+  batch = pass.batch(progress.cursor)
+
+  run_bytes = batch.sources.size * cell_size
+  for at, start in batch.sources.starts {
+    read_padded(@file, @journal, start * cell_size, edit input[at * run_bytes..][..run_bytes])
+  }
+
+  edit cells = output[..@bytes_of(batch.targets)]
+  pass.rearrange(batch, cell_size, input[..@bytes_of(batch.sources)], edit cells)
+  @samples.note_write(batch.targets, cells)
+  checksum = @journal.save_batch(cells)
+  @journal.commit(Record { progress, pending: checksum, fingerprint: @samples.fingerprint() })
+  batch
+}
+
+// Writes the journal's pending batch to its place. That can be done any number of times.
+fn Store.apply(edit self, batch: Batch, cells: [u8]) {
+  require @journal.record.pending is not none
+
+  cell_size = @journal.plan.request.array.cell_size
+  run_bytes = batch.targets.size * cell_size
+  for at, start in batch.targets.starts {
+    @write_padded(start * cell_size, cells[at * run_bytes..][..run_bytes])
+  }
+
+  @file.sync()
+  @journal.sync_spill()
+  record = @journal.record
+  @journal.commit(Record { ..record, progress: record.progress.after(batch), pending: none })
+}
