@@ -1,5 +1,6 @@
 // What a plan costs if it runs without a stop. All but the time are upper bounds.
-import ./plan { Plan, block_bytes }
+import ./plan as plans { Plan, block_bytes }
+import ./samples
 
 // The disk that times are estimated for, which is a modest SSD.
 const bytes_per_second = 500e6
@@ -23,9 +24,12 @@ pub fn of(plan: Plan) -> Cost {
     runs += work.runs
   }
 
+  // The file is sampled once for the new journal, and again when that's opened.
+  bytes_read = bytes + plan.head_bytes() + 2 * samples.size(plan.request.array)
+
   // Each batch goes to the journal and then to its place, and writes two copies of two records.
-  bytes_read = bytes
-  bytes_written = plan.journal_bytes() + 2 * bytes + batches * 4 * block_bytes
+  // Opening the journal writes one more.
+  bytes_written = plan.journal_bytes() + 2 * bytes + (4 * batches + 1) * block_bytes
   syncs = syncs_per_job + batches * syncs_per_batch
   seconds = F64(bytes_read + bytes_written) / bytes_per_second
     + F64(2 * runs) * seconds_per_request

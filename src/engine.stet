@@ -1,0 +1,86 @@
+// What each command does to an array and its journal.
+import file_details
+import io
+import ./journal { Journal, Record }
+import ./plan { Plan }
+import ./planner
+import ./refusal { Refusal }
+import ./request { Request }
+import ./store
+
+pub data Status { plan: Plan, record: Record }
+
+fn status_of(journal: Journal) -> Status { Status { plan: journal.plan, record: journal.record } }
+
+// Starts the job, or goes on with it if it has been started. A finished job is left as it is.
+pub fn run(path: Path, request: Request, max_batches: Size?) -> Status {
+  plan = planner.choose(request)
+  file = own(path)
+  if journal.open_to_write(path) is some(existing) {
+    check_same_job(existing, request)
+  } else {
+    begin(path, file, plan)
+  }
+
+  proceed(path, file, max_batches)
+}
+
+pub fn resume(path: Path, max_batches: Size?) -> Status { proceed(path, own(path), max_batches) }
+
+pub fn status(path: Path) -> Status {
+  file = open_to_read(path)
+  status_of(store.open(file, journal.open_to_read(path) else fail Refusal.no_job).journal)
+}
+
+// A journal is found by its array's name, so a second name would hide a job that's under way.
+fn check_name(path: Path) {
+  metadata = file_details.metadata(path, false) else fail io.error(path, :missing)
+  if metadata.kind is :link { fail Refusal.symbolic_link }
+  if metadata.kind is not :file { fail io.error(path, :not_file) }
+  if metadata.links > 1 { fail Refusal.hard_link }
+}
+
+fn open_to_read(path: Path) -> io.File {
+  check_name(path)
+  io.open(path)
+}
+
+// Keeps out other runs until the file is dropped. It doesn't keep out readers.
+fn own(path: Path) -> io.File {
+  check_name(path)
+  file = io.open_to_write(path, create: false)
+  file.lock(0s) catch io.Error { reason: :busy, .. } { fail Refusal.busy }
+  file
+}
+
+fn check_same_job(existing: Journal, request: Request) {
+  plan = existing.plan
+  if plan.request.array != request.array or plan.request.order != request.order {
+    fail if existing.is_finished() { Refusal.other_job_finished } else { Refusal.other_job }
+  }
+
+  is_over =
+    plan.memory_bytes() > request.limits.memory or plan.journal_bytes() > request.limits.scratch
+  if is_over and not existing.is_finished() { fail Refusal.lower_limits }
+}
+
+fn begin(path: Path, file: io.File, plan: Plan) {
+  array = plan.request.array
+  if file.size() != array.bytes() { fail Refusal.wrong_size }
+
+  // Whoever wrote the cells may not have synced them.
+  file.sync()
+
+  // Moving cells into a hole takes more of the disk.
+  holes = array.bytes() - 512 * file_details.metadata_of(file).blocks
+  if holes > plan.request.limits.scratch - plan.journal_bytes() { fail Refusal.sparse }
+
+  journal.create(path, plan, store.fingerprint(file, array))
+}
+
+fn proceed(path: Path, take file: io.File, max_batches: Size?) -> Status {
+  var opened = store.open(file, journal.open_to_write(path) else fail Refusal.no_job)
+  opened.journal.settle(path)
+  opened.advance(max_batches)
+  status_of(opened.journal)
+}

@@ -1,0 +1,132 @@
+import system { FakeDisk }
+import ./cost
+import ./model { Sample, SmallLength }
+import ./planner { NoPlanFits }
+import ./request { Array, Limits }
+
+with Fs, Disk, FileInfo, FileControl = FakeDisk.new()
+
+const matrix = Request {
+  array: Array { shape: [5, 7], cell_size: 3 },
+  order: [1, 0],
+  limits: Limits { memory: plan.program_bytes + 60, scratch: 1 << 20 },
+}
+
+fn put_original(array: Array) {
+  io.save("a", model.cell_bytes(model.numbers(array.cells()), array.cell_size))
+}
+
+fn expect_reordered(request: Request) {
+  array = request.array
+  expect Fs.files["a"]
+    == model.cell_bytes(model.reordered(array.shape, request.order), array.cell_size)
+}
+
+fn expect_untouched(action: fn()) {
+  before = copy Fs.files
+  writes = Disk.write_at.calls.size
+  action()
+  expect Fs.files == before and Disk.write_at.calls.size == writes
+}
+
+fn sync_count() -> Int {
+  Disk.sync.calls.size + Disk.sync_yielding.calls.size + Disk.sync_parent.calls.size
+}
+
+test "a job reorders its file, within its limits and its preview" (
+  sample: Sample,
+  cell_size: SmallLength,
+  spare_memory: u8,
+  spare_scratch: u8,
+) {
+  array = Array { shape: sample.shape(), cell_size }
+  room = 2 * cell_size + array.bytes() / 32
+  limits = Limits {
+    memory: plan.program_bytes + 2 * room + spare_memory,
+    scratch: 3 * 4096 + room + spare_scratch,
+  }
+
+  request = Request { array, order: sample.order(), limits }
+  put_original(array)
+  Fs.free_bytes = limits.scratch
+  (earlier_writes, earlier_syncs) = (Disk.write_at.calls.size, sync_count())
+
+  price = cost.of(run("a", request, none).plan)
+  expect_reordered(request)
+  expect Fs.files.keys().sorted() == ["a", "a.transpose"]
+
+  read = Disk.read_at.calls.sum(call => if call.result is :ok(n) { n } else { 0 })
+    + Disk.read_at_yielding.calls.sum(call => if call.result is :ok(n) { n } else { 0 })
+  written = Disk.write_at.calls[earlier_writes..].sum(call => call.args.data.size)
+  expect 0 < read <= price.bytes_read
+  expect 0 < written <= price.bytes_written
+  expect 0 < sync_count() - earlier_syncs <= price.syncs
+}
+
+test "running a job again never reorders the file twice" {
+  square = Request { ..matrix, array: Array { shape: [6, 6], cell_size: 3 } }
+  put_original(square.array)
+  for max_batches in [0, 1, 1, 100, 100] { _ = run("a", square, max_batches) }
+  expect resume("a", none).record == status("a").record
+  expect_reordered(square)
+}
+
+test "a job that can't start leaves the file untouched" {
+  put_original(matrix.array)
+  expect_untouched(() => {
+    expect run(
+      "a",
+      Request { ..matrix, limits: Limits { memory: 1 << 30, scratch: 100 } },
+      none,
+    ) fails NoPlanFits { .. }
+    expect run(
+      "a",
+      Request { ..matrix, array: Array { shape: [5, 7], cell_size: 4 } },
+      none,
+    ) fails Refusal.wrong_size
+    expect resume("a", none) fails Refusal.no_job
+    expect status("a") fails Refusal.no_job
+    expect run("b", matrix, none) fails io.Error { reason: :missing, .. }
+    expect run(".", matrix, none) fails io.Error { reason: :not_file, .. }
+
+    _owner = own("a")
+    expect run("a", matrix, none) fails Refusal.busy
+  })
+}
+
+test "a file with a second name is refused" {
+  put_original(matrix.array)
+  file_details.make_symlink("a", "soft")
+  expect_untouched(() => { expect run("soft", matrix, none) fails Refusal.symbolic_link })
+  file_details.make_hard_link("a", "hard")
+  expect_untouched(() => { expect run("a", matrix, none) fails Refusal.hard_link })
+}
+
+test "a job isn't replaced by another, or resumed above new limits" {
+  other = Request { ..matrix, array: Array { shape: [7, 5], cell_size: 3 } }
+  tighter = Request {
+    ..matrix,
+    limits: Limits { ..matrix.limits, memory: plan.program_bytes + 12 },
+  }
+
+  put_original(matrix.array)
+  _ = run("a", matrix, 1)
+  expect_untouched(() => {
+    expect run("a", other, none) fails Refusal.other_job
+    expect run("a", tighter, none) fails Refusal.lower_limits
+  })
+
+  _ = run("a", Request { ..matrix, limits: Limits { memory: 1 << 30, scratch: 1 << 30 } }, none)
+  expect_untouched(() => {
+    expect run("a", other, none) fails Refusal.other_job_finished
+  })
+
+  expect_reordered(matrix)
+}
+
+test "a private array has a private journal" {
+  put_original(matrix.array)
+  file_details.chmod("a", 0o600)
+  _ = run("a", matrix, 1)
+  expect file_details.metadata("a.transpose", false)?.mode == 0o600
+}
