@@ -2,14 +2,19 @@ import cli
 import io
 import system
 import ./arguments { ByteCount, Numbers }
+import ./engine
 import ./permutation { Length }
 import ./planner { NoPlanFits }
+import ./refusal { Refusal }
 import ./report
 import ./request { Array, Limits, Request }
 
 // Reorders the axes of an array inside its own file, and resumes after any kill.
 type Command =
-  | plan(Job)  // preview a job's passes and cost
+  | plan(Job)                       // preview a job's passes and cost
+  | run(file: cli.File, Job, Pace)  // start a job, or go on with it
+  | resume(file: cli.File, Pace)    // go on with a job, as it was started
+  | status(file: cli.File)          // say how far a job has got
 
 data Job {
   shape: Numbers,  // the length of each axis, with the last varying fastest
@@ -17,6 +22,11 @@ data Job {
   order: Numbers,  // the old axes in their new order, counting from 0
   memory: ByteCount = ByteCount { bytes: 256 << 20 },  // the most memory to use
   scratch: ByteCount = ByteCount { bytes: 128 << 20 },  // the most disk space to add
+}
+
+// stop after this many batches
+data Pace {
+  batches: Size?,  // stop after this many batches
 }
 
 Command is cli.Cli
@@ -55,6 +65,9 @@ fn Job.request(self) -> Request {
 fn perform(command: Command) -> Text {
   match command {
     :plan(job) => report.preview(planner.choose(job.request()))
+    :run(file, job, pace) => report.status(engine.run(file.path(), job.request(), pace.batches))
+    :resume(file, pace) => report.status(engine.resume(file.path(), pace.batches))
+    :status(file) => report.status(engine.status(file.path()))
   }
 }
 
@@ -66,11 +79,13 @@ fn main() -> u8 {
   command = cli.read<Command>("transpose") catch e { return cli.report(e) }
   output = perform(command) catch e {
     return match e {
+      io.Error(error) => complain(1, error.unquoted())
       Misuse(misuse) => complain(2, misuse.message)
       NoPlanFits(least) => complain(
         3,
         "no plan fits: it takes at least --memory {least.memory} --scratch {least.scratch}",
       )
+      Refusal(refusal) => complain(4, refusal.message)
     }
   }
 

@@ -1,7 +1,21 @@
 // These tests run the real main on a simulated machine.
-import server/scenarios { CommandResult, run_command }
+import tasks
+import server/scenarios { CommandResult, power_loss, read_file_bytes, run_command, write_file }
+import ./model
 
-fn with_tool(scene: fn()) { scenarios.run(main, autostart: false, scene) }
+// A 5 by 7 matrix of 3-byte cells, with room for 16 of them in a batch.
+const job = "--shape 5,7 --cell 3 --order 1,0 --scratch 12336"
+
+fn original() -> List<u8> { model.cell_bytes(model.numbers(35), 3) }
+
+fn transposed() -> List<u8> { model.cell_bytes(model.reordered([5, 7], [1, 0]), 3) }
+
+fn with_tool(scene: fn()) {
+  scenarios.run(main, autostart: false, () => {
+    write_file("a", original())
+    scene()
+  })
+}
 
 fn refused(exit_code: Int, message: Str) -> CommandResult {
   CommandResult { exit_code, stderr: "transpose: {message}\n" }
@@ -43,5 +57,56 @@ test "a job that makes no sense, or doesn't fit, is refused" with scenarios {
       expect run_command("plan --shape 3,4 --cell 8 --order 1,0 {limit}")
         == refused(3, "no plan fits: it takes at least --memory 4194336 --scratch 12304")
     }
+  })
+}
+
+test "a job is started, looked at and resumed" with scenarios {
+  with_tool(() => {
+    expect run_command("status a") == refused(4, "no job has been started on the file")
+    started = run_command("run a {job} --batches 1")
+    expect started.stdout.lines() == [
+      "array    5 x 7 cells of 3 B, 105 B in all",
+      "becomes  7 x 5",
+      "state    unfinished, in pass 1 of 1",
+      "pass 1   move 35 pages of 3 B around cycles",
+      "batches  1 done, of at most 3",
+    ]
+    expect run_command("status a") == started
+
+    expect run_command("resume a").stdout.ends_with("state    finished\n")
+    expect read_file_bytes("a") == transposed()
+    expect run_command("resume b") == refused(1, "b: no such file or folder")
+  })
+}
+
+test "if no plan fits, the file is left untouched" with scenarios {
+  with_tool(() => {
+    expect run_command("run a {job} --memory 1K").exit_code == 3
+    expect read_file_bytes("a") == original() and read_file_bytes("a.transpose") is none
+  })
+}
+
+test "whatever fails, running the same command again finishes the job" with scenarios {
+  with_tool(() => {
+    first = simulate(() => run_command("run a {job}"))
+    if first.exit_code == 0 {
+      power_loss()
+      expect read_file_bytes("a") == transposed()
+    }
+
+    expect run_command("run a {job}").exit_code == 0
+    power_loss()
+    expect read_file_bytes("a") == transposed()
+    expect read_file_bytes("a.transpose")?.size == 3 * 4096
+    expect read_file_bytes("a.transpose-draft") is none
+  })
+}
+
+test "runs that overlap reorder the file once" with scenarios {
+  with_tool(() => {
+    results = simulate(only: [], () => tasks.map_index(3, _ => run_command("run a {job}")))
+    busy = refused(4, "another run is working on the file")
+    expect results.all(result => result.exit_code == 0 or result == busy)
+    expect read_file_bytes("a") == transposed()
   })
 }

@@ -146,15 +146,16 @@ fn paddings(lengths: [Length], padded: [Length], order: [Size]) -> List<Rows> {
   all
 }
 
-// `pass` is the number of passes that are finished, and `cursor` is for the next one.
-pub data Progress { pass: Size = 0, cursor: passes.Cursor = passes.Cursor {} }
+pub data Progress {
+  pass: Size = 0,                            // the number of passes that are finished
+  cursor: passes.Cursor = passes.Cursor {},  // in the next one
+  batches: Size = 0,                         // in all, to show the user
+}
 
 pub fn Progress.after(self, batch: passes.Batch) -> Progress {
-  if batch.next is some(cursor) {
-    Progress { pass: @pass, cursor }
-  } else {
-    Progress { pass: @pass + 1 }
-  }
+  batches = @batches + 1
+  cursor = batch.next else return Progress { pass: @pass + 1, batches }
+  Progress { pass: @pass, cursor, batches }
 }
 
 // Where a cell of the original array is now.

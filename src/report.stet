@@ -1,6 +1,7 @@
 // The text that the commands print.
 import printf
 import ./cost
+import ./engine { Status }
 import ./passes { Pass }
 import ./permutation { Length }
 import ./plan { Plan }
@@ -25,6 +26,16 @@ pub fn preview(plan: Plan) -> Text {
   text.add(line("batches", "at most {price.batches}, with {price.syncs} syncs"))
   text.add(line("time", "about {duration(price.seconds)} on a modest SSD"))
   text
+}
+
+pub fn status(status: Status) -> Text {
+  Status { plan, record } = status
+  text = job(plan.request)
+  pass = plan.passes.get(record.progress.pass) else return text + line("state", "finished")
+  text
+    + line("state", "unfinished, in pass {record.progress.pass + 1} of {plan.passes.size}")
+    + line("pass {record.progress.pass + 1}", action(pass, plan.request.array.cell_size))
+    + line("batches", "{record.progress.batches} done, of at most {cost.of(plan).batches}")
 }
 
 fn job(request: Request) -> Text {
