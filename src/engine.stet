@@ -5,7 +5,7 @@ import ./journal { Journal, Record }
 import ./plan { Plan }
 import ./planner
 import ./refusal { Refusal }
-import ./request { Request }
+import ./request { Array, Request }
 import ./store
 
 pub data Status { plan: Plan, record: Record }
@@ -30,6 +30,41 @@ pub fn resume(path: Path, max_batches: Size?) -> Status { proceed(path, own(path
 pub fn status(path: Path) -> Status {
   file = open_to_read(path)
   status_of(store.open(file, journal.open_to_read(path) else fail Refusal.no_job).journal)
+}
+
+// Reads cells by their indexes in the original shape, even while a run is moving them. Until a job
+// has been started, that shape has to be `stated`.
+pub fn read_cells(path: Path, stated: read Array?, indexes: [List<Size>]) -> List<List<u8>> {
+  file = open_to_read(path)
+  if stated is some(array) and not io.exists(journal.path_for(path)) {
+    if file.size() != array.bytes() { fail Refusal.wrong_size }
+    cells = gather(
+      array,
+      indexes,
+      (cell, edit into) => store.read_file(file, cell * array.cell_size, edit into),
+    )
+
+    // A job that started meanwhile may have moved them.
+    if not io.exists(journal.path_for(path)) { return cells }
+  }
+
+  opened = store.open(file, journal.open_to_read(path) else fail Refusal.no_job)
+  array = opened.journal.plan.request.array
+  if stated is some(other) and other != array { fail Refusal.other_shape }
+  gather(array, indexes, (cell, edit into) => opened.read_cell(cell, edit into))
+}
+
+fn gather(
+  array: Array,
+  indexes: [List<Size>],
+  read_cell: fn(Size, edit [u8]) fails io.Error | Refusal,
+) -> List<List<u8>> {
+  indexes.map(index => {
+    cell = array.cell_at(index) else fail Refusal.no_such_cell
+    var bytes = List.filled(array.cell_size, u8(0))
+    read_cell(cell, edit bytes)
+    bytes
+  })
 }
 
 // A journal is found by its array's name, so a second name would hide a job that's under way.

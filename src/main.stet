@@ -11,10 +11,13 @@ import ./request { Array, Limits, Request }
 
 // Reorders the axes of an array inside its own file, and resumes after any kill.
 type Command =
-  | plan(Job)                       // preview a job's passes and cost
-  | run(file: cli.File, Job, Pace)  // start a job, or go on with it
-  | resume(file: cli.File, Pace)    // go on with a job, as it was started
-  | status(file: cli.File)          // say how far a job has got
+  | plan(Job)                                 // preview a job's passes and cost
+  | run(file: cli.File, Job, Pace)            // start a job, or go on with it
+  | resume(file: cli.File, Pace)              // go on with a job, as it was started
+  | status(file: cli.File)                    // say how far a job has got
+  | get(file: cli.File, index: Indexes, Get)  // print cells in hex, by their original indexes
+
+type Indexes = List<Numbers> where it.size > 0
 
 data Job {
   shape: Numbers,  // the length of each axis, with the last varying fastest
@@ -29,7 +32,13 @@ data Pace {
   batches: Size?,  // stop after this many batches
 }
 
+data Get {
+  shape: Numbers?,  // the original shape, in case no job has been started
+  cell: Length?,    // the bytes in one cell, likewise
+} where (shape is none) == (cell is none), "--shape and --cell go together"
+
 Command is cli.Cli
+Get is cli.Cli { shape as "--shape N,N,...", cell as "--cell BYTES" }
 
 Job is cli.Cli {
   shape as "--shape N,N,...",
@@ -62,12 +71,17 @@ fn Job.request(self) -> Request {
   }
 }
 
+fn Get.array(self) -> Array? { array_of(try @shape, try @cell) }
+
 fn perform(command: Command) -> Text {
   match command {
     :plan(job) => report.preview(planner.choose(job.request()))
     :run(file, job, pace) => report.status(engine.run(file.path(), job.request(), pace.batches))
     :resume(file, pace) => report.status(engine.resume(file.path(), pace.batches))
     :status(file) => report.status(engine.status(file.path()))
+    :get(file, indexes, get) => {
+      report.cells(engine.read_cells(file.path(), get.array(), indexes.map(index => index.values)))
+    }
   }
 }
 

@@ -1,4 +1,6 @@
 // These tests run the real main on a simulated machine.
+import codec
+import sim
 import tasks
 import server/scenarios { CommandResult, power_loss, read_file_bytes, run_command, write_file }
 import ./model
@@ -15,6 +17,12 @@ fn with_tool(scene: fn()) {
     write_file("a", original())
     scene()
   })
+}
+
+fn expect_every_cell() {
+  indexes = model.indexes([5, 7]).map(index => "{index[0]},{index[1]}").join(" ")
+  stdout = original().chunks(3).map(cell => "{codec.hex(cell)}\n").join("")
+  expect run_command("get a --shape 5,7 --cell 3 {indexes}") == CommandResult { stdout }
 }
 
 fn refused(exit_code: Int, message: Str) -> CommandResult {
@@ -86,9 +94,10 @@ test "if no plan fits, the file is left untouched" with scenarios {
   })
 }
 
-test "whatever fails, running the same command again finishes the job" with scenarios {
+test "whatever fails, every cell reads back, and the same command finishes the job" with scenarios {
   with_tool(() => {
     first = simulate(() => run_command("run a {job}"))
+    expect_every_cell()
     if first.exit_code == 0 {
       power_loss()
       expect read_file_bytes("a") == transposed()
@@ -108,5 +117,54 @@ test "runs that overlap reorder the file once" with scenarios {
     busy = refused(4, "another run is working on the file")
     expect results.all(result => result.exit_code == 0 or result == busy)
     expect read_file_bytes("a") == transposed()
+  })
+}
+
+test "a cell has the same index before, during and after its job" with scenarios {
+  with_tool(() => {
+    expect run_command("get a 0,1") == refused(4, "no job has been started on the file")
+    expect run_command("get a 0,1 --shape 5,7").exit_code == 2
+    expect run_command("get a 0,1 --shape 5,7 --cell 2")
+      == refused(4, "the file's size isn't the product of --shape and --cell")
+    for _ in 0..5 {
+      expect_every_cell()
+      expect run_command("run a {job} --batches 1").exit_code == 0
+      expect run_command("get a 0,1 4,6") == CommandResult { stdout: "010305\n224568\n" }
+    }
+
+    for index in ["5,0", "0,7", "0", "0,0,0"] {
+      expect run_command("get a {index}")
+        == refused(4, "an index is outside the array's original shape")
+    }
+
+    expect run_command("get a 0,1 --shape 7,5 --cell 3")
+      == refused(4, "the file's job was started with a different --shape or --cell")
+  })
+}
+
+test "cells read back while a run is moving them" with scenarios {
+  with_tool(() => {
+    _ = simulate(only: [], () => tasks.map_index(3, at => {
+      if at == 0 { expect run_command("run a {job}").exit_code == 0 } else { expect_every_cell() }
+    }))
+
+    expect read_file_bytes("a") == transposed()
+  })
+}
+
+test "a run that begins partway through a read doesn't change what it reads" with scenarios {
+  with_tool(() => {
+    if each(false, true) { expect run_command("run a {job} --batches 1").exit_code == 0 }
+    operation = each(1..=80)
+    (_, run) = sim.pause_at_file_operation(
+      operation,
+      1s,
+      () => expect_every_cell(),
+      _ => run_command("run a {job}"),
+    )
+    if operation == 80 { expect run is none }  // So no operation was left out.
+    if run is some(result) {
+      expect result.exit_code == 0 and read_file_bytes("a") == transposed()
+    }
   })
 }

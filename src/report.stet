@@ -1,4 +1,5 @@
 // The text that the commands print.
+import codec
 import printf
 import ./cost
 import ./engine { Status }
@@ -37,6 +38,8 @@ pub fn status(status: Status) -> Text {
     + line("pass {record.progress.pass + 1}", action(pass, plan.request.array.cell_size))
     + line("batches", "{record.progress.batches} done, of at most {cost.of(plan).batches}")
 }
+
+pub fn cells(all: [List<u8>]) -> Text { all.map(cell => "{codec.hex(cell)}\n").join("") }
 
 fn job(request: Request) -> Text {
   array = request.array
