@@ -32,6 +32,17 @@ pub fn status(path: Path) -> Status {
   status_of(store.open(file, journal.open_to_read(path) else fail Refusal.no_job).journal)
 }
 
+// Removes a finished job's journal, which is all that keeps that job from being run again. The file
+// isn't compared with it, since it may hold a new array by now.
+pub fn forget(path: Path) {
+  _owner = own(path)
+  if journal.open_to_write(path) is some(existing) and not existing.is_finished() {
+    fail Refusal.unfinished
+  }
+
+  journal.remove(path)
+}
+
 // Reads cells by their indexes in the original shape, even while a run is moving them. Until a job
 // has been started, that shape has to be `stated`.
 pub fn read_cells(path: Path, stated: read Array?, indexes: [List<Size>]) -> List<List<u8>> {

@@ -11,11 +11,12 @@ import ./request { Array, Limits, Request }
 
 // Reorders the axes of an array inside its own file, and resumes after any kill.
 type Command =
-  | plan(Job)                                 // preview a job's passes and cost
-  | run(file: cli.File, Job, Pace)            // start a job, or go on with it
-  | resume(file: cli.File, Pace)              // go on with a job, as it was started
-  | status(file: cli.File)                    // say how far a job has got
+  | plan(Job)  // preview a job's passes and cost
+  | run(file: cli.File, Job, Pace)  // start a job, or go on with it
+  | resume(file: cli.File, Pace)  // go on with a job, as it was started
+  | status(file: cli.File)  // say how far a job has got
   | get(file: cli.File, index: Indexes, Get)  // print cells in hex, by their original indexes
+  | forget(file: cli.File)  // remove a finished job's journal, to allow another job
 
 type Indexes = List<Numbers> where it.size > 0
 
@@ -81,6 +82,10 @@ fn perform(command: Command) -> Text {
     :status(file) => report.status(engine.status(file.path()))
     :get(file, indexes, get) => {
       report.cells(engine.read_cells(file.path(), get.array(), indexes.map(index => index.values)))
+    }
+    :forget(file) => {
+      engine.forget(file.path())
+      ""
     }
   }
 }

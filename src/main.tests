@@ -2,7 +2,9 @@
 import codec
 import sim
 import tasks
-import server/scenarios { CommandResult, power_loss, read_file_bytes, run_command, write_file }
+import server/scenarios {
+  CommandResult, check_concurrent, power_loss, read_file_bytes, run_command, write_file,
+}
 import ./model
 
 // A 5 by 7 matrix of 3-byte cells, with room for 16 of them in a batch.
@@ -167,4 +169,51 @@ test "a run that begins partway through a read doesn't change what it reads" wit
       expect result.exit_code == 0 and read_file_bytes("a") == transposed()
     }
   })
+}
+
+test "only a finished job can be forgotten, and then the file can be put back" with scenarios {
+  with_tool(() => {
+    expect run_command("run a {job} --batches 1").exit_code == 0
+    expect run_command("forget a") == refused(
+      4,
+      "the job is unfinished, and the cells can't be put in order without its journal",
+    )
+    expect run_command("resume a").exit_code == 0
+
+    back = "run a --shape 7,5 --cell 3 --order 1,0"
+    expect run_command(back)
+      == refused(4, "a different job has reordered the file, so forget that first")
+    expect run_command("forget a") == CommandResult {}
+    expect read_file_bytes("a.transpose") is none
+    expect run_command(back).exit_code == 0
+    expect read_file_bytes("a") == original()
+  })
+}
+
+test "new results in an old file aren't mistaken for a finished job" with scenarios {
+  with_tool(() => {
+    expect run_command("run a {job}").exit_code == 0
+    write_file("a", original())
+    expect run_command("run a {job}")
+      == refused(4, "the file isn't as its journal left it, so it was changed or replaced")
+    expect run_command("forget a") == CommandResult {}
+    expect run_command("run a {job}").exit_code == 0
+    expect read_file_bytes("a") == transposed()
+  })
+}
+
+table Concurrent | arguments: Str {
+  run            | "run a --shape 5,7 --cell 3 --order 1,0"
+  other_run      | "run a --shape 7,5 --cell 3 --order 1,0"
+  resume         | "resume a"
+  forget         | "forget a"
+}
+
+test "two commands at once act as if one ran after the other" (
+  first: Concurrent,
+  second: Concurrent,
+) with scenarios {
+  with_tool(() => check_concurrent(first.arguments, second.arguments, busy: [
+    "another run is working",
+  ]))
 }

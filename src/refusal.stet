@@ -10,6 +10,7 @@ pub table Refusal    | message: Str {
   other_job          | "a different job is unfinished, so resume that first"
   other_job_finished | "a different job has reordered the file, so forget that first"
   lower_limits       | "the job was started with higher limits, and its plan doesn't fit these"
+  unfinished         | "the job is unfinished, and the cells can't be put in order without its journal"
   other_shape        | "the file's job was started with a different --shape or --cell"
   no_such_cell       | "an index is outside the array's original shape"
   damaged            | "the journal is damaged"
