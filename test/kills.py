@@ -1,0 +1,101 @@
+#!/usr/bin/env python3
+"""Kills the built program, $PROGRAM, again and again as it reorders real files.
+
+Each cell holds its own number. Cells are read back while the job runs and after each kill, and
+the memory and the journal are watched throughout. With --large, the files take gigabytes.
+"""
+import array
+import itertools
+import math
+import os
+import random
+import subprocess
+import sys
+import time
+
+PROGRAM = os.environ["PROGRAM"]
+MIB = 1 << 20
+rng = random.Random(1)
+
+
+def commas(numbers):
+    return ",".join(map(str, numbers))
+
+
+def strides(shape):
+    return [math.prod(shape[axis + 1:]) for axis in range(len(shape))]
+
+
+def rows(shape, order):
+    """The rows of the array with its axes in this order, as bytes."""
+    *outer, (length, step) = [(shape[axis], strides(shape)[axis]) for axis in order]
+    for starts in itertools.product(*[range(0, n * stride, stride) for n, stride in outer]):
+        first = sum(starts)
+        yield array.array("Q", range(first, first + length * step, step)).tobytes()
+
+
+def check_cells(shape):
+    indexes = [[rng.randrange(length) for length in shape] for _ in range(50)]
+    indexes += [[0] * len(shape), [length - 1 for length in shape]]
+    command = [PROGRAM, "get", "a", "--shape", commas(shape), "--cell", "8", *map(commas, indexes)]
+    lines = subprocess.check_output(command, text=True).split()
+    seen = [int.from_bytes(bytes.fromhex(line), sys.byteorder) for line in lines]
+    assert seen == [sum(map(int.__mul__, index, strides(shape))) for index in indexes], shape
+
+
+def scratch_used():
+    for name in ["a.transpose-draft", "a.transpose"]:
+        try:
+            return os.path.getsize(name)
+        except FileNotFoundError:
+            pass
+    return 0
+
+
+def peak_memory(process):
+    with open(f"/proc/{process.pid}/status") as status:
+        peaks = [int(line.split()[1]) * 1024 for line in status if line.startswith("VmHWM")]
+    return max(peaks, default=0)  # A process that has just ended has none.
+
+
+def try_job(shape, order, memory, scratch):
+    with open("a", "wb") as file:
+        file.writelines(rows(shape, range(len(shape))))
+
+    command = [PROGRAM, "run", "a", "--shape", commas(shape), "--cell", "8", "--order", commas(order),
+               "--memory", str(memory), "--scratch", str(scratch)]
+    kills, peak, exit_code = 0, 0, None
+    while exit_code is None:
+        # The runs get longer, so the job finishes on a slow machine too.
+        deadline = time.monotonic() + rng.uniform(0, 0.004) * (kills + 1) ** 1.2
+        with subprocess.Popen(command, stdout=subprocess.DEVNULL) as process:
+            try:
+                while process.poll() is None and time.monotonic() < deadline:
+                    check_cells(shape)
+                    peak = max(peak, peak_memory(process))
+                    assert scratch_used() <= scratch
+                    assert os.path.getsize("a") == 8 * math.prod(shape)
+                exit_code = process.poll()
+            finally:
+                process.kill()
+        kills += exit_code is None
+        check_cells(shape)
+
+    assert exit_code == 0 and kills > 0 and 0 < peak <= memory, (exit_code, kills, peak)
+    with open("a", "rb") as file:
+        assert all(file.read(len(row)) == row for row in rows(shape, order)), shape
+    subprocess.check_call([PROGRAM, "forget", "a"])
+    assert not [name for name in os.listdir() if name.startswith("a.")]
+    os.remove("a")
+    print(f"{commas(shape)}: {kills} kills, and {peak / MIB:.1f} of {memory / MIB:.0f} MiB of memory")
+
+
+if sys.argv[1:] == ["--large"]:
+    try_job([20011, 19997], [1, 0], 256 * MIB, 128 * MIB)
+    try_job([8760, 256, 256], [1, 2, 0], 64 * MIB, 32 * MIB)
+else:
+    try_job([3001, 2999], [1, 0], 8 * MIB, 4 * MIB)
+    try_job([365, 120, 181], [1, 2, 0], 32 * MIB, 1 * MIB)
+    try_job([31, 37, 41, 101], [3, 1, 0, 2], 5 * MIB, 8 * MIB)
+    try_job([3, 2, 1000003], [1, 0, 2], 6 * MIB, 8 * MIB)
+    try_job([509, 503], [1, 0], 5 * MIB, 16384)
