@@ -6,10 +6,12 @@ import ./request { Array, Limits }
 
 with Fs, Disk, FileInfo, FileControl = FakeDisk.new()
 
+const five_by_seven = Array { shape: [5, 7], cell_size: 3 }
+
 const matrix = Request {
-  array: Array { shape: [5, 7], cell_size: 3 },
+  array: five_by_seven,
   order: [1, 0],
-  limits: Limits { memory: plan.program_bytes + 60, scratch: 1 << 20 },
+  limits: Limits { memory: plan.base_memory(five_by_seven) + 60, scratch: 1 << 20 },
 }
 
 fn put_original(array: Array) {
@@ -42,7 +44,7 @@ test "a job reorders its file, within its limits and its preview" (
   array = Array { shape: sample.shape(), cell_size }
   room = 2 * cell_size + array.bytes() / 32
   limits = Limits {
-    memory: plan.program_bytes + 2 * room + spare_memory,
+    memory: plan.base_memory(array) + 2 * room + spare_memory,
     scratch: 3 * 4096 + room + spare_scratch,
   }
 
@@ -106,7 +108,7 @@ test "a job isn't replaced by another, or resumed above new limits" {
   other = Request { ..matrix, array: Array { shape: [7, 5], cell_size: 3 } }
   tighter = Request {
     ..matrix,
-    limits: Limits { ..matrix.limits, memory: plan.program_bytes + 12 },
+    limits: Limits { ..matrix.limits, memory: plan.base_memory(five_by_seven) + 12 },
   }
 
   put_original(matrix.array)

@@ -65,7 +65,7 @@ test "a job that makes no sense, or doesn't fit, is refused" with scenarios {
     expect run_command("plan --shape 3,4 --cell 0 --order 1,0").exit_code == 2
     for limit in ["--memory 1M", "--scratch 12K"] {
       expect run_command("plan --shape 3,4 --cell 8 --order 1,0 {limit}")
-        == refused(3, "no plan fits: it takes at least --memory 4194336 --scratch 12304")
+        == refused(3, "no plan fits: it takes at least --memory 4194848 --scratch 12304")
     }
   })
 }

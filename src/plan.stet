@@ -8,8 +8,9 @@ import ./passes { Capacity, Pass }
 import ./permutation { Length, Permutation, product }
 import ./request { Array, Request }
 
-// The memory that the program needs apart from its two batch buffers.
-pub const program_bytes = 4 << 20
+// Generous allowances for the memory that the program needs apart from its two batch buffers.
+const program_bytes = 4 << 20
+const bytes_per_axis = 256
 
 // The parts of the journal that are rewritten separately don't share a block of the disk.
 pub const block_bytes = 4096
@@ -32,7 +33,9 @@ pub type Plan {
   pub readonly spill_bytes: Size,  // how far the padded array runs past its file, into the journal
 }
 
-pub fn Plan.memory_bytes(self) -> Int { program_bytes + 2 * @batch_bytes }
+pub fn Plan.memory_bytes(self) -> Int { base_memory(@request.array) + 2 * @batch_bytes }
+
+pub fn base_memory(array: Array) -> Size { program_bytes + bytes_per_axis * array.shape.size }
 
 pub fn Plan.journal_bytes(self) -> Int { head_bytes(@request.array) + @spill_bytes + @batch_bytes }
 
@@ -70,7 +73,7 @@ pub fn Plan.of(request: Request, tiling: Tiling) -> Plan? {
   spill_bytes = padded_bytes - request.array.bytes()
   room = try Size.of(
     min(
-      (request.limits.memory - program_bytes).floor_div(2),
+      (request.limits.memory - base_memory(request.array)).floor_div(2),
       request.limits.scratch - head_bytes(request.array) - spill_bytes,
     )
   )

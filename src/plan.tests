@@ -51,7 +51,7 @@ test "passes that would move nothing are left out" {
 
 test "a tiling fits its limits to the byte" {
   // A tile is 3 by 8 cells, and one row is padding.
-  memory = program_bytes + 2 * 192
+  memory = base_memory(matrix(5, 8).array) + 2 * 192
   scratch = 3 * 4096 + 192 + 64
   expect kinds(matrix(5, 8, Limits { memory, scratch }), [3, 8]) is not none
   expect kinds(matrix(5, 8, Limits { memory: memory - 1, scratch }), [3, 8]) is none

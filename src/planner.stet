@@ -43,7 +43,7 @@ fn least_room(request: Request) -> NoPlanFits {
   }
 
   NoPlanFits {
-    memory: plan.program_bytes + 2 * batch_bytes,
+    memory: plan.base_memory(request.array) + 2 * batch_bytes,
     scratch: plan.head_bytes(request.array) + batch_bytes,
   }
 }

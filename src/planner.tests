@@ -20,7 +20,7 @@ test "a plan keeps to the limits, and is refused only below the room that the re
   scratch: u8,
 ) {
   array = Array { shape: sample.shape(), cell_size }
-  limits = Limits { memory: plan.program_bytes + memory, scratch: 3 * 4096 + scratch }
+  limits = Limits { memory: plan.base_memory(array) + memory, scratch: 3 * 4096 + scratch }
   request = Request { array, order: sample.order(), limits }
   chosen = choose(request) catch least {
     expect limits.memory < least.memory or limits.scratch < least.scratch

@@ -13,7 +13,7 @@ fn request_for(array: Array, order: [Size], capacity: Int) -> Request {
     array,
     order,
     limits: Limits {
-      memory: plan.program_bytes + 2 * capacity * array.cell_size,
+      memory: plan.base_memory(array) + 2 * capacity * array.cell_size,
       scratch: 1 << 30,
     },
   }
