@@ -18,6 +18,10 @@ pub data Moves {
 
 pub fn next_moves(pages: Permutation, cursor: Cursor, max_moves: Size) -> Moves {
   require max_moves >= 2
+  claim result.sources.size == result.targets.size <= max_moves
+
+  // No page is lost: each place that's written was read, and each that's read is filled again.
+  claim is_permutation(result.sources, result.targets)
 
   count = pages.size()
   var sources = List<Size>(), targets = List<Size>()
@@ -29,9 +33,13 @@ pub fn next_moves(pages: Permutation, cursor: Cursor, max_moves: Size) -> Moves 
 
   // It takes one move to make progress, and another to park or to close the cycle.
   while next is some(Cursor { leader, parked }) and sources.size + 2 <= max_moves {
+    invariant is_permutation(sources, targets)
+
     var in_hand = parked, target = pages.destination(parked)
     sources.push(leader)
     while target != leader and sources.size < max_moves {
+      invariant is_permutation(sources, targets + [leader])
+
       targets.push(target)
       sources.push(target)
       in_hand = target

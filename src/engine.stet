@@ -14,10 +14,17 @@ fn status_of(journal: Journal) -> Status { Status { plan: journal.plan, record: 
 
 // Starts the job, or goes on with it if it has been started. A finished job is left as it is.
 pub fn run(path: Path, request: Request, max_batches: Size?) -> Status {
-  plan = planner.choose(request)
+  // If no plan fits, no file is even opened.
+  claim before run_plan(_, _, _) { planner.choose(request) returned _ }
+  claim never uses files except [run_plan]
+
+  run_plan(path, planner.choose(request), max_batches)
+}
+
+fn run_plan(path: Path, plan: Plan, max_batches: Size?) -> Status {
   file = own(path)
   if journal.open_to_write(path) is some(existing) {
-    check_same_job(existing, request)
+    check_same_job(existing, plan.request)
   } else {
     begin(path, file, plan)
   }

@@ -127,12 +127,20 @@ pub fn Journal.settle(self, array: Path) {
 // The copies are saved one after the other, so a crash can tear only one. Nothing acts on a record
 // until both have it, so it's safe to resume from either.
 pub fn Journal.commit(edit self, record: Record) {
+  claim if succeeds {
+    Journal.save_copy(_, 0, record) returned _ and Journal.save_copy(_, 1, record) returned _
+  }
+
   @save_copy(0, record)
   @save_copy(1, record)
   @record = record
 }
 
 fn Journal.save_copy(self, index: Int, record: Record) {
+  claim if succeeds {
+    after io.File.write_at(_, _, _) returned _ { io.File.sync returned _ }
+  }
+
   @file.lock()
   @file.write_at(record_at(@plan, index), seal(bytes.encode(record), @seed, block_bytes))
   @file.unlock()
@@ -144,6 +152,9 @@ fn Journal.batch_at(self) -> Int { @plan.head_bytes() + @plan.spill_bytes }
 // Returns the checksum for the record.
 pub fn Journal.save_batch(self, cells: [u8]) -> u64 {
   require @record.pending is none, cells.size <= @plan.batch_bytes
+  claim if succeeds {
+    after io.File.write_at(_, _, _) returned _ { io.File.sync returned _ }
+  }
 
   @file.write_at(@batch_at(), cells)
   @file.sync()
@@ -172,6 +183,8 @@ pub fn Journal.write_spill(self, at: Size, cells: [u8]) {
 }
 
 pub fn Journal.sync_spill(self) {
+  claim if succeeds and @plan.spill_bytes > 0 { io.File.sync returned _ }
+
   if @plan.spill_bytes > 0 { @file.sync() }
 }
 

@@ -13,8 +13,12 @@ const min_batch_pages = 16
 // The number of cells that a batch may hold. It takes two to swap anything.
 pub type Capacity = Int where 2 <= it <= permutation.max_size
 
-pub data Shuffle { tile: Permutation, count: Length, per_batch: Length }
+pub data Shuffle { tile: Permutation, tile_size: Length, count: Length, per_batch: Length }
+  where per_batch * tile_size <= permutation.max_size
+
 pub data Move { pages: Permutation, page_size: Length, lane: Length, per_batch: Capacity }
+  where per_batch * lane <= permutation.max_size
+
 pub data Padding { rows: Rows, window: Length }
 
 pub type Pass =
@@ -45,14 +49,21 @@ pub data Batch {
   next: Cursor?,  // none if this finishes the pass
 }
 
+spec fn Batch.fits(self, cells: Int) -> Bool {
+  @sources.starts.size * @sources.size <= cells and @targets.starts.size * @targets.size <= cells
+}
+
 pub fn shuffle(take tile: Permutation, count: Length, capacity: Capacity) -> Pass {
   require tile.size() <= capacity
+  claim result.batch_size() <= capacity
 
-  per_batch = min(count, capacity / tile.size())
-  :shuffle(Shuffle { tile, count, per_batch })
+  tile_size = tile.size()
+  :shuffle(Shuffle { tile, tile_size, count, per_batch: min(count, capacity / tile_size) })
 }
 
 pub fn move(cells: Permutation, capacity: Capacity) -> Pass {
+  claim result.batch_size() <= capacity
+
   page_size = cells.page_size()
   pages = cells.of_pages()
   widest = max(capacity / min(min_batch_pages, pages.size()), 1)
@@ -72,13 +83,15 @@ pub fn trim(rows: Rows, capacity: Capacity) -> Pass {
 // The most cells that one of its batches reads, or writes.
 pub fn Pass.batch_size(self) -> Size {
   match self {
-    :shuffle(pass) => pass.per_batch * pass.tile.size()
+    :shuffle(pass) => pass.per_batch * pass.tile_size
     :move(pass) => pass.per_batch * pass.lane
     :pad(pass) | :trim(pass) => pass.window
   }
 }
 
 pub fn Pass.batch(self, cursor: Cursor) -> Batch {
+  claim result.fits(@batch_size())
+
   match self {
     :shuffle(pass) => pass.batch(cursor.done)
     :move(pass) => pass.batch(cursor)
@@ -108,12 +121,16 @@ fn resume_at(done: Size, total: Size) -> Cursor? {
 }
 
 fn Shuffle.batch(self, done: Size) -> Batch {
+  claim result.fits(@per_batch * @tile_size)
+
   count = min(@per_batch, @count - done)
-  runs = Runs { starts: [done * @tile.size()], size: count * @tile.size() }
+  runs = Runs { starts: [done * @tile_size], size: count * @tile_size }
   Batch { sources: runs, targets: runs, next: resume_at(done + count, @count) }
 }
 
 fn Move.batch(self, cursor: Cursor) -> Batch {
+  claim result.fits(@per_batch * @lane)
+
   size = min(@lane, @page_size - cursor.done)
   var moves = cycles.next_moves(@pages, cursor.cycle, @per_batch)
   for edit start in moves.sources { start = start * @page_size + cursor.done }
@@ -135,6 +152,8 @@ fn Padding.window_size(self, done: Size) -> Size { min(@window, @rows.padded_siz
 
 // A window on the padded rows, and where its cells are when there's no padding.
 fn Padding.runs(self, start: Size, size: Size) -> (Runs, Runs) {
+  claim result.0.total() == size and result.1.total() <= size
+
   first = @rows.cells_before(start)
   (
     Runs { starts: [start], size },
@@ -147,7 +166,7 @@ pub fn Pass.rearrange(self, batch: Batch, cell_size: Length, input: [u8], edit o
   match self {
     :shuffle(pass) => {
       tiles.shuffle(
-        pass.tile.repeated(batch.sources.size / pass.tile.size()),
+        pass.tile.repeated(batch.sources.size / pass.tile_size),
         cell_size,
         input,
         edit output,
@@ -163,7 +182,7 @@ pub fn Pass.rearrange(self, batch: Batch, cell_size: Length, input: [u8], edit o
 pub fn Pass.destination(self, place: Size) -> Size {
   match self {
     :shuffle(pass) => {
-      within = place % pass.tile.size()
+      within = place % pass.tile_size
       place - within + pass.tile.destination(within)
     }
     :move(pass) =>
@@ -176,7 +195,7 @@ pub fn Pass.destination(self, place: Size) -> Size {
 // Where that cell is once the pass has got as far as `cursor`.
 pub fn Pass.locate(self, cursor: Cursor, place: Size) -> Size {
   is_moved = match self {
-    :shuffle(pass) => place / pass.tile.size() < cursor.done
+    :shuffle(pass) => place / pass.tile_size < cursor.done
     :move(pass) => {
       within = place % pass.page_size
       if cursor.done <= within < cursor.done + pass.lane {
@@ -200,7 +219,7 @@ pub fn Pass.work(self) -> Work {
   match self {
     :shuffle(pass) => {
       batches = pass.count.ceil_div(pass.per_batch)
-      Work { batches, cells: pass.count * pass.tile.size(), runs: batches }
+      Work { batches, cells: pass.count * pass.tile_size, runs: batches }
     }
     :move(pass) => {
       // A batch may spend one of its moves on parking a page. The first and last pages never move.

@@ -32,6 +32,10 @@ pub type Plan {
   pub readonly batch_bytes: Size,  // the room for one batch, in each buffer and in the journal
   pub readonly spill_bytes: Size,  // how far the padded array runs past its file, into the journal
 }
+  // No plan needs more memory or scratch space than its request allows.
+  claim @memory_bytes() <= @request.limits.memory
+  claim @journal_bytes() <= @request.limits.scratch
+  claim every pass in @passes { pass.batch_size() * @request.array.cell_size <= @batch_bytes }
 
 pub fn Plan.memory_bytes(self) -> Int { base_memory(@request.array) + 2 * @batch_bytes }
 
@@ -91,6 +95,8 @@ pub fn Plan.of(request: Request, tiling: Tiling) -> Plan? {
 }
 
 fn list_passes(axes: Axes, padded: [Length], tiling: Tiling, capacity: Capacity) -> List<Pass> {
+  claim every pass in result { pass.batch_size() <= capacity }
+
   // Axis i is split into part 2i, which counts tiles, and part 2i + 1, which runs within one.
   var parts = List<Length>()
   for axis, length in padded {

@@ -11,6 +11,8 @@ import ./request { Request }
 pub data NoPlanFits { memory: Int, scratch: Int }
 
 pub fn choose(request: Request) -> Plan {
+  claim if succeeds { result.request == request }
+
   axes = plan.merged_axes(request)
   rank = axes.lengths.size
 

@@ -52,7 +52,7 @@ fn job(request: Request) -> Text {
 fn action(pass: Pass, cell_size: Length) -> Text {
   match pass {
     :shuffle(it) =>
-      "shuffle {it.count.with_noun("tile", "tiles")} of {size(it.tile.size() * cell_size)}"
+      "shuffle {it.count.with_noun("tile", "tiles")} of {size(it.tile_size * cell_size)}"
     :move(it) => "move {it.pages.size().with_noun("page", "pages")} of {size(it.page_size * cell_size)} around cycles"
     :pad(it) => "pad {it.rows.count} rows from {it.rows.narrow} to {it.rows.wide} cells"
     :trim(it) => "trim {it.rows.count} rows from {it.rows.wide} to {it.rows.narrow} cells"

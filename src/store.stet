@@ -78,6 +78,9 @@ fn Store.write_padded(self, at: Size, cells: [u8]) {
 
 // Works until the job is finished, or it has done `max_batches`.
 pub fn Store.advance(edit self, max_batches: Size?) {
+  // Cells are only overwritten by `apply`, which checks that their batch is in the journal.
+  claim never uses Store.write_padded except [Store.apply]
+
   size = if @journal.is_finished() { 0 } else { @journal.plan.batch_bytes }
   var input = List.filled(size, u8(0)), output = List.filled(size, u8(0)), done = 0
   while not @journal.is_finished() and max_batches != done {
@@ -99,6 +102,14 @@ fn Store.bytes_of(self, runs: Runs) -> Size { runs.total() * @journal.plan.reque
 
 // Works out the next batch in `output`, and saves it in the journal.
 fn Store.stage_next(edit self, edit input: [u8], edit output: [u8]) -> Batch {
+  // The record only names a batch that's safely in the journal.
+  claim before Journal.commit(_, record) {
+    last Journal.save_batch returned checksum and record.pending == checksum
+  }
+
+  claim if succeeds { Journal.commit returned _ }
+  claim Store.write_padded never called
+
   progress = @journal.record.progress
   cell_size = @journal.plan.request.array.cell_size
   pass = @journal.plan.passes[progress.pass]
@@ -120,6 +131,14 @@ fn Store.stage_next(edit self, edit input: [u8], edit output: [u8]) -> Batch {
 // Writes the journal's pending batch to its place. That can be done any number of times.
 fn Store.apply(edit self, batch: Batch, cells: [u8]) {
   require @journal.record.pending is not none
+
+  // A batch is only marked as done once all that it wrote has been synced.
+  claim before Journal.commit(_, _) {
+    any io.File.sync(file) returned _ { file.name == old @file.name }
+  }
+
+  claim before Journal.commit(_, _) { Journal.sync_spill returned _ }
+  claim before Store.write_padded(_, _, _) { io.File.sync never called }
 
   cell_size = @journal.plan.request.array.cell_size
   run_bytes = batch.targets.size * cell_size
