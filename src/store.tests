@@ -1,4 +1,5 @@
 import system { FakeDisk }
+import xxh
 import ./cost
 import ./model { Sample, SmallLength }
 import ./permutation { Length }
@@ -139,4 +140,17 @@ test "a journal is refused beside a file that was put back, or that has another 
   Fs.files["a"] = other
   expect resume() fails Refusal.wrong_file
   expect Fs.files["a"] == other
+}
+
+// If this changes, a job that an earlier build began can't be resumed by this one. Keep the old
+// behavior for such jobs, or give the journal's first line a new number.
+test "the file and the journal are the same at each stage as in the first version" {
+  begin(five_passes())
+  var stages = xxh.Xxh64.new()
+  while not resume(1) {
+    stages.add(Fs.files["a"])
+    stages.add(Fs.files["a.transpose"])
+  }
+
+  expect stages.digest() == 11990949886645267251
 }
