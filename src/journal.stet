@@ -141,6 +141,8 @@ fn Journal.save_copy(self, index: Int, record: Record) {
     after io.File.write_at(_, _, _) returned _ { io.File.sync returned _ }
   }
 
+  claim if succeeds { io.File.write_at returned _ }
+
   @file.lock()
   @file.write_at(record_at(@plan, index), seal(bytes.encode(record), @seed, block_bytes))
   @file.unlock()
@@ -155,6 +157,8 @@ pub fn Journal.save_batch(self, cells: [u8]) -> u64 {
   claim if succeeds {
     after io.File.write_at(_, _, _) returned _ { io.File.sync returned _ }
   }
+
+  claim if succeeds { io.File.write_at(_, _, cells) returned _ }
 
   @file.write_at(@batch_at(), cells)
   @file.sync()

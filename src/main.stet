@@ -28,7 +28,6 @@ data Job {
   scratch: ByteCount = ByteCount { bytes: 128 << 20 },  // the most disk space to add
 }
 
-// stop after this many batches
 data Pace {
   batches: Size?,  // stop after this many batches
 }

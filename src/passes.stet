@@ -163,6 +163,9 @@ fn Padding.runs(self, start: Size, size: Size) -> (Runs, Runs) {
 
 // Turns the bytes of a batch's sources into the bytes of its targets.
 pub fn Pass.rearrange(self, batch: Batch, cell_size: Length, input: [u8], edit output: [u8]) {
+  require input.size == batch.sources.total() * cell_size
+  require output.size == batch.targets.total() * cell_size
+
   match self {
     :shuffle(pass) => {
       tiles.shuffle(

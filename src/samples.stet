@@ -34,6 +34,8 @@ pub fn collect<E>(array: Array, read_cell: fn(Size, edit [u8]) fails E) -> Sampl
 
 // Keeps up with a write to the file, without reading it again.
 pub fn Samples.note_write(edit self, targets: Runs, cells: [u8]) {
+  require cells.size == targets.total() * @cell_size
+
   for at, place in @places {
     offset = targets.offset_of(place) else continue
     @bytes[at * @width..][..@width].copy_from(cells[offset * @cell_size..][..@width])
