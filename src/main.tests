@@ -194,11 +194,52 @@ test "new results in an old file aren't mistaken for a finished job" with scenar
   with_tool(() => {
     expect run_command("run a {job}").exit_code == 0
     write_file("a", original())
-    expect run_command("run a {job}")
-      == refused(4, "the file isn't as its journal left it, so it was changed or replaced")
+    expect run_command("run a {job}") == changed()
     expect run_command("forget a") == CommandResult {}
     expect run_command("run a {job}").exit_code == 0
     expect read_file_bytes("a") == transposed()
+  })
+}
+
+const plume = ".........12.....3......."
+const plume_job = "--shape 4,6 --cell 1 --order 1,0"
+const plume_heading = "array    4 x 6 cells of 1 B, 24 B in all\nbecomes  6 x 4\n"
+
+fn plume_finished() -> CommandResult {
+  CommandResult { stdout: "{plume_heading}state    finished\n" }
+}
+
+fn changed() -> CommandResult {
+  refused(4, "the file isn't as its journal left it, so it was changed or replaced")
+}
+
+fn expect_refused(command: Str, refusal: CommandResult) {
+  before = (read_file_bytes("a"), read_file_bytes("a.transpose"))
+  expect run_command(command) == refusal
+  expect (read_file_bytes("a"), read_file_bytes("a.transpose")) == before
+}
+
+test "new results that are mostly the same aren't mistaken for a finished job" with scenarios {
+  with_tool(() => {
+    write_file("a", plume)
+    expect run_command("run a {plume_job}") == plume_finished()
+    write_file("a", ".........45.....6.......")
+    expect_refused("run a {plume_job}", changed())
+  })
+}
+
+test "a backup that's mostly the same isn't mistaken for an unfinished job" with scenarios {
+  with_tool(() => {
+    write_file("a", plume)
+    expect run_command("run a {plume_job} --scratch 12292 --batches 1") == CommandResult {
+      stdout: plume_heading
+        + "state    unfinished, in pass 1 of 1\n"
+        + "pass 1   move 24 pages of 1 B around cycles\n"
+        + "batches  1 done, of at most 8\n",
+    }
+
+    write_file("a", plume)
+    expect_refused("resume a", changed())
   })
 }
 
