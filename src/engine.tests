@@ -1,6 +1,8 @@
 import system { FakeDisk }
 import ./cost
 import ./model { Sample, SmallLength }
+import ./permutation { Length }
+import ./plan { Tiling }
 import ./planner { NoPlanFits }
 import ./request { Array, Limits }
 
@@ -131,4 +133,121 @@ test "a private array has a private journal" {
   file_details.chmod("a", 0o600)
   _ = run("a", matrix, 1)
   expect file_details.metadata("a.transpose", false)?.mode == 0o600
+}
+
+type Side = Int where 1 <= it <= 3
+type Percent = Int where 0 <= it <= 100
+
+// A job of any tiling, on results in which only one cell in `spacing` stands out.
+data Job {
+  sample: Sample,
+  cell_size: Side,
+  sides: [Side; 4],
+  sorts_first: Bool,
+  spacing: SmallLength,
+}
+
+fn Job.plan(self) -> Plan {
+  array = Array { shape: @sample.shape(), cell_size: @cell_size }
+  ample = Request {
+    array,
+    order: @sample.order(),
+    limits: Limits { memory: 1 << 30, scratch: 1 << 30 },
+  }
+
+  tile = @sides[..plan.merged_axes(ample).lengths.size].map(side => Length(side))
+  capacity = (permutation.product(tile) else panic("it's small")) + 1 + array.cells() / 4
+  limits = Limits { ..ample.limits, memory: plan.base_memory(array) + 2 * capacity * @cell_size }
+  Plan.of(Request { ..ample, limits }, Tiling { tile, sorts_first: @sorts_first })
+    else panic("a tile fits")
+}
+
+fn Job.bytes_of(self, cells: [Int]) -> List<u8> {
+  model.cell_bytes(cells.map(cell => if cell % @spacing == 0 { cell } else { 0 }), @cell_size)
+}
+
+fn Job.original(self) -> List<u8> { @bytes_of(model.numbers(@plan().request.array.cells())) }
+
+fn Job.reordered(self) -> List<u8> { @bytes_of(model.reordered(@sample.shape(), @sample.order())) }
+
+// How a job stops, and how far through it is by then.
+type Stop = pause(Percent) | power_cut(Percent, seed: u8) | disk_error(Percent)
+
+fn Job.start(self, stop: Stop) {
+  chosen = @plan()
+  io.save("a", @original())
+  _ = run_plan("a", chosen, 0)
+
+  price = cost.of(chosen)
+  changes = Int(price.syncs) + chosen.passes.sum(pass => pass.work().runs + 5 * pass.work().batches)
+  var max_batches: Size? = none
+  Fs.garbles_torn_writes = true
+  match stop {
+    :pause(percent) => max_batches = Int(price.batches) * percent / 100
+    :power_cut(percent, _) => Disk.power_loss_after = changes * percent / 100
+    :disk_error(percent) => Fs.failing_changes = [changes * percent / 100]
+  }
+
+  _ = run_plan("a", chosen, max_batches) catch io.Error(_) {}
+  Fs.failing_changes = []
+  if stop is :power_cut(_, seed) { Disk.restart(seed) }
+}
+
+// What someone else does while the job is stopped.
+type Change =
+  | nothing
+  | flip_in_file(u16)
+  | flip_in_spill(u16)
+  | swap_cells(u16, u16)
+  | put_backup_back
+
+fn Job.make(self, change: Change) {
+  chosen = @plan()
+  array = chosen.request.array
+  var file = io.read("a")
+  match change {
+    :nothing => return
+    :flip_in_file(at) => file[at % file.size] ^= 1
+    :flip_in_spill(at) => {
+      if chosen.spill_bytes == 0 { return }
+      var saved = io.read("a.transpose")
+      edit byte = saved.get(chosen.head_bytes() + at % chosen.spill_bytes) else return
+      byte ^= 1
+      io.save("a.transpose", saved)
+    }
+    :swap_cells(first, second) => for within in 0..@cell_size {
+      file.swap(
+        first % array.cells() * @cell_size + within,
+        second % array.cells() * @cell_size + within,
+      )
+    }
+    :put_backup_back => file = @original()
+  }
+
+  io.save("a", file)
+}
+
+test "whatever is done to a stopped job's cells, it's refused or it ends with the right ones" (
+  job: Job,
+  stop: Stop,
+  change: Change,
+  repeats_run: Bool,
+) {
+  job.start(stop)
+  left = copy Fs.files
+  job.make(change)
+  (found, earlier_changes) = (copy Fs.files, Fs.changes_tried)
+
+  ended = (if repeats_run {
+    run_plan("a", job.plan(), none)
+  } else {
+    resume("a", none)
+  }) catch Refusal.wrong_file {
+    expect found != left
+    expect Fs.files == found and Fs.changes_tried == earlier_changes
+    return
+  }
+
+  expect ended.record.progress.pass == ended.plan.passes.size
+  expect Fs.files["a"] == job.reordered()
 }
