@@ -42,6 +42,22 @@ pub fn Runs.offset_of(self, place: Size) -> Size? {
   at * @size + (place - @starts[at])
 }
 
+// The places from `start` up to but not including `end`.
+pub data Span { start: Size, end: Size }
+
+// Visits the parts of `span` that are in none of the runs. No run may cross either end of it.
+pub fn Runs.each_gap<E>(self, span: Span, visit: fn(Span) fails E) {
+  var start = span.start
+  for run in @starts.sorted() {
+    if span.start <= run < span.end {
+      if start < run { visit(Span { start, end: run }) }
+      start = run + @size
+    }
+  }
+
+  if start < span.end { visit(Span { start, end: span.end }) }
+}
+
 // A batch reads its sources, rearranges them in memory, and writes its targets.
 pub data Batch {
   sources: Runs,
@@ -213,6 +229,25 @@ pub fn Pass.locate(self, cursor: Cursor, place: Size) -> Size {
   }
 
   if is_moved { @destination(place) } else { place }
+}
+
+// The places that hold cells or padding once the pass has got as far as `cursor`. A batch empties
+// its sources and fills its targets, and what's left anywhere else is never read again.
+pub fn Pass.occupied(self, cursor: Cursor) -> List<Span> {
+  match self {
+    :shuffle(pass) => [Span { start: 0, end: pass.count * pass.tile_size }]
+    :move(pass) => [Span { start: 0, end: pass.pages.size() * pass.page_size }]
+    :pad(pass) => pass.occupied(pass.rows.padded_size() - cursor.done)
+    :trim(pass) => pass.occupied(cursor.done)
+  }
+}
+
+// The rows are padded from `place` on, and not before it.
+fn Padding.occupied(self, place: Size) -> List<Span> {
+  [
+    Span { start: 0, end: @rows.cells_before(place) },
+    Span { start: place, end: @rows.padded_size() },
+  ]
 }
 
 // Upper bounds on a pass's work. It reads `cells` in `runs` pieces, and writes as many.

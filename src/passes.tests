@@ -94,3 +94,47 @@ test "trimming brings back the rows that were padded" (
   run_checked(trim(rows, capacity), capacity, padded, edit file)
   expect file[..original.size] == original
 }
+
+fn places_in(runs: Runs) -> List<Int> {
+  runs.starts.flat_map(start => model.numbers(runs.size).map(at => start + at))
+}
+
+fn occupied_outside(pass: Pass, cursor: Cursor, runs: Runs) -> List<Int> {
+  var places = List<Int>()
+  for span in pass.occupied(cursor) {
+    runs.each_gap(span, gap => for place in gap.start..gap.end { places.push(place) })
+  }
+
+  places
+}
+
+// Follows the first `before` places through a pass, which has to leave the first `after` occupied.
+fn expect_occupied(pass: Pass, before: Int, after: Int) {
+  var next: Cursor? = Cursor {}, places = model.numbers(before)
+  while next is some(cursor) {
+    expect occupied_outside(pass, cursor, Runs { starts: [], size: 0 }) == places
+    batch = pass.batch(cursor)
+    sources = Set.of(places_in(batch.sources))
+    places.retain(place => not sources.has(place))
+    expect occupied_outside(pass, cursor, batch.sources) == places
+    places = (places + places_in(batch.targets)).sorted()
+    next = batch.next
+  }
+
+  expect places == model.numbers(after)
+}
+
+test "the occupied places are those that were filled and not emptied since" (
+  count: SmallLength,
+  narrow: SmallLength,
+  extra: SmallLength,
+  capacity: SmallCapacity,
+) {
+  rows = Rows { count, narrow, wide: narrow + extra }
+  expect_occupied(pad(rows, capacity), count * narrow, rows.padded_size())
+  expect_occupied(trim(rows, capacity), rows.padded_size(), count * narrow)
+
+  cells = Permutation([count + 1, narrow + 1, extra], [1, 0, 2])
+  expect_occupied(move(cells, capacity), cells.size(), cells.size())
+  expect_occupied(shuffle(cells, 3, cells.size() + capacity), 3 * cells.size(), 3 * cells.size())
+}
