@@ -15,7 +15,19 @@ const syncs_per_job = 8
 
 pub data Cost { batches: i128, bytes_read: i128, bytes_written: i128, syncs: i128, seconds: F64 }
 
+// A run reads every cell once before it moves any. That may take in the spill, if it's a resume.
 pub fn of(plan: Plan) -> Cost {
+  price = without_check(plan)
+  checked = plan.request.array.bytes() + plan.spill_bytes
+  Cost {
+    ..price,
+    bytes_read: price.bytes_read + checked,
+    seconds: price.seconds + F64(checked) / bytes_per_second,
+  }
+}
+
+// Plans are compared by this, so that the check has no say in which is chosen.
+pub fn without_check(plan: Plan) -> Cost {
   var batches: i128 = 0, bytes: i128 = 0, runs: i128 = 0
   for pass in plan.passes {
     work = pass.work()

@@ -25,14 +25,16 @@ fn run_plan(path: Path, plan: Plan, max_batches: Size?) -> Status {
   file = own(path)
   if journal.open_to_write(path) is some(existing) {
     check_same_job(existing, plan.request)
-  } else {
-    begin(path, file, plan)
+    return proceed(path, file, :unchecked, max_batches)
   }
 
-  proceed(path, file, max_batches)
+  begin(path, file, plan)
+  proceed(path, file, :just_read, max_batches)
 }
 
-pub fn resume(path: Path, max_batches: Size?) -> Status { proceed(path, own(path), max_batches) }
+pub fn resume(path: Path, max_batches: Size?) -> Status {
+  proceed(path, own(path), :unchecked, max_batches)
+}
 
 pub fn status(path: Path) -> Status {
   file = open_to_read(path)
@@ -128,11 +130,15 @@ fn begin(path: Path, file: io.File, plan: Plan) {
   holes = array.bytes() - 512 * file_details.metadata_of(file).blocks
   if holes > plan.request.limits.scratch - plan.journal_bytes() { fail Refusal.sparse }
 
-  journal.create(path, plan, store.fingerprint(file, array))
+  journal.create(path, plan, store.fingerprint(file, array), store.digest_of(file, plan))
 }
 
-fn proceed(path: Path, take file: io.File, max_batches: Size?) -> Status {
+// What a run knows about the cells. One that has just begun the job needn't read them again.
+type Cells = just_read | unchecked
+
+fn proceed(path: Path, take file: io.File, cells: Cells, max_batches: Size?) -> Status {
   var opened = store.open(file, journal.open_to_write(path) else fail Refusal.no_job)
+  if cells is :unchecked { opened.check_cells() }
   opened.journal.settle(path)
   opened.advance(max_batches)
   status_of(opened.journal)

@@ -33,6 +33,11 @@ fn expect_untouched(action: fn()) {
   expect Fs.files == before and Disk.write_at.calls.size == writes
 }
 
+fn bytes_read() -> Int {
+  Disk.read_at.calls.sum(call => if call.result is :ok(n) { n } else { 0 })
+    + Disk.read_at_yielding.calls.sum(call => if call.result is :ok(n) { n } else { 0 })
+}
+
 fn sync_count() -> Int {
   Disk.sync.calls.size + Disk.sync_yielding.calls.size + Disk.sync_parent.calls.size
 }
@@ -59,12 +64,38 @@ test "a job reorders its file, within its limits and its preview" (
   expect_reordered(request)
   expect Fs.files.keys().sorted() == ["a", "a.transpose"]
 
-  read = Disk.read_at.calls.sum(call => if call.result is :ok(n) { n } else { 0 })
-    + Disk.read_at_yielding.calls.sum(call => if call.result is :ok(n) { n } else { 0 })
   written = Disk.write_at.calls[earlier_writes..].sum(call => call.args.data.size)
-  expect 0 < read <= price.bytes_read
+  expect 0 < bytes_read() <= price.bytes_read
   expect 0 < written <= price.bytes_written
   expect 0 < sync_count() - earlier_syncs <= price.syncs
+}
+
+// The array is much larger than the journal's head, so that the preview has no slack to hide it in.
+test "a run or a resume reads the array just once more, as its preview says" {
+  array = Array { shape: [3, 2], cell_size: 50_000 }
+  request = Request { array, order: [1, 0], limits: Limits { memory: 1 << 30, scratch: 1 << 30 } }
+  io.save("a", List.filled(array.bytes(), u8(1)))
+  is_resumed = each(false, true)
+  if is_resumed { _ = run("a", request, 0) }
+
+  earlier = bytes_read()
+  chosen = run("a", request, none).plan
+  expect bytes_read() - earlier <= cost.of(chosen).bytes_read
+  expect cost.of(chosen).bytes_read == cost.without_check(chosen).bytes_read + array.bytes()
+}
+
+test "a job goes on if it's touched, or copied elsewhere with its journal" {
+  put_original(matrix.array)
+  _ = run("a", matrix, each(0, 2, 100))
+  io.make_folders("elsewhere")
+  for name in ["a", "a.transpose"] {
+    io.copy_file("./{name}", "elsewhere/{name}")
+    io.open_to_write("./{name}").write_at(0, io.read("./{name}"))
+  }
+
+  expect resume("a", none).record == resume("elsewhere/a", none).record
+  expect_reordered(matrix)
+  expect Fs.files["elsewhere/a"] == Fs.files["a"]
 }
 
 test "running a job again never reorders the file twice" {

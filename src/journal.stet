@@ -9,6 +9,7 @@
 import bytes { Bytes }
 import io
 import xxh
+import ./digest { Digest }
 import ./plan { Plan, Progress, Tiling, block_bytes }
 import ./refusal { Refusal }
 import ./request { Request }
@@ -27,6 +28,9 @@ pub data Record {
   pending: u64?,
   // Of cells sampled from the file, as it will be once any pending batch is written.
   fingerprint: u64,
+  // Of the occupied places, apart from a pending batch's sources. So it covers nothing that a crash
+  // could tear. A job that was begun before there were digests has none.
+  digest: Digest? = none,
 }
 
 Description is Bytes { is_saved = true }
@@ -45,10 +49,10 @@ pub fn path_for(array: Path) -> Path { "{array}.transpose" }
 fn draft_for(array: Path) -> Path { "{array}.transpose-draft" }
 
 // The journal appears whole or not at all. It holds cells, so it gets the array's permissions.
-pub fn create(array: Path, plan: Plan, fingerprint: u64) {
+pub fn create(array: Path, plan: Plan, fingerprint: u64, digest: Digest) {
   draft = draft_for(array)
   io.remove(draft, durable: false)
-  write_draft(io.create_new(draft, replacing: array), plan, fingerprint) catch e {
+  write_draft(io.create_new(draft, replacing: array), plan, fingerprint, digest) catch e {
     io.remove(draft, durable: false)
     fail e
   }
@@ -56,10 +60,10 @@ pub fn create(array: Path, plan: Plan, fingerprint: u64) {
   io.rename(draft, path_for(array))
 }
 
-fn write_draft(take file: io.File, plan: Plan, fingerprint: u64) {
+fn write_draft(take file: io.File, plan: Plan, fingerprint: u64, digest: Digest) {
   description = bytes.encode(Description { request: plan.request, tiling: plan.tiling })
   room = plan.description_bytes() - magic.size
-  record = Record { progress: Progress {}, pending: none, fingerprint }
+  record = Record { progress: Progress {}, pending: none, fingerprint, digest }
   block = seal(bytes.encode(record), xxh.xxh64(description), block_bytes)
   head = concat([magic, seal(description, 0, room), block, block])
   file.write_at(0, head)

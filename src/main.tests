@@ -43,10 +43,10 @@ test "a preview lists the passes and the cost" with scenarios {
       "pass 5   trim 99992 rows from 100004 to 100003 cells",
       "memory   232.8 MiB of 256.0 MiB",
       "scratch  115.9 MiB of 128.0 MiB",
-      "reads    at most 372.6 GiB",
+      "reads    at most 447.1 GiB",
       "writes   at most 745.3 GiB",
       "batches  at most 3337, with 23367 syncs",
-      "time     about 58 minutes on a modest SSD",
+      "time     about 61 minutes on a modest SSD",
     ]
   })
 }

@@ -1,10 +1,15 @@
 // An array and its journal, which between them hold every cell at every moment.
 import io
+import ./digest { Digest }
 import ./journal { Journal, Record }
 import ./passes { Batch, Runs }
+import ./plan { Plan }
 import ./refusal { Refusal }
 import ./request { Array }
 import ./samples { Samples }
+
+// Cells are checked in pieces of this size, which the plan's fixed allowance of memory covers.
+const piece_bytes = 128 << 10
 
 pub type Store {
   file: io.File,
@@ -23,7 +28,18 @@ pub fn fingerprint(file: io.File, array: Array) -> u64 {
     .fingerprint()
 }
 
-// Checks that the two belong together. It writes nothing.
+// The digest for a job that hasn't moved a cell yet, or has finished.
+pub fn digest_of(file: io.File, plan: Plan) -> Digest {
+  var digest = Digest {}, at = 0
+  file.read_with(max_bytes: plan.request.array.bytes(), piece => {
+    digest.toggle(plan, at, piece)
+    at += piece.size
+  })
+
+  digest
+}
+
+// Checks that the two belong together, but only by samples. It writes nothing.
 pub fn open(take file: io.File, take journal: Journal) -> Store {
   array = journal.plan.request.array
   if file.size() != array.bytes() { fail Refusal.wrong_file }
@@ -42,6 +58,52 @@ pub fn open(take file: io.File, take journal: Journal) -> Store {
   )
   if samples.fingerprint() != journal.record.fingerprint { fail Refusal.wrong_file }
   Store { file, journal, pending, samples }
+}
+
+// Fails unless every cell that the job still needs is as the job left it. It writes nothing.
+pub fn Store.check_cells(self) {
+  expected = @journal.record.digest else return
+  is_same = if @journal.is_finished() {
+    digest_of(@file, @journal.plan).file == expected.file
+  } else {
+    @read_digest() == expected
+  }
+
+  if not is_same { fail Refusal.wrong_file }
+}
+
+// The digest for an unfinished job, from its cells as they now are.
+fn Store.read_digest(self) -> Digest {
+  plan = @journal.plan
+  progress = @journal.record.progress
+  cell_size = plan.request.array.cell_size
+  emptied = if @pending is some(batch) { batch.sources } else { Runs { starts: [], size: 0 } }
+  var digest = Digest {}
+  var buffer = List.filled(min(piece_bytes, plan.request.array.bytes()), u8(0))
+  for span in plan.passes[progress.pass].occupied(progress.cursor) {
+    emptied.each_gap(span, gap => {
+      end = gap.end * cell_size
+      for at in gap.start * cell_size..end by buffer.size {
+        edit piece = buffer[..min(buffer.size, end - at)]
+        read_padded(@file, @journal, at, edit piece)
+        digest.toggle(plan, at, piece)
+      }
+    })
+  }
+
+  digest
+}
+
+// The record's digest, with the cells of these runs added to it or taken out.
+fn Store.toggled_digest(self, runs: Runs, cells: [u8]) -> Digest? {
+  var digest = try @journal.record.digest
+  cell_size = @journal.plan.request.array.cell_size
+  run_bytes = runs.size * cell_size
+  for at, start in runs.starts {
+    digest.toggle(@journal.plan, start * cell_size, cells[at * run_bytes..][..run_bytes])
+  }
+
+  digest
 }
 
 // Reads a cell by its position in the original array.
@@ -120,11 +182,19 @@ fn Store.stage_next(edit self, edit input: [u8], edit output: [u8]) -> Batch {
     read_padded(@file, @journal, start * cell_size, edit input[at * run_bytes..][..run_bytes])
   }
 
+  sources = input[..@bytes_of(batch.sources)]
+  digest = @toggled_digest(batch.sources, sources)
   edit cells = output[..@bytes_of(batch.targets)]
-  pass.rearrange(batch, cell_size, input[..@bytes_of(batch.sources)], edit cells)
+  pass.rearrange(batch, cell_size, sources, edit cells)
   @samples.note_write(batch.targets, cells)
   checksum = @journal.save_batch(cells)
-  @journal.commit(Record { progress, pending: checksum, fingerprint: @samples.fingerprint() })
+  @journal.commit(Record {
+    progress,
+    pending: checksum,
+    fingerprint: @samples.fingerprint(),
+    digest,
+  })
+
   batch
 }
 
@@ -149,5 +219,11 @@ fn Store.apply(edit self, batch: Batch, cells: [u8]) {
   @file.sync()
   @journal.sync_spill()
   record = @journal.record
-  @journal.commit(Record { ..record, progress: record.progress.after(batch), pending: none })
+  digest = @toggled_digest(batch.targets, cells)
+  @journal.commit(Record {
+    ..record,
+    progress: record.progress.after(batch),
+    pending: none,
+    digest,
+  })
 }

@@ -1,9 +1,10 @@
+import bytes { Bytes }
 import system { FakeDisk }
 import xxh
 import ./cost
 import ./model { Sample, SmallLength }
 import ./permutation { Length }
-import ./plan { Plan, Tiling }
+import ./plan { Plan, Progress, Tiling }
 import ./request { Limits, Request }
 
 with Fs, Disk, FileInfo, FileControl = FakeDisk.new()
@@ -32,26 +33,30 @@ fn original(array: Array) -> List<u8> {
 
 fn begin(plan: Plan) {
   io.save("a", original(plan.request.array))
-  journal.create("a", plan, fingerprint(io.open("a"), plan.request.array))
+  file = io.open("a")
+  journal.create("a", plan, fingerprint(file, plan.request.array), digest_of(file, plan))
 }
 
 fn resume(max_batches: Size? = none) -> Bool {
   var store =
     open(io.open_to_write("a", create: false), journal.open_to_write("a") else panic("it began"))
+  store.check_cells()
   store.journal.settle("a")
   store.advance(max_batches)
   store.journal.is_finished()
 }
 
-fn expect_every_cell(array: Array) {
+fn every_cell(array: Array) -> List<u8> {
   store = open(io.open("a"), journal.open_to_read("a") else panic("it began"))
   var seen = List.filled(array.bytes(), u8(0))
   for cell in 0..array.cells() {
     store.read_cell(cell, edit seen[cell * array.cell_size..][..array.cell_size])
   }
 
-  expect seen == original(array)
+  seen
 }
+
+fn expect_every_cell(array: Array) { expect every_cell(array) == original(array) }
 
 fn expect_reordered(request: Request) {
   array = request.array
@@ -142,15 +147,110 @@ test "a journal is refused beside a file that was put back, or that has another 
   expect Fs.files["a"] == other
 }
 
-// If this changes, a job that an earlier build began can't be resumed by this one. Keep the old
-// behavior for such jobs, or give the journal's first line a new number.
-test "the file and the journal are the same at each stage as in the first version" {
-  begin(five_passes())
+// The bytes of every cell, or none if the check refuses them.
+fn checked_cells(array: Array) -> List<u8>? {
+  {
+    open(io.open("a"), journal.open_to_read("a") else panic("it began")).check_cells()
+  } catch Refusal.wrong_file {
+    return none
+  }
+
+  every_cell(array)
+}
+
+test "at every stage, a change to any one cell is refused, unless the job no longer needs it" {
+  set_time_limit(120s)
+  chosen = five_passes()
+  array = chosen.request.array
+  begin(chosen)
+  Fs.garbles_torn_writes = true
+
+  // A batch takes at least 12 changes, and is pending for at least 6 of them.
+  cut_at = 5 * each(0..=max_changes / 5)
+  Disk.power_loss_after = cut_at
+  _ = resume() catch io.Error(_) { false }
+  Disk.restart(cut_at)
+  expect checked_cells(array) == original(array)
+
+  spill_bytes = min(chosen.spill_bytes, Fs.files["a.transpose"].size - chosen.head_bytes())
+  for (name, start, size) in [
+    ("a", 0, array.bytes()),
+    ("a.transpose", chosen.head_bytes(), spill_bytes),
+  ] {
+    for at in start + cut_at % 3..start + size by array.cell_size {
+      Fs.files[name][at] ^= 1
+      if checked_cells(array) is some(seen) { expect seen == original(array) }
+      Fs.files[name][at] ^= 1
+    }
+  }
+}
+
+test "a cell that's changed while a run is going is refused by the next" {
+  chosen = five_passes()
+  begin(chosen)
+  {
+    var store =
+      open(io.open_to_write("a", create: false), journal.open_to_write("a") else panic("it began"))
+    store.advance(each(0, 5, 10, 100))
+    place = chosen.locate(store.journal.record.progress, 1)
+    Fs.files["a"][place * chosen.request.array.cell_size] ^= 1
+    store.advance(none)
+  }
+
+  expect resume() fails Refusal.wrong_file
+}
+
+data FirstRecord { progress: Progress, pending: u64?, fingerprint: u64 }
+
+FirstRecord is Bytes
+
+// Rewrites both records as the first version wrote them, with no digest.
+fn write_first_version() {
+  record = (journal.open_to_read("a") else panic("it began")).record
+  contents = bytes.encode(FirstRecord {
+    progress: record.progress,
+    pending: record.pending,
+    fingerprint: record.fingerprint,
+  })
+
+  file = io.open_to_write("a.transpose", create: false)
+  var block = List<u8>()
+  block.put_le64(xxh.xxh64(contents, file.read_all().load_le64(20)))
+  block.put_le32(u32(contents.size))
+  block.extend(contents)
+  block.grow_to(4096, 0)
+  file.write_at(4096, block + block)
+}
+
+// If a number here changes, a job that an earlier build began can't be resumed by this one. Keep
+// the old behavior for such jobs, or give the journal's first line a new number.
+test "the file and the journal are the same at each stage as in earlier versions" {
+  is_first_version = each(true, false)
+  chosen = five_passes()
+  begin(chosen)
+  if is_first_version { write_first_version() }
   var stages = xxh.Xxh64.new()
   while not resume(1) {
+    if is_first_version { write_first_version() }
     stages.add(Fs.files["a"])
     stages.add(Fs.files["a.transpose"])
   }
 
-  expect stages.digest() == 11990949886645267251
+  expect stages.digest()
+    == if is_first_version { 11990949886645267251 } else { 7580555455300503549 }
+  expect_reordered(chosen.request)
+}
+
+test "a job that the first version began goes on from any stop, and is checked by samples" {
+  chosen = five_passes()
+  begin(chosen)
+  Disk.power_loss_after = 20 * each(0..=max_changes / 20)
+  _ = resume() catch io.Error(_) { false }
+  Disk.restart(1)
+  write_first_version()
+  expect resume() and resume()
+  expect_reordered(chosen.request)
+
+  Fs.files["a"] = original(chosen.request.array)
+  expect resume() fails Refusal.wrong_file
 }
