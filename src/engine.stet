@@ -32,8 +32,8 @@ fn run_plan(path: Path, plan: Plan, max_batches: Size?) -> Status {
   proceed(path, file, :just_read, max_batches)
 }
 
-pub fn resume(path: Path, max_batches: Size?) -> Status {
-  proceed(path, own(path), :unchecked, max_batches)
+pub fn resume(path: Path, max_batches: Size?, accepts_changes: Bool = false) -> Status {
+  proceed(path, own(path), if accepts_changes { :accepted } else { :unchecked }, max_batches)
 }
 
 pub fn status(path: Path) -> Status {
@@ -133,13 +133,24 @@ fn begin(path: Path, file: io.File, plan: Plan) {
   journal.create(path, plan, store.fingerprint(file, array), store.digest_of(file, plan))
 }
 
-// What a run knows about the cells. One that has just begun the job needn't read them again.
-type Cells = just_read | unchecked
+// What a run knows about the cells.
+type Cells =
+  | unchecked
+  | just_read  // by this run, as it began the job
+  | accepted   // by the user, which only counts if the job is unfinished
 
 fn proceed(path: Path, take file: io.File, cells: Cells, max_batches: Size?) -> Status {
-  var opened = store.open(file, journal.open_to_write(path) else fail Refusal.no_job)
-  if cells is :unchecked { opened.check_cells() }
+  existing = journal.open_to_write(path) else fail Refusal.no_job
+  is_accepted = cells is :accepted and not existing.is_finished()
+  var opened = if is_accepted {
+    store.open_changed(file, existing)
+  } else {
+    store.open(file, existing)
+  }
+
+  if not is_accepted and cells is not :just_read { opened.check_cells() }
   opened.journal.settle(path)
+  if is_accepted { opened.accept_changes() }
   opened.advance(max_batches)
   status_of(opened.journal)
 }

@@ -282,3 +282,65 @@ test "whatever is done to a stopped job's cells, it's refused or it ends with th
   expect ended.record.progress.pass == ended.plan.passes.size
   expect Fs.files["a"] == job.reordered()
 }
+
+test "accepted cells stay as they were found, and need no accepting again" (
+  job: Job,
+  stop: Stop,
+  change: Change,
+) {
+  job.start(stop)
+  if status("a").record.progress.pass == job.plan().passes.size { return }
+  job.make(change)
+  found = copy Fs.files["a"]
+  _ = resume("a", 0, accepts_changes: true)
+  expect Fs.files["a"] == found
+
+  indexes = model.indexes(job.sample.shape()).map(index => index.map(at => Size(at)))
+  cells = read_cells("a", none, indexes)
+  _ = resume("a", none)
+  expect Fs.files["a"]
+    == model.reordered(job.sample.shape(), job.sample.order()).flat_map(cell => cells[cell])
+  expect resume("a", none).record == status("a").record
+}
+
+// The result ends with a row of padding, which is in the spill when that's given back.
+const padded_job = Job {
+  sample: Sample { axes: [(5, 1), (7, 0)] },
+  cell_size: 1,
+  sides: [3, 2, 1, 1],
+  sorts_first: false,
+  spacing: 1,
+}
+
+test "changes to padding that were accepted don't make the finished file look changed" {
+  padded_job.start(:pause(10 * each(0..8)))
+  chosen = padded_job.plan()
+  Fs.files["a"].fill(9)
+  Fs.files["a.transpose"][chosen.head_bytes()..][..chosen.spill_bytes].fill(9)
+  expect resume("a", none) fails Refusal.wrong_file
+  _ = resume("a", none, accepts_changes: true)
+  expect resume("a", none) succeeds
+  expect Fs.files["a"] == List.filled(35, u8(9))
+}
+
+test "changes that nobody synced outlast a power cut once they're accepted" {
+  padded_job.start(:pause(0))
+  io.open_to_write("a").write_at(3, "x")
+  io.open_to_write("a.transpose").write_at(padded_job.plan().head_bytes(), "y")
+  _ = resume("a", 0, accepts_changes: true)
+  Disk.restart(0)
+  expect resume("a", none) succeeds
+  expect read_cells("a", none, [[0, 3]]) == [['x']]
+}
+
+test "accepting changes doesn't excuse a damaged batch" {
+  padded_job.start(:pause(0))
+  Fs.failing_changes = [8]
+  expect resume("a", none) fails io.Error { .. }
+  expect status("a").record.pending is not none
+  chosen = padded_job.plan()
+  Fs.files["a.transpose"][chosen.head_bytes() + chosen.spill_bytes] ^= 1
+  expect_untouched(() => {
+    expect resume("a", none, accepts_changes: true) fails Refusal.damaged
+  })
+}

@@ -13,7 +13,7 @@ import ./request { Array, Limits, Request }
 type Command =
   | plan(Job)  // preview a job's passes and cost
   | run(file: cli.File, Job, Pace)  // start a job, or go on with it
-  | resume(file: cli.File, Pace)  // go on with a job, as it was started
+  | resume(file: cli.File, Pace, Resume)  // go on with a job, as it was started
   | status(file: cli.File)  // say how far a job has got
   | get(file: cli.File, index: Indexes, Get)  // print cells in hex, by their original indexes
   | forget(file: cli.File)  // remove a finished job's journal, to allow another job
@@ -30,6 +30,11 @@ data Job {
 
 data Pace {
   batches: Size?,  // stop after this many batches
+}
+
+data Resume {
+  // take an unfinished job's cells as they now are, even if they were changed
+  accept_changes: Bool,
 }
 
 data Get {
@@ -77,7 +82,9 @@ fn perform(command: Command) -> Text {
   match command {
     :plan(job) => report.preview(planner.choose(job.request()))
     :run(file, job, pace) => report.status(engine.run(file.path(), job.request(), pace.batches))
-    :resume(file, pace) => report.status(engine.resume(file.path(), pace.batches))
+    :resume(file, pace, resume) => {
+      report.status(engine.resume(file.path(), pace.batches, resume.accept_changes))
+    }
     :status(file) => report.status(engine.status(file.path()))
     :get(file, indexes, get) => {
       report.cells(engine.read_cells(file.path(), get.array(), indexes.map(index => index.values)))

@@ -225,6 +225,7 @@ test "new results that are mostly the same aren't mistaken for a finished job" w
     expect run_command("run a {plume_job}") == plume_finished()
     write_file("a", ".........45.....6.......")
     expect_refused("run a {plume_job}", changed())
+    expect_refused("resume a --accept-changes", changed())
   })
 }
 
@@ -243,10 +244,58 @@ test "a backup that's mostly the same isn't mistaken for an unfinished job" with
   })
 }
 
+test "an unfinished job's changed cells can be accepted" with scenarios {
+  with_tool(() => {
+    write_file("a", plume)
+    expect run_command("run a {plume_job} --batches 0") == CommandResult {
+      stdout: plume_heading
+        + "state    unfinished, in pass 1 of 1\n"
+        + "pass 1   shuffle 1 tile of 24 B\n"
+        + "batches  0 done, of at most 1\n",
+    }
+
+    write_file("a", ".........19.....3.......")
+    expect_refused("resume a", changed())
+    expect run_command("resume a --accept-changes") == plume_finished()
+    expect run_command("get a 1,3 1,4 2,4 0,0") == CommandResult { stdout: "31\n39\n33\n2e\n" }
+    expect run_command("resume a {each("", "--accept-changes")}") == plume_finished()
+  })
+}
+
+test "accepting changes excuses no other refusal" with scenarios {
+  with_tool(() => {
+    accept = "resume a --accept-changes"
+    expect_refused(accept, refused(4, "no job has been started on the file"))
+    expect run_command("run a {job} --batches 1").exit_code == 0
+    write_file("a", original() + [0])
+    expect_refused(accept, changed())
+
+    write_file("a", original())
+    var journal = read_file_bytes("a.transpose") else panic("the job began")
+    journal[40] ^= 1
+    write_file("a.transpose", journal)
+    expect_refused(accept, refused(4, "the journal is damaged"))
+  })
+}
+
+test "whatever fails as changes are accepted, the same command finishes the job" with scenarios {
+  with_tool(() => {
+    write_file("a", List.filled(105, u8(0)))
+    expect run_command("run a {job} --batches 0").exit_code == 0
+    write_file("a", original())
+    first = simulate(() => run_command("resume a --accept-changes --batches 1"))
+    power_loss()
+    again = if first.exit_code == 0 { "resume a" } else { "resume a --accept-changes" }
+    expect run_command(again).exit_code == 0
+    expect read_file_bytes("a") == transposed()
+  })
+}
+
 table Concurrent | arguments: Str {
   run            | "run a --shape 5,7 --cell 3 --order 1,0"
   other_run      | "run a --shape 7,5 --cell 3 --order 1,0"
   resume         | "resume a"
+  accept         | "resume a --accept-changes"
   forget         | "forget a"
 }
 

@@ -41,6 +41,13 @@ pub fn digest_of(file: io.File, plan: Plan) -> Digest {
 
 // Checks that the two belong together, but only by samples. It writes nothing.
 pub fn open(take file: io.File, take journal: Journal) -> Store {
+  store = open_changed(file, journal)
+  if store.samples.fingerprint() != store.journal.record.fingerprint { fail Refusal.wrong_file }
+  store
+}
+
+// The same, for a file whose cells may be anything. Its size and any pending batch still count.
+pub fn open_changed(take file: io.File, take journal: Journal) -> Store {
   array = journal.plan.request.array
   if file.size() != array.bytes() { fail Refusal.wrong_file }
 
@@ -56,7 +63,6 @@ pub fn open(take file: io.File, take journal: Journal) -> Store {
     array,
     (place, edit into) => read_place(file, journal, pending, place, edit into),
   )
-  if samples.fingerprint() != journal.record.fingerprint { fail Refusal.wrong_file }
   Store { file, journal, pending, samples }
 }
 
@@ -70,6 +76,18 @@ pub fn Store.check_cells(self) {
   }
 
   if not is_same { fail Refusal.wrong_file }
+}
+
+// Records an unfinished job's cells as they now are. The journal has to have been settled.
+pub fn Store.accept_changes(edit self) {
+  require not @journal.is_finished()
+
+  // Whoever changed the cells may not have synced them, and a power cut would change them back.
+  @file.sync()
+  @journal.sync_spill()
+  record = @journal.record
+  digest = record.digest.map(_ => @read_digest())
+  @journal.commit(Record { ..record, fingerprint: @samples.fingerprint(), digest })
 }
 
 // The digest for an unfinished job, from its cells as they now are.

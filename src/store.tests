@@ -254,3 +254,19 @@ test "a job that the first version began goes on from any stop, and is checked b
   Fs.files["a"] = original(chosen.request.array)
   expect resume() fails Refusal.wrong_file
 }
+
+test "changes can be accepted in a job that the first version began" {
+  chosen = five_passes()
+  array = chosen.request.array
+  begin(chosen)
+  write_first_version()
+  Fs.files["a"].fill(9)
+  expect resume() fails Refusal.wrong_file
+
+  open_changed(
+    io.open_to_write("a", create: false),
+    journal.open_to_write("a") else panic("it began"),
+  ).accept_changes()
+  expect resume()
+  expect every_cell(array) == List.filled(array.bytes(), u8(9))
+}
