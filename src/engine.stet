@@ -6,7 +6,7 @@ import ./plan { Plan }
 import ./planner
 import ./refusal { Refusal }
 import ./request { Array, Request }
-import ./store
+import ./store { Store }
 
 pub data Status { plan: Plan, record: Record }
 
@@ -22,6 +22,13 @@ pub fn run(path: Path, request: Request, max_batches: Size?) -> Status {
 }
 
 fn run_plan(path: Path, plan: Plan, max_batches: Size?) -> Status {
+  // A job that an earlier run began has its cells checked before anything is written.
+  claim before io.File.write_at(_, _, _) {
+    journal.open_to_write returned none or Store.check_cells returned _
+  }
+
+  claim if succeeds { begin returned _ or Store.check_cells returned _ }
+
   file = own(path)
   if journal.open_to_write(path) is some(existing) {
     check_same_job(existing, plan.request)
@@ -33,6 +40,11 @@ fn run_plan(path: Path, plan: Plan, max_batches: Size?) -> Status {
 }
 
 pub fn resume(path: Path, max_batches: Size?, accepts_changes: Bool = false) -> Status {
+  // Unless changes are accepted, the cells are checked before anything is written.
+  claim before io.File.write_at(_, _, _) { accepts_changes or Store.check_cells returned _ }
+  claim if succeeds { accepts_changes or Store.check_cells returned _ }
+  claim accepts_changes or Store.accept_changes never called
+
   proceed(path, own(path), if accepts_changes { :accepted } else { :unchecked }, max_batches)
 }
 

@@ -68,6 +68,15 @@ pub fn open_changed(take file: io.File, take journal: Journal) -> Store {
 
 // Fails unless every cell that the job still needs is as the job left it. It writes nothing.
 pub fn Store.check_cells(self) {
+  claim io.File.write_at never called
+  claim if succeeds and @journal.record.digest is some(saved) {
+    if @journal.is_finished() {
+      any digest_of(_, _) returned found { found.file == saved.file }
+    } else {
+      Store.read_digest returned saved
+    }
+  }
+
   expected = @journal.record.digest else return
   is_same = if @journal.is_finished() {
     digest_of(@file, @journal.plan).file == expected.file
@@ -83,6 +92,12 @@ pub fn Store.accept_changes(edit self) {
   require not @journal.is_finished()
 
   // Whoever changed the cells may not have synced them, and a power cut would change them back.
+  claim before Journal.commit(_, _) {
+    any io.File.sync(file) returned _ { file.name == old @file.name }
+  }
+
+  claim before Journal.commit(_, _) { Journal.sync_spill returned _ }
+
   @file.sync()
   @journal.sync_spill()
   record = @journal.record
