@@ -58,6 +58,16 @@ def peak_memory(process):
     return max(peaks, default=0)  # A process that has just ended has none.
 
 
+def expect_stray_write_refused(command):
+    """Changes one bit of the file, and then changes it back."""
+    with open("a", "r+b", buffering=0) as file:
+        at = rng.randrange(os.path.getsize("a"))
+        [byte] = os.pread(file.fileno(), 1, at)
+        for written, exit_code in [(byte ^ 1, 4), (byte, 0)]:
+            os.pwrite(file.fileno(), bytes([written]), at)
+            assert subprocess.run(command, capture_output=True).returncode == exit_code, at
+
+
 def try_job(shape, order, memory, scratch):
     with open("a", "wb") as file:
         file.writelines(rows(shape, range(len(shape))))
@@ -84,6 +94,7 @@ def try_job(shape, order, memory, scratch):
     assert exit_code == 0 and kills > 0 and 0 < peak <= memory, (exit_code, kills, peak)
     with open("a", "rb") as file:
         assert all(file.read(len(row)) == row for row in rows(shape, order)), shape
+    expect_stray_write_refused(command)
     subprocess.check_call([PROGRAM, "forget", "a"])
     assert not [name for name in os.listdir() if name.startswith("a.")]
     os.remove("a")
