@@ -29,17 +29,23 @@ pub fn Digest.toggle(edit self, plan: Plan, at: Size, bytes: [u8]) {
 fn share(bytes: [u8], zeros: Size) -> u64 {
   var register = nvme.update_raw(0, bytes)
   for bit in 0..u64(zeros).bit_width() {
-    if (zeros >> bit) & 1 == 1 { register = multiply(register, zero_factors[bit]) }
+    if (zeros >> bit) & 1 == 0 { continue }
+    before = replace(edit register, 0)
+    for place in 0..16 {
+      register ^= zero_tables[bit][16 * place + Int((before >> (4 * place)) & 15)]
+    }
   }
 
   register
 }
 
-// The polynomial 1, since the top bit is the lowest term.
-const one: u64 = 1 << 63
+// Table n says what 2^n zero bytes turn each hex digit of a CRC into, by its place and its value.
+const zero_tables: List<List<u64>> = List.filled_by(57, bit => zero_table(1 << bit))
 
-// Item n is what 2^n zero bytes multiply a CRC by.
-const zero_factors: List<u64> = List.filled_by(57, bit => nvme.combine(one, 0, 1 << bit))
+fn zero_table(zeros: Size) -> List<u64> {
+  factor = nvme.combine(1 << 63, 0, zeros)  // The top bit is the polynomial 1.
+  List.filled_by(256, at => multiply(u64(at % 16) << (4 * (at / 16)), factor))
+}
 
 // Multiplies two polynomials, modulo the CRC's.
 fn multiply(first: u64, second: u64) -> u64 {
