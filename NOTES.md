@@ -1,29 +1,33 @@
 # Notes
 
 ## Open questions
-SPEC.md is a brief, so these were decided without the owner.
-
-- **What is in the file?** Only the cells, all of one size, with the last axis varying fastest. The
-  user states the shape. A format with a header, such as .npy or HDF5, isn't read.
-- **Does "any kill" include a power cut?** It's taken to, so every step is synced. That assumes a
-  disk that honors a sync, and that doesn't harm the bytes next to a write that it tears.
-- **What does the memory limit cover?** The whole process, but not the system's file cache.
-- **What does the scratch limit cover?** The size of the journal, which is the only file that's made.
-  A sparse or compressed array could grow as it's rewritten, so that's counted too when a job starts.
-  Blocks that are shared with a snapshot or a clone can't be seen, and aren't counted.
-- **Which index names a cell?** Its index in the original shape, even once the job is finished.
+- **Should a run notice a write that another program makes while it's going?** Rule 8 asks for that,
+  but it would take a second read of the array, at the end, and only one is allowed. That one has to
+  come first, so that a refusal writes nothing. So such a run may say "finished", and it's the next
+  `run` or `resume` that refuses the file.
 
 ## Rules that must always hold
-1. Whenever I read a cell, before, during or after the job, I get the bytes that it began with.
+1. Whenever I read a cell, before, during or after the job, I get the bytes that it began with,
+   or those that I accepted.
 2. However the job is stopped, I can resume it, and the file ends up exactly in the order I asked for.
 3. The job never uses more memory or scratch space than I allowed, and my file never changes size.
 4. If no plan fits, or the job is refused for any other reason, my file is untouched.
 5. The job costs no more reads, writes and syncs than its preview said.
 6. Running a command twice, or two at once, never reorders my file twice.
 7. A journal whose bookkeeping is damaged, or that's beside the wrong file, is reported and not
-   acted on.
+   acted on, unless I accept that file's cells.
+8. Unless I accept changes, `run` and `resume` say "finished" only when the file holds exactly my
+   cells in the order I asked for.
+9. No kill or power cut makes my own file look changed.
 
 ## Other rules
+- "Any kill" includes a power cut, so every step is synced. That assumes a disk that honors a sync,
+  and that doesn't harm the bytes next to a write that it tears.
+- The memory limit doesn't cover the system's file cache.
+- The journal is the only file that's made. A sparse or compressed array could grow as it's
+  rewritten, so the scratch limit counts that too when a job starts. Blocks that are shared with a
+  snapshot or a clone can't be seen, and aren't counted.
+- A cell is named by its index in the original shape, even once the job is finished.
 - A plan fits whenever there's room for two cells in the journal and four in memory, beyond the fixed
   12 KiB and about 4 MiB. Otherwise the refusal names the least limits that would do.
 - An axis has a length of at least 1, and an array has at most 64 PiB.
@@ -37,5 +41,11 @@ SPEC.md is a brief, so these were decided without the owner.
   `forget` removes one that a kill left.
 - `forget` refuses an unfinished job or a damaged journal. If the array has been restored from a
   backup, delete the journal by hand.
-- The preview's bounds are for a run with no stops. Each resume may write one batch again. Its time is
-  an estimate for a disk of 500 MB/s, with 0.1 ms for a request and 2 ms for a sync.
+- The preview's bounds are for a run with no stops. Each resume checks the array again, with its
+  padding, and may write one batch again. Its time is an estimate for a disk of 500 MB/s, with 0.1 ms
+  for a request and 2 ms for a sync. The check has no say in which plan is chosen.
+- A change to a cell that overflows into the journal is refused, or accepted, like one in the file.
+  So is a change to padding that's still to be moved.
+- If a job stopped while it was writing a batch, that batch is written again from the journal. A
+  change to the bytes that it overwrites passes and is lost, even with `--accept-changes`.
+- A job that has no digest is checked by samples to its end, even after `--accept-changes`.
