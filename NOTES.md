@@ -4,7 +4,7 @@
 - **Should a run notice a write that another program makes while it's going?** Rule 8 asks for that,
   but it would take a second read of the array, at the end, and only one is allowed. That one has to
   come first, so that a refusal writes nothing. So such a run may say "finished", and it's the next
-  `run` or `resume` that refuses the file.
+  `run` or `resume` that refuses the file. Such a write to the cells in the journal may never be found.
 
 ## Rules that must always hold
 1. Whenever I read a cell, before, during or after the job, I get the bytes that it began with,

@@ -49,8 +49,8 @@ These are the limits of the check:
   On a changed file that agrees on those, they may print changed cells or say "finished".
 - A job that was begun by the first version, whose journal has no digest, is only checked that way by
   any command. That version can't read a journal once this one has written to it.
-- A run doesn't notice a write that another program makes while it's going. To be sure that there was
-  none, give `resume` once more when the job is finished.
+- A run doesn't notice a write that another program makes while it's going. If that changed a cell in
+  the file, the next `run` or `resume` refuses it, even once the job is finished.
 
 ## How it works
 The planner tries tiles of many shapes, and takes the cheapest that fits. **Page moves** around
