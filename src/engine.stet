@@ -55,8 +55,10 @@ pub fn status(path: Path) -> Status {
 
 // Removes a finished job's journal, which is all that keeps that job from being run again. The file
 // isn't compared with it, since it may hold a new array by now.
-pub fn forget(path: Path) {
-  _owner = own(path)
+pub fn forget(path: Path) { remove_journal(path, own(path)) }
+
+// Borrowing the file keeps it locked until the journal is gone.
+fn remove_journal(path: Path, _file: io.File) {
   if journal.open_to_write(path) is some(existing) and not existing.is_finished() {
     fail Refusal.unfinished
   }
@@ -161,8 +163,6 @@ fn proceed(path: Path, take file: io.File, cells: Cells, max_batches: Size?) -> 
   }
 
   if not is_accepted and cells is not :just_read { opened.check_cells() }
-  opened.journal.settle(path)
-  if is_accepted { opened.accept_changes() }
-  opened.advance(max_batches)
+  opened.work(path, is_accepted, max_batches)
   status_of(opened.journal)
 }

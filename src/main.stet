@@ -3,11 +3,55 @@ import io
 import system
 import ./arguments { ByteCount, Numbers }
 import ./engine
+import ./journal { Journal }
 import ./permutation { Length }
 import ./planner { NoPlanFits }
 import ./refusal { Refusal }
 import ./report
 import ./request { Array, Limits, Request }
+import ./store { Store }
+
+// Only these three functions change anything on the disk.
+claim never uses files except [
+  files.read,
+  io.open_to_write,
+  io.File.lock,
+  engine.begin,
+  engine.remove_journal,
+  Store.work,
+]
+
+claim before io.open_to_write(_, create, _) { not create }
+
+// Each of them borrows the array's locked file, or the store that holds it. So the file can't be
+// closed until they return, and only the journal is ever unlocked.
+claim before engine.begin(path, file, _) { is_owned(path, file) }
+claim before engine.remove_journal(path, file) { is_owned(path, file) }
+claim before Store.work(store, path, _, _) { is_owned(path, store.file) }
+claim never uses io.File.unlock except [Journal.save_copy]
+claim never uses io.File.lock except [engine.own, Journal.save_copy, journal.open_to_read]
+
+// The journal that a run acts on is read under that lock, so no other run has changed it since.
+claim before journal.open_to_write(path) {
+  engine.own(path) returned _ and engine.own.calls.size == 1
+}
+
+// A job's journal is all that keeps it from being run twice. It's never replaced, and it's only
+// removed once the job is finished, by `forget`.
+claim before journal.create(path, _, _, _) { journal.open_to_write(path) returned none }
+
+claim before journal.remove(path) {
+  any journal.open_to_write(array) returned found {
+    array == path and if found is some(existing) { existing.is_finished() }
+  }
+}
+
+claim never uses journal.remove except [engine.forget]
+
+spec fn is_owned(path: Path, file: io.File) -> Bool {
+  file.name == path.display()
+    and any io.File.lock(locked, _, shared) returned _ { identical(locked, file) and not shared }
+}
 
 // Reorders the axes of an array inside its own file, and resumes after any kill.
 type Command =

@@ -12,7 +12,7 @@ import ./samples { Samples }
 const piece_bytes = 128 << 10
 
 pub type Store {
-  file: io.File,
+  pub readonly file: io.File,
   pub readonly journal: Journal,
   pending: Batch?,  // a batch that an earlier run saved in the journal, and may have partly written
   samples: Samples,
@@ -87,8 +87,18 @@ pub fn Store.check_cells(self) {
   if not is_same { fail Refusal.wrong_file }
 }
 
+// Takes up the job where the last run left it. No other method that's public changes anything.
+pub fn Store.work(edit self, path: Path, accepts_changes: Bool, max_batches: Size?) {
+  claim before Journal.commit(_, _) { Journal.settle returned _ }
+  claim before Store.write_padded(_, _, _) { Journal.settle returned _ }
+
+  @journal.settle(path)
+  if accepts_changes { @accept_changes() }
+  @advance(max_batches)
+}
+
 // Records an unfinished job's cells as they now are. The journal has to have been settled.
-pub fn Store.accept_changes(edit self) {
+fn Store.accept_changes(edit self) {
   require not @journal.is_finished()
 
   // Whoever changed the cells may not have synced them, and a power cut would change them back.
@@ -172,7 +182,7 @@ fn Store.write_padded(self, at: Size, cells: [u8]) {
 }
 
 // Works until the job is finished, or it has done `max_batches`.
-pub fn Store.advance(edit self, max_batches: Size?) {
+fn Store.advance(edit self, max_batches: Size?) {
   // Cells are only overwritten by `apply`, which checks that their batch is in the journal.
   claim never uses Store.write_padded except [Store.apply]
 
