@@ -27,6 +27,13 @@ fn run_plan(path: Path, plan: Plan, max_batches: Size?) -> Status {
     journal.open_to_write returned none or Store.check_cells returned _
   }
 
+  // Nor is anything else changed, and that job has to be the one that's asked for.
+  claim before Store.work(_, _, _, _) {
+    begin returned _
+      or (check_same_job(_, plan.request) returned _ and Store.check_cells returned _)
+  }
+
+  claim before Store.work(opened, name, _, _) { is_owned(name, opened.file) }
   claim if succeeds { begin returned _ or Store.check_cells returned _ }
 
   file = own(path)
@@ -42,6 +49,8 @@ fn run_plan(path: Path, plan: Plan, max_batches: Size?) -> Status {
 pub fn resume(path: Path, max_batches: Size?, accepts_changes: Bool = false) -> Status {
   // Unless changes are accepted, the cells are checked before anything is written.
   claim before io.File.write_at(_, _, _) { accepts_changes or Store.check_cells returned _ }
+  claim before Store.work(_, _, _, _) { accepts_changes or Store.check_cells returned _ }
+  claim never uses files except [files.read, own, journal.open_to_write, Store.work]
   claim if succeeds { accepts_changes or Store.check_cells returned _ }
   claim accepts_changes or Store.accept_changes never called
 
@@ -114,8 +123,20 @@ fn open_to_read(path: Path) -> io.File {
   io.open(path)
 }
 
+// Whether this is the file at `path`, and it was locked against other runs.
+pub spec fn is_owned(path: Path, file: io.File) -> Bool {
+  file.name == path.display()
+    and any io.File.lock(locked, _, shared) returned _ { identical(locked, file) and not shared }
+}
+
 // Keeps out other runs until the file is dropped. It doesn't keep out readers.
 fn own(path: Path) -> io.File {
+  claim before io.open_to_write(_, _, _) {
+    any file_details.metadata(name, follows) returned found {
+      name == path and not follows and found is some(it) and it.kind is :file and it.links <= 1
+    }
+  }
+
   check_name(path)
   file = io.open_to_write(path, create: false)
   file.lock(0s) catch io.Error { reason: :busy, .. } { fail Refusal.busy }
@@ -123,6 +144,13 @@ fn own(path: Path) -> io.File {
 }
 
 fn check_same_job(existing: Journal, request: Request) {
+  spec started = existing.plan
+  claim succeeds
+    == (started.request.array == request.array
+      and started.request.order == request.order
+      and (existing.is_finished() or started.memory_bytes() <= request.limits.memory)
+      and (existing.is_finished() or started.journal_bytes() <= request.limits.scratch))
+
   plan = existing.plan
   if plan.request.array != request.array or plan.request.order != request.order {
     fail if existing.is_finished() { Refusal.other_job_finished } else { Refusal.other_job }
@@ -134,6 +162,9 @@ fn check_same_job(existing: Journal, request: Request) {
 }
 
 fn begin(path: Path, file: io.File, plan: Plan) {
+  claim never uses files except [files.read, io.File.sync, journal.create]
+  claim before journal.create(_, _, _, _) { store.has_size(file, plan.request.array) }
+
   array = plan.request.array
   if file.size() != array.bytes() { fail Refusal.wrong_size }
 
@@ -154,6 +185,17 @@ type Cells =
   | accepted   // by the user, which only counts if the job is unfinished
 
 fn proceed(path: Path, take file: io.File, cells: Cells, max_batches: Size?) -> Status {
+  // Even if changes are accepted, the file's size is right and a pending batch is whole.
+  claim before Store.work(opened, _, _, _) {
+    store.has_size(opened.file, opened.journal.plan.request.array)
+      and (opened.journal.record.pending is none or Journal.check_batch returned _)
+  }
+
+  claim before Store.work(opened, name, _, _) { name == path and identical(opened.file, file) }
+  claim before Store.work(opened, _, is_accepted, _) {
+    not (is_accepted and opened.journal.is_finished())
+  }
+
   existing = journal.open_to_write(path) else fail Refusal.no_job
   is_accepted = cells is :accepted and not existing.is_finished()
   var opened = if is_accepted {

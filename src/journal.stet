@@ -176,12 +176,14 @@ pub fn Journal.check_batch(self, size: Size) {
   if @record.pending != checksum.digest() { fail Refusal.damaged }
 }
 
+// The journal had its full size when it was opened, so a short read means that someone has cut it
+// since. That's no refusal, as cells may have moved by now.
 pub fn Journal.read_batch(self, at: Size, edit into: [u8]) {
-  if @file.read_at(@batch_at() + at, edit into) < into.size { fail Refusal.damaged }
+  if @file.read_at(@batch_at() + at, edit into) < into.size { fail @file.error(:changed) }
 }
 
 pub fn Journal.read_spill(self, at: Size, edit into: [u8]) {
-  if @file.read_at(@plan.head_bytes() + at, edit into) < into.size { fail Refusal.damaged }
+  if @file.read_at(@plan.head_bytes() + at, edit into) < into.size { fail @file.error(:changed) }
 }
 
 pub fn Journal.write_spill(self, at: Size, cells: [u8]) {

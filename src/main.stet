@@ -2,7 +2,7 @@ import cli
 import io
 import system
 import ./arguments { ByteCount, Numbers }
-import ./engine
+import ./engine { is_owned }
 import ./journal { Journal }
 import ./permutation { Length }
 import ./planner { NoPlanFits }
@@ -19,6 +19,22 @@ claim never uses files except [
   engine.begin,
   engine.remove_journal,
   Store.work,
+]
+
+// A file is changed in no way but these five, which are those that `changed_nothing` names.
+claim never uses files except [
+  files.read,
+  io.open_to_write,
+  io.File.lock,
+  io.File.unlock,
+  io.File.sync,
+  io.sync_parent,
+  io.File.close,
+  io.File.write_at,
+  io.File.resize,
+  io.create_new,
+  io.rename,
+  io.remove,
 ]
 
 claim before io.open_to_write(_, create, _) { not create }
@@ -48,9 +64,12 @@ claim before journal.remove(path) {
 
 claim never uses journal.remove except [engine.forget]
 
-spec fn is_owned(path: Path, file: io.File) -> Bool {
-  file.name == path.display()
-    and any io.File.lock(locked, _, shared) returned _ { identical(locked, file) and not shared }
+spec fn changed_nothing() -> Bool {
+  io.File.write_at never called
+    and io.File.resize never called
+    and io.create_new never called
+    and io.rename never called
+    and io.remove never called
 }
 
 // Reorders the axes of an array inside its own file, and resumes after any kill.
@@ -123,6 +142,14 @@ fn Job.request(self) -> Request {
 fn Get.array(self) -> Array? { array_of(try @shape, try @cell) }
 
 fn perform(command: Command) -> Text {
+  claim if command is :plan(_) | :status(_) | :get(_, _, _) { changed_nothing() }
+  claim if fails Misuse(_) or fails NoPlanFits(_) { changed_nothing() }
+
+  // A refusal changes nothing either, unless another program gets in just after a new job's journal
+  // is made. Even then, no cell has been written.
+  claim if fails Refusal(_) { changed_nothing() or journal.create returned _ }
+  claim if fails Refusal(_) { Store.work never called }
+
   match command {
     :plan(job) => report.preview(planner.choose(job.request()))
     :run(file, job, pace) => report.status(engine.run(file.path(), job.request(), pace.batches))

@@ -22,6 +22,11 @@ pub fn read_file(file: io.File, at: Size, edit into: [u8]) {
   if file.read_at(at, edit into) < into.size { fail file.error(:changed) }
 }
 
+// Whether this file was found to be as large as the array.
+pub spec fn has_size(file: io.File, array: Array) -> Bool {
+  any io.File.size(measured) returned size { identical(measured, file) and size == array.bytes() }
+}
+
 pub fn fingerprint(file: io.File, array: Array) -> u64 {
   samples
     .collect(array, (place, edit into) => read_file(file, place * array.cell_size, edit into))

@@ -200,6 +200,17 @@ test "a cell that's changed while a run is going is refused by the next" {
   expect resume() fails Refusal.wrong_file
 }
 
+// A refusal would tell the user that nothing was changed.
+test "a journal that's cut short while a run is going is an error, and not a refusal" {
+  chosen = five_passes()
+  begin(chosen)
+  var store =
+    open(io.open_to_write("a", create: false), journal.open_to_write("a") else panic("it began"))
+  store.advance(3)
+  Fs.files["a.transpose"].truncate(chosen.head_bytes())
+  expect store.advance(none) fails io.Error { reason: :changed, .. }
+}
+
 data FirstRecord { progress: Progress, pending: u64?, fingerprint: u64 }
 
 FirstRecord is Bytes
