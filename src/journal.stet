@@ -37,11 +37,16 @@ Description is Bytes { is_saved = true }
 Record is Bytes { is_saved = true }
 
 pub type Journal {
-  file: io.File,
+  pub readonly file: io.File,
   seed: u64,                    // ties the records to their description
   is_first_copy_suspect: Bool,  // whether the last run may have stopped while saving that copy
   pub readonly plan: Plan,
   pub readonly record: Record,
+}
+
+// Whether a write stays between these two offsets.
+pub spec fn is_within(at: Int, data: [u8], start: Int, end: Int) -> Bool {
+  start <= at and at + data.size <= end
 }
 
 pub fn path_for(array: Path) -> Path { "{array}.transpose" }
@@ -61,6 +66,8 @@ pub fn create(array: Path, plan: Plan, fingerprint: u64, digest: Digest) {
 }
 
 fn write_draft(take file: io.File, plan: Plan, fingerprint: u64, digest: Digest) {
+  claim before io.File.write_at(_, at, data) { is_within(at, data, 0, plan.journal_bytes()) }
+
   description = bytes.encode(Description { request: plan.request, tiling: plan.tiling })
   room = plan.description_bytes() - magic.size
   record = Record { progress: Progress {}, pending: none, fingerprint, digest }
@@ -141,6 +148,11 @@ pub fn Journal.commit(edit self, record: Record) {
 }
 
 fn Journal.save_copy(self, index: Int, record: Record) {
+  proved require 0 <= index <= 1
+  claim before io.File.write_at(file, at, data) {
+    identical(file, @file) and is_within(at, data, @plan.description_bytes(), @plan.head_bytes())
+  }
+
   claim if succeeds {
     after io.File.write_at(_, _, _) returned _ { io.File.sync returned _ }
   }
@@ -158,6 +170,11 @@ fn Journal.batch_at(self) -> Int { @plan.head_bytes() + @plan.spill_bytes }
 // Returns the checksum for the record.
 pub fn Journal.save_batch(self, cells: [u8]) -> u64 {
   require @record.pending is none, cells.size <= @plan.batch_bytes
+  claim before io.File.write_at(file, at, data) {
+    identical(file, @file)
+      and is_within(at, data, @plan.head_bytes() + @plan.spill_bytes, @plan.journal_bytes())
+  }
+
   claim if succeeds {
     after io.File.write_at(_, _, _) returned _ { io.File.sync returned _ }
   }
@@ -188,6 +205,10 @@ pub fn Journal.read_spill(self, at: Size, edit into: [u8]) {
 
 pub fn Journal.write_spill(self, at: Size, cells: [u8]) {
   require at + cells.size <= @plan.spill_bytes
+  claim before io.File.write_at(file, start, data) {
+    identical(file, @file)
+      and is_within(start, data, @plan.head_bytes(), @plan.head_bytes() + @plan.spill_bytes)
+  }
 
   @file.write_at(@plan.head_bytes() + at, cells)
 }
@@ -201,6 +222,7 @@ pub fn Journal.sync_spill(self) {
 // Gives back the scratch space.
 pub fn Journal.shrink(self) {
   require @is_finished()
+  claim before io.File.resize(file, size) { identical(file, @file) and size == @plan.head_bytes() }
 
   @file.resize(@plan.head_bytes())
   @file.sync()
@@ -211,6 +233,7 @@ const seal_bytes = 12
 
 fn seal(contents: [u8], seed: u64, room: Size) -> List<u8> {
   require seal_bytes + contents.size <= room
+  claim result.size == room
 
   var sealed = List<u8>()
   sealed.put_le64(xxh.xxh64(contents, seed))

@@ -17,7 +17,7 @@ pub data Shuffle { tile: Permutation, tile_size: Length, count: Length, per_batc
   where per_batch * tile_size <= permutation.max_size
 
 pub data Move { pages: Permutation, page_size: Length, lane: Length, per_batch: Capacity }
-  where per_batch * lane <= permutation.max_size
+  where per_batch * lane <= permutation.max_size and per_batch <= max_batch_pages
 
 pub data Padding { rows: Rows, window: Length }
 
@@ -107,6 +107,7 @@ pub fn Pass.batch_size(self) -> Size {
 
 pub fn Pass.batch(self, cursor: Cursor) -> Batch {
   claim result.fits(@batch_size())
+  claim result.sources.starts.size == result.targets.starts.size <= max_batch_pages
 
   match self {
     :shuffle(pass) => pass.batch(cursor.done)
@@ -146,6 +147,7 @@ fn Shuffle.batch(self, done: Size) -> Batch {
 
 fn Move.batch(self, cursor: Cursor) -> Batch {
   claim result.fits(@per_batch * @lane)
+  claim result.sources.starts.size == result.targets.starts.size <= @per_batch
 
   size = min(@lane, @page_size - cursor.done)
   var moves = cycles.next_moves(@pages, cursor.cycle, @per_batch)

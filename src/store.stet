@@ -1,9 +1,9 @@
 // An array and its journal, which between them hold every cell at every moment.
 import io
 import ./digest { Digest }
-import ./journal { Journal, Record }
+import ./journal { Journal, Record, is_within }
 import ./passes { Batch, Runs }
-import ./plan { Plan }
+import ./plan { Plan, base_memory }
 import ./refusal { Refusal }
 import ./request { Array }
 import ./samples { Samples }
@@ -96,6 +96,19 @@ pub fn Store.check_cells(self) {
 pub fn Store.work(edit self, path: Path, accepts_changes: Bool, max_batches: Size?) {
   claim before Journal.commit(_, _) { Journal.settle returned _ }
   claim before Store.write_padded(_, _, _) { Journal.settle returned _ }
+
+  // The array never changes size, and the journal never outgrows its plan.
+  spec plan = old @journal.plan
+  claim before io.File.write_at(file, at, data) {
+    (identical(file, old @file) and is_within(at, data, 0, plan.request.array.bytes()))
+      or (identical(file, old @journal.file) and is_within(at, data, 0, plan.journal_bytes()))
+  }
+
+  claim before io.File.resize(file, size) {
+    identical(file, old @journal.file) and size <= plan.journal_bytes()
+  }
+
+  claim io.create_new never called and io.rename never called and io.remove never called
 
   @journal.settle(path)
   if accepts_changes { @accept_changes() }
@@ -191,9 +204,17 @@ fn Store.advance(edit self, max_batches: Size?) {
   // Cells are only overwritten by `apply`, which checks that their batch is in the journal.
   claim never uses Store.write_padded except [Store.apply]
 
+  // The two buffers and the fixed allowance add up to the memory that the plan states.
+  spec plan = old @journal.plan
+  claim before Store.stage_next(_, input, output) {
+    base_memory(plan.request.array) + input.size + output.size == plan.memory_bytes()
+  }
+
   size = if @journal.is_finished() { 0 } else { @journal.plan.batch_bytes }
   var input = List.filled(size, u8(0)), output = List.filled(size, u8(0)), done = 0
   while not @journal.is_finished() and max_batches != done {
+    invariant @journal.is_finished() or size == plan.batch_bytes
+
     batch = if @pending.take() is some(saved) {
       @journal.read_batch(0, edit output[..@bytes_of(saved.targets)])
       saved
