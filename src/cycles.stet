@@ -3,11 +3,40 @@
 // A cycle's leader is its lowest page, and cycles are taken in the order of their leaders. A batch
 // that stops partway round a cycle parks the page in hand in the leader's place. So between batches
 // every page is in the file, and two numbers say where, with no map of what has been visited.
-import ./permutation { Permutation }
+part proofs/cycles
+
+import ./permutation { Permutation, places_are_distinct }
 
 // Cycles with lower leaders are finished. In this one, the pages from `leader` up to but not
 // including `parked` have been moved, and page `parked` is in the leader's place.
 pub data Cursor { leader: Size = 0, parked: Size = 0 }
+
+// The first cursor is in its cycle, and so is each one that a batch leads to.
+pub spec fn Cursor.is_in(self, pages: Permutation) -> Bool {
+  @parked < pages.count() and leader_of(pages, @parked) == @leader
+}
+
+// Where a page is at this cursor, or once there's none.
+pub spec fn position(pages: Permutation, cursor: Cursor?, page: Int) -> Int {
+  require page >= 0
+
+  at = cursor else return pages.place(page)
+  if page == at.parked {
+    at.leader
+  } else if is_moved(pages, at, page) {
+    pages.place(page)
+  } else {
+    page
+  }
+}
+
+// Whether these moves leave what was at `from` at `to`. Either it's copied there and nothing else
+// is, or it was there already and isn't overwritten.
+pub spec fn carries(sources: [Int], targets: [Int], from: Int, to: Int) -> Bool {
+  sources.size == targets.size
+    and (from == to or sources.has(from))
+    and every at in 0..sources.size { (sources[at] == from) == (targets[at] == to) }
+}
 
 // The page at `sources[i]` goes to `targets[i]`. All are read before any is written.
 pub data Moves {
@@ -23,6 +52,14 @@ pub fn next_moves(pages: Permutation, cursor: Cursor, max_moves: Size) -> Moves 
   // No page is lost: each place that's written was read, and each that's read is filled again.
   claim is_permutation(result.sources, result.targets)
 
+  // The moves take every page from where it is at this cursor to where it is at the next.
+  spec is_sound = cursor.is_in(pages)
+  claim if is_sound {
+    lead_to(pages, cursor, result.next, result.sources, result.targets)
+      and are_pages(pages, result.sources)
+      and if result.next is some(next) { next.is_in(pages) }
+  }
+
   count = pages.size()
   var sources = List<Size>(), targets = List<Size>()
   var next = if cursor.parked == cursor.leader {
@@ -31,14 +68,49 @@ pub fn next_moves(pages: Permutation, cursor: Cursor, max_moves: Size) -> Moves 
     cursor
   }
 
+  prove if is_sound { lead_to(pages, cursor, next, sources, targets) } by {
+    prove every page in 0..count {
+      position(pages, next, page) == position(pages, cursor, page)
+    } by {
+      if cursor.parked == cursor.leader {
+        start_cycle(pages, cursor, page)
+        skip_cycles(pages, cursor.leader, next, page)
+      }
+    }
+  }
+
   // It takes one move to make progress, and another to park or to close the cycle.
   while next is some(Cursor { leader, parked }) and sources.size + 2 <= max_moves {
     invariant is_permutation(sources, targets)
+    invariant if is_sound {
+      lead_to(pages, cursor, next, sources, targets)
+        and are_pages(pages, sources)
+        and (sources.size >= max_moves or are_spared(pages, cursor, next, sources, -1))
+        and if next is some(now) { now.is_in(pages) }
+    }
+
+    proof if is_sound {
+      pick_up(pages, cursor, Cursor { leader, parked }, sources, targets)
+    }
 
     var in_hand = parked, target = pages.destination(parked)
     sources.push(leader)
     while target != leader and sources.size < max_moves {
       invariant is_permutation(sources, targets + [leader])
+
+      spec now = Cursor { leader, parked: in_hand }
+
+      invariant target == pages.place(in_hand)
+      invariant if is_sound {
+        now.is_in(pages)
+          and lead_to(pages, cursor, now, sources, targets + [leader])
+          and are_pages(pages, sources)
+          and are_spared(pages, cursor, now, sources, in_hand)
+      }
+
+      proof if is_sound {
+        swap_in_hand(pages, cursor, now, Cursor { leader, parked: target }, sources, targets)
+      }
 
       targets.push(target)
       sources.push(target)
@@ -52,6 +124,15 @@ pub fn next_moves(pages: Permutation, cursor: Cursor, max_moves: Size) -> Moves 
     } else {
       Cursor { leader, parked: in_hand }
     }
+
+    proof if is_sound and target == leader {
+      prove every page in 0..count {
+        position(pages, next, page) == position(pages, Cursor { leader, parked: in_hand }, page)
+          and (is_done(pages, next, page) or not sources.has(position(pages, cursor, page)))
+      } by {
+        close_cycle(pages, Cursor { leader, parked: in_hand }, next, page)
+      }
+    }
   }
 
   Moves { sources, targets, next }
@@ -60,10 +141,26 @@ pub fn next_moves(pages: Permutation, cursor: Cursor, max_moves: Size) -> Moves 
 // Finds the first cycle whose leader is at least `from`, leaving out pages that stay where they
 // are.
 fn find_cycle(pages: Permutation, count: Size, from: Size) -> Cursor? {
+  proved require count == pages.count()
+  claim is_next_cycle(pages, from, result)
+
   for leader in from..count {
+    invariant every page in from..leader {
+      leader_of(pages, page) < page or pages.place(page) == page
+    }
+
+    proof one_move(pages, leader)
     var page = pages.destination(leader)
     if page == leader { continue }
-    while page > leader { page = pages.destination(page) }
+    while page > leader {
+      invariant page < count and leader_of(pages, page) == leader_of(pages, leader)
+      invariant leader_of(pages, leader) == leader
+        or distance(pages, page) < distance(pages, leader)
+
+      proof one_move(pages, page)
+      page = pages.destination(page)
+    }
+
     if page == leader { return Cursor { leader, parked: leader } }
   }
 
@@ -72,11 +169,36 @@ fn find_cycle(pages: Permutation, count: Size, from: Size) -> Cursor? {
 
 // Where `page` is now. This goes once round its cycle at most, and reads nothing.
 pub fn locate(pages: Permutation, cursor: Cursor, page: Size) -> Size {
+  spec is_sound = cursor.is_in(pages) and page < pages.count()
+  claim if is_sound { result == position(pages, cursor, page) }
+
   if page == cursor.parked { return cursor.leader }
+
+  proof if is_sound {
+    one_move(pages, page)
+    one_move(pages, cursor.parked)
+    farthest(pages, cursor.parked)
+    compare(pages, page, cursor.parked)
+  }
 
   destination = pages.destination(page)
   var ahead = destination
   loop {
+    invariant if is_sound {
+      ahead < pages.count()
+        and leader_of(pages, ahead) == leader_of(pages, page)
+        and (leader_of(pages, page) > cursor.leader
+          or distance(pages, ahead) <= distance(pages, destination))
+        and if leader_of(pages, page) == cursor.leader and is_moved(pages, cursor, page) {
+          distance(pages, ahead) >= distance(pages, cursor.parked)
+        }
+    }
+
+    proof if is_sound {
+      one_move(pages, ahead)
+      same_distance(pages, ahead, cursor.parked)
+    }
+
     if ahead == cursor.leader { return page }
     if ahead < cursor.leader or ahead == cursor.parked { return destination }
     if ahead == page { return page }
