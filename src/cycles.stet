@@ -38,6 +38,24 @@ pub spec fn carries(sources: [Int], targets: [Int], from: Int, to: Int) -> Bool 
     and every at in 0..sources.size { (sources[at] == from) == (targets[at] == to) }
 }
 
+// Whether these moves take every page from where it is at `start` to where it is at `now`.
+pub spec fn lead_to(
+  pages: Permutation,
+  start: Cursor,
+  now: Cursor?,
+  sources: [Int],
+  targets: [Int],
+) -> Bool {
+  every page in 0..pages.count() {
+    carries(sources, targets, position(pages, start, page), position(pages, now, page))
+  }
+}
+
+// Whether these are all different pages.
+pub spec fn are_pages(pages: Permutation, places: [Int]) -> Bool {
+  places.all_distinct(place => place) and every place in places { 0 <= place < pages.count() }
+}
+
 // The page at `sources[i]` goes to `targets[i]`. All are read before any is written.
 pub data Moves {
   sources: List<Size>,
@@ -57,6 +75,7 @@ pub fn next_moves(pages: Permutation, cursor: Cursor, max_moves: Size) -> Moves 
   claim if is_sound {
     lead_to(pages, cursor, result.next, result.sources, result.targets)
       and are_pages(pages, result.sources)
+      and are_pages(pages, result.targets)
       and if result.next is some(next) { next.is_in(pages) }
   }
 

@@ -8,10 +8,16 @@ pub data Rows { count: Length, narrow: Length, wide: Length }
 pub fn Rows.padded_size(self) -> Length { @count * @wide }
 
 // Where a cell is once the rows are padded.
-pub fn Rows.padded_place(self, cell: Size) -> Size { cell / @narrow * @wide + cell % @narrow }
+pub fn Rows.padded_place(self, cell: Size) -> Size {
+  claim result == @widened(cell)
+
+  cell / @narrow * @wide + cell % @narrow
+}
 
 // The number of cells before a place in the padded rows, not counting padding.
 pub fn Rows.cells_before(self, place: Size) -> Size {
+  claim result == @narrowed(place)
+
   place / @wide * @narrow + min(place % @wide, @narrow)
 }
 
@@ -64,4 +70,65 @@ pub proof fn trimming_undoes_padding(rows: Rows, cell: Size) {
 // moved must all be before `place`. Trimming works from the start, and needs the same to be true.
 pub proof fn unmoved_cells_are_spared(rows: Rows, place: Size) {
   claim rows.cells_before(place) <= place
+}
+
+// `padded_place` and `cells_before`, for claims.
+pub spec fn Rows.widened(self, cell: Int) -> Int {
+  opaque
+
+  require cell >= 0
+  claim result >= cell
+
+  cell / @narrow * @wide + cell % @narrow
+}
+
+pub spec fn Rows.narrowed(self, place: Int) -> Int {
+  opaque
+
+  require place >= 0
+  claim 0 <= result <= place
+
+  place / @wide * @narrow + min(place % @wide, @narrow)
+}
+
+// Whether a place is in use when the rows are padded from `edge` on, and not before it.
+pub spec fn Rows.occupies(self, edge: Int, place: Int) -> Bool {
+  require edge >= 0
+
+  0 <= place < @narrowed(edge) or edge <= place < @count * @wide
+}
+
+pub proof fn whole_rows(rows: Rows) {
+  claim rows.narrowed(rows.count * rows.wide) == rows.count * rows.narrow
+
+  index_splits(rows.count, 0, rows.wide)
+}
+
+pub proof fn narrowing_keeps_order(rows: Rows, first: Int, second: Int) {
+  require 0 <= first <= second
+  claim rows.narrowed(first) <= rows.narrowed(second)
+
+  prove first / rows.wide <= second / rows.wide
+}
+
+pub proof fn is_cell(rows: Rows, place: Int) {
+  require place >= 0, place % rows.wide < rows.narrow
+  claim rows.widened(rows.narrowed(place)) == place
+
+  index_splits(place / rows.wide, place % rows.wide, rows.narrow)
+}
+
+pub proof fn is_before(rows: Rows, cell: Int, edge: Int) {
+  require cell >= 0, edge >= 0
+  claim (rows.widened(cell) < edge) == (cell < rows.narrowed(edge))
+
+  place = rows.widened(cell)
+  index_splits(cell / rows.narrow, cell % rows.narrow, rows.wide)
+  index_splits(cell / rows.narrow, cell % rows.narrow + 1, rows.wide)
+  prove rows.narrowed(place) == cell and rows.narrowed(place + 1) == cell + 1
+  if place < edge {
+    narrowing_keeps_order(rows, place + 1, edge)
+  } else {
+    narrowing_keeps_order(rows, edge, place)
+  }
 }

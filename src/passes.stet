@@ -1,7 +1,10 @@
 // A pass is one sweep through the array, cut into batches. Sizes and places here count cells.
+part passes_spec, proofs/passes
+
 import ./cycles
 import ./padding { Rows }
 import ./permutation { Length, Permutation }
+import ./proofs/arithmetic { add_multiple }
 import ./tiles
 
 // This bounds the lists of places in a batch, which are held in memory beside its cells.
@@ -13,8 +16,13 @@ const min_batch_pages = 16
 // The number of cells that a batch may hold. It takes two to swap anything.
 pub type Capacity = Int where 2 <= it <= permutation.max_size
 
-pub data Shuffle { tile: Permutation, tile_size: Length, count: Length, per_batch: Length }
-  where per_batch * tile_size <= permutation.max_size
+pub type Shuffle {
+  pub readonly tile: Permutation,
+  pub readonly tile_size: Length,
+  pub readonly count: Length,
+  pub readonly per_batch: Length,
+} where per_batch * tile_size <= permutation.max_size
+  claim @tile_size == @tile.count()
 
 pub data Move { pages: Permutation, page_size: Length, lane: Length, per_batch: Capacity }
   where per_batch * lane <= permutation.max_size and per_batch <= max_batch_pages
@@ -109,27 +117,20 @@ pub fn Pass.batch(self, cursor: Cursor) -> Batch {
   claim result.fits(@batch_size())
   claim result.sources.starts.size == result.targets.starts.size <= max_batch_pages
 
+  // No cell is lost or overwritten, and `locate` finds each one afterward.
+  claim if @is_at(cursor) { @is_step(cursor, result) }
+
+  // So taking its sources out of a digest, and adding its targets, keeps that on the occupied
+  // places.
+  claim if @is_at(cursor) {
+    every place: Int { @accounts_for(cursor, result, place) }
+  }
+
   match self {
-    :shuffle(pass) => pass.batch(cursor.done)
+    :shuffle(pass) => pass.batch(cursor)
     :move(pass) => pass.batch(cursor)
-    :pad(pass) => {
-      size = pass.window_size(cursor.done)
-      (padded, cells) = pass.runs(pass.rows.padded_size() - cursor.done - size, size)
-      Batch {
-        sources: cells,
-        targets: padded,
-        next: resume_at(cursor.done + size, pass.rows.padded_size()),
-      }
-    }
-    :trim(pass) => {
-      size = pass.window_size(cursor.done)
-      (padded, cells) = pass.runs(cursor.done, size)
-      Batch {
-        sources: padded,
-        targets: cells,
-        next: resume_at(cursor.done + size, pass.rows.padded_size()),
-      }
-    }
+    :pad(pass) => pass.pad_batch(cursor)
+    :trim(pass) => pass.trim_batch(cursor)
   }
 }
 
@@ -137,20 +138,25 @@ fn resume_at(done: Size, total: Size) -> Cursor? {
   if done < total { Cursor { done } } else { none }
 }
 
-fn Shuffle.batch(self, done: Size) -> Batch {
+fn Shuffle.batch(self, cursor: Cursor) -> Batch {
   claim result.fits(@per_batch * @tile_size)
+  claim Pass.shuffle(self).is_sound(cursor, result)
 
-  count = min(@per_batch, @count - done)
-  runs = Runs { starts: [done * @tile_size], size: count * @tile_size }
-  Batch { sources: runs, targets: runs, next: resume_at(done + count, @count) }
+  count = min(@per_batch, @count - cursor.done)
+  runs = Runs { starts: [cursor.done * @tile_size], size: count * @tile_size }
+  batch = Batch { sources: runs, targets: runs, next: resume_at(cursor.done + count, @count) }
+  proof if count > 0 { shuffle_step(self, cursor, batch, cursor.done + count) }
+  batch
 }
 
 fn Move.batch(self, cursor: Cursor) -> Batch {
   claim result.fits(@per_batch * @lane)
   claim result.sources.starts.size == result.targets.starts.size <= @per_batch
+  claim Pass.move(self).is_sound(cursor, result)
 
   size = min(@lane, @page_size - cursor.done)
   var moves = cycles.next_moves(@pages, cursor.cycle, @per_batch)
+  spec by_page = moves
   for edit start in moves.sources { start = start * @page_size + cursor.done }
   for edit start in moves.targets { start = start * @page_size + cursor.done }
   next = if moves.next is some(cycle) {
@@ -159,11 +165,45 @@ fn Move.batch(self, cursor: Cursor) -> Batch {
     resume_at(cursor.done + size, @page_size)
   }
 
-  Batch {
+  batch = Batch {
     sources: Runs { starts: moves.sources, size },
     targets: Runs { starts: moves.targets, size },
     next,
   }
+
+  proof if Pass.move(self).is_at(cursor) { move_step(self, by_page, cursor, batch) }
+  batch
+}
+
+fn Padding.pad_batch(self, cursor: Cursor) -> Batch {
+  claim Pass.pad(self).is_sound(cursor, result)
+
+  size = @window_size(cursor.done)
+  start = @rows.padded_size() - cursor.done - size
+  (padded, cells) = @runs(start, size)
+  batch = Batch {
+    sources: cells,
+    targets: padded,
+    next: resume_at(cursor.done + size, @rows.padded_size()),
+  }
+
+  proof if size > 0 { pad_step(self, cursor, batch, start, start + size) }
+  batch
+}
+
+fn Padding.trim_batch(self, cursor: Cursor) -> Batch {
+  claim Pass.trim(self).is_sound(cursor, result)
+
+  size = @window_size(cursor.done)
+  (padded, cells) = @runs(cursor.done, size)
+  batch = Batch {
+    sources: padded,
+    targets: cells,
+    next: resume_at(cursor.done + size, @rows.padded_size()),
+  }
+
+  proof if size > 0 { trim_step(self, cursor, batch, cursor.done + size) }
+  batch
 }
 
 fn Padding.window_size(self, done: Size) -> Size { min(@window, @rows.padded_size() - done) }
@@ -201,6 +241,8 @@ pub fn Pass.rearrange(self, batch: Batch, cell_size: Length, input: [u8], edit o
 
 // Where the whole pass takes the cell that's at `place` before it.
 pub fn Pass.destination(self, place: Size) -> Size {
+  claim result == @end_place(place)
+
   match self {
     :shuffle(pass) => {
       within = place % pass.tile_size
@@ -215,6 +257,8 @@ pub fn Pass.destination(self, place: Size) -> Size {
 
 // Where that cell is once the pass has got as far as `cursor`.
 pub fn Pass.locate(self, cursor: Cursor, place: Size) -> Size {
+  claim if @is_at(cursor) and @keeps(place) { result == @position(cursor, place) }
+
   is_moved = match self {
     :shuffle(pass) => place / pass.tile_size < cursor.done
     :move(pass) => {
@@ -236,6 +280,10 @@ pub fn Pass.locate(self, cursor: Cursor, place: Size) -> Size {
 // The places that hold cells or padding once the pass has got as far as `cursor`. A batch empties
 // its sources and fills its targets, and what's left anywhere else is never read again.
 pub fn Pass.occupied(self, cursor: Cursor) -> List<Span> {
+  claim every place: Int {
+    result.count(span => span.start <= place < span.end) == Int(@occupies(cursor, place))
+  }
+
   match self {
     :shuffle(pass) => [Span { start: 0, end: pass.count * pass.tile_size }]
     :move(pass) => [Span { start: 0, end: pass.pages.size() * pass.page_size }]

@@ -256,19 +256,6 @@ proof fn take_step(pages: Permutation, cursor: Cursor, next: Cursor, page: Int) 
   compare(pages, page, cursor.parked)
 }
 
-// Whether these moves take every page from where it is at `start` to where it is at `now`.
-spec fn lead_to(
-  pages: Permutation,
-  start: Cursor,
-  now: Cursor?,
-  sources: [Int],
-  targets: [Int],
-) -> Bool {
-  every page in 0..pages.count() {
-    carries(sources, targets, position(pages, start, page), position(pages, now, page))
-  }
-}
-
 // Whether no page that's still to be moved has been picked up, unless it's the one in hand.
 spec fn are_spared(
   pages: Permutation,
@@ -280,10 +267,6 @@ spec fn are_spared(
   every page in 0..pages.count() {
     page == in_hand or is_done(pages, now, page) or not sources.has(position(pages, start, page))
   }
-}
-
-spec fn are_pages(pages: Permutation, places: [Int]) -> Bool {
-  places.all_distinct(place => place) and every place in places { 0 <= place < pages.count() }
 }
 
 proof fn pick_up(pages: Permutation, start: Cursor, now: Cursor, sources: [Int], targets: [Int]) {
