@@ -15,6 +15,9 @@ pub spec fn is_shape(lengths: [Int]) -> Bool {
   every length in lengths { length >= 1 }
 }
 
+// For `every point: Point`, since a list of code's couldn't hold every index that a proof builds.
+pub spec data Point { index: List<Int> }
+
 // Whether `index` names a cell, by its position along each axis.
 pub spec fn is_index(index: [Int], lengths: [Int]) -> Bool {
   index.size == lengths.size and every axis in 0..lengths.size { 0 <= index[axis] < lengths[axis] }

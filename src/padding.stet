@@ -132,3 +132,25 @@ pub proof fn is_before(rows: Rows, cell: Int, edge: Int) {
     narrowing_keeps_order(rows, edge, place)
   }
 }
+
+pub proof fn widen_row(rows: Rows, row: Int, column: Int) {
+  require 0 <= row < rows.count, 0 <= column < rows.narrow
+  claim 0 <= row * rows.narrow + column < rows.count * rows.narrow
+  claim rows.widened(row * rows.narrow + column) == row * rows.wide + column
+
+  index_splits(row, column, rows.narrow)
+  quotient_bound(row * rows.narrow + column, rows.narrow, rows.count)
+}
+
+pub proof fn is_trimmed_back(rows: Rows, cell: Int) {
+  require 0 <= cell < rows.count * rows.narrow
+
+  spec place = rows.widened(cell)
+  claim place < rows.count * rows.wide
+    and place % rows.wide < rows.narrow
+    and rows.narrowed(place) == cell
+
+  whole_rows(rows)
+  is_before(rows, cell, rows.count * rows.wide)
+  index_splits(cell / rows.narrow, cell % rows.narrow, rows.wide)
+}

@@ -80,6 +80,7 @@ spec fn Batch.fits(self, cells: Int) -> Bool {
 pub fn shuffle(take tile: Permutation, count: Length, capacity: Capacity) -> Pass {
   require tile.size() <= capacity
   claim result.batch_size() <= capacity
+  claim result is :shuffle(pass) and pass.tile == tile and pass.count == count
 
   tile_size = tile.size()
   :shuffle(Shuffle { tile, tile_size, count, per_batch: min(count, capacity / tile_size) })
@@ -87,6 +88,8 @@ pub fn shuffle(take tile: Permutation, count: Length, capacity: Capacity) -> Pas
 
 pub fn move(cells: Permutation, capacity: Capacity) -> Pass {
   claim result.batch_size() <= capacity
+  claim result is :move(_) and result.size_before() == cells.count()
+  claim every place in 0..cells.count() { result.end_place(place) == cells.place(place) }
 
   page_size = cells.page_size()
   pages = cells.of_pages()

@@ -2,8 +2,9 @@
 part proofs/permutation
 
 import ./layout {
-  is_index, is_ordering, is_shape, names_axes, offset, offset_is_inside, ordering_has_every_axis,
-  ordering_is_permutation, product_of, volume, volume_around, volume_ignores_order,
+  Point, is_index, is_ordering, is_shape, names_axes, offset, offset_is_inside,
+  ordering_has_every_axis, ordering_is_permutation, product_of, volume, volume_around,
+  volume_ignores_order, volume_is_product,
 }
 import ./proofs/arithmetic {
   add_multiple, divide_in_turn, divides, divides_in_turn, divides_product, divides_scaled,
@@ -69,10 +70,10 @@ pub spec fn Permutation.reorders(
 // Axis `order[i]` becomes axis `i`, as in NumPy's `transpose`.
 pub fn Permutation.new(lengths: [Length], order: [Size]) -> Permutation {
   require is_order(order, lengths.size)
-  claim result.count() == volume(lengths, order)
-  claim every index: List<Int> {
-    if is_index(index, lengths) {
-      result.reorders(lengths, range_list(0, lengths.size), order, index)
+  claim result.count() == volume(lengths, order) == product_of(lengths)
+  claim every point: Point {
+    if is_index(point.index, lengths) {
+      result.reorders(lengths, range_list(0, lengths.size), order, point.index)
     }
   }
 
@@ -90,14 +91,15 @@ pub fn Permutation.new(lengths: [Length], order: [Size]) -> Permutation {
   }
 
   axes = List.filled_by(lengths.size, at => Axis { length: lengths[at], stride: strides[at] })
+  proof volume_is_product(lengths, order)
   proof strides_are_digits(axes, lengths, order, strides)
   permutation = merged(axes)
-  prove every index: List<Int> {
-    if is_index(index, lengths) {
-      permutation.reorders(lengths, range_list(0, lengths.size), order, index)
+  prove every point: Point {
+    if is_index(point.index, lengths) {
+      permutation.reorders(lengths, range_list(0, lengths.size), order, point.index)
     }
   } by {
-    strides_reorder(axes, lengths, order, strides, index)
+    strides_reorder(axes, lengths, order, strides, point.index)
   }
 
   permutation

@@ -3,6 +3,9 @@
 // Each axis is padded to a whole number of tiles. Page moves bring each tile's cells together, a
 // shuffle reorders each tile, and more page moves take the tiles apart in the new order. Then the
 // padding is trimmed. Any pass that would move nothing is left out.
+part plan_spec, proofs/plan
+
+import ./layout { Point, is_index, is_ordering, is_shape, names_axes, offset, product_of, volume }
 import ./padding { Rows }
 import ./passes { Capacity, Pass }
 import ./permutation { Length, Permutation, product }
@@ -37,6 +40,13 @@ pub type Plan {
   claim @journal_bytes() <= @request.limits.scratch
   claim every pass in @passes { pass.batch_size() * @request.array.cell_size <= @batch_bytes }
 
+  // The passes take every cell to its place in the order that was asked for.
+  claim reorders(@passes, @request.array.shape, @request.order)
+
+  // Each starts with the places that the last one left occupied. Those take in the whole file, and
+  // never run past the spill.
+  claim fill(@passes, product_of(@request.array.shape), @padded_cells())
+
 pub fn Plan.memory_bytes(self) -> Int { base_memory(@request.array) + 2 * @batch_bytes }
 
 pub fn base_memory(array: Array) -> Size { program_bytes + bytes_per_axis * array.shape.size }
@@ -57,9 +67,14 @@ pub fn Plan.head_bytes(self) -> Size { head_bytes(@request.array) }
 pub data Axes { lengths: List<Length>, order: List<Size> }
 
 pub fn merged_axes(request: Request) -> Axes {
-  axes = Permutation(request.array.shape, request.order).axes
+  claim result.stand_for(request.array.shape, request.order)
+
+  whole = Permutation(request.array.shape, request.order)
+  axes = whole.axes
   order = List.filled_by(axes.size, axis => Size(axis)).sorted_by(axis => -axes[axis].stride)
-  Axes { lengths: axes.map(axis => axis.length), order }
+  merged = Axes { lengths: axes.map(axis => axis.length), order }
+  proof merging_keeps_the_job(whole, request.array.shape, request.order, merged)
+  merged
 }
 
 // Returns none if this tiling doesn't fit the limits.
@@ -69,6 +84,8 @@ pub fn Plan.of(request: Request, tiling: Tiling) -> Plan? {
 
   var padded = List<Length>()
   for axis, length in axes.lengths {
+    invariant are_padded(axes.lengths[..axis], padded, tiling.tile[..axis])
+
     padded.push(try Length.of(length.round_up(tiling.tile[axis])))
   }
 
@@ -90,65 +107,142 @@ pub fn Plan.of(request: Request, tiling: Tiling) -> Plan? {
     all = list_passes(axes, padded, tiling, try Capacity.of(min(wanted, room / cell_size)))
   }
 
+  proof if axes.lengths.size <= 1 { one_axis_is_in_order(axes) }
+  proof same_job(all, axes, request.array.shape, request.order)
+  prove product_of(padded) == product_of(request.array.shape) + spill_bytes / cell_size
   batch_bytes = (all.map(pass => pass.batch_size()).max() else 0) * cell_size
   Plan { request, tiling, passes: all, batch_bytes, spill_bytes }
 }
 
 fn list_passes(axes: Axes, padded: [Length], tiling: Tiling, capacity: Capacity) -> List<Pass> {
+  proved require is_ordering(axes.order, padded.size), are_padded(axes.lengths, padded, tiling.tile)
   claim every pass in result { pass.batch_size() <= capacity }
+  claim reorders(result, axes.lengths, axes.order)
+  claim fill(result, product_of(axes.lengths), product_of(padded))
+
+  old_order = List.filled_by(padded.size, axis => Size(axis))
+  prove old_order == range_list(0, padded.size)
+  widening = paddings(axes.lengths, padded, old_order)
+  narrowing = paddings(axes.lengths, padded, axes.order)
+  pads = widening.map(rows => passes.pad(rows, capacity))
+  middle = reordering_passes(padded, axes.order, tiling, capacity)
+  trims = narrowing.reversed().map(rows => passes.trim(rows, capacity))
+  proof whole_job(axes, padded, widening, narrowing, pads, middle, trims)
+  pads + middle + trims
+}
+
+// The passes for an array whose axes divide into tiles.
+fn reordering_passes(
+  lengths: [Length],
+  order: [Size],
+  tiling: Tiling,
+  capacity: Capacity,
+) -> List<Pass> {
+  proved require is_ordering(order, lengths.size), are_padded(lengths, lengths, tiling.tile)
+  claim every pass in result { pass.batch_size() <= capacity }
+  claim reorders(result, lengths, order)
+  claim keep_size(result, product_of(lengths))
 
   // Axis i is split into part 2i, which counts tiles, and part 2i + 1, which runs within one.
   var parts = List<Length>()
-  for axis, length in padded {
+  for axis, length in lengths {
+    invariant are_parts(parts, lengths[..axis], tiling.tile[..axis])
+
     parts.extend([length / tiling.tile[axis], tiling.tile[axis]])
   }
 
-  old_order = List.filled_by(padded.size, axis => Size(axis))
-  tile_order = outer_parts(if tiling.sorts_first { axes.order } else { old_order })
+  old_order = List.filled_by(lengths.size, axis => Size(axis))
+  prove old_order == range_list(0, lengths.size)
+  tile_order = outer_parts(if tiling.sorts_first { order } else { old_order })
 
+  spec outer = tile_order
   gather = between(parts, both_parts(old_order), tile_order + inner_parts(old_order))
-  tile = Permutation(tiling.tile, axes.order)
-  scatter = between(parts, tile_order + inner_parts(axes.order), both_parts(axes.order))
+  tile = Permutation(tiling.tile, order)
+  scatter = between(parts, tile_order + inner_parts(order), both_parts(order))
 
-  var all = List<Pass>()
-  for rows in paddings(axes.lengths, padded, old_order) { all.push(passes.pad(rows, capacity)) }
-  if not gather.is_identity() { all.push(passes.move(gather, capacity)) }
+  spec inner = tile
+  var gathers = List<Pass>(), shuffles = List<Pass>(), scatters = List<Pass>()
+  if not gather.is_identity() { gathers.push(passes.move(gather, capacity)) }
   if not tile.is_identity() {
-    all.push(passes.shuffle(tile, gather.size() / tile.size(), capacity))
+    shuffles.push(passes.shuffle(tile, gather.size() / tile.size(), capacity))
   }
 
-  if not scatter.is_identity() { all.push(passes.move(scatter, capacity)) }
-  for rows in reverse paddings(axes.lengths, padded, axes.order) {
-    all.push(passes.trim(rows, capacity))
+  if not scatter.is_identity() { scatters.push(passes.move(scatter, capacity)) }
+  proof tiling_sizes(lengths, order, tiling.tile, parts, outer)
+  prove every point: Point {
+    if is_index(point.index, lengths) {
+      takes(
+        gathers + shuffles + scatters,
+        offset(lengths, old_order, point.index),
+        offset(lengths, order, point.index),
+      )
+    }
+  } by {
+    tiling_reorders(
+      lengths, order, tiling.tile, parts, outer, gather, inner, scatter, gathers, shuffles,
+      scatters, point.index,
+    )
+  }
+
+  gathers + shuffles + scatters
+}
+
+fn outer_parts(order: [Size]) -> List<Size> { order.map(axis => 2 * axis) }
+
+fn inner_parts(order: [Size]) -> List<Size> {
+  claim result == inner_order(order)
+
+  order.map(axis => 2 * axis + 1)
+}
+
+fn both_parts(order: [Size]) -> List<Size> {
+  claim result == split_order(order)
+
+  var all = List<Size>()
+  for at, axis in order {
+    invariant all == split_order(order[..at])
+
+    prove order[..at + 1][..at] == order[..at]
+    all.extend([2 * axis, 2 * axis + 1])
   }
 
   all
 }
 
-fn outer_parts(order: [Size]) -> List<Size> { order.map(axis => 2 * axis) }
-fn inner_parts(order: [Size]) -> List<Size> { order.map(axis => 2 * axis + 1) }
-
-fn both_parts(order: [Size]) -> List<Size> {
-  order.flat_map(axis => outer_parts([axis]) + inner_parts([axis]))
-}
-
 // The permutation from one order of the parts to another.
 fn between(parts: [Length], from: [Size], to: [Size]) -> Permutation {
+  proved require names_axes(from, parts.size), names_axes(to, parts.size)
+  claim is_between(result, parts, from, to)
+
   order: List<Size> = to.map(part => from.find(part) else panic("both orders have every part"))
-  Permutation(from.map(part => parts[part]), order)
+  lengths = from.map(part => parts[part])
+  permutation = Permutation(lengths, order)
+  proof renumbering(permutation, parts, from, to, lengths, order)
+  permutation
 }
 
 // Pads one axis at a time, for an array whose axes lie in this order. The outermost axis needs no
 // pass, as its padding only follows the array's end.
 fn paddings(lengths: [Length], padded: [Length], order: [Size]) -> List<Rows> {
+  proved require is_ordering(order, lengths.size), are_longer(lengths, padded)
+  claim pad_axes(result, lengths, padded, order, order.size)
+
   var all = List<Rows>(), count = 1
   var inner: Int = product(lengths) else panic("merging axes keeps the array's size")
-  for axis in order {
+  proof layout.volume_is_product(lengths, order)
+  proof no_axis_padded(lengths, padded, order)
+  for at, axis in order {
+    invariant count == volume(padded, order[..at]) and inner == volume(lengths, order[at..])
+    invariant pad_axes(all, lengths, padded, order, at)
+
+    proof split_at_axis(lengths, padded, order, at)
+    spec earlier = all
     inner /= lengths[axis]
     if count > 1 and padded[axis] > lengths[axis] {
       all.push(Rows { count, narrow: lengths[axis] * inner, wide: padded[axis] * inner })
     }
 
+    proof pad_next_axis(earlier, all, lengths, padded, order, at)
     count *= padded[axis]
   }
 
@@ -169,7 +263,18 @@ pub fn Progress.after(self, batch: passes.Batch) -> Progress {
 
 // Where a cell of the original array is now.
 pub fn Plan.locate(self, progress: Progress, cell: Size) -> Size {
+  claim if @is_at(progress) and cell < product_of(@request.array.shape) {
+    result == @position(progress, cell)
+  }
+
   var place = cell
-  for pass in @passes[..progress.pass] { place = pass.destination(place) }
+  for at, pass in @passes[..progress.pass] {
+    invariant place == place_after(@passes[..at], cell)
+
+    prove @passes[..at + 1][..at] == @passes[..at]
+    place = pass.destination(place)
+  }
+
+  proof if cell < product_of(@request.array.shape) { is_kept(self, progress.pass, cell) }
   if @passes.get(progress.pass) is some(pass) { pass.locate(progress.cursor, place) } else { place }
 }

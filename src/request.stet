@@ -1,4 +1,5 @@
 // What the user asks for.
+import ./layout { is_index, offset, product_of }
 import ./permutation { Length, is_order, product }
 
 pub data Array { shape: List<Length>, cell_size: Length } where fits(shape, cell_size)
@@ -7,16 +8,30 @@ pub fn fits(shape: [Length], cell_size: Length) -> Bool {
   product(shape) is some(cells) and cells <= permutation.max_size / cell_size
 }
 
-pub fn Array.cells(self) -> Length { product(@shape) else panic("an Array's size is in range") }
+pub fn Array.cells(self) -> Length {
+  claim result == product_of(@shape)
 
-pub fn Array.bytes(self) -> Length { @cells() * @cell_size }
+  product(@shape) else panic("an Array's size is in range")
+}
+
+pub fn Array.bytes(self) -> Length {
+  claim result == product_of(@shape) * @cell_size
+
+  @cells() * @cell_size
+}
 
 // The position of a cell in the original file, or none if the array has no such cell.
 pub fn Array.cell_at(self, index: [Size]) -> Size? {
+  claim (result is not none) == is_index(index, @shape)
+  claim if result is some(found) { found == offset(@shape, range_list(0, @shape.size), index) }
+
   if index.size != @shape.size { return none }
 
   var cell = 0
   for axis, length in @shape {
+    invariant cell == offset(@shape, range_list(0, axis), index)
+
+    prove range_list(0, axis + 1)[..axis] == range_list(0, axis)
     if index[axis] >= length { return none }
     cell = cell * length + index[axis]
   }

@@ -355,3 +355,77 @@ proof fn place_wraps(axes: [Axis], index: Int) {
     index_splits(index / axis.length % size_of(outer), index % axis.length, axis.length)
   }
 }
+
+// Whether these are its axes' lengths, and `order` lists the axes from the longest stride down.
+pub spec fn Permutation.has_axes(self, lengths: [Int], order: [Int]) -> Bool {
+  have_lengths(@axes, lengths)
+    and is_ordering(order, lengths.size)
+    and every at in 1..order.size { @axes[order[at - 1]].stride >= @axes[order[at]].stride }
+}
+
+// A stride has room for the axes inside it.
+proof fn stride_at_least(permutation: Permutation, lengths: [Int], order: [Int], at: Int) {
+  require permutation.has_axes(lengths, order), 0 <= at < order.size
+  claim permutation.axes[order[at]].stride >= volume(lengths, order[at + 1..])
+  decreases order.size - at
+
+  if at + 1 < order.size {
+    stride_at_least(permutation, lengths, order, at + 1)
+    next_span_fits(permutation, lengths, order, at + 1)
+    volume_around(lengths, order[at + 1..], 0)
+    prove order[at + 1..][1..] == order[at + 2..]
+  }
+}
+
+// The axes outside it have to fit in the array.
+proof fn stride_at_most(permutation: Permutation, lengths: [Int], order: [Int], at: Int) {
+  require permutation.has_axes(lengths, order), 0 <= at < order.size
+  claim volume(lengths, order[..at]) * permutation.axes[order[at]].span()
+    <= size_of(permutation.axes)
+
+  if at > 0 {
+    stride_at_most(permutation, lengths, order, at - 1)
+    next_span_fits(permutation, lengths, order, at)
+    prove order[..at][..at - 1] == order[..at - 1]
+    prove volume(lengths, order[..at]) * permutation.axes[order[at - 1]].stride
+      <= size_of(permutation.axes)
+  } else {
+    prove divides(permutation.axes[order[0]].span(), size_of(permutation.axes))
+  }
+}
+
+proof fn next_span_fits(permutation: Permutation, lengths: [Int], order: [Int], at: Int) {
+  require permutation.has_axes(lengths, order), 1 <= at < order.size
+  claim permutation.axes[order[at]].span() <= permutation.axes[order[at - 1]].stride
+
+  (outer, inner) = (permutation.axes[order[at - 1]], permutation.axes[order[at]])
+  prove order[at - 1] != order[at]
+  prove are_apart(outer, inner) and outer.span() > inner.stride
+}
+
+// So the merged axes, sorted by their strides, describe the same job.
+pub proof fn sorted_axes_reorder(
+  permutation: Permutation,
+  lengths: [Int],
+  order: [Int],
+  index: [Int],
+) {
+  require permutation.has_axes(lengths, order), is_index(index, lengths)
+  claim permutation.count() == product_of(lengths)
+  claim permutation.reorders(lengths, range_list(0, lengths.size), order, index)
+
+  axes = permutation.axes
+  strides = axes.map(axis => axis.stride)
+  size_is_product(axes, lengths)
+  volume_is_product(lengths, order)
+  prove every at in 0..order.size { strides[order[at]] == volume(lengths, order[at + 1..]) } by {
+    stride_at_least(permutation, lengths, order, at)
+    stride_at_most(permutation, lengths, order, at)
+    volume_around(lengths, order, at)
+    outside = volume(lengths, order[..at]) * lengths[order[at]]
+    prove outside >= 1
+      and outside * strides[order[at]] <= outside * volume(lengths, order[at + 1..])
+  }
+
+  strides_reorder(axes, lengths, order, strides, index)
+}
