@@ -46,6 +46,13 @@ pub fn Runs.total(self) -> Size { @starts.size * @size }
 
 // Where a cell would be if the runs were laid end to end, or none if it isn't in them.
 pub fn Runs.offset_of(self, place: Size) -> Size? {
+  claim (result is not none) == @covers(place)
+  claim if result is some(offset) {
+    any at in 0..@starts.size {
+      0 <= place - @starts[at] < @size and offset == at * @size + place - @starts[at]
+    }
+  }
+
   at = try @starts.find_where(start => start <= place < start + @size)
   at * @size + (place - @starts[at])
 }
@@ -53,17 +60,29 @@ pub fn Runs.offset_of(self, place: Size) -> Size? {
 // The places from `start` up to but not including `end`.
 pub data Span { start: Size, end: Size }
 
-// Visits the parts of `span` that are in none of the runs. No run may cross either end of it.
-pub fn Runs.each_gap<E>(self, span: Span, visit: fn(Span) fails E) {
+// Adds the parts of `span` that are in none of the runs.
+fn Runs.add_gaps(self, span: Span, edit gaps: List<Span>) {
+  claim every place: Int {
+    times_in(gaps, place) == times_in(old gaps, place) + Int(span.has(place) and not @covers(place))
+  }
+
+  runs = @starts.sorted()
   var start = span.start
-  for run in @starts.sorted() {
-    if span.start <= run < span.end {
-      if start < run { visit(Span { start, end: run }) }
+  for at, run in runs {
+    invariant start >= span.start
+    invariant every i in 0..at { runs[i] + @size <= start or runs[i] >= span.end }
+    invariant every place: Int {
+      times_in(gaps, place)
+        == times_in(old gaps, place) + Int(span.has(place) and place < start and not @covers(place))
+    }
+
+    if run < span.end and start < run + @size {
+      if start < run { gaps.push(Span { start, end: run }) }
       start = run + @size
     }
   }
 
-  if start < span.end { visit(Span { start, end: span.end }) }
+  if start < span.end { gaps.push(Span { start, end: span.end }) }
 }
 
 // A batch reads its sources, rearranges them in memory, and writes its targets.
@@ -280,12 +299,32 @@ pub fn Pass.locate(self, cursor: Cursor, place: Size) -> Size {
   if is_moved { @destination(place) } else { place }
 }
 
+// The places that a digest counts, each once: those that are occupied, apart from any that a
+// pending batch has emptied.
+pub fn Pass.counted(self, cursor: Cursor, emptied: Runs) -> List<Span> {
+  claim every place: Int {
+    times_in(result, place) == Int(@occupies(cursor, place) and not emptied.covers(place))
+  }
+
+  occupied = @occupied(cursor)
+  var spans = List<Span>()
+  spans.reserve(occupied.size + emptied.starts.size)
+  for at, span in occupied {
+    invariant every place: Int {
+      times_in(spans, place)
+        == if emptied.covers(place) { 0 } else { times_in(occupied[..at], place) }
+    }
+
+    emptied.add_gaps(span, edit spans)
+  }
+
+  spans
+}
+
 // The places that hold cells or padding once the pass has got as far as `cursor`. A batch empties
 // its sources and fills its targets, and what's left anywhere else is never read again.
-pub fn Pass.occupied(self, cursor: Cursor) -> List<Span> {
-  claim every place: Int {
-    result.count(span => span.start <= place < span.end) == Int(@occupies(cursor, place))
-  }
+fn Pass.occupied(self, cursor: Cursor) -> List<Span> {
+  claim every place: Int { times_in(result, place) == Int(@occupies(cursor, place)) }
 
   match self {
     :shuffle(pass) => [Span { start: 0, end: pass.count * pass.tile_size }]

@@ -101,8 +101,8 @@ fn places_in(runs: Runs) -> List<Int> {
 
 fn occupied_outside(pass: Pass, cursor: Cursor, runs: Runs) -> List<Int> {
   var places = List<Int>()
-  for span in pass.occupied(cursor) {
-    runs.each_gap(span, gap => for place in gap.start..gap.end { places.push(place) })
+  for span in pass.counted(cursor, runs) {
+    for place in span.start..span.end { places.push(place) }
   }
 
   places

@@ -13,6 +13,10 @@ pub spec fn Runs.are_apart(self) -> Bool {
   }
 }
 
+pub spec fn Span.has(self, place: Int) -> Bool { @start <= place < @end }
+
+pub spec fn times_in(spans: [Span], place: Int) -> Int { spans.count(span => span.has(place)) }
+
 // The places that the array takes up before the pass, with any padding.
 pub spec fn Pass.size_before(self) -> Int {
   match self {

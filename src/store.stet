@@ -133,26 +133,73 @@ fn Store.accept_changes(edit self) {
   @journal.commit(Record { ..record, fingerprint: @samples.fingerprint(), digest })
 }
 
+// Whether an unfinished job will read this place again, before it writes there.
+spec fn Store.needs(self, place: Int) -> Bool {
+  progress = @journal.record.progress
+  @journal.plan.passes.get(progress.pass) is some(pass)
+    and pass.occupies(progress.cursor, place)
+    and if @pending is some(batch) { not batch.sources.covers(place) }
+}
+
 // The digest for an unfinished job, from its cells as they now are.
 fn Store.read_digest(self) -> Digest {
+  // It takes in every place that the job still needs, and no other.
+  spec width = @journal.plan.request.array.cell_size
+  claim before Store.count_bytes(_, start, end, _, _) {
+    start % width == 0
+      and end % width == 0
+      and every place in start / width..end / width { @needs(place) }
+  }
+
+  claim if succeeds {
+    every place: Size {
+      if @needs(place) {
+        any Store.count_bytes(_, start, end, _, _) returned _ {
+          start <= place * width and (place + 1) * width <= end
+        }
+      }
+    }
+  }
+
   plan = @journal.plan
   progress = @journal.record.progress
   cell_size = plan.request.array.cell_size
   emptied = if @pending is some(batch) { batch.sources } else { Runs { starts: [], size: 0 } }
   var digest = Digest {}
   var buffer = List.filled(min(piece_bytes, plan.request.array.bytes()), u8(0))
-  for span in plan.passes[progress.pass].occupied(progress.cursor) {
-    emptied.each_gap(span, gap => {
-      end = gap.end * cell_size
-      for at in gap.start * cell_size..end by buffer.size {
-        edit piece = buffer[..min(buffer.size, end - at)]
-        read_padded(@file, @journal, at, edit piece)
-        digest.toggle(plan, at, piece)
-      }
-    })
+  spans = plan.passes[progress.pass].counted(progress.cursor, emptied)
+  for done, span in spans {
+    invariant every earlier in spans[..done] {
+      Store.count_bytes(_, earlier.start * cell_size, earlier.end * cell_size) returned _
+    }
+
+    @count_bytes(span.start * cell_size, span.end * cell_size, edit buffer, edit digest)
   }
 
   digest
+}
+
+// Adds these bytes of the padded array to a digest, a piece at a time.
+fn Store.count_bytes(self, start: Size, end: Size, edit buffer: [u8], edit digest: Digest) {
+  claim before Digest.toggle(_, _, at, piece) { is_within(at, piece, start, end) }
+  claim if succeeds {
+    every byte in start..end {
+      any Digest.toggle(_, _, at, piece) returned _ { at <= byte < at + piece.size }
+    }
+  }
+
+  var at = start
+  while at < end {
+    invariant at >= start
+    invariant every byte in start..at {
+      any Digest.toggle(_, _, from, piece) returned _ { from <= byte < from + piece.size }
+    }
+
+    edit piece = buffer[..min(buffer.size, end - at)]
+    read_padded(@file, @journal, at, edit piece)
+    digest.toggle(@journal.plan, at, piece)
+    at += piece.size
+  }
 }
 
 // The record's digest, with the cells of these runs added to it or taken out.
