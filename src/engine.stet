@@ -3,7 +3,7 @@ import file_details
 import io
 import ./journal { Journal, Record }
 import ./plan { Plan }
-import ./planner
+import ./planner { NoPlanFits }
 import ./refusal { Refusal }
 import ./request { Array, Request }
 import ./store { Store }
@@ -12,11 +12,22 @@ pub data Status { plan: Plan, record: Record }
 
 fn status_of(journal: Journal) -> Status { Status { plan: journal.plan, record: journal.record } }
 
+pub spec fn changed_nothing() -> Bool {
+  io.File.write_at never called
+    and io.File.resize never called
+    and io.create_new never called
+    and io.rename never called
+    and io.remove never called
+}
+
 // Starts the job, or goes on with it if it has been started. A finished job is left as it is.
 pub fn run(path: Path, request: Request, max_batches: Size?) -> Status {
   // If no plan fits, no file is even opened.
   claim before run_plan(_, _, _) { planner.choose(request) returned _ }
   claim never uses files except [run_plan]
+  claim if fails NoPlanFits(_) { changed_nothing() }
+  claim if fails Refusal(_) { Store.work never called }
+  claim if fails Refusal(_) { changed_nothing() or journal.create returned _ }
 
   run_plan(path, planner.choose(request), max_batches)
 }
@@ -34,6 +45,8 @@ fn run_plan(path: Path, plan: Plan, max_batches: Size?) -> Status {
   }
 
   claim before Store.work(opened, name, _, _) { is_owned(name, opened.file) }
+  claim if fails Refusal(_) { Store.work never called }
+  claim if fails Refusal(_) { changed_nothing() or journal.create returned _ }
   claim if succeeds { begin returned _ or Store.check_cells returned _ }
 
   file = own(path)
@@ -53,6 +66,7 @@ pub fn resume(path: Path, max_batches: Size?, accepts_changes: Bool = false) -> 
   claim never uses files except [files.read, own, journal.open_to_write, Store.work]
   claim if succeeds { accepts_changes or Store.check_cells returned _ }
   claim accepts_changes or Store.accept_changes never called
+  claim if fails Refusal(_) { changed_nothing() and Store.work never called }
 
   proceed(path, own(path), if accepts_changes { :accepted } else { :unchecked }, max_batches)
 }
@@ -195,6 +209,8 @@ fn proceed(path: Path, take file: io.File, cells: Cells, max_batches: Size?) -> 
   claim before Store.work(opened, _, is_accepted, _) {
     not (is_accepted and opened.journal.is_finished())
   }
+
+  claim if fails Refusal(_) { changed_nothing() and Store.work never called }
 
   existing = journal.open_to_write(path) else fail Refusal.no_job
   is_accepted = cells is :accepted and not existing.is_finished()

@@ -3,7 +3,6 @@ import ./cost
 import ./model { Sample, SmallLength }
 import ./permutation { Length }
 import ./plan { Tiling }
-import ./planner { NoPlanFits }
 import ./request { Array, Limits }
 
 with Fs, Disk, FileInfo, FileControl = FakeDisk.new()

@@ -2,7 +2,7 @@ import cli
 import io
 import system
 import ./arguments { ByteCount, Numbers }
-import ./engine { is_owned }
+import ./engine { changed_nothing, is_owned }
 import ./journal { Journal }
 import ./permutation { Length }
 import ./planner { NoPlanFits }
@@ -63,14 +63,6 @@ claim before journal.remove(path) {
 }
 
 claim never uses journal.remove except [engine.forget]
-
-spec fn changed_nothing() -> Bool {
-  io.File.write_at never called
-    and io.File.resize never called
-    and io.create_new never called
-    and io.rename never called
-    and io.remove never called
-}
 
 // Reorders the axes of an array inside its own file, and resumes after any kill.
 type Command =

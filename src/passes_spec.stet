@@ -140,3 +140,10 @@ pub spec fn Pass.accounts_for(self, cursor: Cursor, batch: Batch, place: Int) ->
     and not (is_left and batch.targets.covers(place))
     and @occupies(batch.next, place) == (is_left or batch.targets.covers(place))
 }
+
+// Whether a batch does both, if the pass could be at that cursor.
+pub spec fn Pass.is_sound(self, cursor: Cursor, batch: Batch) -> Bool {
+  if @is_at(cursor) {
+    @is_step(cursor, batch) and every place: Int { @accounts_for(cursor, batch, place) }
+  }
+}

@@ -3,7 +3,7 @@ import io
 import ./digest { Digest }
 import ./journal { Journal, Record, is_within }
 import ./passes { Batch, Runs }
-import ./plan { Plan, base_memory }
+import ./plan { Plan, Progress, base_memory }
 import ./refusal { Refusal }
 import ./request { Array }
 import ./samples { Samples }
@@ -16,6 +16,16 @@ pub type Store {
   pub readonly journal: Journal,
   pending: Batch?,  // a batch that an earlier run saved in the journal, and may have partly written
   samples: Samples,
+}
+  claim if @pending is some(batch) {
+    is_next_batch(@journal.plan, @journal.record.progress, batch)
+  }
+
+// Whether this batch is a sound step from there, if a job could have got that far.
+spec fn is_next_batch(plan: Plan, progress: Progress, batch: Batch) -> Bool {
+  opaque
+
+  plan.passes.get(progress.pass) is some(pass) and pass.is_sound(progress.cursor, batch)
 }
 
 pub fn read_file(file: io.File, at: Size, edit into: [u8]) {
@@ -118,6 +128,10 @@ pub fn Store.work(edit self, path: Path, accepts_changes: Bool, max_batches: Siz
 // Records an unfinished job's cells as they now are. The journal has to have been settled.
 fn Store.accept_changes(edit self) {
   require not @journal.is_finished()
+  claim before Journal.commit(_, record) {
+    record.progress == old @journal.record.progress
+      and record.pending == old @journal.record.pending
+  }
 
   // Whoever changed the cells may not have synced them, and a power cut would change them back.
   claim before Journal.commit(_, _) {
@@ -280,6 +294,12 @@ fn Store.bytes_of(self, runs: Runs) -> Size { runs.total() * @journal.plan.reque
 
 // Works out the next batch in `output`, and saves it in the journal.
 fn Store.stage_next(edit self, edit input: [u8], edit output: [u8]) -> Batch {
+  proved require @pending is none
+  claim @pending is none
+  claim if succeeds {
+    is_next_batch(@journal.plan, @journal.record.progress, result)
+  }
+
   // The record only names a batch that's safely in the journal.
   claim before Journal.commit(_, record) {
     last Journal.save_batch returned checksum and record.pending == checksum
@@ -287,6 +307,11 @@ fn Store.stage_next(edit self, edit input: [u8], edit output: [u8]) -> Batch {
 
   claim if succeeds { Journal.commit returned _ }
   claim Store.write_padded never called
+
+  // The job is no further on yet, and the batch's sources have been taken out of the digest.
+  claim before Journal.commit(_, record) { record.progress == old @journal.record.progress }
+  claim before Journal.commit(_, record) { Store.toggled_digest returned record.digest }
+  claim if succeeds { Store.toggled_digest(_, result.sources, _) returned _ }
 
   progress = @journal.record.progress
   cell_size = @journal.plan.request.array.cell_size
@@ -317,6 +342,22 @@ fn Store.stage_next(edit self, edit input: [u8], edit output: [u8]) -> Batch {
 // Writes the journal's pending batch to its place. That can be done any number of times.
 fn Store.apply(edit self, batch: Batch, cells: [u8]) {
   require @journal.record.pending is not none
+  proved require @pending is none, is_next_batch(@journal.plan, @journal.record.progress, batch)
+  claim @pending is none
+
+  // The record only moves on by this batch, once each of its runs has been written to its target.
+  spec width = old @journal.plan.request.array.cell_size
+  claim before Store.write_padded(_, at, run) {
+    run.size == batch.targets.size * width
+      and any start in batch.targets.starts { at == start * width }
+  }
+
+  claim before Journal.commit(_, record) {
+    record.progress == (old @journal.record.progress).after(batch)
+      and record.pending is none
+      and Store.toggled_digest(_, batch.targets, cells) returned record.digest
+      and every start in batch.targets.starts { Store.write_padded(_, start * width, _) returned _ }
+  }
 
   // A batch is only marked as done once all that it wrote has been synced.
   claim before Journal.commit(_, _) {
@@ -329,6 +370,10 @@ fn Store.apply(edit self, batch: Batch, cells: [u8]) {
   cell_size = @journal.plan.request.array.cell_size
   run_bytes = batch.targets.size * cell_size
   for at, start in batch.targets.starts {
+    invariant every earlier in batch.targets.starts[..at] {
+      Store.write_padded(_, earlier * width, _) returned _
+    }
+
     @write_padded(start * cell_size, cells[at * run_bytes..][..run_bytes])
   }
 

@@ -290,9 +290,3 @@ proof fn move_step(it: Move, moves: cycles.Moves, cursor: Cursor, batch: Batch) 
     move_carries(it, moves, cursor, batch, place)
   }
 }
-
-spec fn Pass.is_sound(self, cursor: Cursor, batch: Batch) -> Bool {
-  if @is_at(cursor) {
-    @is_step(cursor, batch) and every place: Int { @accounts_for(cursor, batch, place) }
-  }
-}
