@@ -1,4 +1,5 @@
 // What a plan costs if it runs without a stop. All but the time are upper bounds.
+import ./passes { Cursor, Pass }
 import ./plan as plans { Plan, block_bytes }
 import ./samples
 
@@ -17,6 +18,11 @@ pub data Cost { batches: i128, bytes_read: i128, bytes_written: i128, syncs: i12
 
 // A run reads every cell once before it moves any. That may take in the spill, if it's a resume.
 pub fn of(plan: Plan) -> Cost {
+  // It allows for every batch that the passes can take, and every cell that those can move.
+  spec moved = most_cells(plan.passes) * plan.request.array.cell_size
+  claim result.batches >= most_batches(plan.passes) and result.syncs >= 7 * result.batches
+  claim result.bytes_read >= moved and result.bytes_written >= 2 * moved
+
   price = without_check(plan)
   checked = plan.request.array.bytes() + plan.spill_bytes
   Cost {
@@ -29,7 +35,10 @@ pub fn of(plan: Plan) -> Cost {
 // Plans are compared by this, so that the check has no say in which is chosen.
 pub fn without_check(plan: Plan) -> Cost {
   var batches: i128 = 0, bytes: i128 = 0, runs: i128 = 0
-  for pass in plan.passes {
+  for at, pass in plan.passes {
+    invariant batches >= max(most_batches(plan.passes[..at]), 0)
+    invariant bytes >= most_cells(plan.passes[..at]) * plan.request.array.cell_size
+
     work = pass.work()
     batches += work.batches
     bytes += i128(work.cells) * plan.request.array.cell_size
@@ -48,3 +57,7 @@ pub fn without_check(plan: Plan) -> Cost {
     + F64(syncs) * seconds_per_sync
   Cost { batches, bytes_read, bytes_written, syncs, seconds }
 }
+
+spec fn most_batches(list: [Pass]) -> Int { list.sum(pass => pass.batches_left(Cursor {})) }
+
+spec fn most_cells(list: [Pass]) -> Int { list.sum(pass => pass.cells_left(Cursor {})) }

@@ -30,6 +30,15 @@ pub spec fn position(pages: Permutation, cursor: Cursor?, page: Int) -> Int {
   }
 }
 
+// The pages that have yet to be put in their places.
+pub spec fn pages_left(pages: Permutation, cursor: Cursor?) -> Int {
+  opaque
+
+  claim result >= 0
+
+  range_list(0, pages.count()).count(page => is_left(pages, cursor, page))
+}
+
 // Whether these moves leave what was at `from` at `to`. Either it's copied there and nothing else
 // is, or it was there already and isn't overwritten.
 pub spec fn carries(sources: [Int], targets: [Int], from: Int, to: Int) -> Bool {
@@ -79,6 +88,16 @@ pub fn next_moves(pages: Permutation, cursor: Cursor, max_moves: Size) -> Moves 
       and if result.next is some(next) { next.is_in(pages) }
   }
 
+  // All but one of them put a page in its place, and only the last batch is short.
+  claim if is_sound {
+    if result.next is none {
+      result.sources.size == pages_left(pages, cursor)
+    } else {
+      settled = pages_left(pages, cursor) - pages_left(pages, result.next)
+      result.sources.size - 1 <= settled and max_moves - 1 <= settled < pages_left(pages, cursor)
+    }
+  }
+
   count = pages.size()
   var sources = List<Size>(), targets = List<Size>()
   var next = if cursor.parked == cursor.leader {
@@ -87,25 +106,14 @@ pub fn next_moves(pages: Permutation, cursor: Cursor, max_moves: Size) -> Moves 
     cursor
   }
 
-  prove if is_sound { lead_to(pages, cursor, next, sources, targets) } by {
-    prove every page in 0..count {
-      position(pages, next, page) == position(pages, cursor, page)
-    } by {
-      if cursor.parked == cursor.leader {
-        start_cycle(pages, cursor, page)
-        skip_cycles(pages, cursor.leader, next, page)
-      }
-    }
-  }
+  proof if is_sound { start_batch(pages, cursor, next) }
 
   // It takes one move to make progress, and another to park or to close the cycle.
   while next is some(Cursor { leader, parked }) and sources.size + 2 <= max_moves {
     invariant is_permutation(sources, targets)
     invariant if is_sound {
-      lead_to(pages, cursor, next, sources, targets)
-        and are_pages(pages, sources)
-        and (sources.size >= max_moves or are_spared(pages, cursor, next, sources, -1))
-        and if next is some(now) { now.is_in(pages) }
+      is_at_rest(pages, cursor, next, sources, targets)
+        or (sources.size == max_moves and is_parked(pages, cursor, next, sources, targets))
     }
 
     proof if is_sound {
@@ -115,17 +123,10 @@ pub fn next_moves(pages: Permutation, cursor: Cursor, max_moves: Size) -> Moves 
     var in_hand = parked, target = pages.destination(parked)
     sources.push(leader)
     while target != leader and sources.size < max_moves {
-      invariant is_permutation(sources, targets + [leader])
-
       spec now = Cursor { leader, parked: in_hand }
 
-      invariant target == pages.place(in_hand)
-      invariant if is_sound {
-        now.is_in(pages)
-          and lead_to(pages, cursor, now, sources, targets + [leader])
-          and are_pages(pages, sources)
-          and are_spared(pages, cursor, now, sources, in_hand)
-      }
+      invariant is_permutation(sources, targets + [leader]) and target == pages.place(in_hand)
+      invariant if is_sound { is_carrying(pages, cursor, now, sources, targets) }
 
       proof if is_sound {
         swap_in_hand(pages, cursor, now, Cursor { leader, parked: target }, sources, targets)
@@ -137,7 +138,6 @@ pub fn next_moves(pages: Permutation, cursor: Cursor, max_moves: Size) -> Moves 
       target = pages.destination(target)
     }
 
-    targets.push(leader)
     next = if target == leader {
       find_cycle(pages, count, leader + 1)
     } else {
@@ -145,15 +145,14 @@ pub fn next_moves(pages: Permutation, cursor: Cursor, max_moves: Size) -> Moves 
     }
 
     proof if is_sound and target == leader {
-      prove every page in 0..count {
-        position(pages, next, page) == position(pages, Cursor { leader, parked: in_hand }, page)
-          and (is_done(pages, next, page) or not sources.has(position(pages, cursor, page)))
-      } by {
-        close_cycle(pages, Cursor { leader, parked: in_hand }, next, page)
-      }
+      finish_cycle(pages, cursor, Cursor { leader, parked: in_hand }, next, sources, targets)
     }
+
+    targets.push(leader)
   }
 
+  proof if is_sound and next is some(now) { one_is_left(pages, now) }
+  proof none_left(pages)
   Moves { sources, targets, next }
 }
 

@@ -25,7 +25,9 @@ pub type Shuffle {
   claim @tile_size == @tile.count()
 
 pub data Move { pages: Permutation, page_size: Length, lane: Length, per_batch: Capacity }
-  where per_batch * lane <= permutation.max_size and per_batch <= max_batch_pages
+  where per_batch * lane <= permutation.max_size
+    and per_batch <= max_batch_pages
+    and pages.size() > 2
 
 pub data Padding { rows: Rows, window: Length }
 
@@ -148,6 +150,9 @@ pub fn Pass.batch(self, cursor: Cursor) -> Batch {
     every place: Int { @accounts_for(cursor, result, place) }
   }
 
+  // With the claim on `work`, a pass of any size ends within its bounds.
+  claim if @is_at(cursor) { @pays_for(cursor, result) }
+
   match self {
     :shuffle(pass) => pass.batch(cursor)
     :move(pass) => pass.batch(cursor)
@@ -163,6 +168,7 @@ fn resume_at(done: Size, total: Size) -> Cursor? {
 fn Shuffle.batch(self, cursor: Cursor) -> Batch {
   claim result.fits(@per_batch * @tile_size)
   claim Pass.shuffle(self).is_sound(cursor, result)
+  claim if Pass.shuffle(self).is_at(cursor) { Pass.shuffle(self).pays_for(cursor, result) }
 
   count = min(@per_batch, @count - cursor.done)
   runs = Runs { starts: [cursor.done * @tile_size], size: count * @tile_size }
@@ -175,6 +181,7 @@ fn Move.batch(self, cursor: Cursor) -> Batch {
   claim result.fits(@per_batch * @lane)
   claim result.sources.starts.size == result.targets.starts.size <= @per_batch
   claim Pass.move(self).is_sound(cursor, result)
+  claim if Pass.move(self).is_at(cursor) { Pass.move(self).pays_for(cursor, result) }
 
   size = min(@lane, @page_size - cursor.done)
   var moves = cycles.next_moves(@pages, cursor.cycle, @per_batch)
@@ -193,12 +200,17 @@ fn Move.batch(self, cursor: Cursor) -> Batch {
     next,
   }
 
-  proof if Pass.move(self).is_at(cursor) { move_step(self, by_page, cursor, batch) }
+  proof if Pass.move(self).is_at(cursor) {
+    move_step(self, by_page, cursor, batch)
+    move_is_paid(self, by_page, cursor, batch)
+  }
+
   batch
 }
 
 fn Padding.pad_batch(self, cursor: Cursor) -> Batch {
   claim Pass.pad(self).is_sound(cursor, result)
+  claim if Pass.pad(self).is_at(cursor) { Pass.pad(self).pays_for(cursor, result) }
 
   size = @window_size(cursor.done)
   start = @rows.padded_size() - cursor.done - size
@@ -215,6 +227,7 @@ fn Padding.pad_batch(self, cursor: Cursor) -> Batch {
 
 fn Padding.trim_batch(self, cursor: Cursor) -> Batch {
   claim Pass.trim(self).is_sound(cursor, result)
+  claim if Pass.trim(self).is_at(cursor) { Pass.trim(self).pays_for(cursor, result) }
 
   size = @window_size(cursor.done)
   (padded, cells) = @runs(cursor.done, size)
@@ -346,6 +359,9 @@ fn Padding.occupied(self, place: Size) -> List<Span> {
 pub data Work { batches: Int, cells: Int, runs: Int }
 
 pub fn Pass.work(self) -> Work {
+  claim @batches_left(Cursor {}) <= result.batches and @cells_left(Cursor {}) <= result.cells
+
+  proof if self is :move(pass) { whole_move(pass) }
   match self {
     :shuffle(pass) => {
       batches = pass.count.ceil_div(pass.per_batch)

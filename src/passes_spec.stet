@@ -147,3 +147,48 @@ pub spec fn Pass.is_sound(self, cursor: Cursor, batch: Batch) -> Bool {
     @is_step(cursor, batch) and every place: Int { @accounts_for(cursor, batch, place) }
   }
 }
+
+// Upper bounds on the batches that are still to come, and on the cells that they read, or write.
+pub spec fn Pass.batches_left(self, cursor: Cursor?) -> Int {
+  at = cursor else return 0
+  match self {
+    :shuffle(pass) => (pass.count - at.done).ceil_div(pass.per_batch)
+    :move(pass) => pass.batches_for(cycles.pages_left(pass.pages, at.cycle))
+      + ((pass.page_size - at.done).ceil_div(pass.lane) - 1) * pass.batches_for(
+        pass.pages.count() - 2
+      )
+    :pad(pass) | :trim(pass) => (pass.rows.count * pass.rows.wide - at.done).ceil_div(pass.window)
+  }
+}
+
+pub spec fn Pass.cells_left(self, cursor: Cursor?) -> Int {
+  at = cursor else return 0
+  match self {
+    :shuffle(pass) => (pass.count - at.done) * pass.tile_size
+    :move(pass) => {
+      width = min(pass.lane, pass.page_size - at.done)
+      pass.moves_for(cycles.pages_left(pass.pages, at.cycle)) * width
+        + pass.moves_for(pass.pages.count() - 2) * (pass.page_size - at.done - width)
+    }
+    :pad(pass) | :trim(pass) => pass.rows.count * pass.rows.wide - at.done
+  }
+}
+
+// What it takes to put one lane of this many pages in place.
+spec fn Move.batches_for(self, pages: Int) -> Int {
+  claim result >= 1
+
+  max(pages.ceil_div(@per_batch - 1), 1)
+}
+
+spec fn Move.moves_for(self, pages: Int) -> Int { pages + @batches_for(pages) - 1 }
+
+// Whether a batch takes what it costs off both bounds, and leaves neither below zero.
+pub spec fn Pass.pays_for(self, cursor: Cursor, batch: Batch) -> Bool {
+  cells = max(
+    batch.sources.starts.size * batch.sources.size,
+    batch.targets.starts.size * batch.targets.size,
+  )
+  0 <= @batches_left(batch.next) <= @batches_left(cursor) - 1
+    and 0 <= @cells_left(batch.next) <= @cells_left(cursor) - cells
+}

@@ -307,6 +307,7 @@ fn Store.stage_next(edit self, edit input: [u8], edit output: [u8]) -> Batch {
 
   claim if succeeds { Journal.commit returned _ }
   claim Store.write_padded never called
+  claim io.File.sync.calls.size <= 3  // The preview counts on this, and on the 4 of `apply`.
 
   // The job is no further on yet, and the batch's sources have been taken out of the digest.
   claim before Journal.commit(_, record) { record.progress == old @journal.record.progress }
@@ -344,6 +345,7 @@ fn Store.apply(edit self, batch: Batch, cells: [u8]) {
   require @journal.record.pending is not none
   proved require @pending is none, is_next_batch(@journal.plan, @journal.record.progress, batch)
   claim @pending is none
+  claim io.File.sync.calls.size <= 4
 
   // The record only moves on by this batch, once each of its runs has been written to its target.
   spec width = old @journal.plan.request.array.cell_size

@@ -270,11 +270,8 @@ spec fn are_spared(
 }
 
 proof fn pick_up(pages: Permutation, start: Cursor, now: Cursor, sources: [Int], targets: [Int]) {
-  require start.is_in(pages), now.is_in(pages), are_pages(pages, sources)
-  require lead_to(pages, start, now, sources, targets), are_spared(pages, start, now, sources, -1)
-  claim lead_to(pages, start, now, sources + [now.leader], targets + [now.leader])
-  claim are_spared(pages, start, now, sources + [now.leader], now.parked)
-  claim are_pages(pages, sources + [now.leader])
+  require start.is_in(pages), is_at_rest(pages, start, now, sources, targets)
+  claim is_carrying(pages, start, now, sources + [now.leader], targets)
 
   prove not sources.has(position(pages, start, now.parked))
   prove position(pages, start, now.parked) == now.leader
@@ -295,13 +292,12 @@ proof fn swap_in_hand(
   sources: [Int],
   targets: [Int],
 ) {
-  require start.is_in(pages), is_step(pages, now, next), are_pages(pages, sources)
-  require lead_to(pages, start, now, sources, targets + [now.leader])
-  require are_spared(pages, start, now, sources, now.parked)
-  claim lead_to(pages, start, next, sources + [next.parked], targets + [next.parked] + [now.leader])
-  claim are_spared(pages, start, next, sources + [next.parked], next.parked)
-  claim are_pages(pages, sources + [next.parked]) and next.is_in(pages)
+  require start.is_in(pages),
+    is_step(pages, now, next),
+    is_carrying(pages, start, now, sources, targets)
+  claim is_carrying(pages, start, next, sources + [next.parked], targets + [next.parked])
 
+  count_step(pages, now, next)
   take_step(pages, now, next, next.parked)
   prove not sources.has(position(pages, start, next.parked))
   prove position(pages, start, next.parked) == next.parked
@@ -384,4 +380,167 @@ pub proof fn positions_differ(pages: Permutation, cursor: Cursor, first: Int, se
   compare(pages, cursor.parked, cursor.leader)
   compare(pages, pages.place(first), cursor.parked)
   compare(pages, pages.place(second), cursor.parked)
+}
+
+spec fn is_left(pages: Permutation, cursor: Cursor?, page: Int) -> Bool {
+  page >= 0 and pages.place(page) != page and not is_done(pages, cursor, page)
+}
+
+// The first and last pages never move.
+pub proof fn pages_left_at_most(pages: Permutation, cursor: Cursor) {
+  require pages.count() >= 2
+  claim pages_left(pages, cursor) <= pages.count() - 2
+
+  last = pages.count() - 1
+  comes_back(pages, last)
+  permutation.last_goes_farthest(pages, ahead_by(pages, last, period(pages, last) - 1))
+  prove not is_left(pages, cursor, 0) and not is_left(pages, cursor, last)
+  prove range_list(0, last + 1) == [0] + range_list(1, last) + [last]
+  count_range(range_list(1, last), page => is_left(pages, cursor, page))
+}
+
+proof fn none_left(pages: Permutation) { claim pages_left(pages, none) == 0 }
+
+proof fn one_is_left(pages: Permutation, cursor: Cursor) {
+  require cursor.is_in(pages), pages.place(cursor.parked) != cursor.parked
+  claim pages_left(pages, cursor) >= 1
+
+  prove range_list(0, pages.count())[cursor.parked] == cursor.parked
+    and is_left(pages, cursor, cursor.parked)
+
+  count_range(range_list(0, pages.count()), page => is_left(pages, cursor, page))
+}
+
+// Whether a batch that began at `start` has put this many pages in their places.
+spec fn is_counted(pages: Permutation, start: Cursor, now: Cursor?, moves: Int) -> Bool {
+  pages_left(pages, now) + moves == pages_left(pages, start)
+    and if now is some(at) { pages.place(at.parked) != at.parked }
+}
+
+proof fn start_batch(pages: Permutation, cursor: Cursor, next: Cursor?) {
+  require cursor.is_in(pages)
+  require if cursor.parked == cursor.leader {
+    is_next_cycle(pages, cursor.leader, next)
+  } else {
+    next == cursor
+  }
+
+  claim lead_to(pages, cursor, next, [], []) and is_counted(pages, cursor, next, 0)
+
+  one_move(pages, cursor.parked)
+  prove every page in 0..pages.count() {
+    position(pages, next, page) == position(pages, cursor, page)
+      and is_left(pages, next, page) == is_left(pages, cursor, page)
+  } by {
+    if cursor.parked == cursor.leader {
+      start_cycle(pages, cursor, page)
+      skip_cycles(pages, cursor.leader, next, page)
+    }
+  }
+
+  count_same(
+    range_list(0, pages.count()),
+    page => is_left(pages, next, page),
+    page => is_left(pages, cursor, page),
+  )
+}
+
+proof fn one_fewer(pages: Permutation, now: Cursor, next: Cursor?) {
+  require now.is_in(pages), pages.place(now.parked) != now.parked
+  require every page in 0..pages.count() {
+    is_left(pages, next, page) == (page != now.parked and is_left(pages, now, page))
+  }
+
+  claim pages_left(pages, next) == pages_left(pages, now) - 1
+
+  count_differs_at(
+    range_list(0, pages.count()),
+    now.parked,
+    page => is_left(pages, now, page),
+    page => is_left(pages, next, page),
+  )
+}
+
+proof fn count_step(pages: Permutation, now: Cursor, next: Cursor) {
+  require is_step(pages, now, next)
+  claim pages_left(pages, next) == pages_left(pages, now) - 1
+    and pages.place(next.parked) != next.parked
+
+  take_step(pages, now, next, now.parked)
+  one_move(pages, next.parked)
+  prove every page in 0..pages.count() {
+    is_left(pages, next, page) == (page != now.parked and is_left(pages, now, page))
+  } by {
+    take_step(pages, now, next, page)
+  }
+
+  one_fewer(pages, now, next)
+}
+
+proof fn finish_cycle(
+  pages: Permutation,
+  start: Cursor,
+  now: Cursor,
+  next: Cursor?,
+  sources: [Int],
+  targets: [Int],
+) {
+  require is_carrying(pages, start, now, sources, targets), pages.place(now.parked) == now.leader
+  require is_next_cycle(pages, now.leader + 1, next)
+  claim is_at_rest(pages, start, next, sources, targets + [now.leader])
+
+  prove every page in 0..pages.count() {
+    position(pages, next, page) == position(pages, now, page)
+      and (is_done(pages, next, page) or not sources.has(position(pages, start, page)))
+      and is_left(pages, next, page) == (page != now.parked and is_left(pages, now, page))
+  } by {
+    close_cycle(pages, now, next, page)
+  }
+
+  one_fewer(pages, now, next)
+}
+
+// The state of a batch between cycles.
+spec fn is_at_rest(
+  pages: Permutation,
+  start: Cursor,
+  now: Cursor?,
+  sources: [Int],
+  targets: [Int],
+) -> Bool {
+  (if now is some(at) { at.is_in(pages) })
+    and lead_to(pages, start, now, sources, targets)
+    and are_pages(pages, sources)
+    and are_spared(pages, start, now, sources, -1)
+    and is_counted(pages, start, now, sources.size)
+}
+
+// Its state partway round one, when the page in hand has no target yet.
+spec fn is_carrying(
+  pages: Permutation,
+  start: Cursor,
+  now: Cursor,
+  sources: [Int],
+  targets: [Int],
+) -> Bool {
+  now.is_in(pages)
+    and lead_to(pages, start, now, sources, targets + [now.leader])
+    and are_pages(pages, sources)
+    and are_spared(pages, start, now, sources, now.parked)
+    and is_counted(pages, start, now, sources.size - 1)
+}
+
+// Its state once that page is parked.
+spec fn is_parked(
+  pages: Permutation,
+  start: Cursor,
+  now: Cursor?,
+  sources: [Int],
+  targets: [Int],
+) -> Bool {
+  now is some(at)
+    and at.is_in(pages)
+    and lead_to(pages, start, now, sources, targets)
+    and are_pages(pages, sources)
+    and is_counted(pages, start, now, sources.size - 1)
 }

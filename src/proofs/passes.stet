@@ -290,3 +290,76 @@ proof fn move_step(it: Move, moves: cycles.Moves, cursor: Cursor, batch: Batch) 
     move_carries(it, moves, cursor, batch, place)
   }
 }
+
+proof fn one_batch_fewer(before: Int, after: Int, per_batch: Int) {
+  require per_batch >= 1, after <= before - per_batch
+  claim after.ceil_div(per_batch) <= before.ceil_div(per_batch) - 1
+}
+
+proof fn lane_at_most(it: Move) {
+  spec left = cycles.pages_left(it.pages, cycles.Cursor {})
+  claim it.batches_for(left) <= it.batches_for(it.pages.count() - 2)
+  claim 0 <= it.moves_for(left) <= it.moves_for(it.pages.count() - 2)
+
+  cycles.pages_left_at_most(it.pages, cycles.Cursor {})
+  one_batch_fewer(it.pages.count() - 2, left - (it.per_batch - 1), it.per_batch - 1)
+}
+
+// The bounds at the start of any lane.
+proof fn whole_lanes(it: Move, cursor: Cursor) {
+  spec pass = Pass.move(it)
+  spec width = it.page_size - cursor.done
+
+  require width >= 1, cursor.cycle == cycles.Cursor {}
+
+  claim 0
+    <= pass.batches_left(cursor)
+    <= width.ceil_div(it.lane) * it.batches_for(it.pages.count() - 2)
+  claim 0 <= pass.cells_left(cursor) <= it.moves_for(it.pages.count() - 2) * width
+
+  lane_at_most(it)
+  prove width.ceil_div(it.lane) >= 1
+}
+
+proof fn whole_move(it: Move) {
+  spec batches = (it.pages.count() - 2).ceil_div(it.per_batch - 1)
+  claim Pass.move(it).batches_left(Cursor {}) <= batches * it.page_size.ceil_div(it.lane)
+  claim Pass.move(it).cells_left(Cursor {}) <= (it.pages.count() - 2 + batches - 1) * it.page_size
+
+  whole_lanes(it, Cursor {})
+  prove batches == it.batches_for(it.pages.count() - 2)
+}
+
+proof fn move_is_paid(it: Move, moves: cycles.Moves, cursor: Cursor, batch: Batch) {
+  spec left = cycles.pages_left(it.pages, cursor.cycle)
+  spec settled = left - cycles.pages_left(it.pages, moves.next)
+
+  require it.makes(moves, cursor, batch), moves.sources.size == moves.targets.size
+  require if moves.next is none {
+    moves.sources.size == left
+  } else {
+    moves.sources.size - 1 <= settled and it.per_batch - 1 <= settled < left
+  }
+
+  claim Pass.move(it).pays_for(cursor, batch)
+
+  width = batch.sources.size
+  lanes = (it.page_size - cursor.done).ceil_div(it.lane)
+  prove lanes >= 1 and (lanes - 1) * it.batches_for(it.pages.count() - 2) >= 0
+  prove it.moves_for(it.pages.count() - 2) * (it.page_size - cursor.done - width) >= 0
+  if moves.next is not none {
+    one_batch_fewer(left, left - settled, it.per_batch - 1)
+    prove it.batches_for(left - settled) <= it.batches_for(left) - 1
+    prove 0
+      <= it.moves_for(left - settled) * width
+      <= it.moves_for(left) * width - moves.sources.size * width
+  } else {
+    prove moves.sources.size * width <= it.moves_for(left) * width
+    if batch.next is some(next) {
+      whole_lanes(it, next)
+      one_batch_fewer(it.page_size - cursor.done, it.page_size - next.done, it.lane)
+      prove (it.page_size - next.done).ceil_div(it.lane) * it.batches_for(it.pages.count() - 2)
+        <= (lanes - 1) * it.batches_for(it.pages.count() - 2)
+    }
+  }
+}

@@ -429,3 +429,23 @@ pub proof fn sorted_axes_reorder(
 
   strides_reorder(axes, lengths, order, strides, index)
 }
+
+proof fn ends_are_extreme(axes: [Axis], index: Int) {
+  require index >= 0
+  claim place_of(axes, 0) == 0 and place_of(axes, index) <= place_of(axes, size_of(axes) - 1)
+
+  if axes.last() is some(axis) {
+    outer = axes[..axes.size - 1]
+    ends_are_extreme(outer, index / axis.length)
+    division_is_unique(size_of(axes) - 1, axis.length, size_of(outer) - 1, axis.length - 1)
+    prove index % axis.length * axis.stride <= (axis.length - 1) * axis.stride
+  }
+}
+
+pub proof fn last_goes_farthest(permutation: Permutation, index: Int) {
+  require index >= 0
+  claim permutation.place(0) == 0
+    and permutation.place(index) <= permutation.place(permutation.count() - 1)
+
+  ends_are_extreme(permutation.axes, index)
+}
