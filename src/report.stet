@@ -65,9 +65,31 @@ fn shape(lengths: [Length]) -> Text { lengths.map(length => "{length}").join(" x
 
 fn size(bytes: Int) -> Text { printf.format_size(bytes, :binary) }
 
-// A hopeless plan can cost more bytes than an Int holds.
+// An upper bound, so it's rounded up to the digit that's shown.
 fn total(bytes: i128) -> Text {
-  if Int.of(bytes) is some(few) { size(few) } else { "{bytes} B" }
+  var unit: i128 = 1
+  while bytes / unit >= 1024 { unit *= 1024 }
+  tenths = (10 * bytes + unit - 1) / unit
+
+  // A hopeless plan can cost more bytes than an Int holds.
+  if Int.of(tenths * unit / 10) is some(few) { size(few) } else { "{bytes} B" }
+}
+
+test total {
+  1023          => "1023 B"
+  1024          => "1.0 KiB"
+  1025          => "1.1 KiB"
+  (1 << 20) - 1 => "1.0 MiB"
+  190_345_040   => "181.6 MiB"
+  i128(1) << 63 => "9223372036854775808 B"
+}
+
+test "a bound is never shown as less than it is" (bytes: Size) {
+  (number, some(name)) = total(bytes).cut(' ') else panic("a size has a unit")
+  power = ["B", "KiB", "MiB", "GiB", "TiB", "PiB"].find(name) else panic("it's at most 64 PiB")
+  tenths = (if power == 0 { "{number}0" } else { number.replace(".", "") }).to_int()
+    else panic("it's a number")
+  expect i128(tenths) << (10 * power) >= 10 * i128(bytes)
 }
 
 fn duration(seconds: F64) -> Text {
