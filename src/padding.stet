@@ -1,4 +1,6 @@
 // Lengthens or shortens every row of an array, so that an axis of any length divides into tiles.
+part proofs/padding
+
 import ./permutation { Length, max_size }
 
 // Rows of `narrow` cells, which take `wide` cells each when they're padded.
@@ -23,15 +25,23 @@ pub fn Rows.cells_before(self, place: Size) -> Size {
 
 // Fills `padded`, a window on the padded rows that begins at `start`, from the cells that it holds.
 pub fn Rows.pad(self, start: Size, cell_size: Length, cells: [u8], edit padded: [u8]) {
+  claim @agree(start, cell_size, cells, padded, padded.size)
+
   padded.fill(0)
   @each_run(start, cell_size, padded.size, (narrow_at, wide_at, size) => {
+    invariant @agree(start, cell_size, cells, padded, wide_at)
+
     padded[wide_at..wide_at + size].copy_from(cells[narrow_at..narrow_at + size])
   })
 }
 
 // The reverse of `pad`.
 pub fn Rows.trim(self, start: Size, cell_size: Length, padded: [u8], edit cells: [u8]) {
+  claim @agree(start, cell_size, cells, padded, padded.size)
+
   @each_run(start, cell_size, padded.size, (narrow_at, wide_at, size) => {
+    invariant @agree(start, cell_size, cells, padded, wide_at)
+
     cells[narrow_at..narrow_at + size].copy_from(padded[wide_at..wide_at + size])
   })
 }
@@ -43,10 +53,16 @@ fn Rows.each_run(
   start: Size,
   cell_size: Length,
   window_bytes: Size,
-  visit: fn(Size, Size, Size),
+  visit: fn(Int, Int, Int),
 ) {
   var column = start % @wide, narrow_at = 0, wide_at = 0
   while wide_at < window_bytes {
+    invariant wide_at >= window_bytes or @is_run_at(start, cell_size, column, narrow_at, wide_at)
+    invariant every byte in 0..min(wide_at, window_bytes) {
+      @cell_byte(start, cell_size, byte) < narrow_at
+    }
+
+    proof next_run(self, start, cell_size, column, narrow_at, wide_at)
     if column < @narrow {
       size = min((@narrow - column) * cell_size, window_bytes - wide_at)
       visit(narrow_at, wide_at, size)
@@ -98,59 +114,29 @@ pub spec fn Rows.occupies(self, edge: Int, place: Int) -> Bool {
   0 <= place < @narrowed(edge) or edge <= place < @count * @wide
 }
 
-pub proof fn whole_rows(rows: Rows) {
-  claim rows.narrowed(rows.count * rows.wide) == rows.count * rows.narrow
+// Where a byte of a window that begins at `start` is among the window's cells, or -1 if it's
+// padding.
+pub spec fn Rows.cell_byte(self, start: Size, cell_size: Length, byte: Int) -> Int {
+  opaque
 
-  index_splits(rows.count, 0, rows.wide)
+  require byte >= 0
+
+  place = start + byte / cell_size
+  if place % @wide >= @narrow { return -1 }
+  (@narrowed(place) - @narrowed(start)) * cell_size + byte % cell_size
 }
 
-pub proof fn narrowing_keeps_order(rows: Rows, first: Int, second: Int) {
-  require 0 <= first <= second
-  claim rows.narrowed(first) <= rows.narrowed(second)
-
-  prove first / rows.wide <= second / rows.wide
-}
-
-pub proof fn is_cell(rows: Rows, place: Int) {
-  require place >= 0, place % rows.wide < rows.narrow
-  claim rows.widened(rows.narrowed(place)) == place
-
-  index_splits(place / rows.wide, place % rows.wide, rows.narrow)
-}
-
-pub proof fn is_before(rows: Rows, cell: Int, edge: Int) {
-  require cell >= 0, edge >= 0
-  claim (rows.widened(cell) < edge) == (cell < rows.narrowed(edge))
-
-  place = rows.widened(cell)
-  index_splits(cell / rows.narrow, cell % rows.narrow, rows.wide)
-  index_splits(cell / rows.narrow, cell % rows.narrow + 1, rows.wide)
-  prove rows.narrowed(place) == cell and rows.narrowed(place + 1) == cell + 1
-  if place < edge {
-    narrowing_keeps_order(rows, place + 1, edge)
-  } else {
-    narrowing_keeps_order(rows, edge, place)
+// Whether the first `count` bytes of a window are these cells, apart from its padding.
+pub spec fn Rows.agree(
+  self,
+  start: Size,
+  cell_size: Length,
+  cells: [u8],
+  padded: [u8],
+  count: Int,
+) -> Bool {
+  every byte in 0..min(count, padded.size) {
+    at = @cell_byte(start, cell_size, byte)
+    at == -1 or cells.get(at) == padded[byte]
   }
-}
-
-pub proof fn widen_row(rows: Rows, row: Int, column: Int) {
-  require 0 <= row < rows.count, 0 <= column < rows.narrow
-  claim 0 <= row * rows.narrow + column < rows.count * rows.narrow
-  claim rows.widened(row * rows.narrow + column) == row * rows.wide + column
-
-  index_splits(row, column, rows.narrow)
-  quotient_bound(row * rows.narrow + column, rows.narrow, rows.count)
-}
-
-pub proof fn is_trimmed_back(rows: Rows, cell: Int) {
-  require 0 <= cell < rows.count * rows.narrow
-
-  spec place = rows.widened(cell)
-  claim place < rows.count * rows.wide
-    and place % rows.wide < rows.narrow
-    and rows.narrowed(place) == cell
-
-  whole_rows(rows)
-  is_before(rows, cell, rows.count * rows.wide)
-  index_splits(cell / rows.narrow, cell % rows.narrow, rows.wide)
 }
