@@ -258,20 +258,32 @@ fn Padding.runs(self, start: Size, size: Size) -> (Runs, Runs) {
 pub fn Pass.rearrange(self, batch: Batch, cell_size: Length, input: [u8], edit output: [u8]) {
   require input.size == batch.sources.total() * cell_size
   require output.size == batch.targets.total() * cell_size
+  claim if @is_cut(batch) {
+    every at in 0..batch.sources.starts.size {
+      every offset in 0..batch.sources.size {
+        @has_landed(batch, cell_size, input, output, at, offset)
+      }
+    }
+  }
 
   match self {
     :shuffle(pass) => {
-      tiles.shuffle(
-        pass.tile.repeated(batch.sources.size / pass.tile_size),
-        cell_size,
-        input,
-        edit output,
-      )
+      whole = pass.tile.repeated(batch.sources.size / pass.tile_size)
+      tiles.shuffle(whole, cell_size, input, edit output)
+      prove every byte in 0..input.size {
+        output.get(@end_place(byte / cell_size) * cell_size + byte % cell_size) == input[byte]
+      } by {
+        quotient_bound(byte, cell_size, whole.count())
+        prove whole.byte_place(cell_size, byte)
+          == @end_place(byte / cell_size) * cell_size + byte % cell_size
+      }
     }
     :move(_) => output.copy_from(input)
     :pad(pass) => pass.rows.pad(batch.targets.starts[0], cell_size, input, edit output)
     :trim(pass) => pass.rows.trim(batch.sources.starts[0], cell_size, input, edit output)
   }
+
+  proof if @is_cut(batch) { all_have_landed(self, batch, cell_size, input, output) }
 }
 
 // Where the whole pass takes the cell that's at `place` before it.

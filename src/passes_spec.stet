@@ -13,6 +13,10 @@ pub spec fn Runs.are_apart(self) -> Bool {
   }
 }
 
+spec fn Runs.is_span(self, start: Int, end: Int) -> Bool {
+  @starts.size == 1 and @starts[0] == start and @size == end - start
+}
+
 pub spec fn Span.has(self, place: Int) -> Bool { @start <= place < @end }
 
 pub spec fn times_in(spans: [Span], place: Int) -> Int { spans.count(span => span.has(place)) }
@@ -106,6 +110,46 @@ pub spec fn Pass.landing(self, source: Size, target: Size, offset: Int) -> Int {
   }
 }
 
+// Whether a batch's runs are cut as this kind of pass cuts them.
+pub spec fn Pass.is_cut(self, batch: Batch) -> Bool {
+  Batch { sources, targets, .. } = batch
+  match self {
+    :shuffle(pass) =>
+      sources.starts.size == 1 and sources.size % pass.tile_size == 0 and targets == sources
+    :move(_) => sources.starts.size == targets.starts.size and sources.size == targets.size
+    :pad(pass) => pass.is_window(targets, sources)
+    :trim(pass) => pass.is_window(sources, targets)
+  }
+}
+
+spec fn Padding.is_window(self, padded: Runs, cells: Runs) -> Bool {
+  padded.starts is [start]
+    and cells.is_span(@rows.narrowed(start), @rows.narrowed(start + padded.size))
+}
+
+// Whether a cell of a batch's source run `at` has been copied to its landing, unless it's trimmed
+// off.
+spec fn Pass.has_landed(
+  self,
+  batch: Batch,
+  cell_size: Length,
+  input: [u8],
+  output: [u8],
+  at: Int,
+  offset: Int,
+) -> Bool {
+  require 0 <= at < batch.sources.starts.size, at < batch.targets.starts.size, offset >= 0
+
+  source = batch.sources.starts[at]
+  from = at * batch.sources.size + offset
+  to = at * batch.targets.size + @landing(source, batch.targets.starts[at], offset)
+  (self is :trim(pass) and (source + offset) % pass.rows.wide >= pass.rows.narrow)
+    or every byte in 0..cell_size {
+      input.get(from * cell_size + byte) is some(value)
+        and output.get(to * cell_size + byte) == value
+    }
+}
+
 // Whether a batch leaves the cell that was at `from` at `to`. Either it's read and written there,
 // or it was there already and isn't overwritten.
 pub spec fn Pass.carries(self, batch: Batch, from: Int, to: Int) -> Bool {
@@ -122,7 +166,8 @@ pub spec fn Pass.carries(self, batch: Batch, from: Int, to: Int) -> Bool {
 
 // Whether a batch takes every cell from where it is at `cursor` to where it is at the next one.
 pub spec fn Pass.is_step(self, cursor: Cursor, batch: Batch) -> Bool {
-  batch.sources.are_apart()
+  @is_cut(batch)
+    and batch.sources.are_apart()
     and batch.targets.are_apart()
     and (if batch.next is some(next) { @is_at(next) })
     and every place in 0..@size_before() {

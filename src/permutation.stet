@@ -43,6 +43,19 @@ pub spec fn Permutation.place(self, index: Int) -> Int {
   place_of(@axes, index)
 }
 
+// Where a byte goes, if each item has `width` of them.
+pub spec fn Permutation.byte_place(self, width: Int, byte: Int) -> Int {
+  require width >= 1, byte >= 0
+
+  @place(byte / width) * width + byte % width
+}
+
+pub spec fn Permutation.moves_bytes(self, width: Int, input: [u8], output: [u8]) -> Bool {
+  require width >= 1
+
+  every byte in 0..input.size { output.get(@byte_place(width, byte)) == input[byte] }
+}
+
 // No two items go to one place.
 pub proof fn places_are_distinct(permutation: Permutation, first: Int, second: Int) {
   require 0 <= first < permutation.count(), 0 <= second < permutation.count()

@@ -46,12 +46,11 @@ pub proof fn widen_row(rows: Rows, row: Int, column: Int) {
 }
 
 pub proof fn is_trimmed_back(rows: Rows, cell: Int) {
-  require 0 <= cell < rows.count * rows.narrow
+  require cell >= 0
 
   spec place = rows.widened(cell)
-  claim place < rows.count * rows.wide
-    and place % rows.wide < rows.narrow
-    and rows.narrowed(place) == cell
+  claim place % rows.wide < rows.narrow and rows.narrowed(place) == cell
+  claim if cell < rows.count * rows.narrow { place < rows.count * rows.wide }
 
   whole_rows(rows)
   is_before(rows, cell, rows.count * rows.wide)

@@ -93,10 +93,6 @@ proof fn same_tile(pass: Shuffle, place: Int, tiles: Int) {
   quotient_bound(Pass.shuffle(pass).end_place(place), pass.tile_size, tiles)
 }
 
-spec fn Runs.is_span(self, start: Int, end: Int) -> Bool {
-  @starts.size == 1 and @starts[0] == start and @size == end - start
-}
-
 spec fn resumes_at(next: Cursor?, done: Int, total: Int) -> Bool {
   if next is some(cursor) {
     cursor.done == done < total and cursor.cycle == cycles.Cursor {}
@@ -114,6 +110,7 @@ proof fn shuffle_step(it: Shuffle, cursor: Cursor, batch: Batch, end: Int) {
 
   pass = Pass.shuffle(it)
   start = cursor.done * it.tile_size
+  division_is_unique(batch.sources.size, it.tile_size, end - cursor.done, 0)
   prove start <= end * it.tile_size <= it.count * it.tile_size
   prove every place in 0..pass.size_before() {
     pass.carries(batch, pass.position(cursor, place), pass.position(batch.next, place))
@@ -360,6 +357,102 @@ proof fn move_is_paid(it: Move, moves: cycles.Moves, cursor: Cursor, batch: Batc
       one_batch_fewer(it.page_size - cursor.done, it.page_size - next.done, it.lane)
       prove (it.page_size - next.done).ceil_div(it.lane) * it.batches_for(it.pages.count() - 2)
         <= (lanes - 1) * it.batches_for(it.pages.count() - 2)
+    }
+  }
+}
+
+// What `rearrange` knows of the bytes, by the kind of pass.
+spec fn Pass.has_copied(self, batch: Batch, cell_size: Length, input: [u8], output: [u8]) -> Bool {
+  require @is_cut(batch)
+
+  input.size == batch.sources.starts.size * batch.sources.size * cell_size
+    and output.size == batch.targets.starts.size * batch.targets.size * cell_size
+    and match self {
+      :shuffle(_) => every byte in 0..input.size {
+        output.get(@end_place(byte / cell_size) * cell_size + byte % cell_size) == input[byte]
+      }
+      :move(_) => output == input
+      :pad(pass) => pass.rows.agree(batch.targets.starts[0], cell_size, input, output, output.size)
+      :trim(pass) => pass.rows.agree(batch.sources.starts[0], cell_size, output, input, input.size)
+    }
+}
+
+proof fn byte_has_landed(
+  pass: Pass,
+  batch: Batch,
+  cell_size: Length,
+  input: [u8],
+  output: [u8],
+  at: Int,
+  offset: Int,
+  byte: Int,
+) {
+  require pass.is_cut(batch), pass.has_copied(batch, cell_size, input, output)
+  require 0 <= at < batch.sources.starts.size,
+    0 <= offset < batch.sources.size,
+    0 <= byte < cell_size
+
+  spec source = batch.sources.starts[at]
+  spec target = batch.targets.starts[at]
+  spec from = at * batch.sources.size + offset
+  spec to = at * batch.targets.size + pass.landing(source, target, offset)
+  claim (pass is :trim(it) and (source + offset) % it.rows.wide >= it.rows.narrow)
+    or (input.get(from * cell_size + byte) is some(value)
+      and output.get(to * cell_size + byte) == value)
+
+  split_place(at, offset, batch.sources.size, batch.sources.starts.size)
+  split_place(from, byte, cell_size, batch.sources.starts.size * batch.sources.size)
+  if pass is :pad(it) {
+    padding.is_before(it.rows, source + offset, target)
+    padding.is_before(it.rows, source + offset, target + batch.targets.size)
+    padding.is_trimmed_back(it.rows, source + offset)
+    prove at == 0 and to == it.rows.widened(source + offset) - target
+    split_place(to, byte, cell_size, batch.targets.size)
+    prove it.rows.cell_byte(target, cell_size, to * cell_size + byte) == from * cell_size + byte
+  }
+
+  if pass is :trim(it) and (source + offset) % it.rows.wide < it.rows.narrow {
+    padding.narrowing_keeps_order(it.rows, source, source + offset)
+    prove at == 0 and to == it.rows.narrowed(source + offset) - target
+    prove it.rows.cell_byte(source, cell_size, from * cell_size + byte)
+      == to * cell_size + byte
+      >= 0
+  }
+}
+
+proof fn all_have_landed(pass: Pass, batch: Batch, cell_size: Length, input: [u8], output: [u8]) {
+  require pass.is_cut(batch), pass.has_copied(batch, cell_size, input, output)
+  claim every at in 0..batch.sources.starts.size {
+    every offset in 0..batch.sources.size {
+      pass.has_landed(batch, cell_size, input, output, at, offset)
+    }
+  } by {
+    has_landed(pass, batch, cell_size, input, output, at, offset)
+  }
+}
+
+proof fn has_landed(
+  pass: Pass,
+  batch: Batch,
+  cell_size: Length,
+  input: [u8],
+  output: [u8],
+  at: Int,
+  offset: Int,
+) {
+  require pass.is_cut(batch), pass.has_copied(batch, cell_size, input, output)
+  require 0 <= at < batch.sources.starts.size, 0 <= offset < batch.sources.size
+  claim pass.has_landed(batch, cell_size, input, output, at, offset)
+
+  source = batch.sources.starts[at]
+  from = at * batch.sources.size + offset
+  to = at * batch.targets.size + pass.landing(source, batch.targets.starts[at], offset)
+  if not (pass is :trim(it) and (source + offset) % it.rows.wide >= it.rows.narrow) {
+    prove every byte in 0..cell_size {
+      input.get(from * cell_size + byte) is some(value)
+        and output.get(to * cell_size + byte) == value
+    } by {
+      byte_has_landed(pass, batch, cell_size, input, output, at, offset, byte)
     }
   }
 }

@@ -2,14 +2,14 @@
 // two digits overlap.
 part of permutation
 
-spec fn size_of(axes: [Axis]) -> Int {
+pub spec fn size_of(axes: [Axis]) -> Int {
   claim result >= 1
 
   axis = axes.last() else return 1
   size_of(axes[..axes.size - 1]) * axis.length
 }
 
-spec fn place_of(axes: [Axis], index: Int) -> Int {
+pub spec fn place_of(axes: [Axis], index: Int) -> Int {
   require index >= 0
   claim result >= 0
 
@@ -282,7 +282,7 @@ proof fn size_is_product(axes: [Axis], lengths: [Int]) {
 }
 
 // Splitting an index between the outer axes and the inner ones.
-proof fn place_of_join(outer: [Axis], inner: [Axis], index: Int) {
+pub proof fn place_of_join(outer: [Axis], inner: [Axis], index: Int) {
   require index >= 0
   claim size_of(outer + inner) == size_of(outer) * size_of(inner)
   claim place_of(outer + inner, index)
@@ -344,7 +344,7 @@ proof fn repeated_digits(front: Axis, axes: [Axis]) {
   }
 }
 
-proof fn place_wraps(axes: [Axis], index: Int) {
+pub proof fn place_wraps(axes: [Axis], index: Int) {
   require index >= 0
   claim place_of(axes, index) == place_of(axes, index % size_of(axes))
 
