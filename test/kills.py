@@ -106,6 +106,7 @@ if sys.argv[1:] == ["--large"]:
     try_job([8760, 256, 256], [1, 2, 0], 64 * MIB, 32 * MIB)
 else:
     try_job([3001, 2999], [1, 0], 8 * MIB, 4 * MIB)
+    try_job([2999, 3001], [1, 0], 32 * MIB, 32 * MIB)  # There's no room here for a third buffer.
     try_job([365, 120, 181], [1, 2, 0], 32 * MIB, 1 * MIB)
     try_job([31, 37, 41, 101], [3, 1, 0, 2], 5 * MIB, 8 * MIB)
     try_job([3, 2, 1000003], [1, 0, 2], 6 * MIB, 8 * MIB)
