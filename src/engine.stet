@@ -82,6 +82,8 @@ pub fn forget(path: Path) { remove_journal(path, own(path)) }
 
 // Borrowing the file keeps it locked until the journal is gone.
 fn remove_journal(path: Path, _file: io.File) {
+  claim never uses files except [journal.open_to_write, journal.remove]
+
   if journal.open_to_write(path) is some(existing) and not existing.is_finished() {
     fail Refusal.unfinished
   }

@@ -55,6 +55,13 @@ fn draft_for(array: Path) -> Path { "{array}.transpose-draft" }
 
 // The journal appears whole or not at all. It holds cells, so it gets the array's permissions.
 pub fn create(array: Path, plan: Plan, fingerprint: u64, digest: Digest) {
+  // It touches only the draft, and then the journal's name.
+  claim before io.remove(removed, _) { removed == draft_for(array) }
+  claim before io.create_new(created, _) { created == draft_for(array) }
+  claim before io.File.write_at(file, _, _) { file.name == draft_for(array).display() }
+  claim before io.rename(from, to, _) { from == draft_for(array) and to == path_for(array) }
+  claim io.File.resize never called
+
   draft = draft_for(array)
   io.remove(draft, durable: false)
   write_draft(io.create_new(draft, replacing: array), plan, fingerprint, digest) catch e {
@@ -66,7 +73,9 @@ pub fn create(array: Path, plan: Plan, fingerprint: u64, digest: Digest) {
 }
 
 fn write_draft(take file: io.File, plan: Plan, fingerprint: u64, digest: Digest) {
-  claim before io.File.write_at(_, at, data) { is_within(at, data, 0, plan.journal_bytes()) }
+  claim before io.File.write_at(written, at, data) {
+    written.name == file.name and is_within(at, data, 0, plan.journal_bytes())
+  }
 
   description = bytes.encode(Description { request: plan.request, tiling: plan.tiling })
   room = plan.description_bytes() - magic.size
@@ -86,6 +95,9 @@ fn write_draft(take file: io.File, plan: Plan, fingerprint: u64, digest: Digest)
 }
 
 pub fn remove(array: Path) {
+  claim never uses files except [io.remove]
+  claim before io.remove(removed, _) { removed == draft_for(array) or removed == path_for(array) }
+
   io.remove(draft_for(array), durable: false)
   io.remove(path_for(array))
 }
