@@ -110,7 +110,6 @@ pub fn next_moves(pages: Permutation, cursor: Cursor, max_moves: Size) -> Moves 
 
   // It takes one move to make progress, and another to park or to close the cycle.
   while next is some(Cursor { leader, parked }) and sources.size + 2 <= max_moves {
-    invariant is_permutation(sources, targets)
     invariant if is_sound {
       is_at_rest(pages, cursor, next, sources, targets)
         or (sources.size == max_moves and is_parked(pages, cursor, next, sources, targets))
@@ -152,7 +151,6 @@ pub fn next_moves(pages: Permutation, cursor: Cursor, max_moves: Size) -> Moves 
   }
 
   proof if is_sound and next is some(now) { one_is_left(pages, now) }
-  proof none_left(pages)
   Moves { sources, targets, next }
 }
 
@@ -163,6 +161,7 @@ fn find_cycle(pages: Permutation, count: Size, from: Size) -> Cursor? {
   claim is_next_cycle(pages, from, result)
 
   for leader in from..count {
+    // Each page that was passed over is in an earlier cycle, or stays where it is.
     invariant every page in from..leader {
       leader_of(pages, page) < page or pages.place(page) == page
     }

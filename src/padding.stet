@@ -29,8 +29,6 @@ pub fn Rows.pad(self, start: Size, cell_size: Length, cells: [u8], edit padded: 
 
   padded.fill(0)
   @each_run(start, cell_size, padded.size, (narrow_at, wide_at, size) => {
-    invariant @agree(start, cell_size, cells, padded, wide_at)
-
     padded[wide_at..wide_at + size].copy_from(cells[narrow_at..narrow_at + size])
   })
 }
@@ -40,8 +38,6 @@ pub fn Rows.trim(self, start: Size, cell_size: Length, padded: [u8], edit cells:
   claim @agree(start, cell_size, cells, padded, padded.size)
 
   @each_run(start, cell_size, padded.size, (narrow_at, wide_at, size) => {
-    invariant @agree(start, cell_size, cells, padded, wide_at)
-
     cells[narrow_at..narrow_at + size].copy_from(padded[wide_at..wide_at + size])
   })
 }

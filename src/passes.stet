@@ -270,13 +270,6 @@ pub fn Pass.rearrange(self, batch: Batch, cell_size: Length, input: [u8], edit o
     :shuffle(pass) => {
       whole = pass.tile.repeated(batch.sources.size / pass.tile_size)
       tiles.shuffle(whole, cell_size, input, edit output)
-      prove every byte in 0..input.size {
-        output.get(@end_place(byte / cell_size) * cell_size + byte % cell_size) == input[byte]
-      } by {
-        quotient_bound(byte, cell_size, whole.count())
-        prove whole.byte_place(cell_size, byte)
-          == @end_place(byte / cell_size) * cell_size + byte % cell_size
-      }
     }
     :move(_) => output.copy_from(input)
     :pad(pass) => pass.rows.pad(batch.targets.starts[0], cell_size, input, edit output)

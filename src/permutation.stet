@@ -98,7 +98,6 @@ pub fn Permutation.new(lengths: [Length], order: [Size]) -> Permutation {
     }
 
     proof volume_around(lengths, order[at..], 0)
-    prove order[at..][1..] == order[at + 1..]
     strides[axis] = stride
     stride *= lengths[axis]
   }
@@ -128,11 +127,6 @@ fn merged(plain: [Axis]) -> Permutation {
 
     prove avoids(plain[..at], axis) and plain[..at + 1][..at] == plain[..at]
     add_axis(edit axes, axis)
-    prove every index in 0..size_of(axes) {
-      place_of(axes, index) == place_of(plain[..at + 1], index)
-    } by {
-      quotient_bound(index, axis.length, size_of(plain[..at]))
-    }
   }
 
   Permutation { axes }
@@ -162,24 +156,8 @@ fn add_axis(edit axes: List<Axis>, axis: Axis) {
   if axis.length == 1 { return }
   if axes.last() is some(outer) and outer.stride == axis.length * axis.stride {
     axes[axes.size - 1] = Axis { length: outer.length * axis.length, stride: axis.stride }
-    prove axes[..axes.size - 1] == (old axes)[..axes.size - 1]
-    prove every index in 0..size_of(axes) {
-      place_of(axes, index)
-        == place_of(old axes, index / axis.length) + index % axis.length * axis.stride
-    } by {
-      merged_place(outer, axis, index)
-    }
-
-    prove every other: Axis {
-      if other.length > 1 and are_apart(outer, other) and are_apart(axis, other) {
-        are_apart(axes[axes.size - 1], other)
-      }
-    } by {
-      merged_axis(outer, axis, axes[axes.size - 1], other)
-    }
   } else {
     axes.push(axis)
-    prove axes[..axes.size - 1] == old axes
   }
 }
 
@@ -211,7 +189,6 @@ pub fn Permutation.is_identity(self) -> Bool {
     every index in 0..@count() { @place(index) == index }
   }
 
-  prove if @axes is [axis] { size_of(@axes) == axis.length and axis.stride == 1 }
   @axes.size <= 1
 }
 
@@ -219,10 +196,7 @@ pub fn Permutation.destination(self, index: Size) -> Size {
   claim result == @place(index)
 
   var rest = index, place = 0
-  for at, axis in reverse @axes {
-    invariant rest >= 0 and place + place_of(@axes[..at], rest) == place_of(@axes, index)
-
-    prove @axes[..at + 1][..at] == @axes[..at]
+  for axis in reverse @axes {
     place += rest % axis.length * axis.stride
     rest /= axis.length
   }
@@ -247,9 +221,7 @@ pub fn Permutation.of_pages(self) -> Permutation {
   outer = if page == 1 { @axes[..] } else { @axes[..@axes.size - 1] }
   axes = outer.map(axis => Axis { ..axis, stride: axis.stride / page })
   prove every axis in outer { divides(page, axis.stride) }
-  prove are_scaled(axes, outer, page)
   proof scaled_digits(axes, outer, page)
-  proof scaled_places(axes, outer, page, 0)
   prove every index in 0..size_of(@axes) {
     place_of(@axes, index) == place_of(axes, index / page) * page + index % page
   } by {

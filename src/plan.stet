@@ -121,7 +121,6 @@ fn list_passes(axes: Axes, padded: [Length], tiling: Tiling, capacity: Capacity)
   claim fill(result, product_of(axes.lengths), product_of(padded))
 
   old_order = List.filled_by(padded.size, axis => Size(axis))
-  prove old_order == range_list(0, padded.size)
   widening = paddings(axes.lengths, padded, old_order)
   narrowing = paddings(axes.lengths, padded, axes.order)
   pads = widening.map(rows => passes.pad(rows, capacity))
@@ -199,12 +198,7 @@ fn both_parts(order: [Size]) -> List<Size> {
   claim result == split_order(order)
 
   var all = List<Size>()
-  for at, axis in order {
-    invariant all == split_order(order[..at])
-
-    prove order[..at + 1][..at] == order[..at]
-    all.extend([2 * axis, 2 * axis + 1])
-  }
+  for axis in order { all.extend([2 * axis, 2 * axis + 1]) }
 
   all
 }
@@ -233,6 +227,8 @@ fn paddings(lengths: [Length], padded: [Length], order: [Size]) -> List<Rows> {
   proof no_axis_padded(lengths, padded, order)
   for at, axis in order {
     invariant count == volume(padded, order[..at]) and inner == volume(lengths, order[at..])
+
+    // The rows so far take each cell to where it is once the axes before this one are padded.
     invariant pad_axes(all, lengths, padded, order, at)
 
     proof split_at_axis(lengths, padded, order, at)
@@ -271,7 +267,6 @@ pub fn Plan.locate(self, progress: Progress, cell: Size) -> Size {
   for at, pass in @passes[..progress.pass] {
     invariant place == place_after(@passes[..at], cell)
 
-    prove @passes[..at + 1][..at] == @passes[..at]
     place = pass.destination(place)
   }
 

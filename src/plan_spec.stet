@@ -75,7 +75,6 @@ pub proof fn job_starts_unmoved(plan: Plan, cell: Size) {
   require cell < product_of(plan.request.array.shape)
   claim plan.is_at(Progress {}) and plan.position(Progress {}, cell) == cell
 
-  is_kept(plan, 0, cell)
   if plan.passes.first() is some(pass) { passes.starts_unmoved(pass, cell) }
 }
 
@@ -107,8 +106,6 @@ pub proof fn job_ends_in_order(plan: Plan, progress: Progress, index: List<Int>)
 
   spec cell = offset(shape, range_list(0, shape.size), index)
   claim cell >= 0 and plan.position(progress, cell) == offset(shape, plan.request.order, index)
-
-  unfold reorders(plan.passes, shape, plan.request.order)
 }
 
 // A batch reads and writes nothing past the end of the spill.
@@ -118,13 +115,5 @@ pub proof fn batch_stays_inside(plan: Plan, progress: Progress, place: Size) {
   spec pass = plan.passes[progress.pass]
   claim if pass.batch(progress.cursor) returns batch {
     place < plan.padded_cells() or not (batch.sources.covers(place) or batch.targets.covers(place))
-  }
-
-  unfold fill(plan.passes, product_of(plan.request.array.shape), plan.padded_cells())
-  passes.cells_are_occupied(pass, progress.cursor, place)
-  prove every next: passes.Cursor {
-    if pass.is_at(next) and pass.occupies(next, place) { place < plan.padded_cells() }
-  } by {
-    passes.cells_are_occupied(pass, next, place)
   }
 }

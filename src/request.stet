@@ -29,9 +29,6 @@ pub fn Array.cell_at(self, index: [Size]) -> Size? {
 
   var cell = 0
   for axis, length in @shape {
-    invariant cell == offset(@shape, range_list(0, axis), index)
-
-    prove range_list(0, axis + 1)[..axis] == range_list(0, axis)
     if index[axis] >= length { return none }
     cell = cell * length + index[axis]
   }

@@ -204,11 +204,6 @@ fn Store.count_bytes(self, start: Size, end: Size, edit buffer: [u8], edit diges
 
   var at = start
   while at < end {
-    invariant at >= start
-    invariant every byte in start..at {
-      any Digest.toggle(_, _, from, piece) returned _ { from <= byte < from + piece.size }
-    }
-
     edit piece = buffer[..min(buffer.size, end - at)]
     read_padded(@file, @journal, at, edit piece)
     digest.toggle(@journal.plan, at, piece)

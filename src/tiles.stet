@@ -16,10 +16,6 @@ pub fn shuffle(permutation: Permutation, cell_size: Length, input: [u8], edit ou
 
   if permutation.is_identity() {
     output.copy_from(input)
-    prove every byte in 0..input.size { permutation.byte_place(cell_size, byte) == byte } by {
-      quotient_bound(byte, cell_size, permutation.count())
-    }
-
     return
   }
 
@@ -34,7 +30,6 @@ pub fn shuffle(permutation: Permutation, cell_size: Length, input: [u8], edit ou
     }
 
     proof permutations.place_of_join([axis], pages.axes[at + 1..], 0)
-    prove [axis] + pages.axes[at + 1..] == pages.axes[at..] and size_of([axis]) == axis.length
     steps.push(Step { length: axis.length, input: stride, output: axis.stride * page_bytes })
     stride *= axis.length
   }
@@ -57,8 +52,6 @@ fn copy_planes(steps: [Step], page_bytes: Size, input: [u8], edit output: [u8]) 
   claim has_all_copies(steps, page_bytes, input, output)
 
   if steps is [columns, rows] {
-    prove steps == [columns, rows]
-
     // With a constant width, copying a page takes one load and one store.
     match page_bytes {
       1 => copy_plane(columns, rows, 1, input, edit output)
@@ -74,6 +67,7 @@ fn copy_planes(steps: [Step], page_bytes: Size, input: [u8], edit output: [u8]) 
 
   step = steps[0]
   for at in 0..step.length {
+    // A later slice may overlap an earlier one, but it only writes bytes that belong there.
     invariant has_only_copies(steps, page_bytes, input, old output, output)
     invariant has_first_copies(steps, page_bytes, input, output, at)
 
@@ -88,13 +82,6 @@ inline fn copy_plane(columns: Step, rows: Step, width: Size, input: [u8], edit o
   claim has_all_copies([columns, rows], width, input, output)
 
   for left in 0..columns.length by square {
-    invariant is_copied_to(columns, rows, width, input, old output, output, Corner {
-      left,
-      top: 0,
-      column: left,
-      row: 0,
-    })
-
     for top in 0..rows.length by square {
       invariant is_copied_to(columns, rows, width, input, old output, output, Corner {
         left,
@@ -131,6 +118,4 @@ inline fn copy_plane(columns: Step, rows: Step, width: Size, input: [u8], edit o
       }
     }
   }
-
-  proof whole_plane(columns, rows, width, input, output)
 }

@@ -98,8 +98,6 @@ proof fn leader_is_lowest(pages: Permutation, page: Int, steps: Int) {
   claim leader_of(pages, page) == ahead_by(pages, page, distance(pages, page))
   decreases steps
 
-  unfold leader_of(pages, page)
-  unfold distance(pages, page)
   if steps > pages.count() {
     comes_back(pages, page)
     steps_add_up(pages, page, period(pages, page), steps - period(pages, page))
@@ -115,17 +113,14 @@ proof fn one_move(pages: Permutation, page: Int) {
     or distance(pages, pages.place(page)) == distance(pages, page) - 1
 
   next = pages.place(page)
-  prove next == ahead_by(pages, page, 1)
   comes_back(pages, page)
   steps_add_up(pages, page, 1, distance(pages, next))
   leader_is_lowest(pages, page, 1 + distance(pages, next))
-  steps_add_up(pages, page, period(pages, page), distance(pages, page))
   steps_add_up(pages, page, 1, period(pages, page) + distance(pages, page) - 1)
+
+  // Going once round from `next` reaches the same leader.
   leader_is_lowest(pages, next, period(pages, page) + distance(pages, page) - 1)
-  if distance(pages, page) > 0 {
-    steps_add_up(pages, page, 1, distance(pages, page) - 1)
-    leader_is_lowest(pages, next, distance(pages, page) - 1)
-  }
+  if distance(pages, page) > 0 { steps_add_up(pages, page, 1, distance(pages, page) - 1) }
 }
 
 proof fn same_distance(pages: Permutation, first: Int, second: Int) {
@@ -273,13 +268,10 @@ proof fn pick_up(pages: Permutation, start: Cursor, now: Cursor, sources: [Int],
   require start.is_in(pages), is_at_rest(pages, start, now, sources, targets)
   claim is_carrying(pages, start, now, sources + [now.leader], targets)
 
-  prove not sources.has(position(pages, start, now.parked))
-  prove position(pages, start, now.parked) == now.leader
   prove every page in 0..pages.count() {
     (position(pages, start, page) == now.leader) == (page == now.parked)
       and (position(pages, now, page) == now.leader) == (page == now.parked)
   } by {
-    positions_differ(pages, start, page, now.parked)
     positions_differ(pages, now, page, now.parked)
   }
 }
@@ -299,17 +291,7 @@ proof fn swap_in_hand(
 
   count_step(pages, now, next)
   take_step(pages, now, next, next.parked)
-  prove not sources.has(position(pages, start, next.parked))
-  prove position(pages, start, next.parked) == next.parked
-    and position(pages, now, next.parked) == next.parked
-  prove carries(sources, targets + [now.leader], next.parked, next.parked)
-  prove carries(sources, targets + [now.leader], position(pages, start, now.parked), now.leader)
-  prove (targets + [now.leader])[targets.size] == now.leader
-  prove every at in 0..targets.size {
-    targets[at] != next.parked and targets[at] != now.leader
-  } by {
-    prove (targets + [now.leader])[at] == targets[at]
-  }
+  prove every at in 0..targets.size { targets[at] != next.parked and targets[at] != now.leader }
 
   prove every page in 0..pages.count() {
     carries(
@@ -323,38 +305,9 @@ proof fn swap_in_hand(
         or not (sources + [next.parked]).has(position(pages, start, page)))
   } by {
     take_step(pages, now, next, page)
-    positions_differ(pages, start, page, next.parked)
     positions_differ(pages, now, page, now.parked)
     positions_differ(pages, now, page, next.parked)
-    carry_on(
-      sources,
-      targets,
-      now.leader,
-      next.parked,
-      position(pages, start, page),
-      position(pages, now, page),
-      position(pages, next, page),
-    )
   }
-}
-
-// What was going to be parked goes to `target`, and what's there is parked.
-proof fn carry_on(
-  sources: [Int],
-  targets: [Int],
-  leader: Int,
-  target: Int,
-  start: Int,
-  now: Int,
-  next: Int,
-) {
-  require carries(sources, targets + [leader], start, now),
-    not sources.has(target),
-    not targets.has(target)
-  require target != leader, (start == target) == (now == target)
-  require next == if now == leader { target } else if now == target { leader } else { now }
-  require not targets.has(leader)
-  claim carries(sources + [target], targets + [target] + [leader], start, next)
 }
 
 pub proof fn pages_start_unmoved(pages: Permutation, page: Int) {
@@ -373,13 +326,8 @@ pub proof fn positions_differ(pages: Permutation, cursor: Cursor, first: Int, se
   farthest(pages, cursor.parked)
   one_move(pages, first)
   one_move(pages, second)
-  one_move(pages, pages.place(first))
-  one_move(pages, pages.place(second))
   compare(pages, first, cursor.parked)
   compare(pages, second, cursor.parked)
-  compare(pages, cursor.parked, cursor.leader)
-  compare(pages, pages.place(first), cursor.parked)
-  compare(pages, pages.place(second), cursor.parked)
 }
 
 spec fn is_left(pages: Permutation, cursor: Cursor?, page: Int) -> Bool {
@@ -394,12 +342,8 @@ pub proof fn pages_left_at_most(pages: Permutation, cursor: Cursor) {
   last = pages.count() - 1
   comes_back(pages, last)
   permutation.last_goes_farthest(pages, ahead_by(pages, last, period(pages, last) - 1))
-  prove not is_left(pages, cursor, 0) and not is_left(pages, cursor, last)
   prove range_list(0, last + 1) == [0] + range_list(1, last) + [last]
-  count_range(range_list(1, last), page => is_left(pages, cursor, page))
 }
-
-proof fn none_left(pages: Permutation) { claim pages_left(pages, none) == 0 }
 
 proof fn one_is_left(pages: Permutation, cursor: Cursor) {
   require cursor.is_in(pages), pages.place(cursor.parked) != cursor.parked
@@ -407,8 +351,6 @@ proof fn one_is_left(pages: Permutation, cursor: Cursor) {
 
   prove range_list(0, pages.count())[cursor.parked] == cursor.parked
     and is_left(pages, cursor, cursor.parked)
-
-  count_range(range_list(0, pages.count()), page => is_left(pages, cursor, page))
 }
 
 // Whether a batch that began at `start` has put this many pages in their places.
@@ -432,17 +374,8 @@ proof fn start_batch(pages: Permutation, cursor: Cursor, next: Cursor?) {
     position(pages, next, page) == position(pages, cursor, page)
       and is_left(pages, next, page) == is_left(pages, cursor, page)
   } by {
-    if cursor.parked == cursor.leader {
-      start_cycle(pages, cursor, page)
-      skip_cycles(pages, cursor.leader, next, page)
-    }
+    if cursor.parked == cursor.leader { skip_cycles(pages, cursor.leader, next, page) }
   }
-
-  count_same(
-    range_list(0, pages.count()),
-    page => is_left(pages, next, page),
-    page => is_left(pages, cursor, page),
-  )
 }
 
 proof fn one_fewer(pages: Permutation, now: Cursor, next: Cursor?) {
@@ -467,7 +400,6 @@ proof fn count_step(pages: Permutation, now: Cursor, next: Cursor) {
     and pages.place(next.parked) != next.parked
 
   take_step(pages, now, next, now.parked)
-  one_move(pages, next.parked)
   prove every page in 0..pages.count() {
     is_left(pages, next, page) == (page != now.parked and is_left(pages, now, page))
   } by {

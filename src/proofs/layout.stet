@@ -11,10 +11,7 @@ pub proof fn volume_of_join(lengths: [Int], outer: [Int], inner: [Int]) {
   require is_shape(lengths), names_axes(outer, lengths.size), names_axes(inner, lengths.size)
   claim volume(lengths, outer + inner) == volume(lengths, outer) * volume(lengths, inner)
 
-  if inner.size > 0 {
-    volume_of_join(lengths, outer, inner[..inner.size - 1])
-    prove (outer + inner)[..outer.size + inner.size - 1] == outer + inner[..inner.size - 1]
-  }
+  if inner.size > 0 { volume_of_join(lengths, outer, inner[..inner.size - 1]) }
 }
 
 // Takes any one axis out of a volume.
@@ -22,10 +19,6 @@ pub proof fn volume_around(lengths: [Int], order: [Int], at: Int) {
   require is_shape(lengths), names_axes(order, lengths.size), 0 <= at < order.size
   claim volume(lengths, order)
     == volume(lengths, order[..at]) * lengths[order[at]] * volume(lengths, order[at + 1..])
-
-  volume_of_join(lengths, order[..at + 1], order[at + 1..])
-  prove order[..at + 1] + order[at + 1..] == order
-  prove order[..at + 1][..at] == order[..at]
 }
 
 pub proof fn volume_ignores_order(lengths: [Int], first: [Int], second: [Int]) {
@@ -34,11 +27,8 @@ pub proof fn volume_ignores_order(lengths: [Int], first: [Int], second: [Int]) {
   claim volume(lengths, first) == volume(lengths, second)
   decreases first.size
 
-  permutation_size(first, second)
   if first.last() is some(axis) {
-    prove second.has(axis)
     if second.find(axis) is some(at) {
-      prove is_permutation(first[..first.size - 1], second[..at] + second[at + 1..])
       volume_ignores_order(lengths, first[..first.size - 1], second[..at] + second[at + 1..])
       volume_around(lengths, second, at)
       volume_of_join(lengths, second[..at], second[at + 1..])
@@ -135,7 +125,6 @@ pub proof fn offset_of_join(lengths: [Int], outer: [Int], inner: [Int], index: [
 
   if inner.size > 0 {
     offset_of_join(lengths, outer, inner[..inner.size - 1], index)
-    prove (outer + inner)[..outer.size + inner.size - 1] == outer + inner[..inner.size - 1]
   }
 }
 
@@ -143,11 +132,7 @@ proof fn product_of_first(lengths: [Int], count: Int) {
   require is_shape(lengths), 0 <= count <= lengths.size
   claim product_of(lengths[..count]) == volume(lengths, range_list(0, count))
 
-  if count > 0 {
-    product_of_first(lengths, count - 1)
-    prove lengths[..count][..count - 1] == lengths[..count - 1]
-    prove range_list(0, count)[..count - 1] == range_list(0, count - 1)
-  }
+  if count > 0 { product_of_first(lengths, count - 1) }
 }
 
 pub proof fn volume_is_product(lengths: [Int], order: [Int]) {
@@ -175,7 +160,6 @@ pub proof fn every_cell_has_an_index(lengths: [Int], cell: Int) {
   if lengths.last() is some(length) {
     outer = lengths[..lengths.size - 1]
     order = range_list(0, outer.size)
-    quotient_bound(cell, length, product_of(outer))
     every_cell_has_an_index(outer, cell / length)
     same_offset(
       outer,
@@ -185,6 +169,5 @@ pub proof fn every_cell_has_an_index(lengths: [Int], cell: Int) {
       order,
       index_at(lengths, cell),
     )
-    prove range_list(0, lengths.size)[..outer.size] == order
   }
 }

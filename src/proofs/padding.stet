@@ -3,46 +3,27 @@ part of padding
 
 pub proof fn whole_rows(rows: Rows) {
   claim rows.narrowed(rows.count * rows.wide) == rows.count * rows.narrow
-
-  index_splits(rows.count, 0, rows.wide)
 }
 
 pub proof fn narrowing_keeps_order(rows: Rows, first: Int, second: Int) {
   require 0 <= first <= second
   claim rows.narrowed(first) <= rows.narrowed(second)
-
-  prove first / rows.wide <= second / rows.wide
 }
 
 pub proof fn is_cell(rows: Rows, place: Int) {
   require place >= 0, place % rows.wide < rows.narrow
   claim rows.widened(rows.narrowed(place)) == place
-
-  index_splits(place / rows.wide, place % rows.wide, rows.narrow)
 }
 
 pub proof fn is_before(rows: Rows, cell: Int, edge: Int) {
   require cell >= 0, edge >= 0
   claim (rows.widened(cell) < edge) == (cell < rows.narrowed(edge))
-
-  place = rows.widened(cell)
-  index_splits(cell / rows.narrow, cell % rows.narrow, rows.wide)
-  index_splits(cell / rows.narrow, cell % rows.narrow + 1, rows.wide)
-  prove rows.narrowed(place) == cell and rows.narrowed(place + 1) == cell + 1
-  if place < edge {
-    narrowing_keeps_order(rows, place + 1, edge)
-  } else {
-    narrowing_keeps_order(rows, edge, place)
-  }
 }
 
 pub proof fn widen_row(rows: Rows, row: Int, column: Int) {
   require 0 <= row < rows.count, 0 <= column < rows.narrow
   claim 0 <= row * rows.narrow + column < rows.count * rows.narrow
   claim rows.widened(row * rows.narrow + column) == row * rows.wide + column
-
-  index_splits(row, column, rows.narrow)
-  quotient_bound(row * rows.narrow + column, rows.narrow, rows.count)
 }
 
 pub proof fn is_trimmed_back(rows: Rows, cell: Int) {
@@ -51,10 +32,6 @@ pub proof fn is_trimmed_back(rows: Rows, cell: Int) {
   spec place = rows.widened(cell)
   claim place % rows.wide < rows.narrow and rows.narrowed(place) == cell
   claim if cell < rows.count * rows.narrow { place < rows.count * rows.wide }
-
-  whole_rows(rows)
-  is_before(rows, cell, rows.count * rows.wide)
-  index_splits(cell / rows.narrow, cell % rows.narrow, rows.wide)
 }
 
 // The run that begins `wide_at` bytes into a window, in this column of its row.
@@ -95,7 +72,6 @@ proof fn byte_of_run(
   division_is_unique(byte, cell_size, wide_at / cell_size + cells, (byte - wide_at) % cell_size)
   quotient_bound(byte - wide_at, cell_size, rows.wide - column)
   quotient_bound(byte - wide_at, cell_size, rows.narrow - column)
-  division_is_unique(place + cells, rows.wide, place / rows.wide, column + cells)
   prove if column + cells < rows.narrow {
     rows.narrowed(place + cells) == rows.narrowed(place) + cells
   }
@@ -130,9 +106,5 @@ proof fn next_run(
     byte_of_run(rows, start, cell_size, column, narrow_at, wide_at, byte)
   }
 
-  place = start + wide_at / cell_size
   division_is_unique(end, cell_size, wide_at / cell_size + rows.wide - column, 0)
-  division_is_unique(place + rows.wide - column, rows.wide, place / rows.wide + 1, 0)
-  prove rows.narrowed(place + rows.wide - column)
-    == rows.narrowed(place) + max(rows.narrow - column, 0)
 }

@@ -7,18 +7,7 @@ pub proof fn starts_unmoved(pass: Pass, place: Int) {
   claim if pass.keeps(place) { pass.position(Cursor {}, place) == place }
   claim pass.occupies(Cursor {}, place) == (0 <= place < pass.size_before())
 
-  if pass is :move(it) {
-    cycles.pages_start_unmoved(it.pages, 0)
-    if pass.keeps(place) {
-      quotient_bound(place, it.page_size, it.pages.count())
-      cycles.pages_start_unmoved(it.pages, place / it.page_size)
-    }
-  }
-
-  if pass is :pad(it) {
-    padding.whole_rows(it.rows)
-    if place >= 0 { padding.is_before(it.rows, place, pass.size_after()) }
-  }
+  if pass is :move(it) { cycles.pages_start_unmoved(it.pages, 0) }
 }
 
 // A cell is always at an occupied place, and no occupied place is outside the padded array.
@@ -26,50 +15,6 @@ pub proof fn cells_are_occupied(pass: Pass, cursor: Cursor?, place: Int) {
   require if cursor is some(at) { pass.is_at(at) }
   claim if pass.keeps(place) { pass.occupies(cursor, pass.position(cursor, place)) }
   claim if pass.occupies(cursor, place) { 0 <= place < max(pass.size_before(), pass.size_after()) }
-
-  done = cursor?.done else 0
-  if pass is :shuffle(it) and pass.keeps(place) { same_tile(it, place, it.count) }
-  if pass is :move(it) and pass.keeps(place) {
-    quotient_bound(place, it.page_size, it.pages.count())
-    page = if cursor is some(at) {
-      cycles.position(it.pages, at.cycle, place / it.page_size)
-    } else {
-      0
-    }
-
-    if cursor is some(at) {
-      cycles.positions_differ(it.pages, at.cycle, place / it.page_size, 0)
-    }
-
-    split_place(page, place % it.page_size, it.page_size, it.pages.count())
-    split_place(
-      it.pages.place(place / it.page_size),
-      place % it.page_size,
-      it.page_size,
-      it.pages.count(),
-    )
-  }
-
-  if pass is :pad(it) | :trim(it) {
-    padding.whole_rows(it.rows)
-    padding.narrowing_keeps_order(it.rows, done, it.rows.count * it.rows.wide)
-    padding.narrowing_keeps_order(
-      it.rows,
-      it.rows.count * it.rows.wide - done,
-      it.rows.count * it.rows.wide,
-    )
-  }
-
-  if pass is :pad(it) and place >= 0 {
-    padding.is_before(it.rows, place, pass.size_after())
-    padding.is_before(it.rows, place, pass.size_after() - done)
-  }
-
-  if pass is :trim(it) and pass.keeps(place) {
-    padding.is_cell(it.rows, place)
-    padding.is_before(it.rows, it.rows.narrowed(place), done)
-    padding.is_before(it.rows, it.rows.narrowed(place), pass.size_before())
-  }
 }
 
 proof fn split_place(page: Int, within: Int, page_size: Int, count: Int) {
@@ -77,20 +22,6 @@ proof fn split_place(page: Int, within: Int, page_size: Int, count: Int) {
   claim 0 <= page * page_size + within < count * page_size
   claim (page * page_size + within) / page_size == page
     and (page * page_size + within) % page_size == within
-
-  index_splits(page, within, page_size)
-  quotient_bound(page * page_size + within, page_size, count)
-}
-
-// A cell stays on its side of any edge between tiles.
-proof fn same_tile(pass: Shuffle, place: Int, tiles: Int) {
-  require place >= 0, tiles >= 0
-  claim (Pass.shuffle(pass).end_place(place) < tiles * pass.tile_size)
-    == (place < tiles * pass.tile_size)
-
-  index_splits(place / pass.tile_size, pass.tile.place(place % pass.tile_size), pass.tile_size)
-  quotient_bound(place, pass.tile_size, tiles)
-  quotient_bound(Pass.shuffle(pass).end_place(place), pass.tile_size, tiles)
 }
 
 spec fn resumes_at(next: Cursor?, done: Int, total: Int) -> Bool {
@@ -107,21 +38,6 @@ proof fn shuffle_step(it: Shuffle, cursor: Cursor, batch: Batch, end: Int) {
     batch.targets == batch.sources
   claim Pass.shuffle(it).is_step(cursor, batch)
   claim every place: Int { Pass.shuffle(it).accounts_for(cursor, batch, place) }
-
-  pass = Pass.shuffle(it)
-  start = cursor.done * it.tile_size
-  division_is_unique(batch.sources.size, it.tile_size, end - cursor.done, 0)
-  prove start <= end * it.tile_size <= it.count * it.tile_size
-  prove every place in 0..pass.size_before() {
-    pass.carries(batch, pass.position(cursor, place), pass.position(batch.next, place))
-  } by {
-    same_tile(it, place, cursor.done)
-    same_tile(it, place, end)
-    if place >= start {
-      add_multiple(place - start, cursor.done, it.tile_size)
-      prove pass.end_place(place) == start + pass.end_place(place - start)
-    }
-  }
 }
 
 // `start` and `end` are the ends of the batch's window on the padded rows.
@@ -134,15 +50,6 @@ proof fn pad_step(it: Padding, cursor: Cursor, batch: Batch, start: Int, end: In
 
   claim Pass.pad(it).is_step(cursor, batch)
   claim every place: Int { Pass.pad(it).accounts_for(cursor, batch, place) }
-
-  pass = Pass.pad(it)
-  padding.narrowing_keeps_order(it.rows, start, end)
-  prove every place in 0..pass.size_before() {
-    pass.carries(batch, pass.position(cursor, place), pass.position(batch.next, place))
-  } by {
-    padding.is_before(it.rows, place, start)
-    padding.is_before(it.rows, place, end)
-  }
 }
 
 proof fn trim_step(it: Padding, cursor: Cursor, batch: Batch, end: Int) {
@@ -155,19 +62,6 @@ proof fn trim_step(it: Padding, cursor: Cursor, batch: Batch, end: Int) {
 
   claim Pass.trim(it).is_step(cursor, batch)
   claim every place: Int { Pass.trim(it).accounts_for(cursor, batch, place) }
-
-  pass = Pass.trim(it)
-  padding.whole_rows(it.rows)
-  padding.narrowing_keeps_order(it.rows, start, end)
-  prove every place in 0..pass.size_before() {
-    if pass.keeps(place) {
-      pass.carries(batch, pass.position(cursor, place), pass.position(batch.next, place))
-    }
-  } by {
-    padding.is_cell(it.rows, place)
-    padding.is_before(it.rows, it.rows.narrowed(place), start)
-    padding.is_before(it.rows, it.rows.narrowed(place), end)
-  }
 }
 
 // Whether the runs are the lane that begins at `done`, in each of these pages.
@@ -179,44 +73,15 @@ spec fn Move.is_lane(self, runs: Runs, pages: [Int], done: Int) -> Bool {
     and every at in 0..pages.size { runs.starts[at] == pages[at] * @page_size + done }
 }
 
-proof fn in_run(page_size: Int, page: Int, done: Int, size: Int, place: Int) {
-  require page >= 0, done >= 0, size >= 1, done + size <= page_size, place >= 0
-  claim (page * page_size + done <= place < page * page_size + done + size)
-    == (place / page_size == page and done <= place % page_size < done + size)
-
-  if 0 <= place - page * page_size < page_size {
-    index_splits(page, place - page * page_size, page_size)
-  }
-}
-
 proof fn lane_covers(it: Move, runs: Runs, pages: [Int], done: Int, place: Int) {
   require it.is_lane(runs, pages, done), place >= 0
   claim every at in 0..pages.size {
     (runs.starts[at] <= place < runs.starts[at] + runs.size)
       == (place / it.page_size == pages[at] and done <= place % it.page_size < done + runs.size)
-  } by {
-    in_run(it.page_size, pages[at], done, runs.size, place)
   }
 
   claim runs.covers(place)
     == (pages.has(place / it.page_size) and done <= place % it.page_size < done + runs.size)
-}
-
-proof fn lanes_are_apart(it: Move, runs: Runs, pages: [Int], done: Int) {
-  require it.is_lane(runs, pages, done)
-  claim runs.are_apart()
-
-  prove every j in 0..pages.size {
-    every i in 0..j {
-      runs.starts[i] + runs.size <= runs.starts[j] or runs.starts[j] + runs.size <= runs.starts[i]
-    }
-  } by {
-    if pages[i] < pages[j] {
-      split_place(pages[i], it.page_size - 1, it.page_size, pages[j])
-    } else {
-      split_place(pages[j], it.page_size - 1, it.page_size, pages[i])
-    }
-  }
 }
 
 // Whether a batch makes these moves in the cursor's lane.
@@ -241,10 +106,7 @@ proof fn move_carries(it: Move, moves: cycles.Moves, cursor: Cursor, batch: Batc
   claim pass.carries(batch, pass.position(cursor, place), pass.position(batch.next, place))
 
   (page, within) = (place / it.page_size, place % it.page_size)
-  quotient_bound(place, it.page_size, it.pages.count())
   cycles.pages_start_unmoved(it.pages, page)
-  cycles.positions_differ(it.pages, cursor.cycle, page, page)
-  if moves.next is some(cycle) { cycles.positions_differ(it.pages, cycle, page, page) }
 
   is_in_lane = cursor.done <= within < cursor.done + it.lane
   from = if is_in_lane {
@@ -255,14 +117,7 @@ proof fn move_carries(it: Move, moves: cycles.Moves, cursor: Cursor, batch: Batc
     page
   }
 
-  to = if is_in_lane { cycles.position(it.pages, moves.next, page) } else { from }
-  prove pass.position(cursor, place) == from * it.page_size + within
-  prove pass.position(batch.next, place) == to * it.page_size + within
-  index_splits(from, within, it.page_size)
-  index_splits(to, within, it.page_size)
   lane_covers(it, batch.sources, moves.sources, cursor.done, from * it.page_size + within)
-  lane_covers(it, batch.targets, moves.targets, cursor.done, to * it.page_size + within)
-  prove if is_in_lane { cycles.carries(moves.sources, moves.targets, from, to) }
 }
 
 proof fn move_step(it: Move, moves: cycles.Moves, cursor: Cursor, batch: Batch) {
@@ -270,17 +125,12 @@ proof fn move_step(it: Move, moves: cycles.Moves, cursor: Cursor, batch: Batch) 
   claim Pass.move(it).is_step(cursor, batch)
   claim every place: Int { Pass.move(it).accounts_for(cursor, batch, place) } by {
     if place >= 0 {
-      quotient_bound(place, it.page_size, it.pages.count())
       lane_covers(it, batch.sources, moves.sources, cursor.done, place)
       lane_covers(it, batch.targets, moves.targets, cursor.done, place)
-      prove moves.sources.has(place / it.page_size) == moves.targets.has(place / it.page_size)
     }
   }
 
   pass = Pass.move(it)
-  cycles.pages_start_unmoved(it.pages, 0)
-  lanes_are_apart(it, batch.sources, moves.sources, cursor.done)
-  lanes_are_apart(it, batch.targets, moves.targets, cursor.done)
   prove every place in 0..pass.size_before() {
     pass.carries(batch, pass.position(cursor, place), pass.position(batch.next, place))
   } by {
@@ -299,7 +149,6 @@ proof fn lane_at_most(it: Move) {
   claim 0 <= it.moves_for(left) <= it.moves_for(it.pages.count() - 2)
 
   cycles.pages_left_at_most(it.pages, cycles.Cursor {})
-  one_batch_fewer(it.pages.count() - 2, left - (it.per_batch - 1), it.per_batch - 1)
 }
 
 // The bounds at the start of any lane.
@@ -315,7 +164,6 @@ proof fn whole_lanes(it: Move, cursor: Cursor) {
   claim 0 <= pass.cells_left(cursor) <= it.moves_for(it.pages.count() - 2) * width
 
   lane_at_most(it)
-  prove width.ceil_div(it.lane) >= 1
 }
 
 proof fn whole_move(it: Move) {
@@ -324,7 +172,6 @@ proof fn whole_move(it: Move) {
   claim Pass.move(it).cells_left(Cursor {}) <= (it.pages.count() - 2 + batches - 1) * it.page_size
 
   whole_lanes(it, Cursor {})
-  prove batches == it.batches_for(it.pages.count() - 2)
 }
 
 proof fn move_is_paid(it: Move, moves: cycles.Moves, cursor: Cursor, batch: Batch) {
@@ -346,7 +193,6 @@ proof fn move_is_paid(it: Move, moves: cycles.Moves, cursor: Cursor, batch: Batc
   prove it.moves_for(it.pages.count() - 2) * (it.page_size - cursor.done - width) >= 0
   if moves.next is not none {
     one_batch_fewer(left, left - settled, it.per_batch - 1)
-    prove it.batches_for(left - settled) <= it.batches_for(left) - 1
     prove 0
       <= it.moves_for(left - settled) * width
       <= it.moves_for(left) * width - moves.sources.size * width
@@ -355,8 +201,6 @@ proof fn move_is_paid(it: Move, moves: cycles.Moves, cursor: Cursor, batch: Batc
     if batch.next is some(next) {
       whole_lanes(it, next)
       one_batch_fewer(it.page_size - cursor.done, it.page_size - next.done, it.lane)
-      prove (it.page_size - next.done).ceil_div(it.lane) * it.batches_for(it.pages.count() - 2)
-        <= (lanes - 1) * it.batches_for(it.pages.count() - 2)
     }
   }
 }
@@ -400,11 +244,8 @@ proof fn byte_has_landed(
     or (input.get(from * cell_size + byte) is some(value)
       and output.get(to * cell_size + byte) == value)
 
-  split_place(at, offset, batch.sources.size, batch.sources.starts.size)
   split_place(from, byte, cell_size, batch.sources.starts.size * batch.sources.size)
   if pass is :pad(it) {
-    padding.is_before(it.rows, source + offset, target)
-    padding.is_before(it.rows, source + offset, target + batch.targets.size)
     padding.is_trimmed_back(it.rows, source + offset)
     prove at == 0 and to == it.rows.widened(source + offset) - target
     split_place(to, byte, cell_size, batch.targets.size)
@@ -412,7 +253,6 @@ proof fn byte_has_landed(
   }
 
   if pass is :trim(it) and (source + offset) % it.rows.wide < it.rows.narrow {
-    padding.narrowing_keeps_order(it.rows, source, source + offset)
     prove at == 0 and to == it.rows.narrowed(source + offset) - target
     prove it.rows.cell_byte(source, cell_size, from * cell_size + byte)
       == to * cell_size + byte

@@ -45,16 +45,6 @@ proof fn fill_digit(place: Int, axis: Axis, value: Int) {
   require place >= 0, axis.digit(place) == 0, 0 <= value < axis.length
   claim axis.digit(place + value * axis.stride) == value
   claim (place + value * axis.stride) / axis.span() == place / axis.span()
-
-  add_multiple(place, value, axis.stride)
-  division_is_unique(
-    place / axis.stride + value,
-    axis.length,
-    place / axis.stride / axis.length,
-    value,
-  )
-  divide_in_turn(place, axis.stride, axis.length)
-  divide_in_turn(place + value * axis.stride, axis.stride, axis.length)
 }
 
 proof fn fill_digit_below(place: Int, axis: Axis, value: Int, above: Int) {
@@ -63,9 +53,7 @@ proof fn fill_digit_below(place: Int, axis: Axis, value: Int, above: Int) {
   claim (place + value * axis.stride) / above == place / above
 
   fill_digit(place, axis, value)
-  prove above == axis.span() * (above / axis.span())
   divide_in_turn(place, axis.span(), above / axis.span())
-  divide_in_turn(place + value * axis.stride, axis.span(), above / axis.span())
 }
 
 proof fn fill_other_digit(place: Int, axis: Axis, value: Int, other: Axis) {
@@ -78,7 +66,6 @@ proof fn fill_other_digit(place: Int, axis: Axis, value: Int, other: Axis) {
     times = value * (axis.stride / other.span())
     prove value * axis.stride == times * other.length * other.stride
     add_multiple(place, times * other.length, other.stride)
-    add_multiple(place / other.stride, times, other.length)
   }
 }
 
@@ -103,7 +90,6 @@ proof fn place_is_inside(axes: [Axis], total: Int, index: Int) {
     place_is_inside(outer, total, index / axis.length)
     unused_digit(outer, total, axis, index / axis.length)
     fill_digit_below(place_of(outer, index / axis.length), axis, index % axis.length, total)
-    quotient_bound(place_of(axes, index), total, 1)
   }
 }
 
@@ -115,31 +101,10 @@ proof fn places_differ(axes: [Axis], total: Int, first: Int, second: Int) {
   if axes.last() is some(axis) {
     outer = axes[..axes.size - 1]
     unused_digit(outer, total, axis, first / axis.length)
-    unused_digit(outer, total, axis, second / axis.length)
     fill_digit(place_of(outer, first / axis.length), axis, first % axis.length)
     fill_digit(place_of(outer, second / axis.length), axis, second % axis.length)
-    quotient_bound(first, axis.length, size_of(outer))
-    quotient_bound(second, axis.length, size_of(outer))
     places_differ(outer, total, first / axis.length, second / axis.length)
   }
-}
-
-// Two neighbors that stay together act as one axis.
-proof fn merged_axis(outer: Axis, inner: Axis, merged: Axis, other: Axis) {
-  require outer.stride == inner.span(), merged.stride == inner.stride, merged.span() == outer.span()
-  require other.length > 1, are_apart(outer, other), are_apart(inner, other)
-  claim are_apart(merged, other)
-
-  prove if divides(inner.span(), other.stride) { inner.span() <= other.stride < other.span() }
-}
-
-proof fn merged_place(outer: Axis, inner: Axis, index: Int) {
-  require outer.stride == inner.span(), index >= 0
-  claim index / (outer.length * inner.length) == index / inner.length / outer.length
-  claim index % (outer.length * inner.length) * inner.stride
-    == index / inner.length % outer.length * outer.stride + index % inner.length * inner.stride
-
-  divide_in_turn(index, inner.length, outer.length)
 }
 
 // Whether `axes` do what `plain` do, with fewer.
@@ -172,11 +137,7 @@ proof fn size_is_volume(axes: [Axis], lengths: [Int], count: Int) {
   require is_shape(lengths), have_lengths(axes, lengths), 0 <= count <= axes.size
   claim size_of(axes[..count]) == volume(lengths, range_list(0, count))
 
-  if count > 0 {
-    size_is_volume(axes, lengths, count - 1)
-    prove axes[..count][..count - 1] == axes[..count - 1]
-    prove range_list(0, count)[..count - 1] == range_list(0, count - 1)
-  }
+  if count > 0 { size_is_volume(axes, lengths, count - 1) }
 }
 
 // An axis spans a whole number of any axis that comes after it.
@@ -185,13 +146,6 @@ proof fn span_divides(lengths: [Int], order: [Int], from: Int, at: Int) {
   claim divides(
     lengths[order[at]] * volume(lengths, order[at + 1..]),
     volume(lengths, order[from..]),
-  )
-
-  volume_around(lengths, order[from..], at - from)
-  prove order[from..][at - from + 1..] == order[at + 1..]
-  divides_product(
-    lengths[order[at]] * volume(lengths, order[at + 1..]),
-    volume(lengths, order[from..][..at - from]),
   )
 }
 
@@ -225,12 +179,6 @@ proof fn offset_by_strides(lengths: [Int], order: [Int], strides: [Int], index: 
   if count > 0 {
     offset_by_strides(lengths, order, strides, index, count - 1)
     volume_around(lengths, order[count - 1..], 0)
-    prove order[count - 1..][1..] == order[count..]
-    prove order[..count][..count - 1] == order[..count - 1]
-    prove volume(lengths, order[count - 1..])
-      == lengths[order[count - 1]] * volume(lengths, order[count..])
-    prove term(index, strides, order[count - 1])
-      == index[order[count - 1]] * volume(lengths, order[count..])
   }
 }
 
@@ -247,13 +195,7 @@ proof fn place_by_strides(axes: [Axis], lengths: [Int], strides: [Int], index: [
 
   if count > 0 {
     place_by_strides(axes, lengths, strides, index, count - 1)
-    prove axes[..count][..count - 1] == axes[..count - 1]
     prove range_list(0, count)[..count - 1] == range_list(0, count - 1)
-    index_splits(
-      offset(lengths, range_list(0, count - 1), index),
-      index[count - 1],
-      lengths[count - 1],
-    )
   }
 }
 
@@ -269,7 +211,6 @@ proof fn strides_reorder(axes: [Axis], lengths: [Int], order: [Int], strides: [I
   place_by_strides(axes, lengths, strides, index, axes.size)
   offset_by_strides(lengths, order, strides, index, order.size)
   ordering_is_permutation(order, lengths.size)
-  permutation_sum(order, range_list(0, lengths.size), axis => term(index, strides, axis))
 }
 
 proof fn size_is_product(axes: [Axis], lengths: [Int]) {
@@ -291,7 +232,6 @@ pub proof fn place_of_join(outer: [Axis], inner: [Axis], index: Int) {
   if inner.last() is some(axis) {
     rest = inner[..inner.size - 1]
     place_of_join(outer, rest, index / axis.length)
-    prove (outer + inner)[..outer.size + rest.size] == outer + rest
     divide_in_turn(index, axis.length, size_of(rest))
   }
 }
@@ -317,7 +257,6 @@ proof fn scaled_digits(pages: [Axis], cells: [Axis], page: Int) {
   require page >= 1, are_scaled(pages, cells, page), are_digits(cells, size_of(cells) * page)
   claim are_digits(pages, size_of(pages))
 
-  scaled_places(pages, cells, page, 0)
   prove every at in 0..pages.size { cells[at].span() == pages[at].span() * page }
   prove every at in 0..pages.size { divides(pages[at].span(), size_of(pages)) } by {
     divides_scaled(pages[at].span(), size_of(pages), page)
@@ -336,12 +275,6 @@ proof fn repeated_digits(front: Axis, axes: [Axis]) {
   claim are_digits([front] + axes, size_of([front] + axes))
 
   place_of_join([front], axes, 0)
-  prove size_of([front] + axes) == front.span()
-  divides_product(front.stride, front.length)
-  divides_product(front.span(), 1)
-  prove every axis in axes { divides(axis.span(), front.span()) } by {
-    divides_in_turn(axis.span(), front.stride, front.span())
-  }
 }
 
 pub proof fn place_wraps(axes: [Axis], index: Int) {
@@ -352,7 +285,6 @@ pub proof fn place_wraps(axes: [Axis], index: Int) {
     outer = axes[..axes.size - 1]
     place_wraps(outer, index / axis.length)
     divide_in_turn(index, axis.length, size_of(outer))
-    index_splits(index / axis.length % size_of(outer), index % axis.length, axis.length)
   }
 }
 
@@ -373,7 +305,6 @@ proof fn stride_at_least(permutation: Permutation, lengths: [Int], order: [Int],
     stride_at_least(permutation, lengths, order, at + 1)
     next_span_fits(permutation, lengths, order, at + 1)
     volume_around(lengths, order[at + 1..], 0)
-    prove order[at + 1..][1..] == order[at + 2..]
   }
 }
 
@@ -386,11 +317,6 @@ proof fn stride_at_most(permutation: Permutation, lengths: [Int], order: [Int], 
   if at > 0 {
     stride_at_most(permutation, lengths, order, at - 1)
     next_span_fits(permutation, lengths, order, at)
-    prove order[..at][..at - 1] == order[..at - 1]
-    prove volume(lengths, order[..at]) * permutation.axes[order[at - 1]].stride
-      <= size_of(permutation.axes)
-  } else {
-    prove divides(permutation.axes[order[0]].span(), size_of(permutation.axes))
   }
 }
 
@@ -399,7 +325,6 @@ proof fn next_span_fits(permutation: Permutation, lengths: [Int], order: [Int], 
   claim permutation.axes[order[at]].span() <= permutation.axes[order[at - 1]].stride
 
   (outer, inner) = (permutation.axes[order[at - 1]], permutation.axes[order[at]])
-  prove order[at - 1] != order[at]
   prove are_apart(outer, inner) and outer.span() > inner.stride
 }
 
@@ -422,9 +347,6 @@ pub proof fn sorted_axes_reorder(
     stride_at_least(permutation, lengths, order, at)
     stride_at_most(permutation, lengths, order, at)
     volume_around(lengths, order, at)
-    outside = volume(lengths, order[..at]) * lengths[order[at]]
-    prove outside >= 1
-      and outside * strides[order[at]] <= outside * volume(lengths, order[at + 1..])
   }
 
   strides_reorder(axes, lengths, order, strides, index)
@@ -437,8 +359,6 @@ proof fn ends_are_extreme(axes: [Axis], index: Int) {
   if axes.last() is some(axis) {
     outer = axes[..axes.size - 1]
     ends_are_extreme(outer, index / axis.length)
-    division_is_unique(size_of(axes) - 1, axis.length, size_of(outer) - 1, axis.length - 1)
-    prove index % axis.length * axis.stride <= (axis.length - 1) * axis.stride
   }
 }
 

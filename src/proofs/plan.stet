@@ -9,7 +9,6 @@ proof fn takes_in_turn(first: [Pass], second: [Pass], from: Int, between: Int, t
   if second.size > 0 {
     rest = second[..second.size - 1]
     takes_in_turn(first, rest, from, between, place_after(rest, between))
-    prove (first + second)[..first.size + rest.size] == first + rest
   }
 }
 
@@ -17,10 +16,7 @@ proof fn kept_by_each(list: [Pass], at: Int, cell: Int) {
   require cell >= 0, keep(list, cell), 0 <= at < list.size
   claim list[at].keeps(place_after(list[..at], cell))
 
-  if at < list.size - 1 {
-    kept_by_each(list[..list.size - 1], at, cell)
-    prove list[..list.size - 1][..at] == list[..at]
-  }
+  if at < list.size - 1 { kept_by_each(list[..list.size - 1], at, cell) }
 }
 
 proof fn is_kept(plan: Plan, at: Int, cell: Int) {
@@ -32,9 +28,7 @@ proof fn is_kept(plan: Plan, at: Int, cell: Int) {
     plan.passes[at].keeps(place_after(plan.passes[..at], cell))
   }
 
-  unfold reorders(plan.passes, shape, plan.request.order)
   layout.every_cell_has_an_index(shape, cell)
-  prove is_index(layout.index_at(shape, cell), shape)
   if 0 <= at < plan.passes.size { kept_by_each(plan.passes, at, cell) }
 }
 
@@ -71,7 +65,6 @@ proof fn merging_keeps_the_job(whole: Permutation, shape: [Int], order: [Int], a
 
   claim axes.stand_for(shape, order)
 
-  permutation.sorted_axes_reorder(whole, axes.lengths, axes.order, layout.index_at(axes.lengths, 0))
   prove every cell in 0..whole.count() { axes.take_cell(cell, whole.place(cell)) } by {
     layout.every_cell_has_an_index(axes.lengths, cell)
     permutation.sorted_axes_reorder(
@@ -86,20 +79,12 @@ proof fn merging_keeps_the_job(whole: Permutation, shape: [Int], order: [Int], a
 proof fn one_axis_is_in_order(axes: Axes) {
   require axes.lengths.size <= 1, is_ordering(axes.order, axes.lengths.size)
   claim reorders([], axes.lengths, axes.order)
-
-  prove axes.order == range_list(0, axes.lengths.size)
-  prove every point: Point {
-    if is_index(point.index, axes.lengths) { offset(axes.lengths, axes.order, point.index) >= 0 }
-  } by {
-    layout.offset_is_inside(axes.lengths, axes.order, point.index)
-  }
 }
 
 proof fn same_job(list: [Pass], axes: Axes, shape: [Int], order: [Int]) {
   require axes.stand_for(shape, order), reorders(list, axes.lengths, axes.order)
   claim reorders(list, shape, order)
 
-  unfold reorders(list, axes.lengths, axes.order)
   prove every cell in 0..product_of(axes.lengths) {
     takes(list, cell, offset(axes.lengths, axes.order, layout.index_at(axes.lengths, cell)))
   } by {
@@ -185,12 +170,6 @@ spec fn pad_axes(list: [Rows], lengths: [Int], padded: [Int], order: [Int], done
 proof fn no_axis_padded(lengths: [Int], padded: [Int], order: [Int]) {
   require are_longer(lengths, padded), names_axes(order, lengths.size)
   claim pad_axes([], lengths, padded, order, 0)
-
-  prove every point: Point {
-    if is_index(point.index, lengths) { offset(lengths, order, point.index) >= 0 }
-  } by {
-    layout.offset_is_inside(lengths, order, point.index)
-  }
 }
 
 proof fn split_at_axis(lengths: [Int], padded: [Int], order: [Int], at: Int) {
@@ -198,10 +177,6 @@ proof fn split_at_axis(lengths: [Int], padded: [Int], order: [Int], at: Int) {
   claim volume(padded, order[..at + 1]) == volume(padded, order[..at]) * padded[order[at]]
   claim volume(lengths, order[at..]) == lengths[order[at]] * volume(lengths, order[at + 1..])
   claim volume(lengths, order[at..]) / lengths[order[at]] == volume(lengths, order[at + 1..])
-
-  layout.volume_around(lengths, order[at..], 0)
-  prove order[at..][1..] == order[at + 1..] and order[..at + 1][..at] == order[..at]
-  index_splits(volume(lengths, order[at + 1..]), 0, lengths[order[at]])
 }
 
 // Whether `list` is `earlier` with any padding that the axis at `at` needs.
@@ -250,11 +225,9 @@ proof fn pad_one_cell(
   (inner, axis) = (volume(lengths, order[at + 1..]), order[at])
   split_at_axis(lengths, padded, order, at)
   layout.offset_is_inside(padded, order[..at], index)
-  layout.offset_is_inside(lengths, order[at..], index)
   layout.offset_of_join(lengths, [axis], order[at + 1..], index)
   prove [axis] + order[at + 1..] == order[at..] and order[..at + 1][..at] == order[..at]
   prove offset(lengths, [axis], index) == index[axis]
-  prove part_padded(lengths, padded, order, at, index) == row * (lengths[axis] * inner) + column
   prove part_padded(lengths, padded, order, at + 1, index) == row * (padded[axis] * inner) + column
   if list.size > earlier.size { padding.widen_row(list[list.size - 1], row, column) }
 }
@@ -327,9 +300,7 @@ proof fn trims_narrow(trims: [Pass], list: [Rows], cell: Int) {
   if list.last() is some(rows) {
     place = widened_by(list[..list.size - 1], cell)
     trims_narrow(trims[1..], list[..list.size - 1], cell)
-    padding.is_trimmed_back(rows, place)
     takes_in_turn(trims[..1], trims[1..], rows.widened(place), place, cell)
-    prove trims[..1] + trims[1..] == trims
   }
 }
 
@@ -349,20 +320,6 @@ proof fn sizes_follow_on(
   require grow_to(widening, least, most), grow_to(narrowing, least, most), least <= most
   require are_pads(pads, widening), keep_size(middle, most), are_trims(trims, narrowing)
   claim fill(pads + middle + trims, least, most)
-
-  prove fill(pads, least, most) and fill(middle, least, most) and fill(trims, least, most)
-
-  fill_in_turn(pads, middle, least, most)
-  fill_in_turn(pads + middle, trims, least, most)
-}
-
-proof fn fill_in_turn(first: [Pass], second: [Pass], least: Int, most: Int) {
-  require fill(first, least, most), fill(second, least, most)
-  require if first.last() is some(last) and second.first() is some(next) {
-    last.size_after() == next.size_before()
-  }
-
-  claim fill(first + second, least, most)
 }
 
 proof fn whole_job(
@@ -386,13 +343,9 @@ proof fn whole_job(
   claim reorders(pads + middle + trims, lengths, axes.order)
   claim fill(pads + middle + trims, product_of(lengths), product_of(padded))
 
-  unfold pad_axes(widening, lengths, padded, old_order, lengths.size)
   unfold pad_axes(narrowing, lengths, padded, axes.order, lengths.size)
-  unfold reorders(middle, padded, axes.order)
   layout.volume_is_product(lengths, old_order)
-  layout.volume_is_product(lengths, axes.order)
   layout.volume_is_product(padded, old_order)
-  layout.volume_is_product(padded, axes.order)
   layout.volume_grows(lengths, padded, old_order)
   sizes_follow_on(widening, narrowing, pads, middle, trims, product_of(lengths), product_of(padded))
   prove every point: Point {
@@ -405,7 +358,6 @@ proof fn whole_job(
     }
   } by {
     (from, to) = (offset(lengths, old_order, point.index), offset(lengths, axes.order, point.index))
-    prove is_index(point.index, padded)
     prove widen(widening, from, offset(padded, old_order, point.index))
     prove widen(narrowing, to, offset(padded, axes.order, point.index))
     pads_widen(pads, widening, from)
@@ -417,7 +369,6 @@ proof fn whole_job(
       offset(padded, old_order, point.index),
       offset(padded, axes.order, point.index),
     )
-    takes_in_turn(pads + middle, trims, from, offset(padded, axes.order, point.index), to)
   }
 }
 
@@ -434,8 +385,6 @@ proof fn for_one_index(
   }
 
   claim permutation.reorders(lengths, from, to, index)
-
-  prove is_index(Point { index }.index, lengths)
 }
 
 spec fn is_between(permutation: Permutation, parts: [Int], from: [Int], to: [Int]) -> Bool {
@@ -481,10 +430,8 @@ proof fn renumbering(
     if is_index(point.index, parts) { permutation.reorders(parts, from, to, point.index) }
   } by {
     renumbered = from.map(part => point.index[part])
-    prove is_index(renumbered, lengths)
     for_one_index(permutation, lengths, old_order, order, renumbered)
     layout.same_offset(lengths, old_order, renumbered, parts, from, point.index)
-    layout.same_offset(lengths, order, renumbered, parts, to, point.index)
   }
 }
 
@@ -566,11 +513,9 @@ proof fn tiling_sizes(lengths: [Int], order: [Int], tile: [Int], parts: [Int], t
   layout.volume_is_product(lengths, old_order)
   layout.volume_is_product(lengths, order)
   layout.volume_is_product(tile, old_order)
-  layout.volume_is_product(tile, order)
   layout.same_volume(tile, old_order, parts, inner_order(old_order))
   layout.same_volume(tile, order, parts, inner_order(order))
   layout.volume_of_join(parts, tile_order, inner_order(old_order))
-  index_splits(volume(parts, tile_order), 0, product_of(tile))
 }
 
 // Whether `list` is a pass of moves for this permutation, or none because nothing would move.
@@ -601,7 +546,6 @@ proof fn shuffles_take(list: [Pass], tile: Permutation, count: Int, at: Int, wit
   require are_shuffles(list, tile, count), 0 <= at < count, 0 <= within < tile.count()
   claim takes(list, at * tile.count() + within, at * tile.count() + tile.place(within))
 
-  index_splits(at, within, tile.count())
   quotient_bound(at * tile.count() + within, tile.count(), count)
 }
 
@@ -658,7 +602,6 @@ proof fn tiling_reorders(
   layout.offset_of_join(parts, tile_order, inner_order(order), split)
   layout.offset_is_inside(parts, tile_order, split)
   for_one_index(gather, parts, split_order(old_order), tile_order + inner_order(old_order), split)
-  for_one_index(tile, sides, old_order, order, within)
   for_one_index(scatter, parts, tile_order + inner_order(order), split_order(order), split)
 
   from = offset(lengths, old_order, index)
@@ -674,5 +617,4 @@ proof fn tiling_reorders(
   )
   moves_take(scatters, scatter, shuffled)
   takes_in_turn(gathers, shuffles, from, gathered, shuffled)
-  takes_in_turn(gathers + shuffles, scatters, from, shuffled, offset(lengths, order, index))
 }

@@ -93,22 +93,7 @@ proof fn page_is_copy(columns: Step, rows: Step, width: Int, input: [u8], column
 
   claim every byte in to..to + width {
     is_copy([columns, rows], width, input, byte, input[from + byte - to])
-  } by {
-    prove reaches([], width, byte - to, byte - to)
-    prove reaches([rows], width, row * rows.input + byte - to, row * rows.output + byte - to)
-    prove [columns, rows][1..] == [rows]
-    prove reaches([columns, rows], width, from + byte - to, byte)
   }
-}
-
-proof fn whole_plane(columns: Step, rows: Step, width: Int, input: [u8], output: [u8]) {
-  require every column in 0..columns.length {
-    every row in 0..rows.length { has_page(columns, rows, width, input, output, column, row) }
-  }
-
-  claim has_all_copies([columns, rows], width, input, output)
-
-  prove [columns, rows][1..] == [rows]
 }
 
 // Whether the first `count` positions along the outermost step have been copied.
@@ -121,29 +106,6 @@ spec fn has_first_copies(steps: [Step], width: Int, input: [u8], output: [u8], c
         }
       }
     }
-  }
-}
-
-proof fn inner_copy(steps: [Step], width: Int, input: [u8], at: Int, to: Int, value: u8) {
-  require steps.size > 0, 0 <= at < steps[0].length, at * steps[0].input <= input.size
-  claim if is_copy(
-    steps[1..],
-    width,
-    input[at * steps[0].input..],
-    to - at * steps[0].output,
-    value,
-  ) {
-    is_copy(steps, width, input, to, value)
-  }
-
-  skipped = at * steps[0].input
-  prove every from in 0..input.size - skipped {
-    if reaches(steps[1..], width, from, to - at * steps[0].output)
-        and input[skipped..][from] == value {
-      is_copy(steps, width, input, to, value)
-    }
-  } by {
-    prove reaches(steps, width, skipped + from, to) and input[skipped + from] == value
   }
 }
 
@@ -174,22 +136,6 @@ proof fn copy_one_more(
 
   prove every to in 0..output.size {
     output[to] == before[to] or is_copy(steps, width, input, to, output[to])
-  } by {
-    inner_copy(steps, width, input, at, to, output[to])
-    prove if to >= start {
-      output[start..][to - start] == output[to] and before[start..][to - start] == before[to]
-    }
-  }
-
-  prove every to in 0..output.size {
-    every from in 0..input.size {
-      if reaches(steps[1..], width, from - skipped, to - start) {
-        is_copy(steps, width, input, to, output[to])
-      }
-    }
-  } by {
-    inner_copy(steps, width, input, at, to, output[to])
-    prove if to >= start { output[start..][to - start] == output[to] }
   }
 }
 
@@ -204,9 +150,7 @@ proof fn take_first(steps: [Step], width: Int, from: Int, to: Int, chosen: Int) 
 
   decreases chosen
 
-  if chosen == 0 {
-    prove steps.without(0) == steps[1..]
-  } else {
+  if chosen == 0 {} else {
     (outer, rest) = (steps[0], steps[1..].without(chosen - 1))
     prove steps.without(chosen)[1..] == rest and steps.without(chosen)[0] == outer
     prove every first in 0..outer.length {
@@ -228,18 +172,6 @@ proof fn take_first(steps: [Step], width: Int, from: Int, to: Int, chosen: Int) 
         chosen - 1,
       )
     }
-
-    prove every at in 0..step.length {
-      reaches(steps.without(chosen), width, from - at * step.input, to - at * step.output)
-        == any first in 0..outer.length {
-          reaches(
-            rest,
-            width,
-            from - first * outer.input - at * step.input,
-            to - first * outer.output - at * step.output,
-          )
-        }
-    }
   }
 }
 
@@ -248,11 +180,8 @@ proof fn any_order(first: [Step], second: [Step], width: Int, from: Int, to: Int
   claim reaches(first, width, from, to) == reaches(second, width, from, to)
   decreases first.size
 
-  permutation_size(first, second)
   if first.first() is some(step) {
-    prove second.has(step)
     if second.find(step) is some(chosen) {
-      prove is_permutation(first[1..], second.without(chosen))
       take_first(second, width, from, to, chosen)
       prove every at in 0..step.length {
         reaches(first[1..], width, from - at * step.input, to - at * step.output)
@@ -296,15 +225,11 @@ proof fn outermost_axis(axes: [Axis], width: Int, at: Int, rest: Int) {
     == at * (axes[0].stride * width) + byte_place(axes[1..], width, rest)
 
   inner = size_of(axes[1..])
-  quotient_bound(rest, width, inner)
   division_is_unique(from, width, at * inner + rest / width, rest % width)
   index_splits(at, rest / width, inner)
   permutations.place_of_join(axes[..1], axes[1..], from / width)
   permutations.place_wraps(axes[1..], from / width)
-  prove axes[..1] + axes[1..] == axes
   prove size_of(axes[..1]) == axes[0].length and place_of(axes[..1], at) == at * axes[0].stride
-  quotient_bound(from / width, inner, axes[0].length)
-  quotient_bound(from, width, size_of(axes))
 }
 
 proof fn steps_follow_axes(steps: [Step], axes: [Axis], width: Int, from: Int, to: Int) {
@@ -317,10 +242,6 @@ proof fn steps_follow_axes(steps: [Step], axes: [Axis], width: Int, from: Int, t
 
   if steps.first() is some(step) {
     prove is_step_for(step, axes, 0, width)
-    prove every at in 0..steps.size - 1 { is_step_for(steps[1..][at], axes[1..], at, width) } by {
-      prove is_step_for(steps[at + 1], axes, at + 1, width)
-        and axes[1..][at + 1..] == axes[at + 2..]
-    }
 
     prove every at in 0..step.length {
       if reaches(steps[1..], width, from - at * step.input, to - at * step.output) {
@@ -348,11 +269,6 @@ proof fn one_source(pages: Permutation, width: Int, first: Int, second: Int) {
   claim 0 <= pages.byte_place(width, first) < pages.count() * width
   claim if pages.byte_place(width, first) == pages.byte_place(width, second) { first == second }
 
-  quotient_bound(first, width, pages.count())
-  quotient_bound(second, width, pages.count())
-  index_splits(pages.place(first / width), first % width, width)
-  index_splits(pages.place(second / width), second % width, width)
-  quotient_bound(pages.byte_place(width, first), width, pages.count())
   permutations.places_are_distinct(pages, first / width, second / width)
 }
 
@@ -373,13 +289,11 @@ proof fn copies_are_right(
   require has_all_copies(steps, width, input, output)
   claim pages.moves_bytes(width, input, output)
 
-  unfold pages.count()
   prove every from in 0..input.size {
     every to in 0..output.size {
       reaches(steps, width, from, to) == (to == pages.byte_place(width, from))
     }
   } by {
-    unfold pages.place(from / width)
     any_order(steps, plain, width, from, to)
     steps_follow_axes(plain, pages.axes, width, from, to)
   }
@@ -388,8 +302,6 @@ proof fn copies_are_right(
     output.get(pages.byte_place(width, from)) == input[from]
   } by {
     to = pages.byte_place(width, from)
-    one_source(pages, width, from, from)
-    prove reaches(steps, width, from, to) and is_copy(steps, width, input, to, output[to])
     prove every other in 0..input.size {
       if reaches(steps, width, other, to) { other == from }
     } by {
@@ -412,9 +324,4 @@ proof fn pages_are_cells(
   }
 
   claim cells.byte_place(cell_size, from) == pages.byte_place(page * cell_size, from)
-
-  quotient_bound(from, cell_size, cells.count())
-  divide_in_turn(from, cell_size, page)
-  prove cells.place(from / cell_size)
-    == pages.place(from / (page * cell_size)) * page + from / cell_size % page
 }
