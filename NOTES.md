@@ -41,9 +41,11 @@
   `forget` removes one that a kill left.
 - `forget` refuses an unfinished job or a damaged journal. If the array has been restored from a
   backup, delete the journal by hand.
-- The preview's bounds are for a run with no stops. Each resume checks the array again, with its
-  padding, and may write one batch again. Its time is an estimate for a disk of 500 MB/s, with 0.1 ms
-  for a request and 2 ms for a sync. The check has no say in which plan is chosen.
+- The preview's bounds are for a run with no stops, and are rounded up. Each resume checks the array
+  again, with its padding, and may write one batch again. Its time is an estimate for a disk of
+  500 MB/s, with 0.1 ms for a request and 2 ms for a sync. The check has no say in which plan is chosen.
+- If another program cuts the file or the journal short during a run, a read that comes up short is
+  an I/O error and not a refusal, since cells may have moved by then.
 - A change to a cell that overflows into the journal is refused, or accepted, like one in the file.
   So is a change to padding that's still to be moved.
 - If a job stopped while it was writing a batch, that batch is written again from the journal. A

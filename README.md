@@ -64,29 +64,58 @@ twice. A few numbers record the progress, and any cell's place is worked out fro
 is a digest of the cells that the job still needs, which each batch updates from the bytes in hand.
 
 ## What's proved, and what's tested
-Proved:
-- The memory and the journal that a plan counts on are within your limits, and every batch fits the
-  room that's set aside for it. That the process really stays within them is only tested.
-- If the planner finds no plan, `run` opens no file.
-- The moves chosen for a batch fill exactly the pages that they empty. Trimming takes each padded
-  position back to where it was, and padding never takes one toward the start. Copying the bytes to
-  match is only tested.
-- A batch is written to the journal and synced before a record names it. The array is synced before
-  the batch is marked as done, and before changes are accepted.
-- Unless you accept changes, `run` and `resume` write nothing to a job that was begun earlier, and
-  don't succeed, until the digest that they work out matches the journal's, if it has one. That the
-  digest covers the right bytes, and shows a change to them, is only tested.
+Proved, for every shape, order and limit. No proof covers a crash, or says that a run won't panic.
+- **Every cell ends up in its place.** A plan's passes take each cell to where NumPy's `transpose`
+  puts it. Each batch carries every cell from where it's looked for before that batch to where it's
+  looked for afterward, and overwrites no other. In memory, every byte of a cell is copied to match.
+  This takes the journal to give back the plan and the progress that were saved. That, and moving
+  the bytes between the disk and memory, is only tested.
+- **The limits.** The memory and the journal that a plan counts on are within your limits. The two
+  batch buffers and a fixed allowance add up to that memory, and every batch fits them. That all
+  else fits the allowance is only tested.
+- **The sizes.** A run never resizes the array or writes past its end, and no batch reaches past the
+  overflow that's kept in the journal. No write or resize takes the journal past its stated size,
+  though for its cells and records that rests on a check at each write.
+- **A refusal changes nothing.** A command that's refused, finds no plan or has a wrong argument has
+  written, resized, created, renamed and removed nothing, and nor has `plan`, `status` or `get`. There's
+  one exception: if another program interferes just as a job begins, its new journal may be left.
+  If the planner finds no plan, `run` opens no file.
+- **What's checked first.** No cell is written if the file is a link or has the wrong size, or until
+  a pending batch has been checked. `run` doesn't go on with a job for another shape, cell or order,
+  or one that's above its limits. Telling that a journal is damaged, or a file sparse, is only tested.
+- **One run at a time.** A command holds the file's lock whenever it changes the file or the journal,
+  and reads the journal that it acts on under that lock. A journal is only made if none was found,
+  and only `forget` removes one, once its job is finished. That the system's lock keeps others out,
+  and that readers see no half-moved cell, is only tested.
+- **The order of syncs.** A batch is written to the journal and synced before a record names it. The
+  array is synced before the batch is marked as done, and before changes are accepted.
+- **The check for changes.** Unless you accept changes, `run` and `resume` change nothing in a job
+  that was begun earlier, and don't succeed, until the digest that they work out matches the
+  journal's, if it has one. For an unfinished job, they work it out from every place that holds a
+  cell or padding, apart from those that a pending batch has emptied, and from no other. A batch
+  empties only such places, and fills only free ones. That the saved digest keeps up with those
+  bytes, and shows a change to them, is only tested.
+- **The preview.** No pass takes more batches, or moves more cells, than the preview allows for, and
+  a batch takes at most seven syncs. The totals, with the journal's records and the check, are only
+  tested.
+
+The claims are in the modules that they're about, and those for the whole program are in
+src/main.stet. src/layout.stet, src/passes_spec.stet and src/plan_spec.stet define their terms, and
+src/proofs/ has the lemmas.
 
 Checked on every call: a batch is only written to its place while the record names one as pending.
 
 Only tested:
-- Each cell ends up in the right place and reads back at every stage. This is compared with a plain
-  model, on generated shapes, tiles and limits.
+- Each cell reads back from the files at every stage, and ends up in the right place there. This is
+  compared with a plain model, on generated shapes, tiles and limits.
 - Resuming works after a power cut or a failure at each write and sync of a job, on a simulated disk,
-  and after random kills of the built program. slow/large.sh does that on files of up to 4.3 GiB.
+  and after random kills of the built program, whose memory and journal are watched throughout.
+- The built program's reads, writes and syncs are within its printed preview. test/costs.py counts
+  them with strace, and is skipped without it.
+- slow/large.sh tries the kills and the costs on files of up to 4.3 GiB.
 - After a stop of any kind, a changed cell is refused or does no harm, and an unchanged file goes on.
   Accepted cells stay as they were found. A job that the first version began still finishes.
-- Runs and readers that overlap, the preview's bounds, and each refusal.
+- Runs and readers that overlap, each refusal's message, and that a fair request isn't refused.
 
 A damaged description, record or pending batch is found by its checksum, and a changed cell by the
 digest, which is a 64-bit CRC. It catches accidents, but someone could forge a match.
