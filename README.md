@@ -77,9 +77,9 @@ Proved, for every shape, order and limit. No proof covers a crash, or says that 
   overflow that's kept in the journal. No write or resize takes the journal past its stated size,
   though for its cells and records that rests on a check at each write.
 - **A refusal changes nothing.** A command that's refused, finds no plan or has a wrong argument has
-  written, resized, created, renamed and removed nothing, and nor has `plan`, `status` or `get`. There's
-  one exception: if another program interferes just as a job begins, its new journal may be left.
-  If the planner finds no plan, `run` opens no file.
+  written, resized, created, renamed and removed nothing, and nor has `plan`, `status` or `get`. The
+  one exception is a refusal just after a new job's journal is made, as when another program gets in
+  then. That leaves the journal, but writes no cell. If there's no plan, `run` opens no file.
 - **What's checked first.** No cell is written if the file is a link or has the wrong size, or until
   a pending batch has been checked. `run` doesn't go on with a job for another shape, cell or order,
   or one that's above its limits. Telling that a journal is damaged, or a file sparse, is only tested.
@@ -96,8 +96,8 @@ Proved, for every shape, order and limit. No proof covers a crash, or says that 
   empties only such places, and fills only free ones. That the saved digest keeps up with those
   bytes, and shows a change to them, is only tested.
 - **The preview.** No pass takes more batches, or moves more cells, than the preview allows for, and
-  a batch takes at most seven syncs. The totals, with the journal's records and the check, are only
-  tested.
+  saving and applying a batch takes at most seven syncs. The totals, with the journal's records and
+  the check, are only tested.
 
 The claims are in the modules that they're about, and those for the whole program are in
 src/main.stet. src/layout.stet, src/passes_spec.stet and src/plan_spec.stet define their terms, and

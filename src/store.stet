@@ -158,6 +158,7 @@ spec fn Store.needs(self, place: Int) -> Bool {
 // The digest for an unfinished job, from its cells as they now are.
 fn Store.read_digest(self) -> Digest {
   // It takes in every place that the job still needs, and no other.
+  claim never uses Digest.toggle except [Store.count_bytes]
   spec width = @journal.plan.request.array.cell_size
   claim before Store.count_bytes(_, start, end, _, _) {
     start % width == 0
