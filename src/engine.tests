@@ -136,6 +136,24 @@ test "a file with a second name is refused" {
   expect_untouched(() => { expect run("a", matrix, none) fails Refusal.hard_link })
 }
 
+test "a journal that's moved to another disk and linked to is waited for while that's away" {
+  put_original(matrix.array)
+  _ = run("a", matrix, 1)
+  io.make_folders("disk")
+  io.rename("a.transpose", "disk/journal")
+  file_details.make_symlink("disk/journal", "a.transpose")
+
+  io.rename("disk", "away")
+  expect_untouched(() => {
+    expect run("a", matrix, none) fails Refusal(_)
+    expect forget("a") fails Refusal(_)
+  })
+
+  io.rename("away", "disk")
+  _ = run("a", matrix, none)
+  expect_reordered(matrix)
+}
+
 test "a job isn't replaced by another, or resumed above new limits" {
   other = Request { ..matrix, array: Array { shape: [7, 5], cell_size: 3 } }
   tighter = Request {
