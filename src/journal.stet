@@ -7,6 +7,7 @@
 //
 // It has its full size before any cell moves. A finished job keeps only the first two parts.
 import bytes { Bytes }
+import file_details
 import io
 import xxh
 import ./digest { Digest }
@@ -52,6 +53,11 @@ pub spec fn is_within(at: Int, data: [u8], start: Int, end: Int) -> Bool {
 pub fn path_for(array: Path) -> Path { "{array}.transpose" }
 
 fn draft_for(array: Path) -> Path { "{array}.transpose-draft" }
+
+// Whether it was found that nothing has the journal's name, not even a link.
+pub spec fn is_name_free(array: Path) -> Bool {
+  any file_details.metadata(name, follows) returned none { name == path_for(array) and not follows }
+}
 
 // The journal appears whole or not at all. It holds cells, so it gets the array's permissions.
 pub fn create(array: Path, plan: Plan, fingerprint: u64, digest: Digest) {

@@ -54,11 +54,14 @@ claim before journal.open_to_write(path) {
 
 // A job's journal is all that keeps it from being run twice. It's never replaced, and it's only
 // removed once the job is finished, by `forget`.
-claim before journal.create(path, _, _, _) { journal.open_to_write(path) returned none }
+claim before journal.create(path, _, _, _) {
+  journal.open_to_write(path) returned none and journal.is_name_free(path)
+}
 
 claim before journal.remove(path) {
   any journal.open_to_write(array) returned found {
-    array == path and if found is some(existing) { existing.is_finished() }
+    array == path
+      and if found is some(existing) { existing.is_finished() } else { journal.is_name_free(path) }
   }
 }
 
