@@ -37,6 +37,8 @@
 - A second `run`, `resume` or `forget` on a file is refused at once. A `get` or a `status` holds up
   the run while it reads.
 - A symbolic link, or a file with several hard links, is refused, since the journal is found by name.
+- The journal itself may be a symbolic link. If that leads nowhere, every command on the file is
+  refused. `forget` removes only the link.
 - The journal has the array's permissions. It's made as FILE.transpose-draft, and the next `run` or
   `forget` removes one that a kill left.
 - `forget` refuses an unfinished job or a damaged journal. If the array has been restored from a

@@ -84,9 +84,9 @@ Proved, for every shape, order and limit. No proof covers a crash, or says that 
   a pending batch has been checked. `run` doesn't go on with a job for another shape, cell or order,
   or one that's above its limits. Telling that a journal is damaged, or a file sparse, is only tested.
 - **One run at a time.** A command holds the file's lock whenever it changes the file or the journal,
-  and reads the journal that it acts on under that lock. A journal is only made if none was found,
-  and only `forget` removes one, once its job is finished. That the system's lock keeps others out,
-  and that readers see no half-moved cell, is only tested.
+  and reads the journal that it acts on under that lock. A journal is only made if nothing was found
+  at its name, and only `forget` removes one, once its job is finished. That the system's lock keeps
+  others out, and that readers see no half-moved cell, is only tested.
 - **The order of syncs.** A batch is written to the journal and synced before a record names it. The
   array is synced before the batch is marked as done, and before changes are accepted.
 - **The check for changes.** Unless you accept changes, `run` and `resume` change nothing in a job

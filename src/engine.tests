@@ -145,8 +145,11 @@ test "a journal that's moved to another disk and linked to is waited for while t
 
   io.rename("disk", "away")
   expect_untouched(() => {
-    expect run("a", matrix, none) fails Refusal(_)
-    expect forget("a") fails Refusal(_)
+    expect run("a", matrix, none) fails Refusal.broken_link
+    expect resume("a", none, accepts_changes: true) fails Refusal.broken_link
+    expect forget("a") fails Refusal.broken_link
+    expect status("a") fails Refusal.broken_link
+    expect read_cells("a", matrix.array, [[0, 1]]) fails Refusal.broken_link
   })
 
   io.rename("away", "disk")

@@ -108,16 +108,26 @@ pub fn remove(array: Path) {
   io.remove(path_for(array))
 }
 
+// A link that leads nowhere may be to a disk that's away, so it doesn't mean that there's no job.
+fn exists(array: Path) -> Bool {
+  path = path_for(array)
+  found = file_details.metadata(path, false) else return false
+  if found.kind is :link and io.stat(path) is none { fail Refusal.broken_link }
+  true
+}
+
 // Returns none if there's no journal. The caller has to be the only one that runs the job.
 pub fn open_to_write(array: Path) -> Journal? {
-  load(io.open_to_write(path_for(array), create: false) catch io.Error { reason: :missing, .. } {
-    return none
-  })
+  if not exists(array) { return none }
+  load(io.open_to_write(path_for(array), create: false))
 }
 
 // Returns none if there's no journal. Until the result is dropped, a job that's running can't
 // change the record, so it can't overwrite anything that the record points to.
 pub fn open_to_read(array: Path) -> Journal? {
+  if not exists(array) { return none }
+
+  // It may have been forgotten since.
   file = io.open(path_for(array)) catch io.Error { reason: :missing, .. } { return none }
   file.lock(shared: true)
   load(file)

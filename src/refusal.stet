@@ -14,6 +14,7 @@ pub table Refusal    | message: Str {
   other_shape        | "the file's job was started with a different --shape or --cell"
   no_such_cell       | "an index is outside the array's original shape"
   damaged            | "the journal is damaged"
+  broken_link        | "the journal is a symbolic link that leads nowhere"
   not_a_journal      | "the file at the journal's name isn't a journal that this version can read"
   wrong_file         | "the file isn't as its journal left it, so it was changed or replaced"
 }
