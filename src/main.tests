@@ -171,6 +171,22 @@ test "a run that begins partway through a read doesn't change what it reads" wit
   })
 }
 
+test "a read that's held up while a whole job comes and goes prints no wrong cell" with scenarios {
+  with_tool(() => {
+    _ = tasks.sleep(1s)  // The file was written some time ago.
+    (got, _) = sim.pause_at_file_operation(
+      9,
+      1s,
+      () => run_command("get a --shape 5,7 --cell 3 0,1 0,1 0,1 0,1 0,1 0,1 0,1 0,1"),
+      _ => {
+        expect run_command("run a {job}").exit_code == 0
+        expect run_command("forget a").exit_code == 0
+      },
+    )
+    expect got.stdout.lines().all(line => line == "010305")
+  })
+}
+
 test "only a finished job can be forgotten, and then the file can be put back" with scenarios {
   with_tool(() => {
     expect run_command("run a {job} --batches 1").exit_code == 0
