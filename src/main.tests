@@ -187,6 +187,51 @@ test "a read that's held up while a whole job comes and goes prints no wrong cel
   })
 }
 
+// These take a file through one job after another.
+fn life_step(step: Int) -> Text {
+  if step % 3 == 0 {
+    "run a {job} --batches 1"
+  } else if step % 3 == 1 {
+    "resume a"
+  } else {
+    "forget a"
+  }
+}
+
+test "a read gives the cells of one moment, whichever commands overtake it" with scenarios {
+  set_time_limit(120s)
+  with_tool(() => {
+    get = "get a --shape 5,7 --cell 3 0,1 1,3 3,2 4,5"
+    start = each(0..3)
+    end = start + each(1..=4)
+    operation = each(1..=50)
+    for step in 0..start { expect run_command(life_step(step)).exit_code == 0 }
+    _ = tasks.sleep(1s)
+
+    before = run_command(get)
+    (got, later) = sim.pause_at_file_operation(
+      operation,
+      1s,
+      () => run_command(get),
+      _ => {
+        var answers = List<CommandResult>()
+        for step in start..end {
+          expect run_command(life_step(step)).exit_code == 0
+          answers.push(run_command(get))
+        }
+
+        answers
+      },
+    )
+
+    if operation == 50 { expect later is none }  // So no operation was left out.
+    is_forgotten = end > 2
+    expect got == before
+      or (later is some(answers) and answers.has(got))
+      or (is_forgotten and got.exit_code == 4 and got.stdout == "")
+  })
+}
+
 test "only a finished job can be forgotten, and then the file can be put back" with scenarios {
   with_tool(() => {
     expect run_command("run a {job} --batches 1").exit_code == 0
