@@ -36,6 +36,8 @@
   or order differs, or if that plan is above the new limits.
 - A second `run`, `resume` or `forget` on a file is refused at once. A `get` or a `status` holds up
   the run while it reads.
+- A `get` is refused if its job is forgotten while it reads. With no job, it's refused if the file's
+  size or time changes. So it could only miss a job that came and went within one tick of that time.
 - A symbolic link, or a file with several hard links, is refused, since the journal is found by name.
 - The journal itself may be a symbolic link. If that leads nowhere, every command on the file is
   refused. `forget` removes only the link.

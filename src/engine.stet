@@ -95,6 +95,7 @@ fn remove_journal(path: Path, _file: io.File) {
 // has been started, that shape has to be `stated`.
 pub fn read_cells(path: Path, stated: read Array?, indexes: [List<Size>]) -> List<List<u8>> {
   file = open_to_read(path)
+  at_first = file.stat()
   if stated is some(array) and not io.exists(journal.path_for(path)) {
     if file.size() != array.bytes() { fail Refusal.wrong_size }
     cells = gather(
@@ -103,14 +104,22 @@ pub fn read_cells(path: Path, stated: read Array?, indexes: [List<Size>]) -> Lis
       (cell, edit into) => store.read_file(file, cell * array.cell_size, edit into),
     )
 
-    // A job that started meanwhile may have moved them.
-    if not io.exists(journal.path_for(path)) { return cells }
+    // A job that started meanwhile may have moved them, and may even have been forgotten by now.
+    is_changed = file.stat() != at_first
+    if not io.exists(journal.path_for(path)) {
+      if is_changed { fail Refusal.overtaken }
+      return cells
+    }
   }
 
   opened = store.open(file, journal.open_to_read(path) else fail Refusal.no_job)
   array = opened.journal.plan.request.array
   if stated is some(other) and other != array { fail Refusal.other_shape }
-  gather(array, indexes, (cell, edit into) => opened.read_cell(cell, edit into))
+  cells = gather(array, indexes, (cell, edit into) => opened.read_cell(cell, edit into))
+
+  // The journal's lock only holds up its own job, and not one that starts once that's forgotten.
+  if not opened.journal.is_current(path) { fail Refusal.overtaken }
+  cells
 }
 
 fn gather(

@@ -155,6 +155,11 @@ fn record_at(plan: Plan, index: Int) -> Int { plan.description_bytes() + index *
 
 pub fn Journal.is_finished(self) -> Bool { @record.progress.pass == @plan.passes.size }
 
+// Whether it's still the array's journal, and hasn't been removed since it was opened.
+pub fn Journal.is_current(self, array: Path) -> Bool {
+  io.stat(path_for(array)) is some(named) and named.is_same_file(@file.stat())
+}
+
 // What the last run wrote may read back and still not be on the disk, if it was killed before a
 // sync or the sync failed. So a run calls this before it builds on the record.
 pub fn Journal.settle(self, array: Path) {

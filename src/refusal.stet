@@ -13,6 +13,7 @@ pub table Refusal    | message: Str {
   unfinished         | "the job is unfinished, and the cells can't be put in order without its journal"
   other_shape        | "the file's job was started with a different --shape or --cell"
   no_such_cell       | "an index is outside the array's original shape"
+  overtaken          | "the file changed, or its job was forgotten, while the cells were being read"
   damaged            | "the journal is damaged"
   broken_link        | "the journal is a symbolic link that leads nowhere"
   not_a_journal      | "the file at the journal's name isn't a journal that this version can read"
