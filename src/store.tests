@@ -200,6 +200,22 @@ test "a cell that's changed while a run is going is refused by the next" {
   expect resume() fails Refusal.wrong_file
 }
 
+test "a cell that's changed in the spill while a run is going keeps the job from finishing" {
+  chosen = five_passes()
+  array = chosen.request.array
+  begin(chosen)
+  {
+    var store =
+      open(io.open_to_write("a", create: false), journal.open_to_write("a") else panic("it began"))
+    while store.journal.record.progress.pass == 0 { store.advance(1) }
+    place = chosen.locate(store.journal.record.progress, array.cells() - 1)
+    Fs.files["a.transpose"][chosen.head_bytes() + (place - array.cells()) * array.cell_size] ^= 1
+    expect store.advance(none) fails io.Error { reason: :changed, .. }
+  }
+
+  expect resume() fails Refusal.wrong_file
+}
+
 // A refusal would tell the user that nothing was changed.
 test "a journal that's cut short while a run is going is an error, and not a refusal" {
   chosen = five_passes()
