@@ -303,6 +303,37 @@ test "whatever is done to a stopped job's cells, it's refused or it ends with th
   expect Fs.files["a"] == job.reordered()
 }
 
+test "whatever is done to the journal's cells during a run, it stops or it ends with the right ones" (
+  job: Job,
+  stop: Stop,
+  batches: Side?,
+  at: u16,
+) {
+  job.start(stop)
+  chosen = job.plan()
+  is_finished = {
+    var opened = store.open(own("a"), journal.open_to_write("a") else panic("it began"))
+    opened.check_cells()
+    opened.work("a", false, batches else 0)
+    if opened.journal.is_finished() { return }
+
+    cell_bytes = chosen.journal_bytes() - chosen.head_bytes()
+    Fs.files["a.transpose"][chosen.head_bytes() + at % cell_bytes] ^= 1
+    opened.work("a", false, none)
+    true
+  } catch io.Error { reason: :changed, .. } {
+    false
+  }
+
+  if is_finished {
+    expect Fs.files["a"] == job.reordered()
+  } else {
+    expect_untouched(() => {
+      expect resume("a", none) fails Refusal.wrong_file | Refusal.damaged
+    })
+  }
+}
+
 test "accepted cells stay as they were found, and need no accepting again" (
   job: Job,
   stop: Stop,
