@@ -4,7 +4,7 @@
 - **Should a run notice a write that another program makes while it's going?** Rule 8 asks for that,
   but it would take a second read of the array, at the end, and only one is allowed. That one has to
   come first, so that a refusal writes nothing. So such a run may say "finished", and it's the next
-  `run` or `resume` that refuses the file. Such a write to the cells in the journal may never be found.
+  `run` or `resume` that refuses the file.
 
 ## Rules that must always hold
 1. Whenever I read a cell, before, during or after the job, I get the bytes that it began with,
@@ -51,7 +51,9 @@
 - If another program cuts the file or the journal short during a run, a read that comes up short is
   an I/O error and not a refusal, since cells may have moved by then.
 - A change to a cell that overflows into the journal is refused, or accepted, like one in the file.
-  So is a change to padding that's still to be moved.
+  So is a change to padding that's still to be moved. If the journal's cells are changed during a
+  run, that run stops with an I/O error before it finishes, and the next is refused. To be sure of
+  that, a job whose padding was changed and accepted reads what's left of it once more.
 - If a job stopped while it was writing a batch, that batch is written again from the journal. A
   change to the bytes that it overwrites passes and is lost, even with `--accept-changes`.
 - A job that has no digest is checked by samples to its end, even after `--accept-changes`.

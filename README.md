@@ -49,8 +49,9 @@ These are the limits of the check:
   On a changed file that agrees on those, they may print changed cells or say "finished".
 - A job that was begun by the first version, whose journal has no digest, is only checked that way by
   any command. That version can't read a journal once this one has written to it.
-- A run doesn't notice a write that another program makes while it's going. If that changed a cell in
-  the file, the next `run` or `resume` refuses it, even once the job is finished.
+- A run doesn't notice if another program writes to the file while it's going, and may say
+  "finished". If that changed a cell, the next `run` or `resume` refuses it, even once the job is
+  finished. A change to a cell in the journal stops the run itself.
 
 ## How it works
 The planner tries tiles of many shapes, and takes the cheapest that fits. **Page moves** around
@@ -115,7 +116,9 @@ Only tested:
 - slow/large.sh tries the kills and the costs on files of up to 4.3 GiB.
 - After a stop of any kind, a changed cell is refused or does no harm, and an unchanged file goes on.
   Accepted cells stay as they were found. A job that the first version began still finishes.
-- Runs and readers that overlap, each refusal's message, and that a fair request isn't refused.
+- A write to the journal's cells during a run stops it or does no harm.
+- Runs, readers and `forget` that overlap, each refusal's message, and that a fair request isn't
+  refused.
 
 A damaged description, record or pending batch is found by its checksum, and a changed cell by the
 digest, which is a 64-bit CRC. It catches accidents, but someone could forge a match.

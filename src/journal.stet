@@ -226,6 +226,12 @@ pub fn Journal.check_batch(self, size: Size) {
   if @record.pending != checksum.digest() { fail Refusal.damaged }
 }
 
+// Reads the whole of the pending batch, which may have been changed since `check_batch` saw it.
+pub fn Journal.load_batch(self, edit cells: [u8]) {
+  @read_batch(0, edit cells)
+  if @record.pending != xxh.xxh64(cells) { fail @file.error(:changed) }
+}
+
 // The journal had its full size when it was opened, so a short read means that someone has cut it
 // since. That's no refusal, as cells may have moved by now.
 pub fn Journal.read_batch(self, at: Size, edit into: [u8]) {

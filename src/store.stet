@@ -2,7 +2,7 @@
 import io
 import ./digest { Digest }
 import ./journal { Journal, Record, is_within }
-import ./passes { Batch, Runs }
+import ./passes { Batch, Runs, Span }
 import ./plan { Plan, Progress, base_memory }
 import ./refusal { Refusal }
 import ./request { Array }
@@ -273,7 +273,7 @@ fn Store.advance(edit self, max_batches: Size?) {
     invariant @journal.is_finished() or size == plan.batch_bytes
 
     batch = if @pending.take() is some(saved) {
-      @journal.read_batch(0, edit output[..@bytes_of(saved.targets)])
+      @journal.load_batch(edit output[..@bytes_of(saved.targets)])
       saved
     } else {
       @stage_next(edit input, edit output)
@@ -322,6 +322,11 @@ fn Store.stage_next(edit self, edit input: [u8], edit output: [u8]) -> Batch {
 
   sources = input[..@bytes_of(batch.sources)]
   digest = @toggled_digest(batch.sources, sources)
+  is_last = progress.after(batch).pass == @journal.plan.passes.size
+  if is_last and digest is some(left) {
+    @check_spill(pass.counted(progress.cursor, batch.sources), left, edit output)
+  }
+
   edit cells = output[..@bytes_of(batch.targets)]
   pass.rearrange(batch, cell_size, sources, edit cells)
   @samples.note_write(batch.targets, cells)
@@ -334,6 +339,22 @@ fn Store.stage_next(edit self, edit input: [u8], edit output: [u8]) -> Batch {
   })
 
   batch
+}
+
+// A cell that was changed in the spill leaves a trace in the digest once it has been read back.
+// Nothing looks there when the job is finished, so this does, when only `spans` are left unread.
+fn Store.check_spill(self, spans: [Span], expected: Digest, edit buffer: [u8]) {
+  // Only padding is left there, which is zeros unless a change to it was accepted.
+  if expected.spill == 0 { return }
+
+  array = @journal.plan.request.array
+  var found = Digest {}
+  for span in spans {
+    start = max(span.start, array.cells())
+    @count_bytes(start * array.cell_size, span.end * array.cell_size, edit buffer, edit found)
+  }
+
+  if found.spill != expected.spill { fail @journal.file.error(:changed) }
 }
 
 // Writes the journal's pending batch to its place. That can be done any number of times.
