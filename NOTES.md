@@ -1,10 +1,26 @@
 # Notes
 
 ## Open questions
-- **Should a run notice a write that another program makes while it's going?** Rule 8 asks for that,
-  but it would take a second read of the array, at the end, and only one is allowed. That one has to
-  come first, so that a refusal writes nothing. So such a run may say "finished", and it's the next
-  `run` or `resume` that refuses the file.
+- **Should a run notice a write that another program makes to the file while it's going?** Rule 8
+  asks for that, but it would take a second read of the array, at the end, and only one is allowed.
+  That one has to come first, so that a refusal writes nothing. So such a run may say "finished",
+  even of a file that has grown, and it's the next `run` or `resume` that refuses the file. A run
+  could watch the file's size and time between batches. That would catch most such writes with no
+  read, but a `touch` would stop it too.
+- **Should new results be overwritten when a job stopped while it was writing a batch?** That batch
+  is written again, whatever is in its place. With the default limits, an array of up to about
+  126 MiB can be one batch. So if the simulation is run again after such a stop, `run` puts the old
+  results back and says "finished". Refusing that would also refuse a write that a power cut garbled,
+  against rule 9.
+- **Should the plan leave room for a sparse file's holes?** It's chosen from the shape alone, and may
+  take nearly all of `--scratch`. So a 64 MiB file with a 1 MiB hole can be refused at `--scratch 32M`,
+  though it goes through with a lower `--memory`. A job with no passes is refused for holes too.
+- **Should a resume count holes?** They're only counted when a job starts, so a sparse copy of an
+  unfinished job can grow by more than `--scratch`, against rule 3. Refusing it would strand the job
+  until its holes were filled.
+- **Should the file itself be marked while its job is unfinished?** If it's renamed without its
+  journal, `run` under the new name starts afresh on the half-moved cells, and says "finished". An
+  extended attribute would catch that, on disks that have them.
 
 ## Rules that must always hold
 1. Whenever I read a cell, before, during or after the job, I get the bytes that it began with,

@@ -25,7 +25,8 @@ of doubles become a time series for each location:
   `results.bin.transpose`. Look at the preview first: tight limits can make a job far slower, and
   a job keeps the plan that it started with.
 - **Until the job is finished, keep the journal with the file,** and read the file only with `get`.
-  The cells are in neither order, and some may be in the journal.
+  The cells are in neither order, and some may be in the journal. If you rename one, rename both,
+  or `run` will start a new job on the half-moved cells.
 - A finished job's journal shrinks to 12 KiB. It stays until you `forget` it, so that repeating the
   command can't reorder the file twice.
 - `get` and `status` work while a run is going. To use `get` before a job has started, add `--shape`
@@ -49,6 +50,9 @@ These are the limits of the check:
   On a changed file that agrees on those, they may print changed cells or say "finished".
 - A job that was begun by the first version, whose journal has no digest, is only checked that way by
   any command. That version can't read a journal once this one has written to it.
+- If a job stopped while it was writing a batch, that batch is written again over whatever is in its
+  place, and a small array may be all one batch. So before you put new results in an unfinished job's
+  file, delete its journal.
 - A run doesn't notice if another program writes to the file while it's going, and may say
   "finished". If that changed a cell, the next `run` or `resume` refuses it, even once the job is
   finished. A change to a cell in the journal stops the run itself.

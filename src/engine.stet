@@ -105,6 +105,7 @@ pub fn read_cells(path: Path, stated: read Array?, indexes: [List<Size>]) -> Lis
     )
 
     // A job that started meanwhile may have moved them, and may even have been forgotten by now.
+    // The journal is looked for last, so that a job which is still there gets no read refused.
     is_changed = file.stat() != at_first
     if not io.exists(journal.path_for(path)) {
       if is_changed { fail Refusal.overtaken }

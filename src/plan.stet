@@ -15,7 +15,7 @@ import ./request { Array, Request }
 const program_bytes = 4 << 20
 const bytes_per_axis = 256
 
-// The parts of the journal that are rewritten separately don't share a block of the disk.
+// The journal's description and each copy of its record have blocks of the disk to themselves.
 pub const block_bytes = 4096
 const record_copies = 2
 
