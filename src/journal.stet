@@ -128,7 +128,10 @@ pub fn open_to_read(array: Path) -> Journal? {
   if not exists(array) { return none }
 
   // It may have been forgotten since.
-  file = io.open(path_for(array)) catch io.Error { reason: :missing, .. } { return none }
+  file = file_details.open_regular_file(path_for(array)) catch io.Error { reason: :missing, .. } {
+    return none
+  }
+
   file.lock(shared: true)
   load(file)
 }
