@@ -100,6 +100,8 @@ Proved, for every shape, order and limit. No proof covers a crash, or says that 
   cell or padding, apart from those that a pending batch has emptied, and from no other. A batch
   empties only such places, and fills only free ones. That the saved digest keeps up with those
   bytes, and shows a change to them, is only tested.
+- **What `get` prints.** It reads one whole cell for each index, and prints every byte that it read
+  in hex, a line for each cell. That it reads them from the right places is only tested.
 - **The preview.** No pass takes more batches, or moves more cells, than the preview allows for, and
   saving and applying a batch takes at most seven syncs. The totals, with the journal's records and
   the check, are only tested.

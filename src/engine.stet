@@ -94,6 +94,8 @@ fn remove_journal(path: Path, _file: io.File) {
 // Reads cells by their indexes in the original shape, even while a run is moving them. Until a job
 // has been started, that shape has to be `stated`.
 pub fn read_cells(path: Path, stated: read Array?, indexes: [List<Size>]) -> List<List<u8>> {
+  claim if succeeds { result.size == indexes.size and gather returned result }
+
   file = open_to_read(path)
   at_first = file.stat()
   if stated is some(array) and not io.exists(journal.path_for(path)) {
@@ -128,6 +130,10 @@ fn gather(
   indexes: [List<Size>],
   read_cell: fn(Size, edit [u8]) fails io.Error | Refusal,
 ) -> List<List<u8>> {
+  claim if succeeds {
+    result.size == indexes.size and every cell in result { cell.size == array.cell_size }
+  }
+
   indexes.map(index => {
     cell = array.cell_at(index) else fail Refusal.no_such_cell
     var bytes = List.filled(array.cell_size, u8(0))

@@ -145,6 +145,13 @@ fn perform(command: Command) -> Text {
   claim if fails Refusal(_) { changed_nothing() or journal.create returned _ }
   claim if fails Refusal(_) { Store.work never called }
 
+  // `get` reads a cell for each index, and gives all that it read and nothing else.
+  claim if succeeds and command is :get(_, indexes, _) {
+    any engine.read_cells(_, _, _) returned cells {
+      cells.size == indexes.size and result.bytes == report.hex_lines(cells)
+    }
+  }
+
   match command {
     :plan(job) => report.preview(planner.choose(job.request()))
     :run(file, job, pace) => report.status(engine.run(file.path(), job.request(), pace.batches))
@@ -167,6 +174,10 @@ fn complain(exit_code: u8, message: Str) -> u8 {
 }
 
 fn main() -> u8 {
+  claim before io.write_stdout(printed) {
+    any perform(_) returned output { printed == output.bytes }
+  }
+
   command = cli.read<Command>("transpose") catch e { return cli.report(e) }
   output = perform(command) catch e {
     return match e {

@@ -1,6 +1,7 @@
 // These tests run the real main on a simulated machine.
 import codec
 import sim
+import splitmix
 import tasks
 import server/scenarios {
   CommandResult, check_concurrent, power_loss, read_file_bytes, run_command, write_file,
@@ -141,6 +142,52 @@ test "a cell has the same index before, during and after its job" with scenarios
 
     expect run_command("get a 0,1 --shape 7,5 --cell 3")
       == refused(4, "the file's job was started with a different --shape or --cell")
+  })
+}
+
+test "a long cell is printed to its end, before and after its job" with scenarios {
+  with_tool(() => {
+    cells = List.filled_by(6, at => "abcdef"[at..=at].repeat(64) + "<end{at}>")
+    write_file("a", cells.join(""))
+    expect run_command("get a 0,1 1,0 --shape 2,3 --cell 70")
+      == CommandResult { stdout: "{"62".repeat(64)}3c656e64313e\n{"64".repeat(64)}3c656e64333e\n" }
+
+    expect run_command("run a --shape 2,3 --cell 70 --order 1,0") == CommandResult {
+      stdout: "array    2 x 3 cells of 70 B, 420 B in all\nbecomes  3 x 2\nstate    finished\n",
+    }
+
+    expect run_command("get a 1,1 0,2 0,1") == CommandResult {
+      stdout: "{"65".repeat(64)}3c656e64343e\n"
+        + "{"63".repeat(64)}3c656e64323e\n"
+        + "{"62".repeat(64)}3c656e64313e\n",
+    }
+  })
+}
+
+type Bits = Int where 0 <= it <= 13
+type CellNumber = Int where 0 <= it < 6
+type Picks = List<CellNumber> where it.size > 0
+
+test "get prints every byte of each cell that's named, in order, at any stage" (
+  bits: Bits,
+  extra: u8,
+  picks: Picks,
+  seed: u64,
+) with scenarios {
+  with_tool(() => {
+    size = (1 << bits) + Int(extra)
+    contents = List.filled_by(6 * size, at => u8.wrap(splitmix.mix(seed +% u64(at))))
+    write_file("a", contents)
+    array = "a --shape 2,3 --cell {size}"
+    indexes = picks.map(cell => "{cell / 3},{cell % 3}").join(" ")
+    stdout = picks.map(cell => "{codec.hex(contents[cell * size..][..size])}\n").join("")
+    for batches in [0, 1, 100] {
+      expect run_command("get {array} {indexes}") == CommandResult { stdout }
+      limits = "--scratch {3 * 4096 + 2 * size} --batches {batches}"
+      expect run_command("run {array} --order 1,0 {limits}").exit_code == 0
+    }
+
+    expect run_command("get a {indexes}") == CommandResult { stdout }
   })
 }
 

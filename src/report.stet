@@ -39,7 +39,16 @@ pub fn status(status: Status) -> Text {
     + line("batches", "{record.progress.batches} done, of at most {cost.of(plan).batches}")
 }
 
-pub fn cells(all: [List<u8>]) -> Text { all.map(cell => "{codec.hex(cell)}\n").join("") }
+pub fn cells(all: [List<u8>]) -> Text {
+  claim result.bytes == hex_lines(all)
+
+  all.map(cell => "{codec.hex(cell)}\n").join("")
+}
+
+// A line for each cell, with two digits for each of its bytes.
+pub spec fn hex_lines(all: [List<u8>]) -> [u8] {
+  all.flat_map(cell => codec.hex_of(cell) + "\n".bytes)
+}
 
 fn job(request: Request) -> Text {
   array = request.array

@@ -31,6 +31,16 @@ expect_text err 'the file is sparse'
 test ! -e sparse.transpose
 expect_exit 0 run sparse --shape 32,32 --cell 1024 --order 1,0 --scratch 3M
 
+# A cell that's larger than any buffer is printed whole, before, during and after its job.
+head -c $((6 * 1100003)) /dev/urandom > large
+od -An -v -tx1 large | tr -d ' \n' | fold -w $((2 * 1100003)) > expected
+echo >> expected
+for batches in 1 100 0; do
+  expect_exit 0 get large 0,0 0,1 0,2 1,0 1,1 1,2 --shape 2,3 --cell 1100003
+  cmp out expected
+  expect_exit 0 run large --shape 2,3 --cell 1100003 --order 1,0 --scratch 3M --batches $batches
+done
+
 # No command waits for a named pipe that has the journal's name, or that a link there leads to.
 printf 'abcdef' | tee piped > linked
 mkfifo piped.transpose
