@@ -28,8 +28,45 @@ expect_text results/a aeibfjcgkdhl
 truncate -s 1M sparse
 expect_exit 4 run sparse --shape 32,32 --cell 1024 --order 1,0 --scratch 1M
 expect_text err 'the file is sparse'
+expect_text err ' 1048576 bytes'
 test ! -e sparse.transpose
 expect_exit 0 run sparse --shape 32,32 --cell 1024 --order 1,0 --scratch 3M
+
+# A job with no passes fills none of them.
+truncate -s 1M still
+expect_exit 0 run still --shape 32,32 --cell 1024 --order 0,1 --scratch 1M
+
+# They count in a sparse copy of an unfinished job too.
+job='--shape 8192,8192 --cell 1 --order 1,0'
+{ printf 'cells'; head -c $((64 * 1048576 - 5)) /dev/zero; } > zeros
+expect_exit 0 run zeros $job --scratch 4M --batches 1
+for name in allowed filled; do
+  cp --sparse=always zeros $name
+  cp zeros.transpose $name.transpose
+done
+
+blocks=$(stat -c %b allowed)
+holes=$((64 * 1048576 - 512 * blocks))
+enough=$((holes + $(stat -c %s allowed.transpose)))
+for command in 'resume allowed' 'resume allowed --accept-changes' \
+  "run allowed $job --scratch $((enough - 1))"; do
+  expect_exit 4 $command
+  expect_text err " $holes bytes"
+  test "$(stat -c %b allowed)" = "$blocks"
+  cmp allowed.transpose zeros.transpose
+done
+
+expect_exit 0 run allowed $job --scratch $enough
+dd if=filled of=filled bs=1M conv=notrunc,fsync 2> err  # as README.md says
+expect_exit 0 resume filled
+expect_exit 0 resume zeros
+cmp zeros allowed
+cmp zeros filled
+
+# They don't once the job is finished.
+cp --sparse=always zeros finished
+cp zeros.transpose finished.transpose
+expect_exit 0 resume finished
 
 # A cell that's larger than any buffer is printed whole, before, during and after its job.
 head -c $((6 * 1100003)) /dev/urandom > large
