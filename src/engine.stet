@@ -20,6 +20,15 @@ pub spec fn changed_nothing() -> Bool {
     and io.remove never called
 }
 
+// Whether the file was found to take enough of the disk already that it and the whole journal
+// can't add more than `scratch`, even if every hole is filled.
+spec fn has_room(file: io.File, plan: Plan, scratch: Int) -> Bool {
+  any file_details.metadata_of<io.File>(measured) returned found {
+    identical(measured, file)
+      and plan.request.array.bytes() + plan.journal_bytes() <= 512 * found.blocks + scratch
+  }
+}
+
 // Starts the job, or goes on with it if it has been started. A finished job is left as it is.
 pub fn run(path: Path, request: Request, max_batches: Size?) -> Status {
   // If no plan fits, no file is even opened.
@@ -42,6 +51,13 @@ fn run_plan(path: Path, plan: Plan, max_batches: Size?) -> Status {
   claim before Store.work(_, _, _, _) {
     begin returned _
       or (check_same_job(_, plan.request) returned _ and Store.check_cells returned _)
+  }
+
+  // Holes count against this run's own limit, whenever there are cells to move.
+  claim before Store.work(opened, _, _, _) {
+    opened.journal.is_finished()
+      or begin returned _
+      or has_room(opened.file, opened.journal.plan, plan.request.limits.scratch)
   }
 
   claim before Store.work(opened, name, _, _) { is_owned(name, opened.file) }
@@ -67,6 +83,12 @@ pub fn resume(path: Path, max_batches: Size?, accepts_changes: Bool = false) -> 
   claim if succeeds { accepts_changes or Store.check_cells returned _ }
   claim accepts_changes or Store.accept_changes never called
   claim if fails Refusal(_) { changed_nothing() and Store.work never called }
+
+  // Holes count against the limit that the job began with.
+  claim before Store.work(opened, _, _, _) {
+    started = opened.journal.plan
+    opened.journal.is_finished() or has_room(opened.file, started, started.request.limits.scratch)
+  }
 
   proceed(path, own(path), if accepts_changes { :accepted } else { :unchecked }, max_batches)
 }
@@ -196,6 +218,9 @@ fn check_same_job(existing: Journal, request: Request) {
 fn begin(path: Path, file: io.File, plan: Plan) {
   claim never uses files except [files.read, io.File.sync, journal.create]
   claim before journal.create(_, _, _, _) { store.has_size(file, plan.request.array) }
+  claim before journal.create(_, _, _, _) {
+    plan.passes.is_empty() or has_room(file, plan, plan.request.limits.scratch)
+  }
 
   array = plan.request.array
   if file.size() != array.bytes() { fail Refusal.wrong_size }
