@@ -12,12 +12,6 @@
   126 MiB can be one batch. So if the simulation is run again after such a stop, `run` puts the old
   results back and says "finished". Refusing that would also refuse a write that a power cut garbled,
   against rule 9.
-- **Should the plan leave room for a sparse file's holes?** It's chosen from the shape alone, and may
-  take nearly all of `--scratch`. So a 64 MiB file with a 1 MiB hole can be refused at `--scratch 32M`,
-  though it goes through with a lower `--memory`. A job with no passes is refused for holes too.
-- **Should a resume count holes?** They're only counted when a job starts, so a sparse copy of an
-  unfinished job can grow by more than `--scratch`, against rule 3. Refusing it would strand the job
-  until its holes were filled.
 - **Should the file itself be marked while its job is unfinished?** If it's renamed without its
   journal, `run` under the new name starts afresh on the half-moved cells, and says "finished". An
   extended attribute would catch that, on disks that have them.
@@ -41,8 +35,11 @@
   and that doesn't harm the bytes next to a write that it tears.
 - The memory limit doesn't cover the system's file cache.
 - The journal is the only file that's made. A sparse or compressed array could grow as it's
-  rewritten, so the scratch limit counts that too when a job starts. Blocks that are shared with a
-  snapshot or a clone can't be seen, and aren't counted.
+  rewritten, so the scratch limit counts that too, even with `--batches 0`. Its holes are its size
+  less the blocks that it takes. Blocks that are shared with a snapshot or a clone can't be seen, and
+  aren't counted.
+- The plan is chosen from the shape alone, and may take nearly all of `--scratch`. So a file can be
+  refused for holes that a smaller plan would have left room for.
 - A cell is named by its index in the original shape, even once the job is finished.
 - A plan fits whenever there's room for two cells in the journal and four in memory, beyond the fixed
   12 KiB and about 4 MiB. Otherwise the refusal names the least limits that would do.

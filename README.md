@@ -34,6 +34,16 @@ of doubles become a time series for each location:
 - The exit code is 1 for an I/O error, 2 for a wrong argument, 3 if no plan fits, and 4 if the state
   of the file or its journal rules the command out.
 
+## If the file has holes
+Moving cells into a sparse file's holes takes more of the disk. So they count against `--scratch`,
+with the journal, when a job starts and whenever it goes on, unless it has nothing to move. `resume`
+goes by the job's first `--scratch`, and `run` by its own. A refusal gives the holes' size in bytes.
+Either `run` with a larger `--scratch`, or fill them while no run is going. This changes no cell:
+
+    dd if=results.bin of=results.bin bs=1M conv=notrunc,fsync
+
+A disk that compresses files looks the same, and there only a larger `--scratch` helps.
+
 ## If the file is changed
 `run` and `resume` read the array once before they write anything, and the preview counts that. If
 even one cell that the job needs isn't as the job left it, they refuse with exit code 4. It's fine to
@@ -87,7 +97,8 @@ Proved, for every shape, order and limit. No proof covers a crash, or says that 
   then. That leaves the journal, but writes no cell. If there's no plan, `run` opens no file.
 - **What's checked first.** No cell is written if the file is a link or has the wrong size, or until
   a pending batch has been checked. `run` doesn't go on with a job for another shape, cell or order,
-  or one that's above its limits. Telling that a journal is damaged, or a file sparse, is only tested.
+  or one that's above its limits. Nor does a job with cells to move start or go on unless the file's
+  holes fit the scratch limit. Telling that a journal is damaged is only tested.
 - **One run at a time.** A command holds the file's lock whenever it changes the file or the journal,
   and reads the journal that it acts on under that lock. A journal is only made if nothing was found
   at its name, and only `forget` removes one, once its job is finished. That the system's lock keeps

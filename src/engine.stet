@@ -68,11 +68,11 @@ fn run_plan(path: Path, plan: Plan, max_batches: Size?) -> Status {
   file = own(path)
   if journal.open_to_write(path) is some(existing) {
     check_same_job(existing, plan.request)
-    return proceed(path, file, :unchecked, max_batches)
+    return proceed(path, file, :unchecked, plan.request.limits.scratch, max_batches)
   }
 
   begin(path, file, plan)
-  proceed(path, file, :just_read, max_batches)
+  proceed(path, file, :just_read, plan.request.limits.scratch, max_batches)
 }
 
 pub fn resume(path: Path, max_batches: Size?, accepts_changes: Bool = false) -> Status {
@@ -90,7 +90,7 @@ pub fn resume(path: Path, max_batches: Size?, accepts_changes: Bool = false) -> 
     opened.journal.is_finished() or has_room(opened.file, started, started.request.limits.scratch)
   }
 
-  proceed(path, own(path), if accepts_changes { :accepted } else { :unchecked }, max_batches)
+  proceed(path, own(path), if accepts_changes { :accepted } else { :unchecked }, none, max_batches)
 }
 
 pub fn status(path: Path) -> Status {
@@ -228,11 +228,14 @@ fn begin(path: Path, file: io.File, plan: Plan) {
   // Whoever wrote the cells may not have synced them.
   file.sync()
 
-  // Moving cells into a hole takes more of the disk.
-  holes = array.bytes() - 512 * file_details.metadata_of(file).blocks
-  if holes > plan.request.limits.scratch - plan.journal_bytes() { fail Refusal.sparse }
-
+  if not plan.passes.is_empty() { check_holes(file, plan, plan.request.limits.scratch) }
   journal.create(path, plan, store.fingerprint(file, array), store.digest_of(file, plan))
+}
+
+// Moving cells into a hole takes more of the disk.
+fn check_holes(file: io.File, plan: Plan, scratch: Size) {
+  holes = plan.request.array.bytes() - 512 * file_details.metadata_of(file).blocks
+  if holes > scratch - plan.journal_bytes() { fail Refusal.sparse(holes) }
 }
 
 // What a run knows about the cells.
@@ -241,7 +244,14 @@ type Cells =
   | just_read  // by this run, as it began the job
   | accepted   // by the user, which only counts if the job is unfinished
 
-fn proceed(path: Path, take file: io.File, cells: Cells, max_batches: Size?) -> Status {
+// With no `scratch`, the limit is the one that the job began with.
+fn proceed(
+  path: Path,
+  take file: io.File,
+  cells: Cells,
+  scratch: Size?,
+  max_batches: Size?,
+) -> Status {
   // Even if changes are accepted, the file's size is right and a pending batch is whole.
   claim before Store.work(opened, _, _, _) {
     store.has_size(opened.file, opened.journal.plan.request.array)
@@ -263,7 +273,15 @@ fn proceed(path: Path, take file: io.File, cells: Cells, max_batches: Size?) -> 
     store.open(file, existing)
   }
 
-  if not is_accepted and cells is not :just_read { opened.check_cells() }
+  if cells is not :just_read {
+    plan = opened.journal.plan
+    if not opened.journal.is_finished() {
+      check_holes(opened.file, plan, scratch else plan.request.limits.scratch)
+    }
+
+    if not is_accepted { opened.check_cells() }
+  }
+
   opened.work(path, is_accepted, max_batches)
   status_of(opened.journal)
 }

@@ -187,7 +187,7 @@ fn main() -> u8 {
         3,
         "no plan fits: it takes at least --memory {least.memory} --scratch {least.scratch}",
       )
-      Refusal(refusal) => complain(4, refusal.message)
+      Refusal(refusal) => complain(4, refusal.message())
     }
   }
 

@@ -1,21 +1,42 @@
 // The reasons why a command won't act on a file. Each leaves the file and its journal as they were.
 
-pub table Refusal    | message: Str {
-  wrong_size         | "the file's size isn't the product of --shape and --cell"
-  symbolic_link      | "it's a symbolic link, so name the file that it leads to"
-  hard_link          | "the file has another hard link, which wouldn't know about the job"
-  sparse             | "the file is sparse or compressed, and could grow by more than --scratch leaves over"
-  busy               | "another run is working on the file"
-  no_job             | "no job has been started on the file"
-  other_job          | "a different job is unfinished, so resume that first"
-  other_job_finished | "a different job has reordered the file, so forget that first"
-  lower_limits       | "the job was started with higher limits, and its plan doesn't fit these"
-  unfinished         | "the job is unfinished, and the cells can't be put in order without its journal"
-  other_shape        | "the file's job was started with a different --shape or --cell"
-  no_such_cell       | "an index is outside the array's original shape"
-  overtaken          | "the file changed, or its job was forgotten, while the cells were being read"
-  damaged            | "the journal is damaged"
-  broken_link        | "the journal is a symbolic link that leads nowhere"
-  not_a_journal      | "the file at the journal's name isn't a journal that this version can read"
-  wrong_file         | "the file isn't as its journal left it, so it was changed or replaced"
+pub type Refusal =
+  | wrong_size
+  | symbolic_link
+  | hard_link
+  | sparse(holes: Int)
+  | busy
+  | no_job
+  | other_job
+  | other_job_finished
+  | lower_limits
+  | unfinished
+  | other_shape
+  | no_such_cell
+  | overtaken
+  | damaged
+  | broken_link
+  | not_a_journal
+  | wrong_file
+
+pub fn Refusal.message(self) -> Text {
+  match self {
+    :wrong_size => "the file's size isn't the product of --shape and --cell"
+    :symbolic_link => "it's a symbolic link, so name the file that it leads to"
+    :hard_link => "the file has another hard link, which wouldn't know about the job"
+    :sparse(holes) => "the file is sparse or compressed, and could grow by {holes} bytes, which is more than --scratch leaves over"
+    :busy => "another run is working on the file"
+    :no_job => "no job has been started on the file"
+    :other_job => "a different job is unfinished, so resume that first"
+    :other_job_finished => "a different job has reordered the file, so forget that first"
+    :lower_limits => "the job was started with higher limits, and its plan doesn't fit these"
+    :unfinished => "the job is unfinished, and the cells can't be put in order without its journal"
+    :other_shape => "the file's job was started with a different --shape or --cell"
+    :no_such_cell => "an index is outside the array's original shape"
+    :overtaken => "the file changed, or its job was forgotten, while the cells were being read"
+    :damaged => "the journal is damaged"
+    :broken_link => "the journal is a symbolic link that leads nowhere"
+    :not_a_journal => "the file at the journal's name isn't a journal that this version can read"
+    :wrong_file => "the file isn't as its journal left it, so it was changed or replaced"
+  }
 }
