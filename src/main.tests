@@ -4,7 +4,7 @@ import sim
 import splitmix
 import tasks
 import server/scenarios {
-  CommandResult, check_concurrent, power_loss, read_file_bytes, run_command, write_file,
+  CommandResult, check_concurrent, main_host, power_loss, read_file_bytes, run_command, write_file,
 }
 import ./model
 
@@ -396,6 +396,59 @@ test "whatever fails as changes are accepted, the same command finishes the job"
     again = if first.exit_code == 0 { "resume a" } else { "resume a --accept-changes" }
     expect run_command(again).exit_code == 0
     expect read_file_bytes("a") == transposed()
+  })
+}
+
+fn rename(from: Str, to: Str) {
+  main_host().edit_disk(disk => {
+    disk.files[to] = disk.files.swap_remove(from) else panic("it's there")
+  })
+}
+
+fn stranded(journal: Str) -> CommandResult {
+  refused(
+    4,
+    "{journal} is the journal of an unfinished job whose file is missing, and may be this one: "
+      + "rename the journal to match its file, or delete it if that file is gone for good",
+  )
+}
+
+test "a file that's renamed without its journal is refused until that's renamed too"
+    with scenarios {
+  with_tool(() => {
+    expect run_command("run a {job} --batches 1").exit_code == 0
+    rename("a", "b")
+    before = (read_file_bytes("b"), read_file_bytes("a.transpose"))
+    for command in ["run b {job}", "get b 0,1 --shape 5,7 --cell 3", "get b 0,1"] {
+      expect run_command(command) == stranded("a.transpose")
+    }
+
+    expect (read_file_bytes("b"), read_file_bytes("a.transpose")) == before
+    expect read_file_bytes("b.transpose") is none
+
+    rename("a.transpose", "b.transpose")
+    expect run_command("run b {job}").exit_code == 0
+    expect read_file_bytes("b") == transposed()
+  })
+}
+
+test "a job on another file that's still there holds nothing up" with scenarios {
+  with_tool(() => {
+    write_file("a", "abcdef")
+    write_file("b", "uvwxyz")
+    write_file("notes.transpose", "This isn't a journal.\n")
+    heading = "array    2 x 3 cells of 1 B, 6 B in all\nbecomes  3 x 2\n"
+    expect run_command("run a --shape 2,3 --cell 1 --order 1,0 --batches 0") == CommandResult {
+      stdout: heading
+        + "state    unfinished, in pass 1 of 1\n"
+        + "pass 1   shuffle 1 tile of 6 B\n"
+        + "batches  0 done, of at most 1\n",
+    }
+
+    expect run_command("get b 0,1 1,0 --shape 2,3 --cell 1") == CommandResult { stdout: "76\n78\n" }
+    for command in ["run b --shape 2,3 --cell 1 --order 1,0", "resume a"] {
+      expect run_command(command) == CommandResult { stdout: "{heading}state    finished\n" }
+    }
   })
 }
 
