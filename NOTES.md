@@ -12,9 +12,6 @@
   126 MiB can be one batch. So if the simulation is run again after such a stop, `run` puts the old
   results back and says "finished". Refusing that would also refuse a write that a power cut garbled,
   against rule 9.
-- **Should the file itself be marked while its job is unfinished?** If it's renamed without its
-  journal, `run` under the new name starts afresh on the half-moved cells, and says "finished". An
-  extended attribute would catch that, on disks that have them.
 
 ## Rules that must always hold
 1. Whenever I read a cell, before, during or after the job, I get the bytes that it began with,
@@ -54,6 +51,10 @@
 - A symbolic link, or a file with several hard links, is refused, since the journal is found by name.
 - The journal itself may be a symbolic link. If that leads nowhere, every command on the file is
   refused. `forget` removes only the link.
+- If a file has no job, `run` and `get` look at the other journals in its folder, before they compare
+  its size with the shape. Anything at all that has a job's file name counts as its file, even a
+  broken link. Of several journals whose files are missing, the first by the bytes of its own name is
+  reported. That look comes before the job, and isn't in its preview.
 - The journal has the array's permissions. It's made as FILE.transpose-draft, and the next `run` or
   `forget` removes one that a kill left.
 - `forget` refuses an unfinished job or a damaged journal. If the array has been restored from a

@@ -25,8 +25,12 @@ of doubles become a time series for each location:
   `results.bin.transpose`. Look at the preview first: tight limits can make a job far slower, and
   a job keeps the plan that it started with.
 - **Until the job is finished, keep the journal with the file,** and read the file only with `get`.
-  The cells are in neither order, and some may be in the journal. If you rename one, rename both,
-  or `run` will start a new job on the half-moved cells.
+  The cells are in neither order, and some may be in the journal. If you rename one, rename both.
+- `run` and `get` refuse a file that has no job if its folder holds the journal of an unfinished job
+  of the same size in bytes, and nothing has that job's file name. Rename that journal to match its
+  file, or delete it if the file is gone for good. **That's all that they can see.** If the file was
+  moved to another folder, something else took its old name, or the journal or the folder can't be
+  read, `run` starts a new job on the half-moved cells.
 - A finished job's journal shrinks to 12 KiB. It stays until you `forget` it, so that repeating the
   command can't reorder the file twice.
 - `get` and `status` work while a run is going. To use `get` before a job has started, add `--shape`
@@ -134,6 +138,7 @@ Only tested:
 - After a stop of any kind, a changed cell is refused or does no harm, and an unchanged file goes on.
   Accepted cells stay as they were found. A job that the first version began still finishes.
 - A write to the journal's cells during a run stops it or does no harm.
+- Finding the journal that a renamed file left behind.
 - Runs, readers and `forget` that overlap, each refusal's message, and that a fair request isn't
   refused.
 

@@ -53,6 +53,8 @@ fn run_plan(path: Path, plan: Plan, max_batches: Size?) -> Status {
       or (check_same_job(_, plan.request) returned _ and Store.check_cells returned _)
   }
 
+  claim before begin(_, _, _) { journal.find_stranded(path, _) returned none }
+
   // Holes count against this run's own limit, whenever there are cells to move.
   claim before Store.work(opened, _, _, _) {
     opened.journal.is_finished()
@@ -71,6 +73,7 @@ fn run_plan(path: Path, plan: Plan, max_batches: Size?) -> Status {
     return proceed(path, file, :unchecked, plan.request.limits.scratch, max_batches)
   }
 
+  check_not_renamed(path, file)
   begin(path, file, plan)
   proceed(path, file, :just_read, plan.request.limits.scratch, max_batches)
 }
@@ -120,7 +123,9 @@ pub fn read_cells(path: Path, stated: read Array?, indexes: [List<Size>]) -> Lis
 
   file = open_to_read(path)
   at_first = file.stat()
-  if stated is some(array) and not io.exists(journal.path_for(path)) {
+  if not io.exists(journal.path_for(path)) {
+    check_not_renamed(path, file)
+    array = stated else fail Refusal.no_job
     if file.size() != array.bytes() { fail Refusal.wrong_size }
     cells = gather(
       array,
@@ -170,6 +175,14 @@ fn check_name(path: Path) {
   if metadata.kind is :link { fail Refusal.symbolic_link }
   if metadata.kind is not :file { fail io.error(path, :not_file) }
   if metadata.links > 1 { fail Refusal.hard_link }
+}
+
+// A file with no job may be one whose cells are half moved, and which was renamed without its
+// journal.
+fn check_not_renamed(path: Path, file: io.File) {
+  if journal.find_stranded(path, file.size()) is some(found) {
+    fail Refusal.stranded(found.display())
+  }
 }
 
 fn open_to_read(path: Path) -> io.File {

@@ -9,6 +9,8 @@
 import bytes { Bytes }
 import file_details
 import io
+import system
+import unix { FileInfo }
 import xxh
 import ./digest { Digest }
 import ./plan { Plan, Progress, Tiling, block_bytes }
@@ -134,6 +136,41 @@ pub fn open_to_read(array: Path) -> Journal? {
 
   file.lock(shared: true)
   load(file)
+}
+
+// The first journal in the array's folder, in byte order, of an unfinished job on an array of this
+// size whose file is missing. What can't be listed or read is passed over.
+pub fn find_stranded(array: Path, size: Size) -> Path? {
+  claim never uses files except [files.read]
+
+  folder = io.Folder.open_to_read(beside(array, ".")) catch _ { return none }
+  var first: List<u8>? = none, is_start = true
+
+  // The names come a few at a time, since all of them may not fit in the job's memory.
+  while FileInfo.read_names(folder.handle, is_start) is :ok(entries) and not entries.is_empty() {
+    is_start = false
+    for entry in entries {
+      name = entry.name.strip_suffix(".transpose") else continue
+      if name.is_empty() or (first is some(earlier) and earlier < entry.name) { continue }
+      if (is_stranded(beside(array, name), size) catch _ { false }) { first = entry.name }
+    }
+  }
+
+  beside(array, try first)
+}
+
+// A journal may be a link out of its folder, which a Path that's made from data wouldn't follow.
+fn beside(array: Path, name: [u8]) -> Path {
+  text = array.display()
+  folder = if text.find_last('/') is some(slash) { text[..=slash] } else { "" }
+  system.any_path("{folder}{system.decode_file_name(name)}")
+}
+
+// It takes no lock, so that nobody who holds one can hold up a command on another file.
+fn is_stranded(array: Path, size: Size) -> Bool {
+  if io.exists(array) { return false }
+  found = load(file_details.open_regular_file(path_for(array)))
+  not found.is_finished() and found.plan.request.array.bytes() == size
 }
 
 fn load(take file: io.File) -> Journal {

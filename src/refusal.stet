@@ -7,6 +7,7 @@ pub type Refusal =
   | sparse(holes: Int)
   | busy
   | no_job
+  | stranded(journal: Text)
   | other_job
   | other_job_finished
   | lower_limits
@@ -27,6 +28,9 @@ pub fn Refusal.message(self) -> Text {
     :sparse(holes) => "the file is sparse or compressed, and could grow by {holes} bytes, which is more than --scratch leaves over"
     :busy => "another run is working on the file"
     :no_job => "no job has been started on the file"
+    :stranded(journal) =>
+      "{journal} is the journal of an unfinished job whose file is missing, and may be this one: "
+        + "rename the journal to match its file, or delete it if that file is gone for good"
     :other_job => "a different job is unfinished, so resume that first"
     :other_job_finished => "a different job has reordered the file, so forget that first"
     :lower_limits => "the job was started with higher limits, and its plan doesn't fit these"

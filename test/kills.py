@@ -111,3 +111,8 @@ else:
     try_job([31, 37, 41, 101], [3, 1, 0, 2], 5 * MIB, 8 * MIB)
     try_job([3, 2, 1000003], [1, 0, 2], 6 * MIB, 8 * MIB)
     try_job([509, 503], [1, 0], 5 * MIB, 16384)
+
+    # A new job looks through its folder, whose names take more than its memory.
+    for number in range(30_000):
+        open(f"{number:0240}", "w").close()
+    try_job([509, 503], [1, 0], 5 * MIB, 16384)

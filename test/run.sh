@@ -68,6 +68,20 @@ cp --sparse=always zeros finished
 cp zeros.transpose finished.transpose
 expect_exit 0 resume finished
 
+# A renamed file's journal is found in its folder, even if it's a link that leads out of there.
+job='--shape 3,4 --cell 1 --order 1,0'
+printf 'abcdefghijkl' > results/old
+expect_exit 0 run results/old $job --batches 0
+mv results/old results/new
+mv results/old.transpose elsewhere/journal
+ln -s ../elsewhere/journal results/old.transpose
+mkfifo results/named-pipe.transpose
+expect_exit 4 run results/new $job
+expect_text err ' results/old.transpose is'
+mv results/old.transpose results/new.transpose
+expect_exit 0 run results/new $job
+expect_text results/new aeibfjcgkdhl
+
 # A cell that's larger than any buffer is printed whole, before, during and after its job.
 head -c $((6 * 1100003)) /dev/urandom > large
 od -An -v -tx1 large | tr -d ' \n' | fold -w $((2 * 1100003)) > expected
