@@ -399,6 +399,25 @@ test "whatever fails as changes are accepted, the same command finishes the job"
   })
 }
 
+fn changed_during_run() -> CommandResult {
+  refused(1, "the file changed during the run, so its cells may be wrong")
+}
+
+test "a write that another program makes during a run isn't called finished" with scenarios {
+  with_tool(() => {
+    (got, _) = sim.pause_at_file_operation(
+      100,
+      1s,
+      () => run_command("run a {job}"),
+      _ => main_host().edit_disk(disk => disk.files["a"][..10].fill(255)),
+    )
+
+    expect got == changed_during_run()
+    expect_refused("run a {job}", changed())
+    expect_refused("resume a", changed())
+  })
+}
+
 fn rename(from: Str, to: Str) {
   main_host().edit_disk(disk => {
     disk.files[to] = disk.files.swap_remove(from) else panic("it's there")
