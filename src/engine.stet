@@ -36,7 +36,7 @@ pub fn run(path: Path, request: Request, max_batches: Size?) -> Status {
   claim never uses files except [run_plan]
   claim if fails NoPlanFits(_) { changed_nothing() }
   claim if fails Refusal(_) { Store.work never called }
-  claim if fails Refusal(_) { changed_nothing() or journal.create returned _ }
+  claim if fails Refusal(_) { changed_nothing() }
 
   run_plan(path, planner.choose(request), max_batches)
 }
@@ -64,7 +64,7 @@ fn run_plan(path: Path, plan: Plan, max_batches: Size?) -> Status {
 
   claim before Store.work(opened, name, _, _) { is_owned(name, opened.file) }
   claim if fails Refusal(_) { Store.work never called }
-  claim if fails Refusal(_) { changed_nothing() or journal.create returned _ }
+  claim if fails Refusal(_) { changed_nothing() }
   claim if succeeds { begin returned _ or Store.check_cells returned _ }
 
   file = own(path)

@@ -138,11 +138,7 @@ fn Get.array(self) -> Array? { array_of(try @shape, try @cell) }
 
 fn perform(command: Command) -> Text {
   claim if command is :plan(_) | :status(_) | :get(_, _, _) { changed_nothing() }
-  claim if fails Misuse(_) or fails NoPlanFits(_) { changed_nothing() }
-
-  // A refusal changes nothing either, unless another program gets in just after a new job's journal
-  // is made. Even then, no cell has been written.
-  claim if fails Refusal(_) { changed_nothing() or journal.create returned _ }
+  claim if fails Misuse(_) or fails NoPlanFits(_) or fails Refusal(_) { changed_nothing() }
   claim if fails Refusal(_) { Store.work never called }
 
   // `get` reads a cell for each index, and gives all that it read and nothing else.

@@ -322,9 +322,9 @@ fn changed() -> CommandResult {
 }
 
 fn expect_refused(command: Str, refusal: CommandResult) {
-  before = (read_file_bytes("a"), read_file_bytes("a.transpose"))
+  before = both_files()
   expect run_command(command) == refusal
-  expect (read_file_bytes("a"), read_file_bytes("a.transpose")) == before
+  expect both_files() == before
 }
 
 test "new results that are mostly the same aren't mistaken for a finished job" with scenarios {
@@ -415,6 +415,69 @@ test "a write that another program makes during a run isn't called finished" wit
     expect got == changed_during_run()
     expect_refused("run a {job}", changed())
     expect_refused("resume a", changed())
+  })
+}
+
+type Intrusion = touch | flip_first | flip_middle | grow | cut | replace
+
+fn Intrusion.make(self) {
+  main_host().edit_disk(disk => {
+    var bytes = copy disk.files["a"]
+    match self {
+      :touch => {}
+      :flip_first => bytes[3] ^= 1
+      :flip_middle => bytes[50] ^= 1
+      :grow => bytes.push(0)
+      :cut => bytes.truncate(50)
+      :replace => {
+        bytes.reverse()
+        _ = disk.files.swap_remove("a")
+      }
+    }
+
+    disk.write_file("a", bytes)
+  })
+}
+
+fn both_files() -> (List<u8>?, List<u8>?) { (read_file_bytes("a"), read_file_bytes("a.transpose")) }
+
+test "whenever another program changes the file in a run, that's reported or does no harm"
+    with scenarios {
+  set_time_limit(240s)
+  with_tool(() => {
+    is_resumed = each(false, true)
+    intrusion = each(Intrusion.all)
+    operation = each(1..=200)
+    if is_resumed { expect run_command("run a {job} --batches 2").exit_code == 0 }
+    (got, found) = sim.pause_at_file_operation(
+      operation,
+      1s,
+      () => run_command(if is_resumed { "resume a" } else { "run a {job}" }),
+      _ => {
+        intrusion.make()
+        both_files()
+      },
+    )
+
+    if operation == 200 { expect found is none }  // So no operation was left out.
+    (some(cells), journal) = found else return
+    if intrusion is :touch { expect got.exit_code == 0 }
+    if got.exit_code == 4 {
+      expect both_files() == found and got.stdout == ""
+    } else if got.exit_code != 0 {
+      expect got.exit_code == 1 and got.stdout == "" and got.stderr.contains("changed")
+      expect run_command("resume a").exit_code == 4
+    } else if read_file_bytes("a") != transposed() {
+      if journal is some(head) {
+        // It came after the job, which had given back its scratch space.
+        expect head.size == 3 * 4096
+        expect_refused("resume a", changed())
+      } else {
+        // It came before the job.
+        expect read_file_bytes("a")
+          == model.reordered([5, 7], [1, 0]).flat_map(cell => copy cells[3 * cell..][..3])
+      }
+    }
   })
 }
 

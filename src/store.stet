@@ -120,6 +120,15 @@ pub fn Store.work(edit self, path: Path, accepts_changes: Bool, max_batches: Siz
 
   claim io.create_new never called and io.rename never called and io.remove never called
 
+  // If this finishes the job, the file is read after its last write, and has to be as recorded.
+  claim before io.File.write_at(_, _, _) { digest_of never called }
+  claim if succeeds and @journal.is_finished() and not (old @journal).is_finished() {
+    if @journal.record.digest is some(saved) {
+      has_size(@file, plan.request.array)
+        and any digest_of(_, _) returned found { found.file == saved.file }
+    }
+  }
+
   @journal.settle(path)
   if accepts_changes { @accept_changes() }
   @advance(max_batches)
