@@ -1,30 +1,23 @@
 # Notes
 
 ## Open questions
-- **Should a run notice a write that another program makes to the file while it's going?** Rule 8
-  asks for that, but it would take a second read of the array, at the end, and only one is allowed.
-  That one has to come first, so that a refusal writes nothing. So such a run may say "finished",
-  even of a file that has grown, and it's the next `run` or `resume` that refuses the file. A run
-  could watch the file's size and time between batches. That would catch most such writes with no
-  read, but a `touch` would stop it too.
-- **Should new results be overwritten when a job stopped while it was writing a batch?** That batch
-  is written again, whatever is in its place. With the default limits, an array of up to about
-  126 MiB can be one batch. So if the simulation is run again after such a stop, `run` puts the old
-  results back and says "finished". Refusing that would also refuse a write that a power cut garbled,
-  against rule 9.
+None.
 
 ## Rules that must always hold
 1. Whenever I read a cell, before, during or after the job, I get the bytes that it began with,
    or those that I accepted.
 2. However the job is stopped, I can resume it, and the file ends up exactly in the order I asked for.
 3. The job never uses more memory or scratch space than I allowed, and my file never changes size.
-4. If no plan fits, or the job is refused for any other reason, my file is untouched.
+4. If no plan fits, or the job is refused for any other reason, my file and every journal are untouched.
 5. The job costs no more reads, writes and syncs than its preview said.
 6. Running a command twice, or two at once, never reorders my file twice.
 7. A journal whose bookkeeping is damaged, or that's beside the wrong file, is reported and not
-   acted on, unless I accept that file's cells.
+   acted on, unless I accept that file's cells. The exception is a batch that was being written when
+   the job stopped. It's written again over whatever is there, since rule 9 matters more.
 8. Unless I accept changes, `run` and `resume` say "finished" only when the file holds exactly my
-   cells in the order I asked for.
+   cells in the order I asked for. A cell that another program changes before the run's last read of
+   it is reported, or does no harm. A write to a place that this read has passed counts as one after
+   the job.
 9. No kill or power cut makes my own file look changed.
 
 ## Other rules
@@ -61,7 +54,11 @@
   backup, delete the journal by hand.
 - The preview's bounds are for a run with no stops, and are rounded up. Each resume checks the array
   again, with its padding, and may write one batch again. Its time is an estimate for a disk of
-  500 MB/s, with 0.1 ms for a request and 2 ms for a sync. The check has no say in which plan is chosen.
+  500 MB/s, with 0.1 ms for a request and 2 ms for a sync. The checks have no say in which plan is chosen.
+- A job's cells are those that its first read found, so a write to a place that this read hasn't
+  reached counts as one before the job. A job with no passes has no other read.
+- Once a run has made a journal or written a cell, a change that it finds is an error (exit code 1)
+  and not a refusal. So is another file that has taken the array's name by the end.
 - If another program cuts the file or the journal short during a run, a read that comes up short is
   an I/O error and not a refusal, since cells may have moved by then.
 - A change to a cell that overflows into the journal is refused, or accepted, like one in the file.

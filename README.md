@@ -35,7 +35,7 @@ of doubles become a time series for each location:
   command can't reorder the file twice.
 - `get` and `status` work while a run is going. To use `get` before a job has started, add `--shape`
   and `--cell`.
-- The exit code is 1 for an I/O error, 2 for a wrong argument, 3 if no plan fits, and 4 if the state
+- The exit code is 1 for an I/O error or a file that changed during a run, 2 for a wrong argument, 3 if no plan fits, and 4 if the state
   of the file or its journal rules the command out.
 
 ## If the file has holes
@@ -49,9 +49,11 @@ Either `run` with a larger `--scratch`, or fill them while no run is going. This
 A disk that compresses files looks the same, and there only a larger `--scratch` helps.
 
 ## If the file is changed
-`run` and `resume` read the array once before they write anything, and the preview counts that. If
-even one cell that the job needs isn't as the job left it, they refuse with exit code 4. It's fine to
-touch the file, or to copy it elsewhere with its journal.
+`run` and `resume` read the array once before they write anything. If even one cell that the job needs
+isn't as the job left it, they refuse with exit code 4. The one that writes the job's last batch reads
+the array again afterward. If its size or a cell is wrong then, it says that the file changed, prints
+no status and exits with 1, and the next is refused. The preview counts both reads. It's fine to touch
+the file, even during a run, or to copy it elsewhere with its journal.
 
 - If there are new results in a finished job's file, `forget` that job and run again.
 - If you put a backup in an unfinished job's place, delete the journal and run again.
@@ -67,9 +69,8 @@ These are the limits of the check:
 - If a job stopped while it was writing a batch, that batch is written again over whatever is in its
   place, and a small array may be all one batch. So before you put new results in an unfinished job's
   file, delete its journal.
-- A run doesn't notice if another program writes to the file while it's going, and may say
-  "finished". If that changed a cell, the next `run` or `resume` refuses it, even once the job is
-  finished. A change to a cell in the journal stops the run itself.
+- A write to a place that the last read has passed counts as one after the job. That run says
+  "finished", and it's the next `run` or `resume` that refuses the file.
 
 ## How it works
 The planner tries tiles of many shapes, and takes the cheapest that fits. **Page moves** around
@@ -96,9 +97,8 @@ Proved, for every shape, order and limit. No proof covers a crash, or says that 
   overflow that's kept in the journal. No write or resize takes the journal past its stated size,
   though for its cells and records that rests on a check at each write.
 - **A refusal changes nothing.** A command that's refused, finds no plan or has a wrong argument has
-  written, resized, created, renamed and removed nothing, and nor has `plan`, `status` or `get`. The
-  one exception is a refusal just after a new job's journal is made, as when another program gets in
-  then. That leaves the journal, but writes no cell. If there's no plan, `run` opens no file.
+  written, resized, created, renamed and removed nothing, and nor has `plan`, `status` or `get`. If
+  there's no plan, `run` opens no file.
 - **What's checked first.** No cell is written if the file is a link or has the wrong size, or until
   a pending batch has been checked. `run` doesn't go on with a job for another shape, cell or order,
   or one that's above its limits. Nor does a job with cells to move start or go on unless the file's
@@ -113,7 +113,8 @@ Proved, for every shape, order and limit. No proof covers a crash, or says that 
   that was begun earlier, and don't succeed, until the digest that they work out matches the
   journal's, if it has one. For an unfinished job, they work it out from every place that holds a
   cell or padding, apart from those that a pending batch has emptied, and from no other. A batch
-  empties only such places, and fills only free ones. That the saved digest keeps up with those
+  empties only such places, and fills only free ones. A run that writes the last batch of such a job
+  only succeeds if the file's size and digest are right after its last write. That the saved digest keeps up with those
   bytes, and shows a change to them, is only tested.
 - **What `get` prints.** It reads one whole cell for each index, and prints every byte that it read
   in hex, a line for each cell. That it reads them from the right places is only tested.
@@ -137,7 +138,7 @@ Only tested:
 - slow/large.sh tries the kills and the costs on files of up to 4.3 GiB.
 - After a stop of any kind, a changed cell is refused or does no harm, and an unchanged file goes on.
   Accepted cells stay as they were found. A job that the first version began still finishes.
-- A write to the journal's cells during a run stops it or does no harm.
+- A write to the file or to the journal's cells during a run is reported or does no harm.
 - Finding the journal that a renamed file left behind.
 - Runs, readers and `forget` that overlap, each refusal's message, and that a fair request isn't
   refused.

@@ -17,6 +17,7 @@ const syncs_per_job = 8
 pub data Cost { batches: i128, bytes_read: i128, bytes_written: i128, syncs: i128, seconds: F64 }
 
 // A run reads every cell once before it moves any. That may take in the spill, if it's a resume.
+// It reads them again after the last batch, if there are any batches.
 pub fn of(plan: Plan) -> Cost {
   // It allows for every batch that the passes can take, and every cell that those can move.
   spec moved = most_cells(plan.passes) * plan.request.array.cell_size
@@ -24,7 +25,8 @@ pub fn of(plan: Plan) -> Cost {
   claim result.bytes_read >= moved and result.bytes_written >= 2 * moved
 
   price = without_check(plan)
-  checked = plan.request.array.bytes() + plan.spill_bytes
+  reads = if plan.passes.is_empty() { 1 } else { 2 }
+  checked = reads * plan.request.array.bytes() + plan.spill_bytes
   Cost {
     ..price,
     bytes_read: price.bytes_read + checked,
@@ -32,7 +34,7 @@ pub fn of(plan: Plan) -> Cost {
   }
 }
 
-// Plans are compared by this, so that the check has no say in which is chosen.
+// Plans are compared by this, so that the checks have no say in which is chosen.
 pub fn without_check(plan: Plan) -> Cost {
   var batches: i128 = 0, bytes: i128 = 0, runs: i128 = 0
   for at, pass in plan.passes {

@@ -6,7 +6,7 @@ import ./plan { Plan }
 import ./planner { NoPlanFits }
 import ./refusal { Refusal }
 import ./request { Array, Request }
-import ./store { Store }
+import ./store { ChangedDuringRun, Store }
 
 pub data Status { plan: Plan, record: Record }
 
@@ -75,7 +75,7 @@ fn run_plan(path: Path, plan: Plan, max_batches: Size?) -> Status {
 
   check_not_renamed(path, file)
   begin(path, file, plan)
-  proceed(path, file, :just_read, plan.request.limits.scratch, max_batches)
+  proceed(path, file, :just_read, none, max_batches) catch Refusal(_) { fail ChangedDuringRun {} }
 }
 
 pub fn resume(path: Path, max_batches: Size?, accepts_changes: Bool = false) -> Status {

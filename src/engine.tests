@@ -70,7 +70,7 @@ test "a job reorders its file, within its limits and its preview" (
 }
 
 // The array is much larger than the journal's head, so that the preview has no slack to hide it in.
-test "a run or a resume reads the array just once more, as its preview says" {
+test "a run or a resume reads the array just once before and once after, as its preview says" {
   array = Array { shape: [3, 2], cell_size: 50_000 }
   request = Request { array, order: [1, 0], limits: Limits { memory: 1 << 30, scratch: 1 << 30 } }
   io.save("a", List.filled(array.bytes(), u8(1)))
@@ -80,7 +80,20 @@ test "a run or a resume reads the array just once more, as its preview says" {
   earlier = bytes_read()
   chosen = run("a", request, none).plan
   expect bytes_read() - earlier <= cost.of(chosen).bytes_read
-  expect cost.of(chosen).bytes_read == cost.without_check(chosen).bytes_read + array.bytes()
+  expect cost.of(chosen).bytes_read == cost.without_check(chosen).bytes_read + 2 * array.bytes()
+}
+
+test "a run that doesn't write a last batch reads the array just once" {
+  array = Array { shape: [3, 2], cell_size: 50_000 }
+  limits = Limits { memory: 1 << 30, scratch: 1 << 30 }
+  request = Request { array, order: each([1, 0], [0, 1]), limits }
+  io.save("a", List.filled(array.bytes(), u8(1)))
+  if each(false, true) { _ = run("a", request, none) }
+
+  earlier = bytes_read()
+  chosen = run("a", request, 0).plan
+  expect (bytes_read() - earlier) / array.bytes() == 1
+  if chosen.passes.is_empty() { expect cost.of(chosen).bytes_read < 2 * array.bytes() }
 }
 
 test "a job goes on if it's touched, or copied elsewhere with its journal" {

@@ -9,7 +9,7 @@ import ./planner { NoPlanFits }
 import ./refusal { Refusal }
 import ./report
 import ./request { Array, Limits, Request }
-import ./store { Store }
+import ./store { ChangedDuringRun, Store }
 
 // Only these three functions change anything on the disk.
 claim never uses files except [
@@ -178,6 +178,8 @@ fn main() -> u8 {
   output = perform(command) catch e {
     return match e {
       io.Error(error) => complain(1, error.unquoted())
+      ChangedDuringRun(_) =>
+        complain(1, "the file changed during the run, so its cells may be wrong")
       Misuse(misuse) => complain(2, misuse.message)
       NoPlanFits(least) => complain(
         3,

@@ -44,10 +44,10 @@ test "a preview lists the passes and the cost" with scenarios {
       "pass 5   trim 99992 rows from 100004 to 100003 cells",
       "memory   232.8 MiB of 256.0 MiB",
       "scratch  115.9 MiB of 128.0 MiB",
-      "reads    at most 447.1 GiB",
+      "reads    at most 521.6 GiB",
       "writes   at most 745.3 GiB",
       "batches  at most 3337, with 23367 syncs",
-      "time     about 61 minutes on a modest SSD",
+      "time     about 63 minutes on a modest SSD",
     ]
   })
 }
@@ -418,25 +418,24 @@ test "a write that another program makes during a run isn't called finished" wit
   })
 }
 
-type Intrusion = touch | flip_first | flip_middle | grow | cut | replace
+type Intrusion = touch | flip_first | flip_middle | grow | cut | replace | replace_and_keep
 
 fn Intrusion.make(self) {
-  main_host().edit_disk(disk => {
-    var bytes = copy disk.files["a"]
-    match self {
-      :touch => {}
-      :flip_first => bytes[3] ^= 1
-      :flip_middle => bytes[50] ^= 1
-      :grow => bytes.push(0)
-      :cut => bytes.truncate(50)
-      :replace => {
-        bytes.reverse()
-        _ = disk.files.swap_remove("a")
-      }
+  var bytes = read_file_bytes("a") else panic("it's there")
+  match self {
+    :touch => {}
+    :flip_first => bytes[3] ^= 1
+    :flip_middle => bytes[50] ^= 1
+    :grow => bytes.push(0)
+    :cut => bytes.truncate(50)
+    :replace | :replace_and_keep => {
+      write_file("new", bytes.reversed())
+      if self is :replace_and_keep { rename("a", "backup") }
+      return rename("new", "a")
     }
+  }
 
-    disk.write_file("a", bytes)
-  })
+  write_file("a", bytes)
 }
 
 fn both_files() -> (List<u8>?, List<u8>?) { (read_file_bytes("a"), read_file_bytes("a.transpose")) }
@@ -465,7 +464,10 @@ test "whenever another program changes the file in a run, that's reported or doe
     if got.exit_code == 4 {
       expect both_files() == found and got.stdout == ""
     } else if got.exit_code != 0 {
-      expect got.exit_code == 1 and got.stdout == "" and got.stderr.contains("changed")
+      // A sync fails once its file has no name, and a read fails if its file has been cut.
+      expect got == changed_during_run()
+        or (intrusion is :replace and got == refused(1, "a: no such file or folder"))
+        or (intrusion is :cut and got == refused(1, "a: it has changed since it was read"))
       expect run_command("resume a").exit_code == 4
     } else if read_file_bytes("a") != transposed() {
       if journal is some(head) {
@@ -481,9 +483,9 @@ test "whenever another program changes the file in a run, that's reported or doe
   })
 }
 
-fn rename(from: Str, to: Str) {
+fn rename(from: Path, to: Path) {
   main_host().edit_disk(disk => {
-    disk.files[to] = disk.files.swap_remove(from) else panic("it's there")
+    with Fs = edit disk { expect Fs.rename(:path(from), :path(to)) is :done }
   })
 }
 

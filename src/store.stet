@@ -21,6 +21,9 @@ pub type Store {
     is_next_batch(@journal.plan, @journal.record.progress, batch)
   }
 
+// Another program got in after this run had begun to write, so it's too late for a refusal.
+pub data ChangedDuringRun {}
+
 // Whether this batch is a sound step from there, if a job could have got that far.
 spec fn is_next_batch(plan: Plan, progress: Progress, batch: Batch) -> Bool {
   opaque
@@ -45,11 +48,13 @@ pub fn fingerprint(file: io.File, array: Array) -> u64 {
 
 // The digest for a job that hasn't moved a cell yet, or has finished.
 pub fn digest_of(file: io.File, plan: Plan) -> Digest {
-  var digest = Digest {}, at = 0
-  file.read_with(max_bytes: plan.request.array.bytes(), piece => {
+  end = plan.request.array.bytes()
+  var digest = Digest {}, buffer = List.filled(min(piece_bytes, end), u8(0))
+  for at in 0..end by buffer.size {
+    edit piece = buffer[..min(buffer.size, end - at)]
+    read_file(file, at, edit piece)
     digest.toggle(plan, at, piece)
-    at += piece.size
-  })
+  }
 
   digest
 }
@@ -129,9 +134,20 @@ pub fn Store.work(edit self, path: Path, accepts_changes: Bool, max_batches: Siz
     }
   }
 
+  was_finished = @journal.is_finished()
   @journal.settle(path)
   if accepts_changes { @accept_changes() }
   @advance(max_batches)
+  if @journal.is_finished() and not was_finished { @check_result(path) }
+}
+
+// Fails if another program wrote to the file during the job, or put another file in its place.
+fn Store.check_result(self, path: Path) {
+  if @journal.record.digest is none { return }
+
+  @check_cells() catch Refusal(_) { fail ChangedDuringRun {} }
+  is_replaced = io.stat(path) is some(named) and not named.is_same_file(@file.stat())
+  if is_replaced or @file.size() != @journal.plan.request.array.bytes() { fail ChangedDuringRun {} }
 }
 
 // Records an unfinished job's cells as they now are. The journal has to have been settled.

@@ -5,6 +5,7 @@ Each cell holds its own number. Cells are read back while the job runs and after
 the memory and the journal are watched throughout. With --large, the files take gigabytes.
 """
 import array
+import fcntl
 import itertools
 import math
 import os
@@ -101,6 +102,26 @@ def try_job(shape, order, memory, scratch):
     print(f"{commas(shape)}: {kills} kills, and {peak / MIB:.1f} of {memory / MIB:.0f} MiB of memory")
 
 
+def try_intrusion(intrude, exit_code, message):
+    """Holds up a run as a reader would, and calls `intrude` on its file meanwhile."""
+    with open("a", "wb") as file:
+        file.write(rng.randbytes(3001 * 2999))
+
+    command = [PROGRAM, "run", "a", *"--shape 3001,2999 --cell 1 --order 1,0 --scratch 256K".split()]
+    with subprocess.Popen(command, stdout=subprocess.PIPE, stderr=subprocess.STDOUT) as process:
+        while process.poll() is None and not os.path.exists("a.transpose"):
+            time.sleep(0.001)
+        with open("a.transpose") as journal, open("a", "r+b") as file:
+            fcntl.flock(journal, fcntl.LOCK_SH)
+            intrude(file.fileno())
+        output = process.communicate()[0].decode()
+
+    assert process.returncode == exit_code and output.endswith(message), output
+    assert subprocess.run(command, capture_output=True).returncode == (4 if exit_code else 0)
+    for name in ["a", "a.transpose"]:
+        os.remove(name)
+
+
 if sys.argv[1:] == ["--large"]:
     try_job([20011, 19997], [1, 0], 256 * MIB, 128 * MIB)
     try_job([8760, 256, 256], [1, 2, 0], 64 * MIB, 32 * MIB)
@@ -111,6 +132,9 @@ else:
     try_job([31, 37, 41, 101], [3, 1, 0, 2], 5 * MIB, 8 * MIB)
     try_job([3, 2, 1000003], [1, 0, 2], 6 * MIB, 8 * MIB)
     try_job([509, 503], [1, 0], 5 * MIB, 16384)
+
+    try_intrusion(os.utime, 0, "state    finished\n")
+    try_intrusion(lambda file: os.pwrite(file, b"0123456789", 4_000_000), 1, "its cells may be wrong\n")
 
     # A new job looks through its folder, whose names take more than its memory.
     for number in range(30_000):
