@@ -475,6 +475,20 @@ const padded_job = Job {
   spacing: 1,
 }
 
+test "the same write, made twice in one run, isn't called finished" {
+  io.save("a", List.filled(35, u8(0)))
+  _ = run_plan("a", padded_job.plan(), 0)
+  {
+    var opened = store.open(own("a"), journal.open_to_write("a") else panic("it began"))
+    Fs.files["a"][20] = 1
+    while Fs.files["a"][20] == 1 { opened.work("a", false, 1) }
+    Fs.files["a"][20] = 1
+    expect opened.work("a", false, none) fails ChangedDuringRun {}
+  }
+
+  expect_untouched(() => { expect resume("a", none) fails Refusal.wrong_file })
+}
+
 test "changes to padding that were accepted don't make the finished file look changed" {
   padded_job.start(:pause(10 * each(0..8)))
   chosen = padded_job.plan()
