@@ -446,6 +446,42 @@ test "whatever is done to the journal's cells during a run, it stops or it ends 
   }
 }
 
+// A bit that's flipped in one of a few neighboring bytes, after some more batches.
+data Flip { batches: Side, offset: Side }
+
+type Flips = List<Flip> where it.size <= 6
+
+test "however often a run's file is written to, that's reported or it ends with the right cells" (
+  job: Job,
+  stop: Stop,
+  at: u16,
+  flips: Flips,
+  is_resumed: Bool,
+) {
+  job.start(stop)
+  {
+    var opened = store.open(own("a"), journal.open_to_write("a") else panic("it began"))
+    for flip in flips {
+      opened.work("a", false, flip.batches - 1)
+      if opened.journal.is_finished() { break }
+      Fs.files["a"][(Int(at) + flip.offset) % Fs.files["a"].size] ^= 1
+    }
+
+    if is_resumed {
+      _ = take opened
+      _ = resume("a", none)
+    } else {
+      opened.work("a", false, none)
+    }
+  } catch e {
+    expect e is ChangedDuringRun(_) | Refusal(:wrong_file)
+    expect_untouched(() => { expect resume("a", none) fails Refusal.wrong_file })
+    return
+  }
+
+  expect Fs.files["a"] == job.reordered()
+}
+
 test "accepted cells stay as they were found, and need no accepting again" (
   job: Job,
   stop: Stop,
