@@ -1,7 +1,10 @@
 # Notes
 
 ## Open questions
-None.
+- **Is the digest alone enough for a job whose changes were accepted?** Such a job has no tally, and
+  nor has one that an earlier version began. There, two writes in one run that flip the same bits at
+  the same place can hide each other, against rule 8. Working out a new tally from half-moved cells
+  would take a read for each cell.
 
 ## Rules that must always hold
 1. Whenever I read a cell, before, during or after the job, I get the bytes that it began with,

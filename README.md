@@ -65,7 +65,9 @@ These are the limits of the check:
 - `get` and `status` only go by the file's size and a few dozen sampled cells, so that they're quick.
   On a changed file that agrees on those, they may print changed cells or say "finished".
 - A job that was begun by the first version, whose journal has no digest, is only checked that way by
-  any command. That version can't read a journal once this one has written to it.
+  any command. No earlier version can read a journal once this one has written to it.
+- A job that any earlier version began, or whose changes were accepted, has no tally (see below). It
+  can miss two writes in one run that flip the same bits at the same place.
 - If a job stopped while it was writing a batch, that batch is written again over whatever is in its
   place, and a small array may be all one batch. So before you put new results in an unfinished job's
   file, delete its journal.
@@ -82,6 +84,8 @@ that would move nothing is left out.
 Each batch of a pass goes to the journal before it overwrites anything, so a pass writes the data
 twice. A few numbers record the progress, and any cell's place is worked out from them. Beside them
 is a digest of the cells that the job still needs, which each batch updates from the bytes in hand.
+There's also a tally, which hashes each original cell with the place where it belongs. The finished
+file has to match both.
 
 ## What's proved, and what's tested
 Proved, for every shape, order and limit. No proof covers a crash, or says that a run won't panic.
@@ -114,7 +118,7 @@ Proved, for every shape, order and limit. No proof covers a crash, or says that 
   journal's, if it has one. For an unfinished job, they work it out from every place that holds a
   cell or padding, apart from those that a pending batch has emptied, and from no other. A batch
   empties only such places, and fills only free ones. A run that writes the last batch of such a job
-  only succeeds if the file's size and digest are right after its last write. That the saved digest keeps up with those
+  only succeeds if the file's size, digest and any tally match after its last write. That the saved digest keeps up with those
   bytes, and shows a change to them, is only tested.
 - **What `get` prints.** It reads one whole cell for each index, and prints every byte that it read
   in hex, a line for each cell. That it reads them from the right places is only tested.
@@ -137,11 +141,11 @@ Only tested:
   them with strace, and is skipped without it.
 - slow/large.sh tries the kills and the costs on files of up to 4.3 GiB.
 - After a stop of any kind, a changed cell is refused or does no harm, and an unchanged file goes on.
-  Accepted cells stay as they were found. A job that the first version began still finishes.
+  Accepted cells stay as they were found. A job that an earlier version began still finishes.
 - A write to the file or to the journal's cells during a run is reported or does no harm.
 - Finding the journal that a renamed file left behind.
 - Runs, readers and `forget` that overlap, each refusal's message, and that a fair request isn't
   refused.
 
 A damaged description, record or pending batch is found by its checksum, and a changed cell by the
-digest, which is a 64-bit CRC. It catches accidents, but someone could forge a match.
+digest, which is a 64-bit CRC, or the 64-bit tally. They catch accidents, but someone could forge a match.

@@ -242,7 +242,10 @@ fn begin(path: Path, file: io.File, plan: Plan) {
   file.sync()
 
   if not plan.passes.is_empty() { check_holes(file, plan, plan.request.limits.scratch) }
-  journal.create(path, plan, store.fingerprint(file, array), store.digest_of(file, plan))
+
+  fingerprint = store.fingerprint(file, array)
+  found = store.checksums_of(file, plan, is_finished: false)
+  journal.create(path, plan, fingerprint, found.digest, found.tally)
 }
 
 // Moving cells into a hole takes more of the disk.

@@ -34,6 +34,9 @@ pub data Record {
   // Of the occupied places, apart from a pending batch's sources. So it covers nothing that a crash
   // could tear. A job that was begun before there were digests has none.
   digest: Digest? = none,
+  // Of the cells that the job began with. It has none if it was begun before there were tallies, or
+  // once changes have been accepted.
+  tally: u64? = none,
 }
 
 Description is Bytes { is_saved = true }
@@ -62,7 +65,7 @@ pub spec fn is_name_free(array: Path) -> Bool {
 }
 
 // The journal appears whole or not at all. It holds cells, so it gets the array's permissions.
-pub fn create(array: Path, plan: Plan, fingerprint: u64, digest: Digest) {
+pub fn create(array: Path, plan: Plan, fingerprint: u64, digest: Digest, tally: u64) {
   // It touches only the draft, and then the journal's name.
   claim before io.remove(removed, _) { removed == draft_for(array) }
   claim before io.create_new(created, _) { created == draft_for(array) }
@@ -72,7 +75,7 @@ pub fn create(array: Path, plan: Plan, fingerprint: u64, digest: Digest) {
 
   draft = draft_for(array)
   io.remove(draft, durable: false)
-  write_draft(io.create_new(draft, replacing: array), plan, fingerprint, digest) catch e {
+  write_draft(io.create_new(draft, replacing: array), plan, fingerprint, digest, tally) catch e {
     io.remove(draft, durable: false)
     fail e
   }
@@ -80,14 +83,14 @@ pub fn create(array: Path, plan: Plan, fingerprint: u64, digest: Digest) {
   io.rename(draft, path_for(array))
 }
 
-fn write_draft(take file: io.File, plan: Plan, fingerprint: u64, digest: Digest) {
+fn write_draft(take file: io.File, plan: Plan, fingerprint: u64, digest: Digest, tally: u64) {
   claim before io.File.write_at(written, at, data) {
     written.name == file.name and is_within(at, data, 0, plan.journal_bytes())
   }
 
   description = bytes.encode(Description { request: plan.request, tiling: plan.tiling })
   room = plan.description_bytes() - magic.size
-  record = Record { progress: Progress {}, pending: none, fingerprint, digest }
+  record = Record { progress: Progress {}, pending: none, fingerprint, digest, tally }
   block = seal(bytes.encode(record), xxh.xxh64(description), block_bytes)
   head = concat([magic, seal(description, 0, room), block, block])
   file.write_at(0, head)

@@ -19,12 +19,12 @@ fn sample_plan() -> Plan {
 fn reopen() -> Journal { open_to_write("a") else panic("it was created") }
 
 fn created() -> Journal {
-  create("a", sample_plan(), 0, Digest {})
+  create("a", sample_plan(), 0, Digest {}, 0)
   reopen()
 }
 
 fn record_of(pass: Size) -> Record {
-  Record { progress: Progress { pass }, pending: none, fingerprint: 0, digest: Digest {} }
+  Record { progress: Progress { pass }, pending: none, fingerprint: 0, digest: Digest {}, tally: 0 }
 }
 
 fn flip(at: Int) { Fs.files["a.transpose"][at] ^= 1 }
@@ -43,7 +43,7 @@ test "a journal has its full size at once, and reads back" {
 
 test "a disk with no room for the journal is left as it was" {
   Fs.free_bytes = sample_plan().journal_bytes() - 1
-  expect create("a", sample_plan(), 0, Digest {}) fails io.Error { reason: :full, .. }
+  expect create("a", sample_plan(), 0, Digest {}, 0) fails io.Error { reason: :full, .. }
   expect Fs.files.keys() == ["a"]
 }
 

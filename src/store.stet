@@ -7,6 +7,7 @@ import ./plan { Plan, Progress, base_memory }
 import ./refusal { Refusal }
 import ./request { Array }
 import ./samples { Samples }
+import ./tally { Tally }
 
 // Cells are checked in pieces of this size, which the plan's fixed allowance of memory covers.
 const piece_bytes = 128 << 10
@@ -46,17 +47,29 @@ pub fn fingerprint(file: io.File, array: Array) -> u64 {
     .fingerprint()
 }
 
-// The digest for a job that hasn't moved a cell yet, or has finished.
-pub fn digest_of(file: io.File, plan: Plan) -> Digest {
+pub data Checksums { digest: Digest, tally: u64 }
+
+// Reads the file of a job that hasn't moved a cell yet, or has finished.
+pub fn checksums_of(file: io.File, plan: Plan, is_finished: Bool) -> Checksums {
   end = plan.request.array.bytes()
-  var digest = Digest {}, buffer = List.filled(min(piece_bytes, end), u8(0))
+  var digest = Digest {}, tally = Tally(plan.request, is_finished)
+  var buffer = List.filled(min(piece_bytes - piece_bytes % tally.width, end), u8(0))
   for at in 0..end by buffer.size {
     edit piece = buffer[..min(buffer.size, end - at)]
     read_file(file, at, edit piece)
     digest.toggle(plan, at, piece)
+    tally.add(piece)
   }
 
-  digest
+  Checksums { digest, tally: tally.sum }
+}
+
+// Whether the whole file was read, and found to be as a finished job's record says.
+spec fn is_as_recorded(record: Record) -> Bool {
+  any checksums_of(_, _, _) returned found {
+    (record.digest is some(saved) and found.digest.file == saved.file)
+      and if record.tally is some(tally) { found.tally == tally }
+  }
 }
 
 // Checks that the two belong together, but only by samples. It writes nothing.
@@ -91,7 +104,7 @@ pub fn Store.check_cells(self) {
   claim io.File.write_at never called
   claim if succeeds and @journal.record.digest is some(saved) {
     if @journal.is_finished() {
-      any digest_of(_, _) returned found { found.file == saved.file }
+      is_as_recorded(@journal.record)
     } else {
       Store.read_digest returned saved
     }
@@ -99,7 +112,8 @@ pub fn Store.check_cells(self) {
 
   expected = @journal.record.digest else return
   is_same = if @journal.is_finished() {
-    digest_of(@file, @journal.plan).file == expected.file
+    found = checksums_of(@file, @journal.plan, is_finished: true)
+    found.digest.file == expected.file and found.tally == (@journal.record.tally else found.tally)
   } else {
     @read_digest() == expected
   }
@@ -126,12 +140,10 @@ pub fn Store.work(edit self, path: Path, accepts_changes: Bool, max_batches: Siz
   claim io.create_new never called and io.rename never called and io.remove never called
 
   // If this finishes the job, the file is read after its last write, and has to be as recorded.
-  claim before io.File.write_at(_, _, _) { digest_of never called }
+  claim before io.File.write_at(_, _, _) { checksums_of never called }
   claim if succeeds and @journal.is_finished() and not (old @journal).is_finished() {
-    if @journal.record.digest is some(saved) {
-      has_size(@file, plan.request.array)
-        and any digest_of(_, _) returned found { found.file == saved.file }
-    }
+    @journal.record.digest is none
+      or (has_size(@file, plan.request.array) and is_as_recorded(@journal.record))
   }
 
   was_finished = @journal.is_finished()
@@ -169,7 +181,7 @@ fn Store.accept_changes(edit self) {
   @journal.sync_spill()
   record = @journal.record
   digest = record.digest.map(_ => @read_digest())
-  @journal.commit(Record { ..record, fingerprint: @samples.fingerprint(), digest })
+  @journal.commit(Record { ..record, fingerprint: @samples.fingerprint(), digest, tally: none })
 }
 
 // Whether an unfinished job will read this place again, before it writes there.
@@ -357,7 +369,7 @@ fn Store.stage_next(edit self, edit input: [u8], edit output: [u8]) -> Batch {
   @samples.note_write(batch.targets, cells)
   checksum = @journal.save_batch(cells)
   @journal.commit(Record {
-    progress,
+    ..@journal.record,
     pending: checksum,
     fingerprint: @samples.fingerprint(),
     digest,

@@ -34,7 +34,8 @@ fn original(array: Array) -> List<u8> {
 fn begin(plan: Plan) {
   io.save("a", original(plan.request.array))
   file = io.open("a")
-  journal.create("a", plan, fingerprint(file, plan.request.array), digest_of(file, plan))
+  found = checksums_of(file, plan, is_finished: false)
+  journal.create("a", plan, fingerprint(file, plan.request.array), found.digest, found.tally)
 }
 
 fn resume(max_batches: Size? = none) -> Bool {
@@ -228,17 +229,21 @@ test "a journal that's cut short while a run is going is an error, and not a ref
 }
 
 data FirstRecord { progress: Progress, pending: u64?, fingerprint: u64 }
+data SecondRecord { progress: Progress, pending: u64?, fingerprint: u64, digest: Digest? }
 
 FirstRecord is Bytes
+SecondRecord is Bytes
 
-// Rewrites both records as the first version wrote them, with no digest.
-fn write_first_version() {
-  record = (journal.open_to_read("a") else panic("it began")).record
-  contents = bytes.encode(FirstRecord {
-    progress: record.progress,
-    pending: record.pending,
-    fingerprint: record.fingerprint,
-  })
+// Rewrites both records as an earlier version wrote them. The first had no digest, and the second
+// had no tally.
+fn write_version(version: Int) {
+  Record { progress, pending, fingerprint: sampled, digest, .. } =
+    (journal.open_to_read("a") else panic("it began")).record
+  contents = if version == 1 {
+    bytes.encode(FirstRecord { progress, pending, fingerprint: sampled })
+  } else {
+    bytes.encode(SecondRecord { progress, pending, fingerprint: sampled, digest })
+  }
 
   file = io.open_to_write("a.transpose", create: false)
   var block = List<u8>()
@@ -252,19 +257,19 @@ fn write_first_version() {
 // If a number here changes, a job that an earlier build began can't be resumed by this one. Keep
 // the old behavior for such jobs, or give the journal's first line a new number.
 test "the file and the journal are the same at each stage as in earlier versions" {
-  is_first_version = each(true, false)
+  (version, expected) =
+    each((1, u64(11990949886645267251)), (2, 7580555455300503549), (3, 14205972020388815430))
   chosen = five_passes()
   begin(chosen)
-  if is_first_version { write_first_version() }
+  if version < 3 { write_version(version) }
   var stages = xxh.Xxh64.new()
   while not resume(1) {
-    if is_first_version { write_first_version() }
+    if version < 3 { write_version(version) }
     stages.add(Fs.files["a"])
     stages.add(Fs.files["a.transpose"])
   }
 
-  expect stages.digest()
-    == if is_first_version { 11990949886645267251 } else { 7580555455300503549 }
+  expect stages.digest() == expected
   expect_reordered(chosen.request)
 }
 
@@ -274,7 +279,7 @@ test "a job that the first version began goes on from any stop, and is checked b
   Disk.power_loss_after = 20 * each(0..=max_changes / 20)
   _ = resume() catch io.Error(_) { false }
   Disk.restart(1)
-  write_first_version()
+  write_version(1)
   expect resume() and resume()
   expect_reordered(chosen.request)
 
@@ -286,7 +291,7 @@ test "changes can be accepted in a job that the first version began" {
   chosen = five_passes()
   array = chosen.request.array
   begin(chosen)
-  write_first_version()
+  write_version(1)
   Fs.files["a"].fill(9)
   expect resume() fails Refusal.wrong_file
 
@@ -296,4 +301,20 @@ test "changes can be accepted in a job that the first version began" {
   ).accept_changes()
   expect resume()
   expect every_cell(array) == List.filled(array.bytes(), u8(9))
+}
+
+test "a run that finishes an earlier version's job checks the result by its digest, if it has one" {
+  version = each(1, 2)
+  is_changed = each(false, true)
+  begin(five_passes())
+  write_version(version)
+  var store =
+    open(io.open_to_write("a", create: false), journal.open_to_write("a") else panic("it began"))
+  store.work("a", false, 3)
+  if is_changed { Fs.files["a"].fill(9) }
+  if is_changed and version == 2 {
+    expect store.work("a", false, none) fails ChangedDuringRun {}
+  } else {
+    expect store.work("a", false, none) succeeds
+  }
 }
