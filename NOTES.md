@@ -3,15 +3,16 @@
 ## Open questions
 - **Is the digest alone enough for a job whose changes were accepted?** Such a job has no tally, and
   nor has one that an earlier version began. There, two writes in one run that flip the same bits at
-  the same place can hide each other, against rule 8. Working out a new tally from half-moved cells
-  would take a read for each cell.
+  the same place can hide each other, though rule 8 says that they're reported. Working out a new
+  tally from half-moved cells would take a read for each cell.
 
 ## Rules that must always hold
 1. Whenever I read a cell, before, during or after the job, I get the bytes that it began with,
    or those that I accepted.
 2. However the job is stopped, I can resume it, and the file ends up exactly in the order I asked for.
 3. The job never uses more memory or scratch space than I allowed, and my file never changes size.
-4. If no plan fits, or the job is refused for any other reason, my file and every journal are untouched.
+4. If no plan fits, or the job is refused for any other reason, my file and every journal are
+   untouched.
 5. The job costs no more reads, writes and syncs than its preview said.
 6. Running a command twice, or two at once, never reorders my file twice.
 7. A journal whose bookkeeping is damaged, or that's beside the wrong file, is reported and not
@@ -57,7 +58,8 @@
   backup, delete the journal by hand.
 - The preview's bounds are for a run with no stops, and are rounded up. Each resume checks the array
   again, with its padding, and may write one batch again. Its time is an estimate for a disk of
-  500 MB/s, with 0.1 ms for a request and 2 ms for a sync. The checks have no say in which plan is chosen.
+  500 MB/s, with 0.1 ms for a request and 2 ms for a sync. The checks have no say in which plan is
+  chosen.
 - A job's cells are those that its first read found, so a write to a place that this read hasn't
   reached counts as one before the job. A job with no passes has no other read.
 - Once a run has made a journal or written a cell, a change that it finds is an error (exit code 1)
@@ -68,6 +70,5 @@
   So is a change to padding that's still to be moved. If the journal's cells are changed during a
   run, that run stops with an I/O error before it finishes, and the next is refused. To be sure of
   that, a job whose padding was changed and accepted reads what's left of it once more.
-- If a job stopped while it was writing a batch, that batch is written again from the journal. A
-  change to the bytes that it overwrites passes and is lost, even with `--accept-changes`.
+- A change to the bytes that an interrupted batch overwrites is lost, even with `--accept-changes`.
 - A job that has no digest is checked by samples to its end, even after `--accept-changes`.

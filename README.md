@@ -35,8 +35,8 @@ of doubles become a time series for each location:
   command can't reorder the file twice.
 - `get` and `status` work while a run is going. To use `get` before a job has started, add `--shape`
   and `--cell`.
-- The exit code is 1 for an I/O error or a file that changed during a run, 2 for a wrong argument, 3 if no plan fits, and 4 if the state
-  of the file or its journal rules the command out.
+- The exit code is 1 for an I/O error or a file that changed during a run, 2 for a wrong argument,
+  3 if no plan fits, and 4 if the state of the file or its journal rules the command out.
 
 ## If the file has holes
 Moving cells into a sparse file's holes takes more of the disk. So they count against `--scratch`,
@@ -61,7 +61,7 @@ the file, even during a run, or to copy it elsewhere with its journal.
   as they now are, and later commands don't need the flag. It repairs nothing, it excuses no wrong
   size or damaged journal, and it makes no difference to a finished job.
 
-These are the limits of the check:
+These are the limits of the checks:
 - `get` and `status` only go by the file's size and a few dozen sampled cells, so that they're quick.
   On a changed file that agrees on those, they may print changed cells or say "finished".
 - A job that was begun by the first version, whose journal has no digest, is only checked that way by
@@ -117,14 +117,15 @@ Proved, for every shape, order and limit. No proof covers a crash, or says that 
   that was begun earlier, and don't succeed, until the digest that they work out matches the
   journal's, if it has one. For an unfinished job, they work it out from every place that holds a
   cell or padding, apart from those that a pending batch has emptied, and from no other. A batch
-  empties only such places, and fills only free ones. A run that writes the last batch of such a job
-  only succeeds if the file's size, digest and any tally match after its last write. That the saved digest keeps up with those
-  bytes, and shows a change to them, is only tested.
+  empties only such places, and fills only free ones. If a job has a digest, the run that writes its
+  last batch only succeeds if the size, the digest and any tally that it finds after its last write
+  are the expected ones. That the saved digest keeps up with the cells, and that it and the tally
+  show a change to them, is only tested.
 - **What `get` prints.** It reads one whole cell for each index, and prints every byte that it read
   in hex, a line for each cell. That it reads them from the right places is only tested.
 - **The preview.** No pass takes more batches, or moves more cells, than the preview allows for, and
   saving and applying a batch takes at most seven syncs. The totals, with the journal's records and
-  the check, are only tested.
+  the checks, are only tested.
 
 The claims are in the modules that they're about, and those for the whole program are in
 src/main.stet. src/layout.stet, src/passes_spec.stet and src/plan_spec.stet define their terms, and
@@ -142,7 +143,8 @@ Only tested:
 - slow/large.sh tries the kills and the costs on files of up to 4.3 GiB.
 - After a stop of any kind, a changed cell is refused or does no harm, and an unchanged file goes on.
   Accepted cells stay as they were found. A job that an earlier version began still finishes.
-- A write to the file or to the journal's cells during a run is reported or does no harm.
+- Within the limits above, writes to the file or to the journal's cells during a run are reported or
+  do no harm, and a `touch` stops nothing.
 - Finding the journal that a renamed file left behind.
 - Runs, readers and `forget` that overlap, each refusal's message, and that a fair request isn't
   refused.
