@@ -25,7 +25,7 @@ pub spec fn changed_nothing() -> Bool {
 spec fn has_room(file: io.File, plan: Plan, scratch: Int) -> Bool {
   any file_details.metadata_of<io.File>(measured) returned found {
     identical(measured, file)
-      and plan.request.array.bytes() + plan.journal_bytes() <= 512 * found.blocks + scratch
+      and plan.request.array.file_bytes() + plan.journal_bytes() <= 512 * found.blocks + scratch
   }
 }
 
@@ -126,11 +126,11 @@ pub fn read_cells(path: Path, stated: read Array?, indexes: [List<Size>]) -> Lis
   if not io.exists(journal.path_for(path)) {
     check_not_renamed(path, file)
     array = stated else fail Refusal.no_job
-    if file.size() != array.bytes() { fail Refusal.wrong_size }
+    check_size(file, array)
     cells = gather(
       array,
       indexes,
-      (cell, edit into) => store.read_file(file, cell * array.cell_size, edit into),
+      (cell, edit into) => store.read_file(file, array, cell * array.cell_size, edit into),
     )
 
     // A job that started meanwhile may have moved them, and may even have been forgotten by now.
@@ -144,7 +144,10 @@ pub fn read_cells(path: Path, stated: read Array?, indexes: [List<Size>]) -> Lis
 
   opened = store.open(file, journal.open_to_read(path) else fail Refusal.no_job)
   array = opened.journal.plan.request.array
-  if stated is some(other) and other != array { fail Refusal.other_shape }
+  if stated is some(other) and other != array {
+    fail if other.header == array.header { Refusal.other_shape } else { Refusal.other_header }
+  }
+
   cells = gather(array, indexes, (cell, edit into) => opened.read_cell(cell, edit into))
 
   // The journal's lock only holds up its own job, and not one that starts once that's forgotten.
@@ -236,7 +239,7 @@ fn begin(path: Path, file: io.File, plan: Plan) {
   }
 
   array = plan.request.array
-  if file.size() != array.bytes() { fail Refusal.wrong_size }
+  check_size(file, array)
 
   // Whoever wrote the cells may not have synced them.
   file.sync()
@@ -248,9 +251,14 @@ fn begin(path: Path, file: io.File, plan: Plan) {
   journal.create(path, plan, fingerprint, found.digest, found.tally)
 }
 
+fn check_size(file: io.File, array: Array) {
+  if file.size() == array.file_bytes() { return }
+  fail if array.header is none { Refusal.wrong_size } else { Refusal.wrong_size_with_header }
+}
+
 // Moving cells into a hole takes more of the disk.
 fn check_holes(file: io.File, plan: Plan, scratch: Size) {
-  holes = plan.request.array.bytes() - 512 * file_details.metadata_of(file).blocks
+  holes = plan.request.array.file_bytes() - 512 * file_details.metadata_of(file).blocks
   if holes > scratch - plan.journal_bytes() { fail Refusal.sparse(holes) }
 }
 

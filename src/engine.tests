@@ -3,7 +3,7 @@ import ./cost
 import ./model { Sample, SmallLength }
 import ./permutation { Length }
 import ./plan { Tiling }
-import ./request { Array, Limits }
+import ./request { Array, Header, Limits }
 
 with Fs, Disk, FileInfo, FileControl = FakeDisk.new()
 
@@ -308,10 +308,12 @@ data Job {
   sides: [Side; 4],
   sorts_first: Bool,
   spacing: SmallLength,
+  header_size: SmallLength? = none,
 }
 
 fn Job.plan(self) -> Plan {
-  array = Array { shape: @sample.shape(), cell_size: @cell_size }
+  header = @header_size.map(size => Header { size })
+  array = Array { shape: @sample.shape(), cell_size: @cell_size, header }
   ample = Request {
     array,
     order: @sample.order(),
@@ -329,9 +331,18 @@ fn Job.bytes_of(self, cells: [Int]) -> List<u8> {
   model.cell_bytes(cells.map(cell => if cell % @spacing == 0 { cell } else { 0 }), @cell_size)
 }
 
-fn Job.original(self) -> List<u8> { @bytes_of(model.numbers(@plan().request.array.cells())) }
+fn Job.header(self) -> List<u8> { List.filled(@header_size else 0, u8('#')) }
 
-fn Job.reordered(self) -> List<u8> { @bytes_of(model.reordered(@sample.shape(), @sample.order())) }
+fn Job.original(self) -> List<u8> {
+  @header() + @bytes_of(model.numbers(@plan().request.array.cells()))
+}
+
+fn Job.reordered(self) -> List<u8> {
+  @header() + @bytes_of(model.reordered(@sample.shape(), @sample.order()))
+}
+
+// Turns any number into the offset of a byte in one of the file's cells.
+fn Job.cell_byte(self, at: Int) -> Int { @header().size + at % @plan().request.array.bytes() }
 
 // How a job stops, and how far through it is by then.
 type Stop = pause(Percent) | power_cut(Percent, seed: u8) | disk_error(Percent)
@@ -366,11 +377,10 @@ type Change =
 
 fn Job.make(self, change: Change) {
   chosen = @plan()
-  array = chosen.request.array
   var file = io.read("a")
   match change {
     :nothing => return
-    :flip_in_file(at) => file[at % file.size] ^= 1
+    :flip_in_file(at) => file[@cell_byte(at)] ^= 1
     :flip_in_spill(at) => {
       if chosen.spill_bytes == 0 { return }
       var saved = io.read("a.transpose")
@@ -380,8 +390,8 @@ fn Job.make(self, change: Change) {
     }
     :swap_cells(first, second) => for within in 0..@cell_size {
       file.swap(
-        first % array.cells() * @cell_size + within,
-        second % array.cells() * @cell_size + within,
+        @cell_byte(Int(first) * @cell_size + within),
+        @cell_byte(Int(second) * @cell_size + within),
       )
     }
     :put_backup_back => file = @original()
@@ -446,6 +456,29 @@ test "whatever is done to the journal's cells during a run, it stops or it ends 
   }
 }
 
+test "a header that's edited between any batches stays as it was left" (
+  job: Job,
+  stop: Stop,
+  header_size: SmallLength,
+) {
+  headed = Job { ..job, header_size }
+  headed.start(stop)
+  var edits = 0
+  {
+    var opened = store.open(own("a"), journal.open_to_write("a") else panic("it began"))
+    while not opened.journal.is_finished() {
+      edits += 1
+      Fs.files["a"][..header_size].fill(u8.wrap(edits))
+      opened.work("a", false, 1)
+      expect Fs.files["a"][..header_size].all(byte => byte == u8.wrap(edits))
+    }
+  }
+
+  Fs.files["a"][..header_size].fill('#')
+  expect resume("a", none) succeeds
+  expect Fs.files["a"] == headed.reordered()
+}
+
 // A bit that's flipped in one of a few neighboring bytes, after some more batches.
 data Flip { batches: Side, offset: Side }
 
@@ -464,7 +497,7 @@ test "however often a run's file is written to, that's reported or it ends with 
     for flip in flips {
       opened.work("a", false, flip.batches - 1)
       if opened.journal.is_finished() { break }
-      Fs.files["a"][(Int(at) + flip.offset) % Fs.files["a"].size] ^= 1
+      Fs.files["a"][job.cell_byte(Int(at) + flip.offset)] ^= 1
     }
 
     if is_resumed {
@@ -498,7 +531,8 @@ test "accepted cells stay as they were found, and need no accepting again" (
   cells = read_cells("a", none, indexes)
   _ = resume("a", none)
   expect Fs.files["a"]
-    == model.reordered(job.sample.shape(), job.sample.order()).flat_map(cell => cells[cell])
+    == job.header()
+      + model.reordered(job.sample.shape(), job.sample.order()).flat_map(cell => cells[cell])
   expect resume("a", none).record == status("a").record
 }
 

@@ -141,8 +141,8 @@ pub fn open_to_read(array: Path) -> Journal? {
   load(file)
 }
 
-// The first journal in the array's folder, in byte order, of an unfinished job on an array of this
-// size whose file is missing. What can't be listed or read is passed over.
+// The first journal in the array's folder, in byte order, of an unfinished job whose file had this
+// size and is missing. What can't be listed or read is passed over.
 pub fn find_stranded(array: Path, size: Size) -> Path? {
   claim never uses files except [files.read]
 
@@ -173,7 +173,7 @@ fn beside(array: Path, name: [u8]) -> Path {
 fn is_stranded(array: Path, size: Size) -> Bool {
   if io.exists(array) { return false }
   found = load(file_details.open_regular_file(path_for(array)))
-  not found.is_finished() and found.plan.request.array.bytes() == size
+  not found.is_finished() and found.plan.request.array.file_bytes() == size
 }
 
 fn load(take file: io.File) -> Journal {

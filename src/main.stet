@@ -8,7 +8,7 @@ import ./permutation { Length }
 import ./planner { NoPlanFits }
 import ./refusal { Refusal }
 import ./report
-import ./request { Array, Limits, Request }
+import ./request { Array, Header, Limits, Request }
 import ./store { ChangedDuringRun, Store }
 
 // Only these three functions change anything on the disk.
@@ -81,6 +81,7 @@ type Indexes = List<Numbers> where it.size > 0
 data Job {
   shape: Numbers,  // the length of each axis, with the last varying fastest
   cell: Length,  // the bytes in one cell
+  header: ByteCount?,  // the bytes before the first cell, which are left alone (0 by default)
   order: Numbers,  // the old axes in their new order, counting from 0
   memory: ByteCount = ByteCount { bytes: 256 << 20 },  // the most memory to use
   scratch: ByteCount = ByteCount { bytes: 128 << 20 },  // the most disk space to add
@@ -96,16 +97,23 @@ data Resume {
 }
 
 data Get {
-  shape: Numbers?,  // the original shape, in case no job has been started
-  cell: Length?,    // the bytes in one cell, likewise
-} where (shape is none) == (cell is none), "--shape and --cell go together"
+  shape: Numbers?,     // the original shape, in case no job has been started
+  cell: Length?,       // the bytes in one cell, likewise
+  header: ByteCount?,  // the bytes before the first cell, likewise
+}
+  where (shape is none) == (cell is none), "--shape and --cell go together",
+    header is none or shape is not none, "--header needs --shape and --cell"
 
 Command is cli.Cli
-Get is cli.Cli { shape as "--shape N,N,...", cell as "--cell BYTES" }
+
+Get is cli.Cli {
+  shape as "--shape N,N,...", cell as "--cell BYTES", header as "--header SIZE"
+}
 
 Job is cli.Cli {
   shape as "--shape N,N,...",
   cell as "--cell BYTES",
+  header as "--header SIZE",
   order as "--order A,B,...",
   memory as "--memory SIZE",
   scratch as "--scratch SIZE"
@@ -117,15 +125,16 @@ table Misuse | message: Str {
   bad_order  | "--order has to name each axis once, counting from 0"
 }
 
-fn array_of(shape: Numbers, cell_size: Length) -> Array {
+fn array_of(shape: Numbers, cell_size: Length, header: ByteCount?) -> Array {
   var lengths = List<Length>()
   for length in shape.values { lengths.push(Length.of(length) else fail Misuse.empty_axis) }
   if not request.fits(lengths, cell_size) { fail Misuse.too_large }
-  Array { shape: lengths, cell_size }
+  header_size = Length.of(header?.bytes else 0)
+  Array { shape: lengths, cell_size, header: header_size.map(size => Header { size }) }
 }
 
 fn Job.request(self) -> Request {
-  array = array_of(@shape, @cell)
+  array = array_of(@shape, @cell, @header)
   if not permutation.is_order(@order.values, array.shape.size) { fail Misuse.bad_order }
   Request {
     array,
@@ -134,7 +143,7 @@ fn Job.request(self) -> Request {
   }
 }
 
-fn Get.array(self) -> Array? { array_of(try @shape, try @cell) }
+fn Get.array(self) -> Array? { array_of(try @shape, try @cell, @header) }
 
 fn perform(command: Command) -> Text {
   claim if command is :plan(_) | :status(_) | :get(_, _, _) { changed_nothing() }

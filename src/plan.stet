@@ -54,7 +54,10 @@ pub fn base_memory(array: Array) -> Size { program_bytes + bytes_per_axis * arra
 pub fn Plan.journal_bytes(self) -> Int { head_bytes(@request.array) + @spill_bytes + @batch_bytes }
 
 // The room for the job's description, which has at most three numbers for each axis.
-fn description_bytes(array: Array) -> Size { (256 + 32 * array.shape.size).round_up(block_bytes) }
+fn description_bytes(array: Array) -> Size {
+  fixed = if array.header is none { 256 } else { 512 }
+  (fixed + 32 * array.shape.size).round_up(block_bytes)
+}
 
 // The part of the journal that holds no cells.
 pub fn head_bytes(array: Array) -> Size { description_bytes(array) + record_copies * block_bytes }

@@ -2,6 +2,7 @@
 
 pub type Refusal =
   | wrong_size
+  | wrong_size_with_header
   | symbolic_link
   | hard_link
   | sparse(holes: Int)
@@ -13,6 +14,7 @@ pub type Refusal =
   | lower_limits
   | unfinished
   | other_shape
+  | other_header
   | no_such_cell
   | overtaken
   | damaged
@@ -23,6 +25,8 @@ pub type Refusal =
 pub fn Refusal.message(self) -> Text {
   match self {
     :wrong_size => "the file's size isn't the product of --shape and --cell"
+    :wrong_size_with_header =>
+      "the file's size isn't --header plus the product of --shape and --cell"
     :symbolic_link => "it's a symbolic link, so name the file that it leads to"
     :hard_link => "the file has another hard link, which wouldn't know about the job"
     :sparse(holes) => "the file is sparse or compressed, and could grow by {holes} bytes, which is more than --scratch leaves over"
@@ -36,6 +40,7 @@ pub fn Refusal.message(self) -> Text {
     :lower_limits => "the job was started with higher limits, and its plan doesn't fit these"
     :unfinished => "the job is unfinished, and the cells can't be put in order without its journal"
     :other_shape => "the file's job was started with a different --shape or --cell"
+    :other_header => "the file's job was started with a different --header"
     :no_such_cell => "an index is outside the array's original shape"
     :overtaken => "the file changed, or its job was forgotten, while the cells were being read"
     :damaged => "the journal is damaged"

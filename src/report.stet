@@ -52,10 +52,11 @@ pub spec fn hex_lines(all: [List<u8>]) -> [u8] {
 
 fn job(request: Request) -> Text {
   array = request.array
-  line(
+  text = line(
     "array",
     "{shape(array.shape)} cells of {size(array.cell_size)}, {size(array.bytes())} in all",
   ) + line("becomes", shape(request.new_shape()))
+  if array.header is some(header) { text + line("header", size(header.size)) } else { text }
 }
 
 fn action(pass: Pass, cell_size: Length) -> Text {

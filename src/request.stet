@@ -2,7 +2,11 @@
 import ./layout { is_index, offset, product_of }
 import ./permutation { Length, is_order, product }
 
-pub data Array { shape: List<Length>, cell_size: Length } where fits(shape, cell_size)
+// The bytes that come before a file's cells.
+pub data Header { size: Length }
+
+pub data Array { shape: List<Length>, cell_size: Length, header: Header? = none }
+  where fits(shape, cell_size)
 
 pub fn fits(shape: [Length], cell_size: Length) -> Bool {
   product(shape) is some(cells) and cells <= permutation.max_size / cell_size
@@ -19,6 +23,10 @@ pub fn Array.bytes(self) -> Length {
 
   @cells() * @cell_size
 }
+
+pub fn Array.header_bytes(self) -> Size { @header?.size else 0 }
+
+pub fn Array.file_bytes(self) -> Int { @header_bytes() + @bytes() }
 
 // The position of a cell in the original file, or none if the array has no such cell.
 pub fn Array.cell_at(self, index: [Size]) -> Size? {

@@ -32,18 +32,24 @@ spec fn is_next_batch(plan: Plan, progress: Progress, batch: Batch) -> Bool {
   plan.passes.get(progress.pass) is some(pass) and pass.is_sound(progress.cursor, batch)
 }
 
-pub fn read_file(file: io.File, at: Size, edit into: [u8]) {
-  if file.read_at(at, edit into) < into.size { fail file.error(:changed) }
+// `at` counts from the first cell.
+pub fn read_file(file: io.File, array: Array, at: Size, edit into: [u8]) {
+  if file.read_at(array.header_bytes() + at, edit into) < into.size { fail file.error(:changed) }
 }
 
-// Whether this file was found to be as large as the array.
+// Whether this file was found to be as large as the array and its header.
 pub spec fn has_size(file: io.File, array: Array) -> Bool {
-  any io.File.size(measured) returned size { identical(measured, file) and size == array.bytes() }
+  any io.File.size(measured) returned size {
+    identical(measured, file) and size == array.file_bytes()
+  }
 }
 
 pub fn fingerprint(file: io.File, array: Array) -> u64 {
   samples
-    .collect(array, (place, edit into) => read_file(file, place * array.cell_size, edit into))
+    .collect(
+      array,
+      (place, edit into) => read_file(file, array, place * array.cell_size, edit into),
+    )
     .fingerprint()
 }
 
@@ -56,7 +62,7 @@ pub fn checksums_of(file: io.File, plan: Plan, is_finished: Bool) -> Checksums {
   var buffer = List.filled(min(piece_bytes - piece_bytes % tally.width, end), u8(0))
   for at in 0..end by buffer.size {
     edit piece = buffer[..min(buffer.size, end - at)]
-    read_file(file, at, edit piece)
+    read_file(file, plan.request.array, at, edit piece)
     digest.toggle(plan, at, piece)
     tally.add(piece)
   }
@@ -82,7 +88,7 @@ pub fn open(take file: io.File, take journal: Journal) -> Store {
 // The same, for a file whose cells may be anything. Its size and any pending batch still count.
 pub fn open_changed(take file: io.File, take journal: Journal) -> Store {
   array = journal.plan.request.array
-  if file.size() != array.bytes() { fail Refusal.wrong_file }
+  if file.size() != array.file_bytes() { fail Refusal.wrong_file }
 
   var pending: Batch? = none
   if journal.record.pending is not none {
@@ -126,10 +132,12 @@ pub fn Store.work(edit self, path: Path, accepts_changes: Bool, max_batches: Siz
   claim before Journal.commit(_, _) { Journal.settle returned _ }
   claim before Store.write_padded(_, _, _) { Journal.settle returned _ }
 
-  // The array never changes size, and the journal never outgrows its plan.
+  // The file never changes size, its header isn't written, and the journal never outgrows its plan.
   spec plan = old @journal.plan
+  spec first_cell = plan.request.array.header_bytes()
   claim before io.File.write_at(file, at, data) {
-    (identical(file, old @file) and is_within(at, data, 0, plan.request.array.bytes()))
+    (identical(file, old @file)
+        and is_within(at, data, first_cell, plan.request.array.file_bytes()))
       or (identical(file, old @journal.file) and is_within(at, data, 0, plan.journal_bytes()))
   }
 
@@ -159,7 +167,9 @@ fn Store.check_result(self, path: Path) {
 
   @check_cells() catch Refusal(_) { fail ChangedDuringRun {} }
   is_replaced = io.stat(path) is some(named) and not named.is_same_file(@file.stat())
-  if is_replaced or @file.size() != @journal.plan.request.array.bytes() { fail ChangedDuringRun {} }
+  if is_replaced or @file.size() != @journal.plan.request.array.file_bytes() {
+    fail ChangedDuringRun {}
+  }
 }
 
 // Records an unfinished job's cells as they now are. The journal has to have been settled.
@@ -278,18 +288,24 @@ fn read_place(file: io.File, journal: Journal, pending: read Batch?, place: Size
   }
 }
 
-// The padded array is the file, followed by the journal's spill.
+// The padded array is the file's cells, followed by the journal's spill.
 fn read_padded(file: io.File, journal: Journal, at: Size, edit into: [u8]) {
   end = journal.plan.request.array.bytes()
   in_file = (end - at).clamp(0, into.size)
-  if in_file > 0 { read_file(file, at, edit into[..in_file]) }
+  if in_file > 0 {
+    read_file(file, journal.plan.request.array, at, edit into[..in_file])
+  }
+
   if in_file < into.size { journal.read_spill(at + in_file - end, edit into[in_file..]) }
 }
 
 fn Store.write_padded(self, at: Size, cells: [u8]) {
   end = @journal.plan.request.array.bytes()
   in_file = (end - at).clamp(0, cells.size)
-  if in_file > 0 { @file.write_at(at, cells[..in_file]) }
+  if in_file > 0 {
+    @file.write_at(@journal.plan.request.array.header_bytes() + at, cells[..in_file])
+  }
+
   if in_file < cells.size { @journal.write_spill(at + in_file - end, cells[in_file..]) }
 }
 

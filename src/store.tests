@@ -228,30 +228,45 @@ test "a journal that's cut short while a run is going is an error, and not a ref
   expect store.advance(none) fails io.Error { reason: :changed, .. }
 }
 
+data EarlyArray { shape: List<Length>, cell_size: Length }
+data EarlyRequest { array: EarlyArray, order: List<Size>, limits: Limits }
+data EarlyDescription { request: EarlyRequest, tiling: Tiling }
 data FirstRecord { progress: Progress, pending: u64?, fingerprint: u64 }
 data SecondRecord { progress: Progress, pending: u64?, fingerprint: u64, digest: Digest? }
 
+EarlyDescription is Bytes
 FirstRecord is Bytes
 SecondRecord is Bytes
 
-// Rewrites both records as an earlier version wrote them. The first had no digest, and the second
-// had no tally.
-fn write_version(version: Int) {
-  Record { progress, pending, fingerprint: sampled, digest, .. } =
-    (journal.open_to_read("a") else panic("it began")).record
-  contents = if version == 1 {
-    bytes.encode(FirstRecord { progress, pending, fingerprint: sampled })
-  } else {
-    bytes.encode(SecondRecord { progress, pending, fingerprint: sampled, digest })
-  }
-
-  file = io.open_to_write("a.transpose", create: false)
+fn sealed(contents: [u8], seed: u64, room: Size) -> List<u8> {
   var block = List<u8>()
-  block.put_le64(xxh.xxh64(contents, file.read_all().load_le64(20)))
+  block.put_le64(xxh.xxh64(contents, seed))
   block.put_le32(u32(contents.size))
   block.extend(contents)
-  block.grow_to(4096, 0)
-  file.write_at(4096, block + block)
+  block.grow_to(room, 0)
+  block
+}
+
+// Rewrites the description and both records as an earlier version wrote them. The first had no
+// digest, the second had no tally, and the third knew of no header.
+fn write_version(version: Int) {
+  found = journal.open_to_read("a") else panic("it began")
+  Request { array, order, limits } = found.plan.request
+  early = EarlyArray { shape: array.shape, cell_size: array.cell_size }
+  description = bytes.encode(EarlyDescription {
+    request: EarlyRequest { array: early, order, limits },
+    tiling: found.plan.tiling,
+  })
+
+  Record { progress, pending, fingerprint: sampled, digest, .. } = found.record
+  contents = match version {
+    1 => bytes.encode(FirstRecord { progress, pending, fingerprint: sampled })
+    2 => bytes.encode(SecondRecord { progress, pending, fingerprint: sampled, digest })
+    else => bytes.encode(found.record)
+  }
+
+  block = sealed(contents, xxh.xxh64(description), 4096)
+  io.open_to_write("a.transpose").write_at(20, sealed(description, 0, 4076) + block + block)
 }
 
 // If a number here changes, a job that an earlier build began can't be resumed by this one. Keep
@@ -261,10 +276,10 @@ test "the file and the journal are the same at each stage as in earlier versions
     each((1, u64(11990949886645267251)), (2, 7580555455300503549), (3, 14205972020388815430))
   chosen = five_passes()
   begin(chosen)
-  if version < 3 { write_version(version) }
+  write_version(version)
   var stages = xxh.Xxh64.new()
   while not resume(1) {
-    if version < 3 { write_version(version) }
+    write_version(version)
     stages.add(Fs.files["a"])
     stages.add(Fs.files["a.transpose"])
   }
@@ -304,7 +319,7 @@ test "changes can be accepted in a job that the first version began" {
 }
 
 test "a run that finishes an earlier version's job checks the result by its digest, if it has one" {
-  version = each(1, 2)
+  version = each(1, 2, 3)
   is_changed = each(false, true)
   begin(five_passes())
   write_version(version)
@@ -312,7 +327,7 @@ test "a run that finishes an earlier version's job checks the result by its dige
     open(io.open_to_write("a", create: false), journal.open_to_write("a") else panic("it began"))
   store.work("a", false, 3)
   if is_changed { Fs.files["a"].fill(9) }
-  if is_changed and version == 2 {
+  if is_changed and version > 1 {
     expect store.work("a", false, none) fails ChangedDuringRun {}
   } else {
     expect store.work("a", false, none) succeeds
