@@ -38,3 +38,18 @@ pub fn cell_bytes(cells: [Int], cell_size: Int) -> List<u8> {
 }
 
 pub fn numbers(count: Int) -> List<Int> { List.filled_by(count, at => at) }
+
+// A .npy header that holds this text, padded to `size` bytes or else as NumPy pads it.
+pub fn npy_header(text: Str, version: u8 = 1, size: Size? = none) -> List<u8> {
+  width = if version == 1 { 2 } else { 4 }
+  length = (size else (9 + width + text.size).round_up(64)) - 8 - width
+  start: List<u8> = concat([[0x93], "NUMPY", [version, 0], u32(length).le_bytes()[..width]])
+  concat([start, text, " ".repeat(length - text.size - 1), "\n"])
+}
+
+// A header's text, as NumPy writes it.
+pub fn npy_text(descr: Str, is_fortran: Bool, shape: [Int]) -> Text {
+  flag = if is_fortran { "True" } else { "False" }
+  lengths = shape.map(length => "{length}").join(", ") + if shape.size == 1 { "," } else { "" }
+  "\{'descr': '{descr}', 'fortran_order': {flag}, 'shape': ({lengths}), }"
+}

@@ -2,9 +2,19 @@
 import ./layout { is_index, offset, product_of }
 import ./permutation { Length, is_order, product }
 
-// The bytes that come before a file's cells.
-pub data Header { size: Length }
+// The bytes that come before a file's cells. Unless they're a .npy header, they're left alone.
+pub data Header { size: Length, npy: Npy? = none }
 
+pub type Version = Int where 1 <= it <= 3
+
+// No kind, size and unit of time add up to more than this.
+pub type Descr = Text where it.size <= 64
+
+// What a .npy header said when it was read, apart from the shape.
+pub data Npy { version: Version, descr: Descr, is_fortran: Bool, checksum: u64 }
+
+// The shape is that of the cells as they're stored, with the last axis varying fastest. For a .npy
+// file in Fortran's order, that's the reverse of the one that the user goes by.
 pub data Array { shape: List<Length>, cell_size: Length, header: Header? = none }
   where fits(shape, cell_size)
 
