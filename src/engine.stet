@@ -2,6 +2,7 @@
 import file_details
 import io
 import ./journal { Journal, Record }
+import ./npy
 import ./plan { Plan }
 import ./planner { NoPlanFits }
 import ./refusal { Refusal }
@@ -54,6 +55,7 @@ fn run_plan(path: Path, plan: Plan, max_batches: Size?) -> Status {
   }
 
   claim before begin(_, _, _) { journal.find_stranded(path, _) returned none }
+  claim before begin(_, file, _) { store.has_size(file, plan.request.array) }
 
   // Holes count against this run's own limit, whenever there are cells to move.
   claim before Store.work(opened, _, _, _) {
@@ -73,7 +75,7 @@ fn run_plan(path: Path, plan: Plan, max_batches: Size?) -> Status {
     return proceed(path, file, :unchecked, plan.request.limits.scratch, max_batches)
   }
 
-  check_not_renamed(path, file)
+  _ = find_array(path, file, plan.request.array)
   begin(path, file, plan)
   proceed(path, file, :just_read, none, max_batches) catch Refusal(_) { fail ChangedDuringRun {} }
 }
@@ -117,35 +119,27 @@ fn remove_journal(path: Path, _file: io.File) {
 }
 
 // Reads cells by their indexes in the original shape, even while a run is moving them. Until a job
-// has been started, that shape has to be `stated`.
+// has been started, that shape has to be `stated`, or else be in a .npy header.
 pub fn read_cells(path: Path, stated: read Array?, indexes: [List<Size>]) -> List<List<u8>> {
   claim if succeeds { result.size == indexes.size and gather returned result }
 
   file = open_to_read(path)
-  at_first = file.stat()
-  if not io.exists(journal.path_for(path)) {
-    check_not_renamed(path, file)
-    array = stated else fail Refusal.no_job
-    check_size(file, array)
-    cells = gather(
+  unmoved = read_unless_job(path, file, () => {
+    array = find_array(path, file, stated)
+    gather(
       array,
       indexes,
       (cell, edit into) => store.read_file(file, array, cell * array.cell_size, edit into),
     )
+  })
 
-    // A job that started meanwhile may have moved them, and may even have been forgotten by now.
-    // The journal is looked for last, so that a job which is still there gets no read refused.
-    is_changed = file.stat() != at_first
-    if not io.exists(journal.path_for(path)) {
-      if is_changed { fail Refusal.overtaken }
-      return cells
-    }
-  }
+  if unmoved is some(found) { return found }
 
   opened = store.open(file, journal.open_to_read(path) else fail Refusal.no_job)
   array = opened.journal.plan.request.array
-  if stated is some(other) and other != array {
-    fail if other.header == array.header { Refusal.other_shape } else { Refusal.other_header }
+  if stated is some(other) and other != array.as_stated() {
+    if other.header_bytes() != array.header_bytes() { fail Refusal.other_header }
+    fail Refusal.other_shape
   }
 
   cells = gather(array, indexes, (cell, edit into) => opened.read_cell(cell, edit into))
@@ -153,6 +147,31 @@ pub fn read_cells(path: Path, stated: read Array?, indexes: [List<Size>]) -> Lis
   // The journal's lock only holds up its own job, and not one that starts once that's forgotten.
   if not opened.journal.is_current(path) { fail Refusal.overtaken }
   cells
+}
+
+// Returns none if the file has a job, even one that began while it was being read.
+fn read_unless_job<T>(
+  path: Path,
+  file: io.File,
+  read_file: fn() -> T fails io.Error | Refusal,
+) -> T? {
+  at_first = file.stat()
+  if io.exists(journal.path_for(path)) { return none }
+
+  var refusal: Refusal? = none
+  found: T? = read_file() catch Refusal(reason) {
+    refusal = reason
+    none
+  }
+
+  // A job that started meanwhile may have marked the header or moved cells, and may even have been
+  // forgotten by now. The journal is looked for last, so that a job which is still there gets no
+  // read refused.
+  is_changed = file.stat() != at_first
+  if io.exists(journal.path_for(path)) { return none }
+  if is_changed { fail Refusal.overtaken }
+  if refusal is some(reason) { fail reason }
+  found
 }
 
 fn gather(
@@ -165,7 +184,7 @@ fn gather(
   }
 
   indexes.map(index => {
-    cell = array.cell_at(index) else fail Refusal.no_such_cell
+    cell = array.cell_at(array.stored_index(index)) else fail Refusal.no_such_cell
     var bytes = List.filled(array.cell_size, u8(0))
     read_cell(cell, edit bytes)
     bytes
@@ -180,12 +199,34 @@ fn check_name(path: Path) {
   if metadata.links > 1 { fail Refusal.hard_link }
 }
 
-// A file with no job may be one whose cells are half moved, and which was renamed without its
-// journal.
-fn check_not_renamed(path: Path, file: io.File) {
-  if journal.find_stranded(path, file.size()) is some(found) {
-    fail Refusal.stranded(found.display())
+// The array in a file that has no job, as it's stated or else as its .npy header says.
+fn find_array(path: Path, file: io.File, stated: read Array?) -> Array {
+  // With a shape and no header, the file's first bytes are cells, and may be anything.
+  is_headless = stated is some(array) and array.header is none
+  start = if is_headless { List<u8>() } else { read_start(file, npy.start_bytes) }
+
+  // Its cells may be half moved, if it was renamed without its journal.
+  stranded = journal.find_stranded(path, file.size()).map(found => Text(found.display()))
+  if start.starts_with(npy.mark) { fail Refusal.lost_journal(stranded) }
+  if stranded is some(name) { fail Refusal.stranded(name) }
+
+  array = stated else {
+    return npy.parse(read_start(file, npy.size_of(start)), file.size()) catch npy.Fault(fault) {
+      fail Refusal.npy(fault)
+    }
   }
+
+  if start.starts_with(npy.magic) { fail Refusal.header_on_npy }
+  check_size(file, array)
+  array
+}
+
+// It gives fewer bytes if the file is shorter.
+fn read_start(file: io.File, size: Size) -> List<u8> {
+  var bytes = List.filled(size, u8(0))
+  found = file.read_at(0, edit bytes)
+  bytes.truncate(found)
+  bytes
 }
 
 fn open_to_read(path: Path) -> io.File {
@@ -233,13 +274,11 @@ fn check_same_job(existing: Journal, request: Request) {
 
 fn begin(path: Path, file: io.File, plan: Plan) {
   claim never uses files except [files.read, io.File.sync, journal.create]
-  claim before journal.create(_, _, _, _) { store.has_size(file, plan.request.array) }
   claim before journal.create(_, _, _, _) {
     plan.passes.is_empty() or has_room(file, plan, plan.request.limits.scratch)
   }
 
   array = plan.request.array
-  check_size(file, array)
 
   // Whoever wrote the cells may not have synced them.
   file.sync()

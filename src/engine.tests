@@ -236,7 +236,7 @@ test "a file with no job is refused for the first journal that may be its own, a
   path = system.any_path("{folder}a")
   io.save(path, model.cell_bytes(model.numbers(35), 3))
   first = neighbors.find_where(it => it is some(neighbor) and neighbor.difference is none) else {
-    expect read_cells(path, none, [[0, 1]]) fails Refusal.no_job
+    expect read_cells(path, none, [[0, 1]]) fails Refusal.npy(:not_npy)
     expect read_cells(path, matrix.array, [[0, 1]]) == [[1, 3, 5]]
     expect run(path, matrix, none) succeeds
     return

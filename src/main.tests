@@ -125,7 +125,7 @@ test "runs that overlap reorder the file once" with scenarios {
 
 test "a cell has the same index before, during and after its job" with scenarios {
   with_tool(() => {
-    expect run_command("get a 0,1") == refused(4, "no job has been started on the file")
+    expect run_command("get a 0,1") == not_npy()
     expect run_command("get a 0,1 --shape 5,7").exit_code == 2
     expect run_command("get a 0,1 --shape 5,7 --cell 2")
       == refused(4, "the file's size isn't the product of --shape and --cell")
@@ -628,5 +628,51 @@ test "a renamed file with a header is known by its whole size" with scenarios {
     rename("a", "b")
     expect run_command("run b {small_job} --header 5") == stranded("a.transpose")
     expect run_command("run c {small_job}").exit_code == 0
+  })
+}
+
+fn not_npy() -> CommandResult {
+  refused(4, "it isn't a .npy file, so give its --shape and --cell")
+}
+
+fn small_npy(is_fortran: Bool, shape: [Int], cells: Str) -> List<u8> {
+  concat([model.npy_header(model.npy_text("|u1", is_fortran, shape)), cells])
+}
+
+test "a .npy file's cells are named by its header's shape, whichever way they're stored"
+    with scenarios {
+  with_tool(() => {
+    (is_fortran, stdout) = each((false, "62\n64\n66\n"), (true, "63\n62\n66\n"))
+    write_file("a", small_npy(is_fortran, [2, 3], "abcdef"))
+    expect run_command("get a 0,1 1,0 1,2") == CommandResult { stdout }
+    expect run_command("get a 2,1") == refused(4, "an index is outside the array's original shape")
+  })
+}
+
+test "with no job, --header is refused on a .npy file" with scenarios {
+  with_tool(() => {
+    write_file("a", small_npy(false, [2, 3], "abcdef"))
+    expect_refused(
+      "{each("get a 0,1", "run a --order 1,0")} --shape 2,3 --cell 1 --header {each(128, 1)}",
+      refused(4, "it's a .npy file, so leave out --shape, --cell and --header"),
+    )
+  })
+}
+
+const lost_journal =
+  "the file begins with MOVING, so its cells may be half moved, and its journal is missing"
+
+test "a marked file with no job is refused whenever its header would be read" with scenarios {
+  with_tool(() => {
+    write_file("a", "MOVINGabcdef")
+    command = each(
+      "get a 0,0",
+      "get a 0,0 --shape 2,3 --cell 1 --header 6",
+      "run a {small_job} --header 6",
+      "run a --shape 2,5 --cell 1 --order 1,0 --header 2",
+    )
+    expect_refused(command, refused(4, lost_journal))
+    expect run_command("run a --shape 2,6 --cell 1 --order 1,0").exit_code == 0
+    expect read_file_bytes("a") == "MaObVcIdNeGf".bytes
   })
 }

@@ -1,4 +1,5 @@
 // The reasons why a command won't act on a file. Each leaves the file and its journal as they were.
+import ./npy
 
 pub type Refusal =
   | wrong_size
@@ -9,6 +10,9 @@ pub type Refusal =
   | busy
   | no_job
   | stranded(journal: Text)
+  | lost_journal(stranded: Text?)
+  | npy(npy.Fault)
+  | header_on_npy
   | other_job
   | other_job_finished
   | lower_limits
@@ -35,6 +39,12 @@ pub fn Refusal.message(self) -> Text {
     :stranded(journal) =>
       "{journal} is the journal of an unfinished job whose file is missing, and may be this one: "
         + "rename the journal to match its file, or delete it if that file is gone for good"
+    :lost_journal(
+      stranded
+    ) => "the file begins with MOVING, so its cells may be half moved, and its journal is missing"
+      + if stranded is some(journal) { ". {Refusal.stranded(journal).message()}" } else { "" }
+    :npy(fault) => fault.message
+    :header_on_npy => "it's a .npy file, so leave out --shape, --cell and --header"
     :other_job => "a different job is unfinished, so resume that first"
     :other_job_finished => "a different job has reordered the file, so forget that first"
     :lower_limits => "the job was started with higher limits, and its plan doesn't fit these"

@@ -38,6 +38,24 @@ pub fn Array.header_bytes(self) -> Size { @header?.size else 0 }
 
 pub fn Array.file_bytes(self) -> Int { @header_bytes() + @bytes() }
 
+pub fn Array.npy(self) -> read Npy? { (try @header).npy }
+
+pub fn Array.is_fortran(self) -> Bool { @npy() is some(npy) and npy.is_fortran }
+
+// Turns an index that the user gave into one for the stored shape.
+pub fn Array.stored_index(self, index: [Size]) -> List<Size> {
+  if @is_fortran() { index.reversed() } else { index }
+}
+
+// The array as --shape, --cell and --header would give it.
+pub fn Array.as_stated(self) -> Array {
+  Array {
+    shape: if @is_fortran() { @shape.reversed() } else { @shape },
+    cell_size: @cell_size,
+    header: @header.map(header => Header { size: header.size, npy: none }),
+  }
+}
+
 // The position of a cell in the original file, or none if the array has no such cell.
 pub fn Array.cell_at(self, index: [Size]) -> Size? {
   claim (result is not none) == is_index(index, @shape)
