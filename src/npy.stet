@@ -28,6 +28,7 @@ pub table Fault | message: Str {
   no_axes       | "the .npy array has no axes"
   empty_axis    | "the .npy array has an empty axis"
   wrong_size    | "the file's size disagrees with its .npy header"
+  no_room       | "the .npy header is too short to hold the new shape and fortran_order"
 }
 
 // The bytes before the dictionary.
@@ -83,6 +84,27 @@ pub fn parse(start: [u8], file_size: Int) -> Array {
   array = Array { shape: lengths, cell_size, header: Header { size: header.size, npy } }
   if array.file_bytes() != file_size { fail Fault.wrong_size }
   array
+}
+
+// A header for this shape, with the version, length and descr of the one that was read. It's laid
+// out as NumPy does it if there's room, and otherwise as tightly as it can be.
+pub fn write(npy: Npy, size: Length, shape: [Length], is_fortran: Bool) -> List<u8>? {
+  claim if result is some(header) { header.size == size and header.starts_with(magic) }
+
+  flag = if is_fortran { "True" } else { "False" }
+  lengths = shape.map(length => "{length}").join(", ") + if shape.size == 1 { "," } else { "" }
+  entries = "'descr': '{npy.descr}', 'fortran_order': {flag}, 'shape': ({lengths})"
+  room = size - prefix_bytes(npy.version)
+  var text = "\{{entries}, }"
+  if text.size >= room { text = "\{{entries.replace(" ", "")}}" }
+  if text.size >= room { return none }
+
+  var header: List<u8> = magic + [u8(npy.version), 0]
+  if npy.version == 1 { header.put_le16(u16(room)) } else { header.put_le32(u32(room)) }
+  header.extend(text)
+  header.grow_to(size - 1, ' ')
+  header.push('\n')
+  header
 }
 
 data Entries { descr: Text, is_fortran: Bool, shape: List<Size> }

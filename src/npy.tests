@@ -1,4 +1,4 @@
-import ./model { npy_header, npy_text }
+import ./model { Sample, npy_header, npy_text }
 
 fn parse_text(text: Str, cell_bytes: Int, version: u8 = 1) -> Array {
   header = npy_header(text, version)
@@ -130,4 +130,31 @@ test "a damaged header is refused, or describes the whole file" (edits: List<(u8
   for (at, from) in edits.first_items(3) { header[at % 80] = header[from % 80] }
   array = parse(header, header.size + 480) catch Fault(_) { return }
   expect array.header_bytes() + array.bytes() == header.size + 480
+}
+
+fn npy_of(version: Version, descr: Descr) -> Npy {
+  Npy { version, descr, is_fortran: true, checksum: 0 }
+}
+
+test "a header that's written is NumPy's, and reads back" (
+  sample: Sample,
+  version: Version,
+  is_fortran: Bool,
+  spare: u8,
+) {
+  shape = sample.shape()
+  text = npy_text("<M8[ns]", is_fortran, shape.map(length => Int(length)))
+  size = prefix_bytes(version) + text.size + 1 + spare
+  header = write(npy_of(version, "<M8[ns]"), size, shape, is_fortran) else panic("there's room")
+  expect header == npy_header(text, u8(version), size)
+  expect parse(header, size + 8 * model.indexes(shape).size).as_stated().shape == shape
+}
+
+// A resumed job compares its header with this, so it can't change while one may be in progress.
+test "a header loses its spaces if it has to, but not its newline" {
+  tight = `{'descr':'|u1','fortran_order':False,'shape':(3,2)}`
+  least = 11 + tight.size
+  size = least + each(0..=7)
+  expect write(npy_of(1, "|u1"), size, [3, 2], false) == npy_header(tight, 1, size)
+  expect write(npy_of(1, "|u1"), least - 1, [3, 2], false) is none
 }
