@@ -6,7 +6,7 @@ import ./npy
 import ./plan { Plan }
 import ./planner { NoPlanFits }
 import ./refusal { Refusal }
-import ./request { Array, Request }
+import ./request { Array, Limits, Request }
 import ./store { ChangedDuringRun, Store }
 
 pub data Status { plan: Plan, record: Record }
@@ -28,6 +28,24 @@ spec fn has_room(file: io.File, plan: Plan, scratch: Int) -> Bool {
     identical(measured, file)
       and plan.request.array.file_bytes() + plan.journal_bytes() <= 512 * found.blocks + scratch
   }
+}
+
+// The plan for the array that the file's job, or else its .npy header, describes.
+pub fn preview(path: Path, order: [Size], limits: Limits) -> Plan {
+  file = open_to_read(path)
+  array = read_unless_job(path, file, () => find_array(path, file, none))
+    else status(path).plan.request.array
+  plan_for(array, order, limits)
+}
+
+fn plan_for(array: Array, order: [Size], limits: Limits) -> Plan {
+  request = Request.of(array, order, limits)
+  if array.npy() is some(old_header)
+      and npy.write(old_header, array.header_bytes(), request.new_shape(), false) is none {
+    fail Refusal.npy(:no_room)
+  }
+
+  planner.choose(request)
 }
 
 // Starts the job, or goes on with it if it has been started. A finished job is left as it is.

@@ -8,7 +8,7 @@ import ./permutation { Length }
 import ./planner { NoPlanFits }
 import ./refusal { Refusal }
 import ./report
-import ./request { Array, Header, Limits, Request }
+import ./request { Array, Header, Limits, Misuse, Request }
 import ./store { ChangedDuringRun, Store }
 
 // Only these three functions change anything on the disk.
@@ -69,7 +69,7 @@ claim never uses journal.remove except [engine.forget]
 
 // Reorders the axes of an array inside its own file, and resumes after any kill.
 type Command =
-  | plan(Job)  // preview a job's passes and cost
+  | plan(file: cli.File?, Job)  // preview a job's passes and cost
   | run(file: cli.File, Job, Pace)  // start a job, or go on with it
   | resume(file: cli.File, Pace, Resume)  // go on with a job, as it was started
   | status(file: cli.File)  // say how far a job has got
@@ -79,13 +79,16 @@ type Command =
 type Indexes = List<Numbers> where it.size > 0
 
 data Job {
-  shape: Numbers,  // the length of each axis, with the last varying fastest
-  cell: Length,  // the bytes in one cell
+  // the length of each axis, with the last varying fastest, unless it's a .npy file
+  shape: Numbers?,
+  cell: Length?,  // the bytes in one cell, likewise
   header: ByteCount?,  // the bytes before the first cell, which are left alone (0 by default)
   order: Numbers,  // the old axes in their new order, counting from 0
   memory: ByteCount = ByteCount { bytes: 256 << 20 },  // the most memory to use
   scratch: ByteCount = ByteCount { bytes: 128 << 20 },  // the most disk space to add
 }
+  where (shape is none) == (cell is none), "--shape and --cell go together",
+    header is none or shape is not none, "--header needs --shape and --cell"
 
 data Pace {
   batches: Size?,  // stop after this many batches
@@ -119,12 +122,6 @@ Job is cli.Cli {
   scratch as "--scratch SIZE"
 }
 
-table Misuse | message: Str {
-  empty_axis | "an axis can't have a length of 0"
-  too_large  | "the array can't be larger than 64 PiB"
-  bad_order  | "--order has to name each axis once, counting from 0"
-}
-
 fn array_of(shape: Numbers, cell_size: Length, header: ByteCount?) -> Array {
   var lengths = List<Length>()
   for length in shape.values { lengths.push(Length.of(length) else fail Misuse.empty_axis) }
@@ -133,20 +130,17 @@ fn array_of(shape: Numbers, cell_size: Length, header: ByteCount?) -> Array {
   Array { shape: lengths, cell_size, header: header_size.map(size => Header { size }) }
 }
 
-fn Job.request(self) -> Request {
-  array = array_of(@shape, @cell, @header)
-  if not permutation.is_order(@order.values, array.shape.size) { fail Misuse.bad_order }
-  Request {
-    array,
-    order: @order.values,
-    limits: Limits { memory: @memory.bytes, scratch: @scratch.bytes },
-  }
+fn Job.limits(self) -> Limits { Limits { memory: @memory.bytes, scratch: @scratch.bytes } }
+
+// Returns none if the shape is left to the file.
+fn Job.request(self) -> Request? {
+  Request.of(array_of(try @shape, try @cell, @header), @order.values, @limits())
 }
 
 fn Get.array(self) -> Array? { array_of(try @shape, try @cell, @header) }
 
 fn perform(command: Command) -> Text {
-  claim if command is :plan(_) | :status(_) | :get(_, _, _) { changed_nothing() }
+  claim if command is :plan(_, _) | :status(_) | :get(_, _, _) { changed_nothing() }
   claim if fails Misuse(_) or fails NoPlanFits(_) or fails Refusal(_) { changed_nothing() }
   claim if fails Refusal(_) { Store.work never called }
 
@@ -158,8 +152,14 @@ fn perform(command: Command) -> Text {
   }
 
   match command {
-    :plan(job) => report.preview(planner.choose(job.request()))
-    :run(file, job, pace) => report.status(engine.run(file.path(), job.request(), pace.batches))
+    :plan(file, job) => report.preview(match (file, job.request()) {
+      (some(named), none) => engine.preview(named.path(), job.order.values, job.limits())
+      (none, some(stated)) => planner.choose(stated)
+      else => fail Misuse.file_or_shape
+    })
+    :run(file, job, pace) => report.status(
+      engine.run(file.path(), job.request() else fail Misuse.file_or_shape, pace.batches)
+    )
     :resume(file, pace, resume) => {
       report.status(engine.resume(file.path(), pace.batches, resume.accept_changes))
     }

@@ -667,6 +667,7 @@ test "a marked file with no job is refused whenever its header would be read" wi
     write_file("a", "MOVINGabcdef")
     command = each(
       "get a 0,0",
+      "plan a --order 1,0",
       "get a 0,0 --shape 2,3 --cell 1 --header 6",
       "run a {small_job} --header 6",
       "run a --shape 2,5 --cell 1 --order 1,0 --header 2",
@@ -674,5 +675,68 @@ test "a marked file with no job is refused whenever its header would be read" wi
     expect_refused(command, refused(4, lost_journal))
     expect run_command("run a --shape 2,6 --cell 1 --order 1,0").exit_code == 0
     expect read_file_bytes("a") == "MaObVcIdNeGf".bytes
+  })
+}
+
+test "a file's preview goes by its .npy header, and changes nothing" with scenarios {
+  with_tool(() => {
+    (is_fortran, order, becomes, passes) = each(
+      (false, "1,0", "3 x 2", "pass 1   shuffle 1 tile of 6 B"),
+      (false, "0,1", "2 x 3", "passes   none, as the cells are in that order already"),
+      (true, "0,1", "2 x 3", "pass 1   shuffle 1 tile of 6 B"),
+      (true, "1,0", "3 x 2", "passes   none, as the cells are in that order already"),
+    )
+    write_file("a", small_npy(is_fortran, [2, 3], "abcdef"))
+    expect run_command("plan a --order {order}").stdout.lines()[..4]
+      == ["array    2 x 3 cells of 1 B, 6 B in all", "becomes  {becomes}", "header   128 B", passes]
+    expect both_files() == (small_npy(is_fortran, [2, 3], "abcdef"), none)
+  })
+}
+
+test "a file's preview goes by its job, if it has one" with scenarios {
+  with_tool(() => {
+    write_file("a", "HEAD\nabcdef")
+    expect run_command("plan a --order 1,0") == not_npy()
+    expect run_command("run a {small_job} --header 5 --batches {each(0, 1)}").exit_code == 0
+    expect run_command("plan a --order 1,0") == run_command("plan {small_job} --header 5")
+  })
+}
+
+test "a preview takes a file or a shape, and not both" with scenarios {
+  with_tool(() => {
+    expect run_command(each("plan a {small_job}", "plan --order 1,0"))
+      == refused(2, "plan takes either a file, or --shape and --cell")
+    expect run_command(
+      "plan a --order 1,0 {each("--shape 2,3", "--cell 1", "--header 0")}"
+    ).exit_code == 2
+  })
+}
+
+test "a .npy job that can't be done is refused at the start" with scenarios {
+  with_tool(() => {
+    command = "plan a"
+    write_file("a", small_npy(each(false, true), [2, 3], "abcdef"))
+    expect_refused(
+      "{command} --order {each("0", "1,1", "1,2", "2,1,0")}",
+      refused(2, "--order has to name each axis once, counting from 0"),
+    )
+    write_file("a", small_npy(false, [2, 3], "abcdef"))
+    expect_refused(
+      "{command} --order 1,0 --scratch 12K",
+      refused(3, "no plan fits: it takes at least --memory 4194820 --scratch 12290"),
+    )
+    write_file("a", small_npy(false, [2, 3], "abcde"))
+    expect_refused(
+      "{command} --order 1,0",
+      refused(4, "the file's size disagrees with its .npy header"),
+    )
+
+    tight = `{'descr':'|u1','fortran_order':True,'shape':(2,3)}`
+    write_file("a", concat([model.npy_header(tight, size: 11 + tight.size), "abcdef"]))
+    expect_refused(
+      "{command} --order 1,0",
+      refused(4, "the .npy header is too short to hold the new shape and fortran_order"),
+    )
+    expect run_command("get a 0,1") == CommandResult { stdout: "63\n" }
   })
 }

@@ -75,9 +75,27 @@ pub fn Array.cell_at(self, index: [Size]) -> Size? {
 // In bytes.
 pub data Limits { memory: Size, scratch: Size }
 
-// Axis `order[i]` of the array is to become axis `i`.
+// Axis `order[i]` of the array, as it's stored, is to become axis `i`.
 pub data Request { array: Array, order: List<Size>, limits: Limits }
   where is_order(order, array.shape.size)
+
+pub table Misuse | message: Str {
+  empty_axis     | "an axis can't have a length of 0"
+  too_large      | "the array can't be larger than 64 PiB"
+  bad_order      | "--order has to name each axis once, counting from 0"
+  file_or_shape  | "plan takes either a file, or --shape and --cell"
+}
+
+// `order` is the one that the user gave.
+pub fn Request.of(array: Array, order: [Size], limits: Limits) -> Request {
+  if not is_order(order, array.shape.size) { fail Misuse.bad_order }
+  Request { array, order: array.renumbered(order), limits }
+}
+
+// Turns the user's numbers for some axes into those of the stored shape, or back.
+pub fn Array.renumbered(self, axes: [Size]) -> List<Size> {
+  if @is_fortran() { axes.map(axis => @shape.size - 1 - axis) } else { axes }
+}
 
 pub fn Request.new_shape(self) -> List<Length> { @order.map(axis => @array.shape[axis]) }
 
