@@ -61,10 +61,34 @@ pub fn run(path: Path, request: Request, max_batches: Size?) -> Status {
 }
 
 fn run_plan(path: Path, plan: Plan, max_batches: Size?) -> Status {
-  // A job that an earlier run began has its cells checked before anything is written.
-  claim before io.File.write_at(_, _, _) {
-    journal.open_to_write returned none or Store.check_cells returned _
+  file = own(path)
+  existing = journal.open_to_write(path)
+  if existing is none { _ = find_array(path, file, plan.request.array) }
+  run_owned(path, file, existing, plan, max_batches)
+}
+
+// The same, for the array that the file's job, or else its .npy header, describes.
+pub fn run_unstated(path: Path, order: [Size], limits: Limits, max_batches: Size?) -> Status {
+  file = own(path)
+  existing = journal.open_to_write(path)
+  array = if existing is some(started) {
+    started.plan.request.array
+  } else {
+    find_array(path, file, none)
   }
+
+  run_owned(path, file, existing, plan_for(array, order, limits), max_batches)
+}
+
+fn run_owned(
+  path: Path,
+  take file: io.File,
+  existing: read Journal?,
+  plan: Plan,
+  max_batches: Size?,
+) -> Status {
+  // A job that an earlier run began has its cells checked before anything is written.
+  claim before io.File.write_at(_, _, _) { existing is none or Store.check_cells returned _ }
 
   // Nor is anything else changed, and that job has to be the one that's asked for.
   claim before Store.work(_, _, _, _) {
@@ -72,28 +96,22 @@ fn run_plan(path: Path, plan: Plan, max_batches: Size?) -> Status {
       or (check_same_job(_, plan.request) returned _ and Store.check_cells returned _)
   }
 
-  claim before begin(_, _, _) { journal.find_stranded(path, _) returned none }
-  claim before begin(_, file, _) { store.has_size(file, plan.request.array) }
-
   // Holes count against this run's own limit, whenever there are cells to move.
   claim before Store.work(opened, _, _, _) {
-    opened.journal.is_finished()
+    opened.journal.is_in_order()
       or begin returned _
       or has_room(opened.file, opened.journal.plan, plan.request.limits.scratch)
   }
 
-  claim before Store.work(opened, name, _, _) { is_owned(name, opened.file) }
   claim if fails Refusal(_) { Store.work never called }
   claim if fails Refusal(_) { changed_nothing() }
   claim if succeeds { begin returned _ or Store.check_cells returned _ }
 
-  file = own(path)
-  if journal.open_to_write(path) is some(existing) {
-    check_same_job(existing, plan.request)
+  if existing is some(started) {
+    check_same_job(started, plan.request)
     return proceed(path, file, :unchecked, plan.request.limits.scratch, max_batches)
   }
 
-  _ = find_array(path, file, plan.request.array)
   begin(path, file, plan)
   proceed(path, file, :just_read, none, max_batches) catch Refusal(_) { fail ChangedDuringRun {} }
 }
@@ -110,7 +128,7 @@ pub fn resume(path: Path, max_batches: Size?, accepts_changes: Bool = false) -> 
   // Holes count against the limit that the job began with.
   claim before Store.work(opened, _, _, _) {
     started = opened.journal.plan
-    opened.journal.is_finished() or has_room(opened.file, started, started.request.limits.scratch)
+    opened.journal.is_in_order() or has_room(opened.file, started, started.request.limits.scratch)
   }
 
   proceed(path, own(path), if accepts_changes { :accepted } else { :unchecked }, none, max_batches)
@@ -275,13 +293,14 @@ fn own(path: Path) -> io.File {
 fn check_same_job(existing: Journal, request: Request) {
   spec started = existing.plan
   claim succeeds
-    == (started.request.array == request.array
-      and started.request.order == request.order
+    == (started.request.as_stated().array == request.as_stated().array
+      and started.request.as_stated().order == request.as_stated().order
       and (existing.is_finished() or started.memory_bytes() <= request.limits.memory)
       and (existing.is_finished() or started.journal_bytes() <= request.limits.scratch))
 
   plan = existing.plan
-  if plan.request.array != request.array or plan.request.order != request.order {
+  (first, again) = (plan.request.as_stated(), request.as_stated())
+  if first.array != again.array or first.order != again.order {
     fail if existing.is_finished() { Refusal.other_job_finished } else { Refusal.other_job }
   }
 
@@ -356,7 +375,7 @@ fn proceed(
 
   if cells is not :just_read {
     plan = opened.journal.plan
-    if not opened.journal.is_finished() {
+    if not opened.journal.is_in_order() {
       check_holes(opened.file, plan, scratch else plan.request.limits.scratch)
     }
 

@@ -13,6 +13,7 @@ import system
 import unix { FileInfo }
 import xxh
 import ./digest { Digest }
+import ./marking { Stage }
 import ./plan { Plan, Progress, Tiling, block_bytes }
 import ./refusal { Refusal }
 import ./request { Request }
@@ -37,6 +38,8 @@ pub data Record {
   // Of the cells that the job began with. It has none if it was begun before there were tallies, or
   // once changes have been accepted.
   tally: u64? = none,
+  // How far an unfinished job has got with its .npy header.
+  stage: Stage? = none,
 }
 
 Description is Bytes { is_saved = true }
@@ -90,7 +93,8 @@ fn write_draft(take file: io.File, plan: Plan, fingerprint: u64, digest: Digest,
 
   description = bytes.encode(Description { request: plan.request, tiling: plan.tiling })
   room = plan.description_bytes() - magic.size
-  record = Record { progress: Progress {}, pending: none, fingerprint, digest, tally }
+  stage: Stage? = if plan.request.array.npy() is none { none } else { :marking }
+  record = Record { progress: Progress {}, pending: none, fingerprint, digest, tally, stage }
   block = seal(bytes.encode(record), xxh.xxh64(description), block_bytes)
   head = concat([magic, seal(description, 0, room), block, block])
   file.write_at(0, head)
@@ -196,7 +200,10 @@ fn load(take file: io.File) -> Journal {
 
 fn record_at(plan: Plan, index: Int) -> Int { plan.description_bytes() + index * block_bytes }
 
-pub fn Journal.is_finished(self) -> Bool { @record.progress.pass == @plan.passes.size }
+// Whether every cell is in its place. A .npy header may not be yet.
+pub fn Journal.is_in_order(self) -> Bool { @record.progress.pass == @plan.passes.size }
+
+pub fn Journal.is_finished(self) -> Bool { @is_in_order() and @record.stage is none }
 
 // Whether it's still the array's journal, and hasn't been removed since it was opened.
 pub fn Journal.is_current(self, array: Path) -> Bool {
@@ -303,7 +310,7 @@ pub fn Journal.sync_spill(self) {
 
 // Gives back the scratch space.
 pub fn Journal.shrink(self) {
-  require @is_finished()
+  require @is_in_order()
   claim before io.File.resize(file, size) { identical(file, @file) and size == @plan.head_bytes() }
 
   @file.resize(@plan.head_bytes())

@@ -158,7 +158,11 @@ fn perform(command: Command) -> Text {
       else => fail Misuse.file_or_shape
     })
     :run(file, job, pace) => report.status(
-      engine.run(file.path(), job.request() else fail Misuse.file_or_shape, pace.batches)
+      if job.request() is some(stated) {
+        engine.run(file.path(), stated, pace.batches)
+      } else {
+        engine.run_unstated(file.path(), job.order.values, job.limits(), pace.batches)
+      }
     )
     :resume(file, pace, resume) => {
       report.status(engine.resume(file.path(), pace.batches, resume.accept_changes))

@@ -569,7 +569,7 @@ test "a header is passed over, and can be edited while its job is unfinished" wi
     }
 
     write_file("a", "head\nabcdef")
-    expect run_command("run a {small_job} --header 5")
+    expect run_command(each("run a --order 1,0", "run a {small_job} --header 5"))
       == CommandResult { stdout: "{heading}state    finished\n" }
     expect read_file_bytes("a") == "head\nadbecf".bytes
     expect run_command("get a 0,1 1,0 1,2") == CommandResult { stdout: "62\n64\n66\n" }
@@ -668,6 +668,7 @@ test "a marked file with no job is refused whenever its header would be read" wi
     command = each(
       "get a 0,0",
       "plan a --order 1,0",
+      "run a --order 1,0",
       "get a 0,0 --shape 2,3 --cell 1 --header 6",
       "run a {small_job} --header 6",
       "run a --shape 2,5 --cell 1 --order 1,0 --header 2",
@@ -696,7 +697,7 @@ test "a file's preview goes by its .npy header, and changes nothing" with scenar
 test "a file's preview goes by its job, if it has one" with scenarios {
   with_tool(() => {
     write_file("a", "HEAD\nabcdef")
-    expect run_command("plan a --order 1,0") == not_npy()
+    expect_refused("{each("plan", "run")} a --order 1,0", not_npy())
     expect run_command("run a {small_job} --header 5 --batches {each(0, 1)}").exit_code == 0
     expect run_command("plan a --order 1,0") == run_command("plan {small_job} --header 5")
   })
@@ -714,7 +715,7 @@ test "a preview takes a file or a shape, and not both" with scenarios {
 
 test "a .npy job that can't be done is refused at the start" with scenarios {
   with_tool(() => {
-    command = "plan a"
+    command = each("plan a", "run a")
     write_file("a", small_npy(each(false, true), [2, 3], "abcdef"))
     expect_refused(
       "{command} --order {each("0", "1,1", "1,2", "2,1,0")}",
@@ -738,5 +739,63 @@ test "a .npy job that can't be done is refused at the start" with scenarios {
       refused(4, "the .npy header is too short to hold the new shape and fortran_order"),
     )
     expect run_command("get a 0,1") == CommandResult { stdout: "63\n" }
+  })
+}
+
+test "a .npy file gets its new shape, and has its last axis varying fastest" with scenarios {
+  with_tool(() => {
+    (is_fortran, order, rows, cells) = each(
+      (false, "1,0", 3, "adbecf"),
+      (false, "0,1", 2, "abcdef"),
+      (true, "1,0", 3, "abcdef"),
+      (true, "0,1", 2, "acebdf"),
+    )
+    write_file("a", small_npy(is_fortran, [2, 3], "abcdef"))
+    stdout = "array    2 x 3 cells of 1 B, 6 B in all\nbecomes  {rows} x {6 / rows}\n"
+      + "header   128 B\nstate    finished\n"
+    stated = "--shape 2,3 --cell 1 --header 128"
+    for options in ["", "", stated] {
+      expect run_command("run a --order {order} {options}") == CommandResult { stdout }
+      expect read_file_bytes("a") == small_npy(false, [rows, 6 / rows], cells)
+      expect run_command("get a 0,1 {options}").stdout == if is_fortran { "63\n" } else { "62\n" }
+    }
+
+    expect_refused(
+      "run a --order {order.bytes.reversed().utf8_lossy()} {each("", stated)}",
+      refused(4, "a different job has reordered the file, so forget that first"),
+    )
+  })
+}
+
+// The same matrix as `job` has, and the same room.
+const npy_job = "--order 1,0 --scratch 12336"
+
+fn original_npy() -> List<u8> {
+  model.npy_header(model.npy_text("|S3", false, [5, 7])) + original()
+}
+
+fn transposed_npy() -> List<u8> {
+  model.npy_header(model.npy_text("|S3", false, [7, 5])) + transposed()
+}
+
+fn marked(file: [u8]) -> List<u8> { concat(["MOVING", file[6..]]) }
+
+test "an unfinished .npy job's file is marked, wherever it's moved" with scenarios {
+  with_tool(() => {
+    write_file("a", original_npy())
+    expect run_command("run a {npy_job} --batches 0").exit_code == 0
+    expect read_file_bytes("a") == marked(original_npy())
+    expect run_command("resume a --batches 1").exit_code == 0
+
+    write_file("elsewhere/other", "")
+    rename("a", "elsewhere/b")
+    expect run_command("run elsewhere/b {npy_job}") == refused(4, lost_journal)
+    rename("elsewhere/b", "b")
+    hint = stranded("a.transpose").stderr.trim_prefix("transpose: ").trim_end()
+    expect run_command("get b 0,1") == refused(4, "{lost_journal}. {hint}")
+
+    rename("b", "a")
+    expect run_command("resume a --batches 1").stdout.ends_with("state    finished\n")
+    expect read_file_bytes("a") == transposed_npy()
   })
 }

@@ -32,7 +32,11 @@ pub fn preview(plan: Plan) -> Text {
 pub fn status(status: Status) -> Text {
   Status { plan, record } = status
   text = job(plan.request)
-  pass = plan.passes.get(record.progress.pass) else return text + line("state", "finished")
+  pass = plan.passes.get(record.progress.pass) else {
+    state = if record.stage is none { "finished" } else { "unfinished, with only the header left" }
+    return text + line("state", state)
+  }
+
   text
     + line("state", "unfinished, in pass {record.progress.pass + 1} of {plan.passes.size}")
     + line("pass {record.progress.pass + 1}", action(pass, plan.request.array.cell_size))

@@ -97,6 +97,11 @@ pub fn Array.renumbered(self, axes: [Size]) -> List<Size> {
   if @is_fortran() { axes.map(axis => @shape.size - 1 - axis) } else { axes }
 }
 
+// The request as the command line would give it.
+pub fn Request.as_stated(self) -> Request {
+  Request { array: @array.as_stated(), order: @array.renumbered(@order), limits: @limits }
+}
+
 pub fn Request.new_shape(self) -> List<Length> { @order.map(axis => @array.shape[axis]) }
 
 test "a cell is found by its index, with the last axis varying fastest" {

@@ -2,6 +2,8 @@
 import io
 import ./digest { Digest }
 import ./journal { Journal, Record, is_within }
+import ./marking { Stage }
+import ./npy
 import ./passes { Batch, Runs, Span }
 import ./plan { Plan, Progress, base_memory }
 import ./refusal { Refusal }
@@ -55,7 +57,7 @@ pub fn fingerprint(file: io.File, array: Array) -> u64 {
 
 pub data Checksums { digest: Digest, tally: u64 }
 
-// Reads the file of a job that hasn't moved a cell yet, or has finished.
+// Reads the cells of a job that hasn't moved one yet, or has moved them all.
 pub fn checksums_of(file: io.File, plan: Plan, is_finished: Bool) -> Checksums {
   end = plan.request.array.bytes()
   var digest = Digest {}, tally = Tally(plan.request, is_finished)
@@ -78,10 +80,11 @@ spec fn is_as_recorded(record: Record) -> Bool {
   }
 }
 
-// Checks that the two belong together, but only by samples. It writes nothing.
+// Checks that the two belong together, but only by samples and any .npy header. It writes nothing.
 pub fn open(take file: io.File, take journal: Journal) -> Store {
   store = open_changed(file, journal)
   if store.samples.fingerprint() != store.journal.record.fingerprint { fail Refusal.wrong_file }
+  if not store.has_right_header(is_written: false) { fail Refusal.wrong_file }
   store
 }
 
@@ -109,7 +112,7 @@ pub fn open_changed(take file: io.File, take journal: Journal) -> Store {
 pub fn Store.check_cells(self) {
   claim io.File.write_at never called
   claim if succeeds and @journal.record.digest is some(saved) {
-    if @journal.is_finished() {
+    if @journal.is_in_order() {
       is_as_recorded(@journal.record)
     } else {
       Store.read_digest returned saved
@@ -117,7 +120,7 @@ pub fn Store.check_cells(self) {
   }
 
   expected = @journal.record.digest else return
-  is_same = if @journal.is_finished() {
+  is_same = if @journal.is_in_order() {
     found = checksums_of(@file, @journal.plan, is_finished: true)
     found.digest.file == expected.file and found.tally == (@journal.record.tally else found.tally)
   } else {
@@ -154,11 +157,47 @@ pub fn Store.work(edit self, path: Path, accepts_changes: Bool, max_batches: Siz
       or (has_size(@file, plan.request.array) and is_as_recorded(@journal.record))
   }
 
-  was_finished = @journal.is_finished()
+  was_in_order = @journal.is_in_order()
   @journal.settle(path)
   if accepts_changes { @accept_changes() }
+  if @journal.record.stage is some(:marking) { @finish_stage() }
   @advance(max_batches)
-  if @journal.is_finished() and not was_finished { @check_result(path) }
+  if not @journal.is_in_order() { return }
+
+  // A .npy file keeps its mark unless the cells pass this check.
+  if not was_in_order { @check_result(path) }
+  if @journal.is_finished() { return }
+
+  while not @journal.is_finished() { @finish_stage() }
+  @check_file(path)
+}
+
+// A header that isn't .npy is never compared.
+fn Store.has_right_header(self, is_written: Bool) -> Bool {
+  array = @journal.plan.request.array
+  if array.npy() is none { return true }
+
+  header = @file.read_exact(0, array.header_bytes()) else fail @file.error(:changed)
+  marking.is_right(header, @journal.plan.request, @journal.record.stage, is_written)
+}
+
+// Writes the part of the .npy header that the record's stage names, and moves on to the next. That
+// can be done any number of times.
+fn Store.finish_stage(edit self) {
+  stage = @journal.record.stage else panic("the header is unfinished")
+  if stage.writes_start {
+    @file.write_at(0, marking.start_at(stage))
+    @file.sync()
+  }
+
+  if stage.writes_rest {
+    rest = marking.rest_at(@journal.plan.request, stage) else panic("it's known if it's written")
+    @file.write_at(npy.magic.size, rest)
+    @file.sync()
+  }
+
+  if not @has_right_header(is_written: true) { fail ChangedDuringRun {} }
+  @journal.commit(Record { ..@journal.record, stage: marking.next(stage) })
 }
 
 // Fails if another program wrote to the file during the job, or put another file in its place.
@@ -166,6 +205,10 @@ fn Store.check_result(self, path: Path) {
   if @journal.record.digest is none { return }
 
   @check_cells() catch Refusal(_) { fail ChangedDuringRun {} }
+  @check_file(path)
+}
+
+fn Store.check_file(self, path: Path) {
   is_replaced = io.stat(path) is some(named) and not named.is_same_file(@file.stat())
   if is_replaced or @file.size() != @journal.plan.request.array.file_bytes() {
     fail ChangedDuringRun {}
@@ -309,7 +352,7 @@ fn Store.write_padded(self, at: Size, cells: [u8]) {
   if in_file < cells.size { @journal.write_spill(at + in_file - end, cells[in_file..]) }
 }
 
-// Works until the job is finished, or it has done `max_batches`.
+// Works until the cells are in order, or it has done `max_batches`.
 fn Store.advance(edit self, max_batches: Size?) {
   // Cells are only overwritten by `apply`, which checks that their batch is in the journal.
   claim never uses Store.write_padded except [Store.apply]
@@ -320,10 +363,10 @@ fn Store.advance(edit self, max_batches: Size?) {
     base_memory(plan.request.array) + input.size + output.size == plan.memory_bytes()
   }
 
-  size = if @journal.is_finished() { 0 } else { @journal.plan.batch_bytes }
+  size = if @journal.is_in_order() { 0 } else { @journal.plan.batch_bytes }
   var input = List.filled(size, u8(0)), output = List.filled(size, u8(0)), done = 0
-  while not @journal.is_finished() and max_batches != done {
-    invariant @journal.is_finished() or size == plan.batch_bytes
+  while not @journal.is_in_order() and max_batches != done {
+    invariant @journal.is_in_order() or size == plan.batch_bytes
 
     batch = if @pending.take() is some(saved) {
       @journal.load_batch(edit output[..@bytes_of(saved.targets)])
@@ -336,7 +379,7 @@ fn Store.advance(edit self, max_batches: Size?) {
     done += 1
   }
 
-  if @journal.is_finished() { @journal.shrink() }
+  if @journal.is_in_order() { @journal.shrink() }
 }
 
 fn Store.bytes_of(self, runs: Runs) -> Size { runs.total() * @journal.plan.request.array.cell_size }
@@ -413,6 +456,8 @@ fn Store.check_spill(self, spans: [Span], expected: Digest, edit buffer: [u8]) {
 // Writes the journal's pending batch to its place. That can be done any number of times.
 fn Store.apply(edit self, batch: Batch, cells: [u8]) {
   require @journal.record.pending is not none
+  require @journal.plan.request.array.npy() is none
+    or (@journal.record.stage is some(stage) and stage.lets_cells_move())
   proved require @pending is none, is_next_batch(@journal.plan, @journal.record.progress, batch)
   claim @pending is none
   claim io.File.sync.calls.size <= 4

@@ -234,7 +234,16 @@ data EarlyDescription { request: EarlyRequest, tiling: Tiling }
 data FirstRecord { progress: Progress, pending: u64?, fingerprint: u64 }
 data SecondRecord { progress: Progress, pending: u64?, fingerprint: u64, digest: Digest? }
 
+data ThirdRecord {
+  progress: Progress,
+  pending: u64?,
+  fingerprint: u64,
+  digest: Digest?,
+  tally: u64?,
+}
+
 EarlyDescription is Bytes
+ThirdRecord is Bytes
 FirstRecord is Bytes
 SecondRecord is Bytes
 
@@ -258,11 +267,11 @@ fn write_version(version: Int) {
     tiling: found.plan.tiling,
   })
 
-  Record { progress, pending, fingerprint: sampled, digest, .. } = found.record
+  Record { progress, pending, fingerprint: sampled, digest, tally, .. } = found.record
   contents = match version {
     1 => bytes.encode(FirstRecord { progress, pending, fingerprint: sampled })
     2 => bytes.encode(SecondRecord { progress, pending, fingerprint: sampled, digest })
-    else => bytes.encode(found.record)
+    else => bytes.encode(ThirdRecord { progress, pending, fingerprint: sampled, digest, tally })
   }
 
   block = sealed(contents, xxh.xxh64(description), 4096)
