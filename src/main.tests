@@ -799,3 +799,25 @@ test "an unfinished .npy job's file is marked, wherever it's moved" with scenari
     expect read_file_bytes("a") == transposed_npy()
   })
 }
+
+test "a change to a .npy job's header is refused, and is undone if changes are accepted"
+    with scenarios {
+  with_tool(() => {
+    write_file("a", original_npy())
+    expect run_command("run a {npy_job} --batches {each(0, 1)}").exit_code == 0
+    left = read_file_bytes("a") else panic("it's there")
+    (at, written) = each((0, "m"), (5, "X"), (6, "2"), (23, "V"), (127, " "), (0, "#".repeat(128)))
+    write_file("a", concat([left[..at], written, left[at + written.size..]]))
+    for command in ["run a {npy_job}", "resume a", "status a", "get a 0,1", "plan a {npy_job}"] {
+      expect_refused(command, changed())
+    }
+
+    expect run_command("resume a --accept-changes --batches 0").exit_code == 0
+    expect read_file_bytes("a") == left
+    expect run_command("resume a").exit_code == 0
+    expect read_file_bytes("a") == transposed_npy()
+
+    write_file("a", transposed_npy().replace("|S3", "|V3"))
+    expect_refused("resume a {each("", "--accept-changes")}", changed())
+  })
+}

@@ -8,25 +8,28 @@ import ./npy
 import ./request { Request }
 
 // What the rest of the header holds.
-pub type Rest = as_found | new_shape
+pub type Rest = as_found | old_shape | new_shape
 
 // A finished job has no stage, and nor has one with no .npy header.
 pub table Stage | writes_start: Bool | writes_rest: Bool | rest: Rest {
   marking       | true               | false             | :as_found
   marked        | false              | false             | :as_found
+  restoring     | true               | true              | :old_shape  // once changes have been accepted
+  restored      | false              | false             | :old_shape
   rewriting     | false              | true              | :new_shape
   unmarking     | true               | false             | :new_shape
 }
 
 pub table next(stage: Stage) -> Stage? {
-  :marking   => :marked
-  :marked    => :rewriting
-  :rewriting => :unmarking
-  :unmarking => none
+  :marking             => :marked
+  :restoring           => :restored
+  :marked or :restored => :rewriting
+  :rewriting           => :unmarking
+  :unmarking           => none
 }
 
 // Whether the mark is on the disk, and the header is waiting for the cells.
-pub fn Stage.lets_cells_move(self) -> Bool { self is :marked }
+pub fn Stage.lets_cells_move(self) -> Bool { self is :marked | :restored }
 
 // The start of the header, once this stage has written its part.
 pub fn start_at(stage: Stage?) -> [u8] {
@@ -39,6 +42,7 @@ pub fn rest_at(request: Request, stage: Stage?) -> List<u8>? {
   found = array.npy() else panic("only a .npy header has stages")
   header = match stage?.rest else :new_shape {
     :as_found => return none
+    :old_shape => npy.write(found, array.header_bytes(), array.as_stated().shape, found.is_fortran)
     :new_shape => npy.write(found, array.header_bytes(), request.new_shape(), false)
   }
 

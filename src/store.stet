@@ -160,7 +160,7 @@ pub fn Store.work(edit self, path: Path, accepts_changes: Bool, max_batches: Siz
   was_in_order = @journal.is_in_order()
   @journal.settle(path)
   if accepts_changes { @accept_changes() }
-  if @journal.record.stage is some(:marking) { @finish_stage() }
+  if @journal.record.stage is some(:marking | :restoring) { @finish_stage() }
   @advance(max_batches)
   if not @journal.is_in_order() { return }
 
@@ -215,7 +215,8 @@ fn Store.check_file(self, path: Path) {
   }
 }
 
-// Records an unfinished job's cells as they now are. The journal has to have been settled.
+// Records an unfinished job's cells as they now are, and that any .npy header is to be written
+// afresh. The journal has to have been settled.
 fn Store.accept_changes(edit self) {
   require not @journal.is_finished()
   claim before Journal.commit(_, record) {
@@ -233,8 +234,20 @@ fn Store.accept_changes(edit self) {
   @file.sync()
   @journal.sync_spill()
   record = @journal.record
-  digest = record.digest.map(_ => @read_digest())
-  @journal.commit(Record { ..record, fingerprint: @samples.fingerprint(), digest, tally: none })
+  digest = record.digest.map(_ => if @journal.is_in_order() {
+    checksums_of(@file, @journal.plan, is_finished: true).digest
+  } else {
+    @read_digest()
+  })
+
+  stage = record.stage.map(_ => Stage.restoring)
+  @journal.commit(Record {
+    ..record,
+    fingerprint: @samples.fingerprint(),
+    digest,
+    tally: none,
+    stage,
+  })
 }
 
 // Whether an unfinished job will read this place again, before it writes there.
