@@ -1,8 +1,10 @@
 import system { FakeDisk }
 import ./cost
+import ./marking { Stage }
 import ./model { Sample, SmallLength }
 import ./permutation { Length }
 import ./plan { Tiling }
+import ./report
 import ./request { Array, Header, Limits }
 
 with Fs, Disk, FileInfo, FileControl = FakeDisk.new()
@@ -301,6 +303,8 @@ test "a private array has a private journal" {
 type Side = Int where 1 <= it <= 3
 type Percent = Int where 0 <= it <= 100
 
+type Heading = bare | other(size: SmallLength) | npy(is_fortran: Bool)
+
 // A job of any tiling, on results in which only one cell in `spacing` stands out.
 data Job {
   sample: Sample,
@@ -308,16 +312,22 @@ data Job {
   sides: [Side; 4],
   sorts_first: Bool,
   spacing: SmallLength,
-  header_size: SmallLength? = none,
+  heading: Heading = :bare,
+}
+
+fn Job.array(self) -> Array {
+  bare = Array { shape: @sample.shape(), cell_size: @cell_size }
+  match @heading {
+    :bare => bare
+    :other(size) => Array { ..bare, header: Header { size } }
+    :npy(_) => npy.parse(@header(), @header().size + bare.bytes()) catch _ { panic("it's valid") }
+  }
 }
 
 fn Job.plan(self) -> Plan {
-  header = @header_size.map(size => Header { size })
-  array = Array { shape: @sample.shape(), cell_size: @cell_size, header }
-  ample = Request {
-    array,
-    order: @sample.order(),
-    limits: Limits { memory: 1 << 30, scratch: 1 << 30 },
+  array = @array()
+  ample = Request.of(array, @sample.order(), Limits { memory: 1 << 30, scratch: 1 << 30 }) catch _ {
+    panic("it's an order")
   }
 
   tile = @sides[..plan.merged_axes(ample).lengths.size].map(side => Length(side))
@@ -331,18 +341,31 @@ fn Job.bytes_of(self, cells: [Int]) -> List<u8> {
   model.cell_bytes(cells.map(cell => if cell % @spacing == 0 { cell } else { 0 }), @cell_size)
 }
 
-fn Job.header(self) -> List<u8> { List.filled(@header_size else 0, u8('#')) }
+fn Job.header(self, is_reordered: Bool = false) -> List<u8> {
+  match @heading {
+    :bare => []
+    :other(size) => List.filled(size, u8('#'))
+    :npy(is_fortran) => {
+      old_shape = @sample.shape().map(length => Int(length))
+      shape = if is_reordered { @sample.order().map(axis => old_shape[axis]) } else { old_shape }
+      model.npy_header(model.npy_text("|V{@cell_size}", is_fortran and not is_reordered, shape))
+    }
+  }
+}
 
+// In Fortran's order, the first axis varies fastest.
 fn Job.original(self) -> List<u8> {
-  @header() + @bytes_of(model.numbers(@plan().request.array.cells()))
+  axes = List.filled_by(@sample.axes.size, axis => Size(axis))
+  stored = if @heading is :npy(true) { axes.reversed() } else { axes }
+  @header() + @bytes_of(model.reordered(@sample.shape(), stored))
 }
 
 fn Job.reordered(self) -> List<u8> {
-  @header() + @bytes_of(model.reordered(@sample.shape(), @sample.order()))
+  @header(is_reordered: true) + @bytes_of(model.reordered(@sample.shape(), @sample.order()))
 }
 
 // Turns any number into the offset of a byte in one of the file's cells.
-fn Job.cell_byte(self, at: Int) -> Int { @header().size + at % @plan().request.array.bytes() }
+fn Job.cell_byte(self, at: Int) -> Int { @header().size + at % @array().bytes() }
 
 // How a job stops, and how far through it is by then.
 type Stop = pause(Percent) | power_cut(Percent, seed: u8) | disk_error(Percent)
@@ -350,7 +373,7 @@ type Stop = pause(Percent) | power_cut(Percent, seed: u8) | disk_error(Percent)
 fn Job.start(self, stop: Stop) {
   chosen = @plan()
   io.save("a", @original())
-  _ = run_plan("a", chosen, 0)
+  _ = run_owned("a", own("a"), none, chosen, 0)
 
   price = cost.of(chosen)
   changes = Int(price.syncs) + chosen.passes.sum(pass => pass.work().runs + 5 * pass.work().batches)
@@ -371,6 +394,7 @@ fn Job.start(self, stop: Stop) {
 type Change =
   | nothing
   | flip_in_file(u16)
+  | flip_in_npy_header(u8)
   | flip_in_spill(u16)
   | swap_cells(u16, u16)
   | put_backup_back
@@ -381,6 +405,7 @@ fn Job.make(self, change: Change) {
   match change {
     :nothing => return
     :flip_in_file(at) => file[@cell_byte(at)] ^= 1
+    :flip_in_npy_header(at) => if @heading is :npy(_) { file[at % @header().size] ^= 1 }
     :flip_in_spill(at) => {
       if chosen.spill_bytes == 0 { return }
       var saved = io.read("a.transpose")
@@ -421,7 +446,7 @@ test "whatever is done to a stopped job's cells, it's refused or it ends with th
     return
   }
 
-  expect ended.record.progress.pass == ended.plan.passes.size
+  expect ended.record.progress.pass == ended.plan.passes.size and ended.record.stage is none
   expect Fs.files["a"] == job.reordered()
 }
 
@@ -461,7 +486,7 @@ test "a header that's edited between any batches stays as it was left" (
   stop: Stop,
   header_size: SmallLength,
 ) {
-  headed = Job { ..job, header_size }
+  headed = Job { ..job, heading: :other(header_size) }
   headed.start(stop)
   var edits = 0
   {
@@ -521,17 +546,18 @@ test "accepted cells stay as they were found, and need no accepting again" (
   change: Change,
 ) {
   job.start(stop)
-  if status("a").record.progress.pass == job.plan().passes.size { return }
+  if (journal.open_to_read("a") else panic("it began")).is_finished() { return }
   job.make(change)
   found = copy Fs.files["a"]
   _ = resume("a", 0, accepts_changes: true)
-  expect Fs.files["a"] == found
+  kept = if job.heading is :npy(_) { job.header().size } else { 0 }
+  expect Fs.files["a"][kept..] == found[kept..]
 
   indexes = model.indexes(job.sample.shape()).map(index => index.map(at => Size(at)))
   cells = read_cells("a", none, indexes)
   _ = resume("a", none)
   expect Fs.files["a"]
-    == job.header()
+    == job.header(is_reordered: true)
       + model.reordered(job.sample.shape(), job.sample.order()).flat_map(cell => cells[cell])
   expect resume("a", none).record == status("a").record
 }
@@ -590,4 +616,156 @@ test "accepting changes doesn't excuse a damaged batch" {
   expect_untouched(() => {
     expect resume("a", none, accepts_changes: true) fails Refusal.damaged
   })
+}
+
+fn Job.expect_every_cell(self) {
+  indexes = model.indexes(@sample.shape()).map(index => index.map(at => Size(at)))
+  expect read_cells("a", none, indexes).flat_map(cell => cell)
+    == @bytes_of(model.numbers(indexes.size))
+}
+
+// Only a write of the first six bytes can be torn, and then no cell is out of place.
+fn Job.expect_whole_or_unloadable(self) {
+  file = Fs.files["a"]
+  is_whole = file[6..] == @original()[6..] or file[6..] == @reordered()[6..]
+  expect is_whole or file.starts_with("MOVING")
+}
+
+test "after any stop, a .npy file's cells read back, and it's whole or can't be loaded" (
+  job: Job,
+  is_fortran: Bool,
+  stop: Stop,
+) {
+  npy_job = Job { ..job, heading: :npy(is_fortran) }
+  npy_job.start(stop)
+  npy_job.expect_whole_or_unloadable()
+  npy_job.expect_every_cell()
+  _ = run_unstated("a", job.sample.order(), npy_job.plan().request.limits, none)
+  expect Fs.files["a"] == npy_job.reordered()
+  npy_job.expect_every_cell()
+}
+
+// A square keeps its header, and the last has no cell to move.
+fn small_npy_job() -> Job {
+  (axes, is_fortran): (model.SmallAxes, Bool) =
+    each(([(2, 1), (3, 0)], false), ([(3, 1), (3, 0)], false), ([(2, 1), (3, 0)], true))
+  Job { ..padded_job, sample: Sample { axes }, heading: :npy(is_fortran) }
+}
+
+fn Job.run_unstated(self) -> Bool {
+  limits = Limits { memory: 1 << 30, scratch: 1 << 30 }
+  _ = run_unstated("a", @sample.order(), limits, none) catch io.Error(_) { return false }
+  true
+}
+
+const max_changes = 50
+
+test "a power cut or a failure at any change of a .npy job, and then another cut, does no harm" {
+  set_time_limit(120s)
+  job = small_npy_job()
+  io.save("a", job.original())
+  Fs.garbles_torn_writes = true
+  stop_at = each(0..=max_changes)
+  seed = 5 * stop_at + each(0..5)
+  is_cut = each(false, true)
+
+  if is_cut { Disk.power_loss_after = stop_at } else { Fs.failing_changes = [stop_at] }
+  is_finished = job.run_unstated()
+  if stop_at == max_changes { expect is_finished }  // So no change was left out.
+  Fs.failing_changes = []
+  if is_cut { Disk.restart(seed) }
+  job.expect_whole_or_unloadable()
+  job.expect_every_cell()
+  if is_finished { expect Fs.files["a"] == job.reordered() }
+
+  Disk.power_loss_after = seed % 19
+  _ = job.run_unstated()
+  Disk.restart(seed)
+  job.expect_whole_or_unloadable()
+  job.expect_every_cell()
+
+  expect job.run_unstated() and job.run_unstated()
+  Disk.restart(0)
+  expect Fs.files["a"] == job.reordered()
+}
+
+// Stops a job with a failure, as soon as its record names this stage.
+fn Job.stop_at(self, stage: Stage) {
+  io.save("a", @original())
+  for changes in 0..max_changes {
+    Fs.failing_changes = [changes]
+    _ = @run_unstated()
+    Fs.failing_changes = []
+    if journal.open_to_read("a")?.record.stage == stage { return }
+    io.remove("a.transpose")
+    io.save("a", @original())
+  }
+
+  panic("every job has that stage")
+}
+
+test "a power cut while a header is written afresh doesn't make the file look changed" {
+  set_time_limit(120s)
+  job = small_npy_job()
+  job.stop_at(each(:marking, :marked, :rewriting, :unmarking))
+  Fs.garbles_torn_writes = true
+  cut_at = each(0..=max_changes)
+  Disk.power_loss_after = cut_at
+  is_finished = (resume("a", none, accepts_changes: true).record.stage is none) catch io.Error(_) {
+    false
+  }
+
+  if cut_at == max_changes { expect is_finished }  // So no change was left out.
+  Disk.restart(cut_at)
+  job.expect_whole_or_unloadable()
+  job.expect_every_cell()
+  expect job.run_unstated()
+  expect Fs.files["a"] == job.reordered()
+}
+
+test "at each stage, a change to a .npy header is refused, unless that part is being written" {
+  job = small_npy_job()
+  (stage, at, is_written) = each(
+    (Stage.marking, 0, true),
+    (Stage.marking, 6, false),
+    (Stage.marked, 5, false),
+    (Stage.marked, 127, false),
+    (Stage.rewriting, 5, false),
+    (Stage.rewriting, 6, true),
+    (Stage.unmarking, 5, true),
+    (Stage.unmarking, 6, false),
+  )
+  job.stop_at(stage)
+  expect_untouched(() => { expect forget("a") fails Refusal.unfinished })
+  Fs.files["a"][at] ^= 1
+  if not is_written {
+    expect_untouched(() => { expect resume("a", none) fails Refusal.wrong_file })
+  }
+
+  _ = resume("a", none, accepts_changes: not is_written)
+  expect Fs.files["a"] == job.reordered()
+}
+
+test "a .npy file whose cells or header change during a run keeps its mark until that's accepted" {
+  job = Job { ..padded_job, heading: :npy(false) }
+  job.start(:pause(0))
+  at = each(20, 128)
+  {
+    var opened = store.open(own("a"), journal.open_to_write("a") else panic("it began"))
+    Fs.files["a"][at] ^= 1
+    expect opened.work("a", false, none) fails ChangedDuringRun {}
+  }
+
+  expect Fs.files["a"].starts_with("MOVING")
+  expect report.status(Status {
+    plan: job.plan(),
+    record: (journal.open_to_read("a") else panic("it began")).record,
+  }).ends_with("state    unfinished, with only the header left\n")
+
+  expect_untouched(() => { expect resume("a", none) fails Refusal.wrong_file })
+  _ = resume("a", none, accepts_changes: true)
+  var expected = job.reordered()
+  if at == 128 { expected[at] ^= 1 }
+  expect Fs.files["a"] == expected
+  expect resume("a", none) succeeds
 }
