@@ -1,6 +1,8 @@
 // What a plan costs if it runs without a stop. All but the time are upper bounds.
+import ./npy
 import ./passes { Cursor, Pass }
 import ./plan as plans { Plan, block_bytes }
+import ./request { Array }
 import ./samples
 
 // The disk that times are estimated for, which is a modest SSD.
@@ -13,6 +15,9 @@ const syncs_per_batch = 7
 
 // Starting and finishing sync the array, the journal and their folder.
 const syncs_per_job = 8
+
+// A .npy header goes through this many stages, and each ends with two copies of a record.
+const header_stages = 4
 
 pub data Cost { batches: i128, bytes_read: i128, bytes_written: i128, syncs: i128, seconds: F64 }
 
@@ -27,14 +32,34 @@ pub fn of(plan: Plan) -> Cost {
   price = without_check(plan)
   reads = if plan.passes.is_empty() { 1 } else { 2 }
   checked = reads * plan.request.array.bytes() + plan.spill_bytes
+  header = of_header(plan.request.array)
   Cost {
-    ..price,
-    bytes_read: price.bytes_read + checked,
-    seconds: price.seconds + F64(checked) / bytes_per_second,
+    batches: price.batches,
+    bytes_read: price.bytes_read + checked + header.bytes_read,
+    bytes_written: price.bytes_written + header.bytes_written,
+    syncs: price.syncs + header.syncs,
+    seconds: price.seconds + F64(checked) / bytes_per_second + header.seconds,
   }
 }
 
-// Plans are compared by this, so that the checks have no say in which is chosen.
+fn of_header(array: Array) -> Cost {
+  // The start of any header is read, to tell whether it's .npy.
+  var bytes_read = if array.header is none { 0 } else { npy.start_bytes }
+  var bytes_written = 0, syncs = 0
+  if array.npy() is not none {
+    // It's parsed, checked when the journal is opened, and checked again at each stage.
+    bytes_read += (2 + header_stages) * array.header_bytes()
+
+    // The mark, the rest and the magic string each take a write and a sync.
+    bytes_written = npy.mark.size + array.header_bytes() + 2 * header_stages * block_bytes
+    syncs = 3 + 2 * header_stages
+  }
+
+  seconds = F64(bytes_read + bytes_written) / bytes_per_second + F64(syncs) * seconds_per_sync
+  Cost { batches: 0, bytes_read, bytes_written, syncs, seconds }
+}
+
+// Plans are compared by this, so that the checks and the header have no say in which is chosen.
 pub fn without_check(plan: Plan) -> Cost {
   var batches: i128 = 0, bytes: i128 = 0, runs: i128 = 0
   for at, pass in plan.passes {

@@ -769,3 +769,27 @@ test "a .npy file whose cells or header change during a run keeps its mark until
   expect Fs.files["a"] == expected
   expect resume("a", none) succeeds
 }
+
+test "the preview covers a header, even one that's far larger than its array" {
+  size = each(128, 65_536)
+  order: List<Size> = each([1, 0], [0, 1])
+  is_npy = each(false, true)
+  header = model.npy_header(model.npy_text("|u1", false, [2, 3]), 2, size)
+  io.save("a", concat([if is_npy { header } else { List.filled(size, u8(0)) }, "abcdef"]))
+  limits = Limits { memory: 1 << 30, scratch: 3 * 4096 + 6 }
+  Fs.free_bytes = limits.scratch
+  (earlier_writes, earlier_syncs) = (Disk.write_at.calls.size, sync_count())
+
+  array = Array { shape: [2, 3], cell_size: 1, header: Header { size } }
+  ended = if is_npy {
+    run_unstated("a", order, limits, none)
+  } else {
+    run("a", Request { array, order, limits }, none)
+  }
+
+  price = cost.of(ended.plan)
+  written = Disk.write_at.calls[earlier_writes..].sum(call => call.args.data.size)
+  expect bytes_read() <= price.bytes_read and written <= price.bytes_written
+  expect sync_count() - earlier_syncs <= price.syncs
+  if is_npy { expect preview("a", order, limits) == ended.plan }
+}

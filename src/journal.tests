@@ -1,5 +1,6 @@
 import system { FakeDisk }
-import ./request { Array, Limits }
+import ./permutation { Length }
+import ./request { Array, Header, Limits, Npy }
 
 fn disk_with_array() -> FakeDisk {
   var disk = FakeDisk.new()
@@ -94,4 +95,16 @@ test "a journal that was cut short is refused" {
   _ = created()
   Fs.files["a.transpose"].truncate(sample_plan().journal_bytes() - 1)
   expect reopen() fails Refusal.damaged
+}
+
+test "a description fits its room, however long its numbers and its descr" {
+  rank = each(1, 100, 112, 113, 120, 121)
+  npy = Npy { version: 3, descr: "x".repeat(64), is_fortran: true, checksum: u64.max_value() }
+  shape: List<Length> = List.filled_by(rank, axis => if axis == 0 { 1 << 28 } else { 1 })
+  array = Array { shape, cell_size: 1 << 28, header: Header { size: 1 << 56, npy } }
+  limits = Limits { memory: 1 << 56, scratch: 1 << 56 }
+  request = Request { array, order: List.filled_by(rank, axis => Size(axis)), limits }
+  chosen = Plan.of(request, Tiling { tile: [1], sorts_first: false }) else panic("it has no pass")
+  create("a", chosen, 0, Digest {}, 0)
+  expect reopen().plan == chosen
 }

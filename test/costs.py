@@ -12,6 +12,8 @@ import shutil
 import subprocess
 import sys
 
+import npy
+
 PROGRAM = os.environ["PROGRAM"]
 UNITS = ["B", "KiB", "MiB", "GiB"]
 CALL = re.compile(r"\d+ +(\w+)\((.*)\) += (-?\d+)")
@@ -45,14 +47,18 @@ def traced_run(job):
     return spent
 
 
-def try_job(shape, cell, order, limits):
-    job = ["--shape", shape, "--cell", str(cell), "--order", order, *limits.split()]
+def try_job(shape, cell, order, limits, npy_bytes=0):
+    job = ["--order", order, *limits.split()]
+    if not npy_bytes:
+        job += ["--shape", shape, "--cell", str(cell)]
     size = cell * math.prod(map(int, shape.split(",")))
     with open("a", "wb") as file:
+        if npy_bytes:
+            file.write(npy.header(f"|V{cell}", False, map(int, shape.split(",")), npy_bytes))
         for at in range(0, size, 1 << 20):
             file.write(os.urandom(min(1 << 20, size - at)))
 
-    bounds, spent = preview(job), traced_run(job)
+    bounds, spent = preview(["a", *job] if npy_bytes else job), traced_run(job)
     for name, bound in bounds.items():
         assert 0 < spent[name] <= bound, (job, name, spent[name], float(bound))
     assert spent["reads"] >= size, job  # So the check's read of the whole array was seen.
@@ -67,6 +73,7 @@ if not shutil.which("strace") or subprocess.call(["strace", "-o", os.devnull, "t
 elif sys.argv[1:] == ["--large"]:
     try_job("20011,19997", 8, "1,0", "")
     try_job("8760,256,256", 8, "1,2,0", "--memory 64M --scratch 32M")
+    try_job("8760,256,256", 8, "1,2,0", "", npy_bytes=65536)
 else:
     try_job("3001,2999", 8, "1,0", "--memory 8M --scratch 4M")  # every kind of pass, and a spill
     try_job("365,120,181", 8, "1,2,0", "--memory 32M --scratch 1M")
@@ -75,3 +82,6 @@ else:
     try_job("211,199", 4, "1,0", "--scratch 16K")  # long cycles, with a page parked in each batch
     try_job("1700,1000", 10, "1,0", "")  # one shuffle, whose bounds have almost no slack
     try_job("1,3000000,1", 8, "2,1,0", "")  # no pass at all
+    try_job("3001,2999", 8, "1,0", "--memory 8M --scratch 4M", npy_bytes=128)
+    try_job("2,3", 1, "1,0", "", npy_bytes=65536)  # The header is nearly all of the cost.
+    try_job("2,3", 1, "0,1", "", npy_bytes=65536)
