@@ -22,10 +22,10 @@ fn with_tool(scene: fn()) {
   })
 }
 
-fn expect_every_cell() {
+fn expect_every_cell(options: Str = "--shape 5,7 --cell 3") {
   indexes = model.indexes([5, 7]).map(index => "{index[0]},{index[1]}").join(" ")
   stdout = original().chunks(3).map(cell => "{codec.hex(cell)}\n").join("")
-  expect run_command("get a --shape 5,7 --cell 3 {indexes}") == CommandResult { stdout }
+  expect run_command("get a {options} {indexes}") == CommandResult { stdout }
 }
 
 fn refused(exit_code: Int, message: Str) -> CommandResult {
@@ -819,5 +819,110 @@ test "a change to a .npy job's header is refused, and is undone if changes are a
 
     write_file("a", transposed_npy().replace("|S3", "|V3"))
     expect_refused("resume a {each("", "--accept-changes")}", changed())
+  })
+}
+
+test "whatever fails, a .npy file is whole or can't be loaded, and the same command finishes it"
+    with scenarios {
+  with_tool(() => {
+    write_file("a", original_npy())
+    first = simulate(() => run_command("run a {npy_job}"))
+    power_loss()
+    left = read_file_bytes("a") else panic("it's there")
+    if first.exit_code == 0 { expect left == transposed_npy() }
+    if left[1..6] == "NUMPY".bytes and left[0] == 0x93 {
+      expect left == original_npy() or left == transposed_npy()
+    }
+
+    expect_every_cell("")
+
+    expect run_command("run a {npy_job}").exit_code == 0
+    power_loss()
+    expect read_file_bytes("a") == transposed_npy()
+  })
+}
+
+test "runs and reads that overlap reorder a .npy file once, and read its cells" with scenarios {
+  with_tool(() => {
+    write_file("a", original_npy())
+    _ = simulate(only: [], () => tasks.map_index(4, at => {
+      if at >= 2 { return expect_every_cell("") }
+      result = run_command("run a {npy_job}")
+      expect result.exit_code == 0 or result == refused(4, "another run is working on the file")
+    }))
+
+    expect read_file_bytes("a") == transposed_npy()
+  })
+}
+
+test "a .npy job that begins partway through a read or a preview doesn't change its answer"
+    with scenarios {
+  set_time_limit(120s)
+  with_tool(() => {
+    write_file("a", original_npy())
+    command = each("get a 0,1 4,5", "plan a {npy_job}")
+    before = run_command(command)
+    pace = each("", "--batches 1")
+    operation = each(1..=30)
+    (got, run) = sim.pause_at_file_operation(
+      operation,
+      1s,
+      () => run_command(command),
+      _ => run_command("run a {npy_job} {pace}"),
+    )
+    if operation == 30 { expect run is none }  // So no operation was left out.
+    expect got == before and got.exit_code == 0
+  })
+}
+
+test "a .npy file's cells read back at each step of its job" with scenarios {
+  set_time_limit(120s)
+  with_tool(() => {
+    write_file("a", original_npy())
+    operation = each(1..=250)
+    (got, read) = sim.pause_at_file_operation(
+      operation,
+      1s,
+      () => run_command("run a {npy_job}"),
+      _ => {
+        expect_every_cell("")
+        true
+      },
+    )
+    if operation == 250 { expect read is none }  // So no operation was left out.
+    expect got.exit_code == 0
+  })
+}
+
+test "whenever another program changes a .npy header in a run, that's reported or does no harm"
+    with scenarios {
+  set_time_limit(120s)
+  with_tool(() => {
+    write_file("a", original_npy())
+    at = each(2, 22)  // in the magic string, and in the kind of cell
+    operation = each(1..=250)
+    (got, found) = sim.pause_at_file_operation(
+      operation,
+      1s,
+      () => run_command("run a {npy_job}"),
+      _ => {
+        main_host().edit_disk(disk => disk.files["a"][at] = '?')
+        both_files()
+      },
+    )
+
+    if operation == 250 { expect found is none }  // So no operation was left out.
+    (some(left), _) = found else return
+    if got.exit_code == 4 {
+      expect both_files() == found and got.stdout == ""
+    } else if got.exit_code != 0 {
+      expect got == changed_during_run()
+      expect run_command("resume a --accept-changes").exit_code == 0
+      expect read_file_bytes("a") == transposed_npy()
+    } else if read_file_bytes("a") != transposed_npy() {
+      // It came after the last read, and so after the job's last write to the file.
+      expect read_file_bytes("a") == left
+      expect_refused("resume a", changed())
+    }
   })
 }

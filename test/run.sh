@@ -36,6 +36,14 @@ expect_exit 0 run sparse --shape 32,32 --cell 1024 --order 1,0 --scratch 3M
 truncate -s 1M still
 expect_exit 0 run still --shape 32,32 --cell 1024 --order 0,1 --scratch 1M
 
+# Nor does one that only has a .npy header to write. But a header's blocks don't make up for holes.
+printf '\223NUMPY\1\0\166\0%-117s\n' "{'descr': '|u1', 'fortran_order': True, 'shape': (512, 2048)}" > holes.npy
+truncate -s $((128 + 1048576)) holes.npy
+expect_exit 4 run holes.npy --order 0,1 --scratch 512K
+expect_text err " $((128 + 1048576 - 512 * $(stat -c %b holes.npy))) bytes"
+expect_exit 0 run holes.npy --order 1,0 --scratch 512K
+expect_text holes.npy "'fortran_order': False, 'shape': (2048, 512)"
+
 # They count in a sparse copy of an unfinished job too.
 job='--shape 8192,8192 --cell 1 --order 1,0'
 { printf 'cells'; head -c $((64 * 1048576 - 5)) /dev/zero; } > zeros
