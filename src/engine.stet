@@ -298,6 +298,17 @@ fn check_same_job(existing: Journal, request: Request) {
       and (existing.is_finished() or started.memory_bytes() <= request.limits.memory)
       and (existing.is_finished() or started.journal_bytes() <= request.limits.scratch))
 
+  // Whatever `as_stated` does, it hides no difference in the array, and none in a plain one's
+  // order.
+  spec own_array = started.request.array
+  spec given = request.array
+  claim if succeeds {
+    own_array.stated_shape() == given.stated_shape()
+      and own_array.cell_size == given.cell_size
+      and own_array.header_bytes() == given.header_bytes()
+      and (own_array.is_fortran() or given.is_fortran() or started.request.order == request.order)
+  }
+
   plan = existing.plan
   (first, again) = (plan.request.as_stated(), request.as_stated())
   if first.array != again.array or first.order != again.order {
@@ -323,7 +334,7 @@ fn begin(path: Path, file: io.File, plan: Plan) {
   if not plan.passes.is_empty() { check_holes(file, plan, plan.request.limits.scratch) }
 
   fingerprint = store.fingerprint(file, array)
-  found = store.checksums_of(file, plan, is_finished: false)
+  found = store.checksums_of(file, plan, is_in_order: false)
   journal.create(path, plan, fingerprint, found.digest, found.tally)
 }
 

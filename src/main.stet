@@ -47,6 +47,11 @@ claim before Store.work(store, path, _, _) { is_owned(path, store.file) }
 claim never uses io.File.unlock except [Journal.save_copy]
 claim never uses io.File.lock except [engine.own, Journal.save_copy, journal.open_to_read]
 
+// A job only begins on a file of the right size, whose journal wasn't found under another name.
+claim before engine.begin(path, file, plan) {
+  store.has_size(file, plan.request.array) and journal.find_stranded(path, _) returned none
+}
+
 // The journal that a run acts on is read under that lock, so no other run has changed it since.
 claim before journal.open_to_write(path) {
   engine.own(path) returned _ and engine.own.calls.size == 1
@@ -100,7 +105,7 @@ data Resume {
 }
 
 data Get {
-  shape: Numbers?,     // the original shape, in case no job has been started
+  shape: Numbers?,     // the original shape, unless the file has a job or is .npy
   cell: Length?,       // the bytes in one cell, likewise
   header: ByteCount?,  // the bytes before the first cell, likewise
 }

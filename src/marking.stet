@@ -42,7 +42,7 @@ pub fn rest_at(request: Request, stage: Stage?) -> List<u8>? {
   found = array.npy() else panic("only a .npy header has stages")
   header = match stage?.rest else :new_shape {
     :as_found => return none
-    :old_shape => npy.write(found, array.header_bytes(), array.as_stated().shape, found.is_fortran)
+    :old_shape => npy.write(found, array.header_bytes(), array.stated_shape(), found.is_fortran)
     :new_shape => npy.write(found, array.header_bytes(), request.new_shape(), false)
   }
 

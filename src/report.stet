@@ -58,7 +58,7 @@ fn job(request: Request) -> Text {
   array = request.array
   text = line(
     "array",
-    "{shape(array.as_stated().shape)} cells of {size(array.cell_size)}, {size(array.bytes())} in all",
+    "{shape(array.stated_shape())} cells of {size(array.cell_size)}, {size(array.bytes())} in all",
   ) + line("becomes", shape(request.new_shape()))
   if array.header is some(header) { text + line("header", size(header.size)) } else { text }
 }

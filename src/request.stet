@@ -1,5 +1,5 @@
 // What the user asks for.
-import ./layout { is_index, offset, product_of }
+import ./layout { Point, is_index, offset, product_of }
 import ./permutation { Length, is_order, product }
 
 // The bytes that come before a file's cells. Unless they're a .npy header, they're left alone.
@@ -42,15 +42,26 @@ pub fn Array.npy(self) -> read Npy? { (try @header).npy }
 
 pub fn Array.is_fortran(self) -> Bool { @npy() is some(npy) and npy.is_fortran }
 
+// The shape that the user goes by.
+pub fn Array.stated_shape(self) -> List<Length> {
+  if @is_fortran() { @shape.reversed() } else { @shape }
+}
+
+pub spec fn Array.stored(self, index: [Int]) -> [Int] {
+  if @is_fortran() { index.reversed() } else { index }
+}
+
 // Turns an index that the user gave into one for the stored shape.
 pub fn Array.stored_index(self, index: [Size]) -> List<Size> {
+  claim result == @stored(index)
+
   if @is_fortran() { index.reversed() } else { index }
 }
 
 // The array as --shape, --cell and --header would give it.
 pub fn Array.as_stated(self) -> Array {
   Array {
-    shape: if @is_fortran() { @shape.reversed() } else { @shape },
+    shape: @stated_shape(),
     cell_size: @cell_size,
     header: @header.map(header => Header { size: header.size, npy: none }),
   }
@@ -88,6 +99,21 @@ pub table Misuse | message: Str {
 
 // `order` is the one that the user gave.
 pub fn Request.of(array: Array, order: [Size], limits: Limits) -> Request {
+  claim succeeds == is_order(order, array.shape.size)
+  claim if succeeds { result.array == array and result.limits == limits }
+
+  // Each cell is to end up where the user's own shape, order and index put it.
+  claim if succeeds {
+    every point: Point {
+      if is_index(point.index, array.stated_shape()) {
+        offset(array.shape, result.order, array.stored(point.index))
+          == offset(array.stated_shape(), order, point.index)
+      }
+    }
+  } by {
+    if array.is_fortran() { layout.mirrored(array.shape, order, result.order) }
+  }
+
   if not is_order(order, array.shape.size) { fail Misuse.bad_order }
   Request { array, order: array.renumbered(order), limits }
 }

@@ -58,9 +58,9 @@ pub fn fingerprint(file: io.File, array: Array) -> u64 {
 pub data Checksums { digest: Digest, tally: u64 }
 
 // Reads the cells of a job that hasn't moved one yet, or has moved them all.
-pub fn checksums_of(file: io.File, plan: Plan, is_finished: Bool) -> Checksums {
+pub fn checksums_of(file: io.File, plan: Plan, is_in_order: Bool) -> Checksums {
   end = plan.request.array.bytes()
-  var digest = Digest {}, tally = Tally(plan.request, is_finished)
+  var digest = Digest {}, tally = Tally(plan.request, is_in_order)
   var buffer = List.filled(min(piece_bytes - piece_bytes % tally.width, end), u8(0))
   for at in 0..end by buffer.size {
     edit piece = buffer[..min(buffer.size, end - at)]
@@ -121,7 +121,7 @@ pub fn Store.check_cells(self) {
 
   expected = @journal.record.digest else return
   is_same = if @journal.is_in_order() {
-    found = checksums_of(@file, @journal.plan, is_finished: true)
+    found = checksums_of(@file, @journal.plan, is_in_order: true)
     found.digest.file == expected.file and found.tally == (@journal.record.tally else found.tally)
   } else {
     @read_digest() == expected
@@ -135,12 +135,12 @@ pub fn Store.work(edit self, path: Path, accepts_changes: Bool, max_batches: Siz
   claim before Journal.commit(_, _) { Journal.settle returned _ }
   claim before Store.write_padded(_, _, _) { Journal.settle returned _ }
 
-  // The file never changes size, its header isn't written, and the journal never outgrows its plan.
+  // The file never changes size, and the journal never outgrows its plan. A header is only written
+  // if it's .npy.
   spec plan = old @journal.plan
-  spec first_cell = plan.request.array.header_bytes()
+  spec start = if plan.request.array.npy() is none { plan.request.array.header_bytes() } else { 0 }
   claim before io.File.write_at(file, at, data) {
-    (identical(file, old @file)
-        and is_within(at, data, first_cell, plan.request.array.file_bytes()))
+    (identical(file, old @file) and is_within(at, data, start, plan.request.array.file_bytes()))
       or (identical(file, old @journal.file) and is_within(at, data, 0, plan.journal_bytes()))
   }
 
@@ -150,12 +150,28 @@ pub fn Store.work(edit self, path: Path, accepts_changes: Bool, max_batches: Siz
 
   claim io.create_new never called and io.rename never called and io.remove never called
 
-  // If this finishes the job, the file is read after its last write, and has to be as recorded.
-  claim before io.File.write_at(_, _, _) { checksums_of never called }
-  claim if succeeds and @journal.is_finished() and not (old @journal).is_finished() {
+  // If this moves the last cell, the file is read afterward, and has to be as recorded. Only the
+  // stages of a .npy header write anything after that read.
+  claim before Store.write_padded(_, _, _) { checksums_of never called }
+  claim before io.File.write_at(_, _, _) {
+    checksums_of never called or (old @journal.record.stage) is not none
+  }
+
+  claim if succeeds and @journal.is_in_order() and not (old @journal).is_in_order() {
     @journal.record.digest is none
       or (has_size(@file, plan.request.array) and is_as_recorded(@journal.record))
   }
+
+  // Nothing but the mark is written at a header's start until every cell is in its place, and any
+  // that this run moved have been checked.
+  claim before Store.write_header(store, at, part) {
+    if at < 6 and part != "MOVING".bytes {
+      store.journal.is_in_order()
+        and ((old @journal).is_in_order() or Store.check_result returned _)
+    }
+  }
+
+  claim never uses io.File.write_at except [Journal.save_copy, Store.advance, Store.write_header]
 
   was_in_order = @journal.is_in_order()
   @journal.settle(path)
@@ -168,7 +184,13 @@ pub fn Store.work(edit self, path: Path, accepts_changes: Bool, max_batches: Siz
   if not was_in_order { @check_result(path) }
   if @journal.is_finished() { return }
 
-  while not @journal.is_finished() { @finish_stage() }
+  spec checked = @journal.record
+  while not @journal.is_finished() {
+    invariant @journal.record == Record { ..checked, stage: @journal.record.stage }
+
+    @finish_stage()
+  }
+
   @check_file(path)
 }
 
@@ -184,20 +206,53 @@ fn Store.has_right_header(self, is_written: Bool) -> Bool {
 // Writes the part of the .npy header that the record's stage names, and moves on to the next. That
 // can be done any number of times.
 fn Store.finish_stage(edit self) {
-  stage = @journal.record.stage else panic("the header is unfinished")
-  if stage.writes_start {
-    @file.write_at(0, marking.start_at(stage))
-    @file.sync()
+  claim @journal.record == Record { ..old @journal.record, stage: @journal.record.stage }
+
+  // Cells can't move until the mark is on the disk, the mark isn't taken off until the rest is, and
+  // the job isn't finished until the magic string is. Each time, the header is read back first.
+  claim before Journal.commit(_, record) {
+    Store.has_right_header(_, true) returned true and match record.stage {
+      some(:marked | :restored) => Store.write_header(_, 0, "MOVING".bytes) returned _
+      some(:unmarking) => Store.write_header(_, 6, _) returned _
+      none => Store.write_header(_, 0, npy.magic) returned _
+      else => true
+    }
   }
 
+  claim before Store.write_header(_, at, part) {
+    if at < 6 and part != "MOVING".bytes { (old @journal.record.stage) is some(:unmarking) }
+  }
+
+  // The rest is only written while the mark is on.
+  claim before Store.write_header(_, at, _) {
+    at == 0
+      or (old @journal.record.stage) is some(:rewriting)
+      or Store.write_header(_, 0, "MOVING".bytes) returned _
+  }
+
+  stage = @journal.record.stage else panic("the header is unfinished")
+  if stage.writes_start { @write_header(0, marking.start_at(stage)) }
   if stage.writes_rest {
     rest = marking.rest_at(@journal.plan.request, stage) else panic("it's known if it's written")
-    @file.write_at(npy.magic.size, rest)
-    @file.sync()
+    @write_header(npy.magic.size, rest)
   }
 
   if not @has_right_header(is_written: true) { fail ChangedDuringRun {} }
   @journal.commit(Record { ..@journal.record, stage: marking.next(stage) })
+}
+
+fn Store.write_header(self, at: Size, part: [u8]) {
+  require @journal.plan.request.array.npy() is not none
+  require at + part.size <= @journal.plan.request.array.header_bytes()
+  claim if succeeds { io.File.write_at(_, at, part) returned _ }
+  claim if succeeds {
+    after io.File.write_at(written, _, _) returned _ {
+      any io.File.sync(synced) returned _ { identical(synced, written) }
+    }
+  }
+
+  @file.write_at(at, part)
+  @file.sync()
 }
 
 // Fails if another program wrote to the file during the job, or put another file in its place.
@@ -222,6 +277,7 @@ fn Store.accept_changes(edit self) {
   claim before Journal.commit(_, record) {
     record.progress == old @journal.record.progress
       and record.pending == old @journal.record.pending
+      and (record.stage is some(:restoring) or record.stage == old @journal.record.stage)
   }
 
   // Whoever changed the cells may not have synced them, and a power cut would change them back.
@@ -235,7 +291,7 @@ fn Store.accept_changes(edit self) {
   @journal.sync_spill()
   record = @journal.record
   digest = record.digest.map(_ => if @journal.is_in_order() {
-    checksums_of(@file, @journal.plan, is_finished: true).digest
+    checksums_of(@file, @journal.plan, is_in_order: true).digest
   } else {
     @read_digest()
   })
@@ -356,6 +412,11 @@ fn read_padded(file: io.File, journal: Journal, at: Size, edit into: [u8]) {
 }
 
 fn Store.write_padded(self, at: Size, cells: [u8]) {
+  // No cell is written over a header of any kind.
+  claim before io.File.write_at(file, start, _) {
+    identical(file, @journal.file) or start == @journal.plan.request.array.header_bytes() + at
+  }
+
   end = @journal.plan.request.array.bytes()
   in_file = (end - at).clamp(0, cells.size)
   if in_file > 0 {
@@ -369,6 +430,10 @@ fn Store.write_padded(self, at: Size, cells: [u8]) {
 fn Store.advance(edit self, max_batches: Size?) {
   // Cells are only overwritten by `apply`, which checks that their batch is in the journal.
   claim never uses Store.write_padded except [Store.apply]
+
+  // No batch moves a .npy header on to another stage.
+  claim before Journal.commit(_, record) { record.stage == old @journal.record.stage }
+  claim @journal.record.stage == old @journal.record.stage
 
   // The two buffers and the fixed allowance add up to the memory that the plan states.
   spec plan = old @journal.plan

@@ -34,7 +34,7 @@ fn original(array: Array) -> List<u8> {
 fn begin(plan: Plan) {
   io.save("a", original(plan.request.array))
   file = io.open("a")
-  found = checksums_of(file, plan, is_finished: false)
+  found = checksums_of(file, plan, is_in_order: false)
   journal.create("a", plan, fingerprint(file, plan.request.array), found.digest, found.tally)
 }
 

@@ -171,3 +171,19 @@ pub proof fn every_cell_has_an_index(lengths: [Int], cell: Int) {
     )
   }
 }
+
+// Numbering the axes from the other end moves no cell.
+pub proof fn mirrored(lengths: [Int], order: [Int], mirror: [Int]) {
+  require names_axes(order, lengths.size), mirror.size == order.size
+  require every at in 0..order.size { mirror[at] == lengths.size - 1 - order[at] }
+  claim every point: Point {
+    if point.index.size == lengths.size {
+      offset(lengths, mirror, point.index.reversed())
+        == offset(lengths.reversed(), order, point.index)
+    }
+  }
+
+  if order.size > 0 {
+    mirrored(lengths, order[..order.size - 1], mirror[..order.size - 1])
+  }
+}
