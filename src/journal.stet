@@ -91,6 +91,11 @@ fn write_draft(take file: io.File, plan: Plan, fingerprint: u64, digest: Digest,
     written.name == file.name and is_within(at, data, 0, plan.journal_bytes())
   }
 
+  // A .npy job starts with its mark still to be written.
+  claim before bytes.encode<Record>(first) {
+    plan.request.array.npy() is none or first.stage is some(:marking)
+  }
+
   description = bytes.encode(Description { request: plan.request, tiling: plan.tiling })
   room = plan.description_bytes() - magic.size
   stage: Stage? = if plan.request.array.npy() is none { none } else { :marking }

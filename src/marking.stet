@@ -28,9 +28,6 @@ pub table next(stage: Stage) -> Stage? {
   :unmarking           => none
 }
 
-// Whether the mark is on the disk, and the header is waiting for the cells.
-pub fn Stage.lets_cells_move(self) -> Bool { self is :marked | :restored }
-
 // The start of the header, once this stage has written its part.
 pub fn start_at(stage: Stage?) -> [u8] {
   if stage is none | some(:unmarking) { npy.magic } else { npy.mark }

@@ -535,7 +535,7 @@ fn Store.check_spill(self, spans: [Span], expected: Digest, edit buffer: [u8]) {
 fn Store.apply(edit self, batch: Batch, cells: [u8]) {
   require @journal.record.pending is not none
   require @journal.plan.request.array.npy() is none
-    or (@journal.record.stage is some(stage) and stage.lets_cells_move())
+    or @journal.record.stage is some(:marked | :restored)
   proved require @pending is none, is_next_batch(@journal.plan, @journal.record.progress, batch)
   claim @pending is none
   claim io.File.sync.calls.size <= 4
