@@ -57,10 +57,10 @@
 - The journal itself may be a symbolic link. If that leads nowhere, every command on the file is
   refused. `forget` removes only the link.
 - If a file has no job, `run` and `get` look at the other journals in its folder, before they compare
-  its size with the shape. They go by the whole file's size, with any header.
-  Anything at all that has a job's file name counts as its file, even a
-  broken link. Of several journals whose files are missing, the first by the bytes of its own name is
-  reported. That look comes before the job, and isn't in its preview.
+  its size with the shape. They go by the whole file's size, with any header, and `plan FILE` looks
+  too. Anything at all that has a job's file name counts as its file, even a broken link. Of several
+  journals whose files are missing, the first by the bytes of its own name is reported. That look
+  comes before the job, and isn't in its preview.
 - The journal has the array's permissions. It's made as FILE.transpose-draft, and the next `run` or
   `forget` removes one that a kill left.
 - `forget` refuses an unfinished job or a damaged journal. If the array has been restored from a

@@ -6,8 +6,8 @@ allow. It resumes after a kill or a power cut, and can read any cell while the j
 Build it with `stet build -o transpose`.
 
 ## Using it
-The file holds only cells, all of one size, with the last axis varying fastest. `--order` lists the
-old axes in their new order, as NumPy's `transpose` does. Here, 365 time steps on a 120 by 181 grid
+A plain file holds only cells, all of one size, with the last axis varying fastest. `--order` lists
+the old axes in their new order, as NumPy's `transpose` does. Here, 365 time steps on a 120 by 181 grid
 of doubles become a time series for each location:
 
     head -c $((365 * 120 * 181 * 8)) /dev/urandom > results.bin
@@ -27,16 +27,47 @@ of doubles become a time series for each location:
 - **Until the job is finished, keep the journal with the file,** and read the file only with `get`.
   The cells are in neither order, and some may be in the journal. If you rename one, rename both.
 - `run` and `get` refuse a file that has no job if its folder holds the journal of an unfinished job
-  of the same size in bytes, and nothing has that job's file name. Rename that journal to match its
+  on a file of the same size, and nothing has that job's file name. Rename that journal to match its
   file, or delete it if the file is gone for good. **That's all that they can see.** If the file was
   moved to another folder, something else took its old name, or the journal or the folder can't be
-  read, `run` starts a new job on the half-moved cells.
+  read, `run` starts a new job on the half-moved cells. A .npy file is safe from that (see below).
 - A finished job's journal shrinks to 12 KiB. It stays until you `forget` it, so that repeating the
   command can't reorder the file twice.
-- `get` and `status` work while a run is going. To use `get` before a job has started, add `--shape`
-  and `--cell`.
+- `get` and `status` work while a run is going. To use `get` on a plain file before its job has
+  started, add `--shape` and `--cell`. Once it has, `run` and `plan FILE` can do without them too.
 - The exit code is 1 for an I/O error or a file that changed during a run, 2 for a wrong argument,
   3 if no plan fits, and 4 if the state of the file or its journal rules the command out.
+
+## Files with a header
+`--header SIZE`, with `--shape` and `--cell`, says that the cells follow that many bytes. Those are
+never written or compared, so you can edit them at any time, as long as their size stays the same.
+
+A **.npy file** needs none of the three. After `np.save("results.npy", np.zeros((365, 120, 181)))`:
+
+    ./transpose plan results.npy --order 1,2,0              # preview, and change nothing
+    ./transpose run results.npy --order 1,2,0 --batches 1   # it now begins with MOVING
+    ./transpose get results.npy 200,7,42
+    ./transpose resume results.npy                          # its shape is now (120, 181, 365)
+    ./transpose forget results.npy
+
+- Axes and indexes follow the header's `shape`, even if `fortran_order` is True. The result has the
+  new `shape` and `fortran_order` False, so order 0,1,2 converts such a file. The header keeps its
+  `descr`, version and length.
+- While cells are moving, the file begins with `MOVING`, so NumPy won't load it. Even after a kill or
+  a power cut, it's the original array, or the reordered one, or can't be loaded.
+- If such a file is parted from its journal, `run`, `get` and `plan` say that the journal is missing,
+  wherever the file is. Put the journal beside it again. **Don't give it a `--shape` with no
+  `--header`,** which takes every byte of any file for a cell.
+
+These are the limits. Any other file is refused with exit code 4 and the reason, and is untouched.
+- The version is 1.0, 2.0 or 3.0, and the whole header takes at most 64 KiB.
+- `descr` is one of the kinds b, i, u, f, c, m, M, S, V and U with its size, as in `<f8` or
+  `<M8[ns]`. So there are no objects or named fields.
+- There's at least one axis, none is empty, and the cells fill the rest of the file exactly.
+- The new header fits in the old one's length. It always does unless the old one has almost no
+  spaces, and NumPy writes none like that.
+
+`--memory`, `--scratch` and the preview cover the header's handling.
 
 ## If the file has holes
 Moving cells into a sparse file's holes takes more of the disk. So they count against `--scratch`,
@@ -55,11 +86,15 @@ the array again afterward. If its size or a cell is wrong then, it says that the
 no status and exits with 1, and the next is refused. The preview counts both reads. It's fine to touch
 the file, even during a run, or to copy it elsewhere with its journal.
 
+A .npy job's header is checked like its cells, and by `get` and `status` too. A run reads both back
+before it takes `MOVING` off, so a change that it finds then leaves the job unfinished.
+
 - If there are new results in a finished job's file, `forget` that job and run again.
 - If you put a backup in an unfinished job's place, delete the journal and run again.
 - If a stray write hit your only copy, `resume FILE --accept-changes` takes an unfinished job's cells
   as they now are, and later commands don't need the flag. It repairs nothing, it excuses no wrong
-  size or damaged journal, and it makes no difference to a finished job.
+  size or damaged journal, and it makes no difference to a finished job. A .npy header is the
+  exception: it's written afresh from the job.
 
 These are the limits of the checks:
 - `get` and `status` only go by the file's size and a few dozen sampled cells, so that they're quick.
@@ -70,7 +105,7 @@ These are the limits of the checks:
   can miss two writes in one run that flip the same bits at the same place.
 - If a job stopped while it was writing a batch, that batch is written again over whatever is in its
   place, and a small array may be all one batch. So before you put new results in an unfinished job's
-  file, delete its journal.
+  file, delete its journal. The same goes for the part of a .npy header that was being written.
 - A write to a place that the last read has passed counts as one after the job. That run says
   "finished", and it's the next `run` or `resume` that refuses the file.
 
@@ -87,26 +122,36 @@ is a digest of the cells that the job still needs, which each batch updates from
 There's also a tally, which hashes each original cell with the place where it belongs. The finished
 file has to match both.
 
+A .npy header is changed in three synced writes: `MOVING` before the first batch, the new shape once
+the cells have been read back, and then the magic string. The journal names each before it's made.
+
 ## What's proved, and what's tested
 Proved, for every shape, order and limit. No proof covers a crash, or says that a run won't panic.
 - **Every cell ends up in its place.** A plan's passes take each cell to where NumPy's `transpose`
   puts it. Each batch carries every cell from where it's looked for before that batch to where it's
   looked for afterward, and overwrites no other. In memory, every byte of a cell is copied to match.
   This takes the journal to give back the plan and the progress that were saved. That, and moving
-  the bytes between the disk and memory, is only tested.
+  the bytes between the disk and memory, is only tested. So is reading a .npy header, and where a
+  file in Fortran's order has its cells to begin with.
 - **The limits.** The memory and the journal that a plan counts on are within your limits. The two
   batch buffers and a fixed allowance add up to that memory, and every batch fits them. That all
   else fits the allowance is only tested.
 - **The sizes.** A run never resizes the array or writes past its end, and no batch reaches past the
   overflow that's kept in the journal. No write or resize takes the journal past its stated size,
   though for its cells and records that rests on a check at each write.
+- **Headers.** No batch is written over a header, and one that isn't .npy is never written at all.
+  That it's never compared is only tested.
+- **The mark on a .npy file.** The journal only lets cells move once `MOVING` has been written and
+  synced. Nothing else is written in its place until every cell is in order, and any that the run
+  moved have been checked. The journal only moves on from the rest of the header, or from the magic
+  string, once that has been written and synced. What the new header says is only tested.
 - **A refusal changes nothing.** A command that's refused, finds no plan or has a wrong argument has
   written, resized, created, renamed and removed nothing, and nor has `plan`, `status` or `get`. If
-  there's no plan, `run` opens no file.
+  there's no plan for the shape that it's given, `run` opens no file.
 - **What's checked first.** No cell is written if the file is a link or has the wrong size, or until
-  a pending batch has been checked. `run` doesn't go on with a job for another shape, cell or order,
-  or one that's above its limits. Nor does a job with cells to move start or go on unless the file's
-  holes fit the scratch limit. Telling that a journal is damaged is only tested.
+  a pending batch has been checked. `run` doesn't go on with a job for another shape, cell, header
+  size or order, or one that's above its limits. Nor does a job with cells to move start or go on
+  unless the file's holes fit the scratch limit. Telling that a journal is damaged is only tested.
 - **One run at a time.** A command holds the file's lock whenever it changes the file or the journal,
   and reads the journal that it acts on under that lock. A journal is only made if nothing was found
   at its name, and only `forget` removes one, once its job is finished. That the system's lock keeps
@@ -115,12 +160,12 @@ Proved, for every shape, order and limit. No proof covers a crash, or says that 
   array is synced before the batch is marked as done, and before changes are accepted.
 - **The check for changes.** Unless you accept changes, `run` and `resume` change nothing in a job
   that was begun earlier, and don't succeed, until the digest that they work out matches the
-  journal's, if it has one. For an unfinished job, they work it out from every place that holds a
-  cell or padding, apart from those that a pending batch has emptied, and from no other. A batch
-  empties only such places, and fills only free ones. If a job has a digest, the run that writes its
-  last batch only succeeds if the size, the digest and any tally that it finds after its last write
-  are the expected ones. That the saved digest keeps up with the cells, and that it and the tally
-  show a change to them, is only tested.
+  journal's, if it has one. While cells are left to move, they work it out from every place that
+  holds a cell or padding, apart from those that a pending batch has emptied, and from no other. A
+  batch empties only such places, and fills only free ones. If a job has a digest, the run that
+  writes its last batch only succeeds if the size, the digest and any tally that it finds after its
+  last write are the expected ones. In a .npy job, that's its last write of a cell. That the saved
+  digest keeps up with the cells, and that it and the tally show a change to them, is only tested.
 - **What `get` prints.** It reads one whole cell for each index, and prints every byte that it read
   in hex, a line for each cell. That it reads them from the right places is only tested.
 - **The preview.** No pass takes more batches, or moves more cells, than the preview allows for, and
@@ -131,7 +176,8 @@ The claims are in the modules that they're about, and those for the whole progra
 src/main.stet. src/layout.stet, src/passes_spec.stet and src/plan_spec.stet define their terms, and
 src/proofs/ has the lemmas.
 
-Checked on every call: a batch is only written to its place while the record names one as pending.
+Checked on every call: a batch is only written to its place while the record names one as pending,
+and says that any .npy header has its mark. A write to a header stays inside a .npy one.
 
 Only tested:
 - Each cell reads back from the files at every stage, and ends up in the right place there. This is
@@ -145,6 +191,9 @@ Only tested:
   Accepted cells stay as they were found. A job that an earlier version began still finishes.
 - Within the limits above, writes to the file or to the journal's cells during a run are reported or
   do no harm, and a `touch` stops nothing.
+- Reading and writing .npy headers, against ones that the tests spell out. NumPy itself isn't run.
+  After a power cut or a failure at each write and sync, the file is whole or can't be loaded, and a
+  change to its header is refused or does no harm.
 - Finding the journal that a renamed file left behind.
 - Runs, readers and `forget` that overlap, each refusal's message, and that a fair request isn't
   refused.
