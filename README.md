@@ -44,10 +44,12 @@ never written or compared, so you can edit them at any time, as long as their si
 
 A **.npy file** needs none of the three. After `np.save("results.npy", np.zeros((365, 120, 181)))`:
 
-    ./transpose plan results.npy --order 1,2,0              # preview, and change nothing
-    ./transpose run results.npy --order 1,2,0 --batches 1   # it now begins with MOVING
+    job="--order 1,2,0 --memory 16M --scratch 4M"
+
+    ./transpose plan results.npy $job              # preview, and change nothing
+    ./transpose run results.npy $job --batches 5   # it now begins with MOVING
     ./transpose get results.npy 200,7,42
-    ./transpose resume results.npy                          # its shape is now (120, 181, 365)
+    ./transpose resume results.npy                 # its shape is now (120, 181, 365)
     ./transpose forget results.npy
 
 - Axes and indexes follow the header's `shape`, even if `fortran_order` is True. The result has the
