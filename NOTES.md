@@ -1,24 +1,28 @@
 # Notes
 
 ## Open questions
-- **Should `resume` and `status` say that a `MOVING` file's journal is missing?** I took "whenever
-  its header would be read" to leave them out, along with `run` and `get` when they're given a shape
-  and no `--header`. So those two say that no job has been started, with exit code 4.
+- **Should `forget` drop a job that stopped while it was writing its first batch?** Its status says
+  "0 done", but some of its cells may be only in the journal. Putting them back could overwrite new
+  results, so I count it as having moved something. The same goes for a .npy job with no cell to
+  move, once it has begun to write its header's `shape`.
+- **Are other cells behind a job's own marked header always new results?** I took them to be, so
+  `forget` takes `MOVING` off. It can't tell them from the cells of a half-moved file with the very
+  same header, which was put in that file's place without its own journal.
 
 ## Rules that must always hold
 1. Whenever I read a cell, before, during or after the job, I get the bytes that it began with,
    or those that I accepted.
-2. However the job is stopped, even while it writes a header, I can resume it, and the file ends up
-   exactly in the order I asked for.
+2. However the job is stopped, even while it writes a header or is being forgotten, I can resume it
+   until it's dropped, and the file ends up exactly in the order I asked for.
 3. The job never uses more memory or scratch space than I allowed, and my file never changes size.
-4. If no plan fits, or the job is refused for any other reason, my file, its header and every
-   journal are untouched.
+4. If no plan fits, or the job or a `forget` is refused for any other reason, my file, its header and
+   every journal are untouched.
 5. The job costs no more reads, writes and syncs than its preview said.
 6. Running a command twice, or two at once, never reorders my file twice.
 7. A journal whose bookkeeping is damaged, or that's beside the wrong file, is reported and not
    acted on, unless I accept that file's cells. The exception is a batch, or a part of a .npy
    header, that was being written when the job stopped. It's written again over whatever is there,
-   since rule 9 matters more.
+   since rule 9 matters more. And `forget` drops a job whatever its file holds by now.
 8. Unless I accept changes, `run` and `resume` say "finished" only when the file holds exactly my
    cells in the order I asked for. A cell that another program changes before the run's last read of
    it is reported, or does no harm. A write to a place that this read has passed counts as one after
@@ -30,6 +34,8 @@
     reordered one, or can't be loaded. It begins with `MOVING` from before any cell moves until every
     cell and the rest of the header are in place, and only then is its job finished.
 11. The bytes that `--header` passes over are never written or compared.
+12. Once `forget` has dropped a job that hadn't moved anything, every command treats my file as if
+    that job had never been started. New results that I put in it stay as I wrote them.
 
 ## Other rules
 - "Any kill" includes a power cut, so every step is synced. That assumes a disk that honors a sync,
@@ -63,8 +69,16 @@
   comes before the job, and isn't in its preview.
 - The journal has the array's permissions. It's made as FILE.transpose-draft, and the next `run` or
   `forget` removes one that a kill left.
-- `forget` refuses an unfinished job or a damaged journal. If the array has been restored from a
-  backup, delete the journal by hand.
+- `forget` drops a job that's finished or hasn't moved anything, and takes no longer on a large file.
+  It refuses any other job, and a damaged journal. If the array has been restored from a backup,
+  delete that journal by hand. A batch counts as a move even if it only wrote to the journal.
+- `forget` takes `MOVING` off only if the mark is its job's own: the rest of the header is the job's,
+  or else the file's size and sampled cells are. Any other file is left as it is, even if it begins
+  with `MOVING`. Taking the mark off syncs the file, so it waits for new results to reach the disk.
+- A `forget` that's stopped may leave a .npy file with its job and without its mark. The next `forget`
+  drops that job, or the next `run` or `resume` marks the file again.
+- On a file that begins with `MOVING` and has no job, `resume` and `status` say that its journal is
+  missing, in the same words as `run`.
 - The preview's bounds are for a run with no stops, and are rounded up. Each resume checks the array
   again, with its padding, and may write one batch again. Its time is an estimate for a disk of
   500 MB/s, with 0.1 ms for a request and 2 ms for a sync. The checks have no say in which plan is
@@ -97,4 +111,5 @@
 - A .npy job's last read of its cells comes before `MOVING` is taken off. If it finds a change, the job
   stays unfinished, so that the change can be accepted.
 - `--accept-changes` gives an unfinished .npy job's header its old `shape` and `fortran_order` again,
-  behind `MOVING`, before any more cells move.
+  behind `MOVING`, before any more cells move. It's laid out like a finished header, and stays so if
+  the job is then dropped.
