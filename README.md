@@ -57,8 +57,8 @@ A **.npy file** needs none of the three. After `np.save("results.npy", np.zeros(
   `descr`, version and length.
 - While cells are moving, the file begins with `MOVING`, so NumPy won't load it. Even after a kill or
   a power cut, it's the original array, or the reordered one, or can't be loaded.
-- If such a file is parted from its journal, `run`, `get` and `plan` say that the journal is missing,
-  wherever the file is. Put the journal beside it again. **Don't give it a `--shape` with no
+- If such a file is parted from its journal, every command but `forget` says that the journal is
+  missing, wherever the file is. Put the journal beside it again. **Don't give it a `--shape` with no
   `--header`,** which takes every byte of any file for a cell.
 
 These are the limits. Any other file is refused with exit code 4 and the reason, and is untouched.

@@ -136,8 +136,20 @@ pub fn resume(path: Path, max_batches: Size?, accepts_changes: Bool = false) -> 
 
 pub fn status(path: Path) -> Status {
   file = open_to_read(path)
-  status_of(store.open(file, journal.open_to_read(path) else fail Refusal.no_job).journal)
+  existing = journal.open_to_read(path) else fail why_no_job(path, file)
+  status_of(store.open(file, existing).journal)
 }
+
+// The refusal for a file whose journal wasn't found.
+fn why_no_job(path: Path, file: io.File) -> Refusal {
+  if not is_marked(file) { return :no_job }
+
+  // The mark may be that of a job which has begun since.
+  if read_unless_job(path, file, () => is_marked(file)) != true { return :no_job }
+  :lost_journal(stranded_name(path, file))
+}
+
+fn is_marked(file: io.File) -> Bool { read_start(file, npy.mark.size) == npy.mark }
 
 // Removes a finished job's journal, which is all that keeps that job from being run again. The file
 // isn't compared with it, since it may hold a new array by now.
@@ -242,7 +254,7 @@ fn find_array(path: Path, file: io.File, stated: read Array?) -> Array {
   start = if is_headless { List<u8>() } else { read_start(file, npy.start_bytes) }
 
   // Its cells may be half moved, if it was renamed without its journal.
-  stranded = journal.find_stranded(path, file.size()).map(found => Text(found.display()))
+  stranded = stranded_name(path, file)
   if start.starts_with(npy.mark) { fail Refusal.lost_journal(stranded) }
   if stranded is some(name) { fail Refusal.stranded(name) }
 
@@ -255,6 +267,10 @@ fn find_array(path: Path, file: io.File, stated: read Array?) -> Array {
   if start.starts_with(npy.magic) { fail Refusal.header_on_npy }
   check_size(file, array)
   array
+}
+
+fn stranded_name(path: Path, file: io.File) -> Text? {
+  journal.find_stranded(path, file.size()).map(found => Text(found.display()))
 }
 
 // It gives fewer bytes if the file is shorter.
@@ -376,7 +392,7 @@ fn proceed(
 
   claim if fails Refusal(_) { changed_nothing() and Store.work never called }
 
-  existing = journal.open_to_write(path) else fail Refusal.no_job
+  existing = journal.open_to_write(path) else fail why_no_job(path, file)
   is_accepted = cells is :accepted and not existing.is_finished()
   var opened = if is_accepted {
     store.open_changed(file, existing)

@@ -672,10 +672,22 @@ test "a marked file with no job is refused whenever its header would be read" wi
       "get a 0,0 --shape 2,3 --cell 1 --header 6",
       "run a {small_job} --header 6",
       "run a --shape 2,5 --cell 1 --order 1,0 --header 2",
+      "status a",
+      "resume a",
+      "resume a --accept-changes",
     )
     expect_refused(command, refused(4, lost_journal))
     expect run_command("run a --shape 2,6 --cell 1 --order 1,0").exit_code == 0
     expect read_file_bytes("a") == "MaObVcIdNeGf".bytes
+  })
+}
+
+fn no_job() -> CommandResult { refused(4, "no job has been started on the file") }
+
+test "a file with no job and no mark isn't said to have lost its journal" with scenarios {
+  with_tool(() => {
+    write_file("a", each("", "MOVIN", "MOVINgabcdef", " MOVING"))
+    expect_refused("{each("status", "resume")} a", no_job())
   })
 }
 
@@ -792,7 +804,9 @@ test "an unfinished .npy job's file is marked, wherever it's moved" with scenari
     expect run_command("run elsewhere/b {npy_job}") == refused(4, lost_journal)
     rename("elsewhere/b", "b")
     hint = stranded("a.transpose").stderr.trim_prefix("transpose: ").trim_end()
-    expect run_command("get b 0,1") == refused(4, "{lost_journal}. {hint}")
+    for command in ["get b 0,1", "status b", "resume b"] {
+      expect run_command(command) == refused(4, "{lost_journal}. {hint}")
+    }
 
     rename("b", "a")
     expect run_command("resume a --batches 1").stdout.ends_with("state    finished\n")
@@ -872,6 +886,22 @@ test "a .npy job that begins partway through a read or a preview doesn't change 
     )
     if operation == 30 { expect run is none }  // So no operation was left out.
     expect got == before and got.exit_code == 0
+  })
+}
+
+test "a .npy job that begins partway through a status isn't said to have lost its journal"
+    with scenarios {
+  with_tool(() => {
+    write_file("a", original_npy())
+    operation = each(1..=15)
+    (got, run) = sim.pause_at_file_operation(
+      operation,
+      1s,
+      () => run_command("status a"),
+      _ => run_command("run a {npy_job} --batches 0"),
+    )
+    if operation == 15 { expect run is none }  // So no operation was left out.
+    expect got == no_job() or got == run
   })
 }
 
