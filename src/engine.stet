@@ -151,8 +151,8 @@ fn why_no_job(path: Path, file: io.File) -> Refusal {
 
 fn is_marked(file: io.File) -> Bool { read_start(file, npy.mark.size) == npy.mark }
 
-// Removes a finished job's journal, which is all that keeps that job from being run again. The file
-// isn't compared with it, since it may hold a new array by now.
+// Drops a job that's finished or has moved nothing. Its journal is all that keeps it from being run
+// again. The file needn't match that, since it may hold a new array by now.
 pub fn forget(path: Path) { remove_journal(path, own(path)) }
 
 // Borrowing the file keeps it locked until the journal is gone.
@@ -160,7 +160,7 @@ fn remove_journal(path: Path, _file: io.File) {
   claim never uses files except [journal.open_to_write, journal.remove]
 
   if journal.open_to_write(path) is some(existing) and not existing.is_finished() {
-    fail Refusal.unfinished
+    if not existing.has_moved_nothing() { fail Refusal.unfinished }
   }
 
   journal.remove(path)

@@ -793,3 +793,44 @@ test "the preview covers a header, even one that's far larger than its array" {
   expect sync_count() - earlier_syncs <= price.syncs
   if is_npy { expect preview("a", order, limits) == ended.plan }
 }
+
+// Returns false if it's refused, which has to change nothing.
+fn is_forgotten() -> Bool {
+  (found, earlier_changes) = (copy Fs.files, Fs.changes_tried)
+  forget("a") catch Refusal.unfinished {
+    expect Fs.files == found and Fs.changes_tried == earlier_changes
+    return false
+  }
+
+  expect Fs.files.keys() == ["a"]
+  true
+}
+
+test "after any stop, a job is only forgotten if that leaves the original file or the reordered one" (
+  job: Job,
+  stop: Stop,
+) {
+  job.start(stop)
+  is_finished = (journal.open_to_read("a") else panic("it began")).is_finished()
+  if is_forgotten() {
+    expect Fs.files["a"] == if is_finished { job.reordered() } else { job.original() }
+  } else {
+    _ = resume("a", none)
+    expect Fs.files["a"] == job.reordered()
+  }
+}
+
+test "a job that stopped in its first batch isn't dropped, though it has none done" {
+  job = Job { ..padded_job, sides: [1, 1, 1, 1] }
+  job.start(:pause(0))
+  Fs.failing_changes = [12]
+  expect resume("a", none) fails io.Error { .. }
+  expect status("a").record.progress.batches == 0 and Fs.files["a"] != job.original()
+  expect not is_forgotten()
+}
+
+test "a job that's running isn't dropped" {
+  padded_job.start(:pause(0))
+  _owner = own("a")
+  expect_untouched(() => { expect forget("a") fails Refusal.busy })
+}

@@ -210,6 +210,11 @@ pub fn Journal.is_in_order(self) -> Bool { @record.progress.pass == @plan.passes
 
 pub fn Journal.is_finished(self) -> Bool { @is_in_order() and @record.stage is none }
 
+// Whether the job has written nothing to its file. A pending batch may be partly written.
+pub fn Journal.has_moved_nothing(self) -> Bool {
+  @record.progress == Progress {} and @record.pending is none and @record.stage is none
+}
+
 // Whether it's still the array's journal, and hasn't been removed since it was opened.
 pub fn Journal.is_current(self, array: Path) -> Bool {
   io.stat(path_for(array)) is some(named) and named.is_same_file(@file.stat())

@@ -5,6 +5,7 @@ import ./arguments { ByteCount, Numbers }
 import ./engine { changed_nothing, is_owned }
 import ./journal { Journal }
 import ./permutation { Length }
+import ./plan { Progress }
 import ./planner { NoPlanFits }
 import ./refusal { Refusal }
 import ./report
@@ -58,7 +59,7 @@ claim before journal.open_to_write(path) {
 }
 
 // A job's journal is all that keeps it from being run twice. It's never replaced, and it's only
-// removed once the job is finished, by `forget`.
+// removed by `forget`, once the job is finished or before any batch may have been written.
 claim before journal.create(path, _, _, _) {
   journal.open_to_write(path) returned none and journal.is_name_free(path)
 }
@@ -66,7 +67,12 @@ claim before journal.create(path, _, _, _) {
 claim before journal.remove(path) {
   any journal.open_to_write(array) returned found {
     array == path
-      and if found is some(existing) { existing.is_finished() } else { journal.is_name_free(path) }
+      and if found is some(existing) {
+        existing.is_finished()
+          or (existing.record.progress == Progress {} and existing.record.pending is none)
+      } else {
+        journal.is_name_free(path)
+      }
   }
 }
 
@@ -79,7 +85,7 @@ type Command =
   | resume(file: cli.File, Pace, Resume)  // go on with a job, as it was started
   | status(file: cli.File)  // say how far a job has got
   | get(file: cli.File, index: Indexes, Get)  // print cells in hex, by their original indexes
-  | forget(file: cli.File)  // remove a finished job's journal, to allow another job
+  | forget(file: cli.File)  // drop a job that's finished or has moved nothing, to allow another
 
 type Indexes = List<Numbers> where it.size > 0
 

@@ -279,13 +279,15 @@ test "a read gives the cells of one moment, whichever commands overtake it" with
   })
 }
 
-test "only a finished job can be forgotten, and then the file can be put back" with scenarios {
+fn unfinished() -> CommandResult {
+  refused(4, "the job is unfinished, and the cells can't be put in order without its journal")
+}
+
+test "a job that has moved a cell is only forgotten once it's finished, and can then be undone"
+    with scenarios {
   with_tool(() => {
     expect run_command("run a {job} --batches 1").exit_code == 0
-    expect run_command("forget a") == refused(
-      4,
-      "the job is unfinished, and the cells can't be put in order without its journal",
-    )
+    expect run_command("forget a") == unfinished()
     expect run_command("resume a").exit_code == 0
 
     back = "run a --shape 7,5 --cell 3 --order 1,0"
@@ -954,5 +956,62 @@ test "whenever another program changes a .npy header in a run, that's reported o
       expect read_file_bytes("a") == left
       expect_refused("resume a", changed())
     }
+  })
+}
+
+test "a job that has moved nothing is dropped, and another can be started" with scenarios {
+  with_tool(() => {
+    write_file("a", "abcdef")
+    expect run_command("run a {small_job} --batches 0") == CommandResult {
+      stdout: small_heading
+        + "state    unfinished, in pass 1 of 1\n"
+        + "pass 1   shuffle 1 tile of 6 B\n"
+        + "batches  0 done, of at most 1\n",
+    }
+
+    expect run_command("forget a") == CommandResult {}
+    expect both_files() == (copy "abcdef".bytes, none)
+    expect run_command("status a") == no_job()
+    expect run_command("run a --shape 3,2 --cell 1 --order 1,0") == CommandResult {
+      stdout: "array    3 x 2 cells of 1 B, 6 B in all\nbecomes  2 x 3\nstate    finished\n",
+    }
+
+    expect read_file_bytes("a") == "acebdf".bytes
+    expect run_command("get a 0,1 1,0 2,1") == CommandResult { stdout: "62\n63\n66\n" }
+  })
+}
+
+test "a job isn't dropped after one batch, or if its journal is damaged" with scenarios {
+  with_tool(() => {
+    write_file("a", "abcdefghijklmnopqrstuvwx")
+    expect run_command("run a {plume_job} --scratch 12292 --batches 0").exit_code == 0
+    journal = read_file_bytes("a.transpose") else panic("the job began")
+    for damaged in [concat([journal[..40], "?", journal[41..]]), copy journal[..journal.size - 1]] {
+      write_file("a.transpose", damaged)
+      expect_refused("forget a", refused(4, "the journal is damaged"))
+    }
+
+    write_file("a.transpose", journal)
+    expect run_command("run a {plume_job} --scratch 12292 --batches 1") == CommandResult {
+      stdout: plume_heading
+        + "state    unfinished, in pass 1 of 1\n"
+        + "pass 1   move 24 pages of 1 B around cycles\n"
+        + "batches  1 done, of at most 8\n",
+    }
+
+    expect_refused("forget a", unfinished())
+  })
+}
+
+test "new results don't keep a job from being dropped, and stay as they were written"
+    with scenarios {
+  with_tool(() => {
+    array = each("--shape 2,6", "--shape 2,3 --header 6")
+    write_file("a", "HEADERabcdef")
+    expect run_command("run a {array} --cell 1 --order 1,0 --batches 0").exit_code == 0
+    results = each("", "HEADERuvwxyz", "MOVINGabcdef", "more than there was before")
+    write_file("a", results)
+    expect run_command("forget a") == CommandResult {}
+    expect both_files() == (copy results.bytes, none)
   })
 }
