@@ -156,11 +156,12 @@ fn is_marked(file: io.File) -> Bool { read_start(file, npy.mark.size) == npy.mar
 pub fn forget(path: Path) { remove_journal(path, own(path)) }
 
 // Borrowing the file keeps it locked until the journal is gone.
-fn remove_journal(path: Path, _file: io.File) {
-  claim never uses files except [journal.open_to_write, journal.remove]
+fn remove_journal(path: Path, file: io.File) {
+  claim never uses files except [journal.open_to_write, store.remove_mark, journal.remove]
 
   if journal.open_to_write(path) is some(existing) and not existing.is_finished() {
     if not existing.has_moved_nothing() { fail Refusal.unfinished }
+    store.remove_mark(path, file, existing)
   }
 
   journal.remove(path)

@@ -736,7 +736,10 @@ test "at each stage, a change to a .npy header is refused, unless that part is b
     (Stage.unmarking, 6, false),
   )
   job.stop_at(stage)
-  expect_untouched(() => { expect forget("a") fails Refusal.unfinished })
+  if stage is :rewriting | :unmarking {
+    expect_untouched(() => { expect forget("a") fails Refusal.unfinished })
+  }
+
   Fs.files["a"][at] ^= 1
   if not is_written {
     expect_untouched(() => { expect resume("a", none) fails Refusal.wrong_file })
@@ -833,4 +836,117 @@ test "a job that's running isn't dropped" {
   padded_job.start(:pause(0))
   _owner = own("a")
   expect_untouched(() => { expect forget("a") fails Refusal.busy })
+}
+
+// Starts a job that has cells to move, and stops it at this stage before it moves one.
+fn Job.stop_unmoved(self, stage: Stage) {
+  @stop_at(if stage is :marking { :marking } else { :marked })
+  if stage is :restoring | :restored { _ = resume("a", 0, accepts_changes: true) }
+  if stage is :restoring {
+    var opened = journal.open_to_write("a") else panic("it began")
+    opened.commit(Record { ..opened.record, stage })
+    io.open_to_write("a").write_at(20, "torn")
+    io.sync("a")
+  }
+}
+
+const small_square = Job {
+  ..padded_job,
+  sample: Sample { axes: [(3, 1), (3, 0)] },
+  heading: :npy(false),
+}
+
+fn unmoved_stage() -> Stage { each(:marking, :marked, :restoring, :restored) }
+
+test "a power cut or a failure at any change of a .npy job leaves it droppable, or able to finish" {
+  set_time_limit(120s)
+  job = small_npy_job()
+  io.save("a", job.original())
+  Fs.garbles_torn_writes = true
+  stop_at = each(0..=max_changes)
+  is_cut = each(false, true)
+
+  if is_cut { Disk.power_loss_after = stop_at } else { Fs.failing_changes = [stop_at] }
+  _ = job.run_unstated()
+  Fs.failing_changes = []
+  if is_cut { Disk.restart(3 * stop_at + each(0..3)) }
+
+  record = journal.open_to_read("a")?.record else return
+  if record.stage is none { return }
+  is_unmoved = record.progress.batches == 0
+    and record.pending is none
+    and record.stage is some(:marking | :marked)
+  expect is_forgotten() == is_unmoved
+  Disk.restart(0)
+  if is_unmoved { expect Fs.files["a"] == job.original() }
+  expect job.run_unstated()
+  expect Fs.files["a"] == job.reordered()
+}
+
+const max_forget_changes = 18
+
+test "after a power cut or a failure at any change of a forget, the job can be dropped or finished" {
+  set_time_limit(120s)
+  job = small_square
+  job.stop_unmoved(unmoved_stage())
+  Fs.garbles_torn_writes = true
+  stop_at = each(0..=max_forget_changes)
+  seed = 4 * stop_at + each(0..4)
+  is_cut = each(false, true)
+
+  if is_cut { Disk.power_loss_after = stop_at } else { Fs.failing_changes = [stop_at] }
+  is_dropped = is_forgotten() catch io.Error(_) { false }
+  if stop_at == max_forget_changes { expect is_dropped }  // So no change was left out.
+  Fs.failing_changes = []
+  if is_cut { Disk.restart(seed) }
+  if not Fs.files.has("a.transpose") { expect Fs.files["a"] == job.original() }
+  job.expect_every_cell()
+
+  if each(false, true) {
+    expect is_forgotten()
+    Disk.restart(seed)
+    expect Fs.files.keys() == ["a"] and Fs.files["a"] == job.original()
+  }
+
+  expect job.run_unstated()
+  expect Fs.files["a"] == job.reordered()
+}
+
+test "a file that takes a marked one's place stays as it is when the job is dropped" {
+  job = small_square
+  job.stop_unmoved(unmoved_stage())
+  header = job.header()
+  other_header = model.npy_header(model.npy_text("|u1", false, [9]))
+  results = each(
+    concat([header, "123456789"]),
+    concat([other_header, job.original()[header.size..]]),
+    concat([model.npy_header(model.npy_text("|u1", false, [2])), "12"]),
+    concat(["MOVING", other_header[6..], "123456789"]),
+    concat(["MOVING", other_header[6..], job.original()[header.size..], "0"]),
+    List.filled(job.original().size, u8(0)),
+    concat(["MOVING"]),
+    List<u8>(),
+  )
+  io.save("a", results)
+  expect is_forgotten()
+  expect Fs.files["a"] == results
+}
+
+test "what's written behind a job's mark stays when the job is dropped, and the mark comes off" {
+  job = small_square
+  job.stop_unmoved(each(:marked, :restored))
+  (at, written) = each((128, "123456789"), (130, "more than there was before"), (22, "S"))
+  io.open_to_write("a").write_at(at, written)
+  left = copy Fs.files["a"]
+  expect is_forgotten()
+  expect Fs.files["a"] == job.original()[..6] + left[6..]
+}
+
+test "a job with no cell to move isn't dropped once it may have written the new shape" {
+  job = Job { ..padded_job, sample: Sample { axes: [(2, 1), (3, 0)] }, heading: :npy(true) }
+  job.stop_at(:unmarking)
+  Fs.failing_changes = [9]
+  expect resume("a", none, accepts_changes: true) fails io.Error { .. }
+  expect status("a").record.stage == :restoring and Fs.files["a"][6..] == job.reordered()[6..]
+  expect not is_forgotten()
 }

@@ -210,9 +210,12 @@ pub fn Journal.is_in_order(self) -> Bool { @record.progress.pass == @plan.passes
 
 pub fn Journal.is_finished(self) -> Bool { @is_in_order() and @record.stage is none }
 
-// Whether the job has written nothing to its file. A pending batch may be partly written.
+// A pending batch may be partly written. If there are no cells to move, what counts is the .npy
+// header's shape, which may be the new one at any later stage than these.
 pub fn Journal.has_moved_nothing(self) -> Bool {
-  @record.progress == Progress {} and @record.pending is none and @record.stage is none
+  @record.progress == Progress {}
+    and @record.pending is none
+    and (not @is_in_order() or @record.stage is some(:marking | :marked))
 }
 
 // Whether it's still the array's journal, and hasn't been removed since it was opened.

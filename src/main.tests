@@ -1015,3 +1015,19 @@ test "new results don't keep a job from being dropped, and stay as they were wri
     expect both_files() == (copy results.bytes, none)
   })
 }
+
+test "a dropped .npy job's file has its own header back, and takes any other job" with scenarios {
+  with_tool(() => {
+    text = `{"shape":(2,3),"fortran_order":True,"descr":"|u1"}`
+    saved = concat([model.npy_header(text, each(1, 2, 3), 128), "abcdef"])
+    write_file("a", saved)
+    expect run_command("run a --order 0,1 --batches 0").exit_code == 0
+    expect read_file_bytes("a") == marked(saved)
+
+    expect run_command("forget a") == CommandResult {}
+    expect both_files() == (saved, none)
+    expect run_command("resume a") == no_job()
+    expect run_command("get a 0,1") == CommandResult { stdout: "63\n" }
+    expect run_command("run a --order 1,0").stdout.ends_with("state    finished\n")
+  })
+}

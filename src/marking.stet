@@ -28,6 +28,13 @@ pub table next(stage: Stage) -> Stage? {
   :unmarking           => none
 }
 
+// The stage that a job goes back to before its mark is taken off, in which the start may be
+// anything.
+pub table before_mark(stage: Stage) -> Stage {
+  :marking or :marked => :marking
+  _                   => :restoring
+}
+
 // The start of the header, once this stage has written its part.
 pub fn start_at(stage: Stage?) -> [u8] {
   if stage is none | some(:unmarking) { npy.magic } else { npy.mark }
@@ -44,6 +51,12 @@ pub fn rest_at(request: Request, stage: Stage?) -> List<u8>? {
   }
 
   (header else panic("a job is only begun if its header has room"))[npy.magic.size..]
+}
+
+// Whether the rest of a header is as the job found it, or as it's written afresh with that shape.
+pub fn has_old_rest(header: [u8], request: Request) -> Bool {
+  request.array.npy()?.checksum == npy.checksum(header)
+    or rest_at(request, :restored) == header[npy.magic.size..]
 }
 
 // Whether a header is as it should be at this stage. Until that has written its part, the part may

@@ -255,6 +255,43 @@ fn Store.write_header(self, at: Size, part: [u8]) {
   @file.sync()
 }
 
+// Takes a job's mark off its .npy file, so that the job can be dropped. If this is stopped, it can
+// be done again, or the job can go on. The file may hold anything by now, so it has no Store.
+pub fn remove_mark(path: Path, file: io.File, take journal: Journal) {
+  request = journal.plan.request
+  stage = journal.record.stage else return
+  header = file.read_exact(0, request.array.header_bytes()) else return
+  if not has_own_mark(file, journal, stage, header) { return }
+
+  journal.settle(path)
+  journal.commit(Record { ..journal.record, stage: marking.before_mark(stage) })
+
+  // The last run may have torn the rest, which is only written once the mark is on the disk.
+  if stage.writes_rest and header.starts_with(npy.mark) {
+    rest = marking.rest_at(request, :restored) else panic("it's known if it's written")
+    file.sync()
+    file.write_at(npy.magic.size, rest)
+    file.sync()
+  }
+
+  file.write_at(0, npy.magic)
+  file.sync()
+}
+
+// Whether the file still begins with what its job wrote there, and not with new results.
+fn has_own_mark(file: io.File, journal: Journal, stage: Stage, header: [u8]) -> Bool {
+  request = journal.plan.request
+  is_marked = header.starts_with(npy.mark)
+
+  // A start that was being written may be torn, or may read back and not be on the disk.
+  if marking.has_old_rest(header, request) { return is_marked or stage.writes_start }
+
+  // Either the header was changed behind the mark, or this is another job's file.
+  is_marked
+    and file.size() == request.array.file_bytes()
+    and fingerprint(file, request.array) == journal.record.fingerprint
+}
+
 // Fails if another program wrote to the file during the job, or put another file in its place.
 fn Store.check_result(self, path: Path) {
   if @journal.record.digest is none { return }
