@@ -1031,3 +1031,70 @@ test "a dropped .npy job's file has its own header back, and takes any other job
     expect run_command("run a --order 1,0").stdout.ends_with("state    finished\n")
   })
 }
+
+test "whatever fails as a .npy job is dropped, the same command drops it" with scenarios {
+  with_tool(() => {
+    write_file("a", original_npy())
+    expect run_command("run a {npy_job} --batches 0").exit_code == 0
+    first = simulate(() => run_command("forget a"))
+    expect_every_cell("")
+    if first.exit_code != 0 { expect run_command("forget a") == CommandResult {} }
+    power_loss()
+    expect both_files() == (original_npy(), none)
+  })
+}
+
+test "a forget and another command at once act as if one ran after the other" with scenarios {
+  with_tool(() => {
+    write_file("a", small_npy(false, [2, 3], "abcdef"))
+    expect run_command("run a --order 1,0 --batches 0").exit_code == 0
+    other = each("forget a", "resume a", "run a --order 1,0", "run a --order 0,1")
+    check_concurrent("forget a", other, busy: ["another run is working"])
+  })
+}
+
+fn overtaken() -> CommandResult {
+  refused(4, "the file changed, or its job was forgotten, while the cells were being read")
+}
+
+test "a read that's overtaken by a forget and another job prints no wrong cell" with scenarios {
+  set_time_limit(120s)
+  with_tool(() => {
+    write_file("a", original_npy())
+    expect run_command("run a {npy_job} --batches 0").exit_code == 0
+    before = run_command("get a 0,1 1,3 4,5")
+    operation = each(1..=60)
+    (got, later) = sim.pause_at_file_operation(
+      operation,
+      1s,
+      () => run_command("get a 0,1 1,3 4,5"),
+      _ => [run_command("forget a"), run_command("run a {npy_job} --batches 1")],
+    )
+
+    if operation == 60 { expect later is none }  // So no operation was left out.
+    if later is some(results) { expect results.all(result => result.exit_code == 0) }
+    expect got == before or (later is not none and got.exit_code == 4 and got.stdout == "")
+  })
+}
+
+test "a forget that's under way doesn't make a .npy file look changed, or its journal missing"
+    with scenarios {
+  with_tool(() => {
+    write_file("a", original_npy())
+    expect run_command("run a {npy_job} --batches 0").exit_code == 0
+    command = each("status a", "get a 0,1 4,5")
+    before = run_command(command)
+    operation = each(1..=50)
+    (got, seen) = sim.pause_at_file_operation(
+      operation,
+      1s,
+      () => run_command("forget a"),
+      _ => run_command(command),
+    )
+
+    if operation == 50 { expect seen is none }  // So no operation was left out.
+    expect got == CommandResult {}
+    answer = seen else return
+    expect answer == before or answer == if command == "status a" { no_job() } else { overtaken() }
+  })
+}

@@ -1,8 +1,8 @@
 #!/usr/bin/env python3
 """Runs the built program, $PROGRAM, under strace, and holds it to the preview that it printed.
 
-Every read, write and sync of the array and its journal is counted. With --large, the files take
-gigabytes.
+Every read, write and sync of the array and its journal is counted, for a run and for dropping
+its job. With --large, the files take gigabytes.
 """
 import fractions
 import math
@@ -29,9 +29,9 @@ def preview(job):
     return bounds
 
 
-def traced_run(job):
+def traced(command, job=()):
     """Counts every call on a file in this folder whose name says that it reads, writes or syncs."""
-    subprocess.check_call(["strace", "-f", "-y", "-s0", "-o", "trace", PROGRAM, "run", "a", *job],
+    subprocess.check_call(["strace", "-f", "-y", "-s0", "-o", "trace", PROGRAM, command, "a", *job],
                           stdout=subprocess.DEVNULL)
     spent = {"reads": 0, "writes": 0, "syncs": 0}
     folder = f"<{os.getcwd()}"
@@ -58,7 +58,13 @@ def try_job(shape, cell, order, limits, npy_bytes=0):
         for at in range(0, size, 1 << 20):
             file.write(os.urandom(min(1 << 20, size - at)))
 
-    bounds, spent = preview(["a", *job] if npy_bytes else job), traced_run(job)
+    # Dropping the job costs the same few blocks, however large the file is.
+    subprocess.check_output([PROGRAM, "run", "a", *job, "--batches", "0"], text=True)
+    spent = traced("forget")
+    assert spent["reads"] <= 4096 + npy_bytes and spent["writes"] <= 16384, (job, spent)
+    assert spent["syncs"] <= 6 and not os.path.exists("a.transpose"), (job, spent)
+
+    bounds, spent = preview(["a", *job] if npy_bytes else job), traced("run", job)
     for name, bound in bounds.items():
         assert 0 < spent[name] <= bound, (job, name, spent[name], float(bound))
     assert spent["reads"] >= size, job  # So the check's read of the whole array was seen.

@@ -85,6 +85,13 @@ def try_job(shape, order, memory, scratch, header_bytes=0, npy_bytes=0, is_fortr
 
     command = [PROGRAM, "run", "a", *options, "--order", commas(order),
                "--memory", str(memory), "--scratch", str(scratch)]
+
+    # A job that's dropped leaves no trace in the one that follows.
+    subprocess.check_call([*command, "--batches", "0"], stdout=subprocess.DEVNULL)
+    subprocess.check_call([PROGRAM, "forget", "a"])
+    with open("a", "rb") as file:
+        assert file.read(len(old_header)) == old_header and scratch_used() == 0, shape
+
     kills, peak, exit_code = 0, 0, None
     while exit_code is None:
         # The runs get longer, so the job finishes on a slow machine too.
