@@ -3,7 +3,7 @@ import file_details
 import io
 import ./journal { Journal, Record }
 import ./npy
-import ./plan { Plan }
+import ./plan { Plan, Progress }
 import ./planner { NoPlanFits }
 import ./refusal { Refusal }
 import ./request { Array, Limits, Request }
@@ -158,6 +158,24 @@ pub fn forget(path: Path) { remove_journal(path, own(path)) }
 // Borrowing the file keeps it locked until the journal is gone.
 fn remove_journal(path: Path, file: io.File) {
   claim never uses files except [journal.open_to_write, store.remove_mark, journal.remove]
+
+  // An unfinished job's journal stays until any mark is off.
+  claim before journal.remove(_) {
+    every journal.open_to_write(_) returned found {
+      if found is some(existing) { existing.is_finished() or store.remove_mark returned _ }
+    }
+  }
+
+  // Once its journal has been read, a job that has yet to move its cells is never refused.
+  claim if succeeds { journal.remove(path) returned _ }
+  claim if fails Refusal(_) {
+    every journal.open_to_write(_) returned found {
+      found is some(existing)
+        and (existing.is_in_order()
+          or existing.record.progress != Progress {}
+          or existing.record.pending is not none)
+    }
+  }
 
   if journal.open_to_write(path) is some(existing) and not existing.is_finished() {
     if not existing.has_moved_nothing() { fail Refusal.unfinished }

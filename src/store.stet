@@ -251,13 +251,48 @@ fn Store.write_header(self, at: Size, part: [u8]) {
     }
   }
 
-  @file.write_at(at, part)
-  @file.sync()
+  write_synced(@file, at, part)
 }
 
 // Takes a job's mark off its .npy file, so that the job can be dropped. If this is stopped, it can
 // be done again, or the job can go on. The file may hold anything by now, so it has no Store.
 pub fn remove_mark(path: Path, file: io.File, take journal: Journal) {
+  // The file can't become loadable with a cell out of place, or with the job's new shape.
+  proved require journal.record.progress == Progress {}, journal.record.pending is none
+  proved require not journal.is_in_order() or journal.record.stage is some(:marking | :marked)
+
+  // It writes only the journal's records and a .npy header, and only if that has the job's mark.
+  spec plan = old journal.plan
+  claim before io.File.write_at(written, at, data) {
+    has_own_mark returned true
+      and plan.request.array.npy() is not none
+      and ((identical(written, file) and is_within(at, data, 0, plan.request.array.header_bytes()))
+        or (identical(written, old journal.file) and is_within(at, data, 0, plan.head_bytes())))
+  }
+
+  claim io.File.resize never called
+    and io.create_new never called
+    and io.rename never called
+    and io.remove never called
+
+  // First the record goes back to a stage at which the mark is still to be written, so that no cell
+  // can move without it.
+  claim never uses io.File.write_at except [Journal.settle, Journal.commit, write_synced]
+  claim before write_synced(_, _, _) { Journal.commit returned _ }
+  claim before Journal.commit(_, record) {
+    Journal.settle returned _
+      and record == Record { ..old journal.record, stage: record.stage }
+      and record.stage is some(:marking | :restoring)
+  }
+
+  claim if succeeds {
+    after has_own_mark(_, _, _, _) returned true {
+      any write_synced(written, at, part) returned _ {
+        identical(written, file) and at == 0 and part == npy.magic
+      }
+    }
+  }
+
   request = journal.plan.request
   stage = journal.record.stage else return
   header = file.read_exact(0, request.array.header_bytes()) else return
@@ -270,11 +305,22 @@ pub fn remove_mark(path: Path, file: io.File, take journal: Journal) {
   if stage.writes_rest and header.starts_with(npy.mark) {
     rest = marking.rest_at(request, :restored) else panic("it's known if it's written")
     file.sync()
-    file.write_at(npy.magic.size, rest)
-    file.sync()
+    write_synced(file, npy.magic.size, rest)
   }
 
-  file.write_at(0, npy.magic)
+  write_synced(file, 0, npy.magic)
+}
+
+fn write_synced(file: io.File, at: Size, part: [u8]) {
+  claim if succeeds {
+    after io.File.write_at(written, _, _) returned _ {
+      any io.File.sync(synced) returned _ { identical(synced, written) }
+    }
+  }
+
+  claim if succeeds { io.File.write_at(_, at, part) returned _ }
+
+  file.write_at(at, part)
   file.sync()
 }
 
