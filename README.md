@@ -23,7 +23,7 @@ of doubles become a time series for each location:
 
 - `--memory` (256M by default) covers the whole process. `--scratch` (128M) covers the journal,
   `results.bin.transpose`. Look at the preview first: tight limits can make a job far slower, and
-  a job keeps the plan that it started with.
+  a job keeps the plan that it started with. It can be dropped only until it moves something.
 - **Until the job is finished, keep the journal with the file,** and read the file only with `get`.
   The cells are in neither order, and some may be in the journal. If you rename one, rename both.
 - `run` and `get` refuse a file that has no job if its folder holds the journal of an unfinished job
@@ -37,6 +37,28 @@ of doubles become a time series for each location:
   started, add `--shape` and `--cell`. Once it has, `run` and `plan FILE` can do without them too.
 - The exit code is 1 for an I/O error or a file that changed during a run, 2 for a wrong argument,
   3 if no plan fits, and 4 if the state of the file or its journal rules the command out.
+
+## Dropping a job
+If the order or a limit was wrong, `forget` also drops an unfinished job that **hasn't moved anything
+yet**, such as one that was started with `--batches 0`:
+
+    ./transpose run results.bin $job --batches 0   # its status says "0 done"
+    ./transpose forget results.bin                 # now any other job can be started
+
+The journal goes, and the file is as it was before the job, so a .npy file loses its `MOVING`. That
+takes no longer on a large file. Any new results that you've put in the file stay as you wrote them.
+If `forget` is stopped, give it again.
+
+It refuses with exit code 4, and changes nothing, if the job is running, its journal is damaged or
+it has moved something. Then `resume` the job, and `forget` it once it's finished.
+
+- A job has moved something as soon as it begins to write its first batch. **If it stopped in that
+  batch, it can't be dropped, though its status still says "0 done".** A .npy job with no cell to
+  move can be dropped until it begins to write its header's `shape`.
+- `MOVING` only comes off if the rest of the header is the job's, or else the file's size and sampled
+  cells are. Another job's half-moved file could pass for that, so never put one in this file's
+  place without its own journal.
+- After `--accept-changes`, a .npy header says what it did before the job, but is laid out afresh.
 
 ## Files with a header
 `--header SIZE`, with `--shape` and `--cell`, says that the cells follow that many bytes. Those are
@@ -92,7 +114,8 @@ A .npy job's header is checked like its cells, and by `get` and `status` too. A 
 before it takes `MOVING` off, so a change that it finds then leaves the job unfinished.
 
 - If there are new results in a finished job's file, `forget` that job and run again.
-- If you put a backup in an unfinished job's place, delete the journal and run again.
+- If you put a backup in an unfinished job's place, delete the journal and run again. `forget` does
+  that if the job hasn't moved anything.
 - If a stray write hit your only copy, `resume FILE --accept-changes` takes an unfinished job's cells
   as they now are, and later commands don't need the flag. It repairs nothing, it excuses no wrong
   size or damaged journal, and it makes no difference to a finished job. A .npy header is the
@@ -126,6 +149,8 @@ file has to match both.
 
 A .npy header is changed in three synced writes: `MOVING` before the first batch, the new shape once
 the cells have been read back, and then the magic string. The journal names each before it's made.
+To drop such a job, `forget` records that the mark is still to be written, puts the magic string
+back, and only then removes the journal.
 
 ## What's proved, and what's tested
 Proved, for every shape, order and limit. No proof covers a crash, or says that a run won't panic.
@@ -144,9 +169,14 @@ Proved, for every shape, order and limit. No proof covers a crash, or says that 
 - **Headers.** No batch is written over a header, and one that isn't .npy is never written at all.
   That it's never compared is only tested.
 - **The mark on a .npy file.** The journal only lets cells move once `MOVING` has been written and
-  synced. Nothing else is written in its place until every cell is in order, and any that the run
+  synced. A run writes nothing else in its place until every cell is in order, and any that the run
   moved have been checked. The journal only moves on from the rest of the header, or from the magic
   string, once that has been written and synced. What the new header says is only tested.
+- **Dropping a job.** `forget` only drops an unfinished job whose journal has no batch done or
+  pending. It writes nothing but the journal's records and a .npy header, so it changes no cell.
+  If it finds the job's own mark, it records that the mark is still to be written, and then writes
+  and syncs the magic string, before it removes the journal. Otherwise it writes nothing. Telling
+  that mark from new results is only tested.
 - **A refusal changes nothing.** A command that's refused, finds no plan or has a wrong argument has
   written, resized, created, renamed and removed nothing, and nor has `plan`, `status` or `get`. If
   there's no plan for the shape that it's given, `run` opens no file.
@@ -156,8 +186,8 @@ Proved, for every shape, order and limit. No proof covers a crash, or says that 
   unless the file's holes fit the scratch limit. Telling that a journal is damaged is only tested.
 - **One run at a time.** A command holds the file's lock whenever it changes the file or the journal,
   and reads the journal that it acts on under that lock. A journal is only made if nothing was found
-  at its name, and only `forget` removes one, once its job is finished. That the system's lock keeps
-  others out, and that readers see no half-moved cell, is only tested.
+  at its name, and only `forget` removes one, if its job is finished or has moved nothing. That the
+  system's lock keeps others out, and that readers see no half-moved cell, is only tested.
 - **The order of syncs.** A batch is written to the journal and synced before a record names it. The
   array is synced before the batch is marked as done, and before changes are accepted.
 - **The check for changes.** Unless you accept changes, `run` and `resume` change nothing in a job
@@ -196,6 +226,9 @@ Only tested:
 - Reading and writing .npy headers, against ones that the tests spell out. NumPy itself isn't run.
   After a power cut or a failure at each write and sync, the file is whole or can't be loaded, and a
   change to its header is refused or does no harm.
+- A dropped job leaves the original file, or the new results that were put there. After a power cut
+  or a failure at each write and sync of a `forget`, the job is gone, or can be dropped or finished.
+  test/costs.py also holds `forget` to a few blocks, whatever the file's size.
 - Finding the journal that a renamed file left behind.
 - Runs, readers and `forget` that overlap, each refusal's message, and that a fair request isn't
   refused.
