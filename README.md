@@ -154,12 +154,13 @@ back, and only then removes the journal.
 
 ## What's proved, and what's tested
 Proved, for every shape, order and limit. No proof covers a crash, or says that a run won't panic.
+The proofs take three things on trust, which are only tested: that your options and any .npy header
+are read correctly, that the journal gives back what was saved in it, and that it belongs to this file.
 - **Every cell ends up in its place.** A plan's passes take each cell to where NumPy's `transpose`
   puts it. Each batch carries every cell from where it's looked for before that batch to where it's
   looked for afterward, and overwrites no other. In memory, every byte of a cell is copied to match.
-  This takes the journal to give back the plan and the progress that were saved. That, and moving
-  the bytes between the disk and memory, is only tested. So is reading a .npy header, and where a
-  file in Fortran's order has its cells to begin with.
+  Moving the bytes between the disk and memory is only tested. So is where a file in Fortran's order
+  has its cells to begin with.
 - **The limits.** The memory and the journal that a plan counts on are within your limits. The two
   batch buffers and a fixed allowance add up to that memory, and every batch fits them. That all
   else fits the allowance is only tested.
@@ -168,41 +169,45 @@ Proved, for every shape, order and limit. No proof covers a crash, or says that 
   though for its cells and records that rests on a check at each write.
 - **Headers.** No batch is written over a header, and one that isn't .npy is never written at all.
   That it's never compared is only tested.
-- **The mark on a .npy file.** The journal only lets cells move once `MOVING` has been written and
-  synced. A run writes nothing else in its place until every cell is in order, and any that the run
-  moved have been checked. The journal only moves on from the rest of the header, or from the magic
-  string, once that has been written and synced. What the new header says is only tested.
-- **Dropping a job.** `forget` only drops an unfinished job whose journal has no batch done or
-  pending. It writes nothing but the journal's records and a .npy header, so it changes no cell.
-  If it finds the job's own mark, it records that the mark is still to be written, and then writes
-  and syncs the magic string, before it removes the journal. Otherwise it writes nothing. Telling
-  that mark from new results is only tested.
+- **The mark on a .npy file.** No cell moves until `MOVING` has been written and synced, though that
+  rests on a check at each batch. A run only takes it off once every cell is in order, any that the
+  run moved have been checked, and the rest of the header has been written and synced. The job is only
+  finished once the magic string is synced too. What the new header says is only tested.
+- **Dropping a job.** `forget` refuses an unfinished job if its journal shows a batch done or begun.
+  It doesn't check that the cells are unmoved. It writes only to the journal and the job's .npy
+  header, and only if it takes the mark for the job's own. Then the mark is off, and synced, before
+  the journal goes. Telling that mark from new results, and that the header says what it did before
+  the job, is only tested.
 - **A refusal changes nothing.** A command that's refused, finds no plan or has a wrong argument has
   written, resized, created, renamed and removed nothing, and nor has `plan`, `status` or `get`. If
   there's no plan for the shape that it's given, `run` opens no file.
 - **What's checked first.** No cell is written if the file is a link or has the wrong size, or until
-  a pending batch has been checked. `run` doesn't go on with a job for another shape, cell, header
+  an interrupted batch has been checked. `run` doesn't go on with a job for another shape, cell, header
   size or order, or one that's above its limits. Nor does a job with cells to move start or go on
-  unless the file's holes fit the scratch limit. Telling that a journal is damaged is only tested.
+  unless the file's holes, going by the blocks that it takes, fit the scratch limit. Telling that a
+  journal is damaged, and comparing the order for a file in Fortran's order, is only tested.
 - **One run at a time.** A command holds the file's lock whenever it changes the file or the journal,
-  and reads the journal that it acts on under that lock. A journal is only made if nothing was found
-  at its name, and only `forget` removes one, if its job is finished or has moved nothing. That the
-  system's lock keeps others out, and that readers see no half-moved cell, is only tested.
+  and reads the journal that it acts on under that lock. A job only starts if no journal was there
+  before its first read. Only `forget` removes one, if its job is finished or has moved nothing. That
+  the system's lock keeps others out, and that readers see no half-moved cell, is only tested.
+  **The lock doesn't cover another file that takes the name during a run.** Commands on the two files
+  can then replace or remove each other's journal, and cells can be lost (see REVIEWS.md).
 - **The order of syncs.** A batch is written to the journal and synced before a record names it. The
   array is synced before the batch is marked as done, and before changes are accepted.
-- **The check for changes.** Unless you accept changes, `run` and `resume` change nothing in a job
-  that was begun earlier, and don't succeed, until the digest that they work out matches the
-  journal's, if it has one. While cells are left to move, they work it out from every place that
-  holds a cell or padding, apart from those that a pending batch has emptied, and from no other. A
-  batch empties only such places, and fills only free ones. If a job has a digest, the run that
-  writes its last batch only succeeds if the size, the digest and any tally that it finds after its
-  last write are the expected ones. In a .npy job, that's its last write of a cell. That the saved
-  digest keeps up with the cells, and that it and the tally show a change to them, is only tested.
-- **What `get` prints.** It reads one whole cell for each index, and prints every byte that it read
-  in hex, a line for each cell. That it reads them from the right places is only tested.
+- **The check for changes.** For a job that has a digest:
+  - `run` and `resume` only go on with it if the digest matches, or you accept changes. They work it
+    out from every place that the job still needs, and no other. A batch only reads such places,
+    and overwrites none that it hasn't read.
+  - The run that writes the last batch only succeeds if the size, the digest and any tally are right
+    after its last write of a cell.
+
+  That the saved digest keeps up with the cells, and that it and the tally show a change to them, is
+  only tested.
+- **What `get` prints.** It prints a line of hex for each index, as long as a whole cell. That those
+  are the cell's own bytes is only tested.
 - **The preview.** No pass takes more batches, or moves more cells, than the preview allows for, and
   saving and applying a batch takes at most seven syncs. The totals, with the journal's records and
-  the checks, are only tested.
+  the checks, are only tested. A preview is for a new job: one that has begun keeps its first plan.
 
 The claims are in the modules that they're about, and those for the whole program are in
 src/main.stet. src/layout.stet, src/passes_spec.stet and src/plan_spec.stet define their terms, and
