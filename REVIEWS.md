@@ -80,3 +80,78 @@ README.md or NOTES.md names most of each. All were reproduced, on 365 x 120 x 18
   bytes or more can't be run, but the file is untouched.
 
 Not tried: real power cuts, a full disk, a user who isn't root, and NumPy itself.
+
+## 2027-01-07, at 5116613
+The code is the same as in the review above, so what that found still stands. Two more bugs, both seen
+in the built program. The commands use a plain file of 2.8 GiB with distinct cells, and
+
+    job="--shape 8760,181,240 --cell 8 --order 1,2,0"
+
+### Bugs, worst first
+**1. If the path stops leading to the file during a run's first read, the journal is made in the wrong
+place.** That can lose cells, scramble the file, or show its cells to other users. It's the same window
+as bug 1 above, but it takes only one command, and no file has to be replaced or even renamed. Here
+`latest` is a symbolic link to the folder `run1`, and is pointed at the next simulation's:
+
+    ./transpose run latest/a $job --batches 5 &
+    sleep 0.1; ln -sfn run2 latest; wait
+    ./transpose run run1/a $job
+
+- Right: the first run stops before any cell moves, or its journal is beside `run1/a`. Either way, the
+  second leaves that file in the new order (rules 2, 6 and 8 in NOTES.md).
+- Seen, with `run2` empty: the first run says "5 done" and gives no warning, but its journal is
+  `run2/a.transpose`. `status run1/a` says that there's no job. The second run says "finished", with
+  79,270,760 of the 380,534,400 cells wrong.
+- Seen, with no `--batches`, where `run2/a` already had a stopped job of its own (`--shape 3001,2999
+  --cell 8 --order 1,0 --scratch 4M --batches 5`): the first run replaces that job's journal, and exits
+  with 1. `resume run2/a` is refused, even with `--accept-changes`, and 2,999 of its cells are gone.
+
+A plain rename in that window also exposes a private file. With a umask of 022:
+
+    chmod 600 a; ./transpose run a $job --batches 5 &
+    sleep 0.1; mv a b; wait              # there's no journal yet to rename with it
+
+- Right: any journal has mode 600, since "the journal has the array's permissions" (NOTES.md).
+- Seen: exit code 0, and `a.transpose` has mode 644 and holds a batch of `b`'s cells, about 120 MiB.
+- With no `--batches`, on a 60 MiB file, that run exited with 0 and left its finished journal under the
+  old name. The same command on `b` then reordered it a second time, and said "finished" (3 times in 3).
+
+**2. Two programs that keep reading cells stop the job for as long as they go on.** No one `get` has to
+be slow, so this isn't bug 2 above. With the default limits:
+
+    ./transpose run a $job --batches 1
+    cells=$(seq -f %g,7,42 0 8759)
+    for reader in 1 2; do while ./transpose get a $cells; do :; done > /dev/null & sleep 0.3; done
+    timeout 300 ./transpose resume a
+
+- Right: the run gets its turns, and finishes. README.md says that `get` works "while a run is going".
+  NOTES.md lets a `get` hold up the run "while it reads", which here is about 2 s.
+- Seen: not one batch in 300 s, while 282 `get`s began and ended. The run printed only Stet's own advice
+  to "end the run that has it". Once the readers were stopped, it finished in 21 s.
+- It also happens on README.md's own 60 MiB example, where a `get` of 365 cells takes 5 to 20 ms. On four
+  cores, the `resume` took 0.6 s alone, 1 s beside one reader, and 6 to 12 s beside four. Beside eight,
+  it did no batch in 300 s.
+
+### Gaps that could hurt, for the owner to decide
+1. **Moving a file and its journal to another disk during a run loses cells.** `mv` copies them as they
+   change, and then removes the originals. The run exits with 1, and the copy is refused. After
+   `--accept-changes`, 1.9 million of its 63 million bytes were wrong. README.md doesn't warn of it, and
+   "It's fine to touch the file, even during a run, or to copy it elsewhere" can be read as allowing it.
+2. **The default limits can give a plan that's 20 times slower than it need be.** `--shape
+   65,257,194,181,33 --cell 2 --order 4,3,2,1,0` (36 GiB) is previewed at 17 hours. With `--scratch 256M`
+   it's 41 minutes. Within the default limits, two jobs (orders 3,4,2,0,1 and then 1,0,2,4,3) add up to
+   48 minutes. The preview hints at neither. Those are the previews' times, and I didn't run them.
+3. **A `get` or `status` that races a `forget` and a new `run` can say that the file "was changed or
+   replaced",** though no other program touched it. That was 32 of about 45,000, and none without `forget`.
+
+### Tried, with nothing found
+- About 18,000 draws of small jobs that six earlier versions began and handed on, with 6,300 kills.
+  This version read their cells, and finished or dropped them.
+- 44,000 journals with flipped bits, zeroed blocks, a cut or added end, or blocks from another stage of
+  the job. Each `resume` either finished exactly, or was refused and changed nothing.
+- 143,000 real commands, four at a time on one file, with signals and pauses. No cell was wrong.
+- A batch of 4.5 GiB that was killed and resumed, and cells of 2.1 GiB. Both kept to `--memory`.
+- 54,000 previews of likely shapes, a limit on file size, closed standard streams, a full standard output,
+  another owner's file, folder names that aren't UTF-8, and renaming both files once the journal exists.
+
+Not tried: real power cuts, a full disk, a user who isn't root, network disks, and NumPy itself.
