@@ -950,3 +950,22 @@ test "a job with no cell to move isn't dropped once it may have written the new 
   expect status("a").record.stage == :restoring and Fs.files["a"][6..] == job.reordered()[6..]
   expect not is_forgotten()
 }
+
+// Returns none if the job is dropped.
+fn forget_refusal() -> Text? {
+  forget("a") catch Refusal(refusal) { return refusal.message() }
+  none
+}
+
+test "a job that stopped in its only batch isn't dropped, and its refusal warns about new results" {
+  job = Job { ..padded_job, sample: Sample { axes: [(2, 1), (3, 0)] }, sides: [2, 3, 1, 1] }
+  job.start(:pause(0))
+  Fs.failing_changes = [9]
+  expect resume("a", none) fails io.Error { .. }
+  expect report.status(status("a")).ends_with("batches  0 done, of at most 1\n")
+
+  io.save("a", "uvwxyz")
+  expect forget_refusal()
+    == "the job is unfinished, and writing had begun though no batch is done: resume it, "
+      + "or delete the journal if the file holds new results, which resuming could overwrite"
+}
