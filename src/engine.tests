@@ -969,3 +969,34 @@ test "a job that stopped in its only batch isn't dropped, and its refusal warns 
     == "the job is unfinished, and writing had begun though no batch is done: resume it, "
       + "or delete the journal if the file holds new results, which resuming could overwrite"
 }
+
+test "after any stop, a refused forget gives both ways on, and each keeps the cells that it's for" (
+  job: Job,
+  stop: Stop,
+  has_new_results: Bool,
+) {
+  job.start(stop)
+  batches = status("a").record.progress.batches
+  wanted = if has_new_results { Job { ..job, spacing: 1 + job.spacing % 7 } } else { job }
+  if has_new_results { io.save("a", wanted.original()) }
+
+  message = forget_refusal() else return
+  for advice in [
+    "unfinished",
+    "resume it",
+    "delete the journal if the file holds new results",
+    "resuming could overwrite",
+  ] {
+    expect message.contains(advice)
+  }
+
+  expect message.contains("writing had begun") == (batches == 0)
+  if has_new_results {
+    io.remove("a.transpose")
+    _ = run_owned("a", own("a"), none, wanted.plan(), none)
+  } else {
+    _ = resume("a", none)
+  }
+
+  expect Fs.files["a"] == wanted.reordered()
+}
