@@ -1,10 +1,6 @@
 # Notes
 
 ## Open questions
-- **Should `forget` drop a job that stopped while it was writing its first batch?** Its status says
-  "0 done", but some of its cells may be only in the journal. Putting them back could overwrite new
-  results, so I count it as having moved something. The same goes for a .npy job with no cell to
-  move, once it has begun to write its header's `shape`.
 - **Are other cells behind a job's own marked header always new results?** I took them to be, so
   `forget` takes `MOVING` off. It can't tell them from the cells of a half-moved file with the very
   same header, which was put in that file's place without its own journal.
@@ -72,6 +68,8 @@
 - `forget` drops a job that's finished or hasn't moved anything, and takes no longer on a large file.
   It refuses any other job, and a damaged journal. If the array has been restored from a backup,
   delete that journal by hand. A batch counts as a move even if it only wrote to the journal.
+- A refusal for having moved something says that writing had begun whenever no batch is done. That
+  includes a .npy job with no cell to move, once it has begun to write its header's `shape`.
 - `forget` takes `MOVING` off only if the mark is its job's own: the rest of the header is the job's,
   or else the file's size and sampled cells are. Any other file is left as it is, even if it begins
   with `MOVING`. Taking the mark off syncs the file, so it waits for new results to reach the disk.

@@ -50,11 +50,16 @@ takes no longer on a large file. Any new results that you've put in the file sta
 If `forget` is stopped, give it again.
 
 It refuses with exit code 4, and changes nothing, if the job is running, its journal is damaged or
-it has moved something. Then `resume` the job, and `forget` it once it's finished.
+it has moved something. If it has, there are two ways on:
 
+- If the file still holds the job's cells, `resume` the job, and `forget` it once it's finished.
+- **If the file holds new results, delete the journal. Resuming could overwrite them.**
+
+These are the limits:
 - A job has moved something as soon as it begins to write its first batch. **If it stopped in that
-  batch, it can't be dropped, though its status still says "0 done".** A .npy job with no cell to
-  move can be dropped until it begins to write its header's `shape`.
+  batch, it can't be dropped, though its status still says "0 done".** The refusal then says that
+  writing had begun. A .npy job with no cell to move can be dropped until it begins to write its
+  header's `shape`.
 - `MOVING` only comes off if the rest of the header is the job's, or else the file's size and sampled
   cells are. Another job's half-moved file could pass for that, so never put one in this file's
   place without its own journal.

@@ -178,7 +178,10 @@ fn remove_journal(path: Path, file: io.File) {
   }
 
   if journal.open_to_write(path) is some(existing) and not existing.is_finished() {
-    if not existing.has_moved_nothing() { fail Refusal.unfinished }
+    if not existing.has_moved_nothing() {
+      fail Refusal.unfinished(existing.record.progress.batches)
+    }
+
     store.remove_mark(path, file, existing)
   }
 

@@ -737,7 +737,7 @@ test "at each stage, a change to a .npy header is refused, unless that part is b
   )
   job.stop_at(stage)
   if stage is :rewriting | :unmarking {
-    expect_untouched(() => { expect forget("a") fails Refusal.unfinished })
+    expect_untouched(() => { expect forget("a") fails Refusal.unfinished(_) })
   }
 
   Fs.files["a"][at] ^= 1
@@ -800,7 +800,7 @@ test "the preview covers a header, even one that's far larger than its array" {
 // Returns false if it's refused, which has to change nothing.
 fn is_forgotten() -> Bool {
   (found, earlier_changes) = (copy Fs.files, Fs.changes_tried)
-  forget("a") catch Refusal.unfinished {
+  forget("a") catch Refusal.unfinished(_) {
     expect Fs.files == found and Fs.changes_tried == earlier_changes
     return false
   }

@@ -280,7 +280,11 @@ test "a read gives the cells of one moment, whichever commands overtake it" with
 }
 
 fn unfinished() -> CommandResult {
-  refused(4, "the job is unfinished, and the cells can't be put in order without its journal")
+  refused(
+    4,
+    "the job is unfinished, and the cells can't be put in order without its journal: resume it, "
+      + "or delete the journal if the file holds new results, which resuming could overwrite",
+  )
 }
 
 test "a job that has moved a cell is only forgotten once it's finished, and can then be undone"

@@ -16,7 +16,7 @@ pub type Refusal =
   | other_job
   | other_job_finished
   | lower_limits
-  | unfinished
+  | unfinished(batches: Size)
   | other_shape
   | other_header
   | no_such_cell
@@ -25,6 +25,9 @@ pub type Refusal =
   | broken_link
   | not_a_journal
   | wrong_file
+
+const ways_on =
+  "resume it, or delete the journal if the file holds new results, which resuming could overwrite"
 
 pub fn Refusal.message(self) -> Text {
   match self {
@@ -48,7 +51,10 @@ pub fn Refusal.message(self) -> Text {
     :other_job => "a different job is unfinished, so resume that first"
     :other_job_finished => "a different job has reordered the file, so forget that first"
     :lower_limits => "the job was started with higher limits, and its plan doesn't fit these"
-    :unfinished => "the job is unfinished, and the cells can't be put in order without its journal"
+    :unfinished(0) =>
+      "the job is unfinished, and writing had begun though no batch is done: {ways_on}"
+    :unfinished(_) =>
+      "the job is unfinished, and the cells can't be put in order without its journal: {ways_on}"
     :other_shape => "the file's job was started with a different --shape or --cell"
     :other_header => "the file's job was started with a different --header"
     :no_such_cell => "an index is outside the array's original shape"
