@@ -1102,3 +1102,24 @@ test "a forget that's under way doesn't make a .npy file look changed, or its jo
     expect answer == before or answer == if command == "status a" { no_job() } else { overtaken() }
   })
 }
+
+test "an older copy of its journal doesn't let forget make a half-moved file loadable"
+    with scenarios {
+  with_tool(() => {
+    header = model.npy_header(model.npy_text("<f8", false, [50, 70]))
+    write_file("a", header + model.cell_bytes(model.numbers(3500), 8))
+    expect run_command("run a --order 1,0 --scratch 16K --batches 0").exit_code == 0
+    backup = read_file_bytes("a.transpose") else panic("the job began")
+    expect run_command("resume a --batches 3").exit_code == 0
+    write_file("a.transpose", backup)
+    expect_refused("forget a", changed_behind_mark())
+  })
+}
+
+fn changed_behind_mark() -> CommandResult {
+  refused(
+    4,
+    "the file changed and may be half moved, so it keeps its MOVING: put its latest journal beside "
+      + "it, or if you changed cells on purpose, resume with --accept-changes --batches 0 first",
+  )
+}
