@@ -1000,3 +1000,57 @@ test "after any stop, a refused forget gives both ways on, and each keeps the ce
 
   expect Fs.files["a"] == wanted.reordered()
 }
+
+// What the first bytes of a .npy job's file may be when the job is to be dropped.
+table Start | bytes: Str {
+  marked    | "MOVING"
+  torn      | "MOVMPY"
+}
+
+test "forget makes a file loadable only with the cells that its job found or accepted" (
+  drawn: Job,
+  is_fortran: Bool,
+  accepted: Change?,
+  is_marking: Bool,
+  other_sides: [Side; 4],
+  stop: Stop?,
+  change: Change,
+  growth: Side?,
+  start: Start,
+) {
+  job = Job { ..drawn, heading: :npy(is_fortran) }
+  if job.plan().passes.is_empty() { return }
+  job.start(:pause(0))
+  if accepted is some(edits) {
+    job.make(edits)
+    _ = resume("a", 0, accepts_changes: true)
+  }
+
+  if is_marking {
+    var opened = journal.open_to_write("a") else panic("it began")
+    opened.commit(Record { ..opened.record, stage: opened.record.stage.map(marking.before_mark) })
+  }
+
+  // The journal is put back once a job of any tiling has worked on the file.
+  first_cell = job.header().size
+  (cells, backup) = (copy Fs.files["a"][first_cell..], copy Fs.files["a.transpose"])
+  if stop is some(later) {
+    io.remove("a.transpose")
+    Job { ..job, sides: other_sides }.start(later)
+  }
+
+  job.make(change)
+  var file = concat([start.bytes, Fs.files["a"][6..], [0]])
+  file.truncate(file.size - (growth else 2) + 1)
+  io.save("a", file)
+  io.save("a.transpose", backup)
+
+  is_same = file[first_cell..] == cells
+  if start is :marked and not is_same {
+    return expect_untouched(() => { expect forget_refusal()?.contains("file changed") == true })
+  }
+
+  expect is_forgotten()
+  loadable = concat([npy.magic, file[6..]])
+  expect (is_same and Fs.files["a"] == loadable) or (start is :torn and Fs.files["a"] == file)
+}

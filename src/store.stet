@@ -72,7 +72,7 @@ pub fn checksums_of(file: io.File, plan: Plan, is_in_order: Bool) -> Checksums {
   Checksums { digest, tally: tally.sum }
 }
 
-// Whether the whole file was read, and found to be as a finished job's record says.
+// Whether the whole file was read, and found to be as the record says.
 spec fn is_as_recorded(record: Record) -> Bool {
   any checksums_of(_, _, _) returned found {
     (record.digest is some(saved) and found.digest.file == saved.file)
@@ -268,6 +268,14 @@ pub fn remove_mark(path: Path, file: io.File, take journal: Journal) {
       and plan.request.array.npy() is not none
       and ((identical(written, file) and is_within(at, data, 0, plan.request.array.header_bytes()))
         or (identical(written, old journal.file) and is_within(at, data, 0, plan.head_bytes())))
+  }
+
+  // The record may be out of date, or another file's. So the file is only written if it's loadable
+  // already, or has been read and has just the cells that the record names.
+  claim before write_synced(_, _, _) {
+    (any io.File.read_exact(source, at, _) returned some(start) {
+      identical(source, file) and at == 0 and start.starts_with(npy.magic)
+    }) or (has_size(file, plan.request.array) and is_as_recorded(old journal.record))
   }
 
   claim io.File.resize never called
