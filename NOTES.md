@@ -1,9 +1,8 @@
 # Notes
 
 ## Open questions
-- **Are other cells behind a job's own marked header always new results?** I took them to be, so
-  `forget` takes `MOVING` off. It can't tell them from the cells of a half-moved file with the very
-  same header, which was put in that file's place without its own journal.
+- **Should `forget` refuse a marked file whose header was edited, if its size and cells are right?**
+  You named only those two, so it takes `MOVING` off and leaves the edit, as it did before.
 
 ## Rules that must always hold
 1. Whenever I read a cell, before, during or after the job, I get the bytes that it began with,
@@ -18,7 +17,8 @@
 7. A journal whose bookkeeping is damaged, or that's beside the wrong file, is reported and not
    acted on, unless I accept that file's cells. The exception is a batch, or a part of a .npy
    header, that was being written when the job stopped. It's written again over whatever is there,
-   since rule 9 matters more. And `forget` drops a job whatever its file holds by now.
+   since rule 9 matters more. And `forget` drops a job whatever its file holds by now, unless rule 13
+   stops it.
 8. Unless I accept changes, `run` and `resume` say "finished" only when the file holds exactly my
    cells in the order I asked for. A cell that another program changes before the run's last read of
    it is reported, or does no harm. A write to a place that this read has passed counts as one after
@@ -32,6 +32,7 @@
 11. The bytes that `--header` passes over are never written or compared.
 12. Once `forget` has dropped a job that hadn't moved anything, every command treats my file as if
     that job had never been started. New results that I put in it stay as I wrote them.
+13. `forget` never makes half-moved cells loadable, unless I accepted them.
 
 ## Other rules
 - "Any kill" includes a power cut, so every step is synced. That assumes a disk that honors a sync,
@@ -65,14 +66,14 @@
   comes before the job, and isn't in its preview.
 - The journal has the array's permissions. It's made as FILE.transpose-draft, and the next `run` or
   `forget` removes one that a kill left.
-- `forget` drops a job that's finished or hasn't moved anything, and takes no longer on a large file.
-  It refuses any other job, and a damaged journal. If the array has been restored from a backup,
-  delete that journal by hand. A batch counts as a move even if it only wrote to the journal.
+- `forget` drops a job that's finished or hasn't moved anything. It refuses any other job, and a
+  damaged journal. If the array has been restored from a backup, delete that journal by hand. A batch
+  counts as a move even if it only wrote to the journal.
 - A refusal for having moved something says that writing had begun whenever no batch is done. That
   includes a .npy job with no cell to move, once it has begun to write its header's `shape`.
-- `forget` takes `MOVING` off only if the mark is its job's own: the rest of the header is the job's,
-  or else the file's size and sampled cells are. Any other file is left as it is, even if it begins
-  with `MOVING`. Taking the mark off syncs the file, so it waits for new results to reach the disk.
+- `forget` checks the cells before it mends a mark that a stop has torn, too. If they changed, it drops
+  the job and leaves the file as it is. It never looks at a finished job's file, or at one that isn't
+  .npy. Taking the mark off syncs the file.
 - A `forget` that's stopped may leave a .npy file with its job and without its mark. The next `forget`
   drops that job, or the next `run` or `resume` marks the file again.
 - On a file that begins with `MOVING` and has no job, `resume` and `status` say that its journal is

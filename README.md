@@ -45,11 +45,17 @@ yet**, such as one that was started with `--batches 0`:
     ./transpose run results.bin $job --batches 0   # its status says "0 done"
     ./transpose forget results.bin                 # now any other job can be started
 
-The journal goes, and the file is as it was before the job, so a .npy file loses its `MOVING`. That
-takes no longer on a large file. Any new results that you've put in the file stay as you wrote them.
-If `forget` is stopped, give it again.
+The journal goes, and the file is as it was before the job. Any new results that you've put in the
+file stay as you wrote them. If `forget` is stopped, give it again.
 
-It refuses with exit code 4, and changes nothing, if the job is running, its journal is damaged or
+A .npy file loses its `MOVING`, but only if its size and every cell are as the job found or accepted
+them. For that alone, `forget` reads the array once. If they aren't, the cells may be half moved, so it
+refuses with exit code 4 and says that the file changed. To keep cells that you changed on purpose:
+
+    ./transpose resume results.npy --accept-changes --batches 0
+    ./transpose forget results.npy
+
+It also refuses with exit code 4, and changes nothing, if the job is running, its journal is damaged or
 it has moved something. If it has, there are two ways on:
 
 - If the file still holds the job's cells, `resume` the job, and `forget` it once it's finished.
@@ -60,9 +66,7 @@ These are the limits:
   batch, it can't be dropped, though its status still says "0 done".** The refusal then says that
   writing had begun. A .npy job with no cell to move can be dropped until it begins to write its
   header's `shape`.
-- `MOVING` only comes off if the rest of the header is the job's, or else the file's size and sampled
-  cells are. Another job's half-moved file could pass for that, so never put one in this file's
-  place without its own journal.
+- A change of size can't be accepted. Put the file's size back, or write it afresh without `MOVING`.
 - After `--accept-changes`, a .npy header says what it did before the job, but is laid out afresh.
 
 ## Files with a header
@@ -179,10 +183,11 @@ are read correctly, that the journal gives back what was saved in it, and that i
   run moved have been checked, and the rest of the header has been written and synced. The job is only
   finished once the magic string is synced too. What the new header says is only tested.
 - **Dropping a job.** `forget` refuses an unfinished job if its journal shows a batch done or begun.
-  It doesn't check that the cells are unmoved. It writes only to the journal and the job's .npy
-  header, and only if it takes the mark for the job's own. Then the mark is off, and synced, before
-  the journal goes. Telling that mark from new results, and that the header says what it did before
-  the job, is only tested.
+  It writes only to the journal and the job's .npy header, and only if it takes the mark for the job's
+  own. Unless the file begins as .npy already, that takes the right size, and a read of the array that
+  matches the job's digest and any tally. Then the mark is off, and synced, before the journal goes.
+  That any other file with `MOVING` is refused, and that the header says what it did before the job,
+  is only tested.
 - **A refusal changes nothing.** A command that's refused, finds no plan or has a wrong argument has
   written, resized, created, renamed and removed nothing, and nor has `plan`, `status` or `get`. If
   there's no plan for the shape that it's given, `run` opens no file.
@@ -238,7 +243,7 @@ Only tested:
   change to its header is refused or does no harm.
 - A dropped job leaves the original file, or the new results that were put there. After a power cut
   or a failure at each write and sync of a `forget`, the job is gone, or can be dropped or finished.
-  test/costs.py also holds `forget` to a few blocks, whatever the file's size.
+  test/costs.py also holds `forget` to a few blocks, and one read of a marked file.
 - Finding the journal that a renamed file left behind.
 - Runs, readers and `forget` that overlap, each refusal's message, and that a fair request isn't
   refused.

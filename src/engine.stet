@@ -166,9 +166,10 @@ fn remove_journal(path: Path, file: io.File) {
     }
   }
 
-  // Once its journal has been read, a job that has yet to move its cells is never refused.
+  // Once its journal has been read, a job that has yet to move its cells is only refused for a mark
+  // that isn't its own.
   claim if succeeds { journal.remove(path) returned _ }
-  claim if fails Refusal(_) {
+  claim if fails Refusal(_) and store.has_own_mark never returned false {
     every journal.open_to_write(_) returned found {
       found is some(existing)
         and (existing.is_in_order()

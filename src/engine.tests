@@ -921,10 +921,8 @@ test "a file that takes a marked one's place stays as it is when the job is drop
     concat([header, "123456789"]),
     concat([other_header, job.original()[header.size..]]),
     concat([model.npy_header(model.npy_text("|u1", false, [2])), "12"]),
-    concat(["MOVING", other_header[6..], "123456789"]),
-    concat(["MOVING", other_header[6..], job.original()[header.size..], "0"]),
     List.filled(job.original().size, u8(0)),
-    concat(["MOVING"]),
+    concat(["MOVIN"]),
     List<u8>(),
   )
   io.save("a", results)
@@ -932,12 +930,31 @@ test "a file that takes a marked one's place stays as it is when the job is drop
   expect Fs.files["a"] == results
 }
 
-test "what's written behind a job's mark stays when the job is dropped, and the mark comes off" {
+test "a marked file that takes a marked one's place keeps the job from being dropped" {
+  job = small_square
+  job.stop_unmoved(unmoved_stage())
+  other_header = model.npy_header(model.npy_text("|u1", false, [9]))
+  other = each(
+    concat(["MOVING", other_header[6..], "123456789"]),
+    concat(["MOVING", other_header[6..], job.original()[job.header().size..], "0"]),
+    concat(["MOVING", job.original()[6..130], "more than there was before"]),
+    concat(["MOVING"]),
+  )
+  io.save("a", other)
+  expect_untouched(() => { expect forget("a") fails Refusal.changed_behind_mark })
+}
+
+test "what's written behind a job's mark stays when it's dropped, but cells have to be accepted" {
   job = small_square
   job.stop_unmoved(each(:marked, :restored))
-  (at, written) = each((128, "123456789"), (130, "more than there was before"), (22, "S"))
+  (at, written) = each((128, "123456789"), (22, "S"))
   io.open_to_write("a").write_at(at, written)
   left = copy Fs.files["a"]
+  if at >= job.header().size {
+    expect_untouched(() => { expect forget("a") fails Refusal.changed_behind_mark })
+    _ = resume("a", 0, accepts_changes: true)
+  }
+
   expect is_forgotten()
   expect Fs.files["a"] == job.original()[..6] + left[6..]
 }

@@ -1020,6 +1020,22 @@ test "new results don't keep a job from being dropped, and stay as they were wri
   })
 }
 
+test "a plain file's job is dropped even if its changed cells begin with MOVING" with scenarios {
+  with_tool(() => {
+    write_file("b", "MOVINGabcdef")
+    expect run_command("run b --shape 3,4 --cell 1 --order 1,0 --batches 0") == CommandResult {
+      stdout: "array    3 x 4 cells of 1 B, 12 B in all\nbecomes  4 x 3\n"
+        + "state    unfinished, in pass 1 of 1\n"
+        + "pass 1   shuffle 1 tile of 12 B\n"
+        + "batches  0 done, of at most 1\n",
+    }
+
+    write_file("b", "MOVINGuvwxyz")
+    expect run_command("forget b") == CommandResult {}
+    expect run_command("get b 0,0 1,2 --shape 3,4 --cell 1") == CommandResult { stdout: "4d\n75\n" }
+  })
+}
+
 test "a dropped .npy job's file has its own header back, and takes any other job" with scenarios {
   with_tool(() => {
     text = `{"shape":(2,3),"fortran_order":True,"descr":"|u1"}`

@@ -25,6 +25,7 @@ pub type Refusal =
   | broken_link
   | not_a_journal
   | wrong_file
+  | changed_behind_mark
 
 const ways_on =
   "resume it, or delete the journal if the file holds new results, which resuming could overwrite"
@@ -63,5 +64,7 @@ pub fn Refusal.message(self) -> Text {
     :broken_link => "the journal is a symbolic link that leads nowhere"
     :not_a_journal => "the file at the journal's name isn't a journal that this version can read"
     :wrong_file => "the file isn't as its journal left it, so it was changed or replaced"
+    :changed_behind_mark => "the file changed and may be half moved, so it keeps its MOVING: put its latest journal beside "
+      + "it, or if you changed cells on purpose, resume with --accept-changes --batches 0 first"
   }
 }

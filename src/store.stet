@@ -80,6 +80,13 @@ spec fn is_as_recorded(record: Record) -> Bool {
   }
 }
 
+// Reads the whole of a file whose job hasn't moved a cell yet, or has moved them all.
+fn has_recorded_cells(file: io.File, journal: Journal) -> Bool {
+  found = checksums_of(file, journal.plan, journal.is_in_order())
+  journal.record.digest?.file == found.digest.file
+    and (journal.record.tally else found.tally) == found.tally
+}
+
 // Checks that the two belong together, but only by samples and any .npy header. It writes nothing.
 pub fn open(take file: io.File, take journal: Journal) -> Store {
   store = open_changed(file, journal)
@@ -121,8 +128,7 @@ pub fn Store.check_cells(self) {
 
   expected = @journal.record.digest else return
   is_same = if @journal.is_in_order() {
-    found = checksums_of(@file, @journal.plan, is_in_order: true)
-    found.digest.file == expected.file and found.tally == (@journal.record.tally else found.tally)
+    has_recorded_cells(@file, @journal)
   } else {
     @read_digest() == expected
   }
@@ -261,6 +267,11 @@ pub fn remove_mark(path: Path, file: io.File, take journal: Journal) {
   proved require journal.record.progress == Progress {}, journal.record.pending is none
   proved require not journal.is_in_order() or journal.record.stage is some(:marking | :marked)
 
+  // Only a .npy header has stages.
+  require journal.record.stage is none
+    or (journal.plan.request.array.npy() is not none
+      and journal.plan.request.array.header_bytes() >= npy.mark.size)
+
   // It writes only the journal's records and a .npy header, and only if that has the job's mark.
   spec plan = old journal.plan
   claim before io.File.write_at(written, at, data) {
@@ -273,8 +284,8 @@ pub fn remove_mark(path: Path, file: io.File, take journal: Journal) {
   // The record may be out of date, or another file's. So the file is only written if it's loadable
   // already, or has been read and has just the cells that the record names.
   claim before write_synced(_, _, _) {
-    (any io.File.read_exact(source, at, _) returned some(start) {
-      identical(source, file) and at == 0 and start.starts_with(npy.magic)
+    (any io.File.read_exact(source, at, _) returned some(first) {
+      identical(source, file) and at == 0 and first == npy.magic
     }) or (has_size(file, plan.request.array) and is_as_recorded(old journal.record))
   }
 
@@ -303,14 +314,17 @@ pub fn remove_mark(path: Path, file: io.File, take journal: Journal) {
 
   request = journal.plan.request
   stage = journal.record.stage else return
-  header = file.read_exact(0, request.array.header_bytes()) else return
-  if not has_own_mark(file, journal, stage, header) { return }
+  start = file.read_exact(0, npy.mark.size) else return
+  if not has_own_mark(file, journal, stage, start) {
+    if start == npy.mark { fail Refusal.changed_behind_mark }
+    return
+  }
 
   journal.settle(path)
   journal.commit(Record { ..journal.record, stage: marking.before_mark(stage) })
 
   // The last run may have torn the rest, which is only written once the mark is on the disk.
-  if stage.writes_rest and header.starts_with(npy.mark) {
+  if stage.writes_rest and start == npy.mark {
     rest = marking.rest_at(request, :restored) else panic("it's known if it's written")
     file.sync()
     write_synced(file, npy.magic.size, rest)
@@ -332,18 +346,18 @@ fn write_synced(file: io.File, at: Size, part: [u8]) {
   file.sync()
 }
 
-// Whether the file still begins with what its job wrote there, and not with new results.
-fn has_own_mark(file: io.File, journal: Journal, stage: Stage, header: [u8]) -> Bool {
+// Whether the file still begins with what its job wrote there. Any job writes the same mark, and
+// keeps it on as cells move, so only the cells can tell whose it is.
+fn has_own_mark(file: io.File, journal: Journal, stage: Stage, start: [u8]) -> Bool {
   request = journal.plan.request
-  is_marked = header.starts_with(npy.mark)
+  if start != npy.mark {
+    // A start that was being written may be torn, or may read back and not be on the disk.
+    header = file.read_exact(0, request.array.header_bytes()) else return false
+    if not (stage.writes_start and marking.has_old_rest(header, request)) { return false }
+    if start == npy.magic { return true }
+  }
 
-  // A start that was being written may be torn, or may read back and not be on the disk.
-  if marking.has_old_rest(header, request) { return is_marked or stage.writes_start }
-
-  // Either the header was changed behind the mark, or this is another job's file.
-  is_marked
-    and file.size() == request.array.file_bytes()
-    and fingerprint(file, request.array) == journal.record.fingerprint
+  file.size() == request.array.file_bytes() and has_recorded_cells(file, journal)
 }
 
 // Fails if another program wrote to the file during the job, or put another file in its place.

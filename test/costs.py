@@ -58,10 +58,10 @@ def try_job(shape, cell, order, limits, npy_bytes=0):
         for at in range(0, size, 1 << 20):
             file.write(os.urandom(min(1 << 20, size - at)))
 
-    # Dropping the job costs the same few blocks, however large the file is.
+    # Dropping the job costs a few blocks, and one read of a file that has a mark to take off.
     subprocess.check_output([PROGRAM, "run", "a", *job, "--batches", "0"], text=True)
     spent = traced("forget")
-    assert spent["reads"] <= 4096 + npy_bytes and spent["writes"] <= 16384, (job, spent)
+    assert spent["reads"] <= 4096 + (size if npy_bytes else 0) and spent["writes"] <= 16384, (job, spent)
     assert spent["syncs"] <= 6 and not os.path.exists("a.transpose"), (job, spent)
 
     bounds, spent = preview(["a", *job] if npy_bytes else job), traced("run", job)
