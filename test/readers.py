@@ -1,0 +1,50 @@
+#!/usr/bin/env python3
+"""Times the built program, $PROGRAM, as it reads the cells of unfinished jobs."""
+import math
+import os
+import random
+import subprocess
+
+PROGRAM = os.environ["PROGRAM"]
+rng = random.Random(1)
+
+
+def commas(numbers):
+    return ",".join(map(str, numbers))
+
+
+class Job:
+    """A stopped job on the file `a`, whose cells are random."""
+
+    def __init__(self, shape, cell, options):
+        self.shape, self.cell = shape, cell
+        self.original = rng.randbytes(math.prod(shape) * cell)
+        if os.path.exists("a.transpose"):
+            os.remove("a.transpose")
+        with open("a", "wb") as file:
+            file.write(self.original)
+        array = ["--shape", commas(shape), "--cell", str(cell)]
+        subprocess.check_output([PROGRAM, "run", "a", *array, *options.split()])
+
+    def get(self, indexes):
+        """The command that reads these cells, and what it has to print."""
+        lines = []
+        for index in indexes:
+            at = self.cell * sum(i * math.prod(self.shape[axis + 1:]) for axis, i in enumerate(index))
+            lines.append(self.original[at:at + self.cell].hex() + "\n")
+        return [PROGRAM, "get", "a", *map(commas, indexes)], "".join(lines)
+
+    def expect_quick_read(self, indexes):
+        command, expected = self.get(indexes)
+        try:
+            assert subprocess.check_output(command, text=True, timeout=5) == expected, self.shape
+        except subprocess.TimeoutExpired:
+            raise SystemExit(f"{len(indexes)} cells of {self.shape} took over 5 s") from None
+
+
+def try_one_location():
+    job = Job([10000, 500], 1, "--order 1,0 --scratch 12290 --batches 1")
+    job.expect_quick_read([[step, 103] for step in range(1000)])
+
+
+try_one_location()
