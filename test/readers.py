@@ -1,5 +1,6 @@
 #!/usr/bin/env python3
 """Times the built program, $PROGRAM, as it reads the cells of unfinished jobs."""
+import itertools
 import math
 import os
 import random
@@ -47,4 +48,27 @@ def try_one_location():
     job.expect_quick_read([[step, 103] for step in range(1000)])
 
 
+def try_drawn_job():
+    """Each cell is a page of its own, so the cycles are as long as a file of this size can have."""
+    rank = rng.randrange(2, 4)
+    shape = [round(rng.uniform(0.5, 1.5) * 5e6 ** (1 / rank)) for _ in range(rank)]
+    order = rng.choice(list(itertools.permutations(range(rank)))[1:])
+    job = Job(shape, 1, f"--order {commas(order)} --scratch 12290 --batches {rng.randrange(100)}")
+    indexes = [[rng.randrange(length) for length in shape] for _ in range(10000)]
+    job.expect_quick_read(indexes)
+
+    # These follow one another round a cycle, and are asked for in each direction.
+    chain = indexes[:1]
+    while len(chain) < 10000:
+        place = 0
+        for axis in order:
+            place = place * shape[axis] + chain[-1][axis]
+        chain.append([place // math.prod(shape[axis + 1:]) % shape[axis] for axis in range(rank)])
+    job.expect_quick_read(chain)
+    job.expect_quick_read(chain[::-1])
+    job.expect_quick_read(indexes[:1] * 10000)
+
+
 try_one_location()
+for _ in range(12):
+    try_drawn_job()
