@@ -151,8 +151,9 @@ as a prime one, is padded first and trimmed afterward, with the overflow kept in
 that would move nothing is left out.
 
 Each batch of a pass goes to the journal before it overwrites anything, so a pass writes the data
-twice. A few numbers record the progress, and any cell's place is worked out from them. Beside them
-is a digest of the cells that the job still needs, which each batch updates from the bytes in hand.
+twice. A few numbers record the progress, and any cell's place is worked out from them. A `get` looks
+for all its cells together, so it goes round each cycle once at most. Beside those numbers is a digest
+of the cells that the job still needs, which each batch updates from the bytes in hand.
 There's also a tally, which hashes each original cell with the place where it belongs. The finished
 file has to match both.
 
@@ -244,6 +245,7 @@ Only tested:
 - A dropped job leaves the original file, or the new results that were put there. After a power cut
   or a failure at each write and sync of a `forget`, the job is gone, or can be dropped or finished.
   test/costs.py also holds `forget` to a few blocks, and one read of a marked file.
+- A `get` of 10,000 cells takes under five seconds in a job with millions of pages (test/readers.py).
 - Finding the journal that a renamed file left behind.
 - Runs, readers and `forget` that overlap, each refusal's message, and that a fair request isn't
   refused.

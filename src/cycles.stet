@@ -30,6 +30,13 @@ pub spec fn position(pages: Permutation, cursor: Cursor?, page: Int) -> Int {
   }
 }
 
+// Whether these pages are in these places, if a job could have got to this cursor.
+pub spec fn are_found(pages: Permutation, cursor: Cursor, found: Map<Size, Size>) -> Bool {
+  every page, place in found {
+    if cursor.is_in(pages) and page < pages.count() { place == position(pages, cursor, page) }
+  }
+}
+
 // The pages that have yet to be put in their places.
 pub spec fn pages_left(pages: Permutation, cursor: Cursor?) -> Int {
   opaque
@@ -184,41 +191,71 @@ fn find_cycle(pages: Permutation, count: Size, from: Size) -> Cursor? {
   none
 }
 
-// Where `page` is now. This goes once round its cycle at most, and reads nothing.
-pub fn locate(pages: Permutation, cursor: Cursor, page: Size) -> Size {
-  spec is_sound = cursor.is_in(pages) and page < pages.count()
-  claim if is_sound { result == position(pages, cursor, page) }
+// Where each of these pages is now. However many there are, this goes once round each cycle at
+// most, and reads nothing.
+pub fn locate(pages: Permutation, cursor: Cursor, wanted: Set<Size>) -> Map<Size, Size> {
+  require wanted.all(page => page < pages.size())
+  claim are_found(pages, cursor, result)
 
-  if page == cursor.parked { return cursor.leader }
+  var found = Map<Size, Size>()
+  found[cursor.parked] = cursor.leader
+  for page in wanted {
+    invariant are_found(pages, cursor, found) and found.has(cursor.parked)
+
+    if found.has(page) { continue }
+    (are_moved, alike) = follow(pages, cursor, page, wanted, found)
+    for other in alike {
+      found[other] = if are_moved { pages.destination(other) } else { other }
+    }
+  }
+
+  found
+}
+
+// Goes round a page's cycle until it can tell whether that page has been moved. It also returns the
+// wanted pages that it passed, starting with that one, since the same is true of them.
+fn follow(
+  pages: Permutation,
+  cursor: Cursor,
+  page: Size,
+  wanted: Set<Size>,
+  found: Map<Size, Size>,
+) -> (Bool, List<Size>) {
+  proved require page != cursor.parked, are_found(pages, cursor, found)
+  spec is_sound = cursor.is_in(pages) and page < pages.count()
+  claim if is_sound { are_alike(pages, cursor, result.1, result.0) }
 
   proof if is_sound {
     one_move(pages, page)
-    one_move(pages, cursor.parked)
     farthest(pages, cursor.parked)
-    compare(pages, page, cursor.parked)
+    next_tells(pages, cursor, page)
   }
 
-  destination = pages.destination(page)
-  var ahead = destination
+  var ahead = pages.destination(page), passed: List<Size> = [page]
   loop {
     invariant if is_sound {
       ahead < pages.count()
         and leader_of(pages, ahead) == leader_of(pages, page)
         and (leader_of(pages, page) > cursor.leader
-          or distance(pages, ahead) <= distance(pages, destination))
-        and if leader_of(pages, page) == cursor.leader and is_moved(pages, cursor, page) {
-          distance(pages, ahead) >= distance(pages, cursor.parked)
-        }
+          or distance(pages, ahead) <= distance(pages, pages.place(page)))
+        and is_moved(pages, cursor, page) == is_filled(pages, cursor, ahead)
+        and are_alike(pages, cursor, passed, is_moved(pages, cursor, page))
+        and (ahead == page or pages.place(ahead) != ahead)
     }
 
     proof if is_sound {
       one_move(pages, ahead)
-      same_distance(pages, ahead, cursor.parked)
+      next_tells(pages, cursor, ahead)
     }
 
-    if ahead == cursor.leader { return page }
-    if ahead < cursor.leader or ahead == cursor.parked { return destination }
-    if ahead == page { return page }
+    if ahead == cursor.leader { return (false, passed) }
+    if ahead < cursor.leader or ahead == cursor.parked { return (true, passed) }
+    if ahead == page { return (false, passed) }
+    if wanted.has(ahead) {
+      if found.get(ahead) is some(place) { return (place != ahead, passed) }
+      passed.push(ahead)
+    }
+
     ahead = pages.destination(ahead)
   }
 }

@@ -5,14 +5,17 @@ type MaxMoves = Int where 2 <= it <= 12
 test "every page can be found after each batch, and ends up in its place" (
   sample: Sample,
   max_moves: MaxMoves,
+  picks: List<u16>,
 ) {
   pages = Permutation(sample.shape(), sample.order())
   var file = model.numbers(pages.size()), next: Cursor? = Cursor {}
+
+  // A large sample has only some looked for, and those that are picked come first.
+  var wanted = Set.of(picks.map(pick => Size(pick % file.size)))
+  for page in 0..file.size by 1 + file.size / 60 { wanted.add(page) }
   while next is some(cursor) {
-    // Finding a page takes a trip round its cycle, so a large sample has only some looked for.
-    for page in 0..file.size by 1 + file.size / 60 {
-      expect file[locate(pages, cursor, page)] == page
-    }
+    found = locate(pages, cursor, wanted)
+    for page in wanted { expect file[found[page]] == page }
 
     moves = next_moves(pages, cursor, max_moves)
     expect moves.sources.size <= max_moves

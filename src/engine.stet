@@ -199,7 +199,7 @@ pub fn read_cells(path: Path, stated: read Array?, indexes: [List<Size>]) -> Lis
     array = find_array(path, file, stated)
     gather(
       array,
-      indexes,
+      cells_at(array, indexes),
       (cell, edit into) => store.read_file(file, array, cell * array.cell_size, edit into),
     )
   })
@@ -213,7 +213,8 @@ pub fn read_cells(path: Path, stated: read Array?, indexes: [List<Size>]) -> Lis
     fail Refusal.other_shape
   }
 
-  cells = gather(array, indexes, (cell, edit into) => opened.read_cell(cell, edit into))
+  places = opened.locate(cells_at(array, indexes))
+  cells = gather(array, places, (place, edit into) => opened.read_cell(place, edit into))
 
   // The journal's lock only holds up its own job, and not one that starts once that's forgotten.
   if not opened.journal.is_current(path) { fail Refusal.overtaken }
@@ -245,19 +246,22 @@ fn read_unless_job<T>(
   found
 }
 
+fn cells_at(array: Array, indexes: [List<Size>]) -> List<Size> {
+  indexes.map(index => array.cell_at(array.stored_index(index)) else fail Refusal.no_such_cell)
+}
+
 fn gather(
   array: Array,
-  indexes: [List<Size>],
-  read_cell: fn(Size, edit [u8]) fails io.Error | Refusal,
+  places: [Size],
+  read_cell: fn(Size, edit [u8]) fails io.Error,
 ) -> List<List<u8>> {
   claim if succeeds {
-    result.size == indexes.size and every cell in result { cell.size == array.cell_size }
+    result.size == places.size and every cell in result { cell.size == array.cell_size }
   }
 
-  indexes.map(index => {
-    cell = array.cell_at(array.stored_index(index)) else fail Refusal.no_such_cell
+  places.map(place => {
     var bytes = List.filled(array.cell_size, u8(0))
-    read_cell(cell, edit bytes)
+    read_cell(place, edit bytes)
     bytes
   })
 }

@@ -333,6 +333,31 @@ fn expect_refused(command: Str, refusal: CommandResult) {
   expect both_files() == before
 }
 
+fn plume_moving(batches: Int) -> CommandResult {
+  CommandResult {
+    stdout: plume_heading
+      + "state    unfinished, in pass 1 of 1\n"
+      + "pass 1   move 24 pages of 1 B around cycles\n"
+      + "batches  {batches} done, of at most 8\n",
+  }
+}
+
+test "cells that share a cycle are read in any order, and any number of times" with scenarios {
+  with_tool(() => {
+    letters = "ABCDEFGHIJKLMNOPQRSTUVWX"
+    write_file("a", letters)
+    expect run_command("run a {plume_job} --scratch 12292 --batches 2") == plume_moving(2)
+    expect run_command("get a 3,1 0,1 2,1 1,1 0,1 3,5 0,4 2,4 3,0 0,0 3,1")
+      == CommandResult { stdout: "54\n42\n4e\n48\n42\n58\n45\n51\n53\n41\n54\n" }
+
+    expect run_command("forget a") == unfinished()
+    expect run_command("resume a --batches 3") == plume_moving(5)
+    indexes = model.indexes([4, 6]).map(index => "{index[0]},{index[1]}").join(" ")
+    expect run_command("get a {indexes}")
+      == CommandResult { stdout: letters.bytes.map(letter => "{codec.hex([letter])}\n").join("") }
+  })
+}
+
 test "new results that are mostly the same aren't mistaken for a finished job" with scenarios {
   with_tool(() => {
     write_file("a", plume)
@@ -346,12 +371,7 @@ test "new results that are mostly the same aren't mistaken for a finished job" w
 test "a backup that's mostly the same isn't mistaken for an unfinished job" with scenarios {
   with_tool(() => {
     write_file("a", plume)
-    expect run_command("run a {plume_job} --scratch 12292 --batches 1") == CommandResult {
-      stdout: plume_heading
-        + "state    unfinished, in pass 1 of 1\n"
-        + "pass 1   move 24 pages of 1 B around cycles\n"
-        + "batches  1 done, of at most 8\n",
-    }
+    expect run_command("run a {plume_job} --scratch 12292 --batches 1") == plume_moving(1)
 
     write_file("a", plume)
     expect_refused("resume a", changed())
@@ -996,12 +1016,7 @@ test "a job isn't dropped after one batch, or if its journal is damaged" with sc
     }
 
     write_file("a.transpose", journal)
-    expect run_command("run a {plume_job} --scratch 12292 --batches 1") == CommandResult {
-      stdout: plume_heading
-        + "state    unfinished, in pass 1 of 1\n"
-        + "pass 1   move 24 pages of 1 B around cycles\n"
-        + "batches  1 done, of at most 8\n",
-    }
+    expect run_command("run a {plume_job} --scratch 12292 --batches 1") == plume_moving(1)
 
     expect_refused("forget a", unfinished())
   })

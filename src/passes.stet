@@ -295,17 +295,42 @@ pub fn Pass.destination(self, place: Size) -> Size {
   }
 }
 
-// Where that cell is once the pass has got as far as `cursor`.
-pub fn Pass.locate(self, cursor: Cursor, place: Size) -> Size {
+// Where such cells are once the pass has got as far as `cursor`. They're looked for together, since
+// finding even one page can take a trip round a cycle of millions.
+pub fn Pass.locate(self, cursor: Cursor, places: [Size]) -> List<Size> {
+  claim result.size == places.size
+  claim every at in 0..places.size {
+    if @is_at(cursor) and @keeps(places[at]) { result[at] == @position(cursor, places[at]) }
+  }
+
+  var found = Map<Size, Size>()
+  if self is :move(pass) {
+    moving = places.filter(place => pass.is_in_lane(cursor, place))
+    found = cycles.locate(
+      pass.pages,
+      cursor.cycle,
+      Set.of(moving.map(place => Size(place / pass.page_size))),
+    )
+  }
+
+  places.map(place => @locate_one(cursor, found, place))
+}
+
+fn Move.is_in_lane(self, cursor: Cursor, place: Size) -> Bool {
+  cursor.done <= place % @page_size < cursor.done + @lane
+}
+
+// If the cell's lane is being moved, `found` has to say where its page is.
+fn Pass.locate_one(self, cursor: Cursor, found: Map<Size, Size>, place: Size) -> Size {
+  proved require if self is :move(pass) { cycles.are_found(pass.pages, cursor.cycle, found) }
   claim if @is_at(cursor) and @keeps(place) { result == @position(cursor, place) }
 
   is_moved = match self {
     :shuffle(pass) => place / pass.tile_size < cursor.done
     :move(pass) => {
       within = place % pass.page_size
-      if cursor.done <= within < cursor.done + pass.lane {
-        return cycles.locate(pass.pages, cursor.cycle, place / pass.page_size) * pass.page_size
-          + within
+      if pass.is_in_lane(cursor, place) {
+        return found[place / pass.page_size] * pass.page_size + within
       }
 
       within < cursor.done

@@ -12,8 +12,13 @@ fn run_checked(pass: Pass, capacity: Int, places: [Int], edit file: [u8]) {
   original = copy file
   var next: Cursor? = Cursor {}, work = Work { batches: 0, cells: 0, runs: 0 }
   while next is some(cursor) {
+    var wanted = List<Size>()
     for at in work.batches % (1 + places.size / 30)..places.size by 1 + places.size / 30 {
-      expect cell_at(file, pass.locate(cursor, places[at])) == cell_at(original, places[at])
+      wanted.push(places[at])
+    }
+
+    for at, found in pass.locate(cursor, wanted) {
+      expect cell_at(file, found) == cell_at(original, wanted[at])
     }
 
     batch = pass.batch(cursor)

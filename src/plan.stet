@@ -260,19 +260,38 @@ pub fn Progress.after(self, batch: passes.Batch) -> Progress {
   Progress { pass: @pass, cursor, batches }
 }
 
-// Where a cell of the original array is now.
-pub fn Plan.locate(self, progress: Progress, cell: Size) -> Size {
-  claim if @is_at(progress) and cell < product_of(@request.array.shape) {
-    result == @position(progress, cell)
+// Where these cells of the original array are now.
+pub fn Plan.locate(self, progress: Progress, cells: [Size]) -> List<Size> {
+  claim result.size == cells.size
+  claim every at in 0..cells.size {
+    if @is_at(progress) and cells[at] < product_of(@request.array.shape) {
+      result[at] == @position(progress, cells[at])
+    }
+  }
+
+  places = cells.map(cell => @destination(progress.pass, cell))
+  if @passes.get(progress.pass) is some(pass) {
+    pass.locate(progress.cursor, places)
+  } else {
+    places
+  }
+}
+
+// Where a cell is once this many passes are finished.
+fn Plan.destination(self, finished: Size, cell: Size) -> Size {
+  require finished <= @passes.size
+  claim result == place_after(@passes[..finished], cell)
+  claim if cell < product_of(@request.array.shape) and @passes.get(finished) is some(next) {
+    next.keeps(result)
   }
 
   var place = cell
-  for at, pass in @passes[..progress.pass] {
+  for at, pass in @passes[..finished] {
     invariant place == place_after(@passes[..at], cell)
 
     place = pass.destination(place)
   }
 
-  proof if cell < product_of(@request.array.shape) { is_kept(self, progress.pass, cell) }
-  if @passes.get(progress.pass) is some(pass) { pass.locate(progress.cursor, place) } else { place }
+  proof if cell < product_of(@request.array.shape) { is_kept(self, finished, cell) }
+  place
 }

@@ -33,8 +33,8 @@ test "any tiling takes each cell to its place" (
 
   plan = Plan.of(request, tiling) else panic("the limits are ample")
   for place, cell in model.reordered(sample.shape(), sample.order()) {
-    expect plan.locate(Progress {}, cell) == cell
-    expect plan.locate(Progress { pass: plan.passes.size }, cell) == place
+    expect plan.locate(Progress {}, [cell]) == [cell]
+    expect plan.locate(Progress { pass: plan.passes.size }, [cell]) == [place]
   }
 }
 

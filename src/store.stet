@@ -488,11 +488,15 @@ fn Store.toggled_digest(self, runs: Runs, cells: [u8]) -> Digest? {
   digest
 }
 
-// Reads a cell by its position in the original array.
-pub fn Store.read_cell(self, cell: Size, edit into: [u8]) {
+// Where these cells of the original array are, once any pending batch is written.
+pub fn Store.locate(self, cells: [Size]) -> List<Size> {
   saved = @journal.record.progress
-  progress = if @pending is some(batch) { saved.after(batch) } else { saved }
-  read_place(@file, @journal, @pending, @journal.plan.locate(progress, cell), edit into)
+  @journal.plan.locate(if @pending is some(batch) { saved.after(batch) } else { saved }, cells)
+}
+
+// Reads the cell at a place that `locate` gave.
+pub fn Store.read_cell(self, place: Size, edit into: [u8]) {
+  read_place(@file, @journal, @pending, place, edit into)
 }
 
 // Reads a cell as it will be once the pending batch is written.

@@ -50,8 +50,8 @@ fn resume(max_batches: Size? = none) -> Bool {
 fn every_cell(array: Array) -> List<u8> {
   store = open(io.open("a"), journal.open_to_read("a") else panic("it began"))
   var seen = List.filled(array.bytes(), u8(0))
-  for cell in 0..array.cells() {
-    store.read_cell(cell, edit seen[cell * array.cell_size..][..array.cell_size])
+  for cell, place in store.locate(List.filled_by(array.cells(), at => Size(at))) {
+    store.read_cell(place, edit seen[cell * array.cell_size..][..array.cell_size])
   }
 
   seen
@@ -193,7 +193,7 @@ test "a cell that's changed while a run is going is refused by the next" {
     var store =
       open(io.open_to_write("a", create: false), journal.open_to_write("a") else panic("it began"))
     store.advance(each(0, 5, 10, 100))
-    place = chosen.locate(store.journal.record.progress, 1)
+    place = store.locate([1])[0]
     Fs.files["a"][place * chosen.request.array.cell_size] ^= 1
     store.advance(none)
   }
@@ -209,7 +209,7 @@ test "a cell that's changed in the spill while a run is going keeps the job from
     var store =
       open(io.open_to_write("a", create: false), journal.open_to_write("a") else panic("it began"))
     while store.journal.record.progress.pass == 0 { store.advance(1) }
-    place = chosen.locate(store.journal.record.progress, array.cells() - 1)
+    place = store.locate([array.cells() - 1])[0]
     Fs.files["a.transpose"][chosen.head_bytes() + (place - array.cells()) * array.cell_size] ^= 1
     expect store.advance(none) fails io.Error { reason: :changed, .. }
   }

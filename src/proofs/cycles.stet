@@ -181,6 +181,36 @@ spec fn is_moved(pages: Permutation, cursor: Cursor, page: Int) -> Bool {
       and distance(pages, pages.place(page)) > distance(pages, pages.place(cursor.parked)))
 }
 
+// Whether the page that belongs in this place has been moved there.
+spec fn is_filled(pages: Permutation, cursor: Cursor, place: Int) -> Bool {
+  require place >= 0
+
+  place != cursor.leader and (place == cursor.parked or is_moved(pages, cursor, place))
+}
+
+// So the next page round a cycle tells whether this one has been moved.
+proof fn next_tells(pages: Permutation, cursor: Cursor, page: Int) {
+  require cursor.is_in(pages), 0 <= page < pages.count()
+
+  spec next = pages.place(page)
+  claim is_moved(pages, cursor, page) == is_filled(pages, cursor, next)
+  claim next == page or pages.place(next) != next
+
+  one_move(pages, page)
+  one_move(pages, next)
+  one_move(pages, cursor.parked)
+  farthest(pages, cursor.parked)
+  compare(pages, page, cursor.parked)
+  compare(pages, next, cursor.parked)
+  places_are_distinct(pages, page, next)
+}
+
+spec fn are_alike(pages: Permutation, cursor: Cursor, list: [Size], are_moved: Bool) -> Bool {
+  every page in list {
+    page != cursor.parked and is_moved(pages, cursor, page) == are_moved
+  }
+}
+
 // Whether `next` is the first cycle from `from` on that has anything to move.
 spec fn is_next_cycle(pages: Permutation, from: Int, next: Cursor?) -> Bool {
   require from >= 0
