@@ -1,5 +1,6 @@
 // These tests run the real main on a simulated machine.
 import codec
+import file_details
 import sim
 import splitmix
 import tasks
@@ -1153,4 +1154,61 @@ fn changed_behind_mark() -> CommandResult {
     "the file changed and may be half moved, so it keeps its MOVING: put its latest journal beside "
       + "it, or if you changed cells on purpose, resume with --accept-changes --batches 0 first",
   )
+}
+
+fn point_latest_at(folder: Path) {
+  main_host().edit_disk(disk => {
+    with Fs, Disk, FileInfo, FileControl = edit disk { file_details.make_symlink(folder, "link") }
+  })
+
+  rename("link", "latest")
+}
+
+// Returns what a command gives if `change` comes just before one of its file operations.
+fn run_with_change(command: Str, operation: Int, change: concurrent fn()) -> CommandResult {
+  sim.pause_at_file_operation(operation, 1m, () => run_command(command), _ => change()).0
+}
+
+// A file operation by which a run has begun to read its cells, and has written nothing.
+const first_read = 25
+
+test "a run stops if its folder's link is repointed during its first read" with scenarios {
+  with_tool(() => {
+    write_file("run1/a", original())
+    write_file("run2/a", "abcdef")
+    point_latest_at("run1")
+    if each(false, true) {
+      expect run_command("run run2/a {small_job} --batches 0").exit_code == 0
+    }
+
+    other_journal = read_file_bytes("run2/a.transpose")
+
+    command = "run latest/a {job} --batches 1"
+    expect run_with_change(command, first_read, () => point_latest_at("run2")) == name_lost()
+    expect read_file_bytes("run1/a") == original() and read_file_bytes("run1/a.transpose") is none
+    expect read_file_bytes("run2/a.transpose") == other_journal
+  })
+}
+
+fn name_lost() -> CommandResult {
+  refused(1, "the name no longer leads to the file that was opened, so no cell was changed")
+}
+
+test "a file that's renamed during its first read leaves no journal under its old name"
+    with scenarios {
+  with_tool(() => {
+    command = "run a {job} --batches 1"
+    expect run_with_change(command, first_read, () => rename("a", "b")) == name_lost()
+    expect read_file_bytes("b") == original() and both_files() == (none, none)
+  })
+}
+
+test "a running job isn't dropped once another file has its name" with scenarios {
+  with_tool(() => {
+    expect run_command("run a {job} --batches 0").exit_code == 0
+    _ = run_with_change("resume a", first_read, () => {
+      Intrusion.replace_and_keep.make()
+      expect_refused("forget a", refused(4, "another run is working on the file"))
+    })
+  })
 }
