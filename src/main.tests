@@ -465,7 +465,7 @@ fn Intrusion.make(self) {
   write_file("a", bytes)
 }
 
-fn both_files() -> (List<u8>?, List<u8>?) { (read_file_bytes("a"), read_file_bytes("a.transpose")) }
+fn both_files() -> (List<u8>?, List<u8>?) { files_of("a") }
 
 test "whenever another program changes the file in a run, that's reported or does no harm"
     with scenarios {
@@ -1156,11 +1156,14 @@ fn changed_behind_mark() -> CommandResult {
   )
 }
 
-fn point_latest_at(folder: Path) {
+fn make_symlink(target: Path, at: Path) {
   main_host().edit_disk(disk => {
-    with Fs, Disk, FileInfo, FileControl = edit disk { file_details.make_symlink(folder, "link") }
+    with Fs, Disk, FileInfo, FileControl = edit disk { file_details.make_symlink(target, at) }
   })
+}
 
+fn point_latest_at(folder: Path) {
+  make_symlink(folder, "link")
   rename("link", "latest")
 }
 
@@ -1210,5 +1213,174 @@ test "a running job isn't dropped once another file has its name" with scenarios
       Intrusion.replace_and_keep.make()
       expect_refused("forget a", refused(4, "another run is working on the file"))
     })
+  })
+}
+
+// The ways in which latest/a can stop leading to run1/a, and where that file and run2/a end up.
+table Renaming | own: Str | other: Str {
+  repoint_link | "run1/a" | "run2/a"
+  swap_folders | "old/a"  | "run1/a"
+  move_file    | "run1/b" | "run2/a"
+  link_to_file | "run1/b" | "run2/a"
+  swap_files   | "run1/b" | "run1/a"
+}
+
+fn rename_with_journal(from: Path, to: Path) {
+  rename(from, to)
+  if read_file_bytes("{from.display()}.transpose") is not none {
+    rename(journal.path_for(from), journal.path_for(to))
+  }
+}
+
+fn Renaming.make(self) {
+  match self {
+    :repoint_link => point_latest_at("run2")
+    :swap_folders => {
+      rename("run1", "old")
+      rename("run2", "run1")
+    }
+    :move_file => rename_with_journal("run1/a", "run1/b")
+    :link_to_file => {
+      rename_with_journal("run1/a", "run1/b")
+      make_symlink("b", "run1/a")
+    }
+    :swap_files => {
+      rename_with_journal("run1/a", "run1/b")
+      rename_with_journal("run2/a", "run1/a")
+    }
+  }
+}
+
+// The other file differs from run1/a only in a cell that's never sampled.
+fn put_two_folders(own: [u8], options: Str, other_has_job: Bool) {
+  write_file("run1/a", own)
+  write_file("run2/a", concat([own[..own.size - 1], "?"]))
+  point_latest_at("run1")
+  if other_has_job {
+    expect run_command("run run2/a {options} --batches 0").exit_code == 0
+  }
+}
+
+fn files_of(name: Str) -> (List<u8>?, List<u8>?) {
+  (read_file_bytes(name), read_file_bytes("{name}.transpose"))
+}
+
+// The first file operation by which a command has opened its file.
+const after_opening = 3
+
+test "whenever a new job's name changes, its file is untouched or has its own journal"
+    with scenarios {
+  set_time_limit(240s)
+  with_tool(() => {
+    renaming = each(Renaming.all)
+    put_two_folders(original(), job, each(false, true))
+    main_host().edit_disk(disk => {
+      with Fs, Disk, FileInfo, FileControl = edit disk { file_details.chmod("run1/a", 0o660) }
+    })
+
+    operation = each(after_opening..=130)
+    (got, found) = sim.pause_at_file_operation(
+      operation,
+      1s,
+      () => run_command("run latest/a {job} --batches 1"),
+      _ => {
+        renaming.make()
+        (files_of(renaming.own).1 is not none, files_of(renaming.other))
+      },
+    )
+
+    if operation == 130 { expect found is none }  // So no operation was left out.
+    (had_journal, others) = found else return
+    expect files_of(renaming.other) == others
+    for folder in ["run1", "run2", "old"] {
+      expect read_file_bytes("{folder}/a.transpose-draft") is none
+    }
+
+    (cells, saved) = files_of(renaming.own)
+    if not had_journal { expect got == name_lost() and saved is none }
+    expect (got == name_lost() and cells == original())
+      or (got.exit_code == 0 and saved is not none)
+    if saved is not none {
+      main_host().edit_disk(disk => {
+        with Fs, Disk, FileInfo, FileControl = edit disk {
+          path = journal.path_for(system.any_path(renaming.own))
+          expect file_details.metadata(path, false)?.mode == 0o660
+        }
+      })
+    }
+
+    expect run_command("run {renaming.own} {job}").exit_code == 0
+    expect read_file_bytes(renaming.own) == transposed()
+  })
+}
+
+test "whenever a stopped job's name changes, a command on it leaves the other job alone"
+    with scenarios {
+  set_time_limit(240s)
+  with_tool(() => {
+    renaming = each(Renaming.all)
+    put_two_folders(original_npy(), npy_job, true)
+    expect run_command("run latest/a {npy_job} --batches 0").exit_code == 0
+    command = each("forget latest/a", "resume latest/a --accept-changes --batches 0")
+    operation = each(after_opening..=100)
+    (_, found) = sim.pause_at_file_operation(
+      operation,
+      1s,
+      () => run_command(command),
+      _ => {
+        renaming.make()
+        files_of(renaming.other)
+      },
+    )
+
+    if operation == 100 { expect found is none }  // So no operation was left out.
+    expect files_of(renaming.other) == (found else return)
+    expect run_command("run {renaming.own} {npy_job}").exit_code == 0
+    expect read_file_bytes(renaming.own) == transposed_npy()
+  })
+}
+
+test "whenever a name changes during a read, it gives its own file's cells or none" with scenarios {
+  set_time_limit(120s)
+  with_tool(() => {
+    renaming = each(Renaming.all)
+    put_two_folders(original(), job, each(false, true))
+    expect run_command("run latest/a {job} --batches 1").exit_code == 0
+    get = "get latest/a --shape 5,7 --cell 3 0,1 1,3 3,2 4,6"
+    before = run_command(get)
+    operation = each(after_opening..=60)
+    got = run_with_change(get, operation, () => renaming.make())
+    expect got == before or (operation < 60 and got.exit_code == 4 and got.stdout == "")
+  })
+}
+
+test "whenever another file takes a running job's name, commands on it leave that job's journal"
+    with scenarios {
+  set_time_limit(240s)
+  with_tool(() => {
+    command = each("forget a", "resume a --accept-changes", "run a {job} --batches 1")
+    operation = each(after_opening..=130)
+    (got, found) = sim.pause_at_file_operation(
+      operation,
+      1m,
+      () => run_command("run a {job} --batches 1"),
+      _ => {
+        Intrusion.replace_and_keep.make()
+        has_journal = read_file_bytes("a.transpose") is not none
+        if has_journal {
+          expect_refused(command, refused(4, "another run is working on the file"))
+        } else {
+          _ = run_command(command)
+        }
+
+        (has_journal, both_files())
+      },
+    )
+
+    if operation == 130 { expect found is none }  // So no operation was left out.
+    if found is some((false, others)) {
+      expect got == name_lost() and read_file_bytes("backup") == original()
+      expect both_files() == others
+    }
   })
 }
