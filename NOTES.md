@@ -33,6 +33,7 @@
 12. Once `forget` has dropped a job that hadn't moved anything, every command treats my file as if
     that job had never been started. New results that I put in it stay as I wrote them.
 13. `forget` never makes half-moved cells loadable, unless I accepted them.
+14. No command replaces another job's journal, or removes a running job's.
 
 ## Other rules
 - "Any kill" includes a power cut, so every step is synced. That assumes a disk that honors a sync,
@@ -64,8 +65,11 @@
   too. Anything at all that has a job's file name counts as its file, even a broken link. Of several
   journals whose files are missing, the first by the bytes of its own name is reported. That look
   comes before the job, and isn't in its preview.
-- The journal has the array's permissions. It's made as FILE.transpose-draft, and the next `run` or
-  `forget` removes one that a kill left.
+- The journal has its own array's permissions, or is private if this user can't give it that group.
+  It's made as FILE.transpose-draft, and the next `run` or `forget` removes one that a kill left. While
+  a run on the name's last file is still writing its draft, `run` is refused and `forget` leaves that.
+- If a name changes before `resume` or `forget` has opened the journal, that's exit code 1 too. `get`,
+  `status` and `plan FILE` are refused. If no file has the name, every command exits with 1.
 - `forget` drops a job that's finished or hasn't moved anything. It refuses any other job, and a
   damaged journal. If the array has been restored from a backup, delete that journal by hand. A batch
   counts as a move even if it only wrote to the journal.

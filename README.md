@@ -35,8 +35,8 @@ of doubles become a time series for each location:
   command can't reorder the file twice.
 - `get` and `status` work while a run is going. To use `get` on a plain file before its job has
   started, add `--shape` and `--cell`. Once it has, `run` and `plan FILE` can do without them too.
-- The exit code is 1 for an I/O error or a file that changed during a run, 2 for a wrong argument,
-  3 if no plan fits, and 4 if the state of the file or its journal rules the command out.
+- The exit code is 1 for an I/O error, or a file or a name that changed during a run, 2 for a wrong
+  argument, 3 if no plan fits, and 4 if the state of the file or its journal rules the command out.
 
 ## Dropping a job
 If the order or a limit was wrong, `forget` also drops an unfinished job that **hasn't moved anything
@@ -143,6 +143,24 @@ These are the limits of the checks:
 - A write to a place that the last read has passed counts as one after the job. That run says
   "finished", and it's the next `run` or `resume` that refuses the file.
 
+## If a name changes
+A name stops leading to its file if that's renamed or replaced, or if a folder or a link on the way is.
+If that happens before the journal exists, the run says so and exits with 1. It leaves the file
+untouched, and no journal. Once a job is running, it keeps to the file and the journal that it has open.
+`run`, `resume` and `forget` refuse it with exit code 4, whichever file has its name.
+
+These limits remain:
+- A journal doesn't follow its file. If you rename only the file once the journal exists, the run goes
+  on, and its journal keeps the old name. Rename that too, or a later `run` may reorder the file twice.
+- A job that isn't running is known only by its name. `forget` drops it by the rules above, whichever
+  file has that name by then.
+- `forget` checks that the journal is still the one that it read, and removes it with its next system
+  call. Another journal that's moved to that very name in between would be removed.
+- A run that's killed just as its name changes may leave a journal that has moved nothing, or a draft.
+- An earlier version's run doesn't lock its journal, so it's only safe while its file keeps its name.
+- A journal has both an `flock` and locks on single bytes, which have to be independent, as on Linux's
+  local disks. On macOS they aren't, so a run would wait forever. A network disk may merge them too.
+
 ## How it works
 The planner tries tiles of many shapes, and takes the cheapest that fits. **Page moves** around
 permutation cycles bring each tile's cells together, a **shuffle** reorders each tile in memory, and
@@ -199,10 +217,11 @@ are read correctly, that the journal gives back what was saved in it, and that i
   journal is damaged, and comparing the order for a file in Fortran's order, is only tested.
 - **One run at a time.** A command holds the file's lock whenever it changes the file or the journal,
   and reads the journal that it acts on under that lock. A job only starts if no journal was there
-  before its first read. Only `forget` removes one, if its job is finished or has moved nothing. That
-  the system's lock keeps others out, and that readers see no half-moved cell, is only tested.
-  **The lock doesn't cover another file that takes the name during a run.** Commands on the two files
-  can then replace or remove each other's journal, and cells can be lost (see REVIEWS.md).
+  before its first read, and its own gets its name by a rename that replaces nothing. Nothing is written
+  there until the open file's permissions have been copied to it. Apart from a run that's making one,
+  only `forget` removes a journal, if the job that it read is finished or has moved nothing. That the
+  locks keep others out, that readers see no half-moved cell, and what happens when a name changes, is
+  only tested.
 - **The order of syncs.** A batch is written to the journal and synced before a record names it. The
   array is synced before the batch is marked as done, and before changes are accepted.
 - **The check for changes.** For a job that has a digest:
@@ -246,6 +265,8 @@ Only tested:
   or a failure at each write and sync of a `forget`, the job is gone, or can be dropped or finished.
   test/costs.py also holds `forget` to a few blocks, and one read of a marked file.
 - A `get` of 10,000 cells takes under five seconds in a job with millions of pages (test/readers.py).
+- A name that changes before any file operation of a `run`, a `resume`, a `forget` or a `get` does no
+  harm to either file's job, within the limits above.
 - Finding the journal that a renamed file left behind.
 - Runs, readers and `forget` that overlap, each refusal's message, and that a fair request isn't
   refused.

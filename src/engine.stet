@@ -1,7 +1,7 @@
 // What each command does to an array and its journal.
 import file_details
 import io
-import ./journal { Journal, Record }
+import ./journal { Home, Journal, NameLost, Record }
 import ./npy
 import ./plan { Plan, Progress }
 import ./planner { NoPlanFits }
@@ -16,9 +16,10 @@ fn status_of(journal: Journal) -> Status { Status { plan: journal.plan, record: 
 pub spec fn changed_nothing() -> Bool {
   io.File.write_at never called
     and io.File.resize never called
-    and io.create_new never called
-    and io.rename never called
-    and io.remove never called
+    and io.Folder.create_new never called
+    and io.Folder.rename_new never called
+    and io.Folder.remove never called
+    and file_details.copy_permissions never called
 }
 
 // Whether the file was found to take enough of the disk already that it and the whole journal
@@ -62,7 +63,7 @@ pub fn run(path: Path, request: Request, max_batches: Size?) -> Status {
 
 fn run_plan(path: Path, plan: Plan, max_batches: Size?) -> Status {
   file = own(path)
-  existing = journal.open_to_write(path)
+  existing = own_journal(path, file)
   if existing is none { _ = find_array(path, file, plan.request.array) }
   run_owned(path, file, existing, plan, max_batches)
 }
@@ -70,7 +71,7 @@ fn run_plan(path: Path, plan: Plan, max_batches: Size?) -> Status {
 // The same, for the array that the file's job, or else its .npy header, describes.
 pub fn run_unstated(path: Path, order: [Size], limits: Limits, max_batches: Size?) -> Status {
   file = own(path)
-  existing = journal.open_to_write(path)
+  existing = own_journal(path, file)
   array = if existing is some(started) {
     started.plan.request.array
   } else {
@@ -83,7 +84,7 @@ pub fn run_unstated(path: Path, order: [Size], limits: Limits, max_batches: Size
 fn run_owned(
   path: Path,
   take file: io.File,
-  existing: read Journal?,
+  take existing: Journal?,
   plan: Plan,
   max_batches: Size?,
 ) -> Status {
@@ -107,13 +108,20 @@ fn run_owned(
   claim if fails Refusal(_) { changed_nothing() }
   claim if succeeds { begin returned _ or Store.check_cells returned _ }
 
-  if existing is some(started) {
+  if take existing is some(started) {
     check_same_job(started, plan.request)
-    return proceed(path, file, :unchecked, plan.request.limits.scratch, max_batches)
+    return proceed(path, file, started, :unchecked, plan.request.limits.scratch, max_batches)
   }
 
-  begin(path, file, plan)
-  proceed(path, file, :just_read, none, max_batches) catch Refusal(_) { fail ChangedDuringRun {} }
+  begun = begin(path, file, plan) catch e {
+    // A file or a folder that has gone makes other calls fail first.
+    if not journal.leads_to(path, file) { fail NameLost {} }
+    fail e
+  }
+
+  proceed(path, file, begun, :just_read, none, max_batches) catch Refusal(_) {
+    fail ChangedDuringRun {}
+  }
 }
 
 pub fn resume(path: Path, max_batches: Size?, accepts_changes: Bool = false) -> Status {
@@ -131,12 +139,21 @@ pub fn resume(path: Path, max_batches: Size?, accepts_changes: Bool = false) -> 
     opened.journal.is_in_order() or has_room(opened.file, started, started.request.limits.scratch)
   }
 
-  proceed(path, own(path), if accepts_changes { :accepted } else { :unchecked }, none, max_batches)
+  file = own(path)
+  existing = own_journal(path, file) else fail why_no_job(path, file)
+  proceed(
+    path,
+    file,
+    existing,
+    if accepts_changes { :accepted } else { :unchecked },
+    none,
+    max_batches,
+  )
 }
 
 pub fn status(path: Path) -> Status {
   file = open_to_read(path)
-  existing = journal.open_to_read(path) else fail why_no_job(path, file)
+  existing = read_journal(path, file) else fail why_no_job(path, file)
   status_of(store.open(file, existing).journal)
 }
 
@@ -157,10 +174,16 @@ pub fn forget(path: Path) { remove_journal(path, own(path)) }
 
 // Borrowing the file keeps it locked until the journal is gone.
 fn remove_journal(path: Path, file: io.File) {
-  claim never uses files except [journal.open_to_write, store.remove_mark, journal.remove]
+  claim never uses files except [
+    files.read,
+    Home.of,
+    journal.open_to_write,
+    store.remove_mark,
+    Home.remove,
+  ]
 
   // An unfinished job's journal stays until any mark is off.
-  claim before journal.remove(_) {
+  claim before Home.remove(_) {
     every journal.open_to_write(_) returned found {
       if found is some(existing) { existing.is_finished() or store.remove_mark returned _ }
     }
@@ -168,7 +191,7 @@ fn remove_journal(path: Path, file: io.File) {
 
   // Once its journal has been read, a job that has yet to move its cells is only refused for a mark
   // that isn't its own.
-  claim if succeeds { journal.remove(path) returned _ }
+  claim if succeeds { Home.remove returned _ }
   claim if fails Refusal(_) and store.has_own_mark never returned false {
     every journal.open_to_write(_) returned found {
       found is some(existing)
@@ -178,15 +201,17 @@ fn remove_journal(path: Path, file: io.File) {
     }
   }
 
-  if journal.open_to_write(path) is some(existing) and not existing.is_finished() {
+  home = Home.of(path, file)
+  var owned = own_journal(path, file)
+  if edit owned is some(existing) and not existing.is_finished() {
     if not existing.has_moved_nothing() {
       fail Refusal.unfinished(existing.record.progress.batches)
     }
 
-    store.remove_mark(path, file, existing)
+    store.remove_mark(path, file, edit existing)
   }
 
-  journal.remove(path)
+  home.remove(owned)
 }
 
 // Reads cells by their indexes in the original shape, even while a run is moving them. Until a job
@@ -206,7 +231,7 @@ pub fn read_cells(path: Path, stated: read Array?, indexes: [List<Size>]) -> Lis
 
   if unmoved is some(found) { return found }
 
-  opened = store.open(file, journal.open_to_read(path) else fail Refusal.no_job)
+  opened = store.open(file, read_journal(path, file) else fail Refusal.no_job)
   array = opened.journal.plan.request.array
   if stated is some(other) and other != array.as_stated() {
     if other.header_bytes() != array.header_bytes() { fail Refusal.other_header }
@@ -241,7 +266,7 @@ fn read_unless_job<T>(
   // read refused.
   is_changed = file.stat() != at_first
   if io.exists(journal.path_for(path)) { return none }
-  if is_changed { fail Refusal.overtaken }
+  if is_changed or not journal.leads_to(path, file) { fail Refusal.overtaken }
   if refusal is some(reason) { fail reason }
   found
 }
@@ -333,6 +358,20 @@ fn own(path: Path) -> io.File {
   file
 }
 
+// What's found beside a path is only the file's own journal if that path still leads to the file.
+fn own_journal(path: Path, file: io.File) -> Journal? {
+  found = journal.open_to_write(path)
+  if not journal.leads_to(path, file) { fail NameLost {} }
+  if found is some(existing) and not existing.is_current(path) { fail NameLost {} }
+  found
+}
+
+fn read_journal(path: Path, file: io.File) -> Journal? {
+  found = journal.open_to_read(path)
+  if not journal.leads_to(path, file) { fail Refusal.overtaken }
+  found
+}
+
 fn check_same_job(existing: Journal, request: Request) {
   spec started = existing.plan
   claim succeeds
@@ -363,7 +402,7 @@ fn check_same_job(existing: Journal, request: Request) {
   if is_over and not existing.is_finished() { fail Refusal.lower_limits }
 }
 
-fn begin(path: Path, file: io.File, plan: Plan) {
+fn begin(path: Path, file: io.File, plan: Plan) -> Journal {
   claim never uses files except [files.read, io.File.sync, journal.create]
   claim before journal.create(_, _, _, _) {
     plan.passes.is_empty() or has_room(file, plan, plan.request.limits.scratch)
@@ -378,7 +417,7 @@ fn begin(path: Path, file: io.File, plan: Plan) {
 
   fingerprint = store.fingerprint(file, array)
   found = store.checksums_of(file, plan, is_in_order: false)
-  journal.create(path, plan, fingerprint, found.digest, found.tally)
+  journal.create(path, file, plan, fingerprint, found.digest, found.tally)
 }
 
 fn check_size(file: io.File, array: Array) {
@@ -402,6 +441,7 @@ type Cells =
 fn proceed(
   path: Path,
   take file: io.File,
+  take existing: Journal,
   cells: Cells,
   scratch: Size?,
   max_batches: Size?,
@@ -419,7 +459,6 @@ fn proceed(
 
   claim if fails Refusal(_) { changed_nothing() and Store.work never called }
 
-  existing = journal.open_to_write(path) else fail why_no_job(path, file)
   is_accepted = cells is :accepted and not existing.is_finished()
   var opened = if is_accepted {
     store.open_changed(file, existing)

@@ -300,6 +300,27 @@ test "a private array has a private journal" {
   expect file_details.metadata("a.transpose", false)?.mode == 0o600
 }
 
+test "a job is made and dropped on a disk that lacks modes, links or folder syncs" {
+  match each(0..3) {
+    0 => Fs.fixed_mode = 0o755
+    1 => (Fs.supports_links, Fs.supports_new_renames) = (false, false)
+    else => Fs.can_sync_folders = false
+  }
+
+  put_original(matrix.array)
+  _ = run("a", matrix, none)
+  expect is_forgotten()
+  expect_reordered(matrix)
+}
+
+test "a draft that a kill left is removed, even if it can't be opened" {
+  put_original(matrix.array)
+  io.save("a.transpose-draft", "part of one")
+  file_details.chmod("a.transpose-draft", each(0, 0o644))
+  if each(false, true) { _ = run("a", matrix, 0) } else { forget("a") }
+  expect not io.exists("a.transpose-draft")
+}
+
 type Side = Int where 1 <= it <= 3
 type Percent = Int where 0 <= it <= 100
 

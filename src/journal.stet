@@ -6,10 +6,12 @@
 //   the batch that's being written
 //
 // It has its full size before any cell moves. A finished job keeps only the first two parts.
+part journal_locks, journal_names
+
 import bytes { Bytes }
 import file_details
 import io
-import system
+import system { Disk }
 import unix { FileInfo }
 import xxh
 import ./digest { Digest }
@@ -58,35 +60,13 @@ pub spec fn is_within(at: Int, data: [u8], start: Int, end: Int) -> Bool {
   start <= at and at + data.size <= end
 }
 
-pub fn path_for(array: Path) -> Path { "{array}.transpose" }
-
-fn draft_for(array: Path) -> Path { "{array}.transpose-draft" }
-
-// Whether it was found that nothing has the journal's name, not even a link.
-pub spec fn is_name_free(array: Path) -> Bool {
-  any file_details.metadata(name, follows) returned none { name == path_for(array) and not follows }
-}
-
-// The journal appears whole or not at all. It holds cells, so it gets the array's permissions.
-pub fn create(array: Path, plan: Plan, fingerprint: u64, digest: Digest, tally: u64) {
-  // It touches only the draft, and then the journal's name.
-  claim before io.remove(removed, _) { removed == draft_for(array) }
-  claim before io.create_new(created, _) { created == draft_for(array) }
-  claim before io.File.write_at(file, _, _) { file.name == draft_for(array).display() }
-  claim before io.rename(from, to, _) { from == draft_for(array) and to == path_for(array) }
-  claim io.File.resize never called
-
-  draft = draft_for(array)
-  io.remove(draft, durable: false)
-  write_draft(io.create_new(draft, replacing: array), plan, fingerprint, digest, tally) catch e {
-    io.remove(draft, durable: false)
-    fail e
-  }
-
-  io.rename(draft, path_for(array))
-}
-
-fn write_draft(take file: io.File, plan: Plan, fingerprint: u64, digest: Digest, tally: u64) {
+fn write_draft(
+  take file: io.File,
+  plan: Plan,
+  fingerprint: u64,
+  digest: Digest,
+  tally: u64,
+) -> Journal {
   claim before io.File.write_at(written, at, data) {
     written.name == file.name and is_within(at, data, 0, plan.journal_bytes())
   }
@@ -100,7 +80,8 @@ fn write_draft(take file: io.File, plan: Plan, fingerprint: u64, digest: Digest,
   room = plan.description_bytes() - magic.size
   stage: Stage? = if plan.request.array.npy() is none { none } else { :marking }
   record = Record { progress: Progress {}, pending: none, fingerprint, digest, tally, stage }
-  block = seal(bytes.encode(record), xxh.xxh64(description), block_bytes)
+  seed = xxh.xxh64(description)
+  block = seal(bytes.encode(record), seed, block_bytes)
   head = concat([magic, seal(description, 0, room), block, block])
   file.write_at(0, head)
 
@@ -111,15 +92,7 @@ fn write_draft(take file: io.File, plan: Plan, fingerprint: u64, digest: Digest,
   }
 
   file.sync()
-  file.close()
-}
-
-pub fn remove(array: Path) {
-  claim never uses files except [io.remove]
-  claim before io.remove(removed, _) { removed == draft_for(array) or removed == path_for(array) }
-
-  io.remove(draft_for(array), durable: false)
-  io.remove(path_for(array))
+  Journal { file, seed, is_first_copy_suspect: false, plan, record }
 }
 
 // A link that leads nowhere may be to a disk that's away, so it doesn't mean that there's no job.
@@ -130,10 +103,14 @@ fn exists(array: Path) -> Bool {
   true
 }
 
-// Returns none if there's no journal. The caller has to be the only one that runs the job.
+// Returns none if there's no journal. Until the result is dropped, no other command can run the job
+// or drop it.
 pub fn open_to_write(array: Path) -> Journal? {
   if not exists(array) { return none }
-  load(io.open_to_write(path_for(array), create: false))
+
+  file = io.open_to_write(path_for(array), create: false)
+  if not try_own(file) { fail Refusal.busy }
+  load(file)
 }
 
 // Returns none if there's no journal. Until the result is dropped, a job that's running can't

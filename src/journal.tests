@@ -19,10 +19,7 @@ fn sample_plan() -> Plan {
 
 fn reopen() -> Journal { open_to_write("a") else panic("it was created") }
 
-fn created() -> Journal {
-  create("a", sample_plan(), 0, Digest {}, 0)
-  reopen()
-}
+fn created() -> Journal { create("a", io.open("a"), sample_plan(), 0, Digest {}, 0) }
 
 fn record_of(pass: Size) -> Record {
   Record { progress: Progress { pass }, pending: none, fingerprint: 0, digest: Digest {}, tally: 0 }
@@ -39,13 +36,21 @@ test "a journal has its full size at once, and reads back" {
   journal.commit(record_of(5))
   journal.shrink()
   expect Fs.files["a.transpose"].size == 3 * 4096
+  _ = take journal
   expect reopen().is_finished()
 }
 
 test "a disk with no room for the journal is left as it was" {
   Fs.free_bytes = sample_plan().journal_bytes() - 1
-  expect create("a", sample_plan(), 0, Digest {}, 0) fails io.Error { reason: :full, .. }
+  expect created() fails io.Error { reason: :full, .. }
   expect Fs.files.keys() == ["a"]
+}
+
+test "a journal doesn't replace one that has appeared since it was looked for" {
+  io.save("a.transpose", "another job's")
+  expect created() fails io.Error { reason: :exists, .. }
+  expect io.list_names(".") == ["a", "a.transpose"]
+    and io.read_text("a.transpose") == "another job's"
 }
 
 test "a power cut leaves the old record or the new one, even while an earlier failure is settled" {
@@ -65,12 +70,14 @@ test "a power cut leaves the old record or the new one, even while an earlier fa
   }
 
   Disk.restart(each(0..6))
-  expect reopen().record == seen or (not is_settled and reopen().record == record_of(0))
+  left = reopen().record
+  expect left == seen or (not is_settled and left == record_of(0))
 }
 
 test "one copy of the record is enough, and none is refused" {
   var journal = created()
   journal.commit(record_of(2))
+  _ = take journal
   (first, second) = each((4096, 8192), (8192, 4096))
   within = each(0, 8, 11, 12)
   flip(first + within)
@@ -85,6 +92,7 @@ test "a damaged description or batch is refused" {
   expect journal.check_batch(5) succeeds
   flip(journal.batch_at() + 4)
   expect journal.check_batch(5) fails Refusal.damaged
+  _ = take journal
   flip(each(20, 28, 31, 35))
   expect reopen() fails Refusal.damaged
   flip(0)
@@ -105,6 +113,6 @@ test "a description fits its room, however long its numbers and its descr" {
   limits = Limits { memory: 1 << 56, scratch: 1 << 56 }
   request = Request { array, order: List.filled_by(rank, axis => Size(axis)), limits }
   chosen = Plan.of(request, Tiling { tile: [1], sorts_first: false }) else panic("it has no pass")
-  create("a", chosen, 0, Digest {}, 0)
+  _ = create("a", io.open("a"), chosen, 0, Digest {}, 0)
   expect reopen().plan == chosen
 }

@@ -1,9 +1,10 @@
 import cli
+import file_details
 import io
-import system
+import system { Disk }
 import ./arguments { ByteCount, Numbers }
 import ./engine { changed_nothing, is_owned }
-import ./journal { Journal }
+import ./journal { Home, Journal, NameLost }
 import ./permutation { Length }
 import ./plan { Progress }
 import ./planner { NoPlanFits }
@@ -17,28 +18,34 @@ claim never uses files except [
   files.read,
   io.open_to_write,
   io.File.lock,
+  Disk.lock,
   engine.begin,
   engine.remove_journal,
   Store.work,
 ]
 
-// A file is changed in no way but these five, which are those that `changed_nothing` names.
+// A file is changed in no way but these six, which are those that `changed_nothing` names.
 claim never uses files except [
   files.read,
   io.open_to_write,
   io.File.lock,
+  Disk.lock,
   io.File.unlock,
   io.File.sync,
   io.sync_parent,
-  io.File.close,
+  io.Folder.open_to_edit,
+  io.Folder.open_to_write,
+  io.Folder.sync,
   io.File.write_at,
   io.File.resize,
-  io.create_new,
-  io.rename,
-  io.remove,
+  io.Folder.create_new,
+  io.Folder.rename_new,
+  io.Folder.remove,
+  file_details.copy_permissions,
 ]
 
 claim before io.open_to_write(_, create, _) { not create }
+claim before io.Folder.open_to_write(_, _, create) { not create }
 
 // Each of them borrows the array's locked file, or the store that holds it. So the file can't be
 // closed until they return, and only the journal is ever unlocked.
@@ -58,25 +65,37 @@ claim before journal.open_to_write(path) {
   engine.own(path) returned _ and engine.own.calls.size == 1
 }
 
+// That journal's own lock keeps out commands on any other file that takes the name.
+claim before Store.work(_, _, _, _) {
+  journal.lock_byte(_, journal.owner_byte, :exclusive) returned _
+}
+
+claim before Home.remove(_, owned) {
+  owned is none or journal.lock_byte(_, journal.owner_byte, :exclusive) returned _
+}
+
 // A job's journal is all that keeps it from being run twice. It's never replaced, and it's only
-// removed by `forget`, once the job is finished or before any batch may have been written.
+// removed by `forget`, once the job is finished or before any batch may have been written, or by
+// the run that's making it.
 claim before journal.create(path, _, _, _) {
   journal.open_to_write(path) returned none and journal.is_name_free(path)
 }
 
-claim before journal.remove(path) {
+claim before Home.remove(home, owned) {
   any journal.open_to_write(array) returned found {
-    array == path
+    array == home.path
       and if found is some(existing) {
         existing.is_finished()
           or (existing.record.progress == Progress {} and existing.record.pending is none)
       } else {
-        journal.is_name_free(path)
+        owned is none and journal.is_name_free(array)
       }
   }
 }
 
-claim never uses journal.remove except [engine.forget]
+claim never uses Home.remove except [engine.forget]
+claim never uses io.Folder.remove except [Home.remove_file]
+claim never uses Home.remove_file except [journal.create, Home.remove]
 
 // Reorders the axes of an array inside its own file, and resumes after any kill.
 type Command =
@@ -204,6 +223,8 @@ fn main() -> u8 {
       io.Error(error) => complain(1, error.unquoted())
       ChangedDuringRun(_) =>
         complain(1, "the file changed during the run, so its cells may be wrong")
+      NameLost(_) =>
+        complain(1, "the name no longer leads to the file that was opened, so no cell was changed")
       Misuse(misuse) => complain(2, misuse.message)
       NoPlanFits(least) => complain(
         3,

@@ -490,6 +490,9 @@ test "whenever another program changes the file in a run, that's reported or doe
     if intrusion is :touch { expect got.exit_code == 0 }
     if got.exit_code == 4 {
       expect both_files() == found and got.stdout == ""
+    } else if got == name_lost() {
+      expect intrusion is :replace | :replace_and_keep
+      expect both_files() == (cells, if is_resumed { journal } else { none })
     } else if got.exit_code != 0 {
       // A sync fails once its file has no name, and a read fails if its file has been cut.
       expect got == changed_during_run()
@@ -1120,7 +1123,7 @@ test "a forget that's under way doesn't make a .npy file look changed, or its jo
     expect run_command("run a {npy_job} --batches 0").exit_code == 0
     command = each("status a", "get a 0,1 4,5")
     before = run_command(command)
-    operation = each(1..=50)
+    operation = each(1..=70)
     (got, seen) = sim.pause_at_file_operation(
       operation,
       1s,
@@ -1128,7 +1131,7 @@ test "a forget that's under way doesn't make a .npy file look changed, or its jo
       _ => run_command(command),
     )
 
-    if operation == 50 { expect seen is none }  // So no operation was left out.
+    if operation == 70 { expect seen is none }  // So no operation was left out.
     expect got == CommandResult {}
     answer = seen else return
     expect answer == before or answer == if command == "status a" { no_job() } else { overtaken() }
@@ -1334,7 +1337,11 @@ test "whenever a stopped job's name changes, a command on it leaves the other jo
     )
 
     if operation == 100 { expect found is none }  // So no operation was left out.
-    expect files_of(renaming.other) == (found else return)
+    (other_cells, other_journal) = found else return
+
+    // No system call removes a name only if it leads to a given file. README.md gives this limit.
+    is_too_late = renaming is :swap_files and command == "forget latest/a" and operation == 54
+    expect files_of(renaming.other) == (other_cells, if is_too_late { none } else { other_journal })
     expect run_command("run {renaming.own} {npy_job}").exit_code == 0
     expect read_file_bytes(renaming.own) == transposed_npy()
   })

@@ -154,7 +154,9 @@ pub fn Store.work(edit self, path: Path, accepts_changes: Bool, max_batches: Siz
     identical(file, old @journal.file) and size <= plan.journal_bytes()
   }
 
-  claim io.create_new never called and io.rename never called and io.remove never called
+  claim io.Folder.create_new never called
+    and io.Folder.rename_new never called
+    and io.Folder.remove never called
 
   // If this moves the last cell, the file is read afterward, and has to be as recorded. Only the
   // stages of a .npy header write anything after that read.
@@ -262,7 +264,7 @@ fn Store.write_header(self, at: Size, part: [u8]) {
 
 // Takes a job's mark off its .npy file, so that the job can be dropped. If this is stopped, it can
 // be done again, or the job can go on. The file may hold anything by now, so it has no Store.
-pub fn remove_mark(path: Path, file: io.File, take journal: Journal) {
+pub fn remove_mark(path: Path, file: io.File, edit journal: Journal) {
   // The file can't become loadable with a cell out of place, or with the job's new shape.
   proved require journal.record.progress == Progress {}, journal.record.pending is none
   proved require not journal.is_in_order() or journal.record.stage is some(:marking | :marked)
@@ -290,9 +292,9 @@ pub fn remove_mark(path: Path, file: io.File, take journal: Journal) {
   }
 
   claim io.File.resize never called
-    and io.create_new never called
-    and io.rename never called
-    and io.remove never called
+    and io.Folder.create_new never called
+    and io.Folder.rename_new never called
+    and io.Folder.remove never called
 
   // First the record goes back to a stage at which the mark is still to be written, so that no cell
   // can move without it.

@@ -35,7 +35,14 @@ fn begin(plan: Plan) {
   io.save("a", original(plan.request.array))
   file = io.open("a")
   found = checksums_of(file, plan, is_in_order: false)
-  journal.create("a", plan, fingerprint(file, plan.request.array), found.digest, found.tally)
+  _ = journal.create(
+    "a",
+    file,
+    plan,
+    fingerprint(file, plan.request.array),
+    found.digest,
+    found.tally,
+  )
 }
 
 fn resume(max_batches: Size? = none) -> Bool {
