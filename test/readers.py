@@ -1,10 +1,11 @@
 #!/usr/bin/env python3
-"""Times the built program, $PROGRAM, as it reads the cells of unfinished jobs."""
+"""Times the built program, $PROGRAM, as it reads cells, and as it runs a job beside readers."""
 import itertools
 import math
 import os
 import random
 import subprocess
+import time
 
 PROGRAM = os.environ["PROGRAM"]
 rng = random.Random(1)
@@ -42,6 +43,31 @@ class Job:
         except subprocess.TimeoutExpired:
             raise SystemExit(f"{len(indexes)} cells of {self.shape} took over 5 s") from None
 
+    def expect_to_finish_beside(self, loops, indexes):
+        command, expected = self.get(indexes)
+        with open("expected", "w") as file:
+            file.write(expected)
+
+        # Python's own loops are too slow to keep a read under way at every moment.
+        open("reading", "w").close()
+        loop = 'expected=$(cat expected); while [ -e reading ]; do [ "$("$@")" = "$expected" ] || exit 1; done'
+        readers = [subprocess.Popen(["timeout", "120", "sh", "-c", loop, "sh", *command]) for _ in range(loops)]
+        try:
+            time.sleep(0.3)
+            output = subprocess.check_output([PROGRAM, "resume", "a"], text=True, timeout=60)
+        except subprocess.TimeoutExpired:
+            raise SystemExit(f"the job took over 60 s beside {loops} readers") from None
+        finally:
+            os.remove("reading")
+            exit_codes = [reader.wait() for reader in readers]
+        assert exit_codes == [0] * loops, exit_codes
+        assert output.endswith("state    finished\n"), output
+
+
+def try_stream_of_readers(loops, locations):
+    job = Job([365, 120, 181], 8, "--order 1,2,0 --memory 16M --scratch 4M --batches 1")
+    job.expect_to_finish_beside(loops, [[step, 7, 42 + at] for at in range(locations) for step in range(365)])
+
 
 def try_one_location():
     job = Job([10000, 500], 1, "--order 1,0 --scratch 12290 --batches 1")
@@ -69,6 +95,8 @@ def try_drawn_job():
     job.expect_quick_read(indexes[:1] * 10000)
 
 
+try_stream_of_readers(8, 1)
+try_stream_of_readers(32, 4)
 try_one_location()
 for _ in range(12):
     try_drawn_job()
