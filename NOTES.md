@@ -34,6 +34,7 @@
     that job had never been started. New results that I put in it stay as I wrote them.
 13. `forget` never makes half-moved cells loadable, unless I accepted them.
 14. No command replaces another job's journal, or removes a running job's.
+15. However many programs read, each gets its cells' own bytes, and the job finishes.
 
 ## Other rules
 - "Any kill" includes a power cut, so every step is synced. That assumes a disk that honors a sync,
@@ -52,8 +53,10 @@
 - The units in a size are powers of 1,024.
 - `run` on a job that has been started goes on with its first plan. It's refused if the shape, cell,
   header size or order differs, or if that plan is above the new limits.
-- A second `run`, `resume` or `forget` on a file is refused at once. A `get` or a `status` holds up
-  the run while it reads.
+- A second `run`, `resume` or `forget` on a file is refused at once.
+- A `get` or a `status` holds up the run while it reads, even if it's suspended. A new one lets a
+  waiting run go first. After a second it reads anyway, without holding that up, and reads again if the
+  run moves on meanwhile. An earlier version's readers don't give way.
 - A `get` is refused if its job is forgotten while it reads. With no job, it's refused if the file's
   size or time changes, even by an edit to its header. So it could only miss a job that came and went
   within one tick of that time.

@@ -33,8 +33,10 @@ of doubles become a time series for each location:
   read, `run` starts a new job on the half-moved cells. A .npy file is safe from that (see below).
 - A finished job's journal shrinks to 12 KiB. It stays until you `forget` it, so that repeating the
   command can't reorder the file twice.
-- `get` and `status` work while a run is going. To use `get` on a plain file before its job has
-  started, add `--shape` and `--cell`. Once it has, `run` and `plan FILE` can do without them too.
+- `get` and `status` work while a run is going. At each step the run waits for the reads that are under
+  way, and new ones wait for it, so any number of readers only slow it down.
+- To use `get` on a plain file before its job has started, add `--shape` and `--cell`. Once it has, `run`
+  and `plan FILE` can do without them too.
 - The exit code is 1 for an I/O error, or a file or a name that changed during a run, 2 for a wrong
   argument, 3 if no plan fits, and 4 if the state of the file or its journal rules the command out.
 
@@ -264,7 +266,8 @@ Only tested:
 - A dropped job leaves the original file, or the new results that were put there. After a power cut
   or a failure at each write and sync of a `forget`, the job is gone, or can be dropped or finished.
   test/costs.py also holds `forget` to a few blocks, and one read of a marked file.
-- A `get` of 10,000 cells takes under five seconds in a job with millions of pages (test/readers.py).
+- A `get` of 10,000 cells takes under five seconds in a job with millions of pages, and a job
+  finishes beside loops of readers, which all get their own cells (test/readers.py).
 - A name that changes before any file operation of a `run`, a `resume`, a `forget` or a `get` does no
   harm to either file's job, within the limits above.
 - Finding the journal that a renamed file left behind.

@@ -152,9 +152,31 @@ pub fn resume(path: Path, max_batches: Size?, accepts_changes: Bool = false) -> 
 }
 
 pub fn status(path: Path) -> Status {
-  file = open_to_read(path)
-  existing = read_journal(path, file) else fail why_no_job(path, file)
-  status_of(store.open(file, existing).journal)
+  loop {
+    file = open_to_read(path)
+    existing = read_journal(path, file) else fail why_no_job(path, file)
+    if read_job(path, file, existing, opened => status_of(opened.journal)) is some(found) {
+      return found
+    }
+  }
+}
+
+// Returns none if a run got ahead of the read, which then has to be made again.
+fn read_job<T: Owned>(
+  path: Path,
+  take file: io.File,
+  take existing: Journal,
+  read_store: fn(Store) -> T fails io.Error | Refusal,
+) -> T? {
+  if not existing.may_move_on { return read_store(store.open(file, existing)) }
+
+  record = existing.record
+  found = read_store(store.open(file, existing)) catch e {
+    if journal.has_moved_on(path, record) { return none }
+    fail e
+  }
+
+  if journal.has_moved_on(path, record) { none } else { found }
 }
 
 // The refusal for a file whose journal wasn't found.
@@ -219,19 +241,31 @@ fn remove_journal(path: Path, file: io.File) {
 pub fn read_cells(path: Path, stated: read Array?, indexes: [List<Size>]) -> List<List<u8>> {
   claim if succeeds { result.size == indexes.size and gather returned result }
 
-  file = open_to_read(path)
-  unmoved = read_unless_job(path, file, () => {
-    array = find_array(path, file, stated)
-    gather(
-      array,
-      cells_at(array, indexes),
-      (cell, edit into) => store.read_file(file, array, cell * array.cell_size, edit into),
-    )
-  })
+  loop {
+    file = open_to_read(path)
+    unmoved = read_unless_job(path, file, () => {
+      array = find_array(path, file, stated)
+      gather(
+        array,
+        cells_at(array, indexes),
+        (cell, edit into) => store.read_file(file, array, cell * array.cell_size, edit into),
+      )
+    })
 
-  if unmoved is some(found) { return found }
+    if unmoved is some(found) { return found }
 
-  opened = store.open(file, read_journal(path, file) else fail Refusal.no_job)
+    existing = read_journal(path, file) else fail Refusal.no_job
+    moved = read_job(path, file, existing, opened => read_moved(path, opened, stated, indexes))
+    if moved is some(found) { return found }
+  }
+}
+
+fn read_moved(
+  path: Path,
+  opened: Store,
+  stated: read Array?,
+  indexes: [List<Size>],
+) -> List<List<u8>> {
   array = opened.journal.plan.request.array
   if stated is some(other) and other != array.as_stated() {
     if other.header_bytes() != array.header_bytes() { fail Refusal.other_header }

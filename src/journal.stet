@@ -12,6 +12,7 @@ import bytes { Bytes }
 import file_details
 import io
 import system { Disk }
+import tasks
 import unix { FileInfo }
 import xxh
 import ./digest { Digest }
@@ -53,6 +54,7 @@ pub type Journal {
   is_first_copy_suspect: Bool,  // whether the last run may have stopped while saving that copy
   pub readonly plan: Plan,
   pub readonly record: Record,
+  pub readonly may_move_on: Bool = false,  // whether a run can change the record while this is open
 }
 
 // Whether a write stays between these two offsets.
@@ -114,17 +116,29 @@ pub fn open_to_write(array: Path) -> Journal? {
 }
 
 // Returns none if there's no journal. Until the result is dropped, a job that's running can't
-// change the record, so it can't overwrite anything that the record points to.
+// change the record, so it can't overwrite anything that the record points to. But a run that's
+// stuck behind earlier readers isn't held up any further, and then the result `may_move_on`.
 pub fn open_to_read(array: Path) -> Journal? {
+  file = try open_if_there(array)
+  has_turn = give_way(file)
+  file.lock(shared: true)
+  found = load(file)
+  if not has_turn { found.file.unlock() }
+  Journal { ..found, may_move_on: not has_turn }
+}
+
+// Whether the job has changed this record. If not, it has overwritten nothing that this points to.
+pub fn has_moved_on(array: Path, record: Record) -> Bool {
+  file = open_if_there(array) else return true
+  file.lock(shared: true)
+  load(file).record != record
+}
+
+fn open_if_there(array: Path) -> io.File? {
   if not exists(array) { return none }
 
   // It may have been forgotten since.
-  file = file_details.open_regular_file(path_for(array)) catch io.Error { reason: :missing, .. } {
-    return none
-  }
-
-  file.lock(shared: true)
-  load(file)
+  file_details.open_regular_file(path_for(array)) catch io.Error { reason: :missing, .. } { none }
 }
 
 // The first journal in the array's folder, in byte order, of an unfinished job whose file had this
@@ -232,9 +246,9 @@ fn Journal.save_copy(self, index: Int, record: Record) {
 
   claim if succeeds { io.File.write_at returned _ }
 
-  @file.lock()
+  lock_record(@file)
   @file.write_at(record_at(@plan, index), seal(bytes.encode(record), @seed, block_bytes))
-  @file.unlock()
+  unlock_record(@file)
   @file.sync()
 }
 

@@ -19,6 +19,7 @@ claim never uses files except [
   io.open_to_write,
   io.File.lock,
   Disk.lock,
+  io.File.unlock,
   engine.begin,
   engine.remove_journal,
   Store.work,
@@ -52,8 +53,14 @@ claim before io.Folder.open_to_write(_, _, create) { not create }
 claim before engine.begin(path, file, _) { is_owned(path, file) }
 claim before engine.remove_journal(path, file) { is_owned(path, file) }
 claim before Store.work(store, path, _, _) { is_owned(path, store.file) }
-claim never uses io.File.unlock except [Journal.save_copy]
-claim never uses io.File.lock except [engine.own, Journal.save_copy, journal.open_to_read]
+claim never uses io.File.unlock except [Journal.save_copy, journal.open_to_read]
+
+claim never uses io.File.lock except [
+  engine.own,
+  Journal.save_copy,
+  journal.open_to_read,
+  journal.has_moved_on,
+]
 
 // A job only begins on a file of the right size, whose journal wasn't found under another name.
 claim before engine.begin(path, file, plan) {
@@ -199,7 +206,9 @@ fn perform(command: Command) -> Text {
     }
     :status(file) => report.status(engine.status(file.path()))
     :get(file, indexes, get) => {
-      report.cells(engine.read_cells(file.path(), get.array(), indexes.map(index => index.values)))
+      cells = engine.read_cells(file.path(), get.array(), indexes.map(index => index.values))
+      prove cells.size == indexes.size
+      report.cells(cells)
     }
     :forget(file) => {
       engine.forget(file.path())

@@ -473,7 +473,7 @@ test "whenever another program changes the file in a run, that's reported or doe
   with_tool(() => {
     is_resumed = each(false, true)
     intrusion = each(Intrusion.all)
-    operation = each(1..=200)
+    operation = each(1..=250)
     if is_resumed { expect run_command("run a {job} --batches 2").exit_code == 0 }
     (got, found) = sim.pause_at_file_operation(
       operation,
@@ -485,7 +485,7 @@ test "whenever another program changes the file in a run, that's reported or doe
       },
     )
 
-    if operation == 200 { expect found is none }  // So no operation was left out.
+    if operation == 250 { expect found is none }  // So no operation was left out.
     (some(cells), journal) = found else return
     if intrusion is :touch { expect got.exit_code == 0 }
     if got.exit_code == 4 {
@@ -939,7 +939,7 @@ test "a .npy file's cells read back at each step of its job" with scenarios {
   set_time_limit(120s)
   with_tool(() => {
     write_file("a", original_npy())
-    operation = each(1..=250)
+    operation = each(1..=320)
     (got, read) = sim.pause_at_file_operation(
       operation,
       1s,
@@ -949,7 +949,7 @@ test "a .npy file's cells read back at each step of its job" with scenarios {
         true
       },
     )
-    if operation == 250 { expect read is none }  // So no operation was left out.
+    if operation == 320 { expect read is none }  // So no operation was left out.
     expect got.exit_code == 0
   })
 }
@@ -960,7 +960,7 @@ test "whenever another program changes a .npy header in a run, that's reported o
   with_tool(() => {
     write_file("a", original_npy())
     at = each(2, 22)  // in the magic string, and in the kind of cell
-    operation = each(1..=250)
+    operation = each(1..=320)
     (got, found) = sim.pause_at_file_operation(
       operation,
       1s,
@@ -971,7 +971,7 @@ test "whenever another program changes a .npy header in a run, that's reported o
       },
     )
 
-    if operation == 250 { expect found is none }  // So no operation was left out.
+    if operation == 320 { expect found is none }  // So no operation was left out.
     (some(left), _) = found else return
     if got.exit_code == 4 {
       expect both_files() == found and got.stdout == ""
@@ -1281,7 +1281,7 @@ test "whenever a new job's name changes, its file is untouched or has its own jo
       with Fs, Disk, FileInfo, FileControl = edit disk { file_details.chmod("run1/a", 0o660) }
     })
 
-    operation = each(after_opening..=130)
+    operation = each(after_opening..=150)
     (got, found) = sim.pause_at_file_operation(
       operation,
       1s,
@@ -1292,7 +1292,7 @@ test "whenever a new job's name changes, its file is untouched or has its own jo
       },
     )
 
-    if operation == 130 { expect found is none }  // So no operation was left out.
+    if operation == 150 { expect found is none }  // So no operation was left out.
     (had_journal, others) = found else return
     expect files_of(renaming.other) == others
     for folder in ["run1", "run2", "old"] {
@@ -1340,7 +1340,7 @@ test "whenever a stopped job's name changes, a command on it leaves the other jo
     (other_cells, other_journal) = found else return
 
     // No system call removes a name only if it leads to a given file. README.md gives this limit.
-    is_too_late = renaming is :swap_files and command == "forget latest/a" and operation == 54
+    is_too_late = renaming is :swap_files and command == "forget latest/a" and operation == 60
     expect files_of(renaming.other) == (other_cells, if is_too_late { none } else { other_journal })
     expect run_command("run {renaming.own} {npy_job}").exit_code == 0
     expect read_file_bytes(renaming.own) == transposed_npy()
@@ -1366,7 +1366,7 @@ test "whenever another file takes a running job's name, commands on it leave tha
   set_time_limit(240s)
   with_tool(() => {
     command = each("forget a", "resume a --accept-changes", "run a {job} --batches 1")
-    operation = each(after_opening..=130)
+    operation = each(after_opening..=150)
     (got, found) = sim.pause_at_file_operation(
       operation,
       1m,
@@ -1384,7 +1384,7 @@ test "whenever another file takes a running job's name, commands on it leave tha
       },
     )
 
-    if operation == 130 { expect found is none }  // So no operation was left out.
+    if operation == 150 { expect found is none }  // So no operation was left out.
     if found is some((false, others)) {
       expect got == name_lost() and read_file_bytes("backup") == original()
       expect both_files() == others
