@@ -227,7 +227,6 @@ fn follow(
 
   proof if is_sound {
     one_move(pages, page)
-    farthest(pages, cursor.parked)
     next_tells(pages, cursor, page)
   }
 

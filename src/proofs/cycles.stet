@@ -198,9 +198,7 @@ proof fn next_tells(pages: Permutation, cursor: Cursor, page: Int) {
 
   one_move(pages, page)
   one_move(pages, next)
-  one_move(pages, cursor.parked)
   farthest(pages, cursor.parked)
-  compare(pages, page, cursor.parked)
   compare(pages, next, cursor.parked)
   places_are_distinct(pages, page, next)
 }
