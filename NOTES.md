@@ -1,6 +1,9 @@
 # Notes
 
 ## Open questions
+- **Do you run this on macOS, or on a network disk?** I took it to be Linux and a local disk. The
+  journal's new locks on single bytes only work beside its `flock` there. Dropping the `flock` would
+  mend that, but then this version's `get` wouldn't be safe beside an earlier version's run.
 - **Should `forget` refuse a marked file whose header was edited, if its size and cells are right?**
   You named only those two, so it takes `MOVING` off and leaves the edit, as it did before.
 
@@ -33,7 +36,8 @@
 12. Once `forget` has dropped a job that hadn't moved anything, every command treats my file as if
     that job had never been started. New results that I put in it stay as I wrote them.
 13. `forget` never makes half-moved cells loadable, unless I accepted them.
-14. No command replaces another job's journal, or removes a running job's.
+14. No command replaces another job's journal, or removes a running job's. README.md gives the two
+    exceptions: a rename in the instant before `forget` removes a journal, and an earlier version's run.
 15. However many programs read, each gets its cells' own bytes, and the job finishes.
 
 ## Other rules
@@ -70,7 +74,7 @@
   comes before the job, and isn't in its preview.
 - The journal has its own array's permissions, or is private if this user can't give it that group.
   It's made as FILE.transpose-draft, and the next `run` or `forget` removes one that a kill left. While
-  a run on the name's last file is still writing its draft, `run` is refused and `forget` leaves that.
+  a run whose file has lost the name is still writing one, `run` is refused and `forget` leaves it.
 - If a name changes before `resume` or `forget` has opened the journal, that's exit code 1 too. `get`,
   `status` and `plan FILE` are refused. If no file has the name, every command exits with 1.
 - `forget` drops a job that's finished or hasn't moved anything. It refuses any other job, and a

@@ -205,10 +205,10 @@ are read correctly, that the journal gives back what was saved in it, and that i
   finished once the magic string is synced too. What the new header says is only tested.
 - **Dropping a job.** `forget` refuses an unfinished job if its journal shows a batch done or begun.
   It writes only to the journal and the job's .npy header, and only if it takes the mark for the job's
-  own. Unless the file begins as .npy already, that takes the right size, and a read of the array that
-  matches the job's digest and any tally. Then the mark is off, and synced, before the journal goes.
-  That any other file with `MOVING` is refused, and that the header says what it did before the job,
-  is only tested.
+  own. Then the mark is off, and synced, before the journal goes. Unless the file begins as .npy
+  already, it's only written once its size, and a read of the array, have matched the job's size,
+  digest and any tally. That any other file with `MOVING` is refused, and that the header says what it
+  did before the job, is only tested.
 - **A refusal changes nothing.** A command that's refused, finds no plan or has a wrong argument has
   written, resized, created, renamed and removed nothing, and nor has `plan`, `status` or `get`. If
   there's no plan for the shape that it's given, `run` opens no file.

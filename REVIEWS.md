@@ -1,5 +1,7 @@
 # Reviews
 
+The four bugs below, and the first review's gaps 1 and 2, have since been fixed.
+
 ## 2027-01-07, at d473c19
 Two bugs, both seen in the built program.
 
