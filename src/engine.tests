@@ -1,3 +1,4 @@
+import clock { FakeRandom }
 import system { FakeDisk }
 import tasks
 import ./cost
@@ -1089,8 +1090,10 @@ test "forget makes a file loadable only with the cells that its job found or acc
     return expect_untouched(() => { expect forget_refusal()?.contains("file changed") == true })
   }
 
+  // A header that was being written afresh is written again.
+  is_restored = is_marking and accepted is not none and start is :marked
+  loadable = if is_restored { job.header() + cells } else { concat([npy.magic, file[6..]]) }
   expect is_forgotten()
-  loadable = concat([npy.magic, file[6..]])
   expect (is_same and Fs.files["a"] == loadable) or (start is :torn and Fs.files["a"] == file)
 }
 
@@ -1100,9 +1103,8 @@ data Reader { reading: Millis, resting: u8 }
 type Millis = Int where 1 <= it <= 3000
 type Readers = List<Reader> where it.size <= 5
 
-test "however readers overlap, a run only waits for the reads that are under way" (
-  readers: Readers,
-) {
+test "however readers overlap, a run only waits for the reads that are under way" (readers: Readers)
+    with Random = FakeRandom.new() {
   set_time_limit(120s)
   put_original(matrix.array)
   batches = cost.of(run("a", matrix, 0).plan).batches
