@@ -12,7 +12,6 @@ import bytes { Bytes }
 import file_details
 import io
 import system { Disk }
-import tasks
 import unix { FileInfo }
 import xxh
 import ./digest { Digest }

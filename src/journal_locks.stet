@@ -40,7 +40,7 @@ fn give_way(file: io.File) -> Bool {
   loop {
     match Disk.is_locked(file.handle, waiting_byte, 1) {
       :unlocked => return true
-      :locked => if Clock.monotonic() >= deadline or tasks.sleep(1ms) is not :woke { return false }
+      :locked => if Clock.monotonic() >= deadline or Timer.sleep(1ms) is not :woke { return false }
       :failed(reason) => fail file.error(reason)
     }
   }
