@@ -1,26 +1,22 @@
 # Notes
 
-## Open questions
-- **Do you run this on macOS, or on a network disk?** I took it to be Linux and a local disk. The
-  journal's new locks on single bytes only work beside its `flock` there. Dropping the `flock` would
-  mend that, but then this version's `get` wouldn't be safe beside an earlier version's run.
-- **Should `forget` refuse a marked file whose header was edited, if its size and cells are right?**
-  You named only those two, so it takes `MOVING` off and leaves the edit, as it did before.
-
 ## Rules that must always hold
-1. Whenever I read a cell, before, during or after the job, I get the bytes that it began with,
-   or those that I accepted.
+1. Whenever I read a cell, before, during or after the job, I get the bytes that it began with, or
+   those that I accepted. However many programs read, the job finishes.
 2. However the job is stopped, even while it writes a header or is being forgotten, I can resume it
-   until it's dropped, and the file ends up exactly in the order I asked for.
-3. The job never uses more memory or scratch space than I allowed, and my file never changes size.
+   until it's dropped, and the file ends up exactly in the order I asked for. No kill or power cut
+   makes my own file look changed.
+3. The job never uses more memory or scratch space than I allowed, or more reads, writes and syncs
+   than its preview said. My file never changes size.
 4. If no plan fits, or the job or a `forget` is refused for any other reason, my file, its header and
    every journal are untouched.
-5. The job costs no more reads, writes and syncs than its preview said.
-6. Running a command twice, or two at once, never reorders my file twice.
+5. Running a command twice, or two at once, never reorders my file twice.
+6. No command replaces another job's journal, or removes a running job's. README.md gives the two
+   exceptions: a rename in the instant before `forget` removes a journal, and an earlier version's run.
 7. A journal whose bookkeeping is damaged, or that's beside the wrong file, is reported and not
    acted on, unless I accept that file's cells. The exception is a batch, or a part of a .npy
    header, that was being written when the job stopped. It's written again over whatever is there,
-   since rule 9 matters more. And `forget` drops a job whatever its file holds by now, unless rule 13
+   since rule 2 matters more. And `forget` drops a job whatever its file holds by now, unless rule 9
    stops it.
 8. Unless I accept changes, `run` and `resume` say "finished" only when the file holds exactly my
    cells in the order I asked for. A cell that another program changes before the run's last read of
@@ -28,17 +24,13 @@
    the job. The same goes for a .npy header. The exception is a job with no tally, whose changes were
    accepted or that an earlier version began. It has only its digest, so two writes in one run that
    flip the same bits at the same place can hide each other.
-9. No kill or power cut makes my own file look changed.
-10. At any moment, even after a kill or a power cut, my .npy file is the original array, or the
-    reordered one, or can't be loaded. It begins with `MOVING` from before any cell moves until every
-    cell and the rest of the header are in place, and only then is its job finished.
-11. The bytes that `--header` passes over are never written or compared.
-12. Once `forget` has dropped a job that hadn't moved anything, every command treats my file as if
+9. At any moment, even after a kill or a power cut, my .npy file is the original array, or the
+   reordered one, or can't be loaded. It begins with `MOVING` from before any cell moves until every
+   cell and the rest of the header are in place, and only then is its job finished. Nor does `forget`
+   make half-moved cells loadable, unless I accepted them.
+10. The bytes that `--header` passes over are never written or compared.
+11. Once `forget` has dropped a job that hadn't moved anything, every command treats my file as if
     that job had never been started. New results that I put in it stay as I wrote them.
-13. `forget` never makes half-moved cells loadable, unless I accepted them.
-14. No command replaces another job's journal, or removes a running job's. README.md gives the two
-    exceptions: a rename in the instant before `forget` removes a journal, and an earlier version's run.
-15. However many programs read, each gets its cells' own bytes, and the job finishes.
 
 ## Other rules
 - "Any kill" includes a power cut, so every step is synced. That assumes a disk that honors a sync,
@@ -82,6 +74,7 @@
   counts as a move even if it only wrote to the journal.
 - A refusal for having moved something says that writing had begun whenever no batch is done. That
   includes a .npy job with no cell to move, once it has begun to write its header's `shape`.
+- `forget` takes `MOVING` off a file whose header alone was edited, and leaves the edit.
 - `forget` checks the cells before it mends a mark that a stop has torn, too. If they changed, it drops
   the job and leaves the file as it is. It never looks at a finished job's file, or at one that isn't
   .npy. Taking the mark off syncs the file.

@@ -2,6 +2,7 @@
 
 Reorders the axes of a huge array inside its own file, in the memory and scratch space that you
 allow. It resumes after a kill or a power cut, and can read any cell while the job is unfinished.
+It's for Linux and a local disk.
 
 Build it with `stet build -o transpose`.
 
