@@ -8,6 +8,10 @@ import ./permutation { Length }
 import ./plan { Tiling }
 import ./report
 import ./request { Array, Header, Limits }
+import ./tests/helpers/disk {
+  Side, expect_reordered, expect_untouched, journal_to_read, journal_to_write, put_original,
+  store_to_write,
+}
 
 with Fs, Disk, FileInfo, FileControl = FakeDisk.new()
 
@@ -17,23 +21,6 @@ const matrix = Request {
   array: five_by_seven,
   order: [1, 0],
   limits: Limits { memory: plan.base_memory(five_by_seven) + 60, scratch: 1 << 20 },
-}
-
-fn put_original(array: Array) {
-  io.save("a", model.cell_bytes(model.numbers(array.cells()), array.cell_size))
-}
-
-fn expect_reordered(request: Request) {
-  array = request.array
-  expect Fs.files["a"]
-    == model.cell_bytes(model.reordered(array.shape, request.order), array.cell_size)
-}
-
-fn expect_untouched(action: fn()) {
-  before = copy Fs.files
-  writes = Disk.write_at.calls.size
-  action()
-  expect Fs.files == before and Disk.write_at.calls.size == writes
 }
 
 fn bytes_read() -> Int {
@@ -323,7 +310,6 @@ test "a draft that a kill left is removed, even if it can't be opened" {
   expect not io.exists("a.transpose-draft")
 }
 
-type Side = Int where 1 <= it <= 3
 type Percent = Int where 0 <= it <= 100
 
 type Heading = bare | other(size: SmallLength) | npy(is_fortran: Bool)
@@ -482,7 +468,7 @@ test "whatever is done to the journal's cells during a run, it stops or it ends 
   job.start(stop)
   chosen = job.plan()
   is_finished = {
-    var opened = store.open(own("a"), journal.open_to_write("a") else panic("it began"))
+    var opened = store_to_write()
     opened.check_cells()
     opened.work("a", false, batches else 0)
     if opened.journal.is_finished() { return }
@@ -513,7 +499,7 @@ test "a header that's edited between any batches stays as it was left" (
   headed.start(stop)
   var edits = 0
   {
-    var opened = store.open(own("a"), journal.open_to_write("a") else panic("it began"))
+    var opened = store_to_write()
     while not opened.journal.is_finished() {
       edits += 1
       Fs.files["a"][..header_size].fill(u8.wrap(edits))
@@ -541,7 +527,7 @@ test "however often a run's file is written to, that's reported or it ends with 
 ) {
   job.start(stop)
   {
-    var opened = store.open(own("a"), journal.open_to_write("a") else panic("it began"))
+    var opened = store_to_write()
     for flip in flips {
       opened.work("a", false, flip.batches - 1)
       if opened.journal.is_finished() { break }
@@ -569,7 +555,7 @@ test "accepted cells stay as they were found, and need no accepting again" (
   change: Change,
 ) {
   job.start(stop)
-  if (journal.open_to_read("a") else panic("it began")).is_finished() { return }
+  if journal_to_read().is_finished() { return }
   job.make(change)
   found = copy Fs.files["a"]
   _ = resume("a", 0, accepts_changes: true)
@@ -598,7 +584,7 @@ test "the same write, made twice in one run, isn't called finished" {
   io.save("a", List.filled(35, u8(0)))
   _ = run_plan("a", padded_job.plan(), 0)
   {
-    var opened = store.open(own("a"), journal.open_to_write("a") else panic("it began"))
+    var opened = store_to_write()
     Fs.files["a"][20] = 1
     while Fs.files["a"][20] == 1 { opened.work("a", false, 1) }
     Fs.files["a"][20] = 1
@@ -681,20 +667,21 @@ fn Job.run_unstated(self) -> Bool {
   true
 }
 
-const max_changes = 50
+// No small .npy job makes more writes and syncs than this.
+const max_npy_changes = 50
 
 test "a power cut or a failure at any change of a .npy job, and then another cut, does no harm" {
   set_time_limit(120s)
   job = small_npy_job()
   io.save("a", job.original())
   Fs.garbles_torn_writes = true
-  stop_at = each(0..=max_changes)
+  stop_at = each(0..=max_npy_changes)
   seed = 5 * stop_at + each(0..5)
   is_cut = each(false, true)
 
   if is_cut { Disk.power_loss_after = stop_at } else { Fs.failing_changes = [stop_at] }
   is_finished = job.run_unstated()
-  if stop_at == max_changes { expect is_finished }  // So no change was left out.
+  if stop_at == max_npy_changes { expect is_finished }  // So no change was left out.
   Fs.failing_changes = []
   if is_cut { Disk.restart(seed) }
   job.expect_whole_or_unloadable()
@@ -715,7 +702,7 @@ test "a power cut or a failure at any change of a .npy job, and then another cut
 // Stops a job with a failure, as soon as its record names this stage.
 fn Job.stop_at(self, stage: Stage) {
   io.save("a", @original())
-  for changes in 0..max_changes {
+  for changes in 0..max_npy_changes {
     Fs.failing_changes = [changes]
     _ = @run_unstated()
     Fs.failing_changes = []
@@ -732,13 +719,13 @@ test "a power cut while a header is written afresh doesn't make the file look ch
   job = small_npy_job()
   job.stop_at(each(:marking, :marked, :rewriting, :unmarking))
   Fs.garbles_torn_writes = true
-  cut_at = each(0..=max_changes)
+  cut_at = each(0..=max_npy_changes)
   Disk.power_loss_after = cut_at
   is_finished = (resume("a", none, accepts_changes: true).record.stage is none) catch io.Error(_) {
     false
   }
 
-  if cut_at == max_changes { expect is_finished }  // So no change was left out.
+  if cut_at == max_npy_changes { expect is_finished }  // So no change was left out.
   Disk.restart(cut_at)
   job.expect_whole_or_unloadable()
   job.expect_every_cell()
@@ -777,16 +764,14 @@ test "a .npy file whose cells or header change during a run keeps its mark until
   job.start(:pause(0))
   at = each(20, 128)
   {
-    var opened = store.open(own("a"), journal.open_to_write("a") else panic("it began"))
+    var opened = store_to_write()
     Fs.files["a"][at] ^= 1
     expect opened.work("a", false, none) fails ChangedDuringRun {}
   }
 
   expect Fs.files["a"].starts_with("MOVING")
-  expect report.status(Status {
-    plan: job.plan(),
-    record: (journal.open_to_read("a") else panic("it began")).record,
-  }).ends_with("state    unfinished, with only the header left\n")
+  expect report.status(Status { plan: job.plan(), record: journal_to_read().record })
+    .ends_with("state    unfinished, with only the header left\n")
 
   expect_untouched(() => { expect resume("a", none) fails Refusal.wrong_file })
   _ = resume("a", none, accepts_changes: true)
@@ -837,7 +822,7 @@ test "after any stop, a job is only forgotten if that leaves the original file o
   stop: Stop,
 ) {
   job.start(stop)
-  is_finished = (journal.open_to_read("a") else panic("it began")).is_finished()
+  is_finished = journal_to_read().is_finished()
   if is_forgotten() {
     expect Fs.files["a"] == if is_finished { job.reordered() } else { job.original() }
   } else {
@@ -866,7 +851,7 @@ fn Job.stop_unmoved(self, stage: Stage) {
   @stop_at(if stage is :marking { :marking } else { :marked })
   if stage is :restoring | :restored { _ = resume("a", 0, accepts_changes: true) }
   if stage is :restoring {
-    var opened = journal.open_to_write("a") else panic("it began")
+    var opened = journal_to_write()
     opened.commit(Record { ..opened.record, stage })
     io.open_to_write("a").write_at(20, "torn")
     io.sync("a")
@@ -886,7 +871,7 @@ test "a power cut or a failure at any change of a .npy job leaves it droppable, 
   job = small_npy_job()
   io.save("a", job.original())
   Fs.garbles_torn_writes = true
-  stop_at = each(0..=max_changes)
+  stop_at = each(0..=max_npy_changes)
   is_cut = each(false, true)
 
   if is_cut { Disk.power_loss_after = stop_at } else { Fs.failing_changes = [stop_at] }
@@ -906,6 +891,7 @@ test "a power cut or a failure at any change of a .npy job leaves it droppable, 
   expect Fs.files["a"] == job.reordered()
 }
 
+// No `forget` makes more writes and syncs than this.
 const max_forget_changes = 18
 
 test "after a power cut or a failure at any change of a forget, the job can be dropped or finished" {
@@ -1067,7 +1053,7 @@ test "forget makes a file loadable only with the cells that its job found or acc
   }
 
   if is_marking {
-    var opened = journal.open_to_write("a") else panic("it began")
+    var opened = journal_to_write()
     opened.commit(Record { ..opened.record, stage: opened.record.stage.map(marking.before_mark) })
   }
 
@@ -1120,7 +1106,7 @@ test "however readers overlap, a run only waits for the reads that are under way
     }
 
     while Clock.monotonic() <= deadline {
-      opened = journal.open_to_read("a") else panic("it began")
+      opened = journal_to_read()
       if opened.is_finished() { return }
       _ = tasks.sleep(Duration.from_ms(reader.reading))
       _ = take opened
@@ -1154,14 +1140,14 @@ test "get and status answer while a run waits for a read that has stalled" {
 test "a read that doesn't hold up the run is made again if that gets ahead of it" {
   put_original(matrix.array)
   _ = run("a", matrix, 0)
-  var owned = journal.open_to_write("a") else panic("it began")
+  var owned = journal_to_write()
   stalled = journal.open_to_read("a")
   expect tasks.limit_waits(1s, () => owned.commit(owned.record)) fails io.Error {
     reason: :busy,
     ..,
   }
 
-  existing = journal.open_to_read("a") else panic("it began")
+  existing = journal_to_read()
   expect existing.may_move_on
   _ = take owned
   _ = take stalled

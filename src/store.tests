@@ -6,6 +6,10 @@ import ./model { Sample, SmallLength }
 import ./permutation { Length }
 import ./plan { Plan, Progress, Tiling }
 import ./request { Limits, Request }
+import ./tests/helpers/disk {
+  Side, expect_reordered, journal_to_read, journal_to_write, original, put_original, store_to_read,
+  store_to_write,
+}
 
 with Fs, Disk, FileInfo, FileControl = FakeDisk.new()
 
@@ -27,12 +31,8 @@ fn five_passes() -> Plan {
   Plan.of(request, Tiling { tile: [3, 2], sorts_first: false }) else panic("a tile fits")
 }
 
-fn original(array: Array) -> List<u8> {
-  model.cell_bytes(model.numbers(array.cells()), array.cell_size)
-}
-
 fn begin(plan: Plan) {
-  io.save("a", original(plan.request.array))
+  put_original(plan.request.array)
   file = io.open("a")
   found = checksums_of(file, plan, is_in_order: false)
   _ = journal.create(
@@ -46,8 +46,7 @@ fn begin(plan: Plan) {
 }
 
 fn resume(max_batches: Size? = none) -> Bool {
-  var store =
-    open(io.open_to_write("a", create: false), journal.open_to_write("a") else panic("it began"))
+  var store = store_to_write()
   store.check_cells()
   store.journal.settle("a")
   store.advance(max_batches)
@@ -55,7 +54,7 @@ fn resume(max_batches: Size? = none) -> Bool {
 }
 
 fn every_cell(array: Array) -> List<u8> {
-  store = open(io.open("a"), journal.open_to_read("a") else panic("it began"))
+  store = store_to_read()
   var seen = List.filled(array.bytes(), u8(0))
   for cell, place in store.locate(List.filled_by(array.cells(), at => Size(at))) {
     store.read_cell(place, edit seen[cell * array.cell_size..][..array.cell_size])
@@ -66,14 +65,11 @@ fn every_cell(array: Array) -> List<u8> {
 
 fn expect_every_cell(array: Array) { expect every_cell(array) == original(array) }
 
-fn expect_reordered(request: Request) {
-  array = request.array
-  expect Fs.files["a"]
-    == model.cell_bytes(model.reordered(array.shape, request.order), array.cell_size)
+// A finished job has also given back its scratch space.
+fn expect_finished(request: Request) {
+  expect_reordered(request)
   expect Fs.files["a.transpose"].size == 3 * 4096
 }
-
-type Side = Int where 1 <= it <= 3
 
 test "under any tiling, every cell reads back between runs, and ends up in its place" (
   sample: Sample,
@@ -97,29 +93,30 @@ test "under any tiling, every cell reads back between runs, and ends up in its p
   }
 
   expect_every_cell(array)
-  expect_reordered(request)
+  expect_finished(request)
 }
 
-const max_changes = 320
+// The job of `five_passes` makes no more writes and syncs than this.
+const max_five_pass_changes = 320
 
 test "a power cut at any change loses no cell, and nor does another while resuming" {
   set_time_limit(120s)
   chosen = five_passes()
   begin(chosen)
   Fs.garbles_torn_writes = true
-  cut_at = each(0..=max_changes)
+  cut_at = each(0..=max_five_pass_changes)
   seed = 3 * cut_at + each(0..3)
 
   for attempt, changes in [cut_at, seed % 17] {
     Disk.power_loss_after = changes
     is_finished = resume() catch io.Error(_) { false }
-    if changes == max_changes { expect is_finished }  // So no change was left out.
+    if changes == max_five_pass_changes { expect is_finished }  // So no change was left out.
     Disk.restart(seed + attempt)
     expect_every_cell(chosen.request.array)
   }
 
   expect resume()
-  expect_reordered(chosen.request)
+  expect_finished(chosen.request)
 }
 
 // The writes that a failed sync lost still read back, until the power goes.
@@ -128,7 +125,7 @@ test "a failed write or sync, and then a power cut while resuming, loses no cell
   chosen = five_passes()
   begin(chosen)
   Fs.garbles_torn_writes = true
-  fail_at = each(0..=max_changes)
+  fail_at = each(0..=max_five_pass_changes)
   seed = 3 * fail_at + each(0..3)
 
   Fs.failing_changes = [fail_at]
@@ -141,7 +138,7 @@ test "a failed write or sync, and then a power cut while resuming, loses no cell
   Disk.restart(seed)
   expect_every_cell(chosen.request.array)
   expect resume()
-  expect_reordered(chosen.request)
+  expect_finished(chosen.request)
 }
 
 test "a journal is refused beside a file that was put back, or that has another size" {
@@ -157,11 +154,7 @@ test "a journal is refused beside a file that was put back, or that has another 
 
 // The bytes of every cell, or none if the check refuses them.
 fn checked_cells(array: Array) -> List<u8>? {
-  {
-    open(io.open("a"), journal.open_to_read("a") else panic("it began")).check_cells()
-  } catch Refusal.wrong_file {
-    return none
-  }
+  { store_to_read().check_cells() } catch Refusal.wrong_file { return none }
 
   every_cell(array)
 }
@@ -174,7 +167,7 @@ test "at every stage, a change to any one cell is refused, unless the job no lon
   Fs.garbles_torn_writes = true
 
   // A batch takes at least 12 changes, and is pending for at least 6 of them.
-  cut_at = 5 * each(0..=max_changes / 5)
+  cut_at = 5 * each(0..=max_five_pass_changes / 5)
   Disk.power_loss_after = cut_at
   _ = resume() catch io.Error(_) { false }
   Disk.restart(cut_at)
@@ -197,8 +190,7 @@ test "a cell that's changed while a run is going is refused by the next" {
   chosen = five_passes()
   begin(chosen)
   {
-    var store =
-      open(io.open_to_write("a", create: false), journal.open_to_write("a") else panic("it began"))
+    var store = store_to_write()
     store.advance(each(0, 5, 10, 100))
     place = store.locate([1])[0]
     Fs.files["a"][place * chosen.request.array.cell_size] ^= 1
@@ -213,8 +205,7 @@ test "a cell that's changed in the spill while a run is going keeps the job from
   array = chosen.request.array
   begin(chosen)
   {
-    var store =
-      open(io.open_to_write("a", create: false), journal.open_to_write("a") else panic("it began"))
+    var store = store_to_write()
     while store.journal.record.progress.pass == 0 { store.advance(1) }
     place = store.locate([array.cells() - 1])[0]
     Fs.files["a.transpose"][chosen.head_bytes() + (place - array.cells()) * array.cell_size] ^= 1
@@ -228,8 +219,7 @@ test "a cell that's changed in the spill while a run is going keeps the job from
 test "a journal that's cut short while a run is going is an error, and not a refusal" {
   chosen = five_passes()
   begin(chosen)
-  var store =
-    open(io.open_to_write("a", create: false), journal.open_to_write("a") else panic("it began"))
+  var store = store_to_write()
   store.advance(3)
   Fs.files["a.transpose"].truncate(chosen.head_bytes())
   expect store.advance(none) fails io.Error { reason: :changed, .. }
@@ -266,7 +256,7 @@ fn sealed(contents: [u8], seed: u64, room: Size) -> List<u8> {
 // Rewrites the description and both records as an earlier version wrote them. The first had no
 // digest, the second had no tally, and the third knew of no header.
 fn write_version(version: Int) {
-  found = journal.open_to_read("a") else panic("it began")
+  found = journal_to_read()
   Request { array, order, limits } = found.plan.request
   early = EarlyArray { shape: array.shape, cell_size: array.cell_size }
   description = bytes.encode(EarlyDescription {
@@ -301,18 +291,18 @@ test "the file and the journal are the same at each stage as in earlier versions
   }
 
   expect stages.digest() == expected
-  expect_reordered(chosen.request)
+  expect_finished(chosen.request)
 }
 
 test "a job that the first version began goes on from any stop, and is checked by samples" {
   chosen = five_passes()
   begin(chosen)
-  Disk.power_loss_after = 20 * each(0..=max_changes / 20)
+  Disk.power_loss_after = 20 * each(0..=max_five_pass_changes / 20)
   _ = resume() catch io.Error(_) { false }
   Disk.restart(1)
   write_version(1)
   expect resume() and resume()
-  expect_reordered(chosen.request)
+  expect_finished(chosen.request)
 
   Fs.files["a"] = original(chosen.request.array)
   expect resume() fails Refusal.wrong_file
@@ -326,10 +316,7 @@ test "changes can be accepted in a job that the first version began" {
   Fs.files["a"].fill(9)
   expect resume() fails Refusal.wrong_file
 
-  open_changed(
-    io.open_to_write("a", create: false),
-    journal.open_to_write("a") else panic("it began"),
-  ).accept_changes()
+  open_changed(io.open_to_write("a", create: false), journal_to_write()).accept_changes()
   expect resume()
   expect every_cell(array) == List.filled(array.bytes(), u8(9))
 }
@@ -339,8 +326,7 @@ test "a run that finishes an earlier version's job checks the result by its dige
   is_changed = each(false, true)
   begin(five_passes())
   write_version(version)
-  var store =
-    open(io.open_to_write("a", create: false), journal.open_to_write("a") else panic("it began"))
+  var store = store_to_write()
   store.work("a", false, 3)
   if is_changed { Fs.files["a"].fill(9) }
   if is_changed and version > 1 {

@@ -1,0 +1,44 @@
+// Helpers for tests that call the engine or the store on a fake disk, where the array is `a`.
+import io
+import system { FakeDisk }
+import /src/journal { Journal }
+import /src/model
+import /src/request { Array, Request }
+import /src/store { Store }
+
+with Fs, Disk, FileInfo, FileControl = FakeDisk.new()
+
+// The side of a small tile.
+pub type Side = Int where 1 <= it <= 3
+
+pub fn original(array: Array) -> List<u8> {
+  model.cell_bytes(model.numbers(array.cells()), array.cell_size)
+}
+
+pub fn put_original(array: Array) { io.save("a", original(array)) }
+
+pub fn expect_reordered(request: Request) {
+  array = request.array
+  expect Fs.files["a"]
+    == model.cell_bytes(model.reordered(array.shape, request.order), array.cell_size)
+}
+
+pub fn expect_untouched(action: fn()) {
+  before = copy Fs.files
+  writes = Disk.write_at.calls.size
+  action()
+  expect Fs.files == before and Disk.write_at.calls.size == writes
+}
+
+pub fn journal_to_read() -> Journal { journal.open_to_read("a") else panic("it began") }
+
+pub fn journal_to_write() -> Journal { journal.open_to_write("a") else panic("it began") }
+
+pub fn store_to_read() -> Store { store.open(io.open("a"), journal_to_read()) }
+
+// It holds the file's lock, as a run does.
+pub fn store_to_write() -> Store {
+  file = io.open_to_write("a", create: false)
+  file.lock(0s)
+  store.open(file, journal_to_write())
+}
