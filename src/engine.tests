@@ -9,8 +9,8 @@ import ./plan { Tiling }
 import ./report
 import ./request { Array, Header, Limits }
 import ./tests/helpers/disk {
-  Side, expect_reordered, expect_untouched, journal_to_read, journal_to_write, put_original,
-  store_to_write,
+  Side, committing, fail_resume_at, first_cell_write, saving_copy, settling, expect_reordered,
+  expect_untouched, journal_to_read, journal_to_write, put_original, store_to_write,
 }
 
 with Fs, Disk, FileInfo, FileControl = FakeDisk.new()
@@ -617,8 +617,8 @@ test "changes that nobody synced outlast a power cut once they're accepted" {
 
 test "accepting changes doesn't excuse a damaged batch" {
   padded_job.start(:pause(0))
-  Fs.failing_changes = [8]
-  expect resume("a", none) fails io.Error { .. }
+  last_sync_of_pending_record = first_cell_write - 1
+  fail_resume_at(last_sync_of_pending_record)
   expect status("a").record.pending is not none
   chosen = padded_job.plan()
   Fs.files["a.transpose"][chosen.head_bytes() + chosen.spill_bytes] ^= 1
@@ -834,8 +834,8 @@ test "after any stop, a job is only forgotten if that leaves the original file o
 test "a job that stopped in its first batch isn't dropped, though it has none done" {
   job = Job { ..padded_job, sides: [1, 1, 1, 1] }
   job.start(:pause(0))
-  Fs.failing_changes = [12]
-  expect resume("a", none) fails io.Error { .. }
+  fourth_cell_write = first_cell_write + 3  // Each cell is a page, with a write of its own.
+  fail_resume_at(fourth_cell_write)
   expect status("a").record.progress.batches == 0 and Fs.files["a"] != job.original()
   expect not is_forgotten()
 }
@@ -971,8 +971,11 @@ test "what's written behind a job's mark stays when it's dropped, but cells have
 test "a job with no cell to move isn't dropped once it may have written the new shape" {
   job = Job { ..padded_job, sample: Sample { axes: [(2, 1), (3, 0)] }, heading: :npy(true) }
   job.stop_at(:unmarking)
-  Fs.failing_changes = [9]
-  expect resume("a", none, accepts_changes: true) fails io.Error { .. }
+
+  // That stop left one copy of the record to be saved again. Accepting then syncs the file, and
+  // commits a record.
+  last_sync_of_accepted_record = settling + saving_copy + 1 + committing - 1
+  fail_resume_at(last_sync_of_accepted_record, accepts_changes: true)
   expect status("a").record.stage == :restoring and Fs.files["a"][6..] == job.reordered()[6..]
   expect not is_forgotten()
 }
@@ -986,8 +989,7 @@ fn forget_refusal() -> Text? {
 test "a job that stopped in its only batch isn't dropped, and its refusal warns about new results" {
   job = Job { ..padded_job, sample: Sample { axes: [(2, 1), (3, 0)] }, sides: [2, 3, 1, 1] }
   job.start(:pause(0))
-  Fs.failing_changes = [9]
-  expect resume("a", none) fails io.Error { .. }
+  fail_resume_at(first_cell_write)
   expect report.status(status("a")).ends_with("batches  0 done, of at most 1\n")
 
   io.save("a", "uvwxyz")

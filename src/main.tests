@@ -1317,6 +1317,10 @@ test "whenever a new job's name changes, its file is untouched or has its own jo
   })
 }
 
+// The file operation by which `forget` removes a marked file's journal. It comes straight after the
+// last check of what has that name, so a change that's made just before it can't be seen.
+const journal_removal = 60
+
 test "whenever a stopped job's name changes, a command on it leaves the other job alone"
     with scenarios {
   set_time_limit(240s)
@@ -1340,7 +1344,8 @@ test "whenever a stopped job's name changes, a command on it leaves the other jo
     (other_cells, other_journal) = found else return
 
     // No system call removes a name only if it leads to a given file. README.md gives this limit.
-    is_too_late = renaming is :swap_files and command == "forget latest/a" and operation == 60
+    is_too_late =
+      renaming is :swap_files and command == "forget latest/a" and operation == journal_removal
     expect files_of(renaming.other) == (other_cells, if is_too_late { none } else { other_journal })
     expect run_command("run {renaming.own} {npy_job}").exit_code == 0
     expect read_file_bytes(renaming.own) == transposed_npy()

@@ -1,6 +1,7 @@
 // Helpers for tests that call the engine or the store on a fake disk, where the array is `a`.
 import io
 import system { FakeDisk }
+import /src/engine
 import /src/journal { Journal }
 import /src/model
 import /src/request { Array, Request }
@@ -41,4 +42,19 @@ pub fn store_to_write() -> Store {
   file = io.open_to_write("a", create: false)
   file.lock(0s)
   store.open(file, journal_to_write())
+}
+
+// The disk counts each write and each sync as a change. These are the changes in a resume's steps.
+pub const settling = 3     // the folder is synced, and a copy of the record is written and synced
+const saving_batch = 2     // the batch is written to the journal and synced
+pub const saving_copy = 2  // one copy of the record is written and synced
+pub const committing = 2 * saving_copy
+
+// A resume's first write of a cell to its place comes once the record names the batch as pending.
+pub const first_cell_write = settling + saving_batch + committing
+
+// Resumes the job with a disk that lets this many changes through, and fails the next.
+pub fn fail_resume_at(change: Int, accepts_changes: Bool = false) {
+  Fs.failing_changes = [change]
+  expect engine.resume("a", none, accepts_changes) fails io.Error { .. }
 }
