@@ -15,14 +15,11 @@ import sys
 import time
 
 import npy
+from arguments import commas
 
 PROGRAM = os.environ["PROGRAM"]
 MIB = 1 << 20
 rng = random.Random(1)
-
-
-def commas(numbers):
-    return ",".join(map(str, numbers))
 
 
 def strides(shape):

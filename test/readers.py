@@ -7,12 +7,10 @@ import random
 import subprocess
 import time
 
+from arguments import commas
+
 PROGRAM = os.environ["PROGRAM"]
 rng = random.Random(1)
-
-
-def commas(numbers):
-    return ",".join(map(str, numbers))
 
 
 class Job:
