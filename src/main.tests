@@ -1,36 +1,26 @@
 // These tests run the real main on a simulated machine.
 import codec
-import file_details
 import sim
 import splitmix
+import system
 import tasks
 import server/scenarios {
   CommandResult, check_concurrent, main_host, power_loss, read_file_bytes, run_command, write_file,
 }
 import ./model
+import ./tests/helpers/tool {
+  Intrusion, both_files, changed, expect_every_cell, expect_refused, files_of, job, marked,
+  name_lost, no_job, not_npy, npy_job, original, original_npy, plume_heading, plume_job,
+  plume_moving, refused, rename, small_heading, small_job, small_npy, stranded, transposed,
+  transposed_npy, unfinished,
+}
 
-// A 5 by 7 matrix of 3-byte cells, with room for 16 of them in a batch.
-const job = "--shape 5,7 --cell 3 --order 1,0 --scratch 12336"
-
-fn original() -> List<u8> { model.cell_bytes(model.numbers(35), 3) }
-
-fn transposed() -> List<u8> { model.cell_bytes(model.reordered([5, 7], [1, 0]), 3) }
-
-fn with_tool(scene: fn()) {
+// Runs the real main on a simulated machine, where the file `a` holds a small matrix.
+pub fn with_tool(scene: fn()) {
   scenarios.run(main, autostart: false, () => {
     write_file("a", original())
     scene()
   })
-}
-
-fn expect_every_cell(options: Str = "--shape 5,7 --cell 3") {
-  indexes = model.indexes([5, 7]).map(index => "{index[0]},{index[1]}").join(" ")
-  stdout = original().chunks(3).map(cell => "{codec.hex(cell)}\n").join("")
-  expect run_command("get a {options} {indexes}") == CommandResult { stdout }
-}
-
-fn refused(exit_code: Int, message: Str) -> CommandResult {
-  CommandResult { exit_code, stderr: "transpose: {message}\n" }
 }
 
 test "a preview lists the passes and the cost" with scenarios {
@@ -280,14 +270,6 @@ test "a read gives the cells of one moment, whichever commands overtake it" with
   })
 }
 
-fn unfinished() -> CommandResult {
-  refused(
-    4,
-    "the job is unfinished, and the cells can't be put in order without its journal: resume it, "
-      + "or delete the journal if the file holds new results, which resuming could overwrite",
-  )
-}
-
 test "a job that has moved a cell is only forgotten once it's finished, and can then be undone"
     with scenarios {
   with_tool(() => {
@@ -317,30 +299,9 @@ test "new results in an old file aren't mistaken for a finished job" with scenar
 }
 
 const plume = ".........12.....3......."
-const plume_job = "--shape 4,6 --cell 1 --order 1,0"
-const plume_heading = "array    4 x 6 cells of 1 B, 24 B in all\nbecomes  6 x 4\n"
 
 fn plume_finished() -> CommandResult {
   CommandResult { stdout: "{plume_heading}state    finished\n" }
-}
-
-fn changed() -> CommandResult {
-  refused(4, "the file isn't as its journal left it, so it was changed or replaced")
-}
-
-fn expect_refused(command: Str, refusal: CommandResult) {
-  before = both_files()
-  expect run_command(command) == refusal
-  expect both_files() == before
-}
-
-fn plume_moving(batches: Int) -> CommandResult {
-  CommandResult {
-    stdout: plume_heading
-      + "state    unfinished, in pass 1 of 1\n"
-      + "pass 1   move 24 pages of 1 B around cycles\n"
-      + "batches  {batches} done, of at most 8\n",
-  }
 }
 
 test "cells that share a cycle are read in any order, and any number of times" with scenarios {
@@ -445,28 +406,6 @@ test "a write that another program makes during a run isn't called finished" wit
   })
 }
 
-type Intrusion = touch | flip_first | flip_middle | grow | cut | replace | replace_and_keep
-
-fn Intrusion.make(self) {
-  var bytes = read_file_bytes("a") else panic("it's there")
-  match self {
-    :touch => {}
-    :flip_first => bytes[3] ^= 1
-    :flip_middle => bytes[50] ^= 1
-    :grow => bytes.push(0)
-    :cut => bytes.truncate(50)
-    :replace | :replace_and_keep => {
-      write_file("new", bytes.reversed())
-      if self is :replace_and_keep { rename("a", "backup") }
-      return rename("new", "a")
-    }
-  }
-
-  write_file("a", bytes)
-}
-
-fn both_files() -> (List<u8>?, List<u8>?) { files_of("a") }
-
 test "whenever another program changes the file in a run, that's reported or does no harm"
     with scenarios {
   set_time_limit(240s)
@@ -511,20 +450,6 @@ test "whenever another program changes the file in a run, that's reported or doe
       }
     }
   })
-}
-
-fn rename(from: Path, to: Path) {
-  main_host().edit_disk(disk => {
-    with Fs = edit disk { expect Fs.rename(:path(from), :path(to)) is :done }
-  })
-}
-
-fn stranded(journal: Str) -> CommandResult {
-  refused(
-    4,
-    "{journal} is the journal of an unfinished job whose file is missing, and may be this one: "
-      + "rename the journal to match its file, or delete it if that file is gone for good",
-  )
 }
 
 test "a file that's renamed without its journal is refused until that's renamed too"
@@ -582,9 +507,6 @@ test "two commands at once act as if one ran after the other" (
     "another run is working",
   ]))
 }
-
-const small_job = "--shape 2,3 --cell 1 --order 1,0"
-const small_heading = "array    2 x 3 cells of 1 B, 6 B in all\nbecomes  3 x 2\n"
 
 test "a header is passed over, and can be edited while its job is unfinished" with scenarios {
   with_tool(() => {
@@ -661,14 +583,6 @@ test "a renamed file with a header is known by its whole size" with scenarios {
   })
 }
 
-fn not_npy() -> CommandResult {
-  refused(4, "it isn't a .npy file, so give its --shape and --cell")
-}
-
-fn small_npy(is_fortran: Bool, shape: [Int], cells: Str) -> List<u8> {
-  concat([model.npy_header(model.npy_text("|u1", is_fortran, shape)), cells])
-}
-
 test "a .npy file's cells are named by its header's shape, whichever way they're stored"
     with scenarios {
   with_tool(() => {
@@ -711,8 +625,6 @@ test "a marked file with no job is refused whenever its header would be read" wi
     expect read_file_bytes("a") == "MaObVcIdNeGf".bytes
   })
 }
-
-fn no_job() -> CommandResult { refused(4, "no job has been started on the file") }
 
 test "a file with no job and no mark isn't said to have lost its journal" with scenarios {
   with_tool(() => {
@@ -808,19 +720,6 @@ test "a .npy file gets its new shape, and has its last axis varying fastest" wit
     )
   })
 }
-
-// The same matrix as `job` has, and the same room.
-const npy_job = "--order 1,0 --scratch 12336"
-
-fn original_npy() -> List<u8> {
-  model.npy_header(model.npy_text("|S3", false, [5, 7])) + original()
-}
-
-fn transposed_npy() -> List<u8> {
-  model.npy_header(model.npy_text("|S3", false, [7, 5])) + transposed()
-}
-
-fn marked(file: [u8]) -> List<u8> { concat(["MOVING", file[6..]]) }
 
 test "an unfinished .npy job's file is marked, wherever it's moved" with scenarios {
   with_tool(() => {
@@ -1196,10 +1095,6 @@ test "a run stops if its folder's link is repointed during its first read" with 
   })
 }
 
-fn name_lost() -> CommandResult {
-  refused(1, "the name no longer leads to the file that was opened, so no cell was changed")
-}
-
 test "a file that's renamed during its first read leaves no journal under its old name"
     with scenarios {
   with_tool(() => {
@@ -1262,10 +1157,6 @@ fn put_two_folders(own: [u8], options: Str, other_has_job: Bool) {
   if other_has_job {
     expect run_command("run run2/a {options} --batches 0").exit_code == 0
   }
-}
-
-fn files_of(name: Str) -> (List<u8>?, List<u8>?) {
-  (read_file_bytes(name), read_file_bytes("{name}.transpose"))
 }
 
 // The first file operation by which a command has opened its file.
