@@ -4,23 +4,30 @@ import tasks
 import ./cost
 import ./marking { Stage }
 import ./model { Sample, SmallLength }
-import ./permutation { Length }
-import ./plan { Tiling }
 import ./report
-import ./request { Array, Header, Limits }
+import ./request { Header }
 import ./tests/helpers/disk {
-  Side, committing, fail_resume_at, first_cell_write, saving_copy, settling, expect_reordered,
-  expect_untouched, journal_to_read, journal_to_write, put_original, store_to_write,
+  Side, committing, expect_reordered, expect_untouched, fail_resume_at, first_cell_write,
+  five_by_seven, is_forgotten, journal_to_read, journal_to_write, matrix, put_original, saving_copy,
+  settling, store_to_write,
 }
+import ./tests/helpers/jobs { Change, Job, Stop, max_npy_changes, padded_job, small_npy_job }
 
 with Fs, Disk, FileInfo, FileControl = FakeDisk.new()
 
-const five_by_seven = Array { shape: [5, 7], cell_size: 3 }
+// These three reach the engine's private functions, for the tests in src/tests/.
 
-const matrix = Request {
-  array: five_by_seven,
-  order: [1, 0],
-  limits: Limits { memory: plan.base_memory(five_by_seven) + 60, scratch: 1 << 20 },
+// Keeps other runs off the file until the result is dropped.
+pub fn hold_lock() -> io.File { own("a") }
+
+// Starts a job with this plan, whatever the file begins with.
+pub fn start_planned(chosen: Plan, max_batches: Size?) -> Status {
+  run_owned("a", own("a"), none, chosen, max_batches)
+}
+
+// Does what `run` would if the planner chose this plan.
+pub fn run_planned(chosen: Plan, max_batches: Size?) -> Status {
+  run_plan("a", chosen, max_batches)
 }
 
 fn bytes_read() -> Int {
@@ -127,7 +134,7 @@ test "a job that can't start leaves the file untouched" {
     expect run("b", matrix, none) fails io.Error { reason: :missing, .. }
     expect run(".", matrix, none) fails io.Error { reason: :not_file, .. }
 
-    _owner = own("a")
+    _owner = hold_lock()
     expect run("a", matrix, none) fails Refusal.busy
   })
 }
@@ -310,130 +317,6 @@ test "a draft that a kill left is removed, even if it can't be opened" {
   expect not io.exists("a.transpose-draft")
 }
 
-type Percent = Int where 0 <= it <= 100
-
-type Heading = bare | other(size: SmallLength) | npy(is_fortran: Bool)
-
-// A job of any tiling, on results in which only one cell in `spacing` stands out.
-data Job {
-  sample: Sample,
-  cell_size: Side,
-  sides: [Side; 4],
-  sorts_first: Bool,
-  spacing: SmallLength,
-  heading: Heading = :bare,
-}
-
-fn Job.array(self) -> Array {
-  bare = Array { shape: @sample.shape(), cell_size: @cell_size }
-  match @heading {
-    :bare => bare
-    :other(size) => Array { ..bare, header: Header { size } }
-    :npy(_) => npy.parse(@header(), @header().size + bare.bytes()) catch _ { panic("it's valid") }
-  }
-}
-
-fn Job.plan(self) -> Plan {
-  array = @array()
-  ample = Request.of(array, @sample.order(), Limits { memory: 1 << 30, scratch: 1 << 30 }) catch _ {
-    panic("it's an order")
-  }
-
-  tile = @sides[..plan.merged_axes(ample).lengths.size].map(side => Length(side))
-  capacity = (permutation.product(tile) else panic("it's small")) + 1 + array.cells() / 4
-  limits = Limits { ..ample.limits, memory: plan.base_memory(array) + 2 * capacity * @cell_size }
-  Plan.of(Request { ..ample, limits }, Tiling { tile, sorts_first: @sorts_first })
-    else panic("a tile fits")
-}
-
-fn Job.bytes_of(self, cells: [Int]) -> List<u8> {
-  model.cell_bytes(cells.map(cell => if cell % @spacing == 0 { cell } else { 0 }), @cell_size)
-}
-
-fn Job.header(self, is_reordered: Bool = false) -> List<u8> {
-  match @heading {
-    :bare => []
-    :other(size) => List.filled(size, u8('#'))
-    :npy(is_fortran) => {
-      old_shape = @sample.shape().map(length => Int(length))
-      shape = if is_reordered { @sample.order().map(axis => old_shape[axis]) } else { old_shape }
-      model.npy_header(model.npy_text("|V{@cell_size}", is_fortran and not is_reordered, shape))
-    }
-  }
-}
-
-// In Fortran's order, the first axis varies fastest.
-fn Job.original(self) -> List<u8> {
-  axes = List.filled_by(@sample.axes.size, axis => Size(axis))
-  stored = if @heading is :npy(true) { axes.reversed() } else { axes }
-  @header() + @bytes_of(model.reordered(@sample.shape(), stored))
-}
-
-fn Job.reordered(self) -> List<u8> {
-  @header(is_reordered: true) + @bytes_of(model.reordered(@sample.shape(), @sample.order()))
-}
-
-// Turns any number into the offset of a byte in one of the file's cells.
-fn Job.cell_byte(self, at: Int) -> Int { @header().size + at % @array().bytes() }
-
-// How a job stops, and how far through it is by then.
-type Stop = pause(Percent) | power_cut(Percent, seed: u8) | disk_error(Percent)
-
-fn Job.start(self, stop: Stop) {
-  chosen = @plan()
-  io.save("a", @original())
-  _ = run_owned("a", own("a"), none, chosen, 0)
-
-  price = cost.of(chosen)
-  changes = Int(price.syncs) + chosen.passes.sum(pass => pass.work().runs + 5 * pass.work().batches)
-  var max_batches: Size? = none
-  Fs.garbles_torn_writes = true
-  match stop {
-    :pause(percent) => max_batches = Int(price.batches) * percent / 100
-    :power_cut(percent, _) => Disk.power_loss_after = changes * percent / 100
-    :disk_error(percent) => Fs.failing_changes = [changes * percent / 100]
-  }
-
-  _ = run_plan("a", chosen, max_batches) catch io.Error(_) {}
-  Fs.failing_changes = []
-  if stop is :power_cut(_, seed) { Disk.restart(seed) }
-}
-
-// What someone else does while the job is stopped.
-type Change =
-  | nothing
-  | flip_in_file(u16)
-  | flip_in_npy_header(u8)
-  | flip_in_spill(u16)
-  | swap_cells(u16, u16)
-  | put_backup_back
-
-fn Job.make(self, change: Change) {
-  chosen = @plan()
-  var file = io.read("a")
-  match change {
-    :nothing => return
-    :flip_in_file(at) => file[@cell_byte(at)] ^= 1
-    :flip_in_npy_header(at) => if @heading is :npy(_) { file[at % @header().size] ^= 1 }
-    :flip_in_spill(at) => {
-      if chosen.spill_bytes == 0 { return }
-      var saved = io.read("a.transpose")
-      edit byte = saved.get(chosen.head_bytes() + at % chosen.spill_bytes) else return
-      byte ^= 1
-      io.save("a.transpose", saved)
-    }
-    :swap_cells(first, second) => for within in 0..@cell_size {
-      file.swap(
-        @cell_byte(Int(first) * @cell_size + within),
-        @cell_byte(Int(second) * @cell_size + within),
-      )
-    }
-    :put_backup_back => file = @original()
-  }
-
-  io.save("a", file)
-}
-
 test "whatever is done to a stopped job's cells, it's refused or it ends with the right ones" (
   job: Job,
   stop: Stop,
@@ -446,7 +329,7 @@ test "whatever is done to a stopped job's cells, it's refused or it ends with th
   (found, earlier_changes) = (copy Fs.files, Fs.changes_tried)
 
   ended = (if repeats_run {
-    run_plan("a", job.plan(), none)
+    run_planned(job.plan(), none)
   } else {
     resume("a", none)
   }) catch Refusal.wrong_file {
@@ -571,18 +454,9 @@ test "accepted cells stay as they were found, and need no accepting again" (
   expect resume("a", none).record == status("a").record
 }
 
-// The result ends with a row of padding, which is in the spill when that's given back.
-const padded_job = Job {
-  sample: Sample { axes: [(5, 1), (7, 0)] },
-  cell_size: 1,
-  sides: [3, 2, 1, 1],
-  sorts_first: false,
-  spacing: 1,
-}
-
 test "the same write, made twice in one run, isn't called finished" {
   io.save("a", List.filled(35, u8(0)))
-  _ = run_plan("a", padded_job.plan(), 0)
+  _ = run_planned(padded_job.plan(), 0)
   {
     var opened = store_to_write()
     Fs.files["a"][20] = 1
@@ -627,12 +501,6 @@ test "accepting changes doesn't excuse a damaged batch" {
   })
 }
 
-fn Job.expect_every_cell(self) {
-  indexes = model.indexes(@sample.shape()).map(index => index.map(at => Size(at)))
-  expect read_cells("a", none, indexes).flat_map(cell => cell)
-    == @bytes_of(model.numbers(indexes.size))
-}
-
 // Only a write of the first six bytes can be torn, and then no cell is out of place.
 fn Job.expect_whole_or_unloadable(self) {
   file = Fs.files["a"]
@@ -653,22 +521,6 @@ test "after any stop, a .npy file's cells read back, and it's whole or can't be 
   expect Fs.files["a"] == npy_job.reordered()
   npy_job.expect_every_cell()
 }
-
-// A square keeps its header, and the last has no cell to move.
-fn small_npy_job() -> Job {
-  (axes, is_fortran): (model.SmallAxes, Bool) =
-    each(([(2, 1), (3, 0)], false), ([(3, 1), (3, 0)], false), ([(2, 1), (3, 0)], true))
-  Job { ..padded_job, sample: Sample { axes }, heading: :npy(is_fortran) }
-}
-
-fn Job.run_unstated(self) -> Bool {
-  limits = Limits { memory: 1 << 30, scratch: 1 << 30 }
-  _ = run_unstated("a", @sample.order(), limits, none) catch io.Error(_) { return false }
-  true
-}
-
-// No small .npy job makes more writes and syncs than this.
-const max_npy_changes = 50
 
 test "a power cut or a failure at any change of a .npy job, and then another cut, does no harm" {
   set_time_limit(120s)
@@ -697,21 +549,6 @@ test "a power cut or a failure at any change of a .npy job, and then another cut
   expect job.run_unstated() and job.run_unstated()
   Disk.restart(0)
   expect Fs.files["a"] == job.reordered()
-}
-
-// Stops a job with a failure, as soon as its record names this stage.
-fn Job.stop_at(self, stage: Stage) {
-  io.save("a", @original())
-  for changes in 0..max_npy_changes {
-    Fs.failing_changes = [changes]
-    _ = @run_unstated()
-    Fs.failing_changes = []
-    if journal.open_to_read("a")?.record.stage == stage { return }
-    io.remove("a.transpose")
-    io.save("a", @original())
-  }
-
-  panic("every job has that stage")
 }
 
 test "a power cut while a header is written afresh doesn't make the file look changed" {
@@ -805,18 +642,6 @@ test "the preview covers a header, even one that's far larger than its array" {
   if is_npy { expect preview("a", order, limits) == ended.plan }
 }
 
-// Returns false if it's refused, which has to change nothing.
-fn is_forgotten() -> Bool {
-  (found, earlier_changes) = (copy Fs.files, Fs.changes_tried)
-  forget("a") catch Refusal.unfinished(_) {
-    expect Fs.files == found and Fs.changes_tried == earlier_changes
-    return false
-  }
-
-  expect Fs.files.keys() == ["a"]
-  true
-}
-
 test "after any stop, a job is only forgotten if that leaves the original file or the reordered one" (
   job: Job,
   stop: Stop,
@@ -842,7 +667,7 @@ test "a job that stopped in its first batch isn't dropped, though it has none do
 
 test "a job that's running isn't dropped" {
   padded_job.start(:pause(0))
-  _owner = own("a")
+  _owner = hold_lock()
   expect_untouched(() => { expect forget("a") fails Refusal.busy })
 }
 
@@ -1021,7 +846,7 @@ test "after any stop, a refused forget gives both ways on, and each keeps the ce
   expect message.contains("writing had begun") == (batches == 0)
   if has_new_results {
     io.remove("a.transpose")
-    _ = run_owned("a", own("a"), none, wanted.plan(), none)
+    _ = start_planned(wanted.plan(), none)
   } else {
     _ = resume("a", none)
   }

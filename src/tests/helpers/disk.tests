@@ -1,10 +1,12 @@
 // Helpers for tests that call the engine or the store on a fake disk, where the array is `a`.
 import io
 import system { FakeDisk }
-import /src/engine
+import /src/engine { forget }
 import /src/journal { Journal }
 import /src/model
-import /src/request { Array, Request }
+import /src/plan
+import /src/refusal { Refusal }
+import /src/request { Array, Limits, Request }
 import /src/store { Store }
 
 with Fs, Disk, FileInfo, FileControl = FakeDisk.new()
@@ -57,4 +59,24 @@ pub const first_cell_write = settling + saving_batch + committing
 pub fn fail_resume_at(change: Int, accepts_changes: Bool = false) {
   Fs.failing_changes = [change]
   expect engine.resume("a", none, accepts_changes) fails io.Error { .. }
+}
+
+pub const five_by_seven = Array { shape: [5, 7], cell_size: 3 }
+
+pub const matrix = Request {
+  array: five_by_seven,
+  order: [1, 0],
+  limits: Limits { memory: plan.base_memory(five_by_seven) + 60, scratch: 1 << 20 },
+}
+
+// Returns false if it's refused, which has to change nothing.
+pub fn is_forgotten() -> Bool {
+  (found, earlier_changes) = (copy Fs.files, Fs.changes_tried)
+  forget("a") catch Refusal.unfinished(_) {
+    expect Fs.files == found and Fs.changes_tried == earlier_changes
+    return false
+  }
+
+  expect Fs.files.keys() == ["a"]
+  true
 }
