@@ -63,6 +63,10 @@ pub fn changed() -> CommandResult {
   refused(4, "the file isn't as its journal left it, so it was changed or replaced")
 }
 
+pub fn changed_during_run() -> CommandResult {
+  refused(1, "the file changed during the run, so its cells may be wrong")
+}
+
 pub fn unfinished() -> CommandResult {
   refused(
     4,
