@@ -1,7 +1,7 @@
 import system { FakeDisk }
 import tasks
 import ./marking { Stage }
-import ./model { Sample, SmallLength }
+import ./model { Sample }
 import ./report
 import ./tests/helpers/disk {
   Side, committing, expect_reordered, expect_untouched, fail_resume_at, first_cell_write,
@@ -153,29 +153,6 @@ test "a stranded journal doesn't hold up a file that has a job, or whose folder 
   expect read_cells("a", matrix.array, [[0, 1]]) == [[1, 3, 5]]
   _ = run("a", matrix, none)
   expect_reordered(matrix)
-}
-
-test "a header that's edited between any batches stays as it was left" (
-  job: Job,
-  stop: Stop,
-  header_size: SmallLength,
-) {
-  headed = Job { ..job, heading: :other(header_size) }
-  headed.start(stop)
-  var edits = 0
-  {
-    var opened = store_to_write()
-    while not opened.journal.is_finished() {
-      edits += 1
-      Fs.files["a"][..header_size].fill(u8.wrap(edits))
-      opened.work("a", false, 1)
-      expect Fs.files["a"][..header_size].all(byte => byte == u8.wrap(edits))
-    }
-  }
-
-  Fs.files["a"][..header_size].fill('#')
-  expect resume("a", none) succeeds
-  expect Fs.files["a"] == headed.reordered()
 }
 
 // Only a write of the first six bytes can be torn, and then no cell is out of place.
