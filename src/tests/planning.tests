@@ -1,5 +1,5 @@
 // What a preview says, and which jobs are refused before they start.
-import server/scenarios { read_file_bytes, run_command, write_file }
+import server/scenarios { CommandResult, read_file_bytes, run_command, write_file }
 import /src/main { with_tool }
 import ./helpers/tool {
   both_files, expect_refused, job, not_npy, original, refused, small_job, small_npy,
@@ -22,6 +22,34 @@ test "a preview lists the passes and the cost" with scenarios {
       "batches  at most 3337, with 23367 syncs",
       "time     about 63 minutes on a modest SSD",
     ]
+  })
+}
+
+test "a job of one batch, or of none, has a preview too" with scenarios {
+  with_tool(() => {
+    expect run_command("plan --shape 2,3,4 --cell 1 --order 1,2,0") == CommandResult {
+      stdout: "array    2 x 3 x 4 cells of 1 B, 24 B in all\n"
+        + "becomes  3 x 4 x 2\n"
+        + "pass 1   shuffle 1 tile of 24 B\n"
+        + "memory   4.0 MiB of 256.0 MiB\n"
+        + "scratch  12.0 KiB of 128.0 MiB\n"
+        + "reads    at most 12.1 KiB\n"
+        + "writes   at most 32.1 KiB\n"
+        + "batches  at most 1, with 15 syncs\n"
+        + "time     about 0.0 s on a modest SSD\n",
+    }
+
+    expect run_command("plan --shape 1,6,1 --cell 2 --order 2,1,0") == CommandResult {
+      stdout: "array    1 x 6 x 1 cells of 2 B, 12 B in all\n"
+        + "becomes  1 x 6 x 1\n"
+        + "passes   none, as the cells are in that order already\n"
+        + "memory   4.0 MiB of 256.0 MiB\n"
+        + "scratch  12.0 KiB of 128.0 MiB\n"
+        + "reads    at most 12.1 KiB\n"
+        + "writes   at most 16.0 KiB\n"
+        + "batches  at most 0, with 8 syncs\n"
+        + "time     about 0.0 s on a modest SSD\n",
+    }
   })
 }
 

@@ -1,8 +1,10 @@
 // A job is finished whatever stops it, and reorders its file only once.
 import tasks
-import server/scenarios { check_concurrent, power_loss, read_file_bytes, run_command }
+import server/scenarios {
+  CommandResult, check_concurrent, power_loss, read_file_bytes, run_command, write_file,
+}
 import /src/main { with_tool }
-import ./helpers/tool { expect_every_cell, job, refused, transposed }
+import ./helpers/tool { expect_every_cell, expect_refused, job, refused, transposed }
 
 test "a job is started, looked at and resumed" with scenarios {
   with_tool(() => {
@@ -20,6 +22,41 @@ test "a job is started, looked at and resumed" with scenarios {
     expect run_command("resume a").stdout.ends_with("state    finished\n")
     expect read_file_bytes("a") == transposed()
     expect run_command("resume b") == refused(1, "b: no such file or folder")
+  })
+}
+
+test "a job on three axes changes no cell until it's resumed, whatever is refused first"
+    with scenarios {
+  with_tool(() => {
+    letters = "abcdefghijklmnopqrstuvwx"
+    write_file("a", letters)
+    run = "run a --shape 2,3,4 --cell 1"
+    expect_refused(
+      "{run} --order 1,2,0 --scratch 12K",
+      refused(3, "no plan fits: it takes at least --memory 4195076 --scratch 12290"),
+    )
+    expect_refused(
+      "{run} --order 1,1,0",
+      refused(2, "--order has to name each axis once, counting from 0"),
+    )
+
+    heading = "array    2 x 3 x 4 cells of 1 B, 24 B in all\nbecomes  3 x 4 x 2\n"
+    expect run_command("{run} --order 1,2,0 --batches 0") == CommandResult {
+      stdout: heading
+        + "state    unfinished, in pass 1 of 1\n"
+        + "pass 1   shuffle 1 tile of 24 B\n"
+        + "batches  0 done, of at most 1\n",
+    }
+
+    expect_refused(
+      "{run} --order 1,2,0 --scratch 12290",
+      refused(4, "the job was started with higher limits, and its plan doesn't fit these"),
+    )
+    expect read_file_bytes("a") == letters.bytes
+
+    expect run_command("resume a") == CommandResult { stdout: "{heading}state    finished\n" }
+    expect_refused("get a 2,0,0", refused(4, "an index is outside the array's original shape"))
+    expect read_file_bytes("a") == "ambncodpeqfrgshtiujvkwlx".bytes
   })
 }
 
