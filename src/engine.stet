@@ -1,13 +1,14 @@
 // What each command does to an array and its journal.
 import file_details
 import io
+import ./array_file { ChangedDuringRun }
 import ./journal { Home, Journal, NameLost, Record }
 import ./npy
 import ./plan { Plan, Progress }
 import ./planner { NoPlanFits }
 import ./refusal { Refusal }
 import ./request { Array, Limits, Request }
-import ./store { ChangedDuringRun, Store }
+import ./store { Store }
 
 pub data Status { plan: Plan, record: Record }
 
@@ -248,7 +249,7 @@ pub fn read_cells(path: Path, stated: read Array?, indexes: [List<Size>]) -> Lis
       gather(
         array,
         cells_at(array, indexes),
-        (cell, edit into) => store.read_file(file, array, cell * array.cell_size, edit into),
+        (cell, edit into) => array_file.read_at(file, array, cell * array.cell_size, edit into),
       )
     })
 
@@ -449,9 +450,9 @@ fn begin(path: Path, file: io.File, plan: Plan) -> Journal {
 
   if not plan.passes.is_empty() { check_holes(file, plan, plan.request.limits.scratch) }
 
-  fingerprint = store.fingerprint(file, array)
-  found = store.checksums_of(file, plan, is_in_order: false)
-  journal.create(path, file, plan, fingerprint, found.digest, found.tally)
+  fingerprint = array_file.fingerprint(file, array)
+  checksums = array_file.scan(file, plan, is_in_order: false)
+  journal.create(path, file, plan, fingerprint, checksums)
 }
 
 fn check_size(file: io.File, array: Array) {
@@ -482,7 +483,7 @@ fn proceed(
 ) -> Status {
   // Even if changes are accepted, the file's size is right and a pending batch is whole.
   claim before Store.work(opened, _, _, _) {
-    store.has_size(opened.file, opened.journal.plan.request.array)
+    array_file.has_size(opened.file, opened.journal.plan.request.array)
       and (opened.journal.record.pending is none or Journal.check_batch returned _)
   }
 

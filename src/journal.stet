@@ -44,6 +44,9 @@ pub data Record {
   stage: Stage? = none,
 }
 
+// Of a whole array, before any cell has moved or once they all have.
+pub data Checksums { digest: Digest, tally: u64 }
+
 Description is Bytes { is_saved = true }
 Record is Bytes { is_saved = true }
 
@@ -61,13 +64,7 @@ pub spec fn is_within(at: Int, data: [u8], start: Int, end: Int) -> Bool {
   start <= at and at + data.size <= end
 }
 
-fn write_draft(
-  take file: io.File,
-  plan: Plan,
-  fingerprint: u64,
-  digest: Digest,
-  tally: u64,
-) -> Journal {
+fn write_draft(take file: io.File, plan: Plan, fingerprint: u64, checksums: Checksums) -> Journal {
   claim before io.File.write_at(written, at, data) {
     written.name == file.name and is_within(at, data, 0, plan.journal_bytes())
   }
@@ -80,7 +77,15 @@ fn write_draft(
   description = bytes.encode(Description { request: plan.request, tiling: plan.tiling })
   room = plan.description_bytes() - magic.size
   stage: Stage? = if plan.request.array.npy() is none { none } else { :marking }
-  record = Record { progress: Progress {}, pending: none, fingerprint, digest, tally, stage }
+  record = Record {
+    progress: Progress {},
+    pending: none,
+    fingerprint,
+    digest: checksums.digest,
+    tally: checksums.tally,
+    stage,
+  }
+
   seed = xxh.xxh64(description)
   block = seal(bytes.encode(record), seed, block_bytes)
   head = concat([magic, seal(description, 0, room), block, block])

@@ -17,9 +17,11 @@ fn sample_plan() -> Plan {
   Plan.of(request, Tiling { tile: [3, 2], sorts_first: false }) else panic("the limits are ample")
 }
 
+const no_checksums = Checksums { digest: Digest {}, tally: 0 }
+
 fn reopen() -> Journal { open_to_write("a") else panic("it was created") }
 
-fn created() -> Journal { create("a", io.open("a"), sample_plan(), 0, Digest {}, 0) }
+fn created() -> Journal { create("a", io.open("a"), sample_plan(), 0, no_checksums) }
 
 fn record_of(pass: Size) -> Record {
   Record { progress: Progress { pass }, pending: none, fingerprint: 0, digest: Digest {}, tally: 0 }
@@ -113,6 +115,6 @@ test "a description fits its room, however long its numbers and its descr" {
   limits = Limits { memory: 1 << 56, scratch: 1 << 56 }
   request = Request { array, order: List.filled_by(rank, axis => Size(axis)), limits }
   chosen = Plan.of(request, Tiling { tile: [1], sorts_first: false }) else panic("it has no pass")
-  _ = create("a", io.open("a"), chosen, 0, Digest {}, 0)
+  _ = create("a", io.open("a"), chosen, 0, no_checksums)
   expect reopen().plan == chosen
 }

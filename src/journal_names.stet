@@ -50,8 +50,7 @@ pub fn create(
   array: io.File,
   plan: Plan,
   fingerprint: u64,
-  digest: Digest,
-  tally: u64,
+  checksums: Checksums,
 ) -> Journal {
   // It touches only the draft, and then the journal's name.
   claim before io.Folder.create_new(folder, name) {
@@ -90,7 +89,7 @@ pub fn create(
 
     // If this user can't give it the array's group, it stays private.
     _ = file_details.copy_permissions(array, file)
-    written = write_draft(file, plan, fingerprint, digest, tally)
+    written = write_draft(file, plan, fingerprint, checksums)
     home.check(array)
     home.folder.rename_new(home.draft, home.journal, durable: false)
 

@@ -3,6 +3,7 @@ import file_details
 import io
 import system { Disk }
 import ./arguments { ByteCount, Numbers }
+import ./array_file { ChangedDuringRun }
 import ./engine { changed_nothing, is_owned }
 import ./journal { Home, Journal, NameLost }
 import ./permutation { Length }
@@ -11,7 +12,7 @@ import ./planner { NoPlanFits }
 import ./refusal { Refusal }
 import ./report
 import ./request { Array, Header, Limits, Misuse, Request }
-import ./store { ChangedDuringRun, Store }
+import ./store { Store }
 
 // Only these three functions change anything on the disk.
 claim never uses files except [
@@ -64,7 +65,7 @@ claim never uses io.File.lock except [
 
 // A job only begins on a file of the right size, whose journal wasn't found under another name.
 claim before engine.begin(path, file, plan) {
-  store.has_size(file, plan.request.array) and journal.find_stranded(path, _) returned none
+  array_file.has_size(file, plan.request.array) and journal.find_stranded(path, _) returned none
 }
 
 // The journal that a run acts on is read under that lock, so no other run has changed it since.

@@ -1,5 +1,6 @@
 // An array and its journal, which between them hold every cell at every moment.
 import io
+import ./array_file { ChangedDuringRun, has_size, is_as_recorded, piece_bytes }
 import ./digest { Digest }
 import ./journal { Journal, Record, is_within }
 import ./marking { Stage }
@@ -7,12 +8,7 @@ import ./npy
 import ./passes { Batch, Runs, Span }
 import ./plan { Plan, Progress, base_memory }
 import ./refusal { Refusal }
-import ./request { Array }
 import ./samples { Samples }
-import ./tally { Tally }
-
-// Cells are checked in pieces of this size, which the plan's fixed allowance of memory covers.
-const piece_bytes = 128 << 10
 
 pub type Store {
   pub readonly file: io.File,
@@ -24,67 +20,11 @@ pub type Store {
     is_next_batch(@journal.plan, @journal.record.progress, batch)
   }
 
-// Another program got in after this run had begun to write, so it's too late for a refusal.
-pub data ChangedDuringRun {}
-
 // Whether this batch is a sound step from there, if a job could have got that far.
 spec fn is_next_batch(plan: Plan, progress: Progress, batch: Batch) -> Bool {
   opaque
 
   plan.passes.get(progress.pass) is some(pass) and pass.is_sound(progress.cursor, batch)
-}
-
-// `at` counts from the first cell.
-pub fn read_file(file: io.File, array: Array, at: Size, edit into: [u8]) {
-  if file.read_at(array.header_bytes() + at, edit into) < into.size { fail file.error(:changed) }
-}
-
-// Whether this file was found to be as large as the array and its header.
-pub spec fn has_size(file: io.File, array: Array) -> Bool {
-  any io.File.size(measured) returned size {
-    identical(measured, file) and size == array.file_bytes()
-  }
-}
-
-pub fn fingerprint(file: io.File, array: Array) -> u64 {
-  samples
-    .collect(
-      array,
-      (place, edit into) => read_file(file, array, place * array.cell_size, edit into),
-    )
-    .fingerprint()
-}
-
-pub data Checksums { digest: Digest, tally: u64 }
-
-// Reads the cells of a job that hasn't moved one yet, or has moved them all.
-pub fn checksums_of(file: io.File, plan: Plan, is_in_order: Bool) -> Checksums {
-  end = plan.request.array.bytes()
-  var digest = Digest {}, tally = Tally(plan.request, is_in_order)
-  var buffer = List.filled(min(piece_bytes - piece_bytes % tally.width, end), u8(0))
-  for at in 0..end by buffer.size {
-    edit piece = buffer[..min(buffer.size, end - at)]
-    read_file(file, plan.request.array, at, edit piece)
-    digest.toggle(plan, at, piece)
-    tally.add(piece)
-  }
-
-  Checksums { digest, tally: tally.sum }
-}
-
-// Whether the whole file was read, and found to be as the record says.
-spec fn is_as_recorded(record: Record) -> Bool {
-  any checksums_of(_, _, _) returned found {
-    (record.digest is some(saved) and found.digest.file == saved.file)
-      and if record.tally is some(tally) { found.tally == tally }
-  }
-}
-
-// Reads the whole of a file whose job hasn't moved a cell yet, or has moved them all.
-fn has_recorded_cells(file: io.File, journal: Journal) -> Bool {
-  found = checksums_of(file, journal.plan, journal.is_in_order())
-  journal.record.digest?.file == found.digest.file
-    and (journal.record.tally else found.tally) == found.tally
 }
 
 // Checks that the two belong together, but only by samples and any .npy header. It writes nothing.
@@ -128,7 +68,7 @@ pub fn Store.check_cells(self) {
 
   expected = @journal.record.digest else return
   is_same = if @journal.is_in_order() {
-    has_recorded_cells(@file, @journal)
+    array_file.scan_matches_record(@file, @journal)
   } else {
     @read_digest() == expected
   }
@@ -160,9 +100,9 @@ pub fn Store.work(edit self, path: Path, accepts_changes: Bool, max_batches: Siz
 
   // If this moves the last cell, the file is read afterward, and has to be as recorded. Only the
   // stages of a .npy header write anything after that read.
-  claim before Store.write_padded(_, _, _) { checksums_of never called }
+  claim before Store.write_padded(_, _, _) { array_file.scan never called }
   claim before io.File.write_at(_, _, _) {
-    checksums_of never called or (old @journal.record.stage) is not none
+    array_file.scan never called or (old @journal.record.stage) is not none
   }
 
   claim if succeeds and @journal.is_in_order() and not (old @journal).is_in_order() {
@@ -359,7 +299,7 @@ fn has_own_mark(file: io.File, journal: Journal, stage: Stage, start: [u8]) -> B
     if start == npy.magic { return true }
   }
 
-  file.size() == request.array.file_bytes() and has_recorded_cells(file, journal)
+  file.size() == request.array.file_bytes() and array_file.scan_matches_record(file, journal)
 }
 
 // Fails if another program wrote to the file during the job, or put another file in its place.
@@ -398,7 +338,7 @@ fn Store.accept_changes(edit self) {
   @journal.sync_spill()
   record = @journal.record
   digest = record.digest.map(_ => if @journal.is_in_order() {
-    checksums_of(@file, @journal.plan, is_in_order: true).digest
+    array_file.scan(@file, @journal.plan, is_in_order: true).digest
   } else {
     @read_digest()
   })
@@ -516,7 +456,7 @@ fn read_padded(file: io.File, journal: Journal, at: Size, edit into: [u8]) {
   end = journal.plan.request.array.bytes()
   in_file = (end - at).clamp(0, into.size)
   if in_file > 0 {
-    read_file(file, journal.plan.request.array, at, edit into[..in_file])
+    array_file.read_at(file, journal.plan.request.array, at, edit into[..in_file])
   }
 
   if in_file < into.size { journal.read_spill(at + in_file - end, edit into[in_file..]) }

@@ -5,7 +5,7 @@ import ./cost
 import ./model { Sample, SmallLength }
 import ./permutation { Length }
 import ./plan { Plan, Progress, Tiling }
-import ./request { Limits, Request }
+import ./request { Array, Limits, Request }
 import ./tests/helpers/disk {
   Side, expect_reordered, journal_to_read, journal_to_write, original, put_original, store_to_read,
   store_to_write,
@@ -34,15 +34,8 @@ fn five_passes() -> Plan {
 fn begin(plan: Plan) {
   put_original(plan.request.array)
   file = io.open("a")
-  found = checksums_of(file, plan, is_in_order: false)
-  _ = journal.create(
-    "a",
-    file,
-    plan,
-    fingerprint(file, plan.request.array),
-    found.digest,
-    found.tally,
-  )
+  fingerprint = array_file.fingerprint(file, plan.request.array)
+  _ = journal.create("a", file, plan, fingerprint, array_file.scan(file, plan, is_in_order: false))
 }
 
 fn resume(max_batches: Size? = none) -> Bool {

@@ -1,10 +1,10 @@
 // In a job of any tiling, a change is reported, does no harm or is kept as it was accepted.
 import io
 import system { FakeDisk }
+import /src/array_file { ChangedDuringRun }
 import /src/engine { read_cells, resume, run, run_planned, status }
 import /src/model
 import /src/refusal { Refusal }
-import /src/store { ChangedDuringRun }
 import ./helpers/disk {
   Side, expect_reordered, expect_untouched, fail_resume_at, first_cell_write, journal_to_read,
   matrix, put_original, store_to_write,

@@ -1,11 +1,11 @@
 // A .npy file is whole or can't be loaded, whichever stage of its header a job stops at.
 import io
 import system { FakeDisk }
+import /src/array_file { ChangedDuringRun }
 import /src/engine { Status, forget, resume, run_unstated }
 import /src/marking { Stage }
 import /src/refusal { Refusal }
 import /src/report
-import /src/store { ChangedDuringRun }
 import ./helpers/disk { expect_untouched, journal_to_read, store_to_write }
 import ./helpers/jobs { Job, Stop, max_npy_changes, padded_job, small_npy_job }
 
