@@ -4,6 +4,7 @@ import io
 import ./array_file { ChangedDuringRun }
 import ./journal { Home, Journal, NameLost, Record }
 import ./npy
+import ./npy_file
 import ./plan { Plan, Progress }
 import ./planner { NoPlanFits }
 import ./refusal { Refusal }
@@ -201,21 +202,21 @@ fn remove_journal(path: Path, file: io.File) {
     files.read,
     Home.of,
     journal.open_to_write,
-    store.remove_mark,
+    npy_file.remove_mark,
     Home.remove,
   ]
 
   // An unfinished job's journal stays until any mark is off.
   claim before Home.remove(_) {
     every journal.open_to_write(_) returned found {
-      if found is some(existing) { existing.is_finished() or store.remove_mark returned _ }
+      if found is some(existing) { existing.is_finished() or npy_file.remove_mark returned _ }
     }
   }
 
   // Once its journal has been read, a job that has yet to move its cells is only refused for a mark
   // that isn't its own.
   claim if succeeds { Home.remove returned _ }
-  claim if fails Refusal(_) and store.has_own_mark never returned false {
+  claim if fails Refusal(_) and npy_file.scan_allows_unmarking never returned false {
     every journal.open_to_write(_) returned found {
       found is some(existing)
         and (existing.is_in_order()
@@ -231,7 +232,7 @@ fn remove_journal(path: Path, file: io.File) {
       fail Refusal.unfinished(existing.record.progress.batches)
     }
 
-    store.remove_mark(path, file, edit existing)
+    npy_file.remove_mark(path, file, edit existing)
   }
 
   home.remove(owned)

@@ -4,7 +4,7 @@ import ./array_file { ChangedDuringRun, has_size, is_as_recorded, piece_bytes }
 import ./digest { Digest }
 import ./journal { Journal, Record, is_within }
 import ./marking { Stage }
-import ./npy
+import ./npy_file
 import ./passes { Batch, Runs, Span }
 import ./plan { Plan, Progress, base_memory }
 import ./refusal { Refusal }
@@ -31,7 +31,10 @@ spec fn is_next_batch(plan: Plan, progress: Progress, batch: Batch) -> Bool {
 pub fn open(take file: io.File, take journal: Journal) -> Store {
   store = open_changed(file, journal)
   if store.samples.fingerprint() != store.journal.record.fingerprint { fail Refusal.wrong_file }
-  if not store.has_right_header(is_written: false) { fail Refusal.wrong_file }
+  if not npy_file.has_right_header(store.file, store.journal, is_written: false) {
+    fail Refusal.wrong_file
+  }
+
   store
 }
 
@@ -112,19 +115,21 @@ pub fn Store.work(edit self, path: Path, accepts_changes: Bool, max_batches: Siz
 
   // Nothing but the mark is written at a header's start until every cell is in its place, and any
   // that this run moved have been checked.
-  claim before Store.write_header(store, at, part) {
+  claim before npy_file.write_header(_, current, at, part) {
     if at < 6 and part != "MOVING".bytes {
-      store.journal.is_in_order()
-        and ((old @journal).is_in_order() or Store.check_result returned _)
+      current.is_in_order() and ((old @journal).is_in_order() or Store.check_result returned _)
     }
   }
 
-  claim never uses io.File.write_at except [Journal.save_copy, Store.advance, Store.write_header]
+  claim never uses io.File.write_at except [Journal.save_copy, Store.advance, npy_file.write_header]
 
   was_in_order = @journal.is_in_order()
   @journal.settle(path)
   if accepts_changes { @accept_changes() }
-  if @journal.record.stage is some(:marking | :restoring) { @finish_stage() }
+  if @journal.record.stage is some(:marking | :restoring) {
+    npy_file.finish_stage(@file, edit @journal)
+  }
+
   @advance(max_batches)
   if not @journal.is_in_order() { return }
 
@@ -136,170 +141,10 @@ pub fn Store.work(edit self, path: Path, accepts_changes: Bool, max_batches: Siz
   while not @journal.is_finished() {
     invariant @journal.record == Record { ..checked, stage: @journal.record.stage }
 
-    @finish_stage()
+    npy_file.finish_stage(@file, edit @journal)
   }
 
   @check_file(path)
-}
-
-// A header that isn't .npy is never compared.
-fn Store.has_right_header(self, is_written: Bool) -> Bool {
-  array = @journal.plan.request.array
-  if array.npy() is none { return true }
-
-  header = @file.read_exact(0, array.header_bytes()) else fail @file.error(:changed)
-  marking.is_right(header, @journal.plan.request, @journal.record.stage, is_written)
-}
-
-// Writes the part of the .npy header that the record's stage names, and moves on to the next. That
-// can be done any number of times.
-fn Store.finish_stage(edit self) {
-  claim @journal.record == Record { ..old @journal.record, stage: @journal.record.stage }
-
-  // Cells can't move until the mark is on the disk, the mark isn't taken off until the rest is, and
-  // the job isn't finished until the magic string is. Each time, the header is read back first.
-  claim before Journal.commit(_, record) {
-    Store.has_right_header(_, true) returned true and match record.stage {
-      some(:marked | :restored) => Store.write_header(_, 0, "MOVING".bytes) returned _
-      some(:unmarking) => Store.write_header(_, 6, _) returned _
-      none => Store.write_header(_, 0, npy.magic) returned _
-      else => true
-    }
-  }
-
-  claim before Store.write_header(_, at, part) {
-    if at < 6 and part != "MOVING".bytes { (old @journal.record.stage) is some(:unmarking) }
-  }
-
-  // The rest is only written while the mark is on.
-  claim before Store.write_header(_, at, _) {
-    at == 0
-      or (old @journal.record.stage) is some(:rewriting)
-      or Store.write_header(_, 0, "MOVING".bytes) returned _
-  }
-
-  stage = @journal.record.stage else panic("the header is unfinished")
-  if stage.writes_start { @write_header(0, marking.start_at(stage)) }
-  if stage.writes_rest {
-    rest = marking.rest_at(@journal.plan.request, stage) else panic("it's known if it's written")
-    @write_header(npy.magic.size, rest)
-  }
-
-  if not @has_right_header(is_written: true) { fail ChangedDuringRun {} }
-  @journal.commit(Record { ..@journal.record, stage: marking.next(stage) })
-}
-
-fn Store.write_header(self, at: Size, part: [u8]) {
-  require @journal.plan.request.array.npy() is not none
-  require at + part.size <= @journal.plan.request.array.header_bytes()
-  claim if succeeds { io.File.write_at(_, at, part) returned _ }
-  claim if succeeds {
-    after io.File.write_at(written, _, _) returned _ {
-      any io.File.sync(synced) returned _ { identical(synced, written) }
-    }
-  }
-
-  write_synced(@file, at, part)
-}
-
-// Takes a job's mark off its .npy file, so that the job can be dropped. If this is stopped, it can
-// be done again, or the job can go on. The file may hold anything by now, so it has no Store.
-pub fn remove_mark(path: Path, file: io.File, edit journal: Journal) {
-  // The file can't become loadable with a cell out of place, or with the job's new shape.
-  proved require journal.record.progress == Progress {}, journal.record.pending is none
-  proved require not journal.is_in_order() or journal.record.stage is some(:marking | :marked)
-
-  // Only a .npy header has stages.
-  require journal.record.stage is none
-    or (journal.plan.request.array.npy() is not none
-      and journal.plan.request.array.header_bytes() >= npy.mark.size)
-
-  // It writes only the journal's records and a .npy header, and only if that has the job's mark.
-  spec plan = old journal.plan
-  claim before io.File.write_at(written, at, data) {
-    has_own_mark returned true
-      and plan.request.array.npy() is not none
-      and ((identical(written, file) and is_within(at, data, 0, plan.request.array.header_bytes()))
-        or (identical(written, old journal.file) and is_within(at, data, 0, plan.head_bytes())))
-  }
-
-  // The record may be out of date, or another file's. So the file is only written if it's loadable
-  // already, or has been read and has just the cells that the record names.
-  claim before write_synced(_, _, _) {
-    (any io.File.read_exact(source, at, _) returned some(first) {
-      identical(source, file) and at == 0 and first == npy.magic
-    }) or (has_size(file, plan.request.array) and is_as_recorded(old journal.record))
-  }
-
-  claim io.File.resize never called
-    and io.Folder.create_new never called
-    and io.Folder.rename_new never called
-    and io.Folder.remove never called
-
-  // First the record goes back to a stage at which the mark is still to be written, so that no cell
-  // can move without it.
-  claim never uses io.File.write_at except [Journal.settle, Journal.commit, write_synced]
-  claim before write_synced(_, _, _) { Journal.commit returned _ }
-  claim before Journal.commit(_, record) {
-    Journal.settle returned _
-      and record == Record { ..old journal.record, stage: record.stage }
-      and record.stage is some(:marking | :restoring)
-  }
-
-  claim if succeeds {
-    after has_own_mark(_, _, _, _) returned true {
-      any write_synced(written, at, part) returned _ {
-        identical(written, file) and at == 0 and part == npy.magic
-      }
-    }
-  }
-
-  request = journal.plan.request
-  stage = journal.record.stage else return
-  start = file.read_exact(0, npy.mark.size) else return
-  if not has_own_mark(file, journal, stage, start) {
-    if start == npy.mark { fail Refusal.changed_behind_mark }
-    return
-  }
-
-  journal.settle(path)
-  journal.commit(Record { ..journal.record, stage: marking.before_mark(stage) })
-
-  // The last run may have torn the rest, which is only written once the mark is on the disk.
-  if stage.writes_rest and start == npy.mark {
-    rest = marking.rest_at(request, :restored) else panic("it's known if it's written")
-    file.sync()
-    write_synced(file, npy.magic.size, rest)
-  }
-
-  write_synced(file, 0, npy.magic)
-}
-
-fn write_synced(file: io.File, at: Size, part: [u8]) {
-  claim if succeeds {
-    after io.File.write_at(written, _, _) returned _ {
-      any io.File.sync(synced) returned _ { identical(synced, written) }
-    }
-  }
-
-  claim if succeeds { io.File.write_at(_, at, part) returned _ }
-
-  file.write_at(at, part)
-  file.sync()
-}
-
-// Whether the file still begins with what its job wrote there. Any job writes the same mark, and
-// keeps it on as cells move, so only the cells can tell whose it is.
-fn has_own_mark(file: io.File, journal: Journal, stage: Stage, start: [u8]) -> Bool {
-  request = journal.plan.request
-  if start != npy.mark {
-    // A start that was being written may be torn, or may read back and not be on the disk.
-    header = file.read_exact(0, request.array.header_bytes()) else return false
-    if not (stage.writes_start and marking.has_old_rest(header, request)) { return false }
-    if start == npy.magic { return true }
-  }
-
-  file.size() == request.array.file_bytes() and array_file.scan_matches_record(file, journal)
 }
 
 // Fails if another program wrote to the file during the job, or put another file in its place.
