@@ -91,12 +91,12 @@ fn run_owned(
   max_batches: Size?,
 ) -> Status {
   // A job that an earlier run began has its cells checked before anything is written.
-  claim before io.File.write_at(_, _, _) { existing is none or Store.check_cells returned _ }
+  claim before io.File.write_at(_, _, _) { existing is none or Store.scan_for_changes returned _ }
 
   // Nor is anything else changed, and that job has to be the one that's asked for.
   claim before Store.work(_, _, _, _) {
     begin returned _
-      or (check_same_job(_, plan.request) returned _ and Store.check_cells returned _)
+      or (check_same_job(_, plan.request) returned _ and Store.scan_for_changes returned _)
   }
 
   // Holes count against this run's own limit, whenever there are cells to move.
@@ -108,7 +108,7 @@ fn run_owned(
 
   claim if fails Refusal(_) { Store.work never called }
   claim if fails Refusal(_) { changed_nothing() }
-  claim if succeeds { begin returned _ or Store.check_cells returned _ }
+  claim if succeeds { begin returned _ or Store.scan_for_changes returned _ }
 
   if take existing is some(started) {
     check_same_job(started, plan.request)
@@ -128,10 +128,10 @@ fn run_owned(
 
 pub fn resume(path: Path, max_batches: Size?, accepts_changes: Bool = false) -> Status {
   // Unless changes are accepted, the cells are checked before anything is written.
-  claim before io.File.write_at(_, _, _) { accepts_changes or Store.check_cells returned _ }
-  claim before Store.work(_, _, _, _) { accepts_changes or Store.check_cells returned _ }
+  claim before io.File.write_at(_, _, _) { accepts_changes or Store.scan_for_changes returned _ }
+  claim before Store.work(_, _, _, _) { accepts_changes or Store.scan_for_changes returned _ }
   claim never uses files except [files.read, own, journal.open_to_write, Store.work]
-  claim if succeeds { accepts_changes or Store.check_cells returned _ }
+  claim if succeeds { accepts_changes or Store.scan_for_changes returned _ }
   claim accepts_changes or Store.accept_changes never called
   claim if fails Refusal(_) { changed_nothing() and Store.work never called }
 
@@ -508,7 +508,7 @@ fn proceed(
       check_holes(opened.file, plan, scratch else plan.request.limits.scratch)
     }
 
-    if not is_accepted { opened.check_cells() }
+    if not is_accepted { opened.scan_for_changes() }
   }
 
   opened.work(path, is_accepted, max_batches)

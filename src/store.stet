@@ -1,5 +1,5 @@
 // An array and its journal, which between them hold every cell at every moment.
-part store_batches
+part store_batches, store_checks
 
 import io
 import ./array_file { ChangedDuringRun, has_size, is_as_recorded, piece_bytes }
@@ -60,27 +60,6 @@ pub fn open_changed(take file: io.File, take journal: Journal) -> Store {
   Store { file, journal, pending, samples }
 }
 
-// Fails unless every cell that the job still needs is as the job left it. It writes nothing.
-pub fn Store.check_cells(self) {
-  claim io.File.write_at never called
-  claim if succeeds and @journal.record.digest is some(saved) {
-    if @journal.is_in_order() {
-      is_as_recorded(@journal.record)
-    } else {
-      Store.read_digest returned saved
-    }
-  }
-
-  expected = @journal.record.digest else return
-  is_same = if @journal.is_in_order() {
-    array_file.scan_matches_record(@file, @journal)
-  } else {
-    @read_digest() == expected
-  }
-
-  if not is_same { fail Refusal.wrong_file }
-}
-
 // Takes up the job where the last run left it. No other method that's public changes anything.
 pub fn Store.work(edit self, path: Path, accepts_changes: Bool, max_batches: Size?) {
   claim before Journal.commit(_, _) { Journal.settle returned _ }
@@ -119,7 +98,8 @@ pub fn Store.work(edit self, path: Path, accepts_changes: Bool, max_batches: Siz
   // that this run moved have been checked.
   claim before npy_file.write_header(_, current, at, part) {
     if at < 6 and part != "MOVING".bytes {
-      current.is_in_order() and ((old @journal).is_in_order() or Store.check_result returned _)
+      current.is_in_order()
+        and ((old @journal).is_in_order() or Store.scan_after_last_batch returned _)
     }
   }
 
@@ -136,7 +116,7 @@ pub fn Store.work(edit self, path: Path, accepts_changes: Bool, max_batches: Siz
   if not @journal.is_in_order() { return }
 
   // A .npy file keeps its mark unless the cells pass this check.
-  if not was_in_order { @check_result(path) }
+  if not was_in_order { @scan_after_last_batch(path) }
   if @journal.is_finished() { return }
 
   spec checked = @journal.record
@@ -146,123 +126,7 @@ pub fn Store.work(edit self, path: Path, accepts_changes: Bool, max_batches: Siz
     npy_file.finish_stage(@file, edit @journal)
   }
 
-  @check_file(path)
-}
-
-// Fails if another program wrote to the file during the job, or put another file in its place.
-fn Store.check_result(self, path: Path) {
-  if @journal.record.digest is none { return }
-
-  @check_cells() catch Refusal(_) { fail ChangedDuringRun {} }
-  @check_file(path)
-}
-
-fn Store.check_file(self, path: Path) {
-  is_replaced = io.stat(path) is some(named) and not named.is_same_file(@file.stat())
-  if is_replaced or @file.size() != @journal.plan.request.array.file_bytes() {
-    fail ChangedDuringRun {}
-  }
-}
-
-// Records an unfinished job's cells as they now are, and that any .npy header is to be written
-// afresh. The journal has to have been settled.
-fn Store.accept_changes(edit self) {
-  require not @journal.is_finished()
-  claim before Journal.commit(_, record) {
-    record.progress == old @journal.record.progress
-      and record.pending == old @journal.record.pending
-      and (record.stage is some(:restoring) or record.stage == old @journal.record.stage)
-  }
-
-  // Whoever changed the cells may not have synced them, and a power cut would change them back.
-  claim before Journal.commit(_, _) {
-    any io.File.sync(file) returned _ { file.name == old @file.name }
-  }
-
-  claim before Journal.commit(_, _) { Journal.sync_spill returned _ }
-
-  @file.sync()
-  @journal.sync_spill()
-  record = @journal.record
-  digest = record.digest.map(_ => if @journal.is_in_order() {
-    array_file.scan(@file, @journal.plan, is_in_order: true).digest
-  } else {
-    @read_digest()
-  })
-
-  stage = record.stage.map(_ => Stage.restoring)
-  @journal.commit(Record {
-    ..record,
-    fingerprint: @samples.fingerprint(),
-    digest,
-    tally: none,
-    stage,
-  })
-}
-
-// Whether an unfinished job will read this place again, before it writes there.
-spec fn Store.needs(self, place: Int) -> Bool {
-  progress = @journal.record.progress
-  @journal.plan.passes.get(progress.pass) is some(pass)
-    and pass.occupies(progress.cursor, place)
-    and if @pending is some(batch) { not batch.sources.covers(place) }
-}
-
-// The digest for an unfinished job, from its cells as they now are.
-fn Store.read_digest(self) -> Digest {
-  // It takes in every place that the job still needs, and no other.
-  claim never uses Digest.toggle except [Store.count_bytes]
-  spec width = @journal.plan.request.array.cell_size
-  claim before Store.count_bytes(_, start, end, _, _) {
-    start % width == 0
-      and end % width == 0
-      and every place in start / width..end / width { @needs(place) }
-  }
-
-  claim if succeeds {
-    every place: Size {
-      if @needs(place) {
-        any Store.count_bytes(_, start, end, _, _) returned _ {
-          start <= place * width and (place + 1) * width <= end
-        }
-      }
-    }
-  }
-
-  plan = @journal.plan
-  progress = @journal.record.progress
-  cell_size = plan.request.array.cell_size
-  emptied = if @pending is some(batch) { batch.sources } else { Runs { starts: [], size: 0 } }
-  var digest = Digest {}
-  var buffer = List.filled(min(piece_bytes, plan.request.array.bytes()), u8(0))
-  spans = plan.passes[progress.pass].counted(progress.cursor, emptied)
-  for done, span in spans {
-    invariant every earlier in spans[..done] {
-      Store.count_bytes(_, earlier.start * cell_size, earlier.end * cell_size) returned _
-    }
-
-    @count_bytes(span.start * cell_size, span.end * cell_size, edit buffer, edit digest)
-  }
-
-  digest
-}
-
-// Adds these bytes of the padded array to a digest, a piece at a time.
-fn Store.count_bytes(self, start: Size, end: Size, edit buffer: [u8], edit digest: Digest) {
-  claim before Digest.toggle(_, _, at, piece) { is_within(at, piece, start, end) }
-  claim if succeeds {
-    every byte in start..end {
-      any Digest.toggle(_, _, at, piece) returned _ { at <= byte < at + piece.size }
-    }
-  }
-
-  var at = start
-  while at < end {
-    edit piece = buffer[..min(buffer.size, end - at)]
-    read_padded(@file, @journal, at, edit piece)
-    digest.toggle(@journal.plan, at, piece)
-    at += piece.size
-  }
+  @check_name_and_size(path)
 }
 
 // Where these cells of the original array are, once any pending batch is written.
@@ -295,20 +159,4 @@ fn read_padded(file: io.File, journal: Journal, at: Size, edit into: [u8]) {
   }
 
   if in_file < into.size { journal.read_spill(at + in_file - end, edit into[in_file..]) }
-}
-
-// A cell that was changed in the spill leaves a trace in the digest once it has been read back.
-// Nothing looks there when the job is finished, so this does, when only `spans` are left unread.
-fn Store.check_spill(self, spans: [Span], expected: Digest, edit buffer: [u8]) {
-  // Only padding is left there, which is zeros unless a change to it was accepted.
-  if expected.spill == 0 { return }
-
-  array = @journal.plan.request.array
-  var found = Digest {}
-  for span in spans {
-    start = max(span.start, array.cells())
-    @count_bytes(start * array.cell_size, span.end * array.cell_size, edit buffer, edit found)
-  }
-
-  if found.spill != expected.spill { fail @journal.file.error(:changed) }
 }

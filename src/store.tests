@@ -40,7 +40,7 @@ fn begin(plan: Plan) {
 
 fn resume(max_batches: Size? = none) -> Bool {
   var store = store_to_write()
-  store.check_cells()
+  store.scan_for_changes()
   store.journal.settle("a")
   store.advance(max_batches)
   store.journal.is_finished()
@@ -147,7 +147,7 @@ test "a journal is refused beside a file that was put back, or that has another 
 
 // The bytes of every cell, or none if the check refuses them.
 fn checked_cells(array: Array) -> List<u8>? {
-  { store_to_read().check_cells() } catch Refusal.wrong_file { return none }
+  { store_to_read().scan_for_changes() } catch Refusal.wrong_file { return none }
 
   every_cell(array)
 }

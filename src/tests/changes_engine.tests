@@ -62,7 +62,7 @@ test "whatever is done to the journal's cells during a run, it stops or it ends 
   chosen = job.plan()
   is_finished = {
     var opened = store_to_write()
-    opened.check_cells()
+    opened.scan_for_changes()
     opened.work("a", false, batches else 0)
     if opened.journal.is_finished() { return }
 
