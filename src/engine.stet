@@ -1,4 +1,6 @@
 // What each command does to an array and its journal.
+part engine_forget, engine_read
+
 import file_details
 import io
 import ./array_file { ChangedDuringRun }
@@ -31,14 +33,6 @@ spec fn has_room(file: io.File, plan: Plan, scratch: Int) -> Bool {
     identical(measured, file)
       and plan.request.array.file_bytes() + plan.journal_bytes() <= 512 * found.blocks + scratch
   }
-}
-
-// The plan for the array that the file's job, or else its .npy header, describes.
-pub fn preview(path: Path, order: [Size], limits: Limits) -> Plan {
-  file = open_to_read(path)
-  array = read_unless_job(path, file, () => find_array(path, file, none))
-    else status(path).plan.request.array
-  plan_for(array, order, limits)
 }
 
 fn plan_for(array: Array, order: [Size], limits: Limits) -> Plan {
@@ -153,34 +147,6 @@ pub fn resume(path: Path, max_batches: Size?, accepts_changes: Bool = false) -> 
   )
 }
 
-pub fn status(path: Path) -> Status {
-  loop {
-    file = open_to_read(path)
-    existing = read_journal(path, file) else fail why_no_job(path, file)
-    if read_job(path, file, existing, opened => status_of(opened.journal)) is some(found) {
-      return found
-    }
-  }
-}
-
-// Returns none if a run got ahead of the read, which then has to be made again.
-fn read_job<T: Owned>(
-  path: Path,
-  take file: io.File,
-  take existing: Journal,
-  read_store: fn(Store) -> T fails io.Error | Refusal,
-) -> T? {
-  if not existing.may_move_on { return read_store(store.open(file, existing)) }
-
-  record = existing.record
-  found = read_store(store.open(file, existing)) catch e {
-    if journal.has_moved_on(path, record) { return none }
-    fail e
-  }
-
-  if journal.has_moved_on(path, record) { none } else { found }
-}
-
 // The refusal for a file whose journal wasn't found.
 fn why_no_job(path: Path, file: io.File) -> Refusal {
   if not is_marked(file) { return :no_job }
@@ -191,141 +157,6 @@ fn why_no_job(path: Path, file: io.File) -> Refusal {
 }
 
 fn is_marked(file: io.File) -> Bool { read_start(file, npy.mark.size) == npy.mark }
-
-// Drops a job that's finished or has moved nothing. Its journal is all that keeps it from being run
-// again. The file needn't match that, since it may hold a new array by now.
-pub fn forget(path: Path) { remove_journal(path, own(path)) }
-
-// Borrowing the file keeps it locked until the journal is gone.
-fn remove_journal(path: Path, file: io.File) {
-  claim never uses files except [
-    files.read,
-    Home.of,
-    journal.open_to_write,
-    npy_file.remove_mark,
-    Home.remove,
-  ]
-
-  // An unfinished job's journal stays until any mark is off.
-  claim before Home.remove(_) {
-    every journal.open_to_write(_) returned found {
-      if found is some(existing) { existing.is_finished() or npy_file.remove_mark returned _ }
-    }
-  }
-
-  // Once its journal has been read, a job that has yet to move its cells is only refused for a mark
-  // that isn't its own.
-  claim if succeeds { Home.remove returned _ }
-  claim if fails Refusal(_) and npy_file.scan_allows_unmarking never returned false {
-    every journal.open_to_write(_) returned found {
-      found is some(existing)
-        and (existing.is_in_order()
-          or existing.record.progress != Progress {}
-          or existing.record.pending is not none)
-    }
-  }
-
-  home = Home.of(path, file)
-  var owned = own_journal(path, file)
-  if edit owned is some(existing) and not existing.is_finished() {
-    if not existing.has_moved_nothing() {
-      fail Refusal.unfinished(existing.record.progress.batches)
-    }
-
-    npy_file.remove_mark(path, file, edit existing)
-  }
-
-  home.remove(owned)
-}
-
-// Reads cells by their indexes in the original shape, even while a run is moving them. Until a job
-// has been started, that shape has to be `stated`, or else be in a .npy header.
-pub fn read_cells(path: Path, stated: read Array?, indexes: [List<Size>]) -> List<List<u8>> {
-  claim if succeeds { result.size == indexes.size and gather returned result }
-
-  loop {
-    file = open_to_read(path)
-    unmoved = read_unless_job(path, file, () => {
-      array = find_array(path, file, stated)
-      gather(
-        array,
-        cells_at(array, indexes),
-        (cell, edit into) => array_file.read_at(file, array, cell * array.cell_size, edit into),
-      )
-    })
-
-    if unmoved is some(found) { return found }
-
-    existing = read_journal(path, file) else fail Refusal.no_job
-    moved = read_job(path, file, existing, opened => read_moved(path, opened, stated, indexes))
-    if moved is some(found) { return found }
-  }
-}
-
-fn read_moved(
-  path: Path,
-  opened: Store,
-  stated: read Array?,
-  indexes: [List<Size>],
-) -> List<List<u8>> {
-  array = opened.journal.plan.request.array
-  if stated is some(other) and other != array.as_stated() {
-    if other.header_bytes() != array.header_bytes() { fail Refusal.other_header }
-    fail Refusal.other_shape
-  }
-
-  places = opened.locate(cells_at(array, indexes))
-  cells = gather(array, places, (place, edit into) => opened.read_cell(place, edit into))
-
-  // The journal's lock only holds up its own job, and not one that starts once that's forgotten.
-  if not opened.journal.is_current(path) { fail Refusal.overtaken }
-  cells
-}
-
-// Returns none if the file has a job, even one that began while it was being read.
-fn read_unless_job<T>(
-  path: Path,
-  file: io.File,
-  read_file: fn() -> T fails io.Error | Refusal,
-) -> T? {
-  at_first = file.stat()
-  if io.exists(journal.path_for(path)) { return none }
-
-  var refusal: Refusal? = none
-  found: T? = read_file() catch Refusal(reason) {
-    refusal = reason
-    none
-  }
-
-  // A job that started meanwhile may have marked the header or moved cells, and may even have been
-  // forgotten by now. The journal is looked for last, so that a job which is still there gets no
-  // read refused.
-  is_changed = file.stat() != at_first
-  if io.exists(journal.path_for(path)) { return none }
-  if is_changed or not journal.leads_to(path, file) { fail Refusal.overtaken }
-  if refusal is some(reason) { fail reason }
-  found
-}
-
-fn cells_at(array: Array, indexes: [List<Size>]) -> List<Size> {
-  indexes.map(index => array.cell_at(array.stored_index(index)) else fail Refusal.no_such_cell)
-}
-
-fn gather(
-  array: Array,
-  places: [Size],
-  read_cell: fn(Size, edit [u8]) fails io.Error,
-) -> List<List<u8>> {
-  claim if succeeds {
-    result.size == places.size and every cell in result { cell.size == array.cell_size }
-  }
-
-  places.map(place => {
-    var bytes = List.filled(array.cell_size, u8(0))
-    read_cell(place, edit bytes)
-    bytes
-  })
-}
 
 // A journal is found by its array's name, so a second name would hide a job that's under way.
 fn check_name(path: Path) {
@@ -369,11 +200,6 @@ fn read_start(file: io.File, size: Size) -> List<u8> {
   bytes
 }
 
-fn open_to_read(path: Path) -> io.File {
-  check_name(path)
-  io.open(path)
-}
-
 // Whether this is the file at `path`, and it was locked against other runs.
 pub spec fn is_owned(path: Path, file: io.File) -> Bool {
   file.name == path.display()
@@ -399,12 +225,6 @@ fn own_journal(path: Path, file: io.File) -> Journal? {
   found = journal.open_to_write(path)
   if not journal.leads_to(path, file) { fail NameLost {} }
   if found is some(existing) and not existing.is_current(path) { fail NameLost {} }
-  found
-}
-
-fn read_journal(path: Path, file: io.File) -> Journal? {
-  found = journal.open_to_read(path)
-  if not journal.leads_to(path, file) { fail Refusal.overtaken }
   found
 }
 

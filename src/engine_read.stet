@@ -1,0 +1,139 @@
+// The commands that only read: `plan FILE`, `status` and `get`. They don't take the file's lock, so
+// a job may begin, move on or be forgotten at any point in them.
+part of engine
+
+// The plan for the array that the file's job, or else its .npy header, describes.
+pub fn preview(path: Path, order: [Size], limits: Limits) -> Plan {
+  file = open_to_read(path)
+  array = read_unless_job(path, file, () => find_array(path, file, none))
+    else status(path).plan.request.array
+  plan_for(array, order, limits)
+}
+
+pub fn status(path: Path) -> Status {
+  loop {
+    file = open_to_read(path)
+    existing = read_journal(path, file) else fail why_no_job(path, file)
+    if read_job(path, file, existing, opened => status_of(opened.journal)) is some(found) {
+      return found
+    }
+  }
+}
+
+// Reads cells by their indexes in the original shape, even while a run is moving them. Until a job
+// has been started, that shape has to be `stated`, or else be in a .npy header.
+pub fn read_cells(path: Path, stated: read Array?, indexes: [List<Size>]) -> List<List<u8>> {
+  claim if succeeds { result.size == indexes.size and gather returned result }
+
+  loop {
+    file = open_to_read(path)
+    unmoved = read_unless_job(path, file, () => {
+      array = find_array(path, file, stated)
+      gather(
+        array,
+        cells_at(array, indexes),
+        (cell, edit into) => array_file.read_at(file, array, cell * array.cell_size, edit into),
+      )
+    })
+
+    if unmoved is some(found) { return found }
+
+    existing = read_journal(path, file) else fail Refusal.no_job
+    moved = read_job(path, file, existing, opened => read_moved(path, opened, stated, indexes))
+    if moved is some(found) { return found }
+  }
+}
+
+fn read_moved(
+  path: Path,
+  opened: Store,
+  stated: read Array?,
+  indexes: [List<Size>],
+) -> List<List<u8>> {
+  array = opened.journal.plan.request.array
+  if stated is some(other) and other != array.as_stated() {
+    if other.header_bytes() != array.header_bytes() { fail Refusal.other_header }
+    fail Refusal.other_shape
+  }
+
+  places = opened.locate(cells_at(array, indexes))
+  cells = gather(array, places, (place, edit into) => opened.read_cell(place, edit into))
+
+  // The journal's lock only holds up its own job, and not one that starts once that's forgotten.
+  if not opened.journal.is_current(path) { fail Refusal.overtaken }
+  cells
+}
+
+// Returns none if a run got ahead of the read, which then has to be made again.
+fn read_job<T: Owned>(
+  path: Path,
+  take file: io.File,
+  take existing: Journal,
+  read_store: fn(Store) -> T fails io.Error | Refusal,
+) -> T? {
+  if not existing.may_move_on { return read_store(store.open(file, existing)) }
+
+  record = existing.record
+  found = read_store(store.open(file, existing)) catch e {
+    if journal.has_moved_on(path, record) { return none }
+    fail e
+  }
+
+  if journal.has_moved_on(path, record) { none } else { found }
+}
+
+// Returns none if the file has a job, even one that began while it was being read.
+fn read_unless_job<T>(
+  path: Path,
+  file: io.File,
+  read_file: fn() -> T fails io.Error | Refusal,
+) -> T? {
+  at_first = file.stat()
+  if io.exists(journal.path_for(path)) { return none }
+
+  var refusal: Refusal? = none
+  found: T? = read_file() catch Refusal(reason) {
+    refusal = reason
+    none
+  }
+
+  // A job that started meanwhile may have marked the header or moved cells, and may even have been
+  // forgotten by now. The journal is looked for last, so that a job which is still there gets no
+  // read refused.
+  is_changed = file.stat() != at_first
+  if io.exists(journal.path_for(path)) { return none }
+  if is_changed or not journal.leads_to(path, file) { fail Refusal.overtaken }
+  if refusal is some(reason) { fail reason }
+  found
+}
+
+fn cells_at(array: Array, indexes: [List<Size>]) -> List<Size> {
+  indexes.map(index => array.cell_at(array.stored_index(index)) else fail Refusal.no_such_cell)
+}
+
+fn gather(
+  array: Array,
+  places: [Size],
+  read_cell: fn(Size, edit [u8]) fails io.Error,
+) -> List<List<u8>> {
+  claim if succeeds {
+    result.size == places.size and every cell in result { cell.size == array.cell_size }
+  }
+
+  places.map(place => {
+    var bytes = List.filled(array.cell_size, u8(0))
+    read_cell(place, edit bytes)
+    bytes
+  })
+}
+
+fn open_to_read(path: Path) -> io.File {
+  check_name(path)
+  io.open(path)
+}
+
+fn read_journal(path: Path, file: io.File) -> Journal? {
+  found = journal.open_to_read(path)
+  if not journal.leads_to(path, file) { fail Refusal.overtaken }
+  found
+}
