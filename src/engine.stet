@@ -42,7 +42,7 @@ fn why_no_job(path: Path, file: io.File) -> Refusal {
   if not is_marked(file) { return :no_job }
 
   // The mark may be that of a job which has begun since.
-  if read_unless_job(path, file, () => is_marked(file)) != true { return :no_job }
+  if read_unless_job(path, file, () => is_marked(file)) is not :no_job(true) { return :no_job }
   :lost_journal(stranded_name(path, file))
 }
 

@@ -5,19 +5,19 @@ part of engine
 // The plan for the array that the file's job, or else its .npy header, describes.
 pub fn preview(path: Path, order: [Size], limits: Limits) -> Plan {
   file = open_to_read(path)
-  array = read_unless_job(path, file, () => find_array(path, file, none))
-    else status(path).plan.request.array
+  array = match take read_unless_job(path, file, () => find_array(path, file, none)) {
+    :no_job(found) => found
+    :has_job => status(path).plan.request.array
+  }
+
   plan_for(array, order, limits)
 }
 
 pub fn status(path: Path) -> Status {
-  loop {
-    file = open_to_read(path)
+  open_until_done(path, file => {
     existing = read_journal(path, file) else fail why_no_job(path, file)
-    if read_job(path, file, existing, opened => status_of(opened.journal)) is some(found) {
-      return found
-    }
-  }
+    read_job(path, file, existing, opened => status_of(opened.journal))
+  })
 }
 
 // Reads cells by their indexes in the original shape, even while a run is moving them. Until a job
@@ -25,8 +25,7 @@ pub fn status(path: Path) -> Status {
 pub fn read_cells(path: Path, stated: read Array?, indexes: [List<Size>]) -> List<List<u8>> {
   claim if succeeds { result.size == indexes.size and gather returned result }
 
-  loop {
-    file = open_to_read(path)
+  open_until_done(path, file => {
     unmoved = read_unless_job(path, file, () => {
       array = find_array(path, file, stated)
       gather(
@@ -36,12 +35,11 @@ pub fn read_cells(path: Path, stated: read Array?, indexes: [List<Size>]) -> Lis
       )
     })
 
-    if unmoved is some(found) { return found }
+    if take unmoved is :no_job(found) { return :done(found) }
 
     existing = read_journal(path, file) else fail Refusal.no_job
-    moved = read_job(path, file, existing, opened => read_moved(path, opened, stated, indexes))
-    if moved is some(found) { return found }
-  }
+    read_job(path, file, existing, opened => read_moved(path, opened, stated, indexes))
+  })
 }
 
 fn read_moved(
@@ -64,47 +62,65 @@ fn read_moved(
   cells
 }
 
-// Returns none if a run got ahead of the read, which then has to be made again.
+type Attempt<T> =
+  | done(T)
+  | try_again  // a run got ahead of the read
+
+// Each attempt gets the file afresh, since its job may be gone or be another one by then.
+fn open_until_done<T: Owned>(
+  path: Path,
+  attempt: fn(take io.File) -> Attempt<T> fails io.Error | Refusal,
+) -> T {
+  loop {
+    if take attempt(open_to_read(path)) is :done(found) { return found }
+  }
+}
+
 fn read_job<T: Owned>(
   path: Path,
   take file: io.File,
   take existing: Journal,
   read_store: fn(Store) -> T fails io.Error | Refusal,
-) -> T? {
-  if not existing.may_move_on { return read_store(store.open(file, existing)) }
+) -> Attempt<T> {
+  if not existing.may_move_on { return :done(read_store(store.open(file, existing))) }
 
   record = existing.record
   found = read_store(store.open(file, existing)) catch e {
-    if journal.has_moved_on(path, record) { return none }
+    if journal.has_moved_on(path, record) { return :try_again }
     fail e
   }
 
-  if journal.has_moved_on(path, record) { none } else { found }
+  if journal.has_moved_on(path, record) { :try_again } else { :done(found) }
 }
 
-// Returns none if the file has a job, even one that began while it was being read.
+type Unmoved<T> =
+  | no_job(T)
+  | has_job  // even one that began while the file was being read
+
 fn read_unless_job<T>(
   path: Path,
   file: io.File,
   read_file: fn() -> T fails io.Error | Refusal,
-) -> T? {
+) -> Unmoved<T> {
   at_first = file.stat()
-  if io.exists(journal.path_for(path)) { return none }
+  if io.exists(journal.path_for(path)) { return :has_job }
 
-  var refusal: Refusal? = none
-  found: T? = read_file() catch Refusal(reason) {
-    refusal = reason
-    none
+  found = read_file() catch Refusal(reason) {
+    if has_job_begun(path, file, at_first) { return :has_job }
+    fail reason
   }
 
-  // A job that started meanwhile may have marked the header or moved cells, and may even have been
-  // forgotten by now. The journal is looked for last, so that a job which is still there gets no
-  // read refused.
+  if has_job_begun(path, file, at_first) { :has_job } else { :no_job(found) }
+}
+
+// A job that started since `at_first` may have marked the header or moved cells. If it has been
+// forgotten by now, the read is refused. The journal is looked for last, so that a job which is
+// still there gets no read refused.
+fn has_job_begun(path: Path, file: io.File, at_first: io.Stat) -> Bool {
   is_changed = file.stat() != at_first
-  if io.exists(journal.path_for(path)) { return none }
+  if io.exists(journal.path_for(path)) { return true }
   if is_changed or not journal.leads_to(path, file) { fail Refusal.overtaken }
-  if refusal is some(reason) { fail reason }
-  found
+  false
 }
 
 fn cells_at(array: Array, indexes: [List<Size>]) -> List<Size> {

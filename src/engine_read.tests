@@ -24,5 +24,5 @@ test "a read that doesn't hold up the run is made again if that gets ahead of it
   expect read_job("a", io.open("a"), existing, _ => {
     expect resume("a", none) succeeds
     true
-  }) is none
+  }) is :try_again
 }
