@@ -56,26 +56,29 @@ fn check_name(path: Path) {
   if metadata.links > 1 { fail Refusal.hard_link }
 }
 
-// The array in a file that has no job, as it's stated or else as its .npy header says.
-fn find_array(path: Path, file: io.File, stated: read Array?) -> Array {
-  // With a shape and no header, the file's first bytes are cells, and may be anything.
-  is_headless = stated is some(array) and array.header is none
-  start = if is_headless { List<u8>() } else { read_start(file, npy.start_bytes) }
+// The array in a file that has no job, as its .npy header says.
+fn read_npy_array(path: Path, file: io.File) -> Array {
+  start = read_start(file, npy.start_bytes)
+  check_for_lost_job(path, file, start)
+  npy.parse(read_start(file, npy.size_of(start)), file.size()) catch npy.Fault(fault) {
+    fail Refusal.npy(fault)
+  }
+}
 
-  // Its cells may be half moved, if it was renamed without its journal.
+// Refuses a file that has no job, unless it can hold the array that the user stated.
+fn check_stated_array(path: Path, file: io.File, array: Array) {
+  // With no header, the file's first bytes are cells, and may be anything.
+  start = if array.header is none { List<u8>() } else { read_start(file, npy.start_bytes) }
+  check_for_lost_job(path, file, start)
+  if start.starts_with(npy.magic) { fail Refusal.header_on_npy }
+  check_size(file, array)
+}
+
+// A file's cells may be half moved though it has no job, if it was renamed without its journal.
+fn check_for_lost_job(path: Path, file: io.File, start: [u8]) {
   stranded = stranded_name(path, file)
   if start.starts_with(npy.mark) { fail Refusal.lost_journal(stranded) }
   if stranded is some(name) { fail Refusal.stranded(name) }
-
-  array = stated else {
-    return npy.parse(read_start(file, npy.size_of(start)), file.size()) catch npy.Fault(fault) {
-      fail Refusal.npy(fault)
-    }
-  }
-
-  if start.starts_with(npy.magic) { fail Refusal.header_on_npy }
-  check_size(file, array)
-  array
 }
 
 fn stranded_name(path: Path, file: io.File) -> Text? {

@@ -14,5 +14,5 @@ pub fn start_planned(chosen: Plan, max_batches: Size?) -> Status {
 
 // Does what `run` would if the planner chose this plan.
 pub fn run_planned(chosen: Plan, max_batches: Size?) -> Status {
-  run_plan("a", chosen, max_batches)
+  run_wanted("a", :planned(chosen), max_batches)
 }

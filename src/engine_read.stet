@@ -5,7 +5,7 @@ part of engine
 // The plan for the array that the file's job, or else its .npy header, describes.
 pub fn preview(path: Path, order: [Size], limits: Limits) -> Plan {
   file = open_to_read(path)
-  array = match take read_unless_job(path, file, () => find_array(path, file, none)) {
+  array = match take read_unless_job(path, file, () => read_npy_array(path, file)) {
     :no_job(found) => found
     :has_job => status(path).plan.request.array
   }
@@ -27,7 +27,8 @@ pub fn read_cells(path: Path, stated: read Array?, indexes: [List<Size>]) -> Lis
 
   open_until_done(path, file => {
     unmoved = read_unless_job(path, file, () => {
-      array = find_array(path, file, stated)
+      if stated is some(array) { check_stated_array(path, file, array) }
+      array = stated else read_npy_array(path, file)
       gather(
         array,
         cells_at(array, indexes),

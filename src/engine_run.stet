@@ -4,33 +4,39 @@ part of engine
 // Starts the job, or goes on with it if it has been started. A finished job is left as it is.
 pub fn run(path: Path, request: Request, max_batches: Size?) -> Status {
   // If no plan fits, no file is even opened.
-  claim before run_plan(_, _, _) { planner.choose(request) returned _ }
-  claim never uses files except [run_plan]
+  claim before run_wanted(_, _, _) { planner.choose(request) returned _ }
+  claim never uses files except [run_wanted]
   claim if fails NoPlanFits(_) { changed_nothing() }
   claim if fails Refusal(_) { Store.work never called }
   claim if fails Refusal(_) { changed_nothing() }
 
-  run_plan(path, planner.choose(request), max_batches)
-}
-
-fn run_plan(path: Path, plan: Plan, max_batches: Size?) -> Status {
-  file = own(path)
-  existing = own_journal(path, file)
-  if existing is none { _ = find_array(path, file, plan.request.array) }
-  run_owned(path, file, existing, plan, max_batches)
+  run_wanted(path, :planned(planner.choose(request)), max_batches)
 }
 
 // The same, for the array that the file's job, or else its .npy header, describes.
 pub fn run_unstated(path: Path, order: [Size], limits: Limits, max_batches: Size?) -> Status {
+  run_wanted(path, :unstated(order, limits), max_batches)
+}
+
+// The job that `run` is asked for. If its array isn't stated, it can't be planned until the file is
+// open.
+type Wanted = planned(Plan) | unstated(order: [Size], limits: Limits)
+
+fn run_wanted(path: Path, take wanted: Wanted, max_batches: Size?) -> Status {
   file = own(path)
   existing = own_journal(path, file)
-  array = if existing is some(started) {
-    started.plan.request.array
-  } else {
-    find_array(path, file, none)
+  plan = match take wanted {
+    :planned(chosen) => {
+      if existing is none { check_stated_array(path, file, chosen.request.array) }
+      chosen
+    }
+    :unstated(order, limits) => {
+      array = existing?.plan.request.array else read_npy_array(path, file)
+      plan_for(array, order, limits)
+    }
   }
 
-  run_owned(path, file, existing, plan_for(array, order, limits), max_batches)
+  run_owned(path, file, existing, plan, max_batches)
 }
 
 fn run_owned(
