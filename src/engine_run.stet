@@ -68,7 +68,7 @@ fn run_owned(
 
   if take existing is some(started) {
     check_same_job(started, plan.request)
-    return proceed(path, file, started, :unchecked, plan.request.limits.scratch, max_batches)
+    return proceed(path, file, started, :check(plan.request.limits.scratch), max_batches)
   }
 
   begun = begin(path, file, plan) catch e {
@@ -77,9 +77,7 @@ fn run_owned(
     fail e
   }
 
-  proceed(path, file, begun, :just_read, none, max_batches) catch Refusal(_) {
-    fail ChangedDuringRun {}
-  }
+  proceed(path, file, begun, :just_begun, max_batches) catch Refusal(_) { fail ChangedDuringRun {} }
 }
 
 pub fn resume(path: Path, max_batches: Size?, accepts_changes: Bool = false) -> Status {
@@ -99,14 +97,9 @@ pub fn resume(path: Path, max_batches: Size?, accepts_changes: Bool = false) -> 
 
   file = own(path)
   existing = own_journal(path, file) else fail why_no_job(path, file)
-  proceed(
-    path,
-    file,
-    existing,
-    if accepts_changes { :accepted } else { :unchecked },
-    none,
-    max_batches,
-  )
+  scratch = existing.plan.request.limits.scratch
+  mode: Mode = if accepts_changes { :accept_changes(scratch) } else { :check(scratch) }
+  proceed(path, file, existing, mode, max_batches)
 }
 
 fn check_same_job(existing: Journal, request: Request) {
@@ -172,19 +165,17 @@ fn check_holes(file: io.File, plan: Plan, scratch: Size) {
   if holes > scratch - plan.journal_bytes() { fail Refusal.sparse(holes) }
 }
 
-// What a run knows about the cells.
-type Cells =
-  | unchecked
-  | just_read  // by this run, as it began the job
-  | accepted   // by the user, which only counts if the job is unfinished
+// How a run takes up a job. The file's holes count against `scratch`.
+type Mode =
+  | just_begun  // by this run, which has read the cells and counted the holes already
+  | check(scratch: Size)
+  | accept_changes(scratch: Size)  // A finished job is checked all the same.
 
-// With no `scratch`, the limit is the one that the job began with.
 fn proceed(
   path: Path,
   take file: io.File,
   take existing: Journal,
-  cells: Cells,
-  scratch: Size?,
+  mode: Mode,
   max_batches: Size?,
 ) -> Status {
   // Even if changes are accepted, the file's size is right and a pending batch is whole.
@@ -200,19 +191,15 @@ fn proceed(
 
   claim if fails Refusal(_) { changed_nothing() and Store.work never called }
 
-  is_accepted = cells is :accepted and not existing.is_finished()
+  is_accepted = mode is :accept_changes(_) and not existing.is_finished()
   var opened = if is_accepted {
     store.open_changed(file, existing)
   } else {
     store.open(file, existing)
   }
 
-  if cells is not :just_read {
-    plan = opened.journal.plan
-    if not opened.journal.is_in_order() {
-      check_holes(opened.file, plan, scratch else plan.request.limits.scratch)
-    }
-
+  if mode is :check(scratch) | :accept_changes(scratch) {
+    if not opened.journal.is_in_order() { check_holes(opened.file, opened.journal.plan, scratch) }
     if not is_accepted { opened.scan_for_changes() }
   }
 
