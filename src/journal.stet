@@ -6,7 +6,7 @@
 //   the batch that's being written
 //
 // It has its full size before any cell moves. A finished job keeps only the first two parts.
-part journal_locks, journal_names
+part journal_home, journal_locks, journal_names
 
 import bytes { Bytes }
 import file_details
@@ -145,41 +145,6 @@ fn open_if_there(array: Path) -> io.File? {
   file_details.open_regular_file(path_for(array)) catch io.Error { reason: :missing, .. } { none }
 }
 
-// The first journal in the array's folder, in byte order, of an unfinished job whose file had this
-// size and is missing. What can't be listed or read is passed over.
-pub fn find_stranded(array: Path, size: Size) -> Path? {
-  claim never uses files except [files.read]
-
-  folder = io.Folder.open_to_read(beside(array, ".")) catch _ { return none }
-  var first: List<u8>? = none, is_start = true
-
-  // The names come a few at a time, since all of them may not fit in the job's memory.
-  while FileInfo.read_names(folder.handle, is_start) is :ok(entries) and not entries.is_empty() {
-    is_start = false
-    for entry in entries {
-      name = entry.name.strip_suffix(".transpose") else continue
-      if name.is_empty() or (first is some(earlier) and earlier < entry.name) { continue }
-      if (is_stranded(beside(array, name), size) catch _ { false }) { first = entry.name }
-    }
-  }
-
-  beside(array, try first)
-}
-
-// A journal may be a link out of its folder, which a Path that's made from data wouldn't follow.
-fn beside(array: Path, name: [u8]) -> Path {
-  text = array.display()
-  folder = if text.find_last('/') is some(slash) { text[..=slash] } else { "" }
-  system.any_path("{folder}{system.decode_file_name(name)}")
-}
-
-// It takes no lock, so that nobody who holds one can hold up a command on another file.
-fn is_stranded(array: Path, size: Size) -> Bool {
-  if io.exists(array) { return false }
-  found = load(file_details.open_regular_file(path_for(array)))
-  not found.is_finished() and found.plan.request.array.file_bytes() == size
-}
-
 fn load(take file: io.File) -> Journal {
   if file.read_exact(0, magic.size) != magic.bytes { fail Refusal.not_a_journal }
   description = read_sealed(file, magic.size, 0) else fail Refusal.damaged
@@ -211,11 +176,6 @@ pub fn Journal.has_moved_nothing(self) -> Bool {
   @record.progress == Progress {}
     and @record.pending is none
     and (not @is_in_order() or @record.stage is some(:marking | :marked))
-}
-
-// Whether it's still the array's journal, and hasn't been removed since it was opened.
-pub fn Journal.is_current(self, array: Path) -> Bool {
-  io.stat(path_for(array)) is some(named) and named.is_same_file(@file.stat())
 }
 
 // What the last run wrote may read back and still not be on the disk, if it was killed before a

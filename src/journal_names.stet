@@ -1,161 +1,88 @@
-// How a journal gets its name, and loses it. At any moment, another program may make the array's
-// path lead to another folder or file, whose journal has to be left alone.
+// Where an array's journal is, and whether a name still leads to a file that's open.
 part of journal
 
 // The path stopped leading to the open array, or to its journal, before any cell was written.
 pub data NameLost {}
 
-pub fn path_for(array: Path) -> Path { "{array}.transpose" }
+const suffix: Literal = ".transpose"
+
+pub fn path_for(array: Path) -> Path { "{array}{suffix}" }
+
+// A path's folder, with its last slash if it has one, and its name in that folder.
+fn split(path: Path) -> (Text, Text) {
+  text = path.display()
+  start = if text.find_last('/') is some(slash) { slash + 1 } else { 0 }
+  (text[..start], text[start..])
+}
+
+// A journal may be a link out of its folder, which a Path that's made from data wouldn't follow.
+fn beside(array: Path, name: [u8]) -> Path {
+  system.any_path("{split(array).0}{system.decode_file_name(name)}")
+}
 
 // Whether it was found that nothing has the journal's name, not even a link.
 pub spec fn is_name_free(array: Path) -> Bool {
   any file_details.metadata(name, follows) returned none { name == path_for(array) and not follows }
 }
 
+// The four questions below differ in whether they follow a link, and in what a missing name means.
+type Named = same_file | other_file | missing
+
+fn compare(named: io.Stat?, file: io.File) -> Named {
+  found = named else return :missing
+  if found.is_same_file(file.stat()) { :same_file } else { :other_file }
+}
+
+// Whether the path is still the array's own name, so that the journal beside it is the array's too.
+// A link to the array won't do, since its journal would be beside the name that the link leads to.
 pub fn leads_to(path: Path, array: io.File) -> Bool {
-  io.stat_no_follow(path) is some(named) and named.is_same_file(array.stat())
+  compare(io.stat_no_follow(path), array) is :same_file
 }
 
-// The folder that an array is in. It's held open, so that it's the same one whatever becomes of the
-// path.
-pub type Home { pub readonly path: Path, folder: io.Folder, name: Text, journal: Text, draft: Text }
-
-pub fn Home.of(path: Path, array: io.File) -> Home {
-  text = path.display()
-  name = text.cut_last('/').1 else text
-  home = Home {
-    path,
-    folder: io.Folder.open_to_edit(beside(path, ".")),
-    name,
-    journal: "{name}.transpose",
-    draft: "{name}.transpose-draft",
-  }
-
-  home.check(array)
-  home
+// Whether a user who opened the path would get another file than the one that a run has reordered.
+// A run that's under way doesn't need its name. So unlike in `leads_to`, it's fine if the array was
+// only renamed, or if a link to it was left in its place.
+pub fn is_replaced(path: Path, array: io.File) -> Bool {
+  compare(io.stat(path), array) is :other_file
 }
 
+// Whether it's still the array's journal. A link is followed, since a journal may be one. If the
+// name is missing, the job has been forgotten.
+pub fn Journal.is_current(self, array: Path) -> Bool {
+  compare(io.stat(path_for(array)), @file) is :same_file
+}
+
+// Like `leads_to`, but it looks in the folder that's held open, where names are made and removed,
+// wherever the path leads by now. A link isn't followed, since it's the link that would be removed.
+// So `file` may be a link's own Stat, or that of a draft which isn't open.
 fn Home.has(self, name: Str, file: io.Stat) -> Bool {
   @folder.stat(name) is some(named) and named.is_same_file(file)
 }
 
-fn Home.check(self, array: io.File) {
-  if not (@has(@name, array.stat()) and leads_to(@path, array)) { fail NameLost {} }
-}
+// The first journal in the array's folder, in byte order, of an unfinished job whose file had this
+// size and is missing. What can't be listed or read is passed over.
+pub fn find_stranded(array: Path, size: Size) -> Path? {
+  claim never uses files except [files.read]
 
-// The journal appears whole or not at all, and is returned as by `open_to_write`. It holds cells,
-// so it gets the array's permissions.
-pub fn create(
-  path: Path,
-  array: io.File,
-  plan: Plan,
-  fingerprint: u64,
-  checksums: Checksums,
-) -> Journal {
-  // It touches only the draft, and then the journal's name.
-  claim before io.Folder.create_new(folder, name) {
-    any Home.of returned own { identical(folder, own.folder) and name == own.draft }
-  }
+  folder = io.Folder.open_to_read(beside(array, ".")) catch _ { return none }
+  var first: List<u8>? = none, is_start = true
 
-  claim before io.Folder.rename_new(folder, from, to) {
-    any Home.of returned own {
-      identical(folder, own.folder) and from == own.draft and to == own.journal
+  // The names come a few at a time, since all of them may not fit in the job's memory.
+  while FileInfo.read_names(folder.handle, is_start) is :ok(entries) and not entries.is_empty() {
+    is_start = false
+    for entry in entries {
+      name = entry.name.strip_suffix(suffix) else continue
+      if name.is_empty() or (first is some(earlier) and earlier < entry.name) { continue }
+      if (is_stranded(beside(array, name), size) catch _ { false }) { first = entry.name }
     }
   }
 
-  claim io.File.resize never called
-
-  // Nothing is written until it has the open array's permissions.
-  claim before io.File.write_at(target, _, _) {
-    target.name == path_for(path).display()
-      and any file_details.copy_permissions<io.File, io.File>(from, to) returned _ {
-        identical(from, array) and to.name == target.name
-      }
-  }
-
-  // It only succeeds if the path still led to the array once the journal was there.
-  claim if succeeds {
-    after io.Folder.rename_new(_, _, _) returned _ { Home.check returned _ }
-  }
-
-  home = Home.of(path, array)
-  if not home.remove_draft() { fail Refusal.busy }
-
-  draft = home.folder.create_new(home.draft, replacing: none, mode: 0o600)
-  file = io.File.of(draft.into_handle(), path_for(path).display())
-  made = file.stat()
-  created = {
-    lock_byte(file, owner_byte, :exclusive)
-
-    // If this user can't give it the array's group, it stays private.
-    _ = file_details.copy_permissions(array, file)
-    written = write_draft(file, plan, fingerprint, checksums)
-    home.check(array)
-    home.folder.rename_new(home.draft, home.journal, durable: false)
-
-    // The name may have changed just before that.
-    home.check(array)
-    written
-  } catch e {
-    _ = home.remove_file(home.draft, made)
-    if home.remove_file(home.journal, made) { home.sync() }
-    fail e
-  }
-
-  home.sync()
-  created
+  beside(array, try first)
 }
 
-// Removes any draft that a kill left. Returns false, and leaves it, if a run is still writing it.
-fn Home.remove_draft(self) -> Bool {
-  found = @folder.stat(@draft) else return true
-  left: io.File? = if found.kind is :file {
-    @folder.open_to_write(@draft, create: false) catch io.Error { reason: :missing | :denied, .. } {
-      none
-    }
-  } else {
-    none
-  }
-
-  if left is some(file) and not try_own(file) { return false }
-  _ = @remove_file(@draft, found)
-  true
-}
-
-// Removes the journal that `open_to_write` gave, and no other that has taken its name since.
-pub fn Home.remove(self, take journal: Journal?) {
-  if take journal is some(owned) {
-    // If it's a link, only that goes.
-    entry = if @folder.stat(@journal) is some(link)
-        and link.kind is :link
-        and owned.is_current(@path) {
-      link
-    } else {
-      owned.file.stat()
-    }
-
-    if not @remove_file(@journal, entry) { fail NameLost {} }
-    (take owned.file).close()
-  }
-
-  _ = @remove_draft()
-  @sync()
-}
-
-// Returns false, and removes nothing, unless it's this file that has the name. No system call does
-// both at once, so nothing else should come between them.
-fn Home.remove_file(self, name: Str, file: io.Stat) -> Bool {
-  proved require name == @draft or name == @journal
-  claim before io.Folder.remove(folder, removed) {
-    identical(folder, @folder) and removed == name and Home.has(_, name, file) returned true
-  }
-
-  if not @has(name, file) { return false }
-  @folder.remove(name, durable: false)
-  true
-}
-
-// Like `io.sync_parent`, it passes over a folder that this user can't read, and so can't sync.
-fn Home.sync(self) {
-  @folder.sync() catch io.Error { reason: :unsupported, .. } {}
+// It takes no lock, so that nobody who holds one can hold up a command on another file.
+fn is_stranded(array: Path, size: Size) -> Bool {
+  if io.exists(array) { return false }
+  found = load(file_details.open_regular_file(path_for(array)))
+  not found.is_finished() and found.plan.request.array.file_bytes() == size
 }

@@ -34,8 +34,7 @@ fn Store.scan_after_last_batch(self, path: Path) {
 
 // It reads no cell, so it's cheap enough to repeat once a .npy header is finished.
 fn Store.check_name_and_size(self, path: Path) {
-  is_replaced = io.stat(path) is some(named) and not named.is_same_file(@file.stat())
-  if is_replaced or @file.size() != @journal.plan.request.array.file_bytes() {
+  if journal.is_replaced(path, @file) or @file.size() != @journal.plan.request.array.file_bytes() {
     fail ChangedDuringRun {}
   }
 }
