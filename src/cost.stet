@@ -29,7 +29,7 @@ pub fn of(plan: Plan) -> Cost {
   claim result.batches >= most_batches(plan.passes) and result.syncs >= 7 * result.batches
   claim result.bytes_read >= moved and result.bytes_written >= 2 * moved
 
-  price = without_check(plan)
+  price = without_checks_or_header(plan)
   reads = if plan.passes.is_empty() { 1 } else { 2 }
   checked = reads * plan.request.array.bytes() + plan.spill_bytes
   header = of_header(plan.request.array)
@@ -60,7 +60,7 @@ fn of_header(array: Array) -> Cost {
 }
 
 // Plans are compared by this, so that the checks and the header have no say in which is chosen.
-pub fn without_check(plan: Plan) -> Cost {
+pub fn without_checks_or_header(plan: Plan) -> Cost {
   var batches: i128 = 0, bytes: i128 = 0, runs: i128 = 0
   for at, pass in plan.passes {
     invariant batches >= max(most_batches(plan.passes[..at]), 0)

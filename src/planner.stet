@@ -19,7 +19,7 @@ pub fn choose(request: Request) -> Plan {
   // With tiles of one cell, the plan is a single pass of moves. No plan needs less room.
   single_cells = Tiling { tile: List.filled(rank, Length(1)), sorts_first: false }
   var best = Plan.of(request, single_cells) else fail least_room(request)
-  var best_seconds = cost.without_check(best).seconds
+  var best_seconds = cost.without_checks_or_header(best).seconds
 
   sides = axes.lengths.map(length => tile_sides(length))
   new_ends = tile_ends(axes.lengths, axes.order, sides)
@@ -28,7 +28,7 @@ pub fn choose(request: Request) -> Plan {
       tile: List<Length> = List.filled_by(rank, axis => max(old_end[axis], new_end[axis]))
       for sorts_first in [false, true] {
         candidate = Plan.of(request, Tiling { tile: copy tile, sorts_first }) else continue
-        seconds = cost.without_check(candidate).seconds
+        seconds = cost.without_checks_or_header(candidate).seconds
         if seconds < best_seconds { (best, best_seconds) = (candidate, seconds) }
       }
     }

@@ -58,7 +58,8 @@ test "a run or a resume reads the array just once before and once after, as its 
   earlier = bytes_read()
   chosen = run("a", request, none).plan
   expect bytes_read() - earlier <= cost.of(chosen).bytes_read
-  expect cost.of(chosen).bytes_read == cost.without_check(chosen).bytes_read + 2 * array.bytes()
+  expect cost.of(chosen).bytes_read
+    == cost.without_checks_or_header(chosen).bytes_read + 2 * array.bytes()
 }
 
 test "a run that doesn't write a last batch reads the array just once" {
