@@ -1,5 +1,7 @@
 // Values on the command line.
 import settings
+import ./permutation { Length }
+import ./request { Array, Header, Misuse }
 
 // Whole numbers with commas between them, as in 1000,20,30.
 pub data Numbers { values: List<Size> }
@@ -31,6 +33,16 @@ pub ByteCount is FromText {
   fn read(text: Str) -> ByteCount? {
     ByteCount { bytes: try Size.of(try settings.SizeBase.binary.parse_size(text)) }
   }
+}
+
+// The array that --shape, --cell and --header state, or none if that's left to the file.
+pub fn stated_array(shape: read Numbers?, cell: Length?, header: ByteCount?) -> Array? {
+  (numbers, cell_size) = (try shape, try cell)
+  var lengths = List<Length>()
+  for length in numbers.values { lengths.push(Length.of(length) else fail Misuse.empty_axis) }
+  if not request.fits(lengths, cell_size) { fail Misuse.too_large }
+  header_size = Length.of(header?.bytes else 0)
+  Array { shape: lengths, cell_size, header: header_size.map(size => Header { size }) }
 }
 
 expect Numbers.read("10,0,3") == Numbers { values: [10, 0, 3] }

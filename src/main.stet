@@ -2,7 +2,7 @@ import cli
 import file_details
 import io
 import system { Disk }
-import ./arguments { ByteCount, Numbers }
+import ./arguments { ByteCount, Numbers, stated_array }
 import ./array_file { ChangedDuringRun }
 import ./engine { changed_nothing, is_owned }
 import ./journal { Home, Journal, NameLost }
@@ -11,7 +11,7 @@ import ./plan { Progress }
 import ./planner { NoPlanFits }
 import ./refusal { Refusal }
 import ./report
-import ./request { Array, Header, Limits, Misuse, Request }
+import ./request { Limits, Misuse, Request }
 import ./store { Store }
 
 // Only these three functions change anything on the disk.
@@ -116,6 +116,8 @@ type Command =
 
 type Indexes = List<Numbers> where it.size > 0
 
+// `Job` and `Get` each declare --shape, --cell and --header, and `stated_array` reads them for
+// both. A field's comment is its help, so a shared record would change what `get --help` says.
 data Job {
   // the length of each axis, with the last varying fastest, unless it's a .npy file
   shape: Numbers?,
@@ -160,22 +162,12 @@ Job is cli.Cli {
   scratch as "--scratch SIZE"
 }
 
-fn array_of(shape: Numbers, cell_size: Length, header: ByteCount?) -> Array {
-  var lengths = List<Length>()
-  for length in shape.values { lengths.push(Length.of(length) else fail Misuse.empty_axis) }
-  if not request.fits(lengths, cell_size) { fail Misuse.too_large }
-  header_size = Length.of(header?.bytes else 0)
-  Array { shape: lengths, cell_size, header: header_size.map(size => Header { size }) }
-}
-
 fn Job.limits(self) -> Limits { Limits { memory: @memory.bytes, scratch: @scratch.bytes } }
 
 // Returns none if the shape is left to the file.
 fn Job.request(self) -> Request? {
-  Request.of(array_of(try @shape, try @cell, @header), @order.values, @limits())
+  Request.of(try stated_array(@shape, @cell, @header), @order.values, @limits())
 }
-
-fn Get.array(self) -> Array? { array_of(try @shape, try @cell, @header) }
 
 fn perform(command: Command) -> Text {
   claim if command is :plan(_, _) | :status(_) | :get(_, _, _) { changed_nothing() }
@@ -207,7 +199,8 @@ fn perform(command: Command) -> Text {
     }
     :status(file) => report.status(engine.status(file.path()))
     :get(file, indexes, get) => {
-      cells = engine.read_cells(file.path(), get.array(), indexes.map(index => index.values))
+      stated = stated_array(get.shape, get.cell, get.header)
+      cells = engine.read_cells(file.path(), stated, indexes.map(index => index.values))
       prove cells.size == indexes.size
       report.cells(cells)
     }
