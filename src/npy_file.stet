@@ -18,10 +18,24 @@ pub fn has_right_header(file: io.File, journal: Journal, is_written: Bool) -> Bo
   marking.is_right(header, journal.plan.request, journal.record.stage, is_written)
 }
 
+// Goes through the stages that are left once every cell is in its place.
+pub fn finish_header(file: io.File, edit journal: Journal) {
+  claim if succeeds { journal.is_finished() }
+  claim journal.record == Record { ..old journal.record, stage: journal.record.stage }
+  claim identical(journal.plan, old journal.plan) and identical(journal.file, old journal.file)
+
+  while not journal.is_finished() {
+    invariant journal.record == Record { ..old journal.record, stage: journal.record.stage }
+
+    finish_stage(file, edit journal)
+  }
+}
+
 // Writes the part of the .npy header that the record's stage names, and moves on to the next. That
 // can be done any number of times.
 pub fn finish_stage(file: io.File, edit journal: Journal) {
   claim journal.record == Record { ..old journal.record, stage: journal.record.stage }
+  claim identical(journal.plan, old journal.plan) and identical(journal.file, old journal.file)
 
   // Cells can't move until the mark is on the disk, the mark isn't taken off until the rest is, and
   // the job isn't finished until the magic string is. Each time, the header is read back first.

@@ -31,6 +31,8 @@ spec fn is_next_batch(plan: Plan, progress: Progress, batch: Batch) -> Bool {
 
 // Checks that the two belong together, but only by samples and any .npy header. It writes nothing.
 pub fn open(take file: io.File, take journal: Journal) -> Store {
+  claim if succeeds { identical(result.journal.plan, journal.plan) }
+
   store = open_changed(file, journal)
   if store.samples.fingerprint() != store.journal.record.fingerprint { fail Refusal.wrong_file }
   if not npy_file.has_right_header(store.file, store.journal, is_written: false) {
@@ -42,6 +44,8 @@ pub fn open(take file: io.File, take journal: Journal) -> Store {
 
 // The same, for a file whose cells may be anything. Its size and any pending batch still count.
 pub fn open_changed(take file: io.File, take journal: Journal) -> Store {
+  claim if succeeds { identical(result.journal.plan, journal.plan) }
+
   array = journal.plan.request.array
   if file.size() != array.file_bytes() { fail Refusal.wrong_file }
 
@@ -119,13 +123,7 @@ pub fn Store.work(edit self, path: Path, accepts_changes: Bool, max_batches: Siz
   if not was_in_order { @scan_after_last_batch(path) }
   if @journal.is_finished() { return }
 
-  spec checked = @journal.record
-  while not @journal.is_finished() {
-    invariant @journal.record == Record { ..checked, stage: @journal.record.stage }
-
-    npy_file.finish_stage(@file, edit @journal)
-  }
-
+  npy_file.finish_header(@file, edit @journal)
   @check_name_and_size(path)
 }
 
