@@ -70,20 +70,6 @@ fn Rows.each_run(
   }
 }
 
-// A padded cell is found again, and counts as one cell.
-pub proof fn trimming_undoes_padding(rows: Rows, cell: Size) {
-  require cell < rows.count * rows.narrow
-
-  claim rows.cells_before(rows.padded_place(cell)) == cell
-  claim rows.cells_before(rows.padded_place(cell) + 1) == cell + 1
-}
-
-// Padding works from the end, so once it has written from `place` on, the cells that it hasn't
-// moved must all be before `place`. Trimming works from the start, and needs the same to be true.
-pub proof fn unmoved_cells_are_spared(rows: Rows, place: Size) {
-  claim rows.cells_before(place) <= place
-}
-
 // `padded_place` and `cells_before`, for claims.
 pub spec fn Rows.widened(self, cell: Int) -> Int {
   opaque

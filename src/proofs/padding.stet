@@ -1,25 +1,6 @@
 // How places with padding compare with places without it.
 part of padding
 
-pub proof fn whole_rows(rows: Rows) {
-  claim rows.narrowed(rows.count * rows.wide) == rows.count * rows.narrow
-}
-
-pub proof fn narrowing_keeps_order(rows: Rows, first: Int, second: Int) {
-  require 0 <= first <= second
-  claim rows.narrowed(first) <= rows.narrowed(second)
-}
-
-pub proof fn is_cell(rows: Rows, place: Int) {
-  require place >= 0, place % rows.wide < rows.narrow
-  claim rows.widened(rows.narrowed(place)) == place
-}
-
-pub proof fn is_before(rows: Rows, cell: Int, edge: Int) {
-  require cell >= 0, edge >= 0
-  claim (rows.widened(cell) < edge) == (cell < rows.narrowed(edge))
-}
-
 pub proof fn widen_row(rows: Rows, row: Int, column: Int) {
   require 0 <= row < rows.count, 0 <= column < rows.narrow
   claim 0 <= row * rows.narrow + column < rows.count * rows.narrow

@@ -11,6 +11,8 @@ pub proof fn starts_unmoved(pass: Pass, place: Int) {
 }
 
 // A cell is always at an occupied place, and no occupied place is outside the padded array.
+// No proof calls this, but no other claim says that the places which are checked for changes take
+// in every cell.
 pub proof fn cells_are_occupied(pass: Pass, cursor: Cursor?, place: Int) {
   require if cursor is some(at) { pass.is_at(at) }
   claim if pass.keeps(place) { pass.occupies(cursor, pass.position(cursor, place)) }
